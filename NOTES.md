@@ -1,0 +1,50 @@
+# Notes
+
+## Open questions about the spec
+- **May the chief engineer choose an option that's ruled out?** For now she may not. If she still
+  prefers it, a criterion or a weight is missing, and she can change those first.
+- **Is "final" for ever?** For now it is. A decided worksheet can't be reopened or deleted. To think
+  again, she starts a new worksheet from its options and criteria.
+- **Should any worksheet be hidden from some of the team?** For now none is, so people join only by
+  invitation.
+
+## Rules that must always hold
+Who may see and do what:
+- A visitor, or someone whose account is disabled, sees nothing and changes nothing.
+- A **specialist** sees every worksheet. She changes only the scores of the criteria that are
+  assigned to her.
+- Only a **chief engineer** starts or deletes a worksheet, sets its question, options, criteria and
+  weights, says who scores what, and makes the final choice. Only she invites people, gives roles
+  and sees email addresses.
+- The chief engineer can't change a score either, unless its criterion is assigned to her.
+
+The figures:
+- A score's low figure is never above its high one.
+- An option's possible total runs from the sum of its weighted lows to the sum of its weighted highs.
+- An option is ruled out when, and only when, its best total is below another option's worst. A tie
+  rules nothing out.
+- An option that could still win is never ruled out, and at least one option is always left.
+- The remaining unknowns are ranked by weight × (high − low), widest first.
+
+The final choice:
+- It freezes exactly the figures that the chief engineer was shown. If any has changed since, the
+  choice is refused, and she's shown the new ones.
+- After it, nobody changes anything in that worksheet.
+
+The record:
+- Every change to a worksheet goes in its history, under the name of whoever made it, and nobody
+  rewrites that history.
+
+## Other rules that a user would notice
+- Scores are whole numbers from 0 to 10, and higher is always better. Weights are whole numbers from
+  1 to 100, and needn't add up to anything. Totals are exact points, and are never rounded.
+- A score that nobody has given counts as 0 to 10, so a blank can't rule an option out unfairly.
+- An unknown "remains" if its option is still in the running and has a rival. Equal widths go in the
+  order that their options, and then their criteria, were added.
+- Ruling out isn't permanent. If a range is widened or a weight is changed, an option can come back.
+- The chief engineer may choose while unknowns remain, but has to say why. A worksheet needs two
+  options and a criterion first.
+- A criterion has at most one specialist. Renaming it, or handing it to someone else, keeps its
+  scores, and each still names who gave it. Removing a criterion or an option removes its scores.
+- A worksheet has up to 10 options and 20 criteria. No two of either have the same name.
+- There may be several chief engineers, and any of them may lead any worksheet.
