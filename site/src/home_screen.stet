@@ -1,0 +1,61 @@
+// The first screen, which lists the team's worksheets.
+import icons { Icon }
+import locale
+import ../../src/account
+import ../../src/worksheets { Summary }
+import ./layout { Field, FormDialog, Shell, TextArea }
+
+view Home() at "/" in Shell {
+  live me = await Server.account.me()
+  live summaries = await Server.worksheets.list()
+  var is_starting = false
+
+  <title>"Worksheets"</title>
+  <header>
+    <hgroup>
+      <h1>"Worksheets"</h1>
+      <p>"One for each design choice that the team is weighing."</p>
+    </hgroup>
+    if @me.is_chief {
+      <button class="primary" on.click={@is_starting = true}>
+        <Icon name={icons.plus}/>"New worksheet"
+      </button>
+    }
+  </header>
+  if @summaries.is_empty() { <p class="empty">"There are no worksheets yet."</p> }
+  <ul class="cards">
+    for summary in @summaries { <WorksheetCard summary={summary}/> }
+  </ul>
+  if @is_starting { <StartDialog on.close={@is_starting = false}/> }
+}
+
+view WorksheetCard(summary: Summary) {
+  <li class="card stack">
+    <h3>{summary.question}</h3>
+    <small class="muted">"Started {locale.date_time(summary.started)}"</small>
+  </li>
+}
+
+view StartDialog(on.close) {
+  <FormDialog title="New worksheet" on.close={on.close()}>
+    <form
+      on.submit={
+        _ = await Server.worksheets.start(form)
+        on.close()
+      }
+    >
+      <Field
+        label="Question"
+        name="question"
+        placeholder="How should we deliver updates?"
+        required
+        autofocus
+      />
+      <TextArea label="Background" name="background"/>
+      <footer>
+        <button type="button" on.click={on.close()}>"Cancel"</button>
+        <button class="primary">"Start"</button>
+      </footer>
+    </form>
+  </FormDialog>
+}

@@ -1,0 +1,10 @@
+// A worksheet, which is one choice among designs.
+
+pub type Question = Text
+  where not it.is_blank() and it.char_count() <= 120, "Enter a question of up to 120 characters."
+
+pub type Paragraph = Text where it.char_count() <= 1_000, "Keep this to 1,000 characters."
+
+pub data Topic { question: Question, background: Paragraph = "" }
+
+pub data Worksheet { topic: Topic, started: Moment }
