@@ -1,4 +1,5 @@
 // A worksheet, which is one choice among designs.
+import ../share/figures { Figures }
 
 pub type Question = Text
   where not it.is_blank() and it.char_count() <= 120, "Enter a question of up to 120 characters."
@@ -7,4 +8,4 @@ pub type Paragraph = Text where it.char_count() <= 1_000, "Keep this to 1,000 ch
 
 pub data Topic { question: Question, background: Paragraph = "" }
 
-pub data Worksheet { topic: Topic, started: Moment }
+pub data Worksheet { topic: Topic, started: Moment, figures: Figures = Figures {} }
