@@ -1,0 +1,96 @@
+// The scores that are still uncertain and still matter, and what finding one out would change.
+import ./figures { Cell, Estimate, Figures, Mark, Weight }
+import ./standings { Total, Totals }
+
+pub data Unknown { key cell: Cell, weight: Weight, low: Mark, high: Mark }
+
+// How many points this score can move its option's total by.
+pub fn Unknown.weighted_width(self) -> Int { @weight * (@high - @low) }
+
+// Whether this is one of the worksheet's scores, and isn't yet known exactly.
+spec fn is_open(unknown: Unknown, figures: Figures) -> Bool {
+  figures.criteria.get(unknown.cell.criterion_id)?.weight == unknown.weight
+    and figures.estimate(unknown.cell).low == unknown.low
+    and figures.estimate(unknown.cell).high == unknown.high
+    and unknown.low < unknown.high
+}
+
+// The unknowns that could still change the winner, widest first. Those are the open ranges of the
+// options in the running, as long as there's more than one such option.
+pub fn ranked(figures: Figures) -> List<Unknown> {
+  spec running = standings.contenders(standings.totals(figures))
+  claim every i in 1..result.size {
+    result[i - 1].weight * (result[i - 1].high - result[i - 1].low)
+      >= result[i].weight * (result[i].high - result[i].low)
+  }
+
+  claim every unknown: Unknown {
+    result.has(unknown)
+      == (running.size > 1 and running.has(unknown.cell.option_id) and is_open(unknown, figures))
+  }
+
+  contenders = standings.contenders(standings.totals(figures))
+  if contenders.size < 2 { return [] }
+  open_ranges(figures, contenders).sorted_by(unknown => -unknown.weighted_width())
+}
+
+fn open_ranges(figures: Figures, option_ids: [Text]) -> List<Unknown> {
+  claim every unknown: Unknown {
+    result.has(unknown) == (option_ids.has(unknown.cell.option_id) and is_open(unknown, figures))
+  }
+
+  var found = List<Unknown>()
+  for done, option_id in option_ids {
+    invariant every unknown: Unknown {
+      found.has(unknown)
+        == (option_ids[..done].has(unknown.cell.option_id) and is_open(unknown, figures))
+    }
+
+    found.append(open_ranges_of(figures, option_id))
+  }
+
+  found
+}
+
+fn open_ranges_of(figures: Figures, option_id: Str) -> List<Unknown> {
+  claim every unknown: Unknown {
+    result.has(unknown) == (unknown.cell.option_id == option_id and is_open(unknown, figures))
+  }
+
+  figures.criteria.filter_map((criterion_id, criterion) => {
+    cell = Cell { option_id, criterion_id }
+    Estimate { low, high, .. } = figures.estimate(cell)
+    if low < high { Unknown { cell, weight: criterion.weight, low, high } } else { none }
+  })
+}
+
+// The totals as they'd be if this score turned out to be `mark`.
+pub fn Unknown.settled_at(self, mark: Int, take totals: Totals) -> Totals {
+  if edit totals.get(@cell.option_id) is some(total) {
+    total.worst += @weight * (mark - @low)
+    total.best -= @weight * (@high - mark)
+  }
+
+  totals
+}
+
+// The options that would drop out of the running if this score turned out to be `mark`.
+pub fn Unknown.would_rule_out(self, mark: Int, totals: Totals) -> List<Text> {
+  settled = @settled_at(mark, totals)
+  standings.contenders(totals).filter(id => standings.is_ruled_out(settled, id))
+}
+
+// A result that would rule out an option. If that's the unknown's own option, any lower mark would
+// too, and if it's a rival, any higher one would.
+pub data TippingPoint { key loser_id: Text, mark: Int }
+
+pub fn Unknown.tipping_points(self, totals: Totals) -> List<TippingPoint> {
+  var marks = Map<Text, Int>()  // by the loser's id
+  for mark in @low..=@high {
+    for id in @would_rule_out(mark, totals) {
+      if id == @cell.option_id or not marks.has(id) { marks[id] = mark }
+    }
+  }
+
+  marks.map((loser_id, mark) => TippingPoint { loser_id, mark })
+}
