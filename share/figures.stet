@@ -2,6 +2,7 @@
 // The whole team may see all of this, so the server saves it and the page draws it in one shape.
 
 pub const top_mark = 10
+pub const max_options = 10
 
 // A form shows the message that follows each `where`.
 pub type Mark = Int where 0 <= it <= top_mark, "Enter a whole number from 0 to 10."
@@ -48,4 +49,12 @@ pub fn Figures.estimate(self, cell: Cell) -> Estimate {
   }
 
   @scores.get(cell)?.estimate else Estimate {}
+}
+
+// An option or a criterion, with the scores that would go with it if it were removed.
+pub data Removal { id: Text, name: Text, scores: Map<Cell, Score> }
+
+pub fn Figures.option_removal(self, id: Str) -> Removal {
+  name = @options.get(id)?.name else ""
+  Removal { id, name, scores: @scores.filter((cell, _) => cell.option_id == id) }
 }

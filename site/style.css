@@ -28,3 +28,9 @@
 .sign-in-again > .row { order: -1 }
 .sign-in-again::backdrop { background: var(--background) }
 fieldset[name=code] { display: contents }
+
+/* What people have typed keeps its line breaks, and can't stretch the page. */
+.prose { max-width: 46rem; white-space: pre-line }
+main, dialog { overflow-wrap: anywhere }
+
+.row-buttons { display: inline-flex; flex: none }

@@ -17,8 +17,21 @@ pub fn worksheets(db: State, _user: User) -> List<(Text, Worksheet)> {
   db.worksheets.all().reversed().map(row => (row.key(), row.value()))
 }
 
+pub fn worksheet(db: State, _user: User, id: Str) -> Worksheet { find(db, id) }
+
+fn find(db: State, id: Str) -> Worksheet {
+  db.worksheets.get(id)
+    else fail calls.not_found("There's no such worksheet. It may have been deleted.")
+}
+
 // ## Changing
 
 pub fn check_is_chief(tx: Tx) {
   if tx.role < Role.chief.rank() { fail calls.forbidden("Only the chief engineer can do that.") }
+}
+
+// Returns a worksheet whose question, options or criteria the caller is about to change.
+pub fn worksheet_to_lead(db: State, tx: Tx, id: Str) -> Worksheet {
+  check_is_chief(tx)
+  find(db, id)
 }

@@ -42,6 +42,12 @@ test "a visitor can't tell that there's a worksheet" with scenarios {
   })
 }
 
+// What a specialist may use follows `except`, so that a route that's added later is refused too.
+const only_for_chiefs = """
+  /_calls/* except /_calls/account/* /_calls/reset/* /_calls/sign_out /_calls/worksheets/list
+  /_calls/session /_calls/worksheets/one
+  """
+
 // This is called for each of two users, on one server. If the test can't make an export work, it
 // prints a line to add here, and a release waits for that.
 fn set_up_users(name: Str) -> Customer {
@@ -51,7 +57,7 @@ fn set_up_users(name: Str) -> Customer {
   Customer {
     people: [user],
     staff: [copy chief],
-    staff_only: ["/_calls/people/* /_calls/worksheets/start"],
+    staff_only: [only_for_chiefs],
     refused: [(signed_out, "/_calls/account/me /_calls/worksheets/*")],
     leavers: [(leaver, chief.new_call(Server.people.set_disabled(leaver_id, true)))],
   }

@@ -1,5 +1,6 @@
 // A worksheet, which is one choice among designs.
-import ../share/figures { Figures }
+import calls
+import ../share/figures { Figures, Option }
 
 pub type Question = Text
   where not it.is_blank() and it.char_count() <= 120, "Enter a question of up to 120 characters."
@@ -9,3 +10,7 @@ pub type Paragraph = Text where it.char_count() <= 1_000, "Keep this to 1,000 ch
 pub data Topic { question: Question, background: Paragraph = "" }
 
 pub data Worksheet { topic: Topic, started: Moment, figures: Figures = Figures {} }
+
+pub fn Worksheet.option(self, id: Str) -> Option {
+  @figures.options.get(id) else fail calls.not_found("That option has been removed.")
+}

@@ -1,5 +1,7 @@
-// Listing worksheets, and starting one.
+// Listing, reading and starting worksheets.
+import calls { Edit }
 import server/backend { Tx, User }
+import ../share/figures { Figures }
 import ./access
 import ./state { State }
 import ./worksheet { Topic, Worksheet }
@@ -11,10 +13,25 @@ export query list(user: User, db: State) -> List<Summary> {
     .map(((id, sheet)) => Summary { id, question: sheet.topic.question, started: sheet.started })
 }
 
+// A worksheet as one person sees it.
+pub data Sheet { id: Text, topic: Topic, figures: Figures, may_lead: Bool }
+
+export query one(user: User, db: State, id: Text) -> Sheet {
+  Worksheet { topic, figures, .. } = access.worksheet(db, user, id)
+  Sheet { id, topic, figures, may_lead: access.is_chief(user) }
+}
+
 // Returns the new worksheet's id.
 export mutation start(edit db: State, edit tx: Tx, topic: Topic) -> Text {
   access.check_is_chief(tx)
   id = tx.new_id()
   db.worksheets.insert(id, Worksheet { topic, started: tx.now })
   id
+}
+
+export mutation set_topic(edit db: State, edit tx: Tx, id: Text, change: Edit<Topic>) -> Topic {
+  var sheet = access.worksheet_to_lead(db, tx, id)
+  sheet.topic = change.over(sheet.topic)
+  db.worksheets.put(id, sheet)
+  sheet.topic
 }

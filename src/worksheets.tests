@@ -1,9 +1,14 @@
 import test_tabs { css }
-import server/scenarios
+import server/scenarios { TestClient }
 import ./account { joined, signed_in }
 import ./main { play }
 
 with scenarios
+
+// Starts an empty worksheet, and returns its id.
+pub fn new_sheet(chief: TestClient) -> Text {
+  chief.send(Server.worksheets.start(Topic { question: "Which radio?" }))
+}
 
 test "the chief engineer starts worksheets, and a specialist sees the newest first" with test_tabs {
   play(() => {
@@ -27,5 +32,28 @@ test "a specialist can't start a worksheet" with test_tabs {
     expect not ann.open_tab("/").is_visible("New worksheet")
     expect ann.send(Server.worksheets.start(Topic { question: "Which radio?" })) fails e
       and e.message == "Only the chief engineer can do that."
+  })
+}
+
+test "an edit of the question doesn't overwrite another unseen" with test_tabs {
+  play(() => {
+    chief = signed_in("chief")
+    address = "/worksheets/{new_sheet(chief)}"
+    (laptop, phone) = (chief.open_tab(address), chief.open_tab(address, browser: "phone"))
+    laptop.click("Edit question")
+    phone.click("Edit question")
+    laptop.type("Question", "Which modem?")
+    phone.type("Question", "Which antenna?")
+    laptop.click("Save")
+    phone.click("Save")
+    expect phone.has_text(css("dialog"), "This changed to “Which modem?” while you were editing")
+    expect laptop.texts(css("h1")) == ["Which modem?"]
+  })
+}
+
+test "an address with no worksheet says so" with test_tabs {
+  play(() => {
+    tab = joined("ann").open_tab("/worksheets/nothing")
+    expect tab.is_visible("There's no such worksheet. It may have been deleted.")
   })
 }

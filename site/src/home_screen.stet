@@ -1,9 +1,10 @@
 // The first screen, which lists the team's worksheets.
 import icons { Icon }
 import locale
+import router
 import ../../src/account
 import ../../src/worksheets { Summary }
-import ./layout { Field, FormDialog, Shell, TextArea }
+import ./layout { Field, FormButtons, FormDialog, Shell, TextArea }
 
 view Home() at "/" in Shell {
   live me = await Server.account.me()
@@ -31,7 +32,7 @@ view Home() at "/" in Shell {
 
 view WorksheetCard(summary: Summary) {
   <li class="card stack">
-    <h3>{summary.question}</h3>
+    <h3><a href="/worksheets/{summary.id}">{summary.question}</a></h3>
     <small class="muted">"Started {locale.date_time(summary.started)}"</small>
   </li>
 }
@@ -40,8 +41,8 @@ view StartDialog(on.close) {
   <FormDialog title="New worksheet" on.close={on.close()}>
     <form
       on.submit={
-        _ = await Server.worksheets.start(form)
-        on.close()
+        id = await Server.worksheets.start(form)
+        router.push("/worksheets/{id}?tab=setup")
       }
     >
       <Field
@@ -52,10 +53,7 @@ view StartDialog(on.close) {
         autofocus
       />
       <TextArea label="Background" name="background"/>
-      <footer>
-        <button type="button" on.click={on.close()}>"Cancel"</button>
-        <button class="primary">"Start"</button>
-      </footer>
+      <FormButtons submit="Start" on.cancel={on.close()}/>
     </form>
   </FormDialog>
 }

@@ -1,0 +1,70 @@
+// One worksheet, with a tab for each way of looking at it.
+import editing { Draft }
+import icons { Icon }
+import widgets/tabs
+import ../../src/worksheets { Sheet }
+import ./layout { Field, FormButtons, FormDialog, Shell, TextArea }
+import ./option_list { OptionList }
+
+table Tab | title: Str {
+  setup   | "Setup"
+}
+
+view WorksheetScreen(id: Text, edit tab: Tab = :setup) at "/worksheets/{id}" in Shell {
+  live sheet = await Server.worksheets.one(id)
+
+  <title>{@sheet.topic.question}</title>
+  <Heading sheet={@sheet}/>
+  <tabs.Tabs
+    id="sheet"
+    aria-label="Worksheet"
+    items={Tab.all}
+    selected={@tab}
+    on.select={@tab = value}
+  >
+    view label(it) { {it.title} }
+  </tabs.Tabs>
+  <tabs.Panel id="sheet" class="stack tab-panel">
+    match @tab {
+      :setup => <OptionList sheet={@sheet}/>
+    }
+  </tabs.Panel>
+}
+
+view Heading(sheet: Sheet) {
+  var is_editing = false
+
+  <header>
+    <hgroup>
+      <h1>{sheet.topic.question}</h1>
+      if not sheet.topic.background.is_blank() { <p class="prose">{sheet.topic.background}</p> }
+    </hgroup>
+    if sheet.may_lead {
+      <button class="ghost" on.click={@is_editing = true}>
+        <Icon name={icons.pencil}/>"Edit question"
+      </button>
+    }
+  </header>
+  if @is_editing {
+    <TopicDialog sheet={sheet} on.close={@is_editing = false}/>
+  }
+}
+
+view TopicDialog(sheet: Sheet, on.close) {
+  var draft = Draft.of(sheet.topic)
+
+  <FormDialog title="Edit the question" on.close={on.close()}>
+    <form
+      edits={edit @draft}
+      key={sheet.id}
+      on.submit={
+        await Server.worksheets.set_topic(sheet.id, form)
+        on.close()
+      }
+    >
+      <Field label="Question" value={edit @draft.question} required autofocus/>
+      <TextArea label="Background" value={edit @draft.background}/>
+      <FormButtons submit="Save" on.cancel={on.close()}/>
+    </form>
+  </FormDialog>
+}

@@ -1,0 +1,56 @@
+// The designs that a worksheet chooses among. Only the chief engineer changes them.
+import calls { Edit, Seen }
+import unicode
+import server/backend { Tx }
+import ../share/figures { Figures, Option, Removal, max_options }
+import ./access
+import ./state { State }
+
+// Returns the new option's id.
+export mutation add(edit db: State, edit tx: Tx, sheet_id: Text, option: Option) -> Text {
+  var sheet = access.worksheet_to_lead(db, tx, sheet_id)
+  if sheet.figures.options.size >= max_options {
+    fail calls.invalid("A worksheet can have up to {max_options} options.")
+  }
+
+  id = tx.new_id()
+  check_name_is_free(sheet.figures, id, option.name)
+  sheet.figures.options[id] = option
+  db.worksheets.put(sheet_id, sheet)
+  id
+}
+
+export mutation update(
+  edit db: State,
+  edit tx: Tx,
+  sheet_id: Text,
+  id: Text,
+  change: Edit<Option>,
+) -> Option {
+  var sheet = access.worksheet_to_lead(db, tx, sheet_id)
+  option = change.over(sheet.option(id))
+  check_name_is_free(sheet.figures, id, option.name)
+  sheet.figures.options[id] = option
+  db.worksheets.put(sheet_id, sheet)
+  option
+}
+
+// This is refused if the option has been given a score that the chief engineer hasn't seen.
+export mutation remove(edit db: State, edit tx: Tx, sheet_id: Text, seen: Seen<Removal>) {
+  var sheet = access.worksheet_to_lead(db, tx, sheet_id)
+  id = seen.value.id
+  if not sheet.figures.options.has(id) { return }
+  seen.check_unchanged(sheet.figures.option_removal(id))
+  sheet.figures.options.retain((other_id, _) => other_id != id)
+  sheet.figures.scores.retain((cell, _) => cell.option_id != id)
+  db.worksheets.put(sheet_id, sheet)
+}
+
+fn check_name_is_free(figures: Figures, id: Str, name: Str) {
+  name_key = unicode.name_key(name)
+  if figures.options.any(
+    (other_id, it) => other_id != id and unicode.name_key(it.name) == name_key
+  ) {
+    fail calls.invalid("Another option has that name.", field: "name")
+  }
+}

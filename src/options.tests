@@ -1,0 +1,84 @@
+import test_tabs { css }
+import server/scenarios
+import ./account { joined, signed_in }
+import ./main { play }
+import ./worksheets { new_sheet }
+
+with scenarios
+
+test "the chief engineer adds, edits and removes options" with test_tabs {
+  play(() => {
+    chief = signed_in("chief")
+    tab = chief.open_tab("/worksheets/{new_sheet(chief)}?tab=setup")
+    expect tab.is_visible("There are no options yet.")
+    for name in ["LoRa", "Wi-Fi", "LTE", "Zigbee"] {
+      tab.click("Add an option")
+      tab.type("Name", name)
+      tab.click("Add")
+    }
+
+    tab.click("Edit Wi-Fi")
+    tab.type("Name", "Wi-Fi 6")
+    tab.click("Save")
+    tab.click("Remove LoRa")
+    expect tab.is_visible("Nobody has scored it yet.")
+    tab.click("Remove")
+    expect tab.texts(css(".options strong")) == ["Wi-Fi 6", "LTE", "Zigbee"]
+  })
+}
+
+test "two options can't share a name, and what was typed stays" with test_tabs {
+  play(() => {
+    chief = signed_in("chief")
+    id = new_sheet(chief)
+    _ = chief.send(Server.options.add(id, Option { name: "LoRa" }))
+    tab = chief.open_tab("/worksheets/{id}?tab=setup")
+    tab.click("Add an option")
+    tab.type("Name", " lora ")
+    tab.click("Add")
+    expect tab.is_visible("Another option has that name.") and tab.value("Name") == " lora "
+  })
+}
+
+test "an option is added once, whatever the network does" with test_tabs {
+  play(() => {
+    chief = signed_in("chief")
+    tab = chief.open_tab("/worksheets/{new_sheet(chief)}?tab=setup")
+    tab.click("Add an option")
+    tab.type("Name", "LoRa")
+    tab.set_network(each(:lost_request(1), :lost_reply(1), :repeat(5s)))
+    tab.click("Add")
+    scenarios.wait(45s)
+    expect tab.texts(css(".options strong")) == ["LoRa"] and tab.count(css("dialog")) == 0
+  })
+}
+
+test "the eleventh option is refused" {
+  play(() => {
+    chief = signed_in("chief")
+    id = new_sheet(chief)
+    for n in 1..=10 {
+      _ = chief.send(Server.options.add(id, Option { name: "Design {n}" }))
+    }
+
+    expect chief.send(Server.options.add(id, Option { name: "One more" })) fails e
+      and e.message == "A worksheet can have up to 10 options."
+  })
+}
+
+test "a specialist sees the options, but can't change them" with test_tabs {
+  play(() => {
+    (chief, ann, lora) = (signed_in("chief"), joined("ann"), Option { name: "LoRa" })
+    id = new_sheet(chief)
+    lora_id = chief.send(Server.options.add(id, lora))
+    tab = ann.open_tab("/worksheets/{id}?tab=setup")
+    expect tab.is_visible("LoRa")
+    expect not tab.is_visible(each("Add an option", "Edit LoRa", "Remove LoRa"))
+
+    removal = ann.send(Server.worksheets.one(id)).figures.option_removal(lora_id)
+    expect ann.send(Server.options.add(id, Option { name: "LTE" })) fails e and e.kind is :forbidden
+    expect ann.send(Server.options.update(id, lora_id, Edit.of(lora, lora))) fails e
+      and e.kind is :forbidden
+    expect ann.send(Server.options.remove(id, Seen.of(removal))) fails e and e.kind is :forbidden
+  })
+}
