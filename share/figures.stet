@@ -3,6 +3,7 @@
 
 pub const top_mark = 10
 pub const max_options = 10
+pub const max_criteria = 20
 
 // A form shows the message that follows each `where`.
 pub type Mark = Int where 0 <= it <= top_mark, "Enter a whole number from 0 to 10."
@@ -57,4 +58,9 @@ pub data Removal { id: Text, name: Text, scores: Map<Cell, Score> }
 pub fn Figures.option_removal(self, id: Str) -> Removal {
   name = @options.get(id)?.name else ""
   Removal { id, name, scores: @scores.filter((cell, _) => cell.option_id == id) }
+}
+
+pub fn Figures.criterion_removal(self, id: Str) -> Removal {
+  name = @criteria.get(id)?.name else ""
+  Removal { id, name, scores: @scores.filter((cell, _) => cell.criterion_id == id) }
 }

@@ -34,3 +34,7 @@ fieldset[name=code] { display: contents }
 main, dialog { overflow-wrap: anywhere }
 
 .row-buttons { display: inline-flex; flex: none }
+.field-pair { display: grid; grid-template-columns: 1fr 1fr; align-items: start; gap: 1rem }
+
+/* A second line under a name. */
+.detail { display: block; color: var(--muted-foreground); font-weight: normal }

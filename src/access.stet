@@ -19,6 +19,11 @@ pub fn worksheets(db: State, _user: User) -> List<(Text, Worksheet)> {
 
 pub fn worksheet(db: State, _user: User, id: Str) -> Worksheet { find(db, id) }
 
+// Everyone's name, by user id. Email addresses are only in people.stet.
+pub fn names(db: State, _user: User) -> Map<Text, Text> {
+  Map.of_pairs(db.names.all().map(row => (row.key(), Text(row.value()))))
+}
+
 fn find(db: State, id: Str) -> Worksheet {
   db.worksheets.get(id)
     else fail calls.not_found("There's no such worksheet. It may have been deleted.")

@@ -17,6 +17,11 @@ export query me(user: User, db: State) -> Me {
   Me { name, is_chief: access.is_chief(user) }
 }
 
+// The ids of everyone who hasn't left, including those who have yet to accept an invitation.
+export query team(_user: User) -> List<Text> {
+  database.members().list().items.filter(member => not member.disabled).map(member => member.id)
+}
+
 // The page calls this twice: the first call mails a code, and the second brings it. Without that, a
 // stranger could take someone's address, and be given their records by someone who goes by it. The
 // function that's passed last runs in the transaction that adds the user. It can refuse them or

@@ -1,6 +1,6 @@
 // A worksheet, which is one choice among designs.
 import calls
-import ../share/figures { Figures, Option }
+import ../share/figures { Criterion, Figures, Option }
 
 pub type Question = Text
   where not it.is_blank() and it.char_count() <= 120, "Enter a question of up to 120 characters."
@@ -13,4 +13,8 @@ pub data Worksheet { topic: Topic, started: Moment, figures: Figures = Figures {
 
 pub fn Worksheet.option(self, id: Str) -> Option {
   @figures.options.get(id) else fail calls.not_found("That option has been removed.")
+}
+
+pub fn Worksheet.criterion(self, id: Str) -> Criterion {
+  @figures.criteria.get(id) else fail calls.not_found("That criterion has been removed.")
 }

@@ -14,11 +14,17 @@ export query list(user: User, db: State) -> List<Summary> {
 }
 
 // A worksheet as one person sees it.
-pub data Sheet { id: Text, topic: Topic, figures: Figures, may_lead: Bool }
+pub data Sheet {
+  id: Text,
+  topic: Topic,
+  figures: Figures,
+  names: Map<Text, Text>,  // by user id
+  may_lead: Bool,
+}
 
 export query one(user: User, db: State, id: Text) -> Sheet {
   Worksheet { topic, figures, .. } = access.worksheet(db, user, id)
-  Sheet { id, topic, figures, may_lead: access.is_chief(user) }
+  Sheet { id, topic, figures, names: access.names(db, user), may_lead: access.is_chief(user) }
 }
 
 // Returns the new worksheet's id.

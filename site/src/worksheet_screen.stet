@@ -3,6 +3,7 @@ import editing { Draft }
 import icons { Icon }
 import widgets/tabs
 import ../../src/worksheets { Sheet }
+import ./criteria_table { CriteriaTable }
 import ./layout { Field, FormButtons, FormDialog, Shell, TextArea }
 import ./option_list { OptionList }
 
@@ -26,7 +27,10 @@ view WorksheetScreen(id: Text, edit tab: Tab = :setup) at "/worksheets/{id}" in 
   </tabs.Tabs>
   <tabs.Panel id="sheet" class="stack tab-panel">
     match @tab {
-      :setup => <OptionList sheet={@sheet}/>
+      :setup => {
+        <OptionList sheet={@sheet}/>
+        <CriteriaTable sheet={@sheet}/>
+      }
     }
   </tabs.Panel>
 }

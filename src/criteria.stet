@@ -1,0 +1,70 @@
+// What a worksheet's options are judged on, how much each criterion counts, and who scores it. Only
+// the chief engineer changes these.
+import calls { Edit, Seen }
+import unicode
+import server/backend { Tx }
+import ../share/figures { Criterion, Figures, Removal, max_criteria }
+import ./access
+import ./state { State }
+
+// Returns the new criterion's id.
+export mutation add(edit db: State, edit tx: Tx, sheet_id: Text, criterion: Criterion) -> Text {
+  var sheet = access.worksheet_to_lead(db, tx, sheet_id)
+  if sheet.figures.criteria.size >= max_criteria {
+    fail calls.invalid("A worksheet can have up to {max_criteria} criteria.")
+  }
+
+  id = tx.new_id()
+  check_name_is_free(sheet.figures, id, criterion.name)
+  check_is_on_team(tx, criterion.specialist_id)
+  sheet.figures.criteria[id] = criterion
+  db.worksheets.put(sheet_id, sheet)
+  id
+}
+
+export mutation update(
+  edit db: State,
+  edit tx: Tx,
+  sheet_id: Text,
+  id: Text,
+  change: Edit<Criterion>,
+) -> Criterion {
+  var sheet = access.worksheet_to_lead(db, tx, sheet_id)
+  saved = sheet.criterion(id)
+  criterion = change.over(saved)
+  check_name_is_free(sheet.figures, id, criterion.name)
+  if criterion.specialist_id != saved.specialist_id {
+    check_is_on_team(tx, criterion.specialist_id)
+  }
+
+  sheet.figures.criteria[id] = criterion
+  db.worksheets.put(sheet_id, sheet)
+  criterion
+}
+
+// This is refused if the criterion has been given a score that the chief engineer hasn't seen.
+export mutation remove(edit db: State, edit tx: Tx, sheet_id: Text, seen: Seen<Removal>) {
+  var sheet = access.worksheet_to_lead(db, tx, sheet_id)
+  id = seen.value.id
+  if not sheet.figures.criteria.has(id) { return }
+  seen.check_unchanged(sheet.figures.criterion_removal(id))
+  sheet.figures.criteria.retain((other_id, _) => other_id != id)
+  sheet.figures.scores.retain((cell, _) => cell.criterion_id != id)
+  db.worksheets.put(sheet_id, sheet)
+}
+
+fn check_name_is_free(figures: Figures, id: Str, name: Str) {
+  name_key = unicode.name_key(name)
+  if figures.criteria.any(
+    (other_id, it) => other_id != id and unicode.name_key(it.name) == name_key
+  ) {
+    fail calls.invalid("Another criterion has that name.", field: "name")
+  }
+}
+
+fn check_is_on_team(tx: Tx, specialist_id: Text?) {
+  id = specialist_id else return
+  if tx.members.get(id)?.disabled != false {
+    fail calls.invalid("That person isn't on the team any more.", field: "specialist_id")
+  }
+}

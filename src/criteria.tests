@@ -1,0 +1,105 @@
+import test_tabs { BrowserTab, css }
+import server/scenarios
+import ./account { signed_in }
+import ./main { play }
+import ./people { invited }
+import ./worksheets { new_sheet }
+
+with scenarios
+
+fn add_by_form(tab: BrowserTab, name: Str, weight: Str, specialist: Str) {
+  tab.click("Add a criterion")
+  tab.type("Name", name)
+  tab.type("Weight", weight)
+  tab.type("Scored by", specialist)
+  tab.click("Add")
+}
+
+test "the chief engineer sets the criteria, their weights and who scores them" with test_tabs {
+  play(() => {
+    (chief, _, _) = (signed_in("chief"), invited("ann"), invited("bo"))
+    tab = chief.open_tab("/worksheets/{new_sheet(chief)}?tab=setup")
+    expect tab.is_visible("There are no criteria yet.")
+    add_by_form(tab, "Cost", "9", "ann")
+    add_by_form(tab, "Range", "1", "Nobody yet")
+    add_by_form(tab, "Power", "5", "ann")
+
+    tab.click("Edit Power")
+    tab.type("Weight", "2")
+    tab.type("Scored by", "bo")
+    tab.click("Save")
+    tab.click("Remove Cost")
+    tab.click("Remove")
+    expect tab.texts(css(".criteria td"))
+      == ["Range", "1", "33%", "Nobody yet", "", "Power", "2", "67%", "bo", ""]
+  })
+}
+
+test "a weight has to be a whole number from 1 to 100" with test_tabs {
+  play(() => {
+    chief = signed_in("chief")
+    id = new_sheet(chief)
+    tab = chief.open_tab("/worksheets/{id}?tab=setup")
+    add_by_form(tab, "Cost", each("0", "-3", "101"), "Nobody yet")
+    expect tab.is_visible("Enter a whole number from 1 to 100.")
+    expect chief.send(Server.worksheets.one(id)).figures.criteria.is_empty()
+  })
+}
+
+test "a repeated name and a 21st criterion are refused" {
+  play(() => {
+    chief = signed_in("chief")
+    id = new_sheet(chief)
+    _ = chief.send(Server.criteria.add(id, unassigned("Cost")))
+    expect chief.send(Server.criteria.add(id, unassigned("COST"))) fails e
+      and e.message == "Another criterion has that name."
+    for n in 2..=20 {
+      _ = chief.send(Server.criteria.add(id, unassigned("Criterion {n}")))
+    }
+
+    expect chief.send(Server.criteria.add(id, unassigned("One more"))) fails e
+      and e.message == "A worksheet can have up to 20 criteria."
+  })
+}
+
+fn unassigned(name: Str) -> Criterion { Criterion { name, weight: 1, specialist_id: none } }
+
+test "someone who has left is pointed out, and is given nothing new" with test_tabs {
+  play(() => {
+    (chief, (_, ann_id)) = (signed_in("chief"), invited("ann"))
+    id = new_sheet(chief)
+    _ = chief.send(Server.criteria.add(id, Criterion {
+      ..unassigned("Cost"),
+      specialist_id: ann_id,
+    }))
+
+    chief.send(Server.people.set_disabled(ann_id, true))
+    for specialist_id in [copy ann_id, "nobody"] {
+      adding = Server.criteria.add(id, Criterion { ..unassigned("Power"), specialist_id })
+      expect chief.send(adding) fails e and e.message == "That person isn't on the team any more."
+    }
+
+    tab = chief.open_tab("/worksheets/{id}?tab=setup")
+    tab.click("Edit Cost")
+    tab.type("Weight", "4")
+    tab.click("Save")
+    expect tab.texts(css(".criteria td")) == ["Cost", "4", "100%", "ann Has left", ""]
+  })
+}
+
+test "a specialist can't change a criterion, even her own" with test_tabs {
+  play(() => {
+    (chief, (ann, ann_id)) = (signed_in("chief"), invited("ann"))
+    (id, cost) = (new_sheet(chief), Criterion { ..unassigned("Cost"), specialist_id: ann_id })
+    cost_id = chief.send(Server.criteria.add(id, cost))
+    tab = ann.open_tab("/worksheets/{id}?tab=setup")
+    expect tab.texts(css(".criteria td")) == ["Cost", "1", "100%", "ann"]
+    expect not tab.is_visible("Add a criterion")
+
+    heavier = Edit.of(cost, Criterion { ..cost, weight: 100 })
+    removal = ann.send(Server.worksheets.one(id)).figures.criterion_removal(cost_id)
+    expect ann.send(Server.criteria.add(id, unassigned("Power"))) fails e and e.kind is :forbidden
+    expect ann.send(Server.criteria.update(id, cost_id, heavier)) fails e and e.kind is :forbidden
+    expect ann.send(Server.criteria.remove(id, Seen.of(removal))) fails e and e.kind is :forbidden
+  })
+}
