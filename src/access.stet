@@ -3,11 +3,15 @@
 
 import calls
 import server/backend { Tx, User }
+import ../share/figures { Cell, Criterion }
 import ./roles { Role }
 import ./state { State }
 import ./worksheet { Worksheet }
 
 pub fn is_chief(user: User) -> Bool { user.role >= Role.chief.rank() }
+
+// Being the chief engineer makes no difference to this.
+pub fn may_score(user_id: Str, criterion: Criterion) -> Bool { criterion.specialist_id == user_id }
 
 // ## Reading
 // Everyone who is signed in was invited to the team, and may read every worksheet.
@@ -39,4 +43,23 @@ pub fn check_is_chief(tx: Tx) {
 pub fn worksheet_to_lead(db: State, tx: Tx, id: Str) -> Worksheet {
   check_is_chief(tx)
   find(db, id)
+}
+
+// Returns a worksheet in which the caller is about to give this score.
+pub fn worksheet_to_score(db: State, tx: Tx, id: Str, cell: Cell) -> Worksheet {
+  // The rules would all hold if every score were refused, so this claims exactly when one isn't.
+  claim succeeds
+    == (db.worksheets.row(id) is some(saved)
+      and saved.figures.options.has(cell.option_id)
+      and saved.figures.criteria.get(cell.criterion_id) is some(assigned)
+      and assigned.specialist_id == tx.user_id)
+
+  sheet = find(db, id)
+  _ = sheet.option(cell.option_id)
+  criterion = sheet.criterion(cell.criterion_id)
+  if not may_score(tx.user_id, criterion) {
+    fail calls.forbidden("{criterion.name} isn't assigned to you, so you can't change its scores.")
+  }
+
+  sheet
 }

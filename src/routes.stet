@@ -7,6 +7,7 @@ import ./criteria
 import ./options
 import ./people
 import ./reset
+import ./scores
 import ./state { database }
 import ./worksheets
 
@@ -24,6 +25,7 @@ pub fn add(edit router: backend.Router) {
   options.add_routes(edit router)
   people.add_routes(edit router)
   reset.add_routes(edit router)
+  scores.add_routes(edit router)
   worksheets.add_routes(edit router)
   backend.add_sign_out(edit router, database)
   router.background(() => account_mail.send_codes(database))

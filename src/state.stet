@@ -4,6 +4,7 @@ import server/members
 import server/saved_state
 import server/store
 import ./roles { Role }
+import ./rules
 import ./worksheet { Worksheet }
 
 // A form shows the message that follows each `where`.
@@ -43,8 +44,19 @@ pub State is saved_state.Stored {
     only_own_name = names.all_changes(before.names, (member_id, _, _) => member_id == tx.user_id)
     tx.guard_rule("only a chief engineer sets someone else's name", only_own_name or is_chief)
 
-    chief_leads = is_chief or worksheets.all_changes(before.worksheets, (_, _, _) => false)
+    chief_leads = is_chief
+      or worksheets.all_changes(
+        before.worksheets,
+        (_, was, now) => rules.changes_only_scores(was, now),
+      )
     kept_chief_leads = tx.keeps_rule("only a chief engineer sets up a worksheet", chief_leads)
     proved require kept_chief_leads
+
+    own_scores = worksheets.all_changes(before.worksheets, (_, was, now) => {
+      rules.writes_only_own_scores(was, now, tx.user_id) and rules.keeps_scores(was, now)
+    })
+
+    kept_own_scores = tx.keeps_rule("only a criterion's specialist changes its scores", own_scores)
+    proved require kept_own_scores
   }
 }

@@ -1,9 +1,14 @@
 // These tests break each rule in `State.rules` on purpose. The mutations never do, so nothing else
 // would notice if a rule were weakened or removed.
+import ../share/figures { Cell, Criterion, Estimate, Option, Score, figures_of }
 import ./worksheet { Topic }
 
+// Cost is Ann's to score, and Range is Bo's. Ann has scored LoRa.
 fn open_sheet() -> Worksheet {
-  Worksheet { topic: Topic { question: "Which radio?" }, started: Moment.epoch() }
+  var figures = figures_of(["LoRa", "LTE"], [("Cost", 3, ["7-9", ""]), ("Range", 1, [])])
+  figures.criteria["Cost"].specialist_id = "ann"
+  figures.criteria["Range"].specialist_id = "bo"
+  Worksheet { topic: Topic { question: "Which radio?" }, started: Moment.epoch(), figures }
 }
 
 // Returns whether the rules let someone make this edit, starting from a State with one worksheet.
@@ -18,6 +23,12 @@ fn is_allowed(user_id: Str, make_edit: fn(edit State)) -> Bool {
   tx.broken_rule is none
 }
 
+fn may_edit(user_id: Str, make_edit: fn(edit Worksheet)) -> Bool {
+  var sheet = open_sheet()
+  make_edit(edit sheet)
+  is_allowed(user_id, db => db.worksheets.put("1", sheet))
+}
+
 test "only a chief engineer sets someone else's name" {
   expect is_allowed(each("ann", "chief"), db => db.names.put("ann", "Ann"))
   expect not is_allowed("bo", db => db.names.put("ann", "Ann"))
@@ -25,6 +36,41 @@ test "only a chief engineer sets someone else's name" {
 
 test "only a chief engineer starts or deletes a worksheet" {
   user_id = each("ann", "chief")
-  expect is_allowed(user_id, db => db.worksheets.put("2", open_sheet())) == (user_id == "chief")
+  blank = Worksheet { topic: Topic { question: "Which case?" }, started: Moment.epoch() }
+  expect is_allowed(user_id, db => db.worksheets.put("2", blank)) == (user_id == "chief")
   expect is_allowed(user_id, db => db.worksheets.remove("1")) == (user_id == "chief")
+}
+
+test "only a chief engineer changes the question, an option, a weight or a specialist" {
+  user_id = each("ann", "chief")
+  is_chief = user_id == "chief"
+  expect may_edit(user_id, it => it.topic.question = "Which case?") == is_chief
+  expect may_edit(user_id, it => it.figures.options["LTE"] = Option { name: "5G" }) == is_chief
+  expect may_edit(user_id, it => it.figures.criteria["Cost"].weight = 9) == is_chief
+  expect may_edit(user_id, it => it.figures.criteria["Range"].specialist_id = "ann") == is_chief
+}
+
+fn cost_of(option_id: Str) -> Cell { Cell { option_id, criterion_id: "Cost" } }
+
+fn score_by(scorer_id: Str) -> Score {
+  Score { estimate: Estimate { low: 1, high: 2 }, scorer_id, given: Moment.epoch() }
+}
+
+test "only a criterion's specialist gives or changes its scores, and only in her own name" {
+  (user_id, scorer_id) = (each("ann", "bo", "chief"), each("ann", "bo", "chief"))
+  cell = cost_of(each("LoRa", "LTE"))
+  expect may_edit(user_id, it => it.figures.scores[cell] = score_by(scorer_id))
+    == (user_id == "ann" and scorer_id == "ann")
+}
+
+test "a new worksheet can't bring other people's scores with it" {
+  expect not is_allowed("chief", db => db.worksheets.put("2", open_sheet()))
+}
+
+test "a score goes only with its option or its criterion" {
+  expect not may_edit(each("ann", "bo", "chief"), it => it.figures.scores.clear())
+  expect may_edit("chief", it => {
+    it.figures.scores.clear()
+    it.figures.options.swap_remove("LoRa")
+  })
 }

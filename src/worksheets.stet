@@ -20,11 +20,19 @@ pub data Sheet {
   figures: Figures,
   names: Map<Text, Text>,  // by user id
   may_lead: Bool,
+  my_criteria: List<Text>,  // the ids of those that they may score
 }
 
 export query one(user: User, db: State, id: Text) -> Sheet {
   Worksheet { topic, figures, .. } = access.worksheet(db, user, id)
-  Sheet { id, topic, figures, names: access.names(db, user), may_lead: access.is_chief(user) }
+  Sheet {
+    id,
+    topic,
+    figures,
+    names: access.names(db, user),
+    may_lead: access.is_chief(user),
+    my_criteria: figures.criteria.filter((_, it) => access.may_score(user.id, it)).keys(),
+  }
 }
 
 // Returns the new worksheet's id.

@@ -1,0 +1,31 @@
+// How one change may take a worksheet from `before` to `after`. `State.rules` holds every mutation
+// to these, and no mutation calls them itself.
+import ../share/figures { Figures }
+import ./worksheet { Worksheet }
+
+// Whether nothing but the scores is different.
+pub fn changes_only_scores(before: Worksheet?, after: Worksheet?) -> Bool {
+  (some(was), some(now)) = (before, after) else return false
+  now == Worksheet { ..was, figures: Figures { ..was.figures, scores: now.figures.scores } }
+}
+
+// Whether each new or changed score is on one of the user's own criteria, and in her name.
+pub fn writes_only_own_scores(before: Worksheet?, after: Worksheet?, user_id: Str) -> Bool {
+  now = after else return true
+  now.figures.scores.all((cell, score) => {
+    (before is some(was) and was.figures.scores.get(cell) == score)
+      or (now.figures.criteria.get(cell.criterion_id) is some(criterion)
+        and criterion.specialist_id == user_id
+        and score.scorer_id == user_id)
+  })
+}
+
+// Whether every score is still there, unless its option or its criterion has gone.
+pub fn keeps_scores(before: Worksheet?, after: Worksheet?) -> Bool {
+  (some(was), some(now)) = (before, after) else return true
+  was.figures.scores.all((cell, _) => {
+    now.figures.scores.has(cell)
+      or not now.figures.options.has(cell.option_id)
+      or not now.figures.criteria.has(cell.criterion_id)
+  })
+}

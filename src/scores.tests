@@ -1,0 +1,167 @@
+import calls { ExportCall, Seen }
+import tasks
+import server/scenarios { TestClient, kill, start }
+import ../share/figures { Criterion, Figures, Option }
+import ./account { signed_in }
+import ./main { play }
+import ./people { invited }
+import ./worksheets { new_sheet }
+import ./options
+import ./criteria
+
+with scenarios
+
+// A team with a worksheet, for any scene to use. Its options are LoRa, LTE and Wi-Fi. Ann scores
+// Cost, which weighs 3, and Bo scores Range, which weighs 5.
+pub data Team { chief: TestClient, ann: TestClient, bo: TestClient, sheet_id: Text }
+
+pub fn new_team() -> Team {
+  (chief, (ann, ann_id), (bo, bo_id)) = (signed_in("chief"), invited("Ann"), invited("Bo"))
+  sheet_id = new_sheet(chief)
+  for name in ["LoRa", "LTE", "Wi-Fi"] {
+    _ = chief.send(Server.options.add(sheet_id, Option { name }))
+  }
+
+  for (name, weight, specialist_id) in [("Cost", 3, ann_id), ("Range", 5, bo_id)] {
+    _ = chief.send(Server.criteria.add(sheet_id, Criterion { name, weight, specialist_id }))
+  }
+
+  Team { chief, ann, bo, sheet_id }
+}
+
+pub fn Team.address(self, tab: Str) -> Text { "/worksheets/{@sheet_id}?tab={tab}" }
+
+pub fn Team.figures(self) -> Figures { @chief.send(Server.worksheets.one(@sheet_id)).figures }
+
+pub fn Team.cell(self, option: Str, criterion: Str) -> Cell {
+  figures = @figures()
+  Cell {
+    option_id: figures.options.filter((_, it) => it.name == option).keys()[0],
+    criterion_id: figures.criteria.filter((_, it) => it.name == criterion).keys()[0],
+  }
+}
+
+pub fn Team.scoring(
+  self,
+  option: Str,
+  criterion: Str,
+  low: Int,
+  high: Int,
+) -> ExportCall<Estimate> {
+  cell = @cell(option, criterion)
+  Server.scores.set(@sheet_id, cell, Edit.of(@figures().estimate(cell), Estimate { low, high }))
+}
+
+// Has the right specialist give a score.
+pub fn Team.score(self, option: Str, criterion: Str, low: Int, high: Int) {
+  specialist = if criterion == "Cost" { @ann } else { @bo }
+  _ = specialist.send(@scoring(option, criterion, low, high))
+}
+
+pub fn Team.change_criterion(self, name: Str, make_edit: fn(edit Criterion)) {
+  id = @cell("LTE", name).criterion_id
+  saved = copy @figures().criteria[id]
+  var changed = copy saved
+  make_edit(edit changed)
+  _ = @chief.send(Server.criteria.update(@sheet_id, id, Edit.of(saved, changed)))
+}
+
+fn Team.range(self, option: Str, criterion: Str) -> Text {
+  score = @figures().scores.get(@cell(option, criterion)) else return "blank"
+  "{score.estimate.low}-{score.estimate.high}"
+}
+
+test "nobody but its specialist can give a score, not even the chief engineer" {
+  play(() => {
+    team = new_team()
+    team.score("LoRa", "Cost", 6, 8)
+    for other in [copy team.bo, copy team.chief] {
+      expect other.send(team.scoring(each("LoRa", "LTE"), "Cost", 0, 1)) fails e
+        and e.message == "Cost isn't assigned to you, so you can't change its scores."
+    }
+
+    expect team.range("LoRa", "Cost") == "6-8" and team.range("LTE", "Cost") == "blank"
+  })
+}
+
+test "a range that's backward or off the scale is refused, even without the page" {
+  play(() => {
+    team = new_team()
+    call = team.scoring("LoRa", "Cost", 3, 7)
+    bad = each(`"low":8,"high":7`, `"low":-1,"high":7`, `"low":3,"high":11`, `"low":3.5,"high":7`)
+    expect team.ann.post(call.path, call.body.replace(`"low":3,"high":7`, bad)).status() == 400
+    expect team.range("LoRa", "Cost") == "blank"
+  })
+}
+
+test "a criterion that's handed over keeps its scores, and only the new specialist changes them" {
+  play(() => {
+    team = new_team()
+    team.score("LoRa", "Cost", 6, 8)
+    (before, bo_id) = (team.figures().scores, people.id_of(team.chief, "Bo"))
+    team.change_criterion("Cost", it => it.specialist_id = bo_id)
+    expect team.ann.send(team.scoring("LoRa", "Cost", 0, 1)) fails e and e.kind is :forbidden
+
+    _ = team.bo.send(team.scoring("LoRa", "Cost", 6, 8))
+    expect team.figures().scores == before
+    _ = team.bo.send(team.scoring("LoRa", "Cost", 7, 7))
+    expect team.figures().scores[team.cell("LoRa", "Cost")].scorer_id == bo_id
+  })
+}
+
+test "specialists who save at the same time all keep their scores" {
+  play(() => {
+    simulate(only: [], () => {
+      team = new_team()
+      sends = [
+        (copy team.ann, team.scoring("LoRa", "Cost", 1, 2)),
+        (copy team.bo, team.scoring("LoRa", "Range", 3, 4)),
+        (copy team.ann, team.scoring("LTE", "Cost", 5, 6)),
+      ]
+      _ = tasks.map_index(3, i => sends[i].0.post_call(sends[i].1))
+      expect team.range("LoRa", "Cost") == "1-2" and team.range("LoRa", "Range") == "3-4"
+      expect team.range("LTE", "Cost") == "5-6"
+    })
+  })
+}
+
+test "a save that arrives late doesn't undo a newer one, even after a restart" {
+  play(() => {
+    team = new_team()
+    late = team.scoring("LoRa", "Cost", 1, 9)
+    team.score("LoRa", "Cost", 4, 5)
+    kill()
+    start([])
+    expect team.ann.send(late) fails e and e.code == "changed_elsewhere"
+    expect team.range("LoRa", "Cost") == "4-5"
+  })
+}
+
+test "removing an option or a criterion takes just its own scores, and only ones that were seen" {
+  play(() => {
+    team = new_team()
+    (cell, late) = (team.cell("LoRa", "Cost"), team.scoring("LoRa", "Range", 5, 5))
+    unscored = team.figures()
+    for (option, criterion) in [("LoRa", "Cost"), ("LTE", "Cost"), ("LTE", "Range")] {
+      team.score(option, criterion, 2, 3)
+    }
+
+    expect team.chief.send(team.removing_option(unscored, cell)) fails e
+      and e.code == "changed_elsewhere"
+    expect team.chief.send(team.removing_criterion(unscored, cell)) fails e
+      and e.code == "changed_elsewhere"
+    team.chief.send(team.removing_option(team.figures(), cell))
+    expect team.figures().scores.size == 2
+    expect team.bo.send(late) fails e and e.message == "That option has been removed."
+    team.chief.send(team.removing_criterion(team.figures(), cell))
+    expect team.figures().scores.keys() == [team.cell("LTE", "Range")]
+  })
+}
+
+fn Team.removing_option(self, seen: Figures, cell: Cell) -> ExportCall<()> {
+  Server.options.remove(@sheet_id, Seen.of(seen.option_removal(cell.option_id)))
+}
+
+fn Team.removing_criterion(self, seen: Figures, cell: Cell) -> ExportCall<()> {
+  Server.criteria.remove(@sheet_id, Seen.of(seen.criterion_removal(cell.criterion_id)))
+}
