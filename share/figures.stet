@@ -64,3 +64,10 @@ pub fn Figures.criterion_removal(self, id: Str) -> Removal {
   name = @criteria.get(id)?.name else ""
   Removal { id, name, scores: @scores.filter((cell, _) => cell.criterion_id == id) }
 }
+
+// The cells of these criteria that nobody has scored, a criterion at a time.
+pub fn Figures.blanks(self, criterion_ids: [Text]) -> List<Cell> {
+  criterion_ids
+    .flat_map(criterion_id => @options.map((option_id, _) => Cell { option_id, criterion_id }))
+    .filter(cell => not @scores.has(cell))
+}

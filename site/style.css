@@ -38,3 +38,41 @@ main, dialog { overflow-wrap: anywhere }
 
 /* A second line under a name. */
 .detail { display: block; color: var(--muted-foreground); font-weight: normal }
+
+/* A range on its scale. One with no width still shows, as a dot. */
+.range-track {
+  --thickness: 0.375rem;
+  position: relative;
+  display: block;
+  height: var(--thickness);
+  border-radius: var(--thickness);
+  background: var(--secondary);
+}
+.range-bar {
+  position: absolute;
+  inset-block: 0;
+  box-sizing: content-box;
+  margin-left: -2px;
+  padding-inline: 2px;
+  border-radius: inherit;
+  background: var(--bar, var(--chart-1));
+  print-color-adjust: exact;
+}
+.blank { --bar: repeating-linear-gradient(-45deg, var(--input) 0 2px, transparent 2px 5px) }
+
+/* The grid of scores. */
+.score { display: grid; gap: 0.375rem; width: 100%; min-width: 7rem; padding: 0.5rem; border-radius: var(--radius) }
+.score:hover { background: var(--secondary) }
+.score.mine { background: var(--selected) }
+.score .range-track { background: var(--accent) }
+.score .figure { display: flex; align-items: center; justify-content: space-between; font-weight: 600 }
+.score .figure svg { width: 0.875rem; color: var(--primary-text) }
+.score.blank .figure { color: var(--muted-foreground); font-weight: normal }
+.grid-total { padding-inline: 0.5rem }
+
+/* One score's dialog. */
+.large-figure { font-size: 1.75rem }
+.reasons dt { color: var(--muted-foreground); font-size: 0.875em }
+.reasons dd { margin: 0 0 0.75rem }
+.slider-scale { display: flex; justify-content: space-between; margin-inline: 0.5rem; color: var(--muted-foreground); font-size: 0.75rem }
+.slider-scale span { width: 1rem; text-align: center }

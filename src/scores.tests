@@ -1,5 +1,6 @@
 import calls { ExportCall, Seen }
 import tasks
+import test_tabs { css }
 import server/scenarios { TestClient, kill, start }
 import ../share/figures { Criterion, Figures, Option }
 import ./account { signed_in }
@@ -164,4 +165,83 @@ fn Team.removing_option(self, seen: Figures, cell: Cell) -> ExportCall<()> {
 
 fn Team.removing_criterion(self, seen: Figures, cell: Cell) -> ExportCall<()> {
   Server.criteria.remove(@sheet_id, Seen.of(seen.criterion_removal(cell.criterion_id)))
+}
+
+// ## Through the page
+
+test "a specialist works through her blanks, and the grid shows them with the totals"
+    with test_tabs {
+  play(() => {
+    team = new_team()
+    team.score("LoRa", "Range", 8, 9)
+    team.score("Wi-Fi", "Range", 1, 2)
+    tab = team.ann.open_tab(team.address("scores"))
+    expect tab.is_visible("3 scores are waiting for you.")
+    tab.click("Score now")
+    for (title, low, high, button) in [
+      ("Cost of LoRa", "4", "6", "Save and score the next"),
+      ("Cost of LTE", "2", "2", "Save and score the next"),
+      ("Cost of Wi-Fi", "9", "10", "Save"),
+    ] {
+      expect tab.texts(css("dialog h2")) == [title]
+      expect tab.value("Low") == "0" and tab.value("High") == "10"
+      tab.type("Low", low)
+      tab.type("High", high)
+      tab.click(button)
+    }
+
+    expect tab.count(css("dialog")) == 0 and not tab.is_visible("Score now")
+    expect tab.texts(css(".score-grid th")) == ["Criterion", "Weight", "LoRa", "LTE", "Wi-Fi"]
+    expect tab.texts(css(".score")) == ["4–6", "2", "9–10", "8–9", "Not scored", "1–2"]
+    expect tab.texts(css(".score.mine")) == ["4–6", "2", "9–10"]
+    expect tab.texts(css(".grid-total")) == ["52–63", "6–56", "32–40 Ruled out"]
+  })
+}
+
+test "the slider and the fields follow each other" with test_tabs {
+  play(() => {
+    team = new_team()
+    team.score("LoRa", "Cost", 4, 6)
+    tab = team.ann.open_tab(team.address("scores"))
+    tab.click("Cost of LoRa: 4–6")
+    expect tab.value("Low end") == "4" and tab.value("High end") == "6"
+    tab.type("High", "9")
+    expect tab.value("High end") == "9"
+    tab.type("Low end", "7")
+    expect tab.value("Low") == "7"
+    tab.click("Save")
+    expect team.range("LoRa", "Cost") == "7-9"
+  })
+}
+
+test "a backward range is explained, and isn't saved" with test_tabs {
+  play(() => {
+    team = new_team()
+    tab = team.ann.open_tab(team.address("scores"))
+    tab.click("Cost of LTE: Not scored")
+    tab.type("Low", "8")
+    tab.type("High", "3")
+    tab.click("Save")
+    expect tab.has_text(css("dialog"), "The low figure can't be above the high one.")
+    expect team.range("LTE", "Cost") == "blank"
+  })
+}
+
+test "the others see a score as soon as it's given, with its reasons and no form" with test_tabs {
+  play(() => {
+    team = new_team()
+    (ann, chief) =
+      (team.ann.open_tab(team.address("scores")), team.chief.open_tab(team.address("scores")))
+    ann.click("Cost of LTE: Not scored")
+    ann.type("High", "4")
+    ann.type("Evidence", "Two quotes")
+    ann.type("What would narrow it", "A third quote")
+    ann.click("Save")
+
+    expect scenarios.becomes_true(5s, () => chief.is_visible("Cost of LTE: 0–4"))
+    chief.click("Cost of LTE: 0–4")
+    reasons = chief.texts(css(".reasons dd"))
+    expect reasons[..2] == ["Two quotes", "A third quote"] and reasons[2].starts_with("Ann, ")
+    expect not chief.is_visible("Save")
+  })
 }

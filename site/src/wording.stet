@@ -1,8 +1,23 @@
 // Names and figures, as the screens write them.
+import ../../share/figures { Cell, Figures }
 import ../../src/worksheets { Sheet }
 
 // The name of a criterion's specialist or a score's author.
 pub fn person(sheet: Sheet, user_id: Text?) -> Text {
   id = user_id else return "Nobody yet"
   sheet.names.get(id) else "Someone who has left"
+}
+
+// Gives "3–7", or just "5" for a figure that's known exactly.
+pub fn range(low: Int, high: Int) -> Text {
+  if low == high { low.with_commas() } else { "{low.with_commas()}–{high.with_commas()}" }
+}
+
+pub fn option(figures: Figures, id: Str) -> Text { figures.options.get(id)?.name else "" }
+
+pub fn criterion(figures: Figures, id: Str) -> Text { figures.criteria.get(id)?.name else "" }
+
+// Gives "Cost of LoRa".
+pub fn cell(figures: Figures, cell: Cell) -> Text {
+  "{criterion(figures, cell.criterion_id)} of {option(figures, cell.option_id)}"
 }

@@ -2,20 +2,26 @@
 import editing { Draft }
 import icons { Icon }
 import widgets/tabs
+import ../../share/figures { Cell }
 import ../../src/worksheets { Sheet }
 import ./criteria_table { CriteriaTable }
 import ./layout { Field, FormButtons, FormDialog, Shell, TextArea }
 import ./option_list { OptionList }
+import ./score_dialog { ScoreDialog }
+import ./scores_tab { Reminder, ScoresTab }
 
 table Tab | title: Str {
+  scores  | "Scores"
   setup   | "Setup"
 }
 
-view WorksheetScreen(id: Text, edit tab: Tab = :setup) at "/worksheets/{id}" in Shell {
+view WorksheetScreen(id: Text, edit tab: Tab = :scores) at "/worksheets/{id}" in Shell {
   live sheet = await Server.worksheets.one(id)
+  var open_cell: Cell? = none
 
   <title>{@sheet.topic.question}</title>
   <Heading sheet={@sheet}/>
+  <Reminder sheet={@sheet} on.open={@open_cell = value}/>
   <tabs.Tabs
     id="sheet"
     aria-label="Worksheet"
@@ -27,12 +33,16 @@ view WorksheetScreen(id: Text, edit tab: Tab = :setup) at "/worksheets/{id}" in 
   </tabs.Tabs>
   <tabs.Panel id="sheet" class="stack tab-panel">
     match @tab {
+      :scores => <ScoresTab sheet={@sheet} on.open={@open_cell = value}/>
       :setup => {
         <OptionList sheet={@sheet}/>
         <CriteriaTable sheet={@sheet}/>
       }
     }
   </tabs.Panel>
+  if @open_cell is some(cell) {
+    <ScoreDialog sheet={@sheet} cell={cell} on.move={@open_cell = value}/>
+  }
 }
 
 view Heading(sheet: Sheet) {
