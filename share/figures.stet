@@ -41,6 +41,9 @@ pub data Figures {
   scores: Map<Cell, Score> = Map(),
 }
 
+// Whether there's enough here to make a choice.
+pub fn Figures.is_comparable(self) -> Bool { @options.size >= 2 and not @criteria.is_empty() }
+
 // A blank counts as the whole scale, so that it can't rule an option out unfairly.
 pub fn Figures.estimate(self, cell: Cell) -> Estimate {
   claim if @scores.get(cell) is some(score) {

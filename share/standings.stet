@@ -62,6 +62,11 @@ pub fn safest(totals: Totals) -> Text? {
   totals.entry_list().max_by(it => it.value.worst)?.key
 }
 
+// The options' ids, with those in the running first, and then from the highest worst total down.
+pub fn in_order(totals: Totals) -> List<Text> {
+  totals.keys().sorted_by(id => (is_ruled_out(totals, id), -totals[id].worst, -totals[id].best))
+}
+
 // ## What ruling out must never do
 // These don't restate the rule. They're about the scores as they turn out in the end.
 

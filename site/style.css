@@ -76,3 +76,31 @@ main, dialog { overflow-wrap: anywhere }
 .reasons dd { margin: 0 0 0.75rem }
 .slider-scale { display: flex; justify-content: space-between; margin-inline: 0.5rem; color: var(--muted-foreground); font-size: 0.75rem }
 .slider-scale span { width: 1rem; text-align: center }
+
+/* The chart of totals. Its rows and its axis share three columns. */
+.totals-chart {
+  display: grid;
+  grid-template-columns: minmax(8rem, 28%) 1fr auto;
+  column-gap: 1.25rem;
+  margin: 0;
+}
+.totals-chart ol { display: contents }
+.totals-chart li { display: grid; grid-column: 1 / -1; grid-template-columns: subgrid; align-items: center; min-height: 3rem }
+.totals-chart .range-track { --thickness: 1.125rem; border-radius: 3px }
+.totals-chart .range-bar { transition: left 0.25s, width 0.25s }
+.totals-chart .line { position: absolute; inset-block: -0.95rem; border-left: 2px solid var(--warning-mark); transition: left 0.25s }
+.totals-chart .total { font-weight: 600; text-align: end; white-space: nowrap }
+.totals-chart .out { --bar: var(--input); color: var(--muted-foreground) }
+.totals-chart .out strong { text-decoration: line-through }
+.totals-chart .axis { display: flex; grid-column: 2; justify-content: space-between; color: var(--muted-foreground); font-size: 0.75rem }
+.totals-chart .axis span { display: flex; justify-content: center; width: 0; white-space: nowrap }
+.totals-chart figcaption { grid-column: 1 / -1; margin-top: 1rem; padding-left: 0.625rem; border-left: 2px solid var(--warning-mark); color: var(--muted-foreground) }
+
+@media (max-width: 40rem) {
+  .totals-chart { grid-template-columns: 1fr auto }
+  .totals-chart li { row-gap: 0.375rem; padding-block: 0.5rem }
+  .totals-chart .range-track { grid-area: 2 / 1 / 3 / -1 }
+  .totals-chart .line { inset-block: -0.25rem }
+  .totals-chart .axis { grid-column: 1 / -1 }
+  .totals-chart .axis span:last-child { justify-content: end }
+}

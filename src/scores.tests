@@ -30,6 +30,18 @@ pub fn new_team() -> Team {
   Team { chief, ann, bo, sheet_id }
 }
 
+// LoRa could total 32–62 and LTE 44–60. Wi-Fi's 20–42 rules it out.
+pub fn scored_team() -> Team {
+  team = new_team()
+  team.score("LoRa", "Cost", 4, 9)
+  team.score("LoRa", "Range", 4, 7)
+  team.score("LTE", "Cost", 3, 5)
+  team.score("LTE", "Range", 7, 9)
+  team.score("Wi-Fi", "Cost", 5, 9)
+  team.score("Wi-Fi", "Range", 1, 3)
+  team
+}
+
 pub fn Team.address(self, tab: Str) -> Text { "/worksheets/{@sheet_id}?tab={tab}" }
 
 pub fn Team.figures(self) -> Figures { @chief.send(Server.worksheets.one(@sheet_id)).figures }

@@ -9,13 +9,15 @@ import ./layout { Field, FormButtons, FormDialog, Shell, TextArea }
 import ./option_list { OptionList }
 import ./score_dialog { ScoreDialog }
 import ./scores_tab { Reminder, ScoresTab }
+import ./standings_tab { StandingsTab }
 
-table Tab | title: Str {
-  scores  | "Scores"
-  setup   | "Setup"
+table Tab   | title: Str {
+  standings | "Standings"
+  scores    | "Scores"
+  setup     | "Setup"
 }
 
-view WorksheetScreen(id: Text, edit tab: Tab = :scores) at "/worksheets/{id}" in Shell {
+view WorksheetScreen(id: Text, edit tab: Tab = :standings) at "/worksheets/{id}" in Shell {
   live sheet = await Server.worksheets.one(id)
   var open_cell: Cell? = none
 
@@ -33,6 +35,7 @@ view WorksheetScreen(id: Text, edit tab: Tab = :scores) at "/worksheets/{id}" in
   </tabs.Tabs>
   <tabs.Panel id="sheet" class="stack tab-panel">
     match @tab {
+      :standings => <StandingsTab sheet={@sheet}/>
       :scores => <ScoresTab sheet={@sheet} on.open={@open_cell = value}/>
       :setup => {
         <OptionList sheet={@sheet}/>

@@ -1,0 +1,69 @@
+// What the Standings tab shows, compared with answers that were worked out by hand.
+import test_tabs { BrowserTab, css }
+import server/scenarios { becomes_true }
+import ./account { signed_in }
+import ./main { play }
+import ./scores { new_team, scored_team }
+import ./worksheets { new_sheet }
+
+with scenarios, test_tabs
+
+fn style_of(tab: BrowserTab, row: Int, part: Str) -> Text {
+  tab.attribute(css(".totals-chart li:nth-child({row}) {part}"), "style") else ""
+}
+
+test "the chart has each total, and rules out just the option that can't reach the line" {
+  play(() => {
+    team = scored_team()
+    tab = team.ann.open_tab(team.address("standings"))
+    expect tab.texts(css(".verdict")) == ["2 of 3 options are still in the running."]
+    expect tab.texts(css(".totals-chart strong")) == ["LTE", "LoRa", "Wi-Fi"]
+    expect tab.texts(css(".totals-chart .total")) == ["44–60", "32–62", "20–42"]
+    expect tab.texts(css(".totals-chart .out small")) == ["Ruled out, 2 points short"]
+    expect tab.has_text(css("figcaption"), "The line is at 44 points, the worst that LTE can do.")
+
+    expect tab.texts(css(".axis span")) == ["0", "16", "32", "48", "64", "80"]
+    expect style_of(tab, 1, ".range-bar") == "left: 55%; width: 20%;"
+    expect style_of(tab, 2, ".range-bar") == "left: 40%; width: 37.5%;"
+    expect style_of(tab, 3, ".range-bar") == "left: 25%; width: 27.5%;"
+    expect style_of(tab, 3, ".line") == "left: 55%;"
+  })
+}
+
+test "the standings follow the team's changes, and an option can come back" {
+  play(() => {
+    team = scored_team()
+    tab = team.chief.open_tab(team.address("standings"))
+    team.score("LoRa", "Range", 4, 4)
+    team.score("LoRa", "Cost", 4, 7)
+    expect becomes_true(5s, () => tab.is_visible("LTE wins, however the unknowns turn out."))
+
+    // LTE's worst is then 47, which both of the others can reach.
+    team.change_criterion("Cost", it => it.weight = 4)
+    expect becomes_true(5s, () => tab.is_visible("No option is ruled out yet."))
+    expect tab.texts(css(".totals-chart .total")) == ["47–65", "36–48", "25–51"]
+  })
+}
+
+test "a tie with nothing unknown is called a tie" {
+  play(() => {
+    team = new_team()
+    for (option, cost, range) in [("LoRa", 5, 2), ("LTE", 0, 5), ("Wi-Fi", 1, 1)] {
+      team.score(option, "Cost", cost, cost)
+      team.score(option, "Range", range, range)
+    }
+
+    tab = team.bo.open_tab(team.address("standings"))
+    expect tab.is_visible("2 options are tied, with nothing left to find out.")
+  })
+}
+
+test "an empty worksheet says what it needs" {
+  play(() => {
+    chief = signed_in("chief")
+    tab = chief.open_tab("/worksheets/{new_sheet(chief)}")
+    expect tab.is_visible("The standings appear once there are two options and a criterion.")
+    tab.click("Scores")
+    expect tab.has_text(css("main"), "There's nothing to score")
+  })
+}
