@@ -104,3 +104,10 @@ main, dialog { overflow-wrap: anywhere }
   .totals-chart .axis { grid-column: 1 / -1 }
   .totals-chart .axis span:last-child { justify-content: end }
 }
+
+/* The ranking of unknowns. */
+.unknown { display: flex; align-items: baseline; gap: 0.75rem; padding-block: 0.25rem }
+.unknown .rank { flex: none; width: 1.5rem; color: var(--muted-foreground); text-align: end }
+.unknown .link { font-weight: 600; text-align: start; white-space: normal }
+.width { --bar: var(--warning-mark); display: grid; gap: 0.25rem; min-width: 9.5rem }
+.tipping { margin: 0; padding: 0; list-style: none }

@@ -67,3 +67,37 @@ test "an empty worksheet says what it needs" {
     expect tab.has_text(css("main"), "There's nothing to score")
   })
 }
+
+test "the unknowns are ranked, with what would tip each one and whom to ask" {
+  play(() => {
+    team = scored_team()
+    team.score("LoRa", "Cost", 4, 5)  // LoRa is then 32–50, against LTE's 44–60.
+    tab = team.chief.open_tab(team.address("standings"))
+    expect tab.texts(css(".unknown button"))
+      == ["Range of LoRa", "Range of LTE", "Cost of LTE", "Cost of LoRa"]
+    expect tab.texts(css(".width"))
+      == ["5 × (7 − 4) = 15", "5 × (9 − 7) = 10", "3 × (5 − 3) = 6", "3 × (5 − 4) = 3"]
+    expect tab.texts(css(".tipping")) == [
+      "A score of 5 or less rules out LoRa.",
+      "A score of 9 rules out LoRa.",
+      "Not enough by itself.",
+      "Not enough by itself.",
+    ]
+    expect tab.texts(css(".unknowns td:last-child")) == ["Bo", "Bo", "Ann", "Ann"]
+    expect tab.attribute(css(".unknowns tr:last-child .range-bar"), "style")
+      == "left: 0%; width: 20%;"
+  })
+}
+
+test "a specialist narrows an unknown from the ranking, until nothing is left to find out" {
+  play(() => {
+    team = scored_team()
+    team.score("LoRa", "Cost", 4, 5)
+    tab = team.bo.open_tab(team.address("standings"))
+    tab.click("Range of LoRa")
+    tab.type("High", "5")
+    tab.click("Save")
+    expect tab.texts(css(".verdict")) == ["LTE wins, however the unknowns turn out."]
+    expect tab.count(css(".unknown")) == 0 and tab.has_text(css(".empty"), "Nothing.")
+  })
+}

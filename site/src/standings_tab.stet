@@ -1,11 +1,15 @@
 // The tab that says who could win, and what to find out next.
+import ../../share/figures { Cell }
 import ../../share/standings
+import ../../share/unknowns
 import ../../src/worksheets { Sheet }
 import ./totals_chart { TotalsChart }
+import ./unknowns_table { UnknownsTable }
 import ./verdict { verdict }
 
-pub view StandingsTab(sheet: Sheet) {
+pub view StandingsTab(sheet: Sheet, on.open: Cell) {
   live figures = sheet.figures
+  live ranked = unknowns.ranked(@figures)
 
   if not @figures.is_comparable() {
     <p class="empty">"The standings appear once there are two options and a criterion."</p>
@@ -17,5 +21,20 @@ pub view StandingsTab(sheet: Sheet) {
       <p>"Each bar runs from an option's worst possible total to its best."</p>
     </hgroup>
     <TotalsChart figures={@figures}/>
+  </section>
+  <section class="stack">
+    <hgroup>
+      <h2>"What to investigate next"</h2>
+      <p>
+        "The unknowns that could still change the winner, by how many points each could move its option."
+      </p>
+    </hgroup>
+    if @ranked.is_empty() {
+      <p class="empty">
+        "Nothing. No score within the ranges that were given could change the result."
+      </p>
+    } else {
+      <UnknownsTable sheet={sheet} ranked={@ranked} on.open={on.open(value)}/>
+    }
   </section>
 }

@@ -35,7 +35,7 @@ view WorksheetScreen(id: Text, edit tab: Tab = :standings) at "/worksheets/{id}"
   </tabs.Tabs>
   <tabs.Panel id="sheet" class="stack tab-panel">
     match @tab {
-      :standings => <StandingsTab sheet={@sheet}/>
+      :standings => <StandingsTab sheet={@sheet} on.open={@open_cell = value}/>
       :scores => <ScoresTab sheet={@sheet} on.open={@open_cell = value}/>
       :setup => {
         <OptionList sheet={@sheet}/>

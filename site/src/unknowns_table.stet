@@ -1,0 +1,118 @@
+// The remaining unknowns, in the order that they're worth investigating.
+import fields
+import extra/data_table { Query }
+import ../../share/figures { Cell, Figures }
+import ../../share/standings
+import ../../share/unknowns { TippingPoint, Unknown }
+import ../../src/worksheets { Sheet }
+import ./range_bar { RangeBar }
+import ./wording
+
+data Row { rank: Int, unknown: Unknown, option: Text, specialist: Text, width: Int }
+
+Row is fields.Fields
+
+fn rows_of(sheet: Sheet, ranked: [Unknown]) -> List<Row> {
+  var rows = List<Row>()
+  for i, unknown in ranked {
+    specialist_id = sheet.figures.criteria.get(unknown.cell.criterion_id)?.specialist_id
+    rows.push(Row {
+      rank: i + 1,
+      unknown,
+      option: wording.option(sheet.figures, unknown.cell.option_id),
+      specialist: wording.person(sheet, specialist_id),
+      width: unknown.weighted_width(),
+    })
+  }
+
+  rows
+}
+
+fn columns() -> List<data_table.Column> {
+  [
+    data_table.column("rank", "Unknown", numeric: false, cell_class: "wrap"),
+    data_table.column("width", "Weighted width", sortable: false),
+    data_table.column(
+      "tipping",
+      "What would change our minds",
+      cell_class: "wrap",
+      has_data: false,
+    ),
+    data_table.column("specialist", "Ask", filter: true),
+    data_table.column("option", "Option", filter: true, hidden: true),
+  ]
+}
+
+pub view UnknownsTable(sheet: Sheet, ranked: List<Unknown>, on.open: Cell) {
+  var query = Query { page_size: 10 }
+  live totals = standings.totals(sheet.figures)
+  live widest = ranked.first()?.weighted_width() else 0
+  live table = data_table.table(
+    rows_of(sheet, ranked),
+    row => "{row.unknown.cell.option_id} {row.unknown.cell.criterion_id}",
+    columns(),
+    @query,
+    default_sort: "rank",
+    on.query: @query = value,
+  )
+
+  <div class="row">
+    <data_table.Filter table={@table} field="option"/>
+    <data_table.Filter table={@table} field="specialist"/>
+  </div>
+  <data_table.Table table={@table} label="Unknowns" class="unknowns">
+    view cell(row, field) {
+      unknown = row.unknown
+      match field {
+        "rank" => <Title figures={sheet.figures} row={row} on.open={on.open(unknown.cell)}/>
+        "width" => {
+          <div class="width">
+            <span>
+              <span class="muted">"{unknown.weight} × ({unknown.high} − {unknown.low}) = "</span>
+              <strong>{row.width}</strong>
+            </span>
+            <RangeBar low={0} high={row.width} top={@widest}/>
+          </div>
+        }
+        "tipping" => {
+          points = unknown.tipping_points(@totals)
+          <ul class="tipping">
+            for point in points { <li>{describe(sheet.figures, unknown, point)}</li> }
+            if points.is_empty() { <li class="muted">"Not enough by itself."</li> }
+          </ul>
+        }
+        else => "{@table.cell_text(row, field)}"
+      }
+    }
+  </data_table.Table>
+  if ranked.size > 10 { <data_table.Footer table={@table}/> }
+}
+
+view Title(figures: Figures, row: Row, on.open) {
+  live cell = row.unknown.cell
+  live next_step = figures.estimate(@cell).next_step
+
+  <div class="unknown">
+    <span class="rank">{row.rank}</span>
+    <div>
+      <button class="link" on.click={on.open()}>{wording.cell(figures, @cell)}</button>
+      if not figures.scores.has(@cell) {
+        <small class="detail">"Not scored yet"</small>
+      } else if not @next_step.is_blank() {
+        <small class="detail">{@next_step}</small>
+      }
+    </div>
+  </div>
+}
+
+// Gives "5 or less rules out LoRa."
+fn describe(figures: Figures, unknown: Unknown, point: TippingPoint) -> Text {
+  (end, onward) = if point.loser_id == unknown.cell.option_id {
+    (unknown.low, " or less")
+  } else {
+    (unknown.high, " or more")
+  }
+
+  result = if point.mark == end { "{point.mark}" } else { "{point.mark}{onward}" }
+  "A score of {result} rules out {wording.option(figures, point.loser_id)}."
+}
