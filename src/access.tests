@@ -1,11 +1,16 @@
+import calls { Edit }
 import server/access_test { Customer }
-import server/scenarios { anonymous }
+import server/scenarios { TestClient, anonymous }
 import server/two_worlds
+import ../share/figures { Cell, Criterion, Estimate, Option }
 import ./account { joined, signed_in }
 import ./main { play }
 import ./people { invited }
 import ./worksheet { Topic }
 import ./worksheets
+import ./options
+import ./criteria
+import ./scores
 
 // This fails if a visitor or someone who has left can use an export, or if a specialist can use one
 // that's only for a chief engineer. It finds each export by itself. The whole team works on the
@@ -51,9 +56,10 @@ const only_for_chiefs = """
 // This is called for each of two users, on one server. If the test can't make an export work, it
 // prints a line to add here, and a release waits for that.
 fn set_up_users(name: Str) -> Customer {
-  (user, signed_out, chief) = (joined(name), joined("old-{name}"), signed_in("chief"))
+  ((user, user_id), signed_out, chief) = (invited(name), joined("old-{name}"), signed_in("chief"))
   expect signed_out.post("/_calls/sign_out", "").status() == 204
   (leaver, leaver_id) = invited("left-{name}", :chief)
+  use_a_worksheet(name, chief, user, user_id)
   Customer {
     people: [user],
     staff: [copy chief],
@@ -61,4 +67,16 @@ fn set_up_users(name: Str) -> Customer {
     refused: [(signed_out, "/_calls/account/me /_calls/worksheets/*")],
     leavers: [(leaver, chief.new_call(Server.people.set_disabled(leaver_id, true)))],
   }
+}
+
+// The test learns from these calls how to make the ones whose arguments have to agree.
+fn use_a_worksheet(name: Str, chief: TestClient, specialist: TestClient, specialist_id: Text) {
+  topic = Topic { question: "Which radio, {name}?" }
+  id = chief.send(Server.worksheets.start(topic))
+  _ = chief.send(Server.worksheets.set_topic(id, Edit.of(topic, topic)))
+  option_id = chief.send(Server.options.add(id, Option { name: "LoRa" }))
+  cost = Criterion { name: "Cost", weight: 1, specialist_id }
+  cell = Cell { option_id, criterion_id: chief.send(Server.criteria.add(id, cost)) }
+  _ = specialist.send(Server.scores.set(id, cell, Edit.of(Estimate {}, Estimate {})))
+  _ = specialist.send(Server.worksheets.one(id))
 }

@@ -4,6 +4,7 @@ import server/http
 import ./account
 import ./account_mail
 import ./criteria
+import ./example
 import ./options
 import ./people
 import ./reset
@@ -22,6 +23,7 @@ pub fn config() -> http.Config {
 pub fn add(edit router: backend.Router) {
   account.add_routes(edit router)
   criteria.add_routes(edit router)
+  example.add_routes(edit router)
   options.add_routes(edit router)
   people.add_routes(edit router)
   reset.add_routes(edit router)

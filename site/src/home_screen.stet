@@ -3,6 +3,7 @@ import icons { Icon }
 import locale
 import router
 import ../../src/account
+import ../../src/example
 import ../../src/worksheets { Summary }
 import ./layout { Field, FormButtons, FormDialog, Shell, TextArea }
 
@@ -23,11 +24,27 @@ view Home() at "/" in Shell {
       </button>
     }
   </header>
-  if @summaries.is_empty() { <p class="empty">"There are no worksheets yet."</p> }
+  if @summaries.is_empty() { <NoWorksheets is_chief={@me.is_chief}/> }
   <ul class="cards">
     for summary in @summaries { <WorksheetCard summary={summary}/> }
   </ul>
   if @is_starting { <StartDialog on.close={@is_starting = false}/> }
+}
+
+view NoWorksheets(is_chief: Bool) {
+  <div class="empty">
+    <p>"There are no worksheets yet."</p>
+    if is_chief {
+      <button
+        on.click={
+          id = await Server.example.load()
+          router.push("/worksheets/{id}")
+        }
+      >
+        "Load an example"
+      </button>
+    }
+  </div>
 }
 
 view WorksheetCard(summary: Summary) {

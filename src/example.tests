@@ -1,0 +1,23 @@
+import test_tabs { css }
+import server/scenarios
+import ./account { joined, signed_in }
+import ./main { play }
+
+test "only the chief engineer can load the example" with scenarios, test_tabs {
+  play(() => {
+    ann = joined("ann")
+    expect not ann.open_tab("/").is_visible("Load an example")
+    expect ann.send(Server.example.load()) fails e and e.kind is :forbidden
+
+    tab = signed_in("chief").open_tab("/")
+    tab.click("Load an example")
+    expect tab.texts(css(".totals-chart .total"))
+      == ["635–760", "580–820", "535–870", "495–655", "515–615"]
+    expect tab.texts(css(".totals-chart .out strong")) == ["USB on site"]
+    expect tab.texts(css(".unknown button"))[..3] == [
+      "Recovery of Delta patches",
+      "Security of Managed service",
+      "Hardware cost of Managed service",
+    ]
+  })
+}
