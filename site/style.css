@@ -51,17 +51,15 @@ main, dialog { overflow-wrap: anywhere }
 .range-bar {
   position: absolute;
   inset-block: 0;
-  box-sizing: content-box;
-  margin-left: -2px;
-  padding-inline: 2px;
   border-radius: inherit;
   background: var(--bar, var(--chart-1));
   print-color-adjust: exact;
 }
+.range-bar.exact { min-width: 0.375rem; translate: -50% }
 .blank { --bar: repeating-linear-gradient(-45deg, var(--input) 0 2px, transparent 2px 5px) }
 
 /* The grid of scores. */
-.score { display: grid; gap: 0.375rem; width: 100%; min-width: 7rem; padding: 0.5rem; border-radius: var(--radius) }
+.score { display: grid; grid-template-columns: 1fr; gap: 0.375rem; width: 100%; min-width: 7rem; padding: 0.5rem; border-radius: var(--radius) }
 .score:hover { background: var(--secondary) }
 .score.mine { background: var(--selected) }
 .score .range-track { background: var(--accent) }
@@ -77,10 +75,14 @@ main, dialog { overflow-wrap: anywhere }
 .slider-scale { display: flex; justify-content: space-between; margin-inline: 0.5rem; color: var(--muted-foreground); font-size: 0.75rem }
 .slider-scale span { width: 1rem; text-align: center }
 
+.tab-panel { --gap: 2rem }
+.tab-panel > * { --gap: 1rem }
+.verdict { font-size: 1.375rem }
+
 /* The chart of totals. Its rows and its axis share three columns. */
 .totals-chart {
   display: grid;
-  grid-template-columns: minmax(8rem, 28%) 1fr auto;
+  grid-template-columns: fit-content(28%) 1fr auto;
   column-gap: 1.25rem;
   margin: 0;
 }
@@ -88,7 +90,7 @@ main, dialog { overflow-wrap: anywhere }
 .totals-chart li { display: grid; grid-column: 1 / -1; grid-template-columns: subgrid; align-items: center; min-height: 3rem }
 .totals-chart .range-track { --thickness: 1.125rem; border-radius: 3px }
 .totals-chart .range-bar { transition: left 0.25s, width 0.25s }
-.totals-chart .line { position: absolute; inset-block: -0.95rem; border-left: 2px solid var(--warning-mark); transition: left 0.25s }
+.totals-chart .line { position: absolute; inset-block: -0.95rem; margin-left: -1px; border-left: 2px solid var(--warning-mark); transition: left 0.25s }
 .totals-chart .total { font-weight: 600; text-align: end; white-space: nowrap }
 .totals-chart .out { --bar: var(--input); color: var(--muted-foreground) }
 .totals-chart .out strong { text-decoration: line-through }
@@ -108,6 +110,7 @@ main, dialog { overflow-wrap: anywhere }
 /* The ranking of unknowns. */
 .unknown { display: flex; align-items: baseline; gap: 0.75rem; padding-block: 0.25rem }
 .unknown .rank { flex: none; width: 1.5rem; color: var(--muted-foreground); text-align: end }
+.unknown .link:not(:hover) { text-decoration: none }
 .unknown .link { font-weight: 600; text-align: start; white-space: normal }
 .width { --bar: var(--warning-mark); display: grid; gap: 0.25rem; min-width: 9.5rem }
 .tipping { margin: 0; padding: 0; list-style: none }

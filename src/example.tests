@@ -15,9 +15,9 @@ test "only the chief engineer can load the example" with scenarios, test_tabs {
       == ["635–760", "580–820", "535–870", "495–655", "515–615"]
     expect tab.texts(css(".totals-chart .out strong")) == ["USB on site"]
     expect tab.texts(css(".unknown button"))[..3] == [
-      "Recovery of Delta patches",
-      "Security of Managed service",
-      "Hardware cost of Managed service",
+      "Recovery for Delta patches",
+      "Security for Managed service",
+      "Hardware cost for Managed service",
     ]
   })
 }

@@ -191,9 +191,9 @@ test "a specialist works through her blanks, and the grid shows them with the to
     expect tab.is_visible("3 scores are waiting for you.")
     tab.click("Score now")
     for (title, low, high, button) in [
-      ("Cost of LoRa", "4", "6", "Save and score the next"),
-      ("Cost of LTE", "2", "2", "Save and score the next"),
-      ("Cost of Wi-Fi", "9", "10", "Save"),
+      ("Cost for LoRa", "4", "6", "Save and score the next"),
+      ("Cost for LTE", "2", "2", "Save and score the next"),
+      ("Cost for Wi-Fi", "9", "10", "Save"),
     ] {
       expect tab.texts(css("dialog h2")) == [title]
       expect tab.value("Low") == "0" and tab.value("High") == "10"
@@ -215,7 +215,7 @@ test "the slider and the fields follow each other" with test_tabs {
     team = new_team()
     team.score("LoRa", "Cost", 4, 6)
     tab = team.ann.open_tab(team.address("scores"))
-    tab.click("Cost of LoRa: 4–6")
+    tab.click("Cost for LoRa: 4–6")
     expect tab.value("Low end") == "4" and tab.value("High end") == "6"
     tab.type("High", "9")
     expect tab.value("High end") == "9"
@@ -230,7 +230,7 @@ test "a backward range is explained, and isn't saved" with test_tabs {
   play(() => {
     team = new_team()
     tab = team.ann.open_tab(team.address("scores"))
-    tab.click("Cost of LTE: Not scored")
+    tab.click("Cost for LTE: Not scored")
     tab.type("Low", "8")
     tab.type("High", "3")
     tab.click("Save")
@@ -244,14 +244,14 @@ test "the others see a score as soon as it's given, with its reasons and no form
     team = new_team()
     (ann, chief) =
       (team.ann.open_tab(team.address("scores")), team.chief.open_tab(team.address("scores")))
-    ann.click("Cost of LTE: Not scored")
+    ann.click("Cost for LTE: Not scored")
     ann.type("High", "4")
     ann.type("Evidence", "Two quotes")
     ann.type("What would narrow it", "A third quote")
     ann.click("Save")
 
-    expect scenarios.becomes_true(5s, () => chief.is_visible("Cost of LTE: 0–4"))
-    chief.click("Cost of LTE: 0–4")
+    expect scenarios.becomes_true(5s, () => chief.is_visible("Cost for LTE: 0–4"))
+    chief.click("Cost for LTE: 0–4")
     reasons = chief.texts(css(".reasons dd"))
     expect reasons[..2] == ["Two quotes", "A third quote"] and reasons[2].starts_with("Ann, ")
     expect not chief.is_visible("Save")

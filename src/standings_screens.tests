@@ -74,7 +74,7 @@ test "the unknowns are ranked, with what would tip each one and whom to ask" {
     team.score("LoRa", "Cost", 4, 5)  // LoRa is then 32–50, against LTE's 44–60.
     tab = team.chief.open_tab(team.address("standings"))
     expect tab.texts(css(".unknown button"))
-      == ["Range of LoRa", "Range of LTE", "Cost of LTE", "Cost of LoRa"]
+      == ["Range for LoRa", "Range for LTE", "Cost for LTE", "Cost for LoRa"]
     expect tab.texts(css(".width"))
       == ["5 × (7 − 4) = 15", "5 × (9 − 7) = 10", "3 × (5 − 3) = 6", "3 × (5 − 4) = 3"]
     expect tab.texts(css(".tipping")) == [
@@ -94,7 +94,7 @@ test "a specialist narrows an unknown from the ranking, until nothing is left to
     team = scored_team()
     team.score("LoRa", "Cost", 4, 5)
     tab = team.bo.open_tab(team.address("standings"))
-    tab.click("Range of LoRa")
+    tab.click("Range for LoRa")
     tab.type("High", "5")
     tab.click("Save")
     expect tab.texts(css(".verdict")) == ["LTE wins, however the unknowns turn out."]

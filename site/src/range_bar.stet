@@ -4,6 +4,7 @@ pub view RangeBar(low: Int, high: Int, top: Int, children: view(), ...span) {
   <span class="range-track" aria-hidden="true" ...>
     <span
       class="range-bar"
+      class.exact={low == high}
       style.left="{percent(low, top)}%"
       style.width="{percent(high - low, top)}%"
     ></span>

@@ -17,7 +17,7 @@ pub view ScoreDialog(sheet: Sheet, cell: Cell, on.move: Cell?) {
 
   if not sheet.figures.options.has(cell.option_id) { return }
   <FormDialog title={wording.cell(sheet.figures, cell)} on.close={on.move(none)}>
-    <p class="muted prose guide">"Weight {shown.weight}. {shown.guide}"</p>
+    <p class="muted prose"><span class="badge">"Weight {shown.weight}"</span>" {shown.guide}"</p>
     if sheet.my_criteria.has(cell.criterion_id) {
       <ScoreForm key={cell} sheet={sheet} cell={cell} on.move={on.move(value)}/>
     } else {

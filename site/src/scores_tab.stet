@@ -10,15 +10,17 @@ pub view ScoresTab(sheet: Sheet, on.open: Cell) {
     </p>
     return
   }
-  <p class="muted">
-    "Each score is a range from 0 to 10, and a blank counts as all of it. "
-    if sheet.my_criteria.is_empty() {
-      "Open one to see its evidence."
-    } else {
-      "Those with a pencil are yours to change."
-    }
-  </p>
-  <ScoreGrid sheet={sheet} on.open={on.open(value)}/>
+  <section class="stack">
+    <p class="muted">
+      "Each score is a range from 0 to 10, and a blank counts as all of it. "
+      if sheet.my_criteria.is_empty() {
+        "Open one to see its evidence."
+      } else {
+        "Those with a pencil are yours to change."
+      }
+    </p>
+    <ScoreGrid sheet={sheet} on.open={on.open(value)}/>
+  </section>
 }
 
 // Asks a specialist for the scores that she hasn't given yet.
@@ -29,6 +31,6 @@ pub view Reminder(sheet: Sheet, on.open: Cell) {
 
   <div class="alert primary row reminder">
     <p>"{@blanks.size.with_noun("score is", "scores are")} waiting for you."</p>
-    <button class="small end" on.click={on.open(first)}>"Score now"</button>
+    <button class="primary small end" on.click={on.open(first)}>"Score now"</button>
   </div>
 }

@@ -30,7 +30,7 @@ fn rows_of(sheet: Sheet, ranked: [Unknown]) -> List<Row> {
 
 fn columns() -> List<data_table.Column> {
   [
-    data_table.column("rank", "Unknown", numeric: false, cell_class: "wrap"),
+    data_table.column("title", "Unknown", cell_class: "wrap", has_data: false),
     data_table.column("width", "Weighted width", sortable: false),
     data_table.column(
       "tipping",
@@ -38,7 +38,7 @@ fn columns() -> List<data_table.Column> {
       cell_class: "wrap",
       has_data: false,
     ),
-    data_table.column("specialist", "Ask", filter: true),
+    data_table.column("specialist", "Specialist", sortable: false, filter: true),
     data_table.column("option", "Option", filter: true, hidden: true),
   ]
 }
@@ -52,7 +52,6 @@ pub view UnknownsTable(sheet: Sheet, ranked: List<Unknown>, on.open: Cell) {
     row => "{row.unknown.cell.option_id} {row.unknown.cell.criterion_id}",
     columns(),
     @query,
-    default_sort: "rank",
     on.query: @query = value,
   )
 
@@ -64,7 +63,7 @@ pub view UnknownsTable(sheet: Sheet, ranked: List<Unknown>, on.open: Cell) {
     view cell(row, field) {
       unknown = row.unknown
       match field {
-        "rank" => <Title figures={sheet.figures} row={row} on.open={on.open(unknown.cell)}/>
+        "title" => <Title figures={sheet.figures} row={row} on.open={on.open(unknown.cell)}/>
         "width" => {
           <div class="width">
             <span>

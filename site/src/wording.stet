@@ -17,7 +17,7 @@ pub fn option(figures: Figures, id: Str) -> Text { figures.options.get(id)?.name
 
 pub fn criterion(figures: Figures, id: Str) -> Text { figures.criteria.get(id)?.name else "" }
 
-// Gives "Cost of LoRa".
+// Gives "Cost for LoRa".
 pub fn cell(figures: Figures, cell: Cell) -> Text {
-  "{criterion(figures, cell.criterion_id)} of {option(figures, cell.option_id)}"
+  "{criterion(figures, cell.criterion_id)} for {option(figures, cell.option_id)}"
 }
