@@ -3,15 +3,20 @@
 
 import calls
 import server/backend { Tx, User }
-import ../share/figures { Cell, Criterion }
+import ../share/figures { Cell }
 import ./roles { Role }
 import ./state { State }
 import ./worksheet { Worksheet }
 
 pub fn is_chief(user: User) -> Bool { user.role >= Role.chief.rank() }
 
-// Being the chief engineer makes no difference to this.
-pub fn may_score(user_id: Str, criterion: Criterion) -> Bool { criterion.specialist_id == user_id }
+pub fn may_lead(user: User, sheet: Worksheet) -> Bool { is_chief(user) and sheet.decision is none }
+
+// The ids of the criteria that this user may score. Being the chief engineer makes no difference.
+pub fn criteria_to_score(user: User, sheet: Worksheet) -> List<Text> {
+  if sheet.decision is not none { return [] }
+  sheet.figures.criteria.filter((_, criterion) => criterion.specialist_id == user.id).keys()
+}
 
 // ## Reading
 // Everyone who is signed in was invited to the team, and may read every worksheet.
@@ -39,10 +44,19 @@ pub fn check_is_chief(tx: Tx) {
   if tx.role < Role.chief.rank() { fail calls.forbidden("Only the chief engineer can do that.") }
 }
 
-// Returns a worksheet whose question, options or criteria the caller is about to change.
+fn find_open(db: State, id: Str) -> Worksheet {
+  sheet = find(db, id)
+  if sheet.decision is not none {
+    fail calls.forbidden("The final choice has been made, so this worksheet is frozen.")
+  }
+
+  sheet
+}
+
+// Returns a worksheet that the caller is about to set up or decide.
 pub fn worksheet_to_lead(db: State, tx: Tx, id: Str) -> Worksheet {
   check_is_chief(tx)
-  find(db, id)
+  find_open(db, id)
 }
 
 // Returns a worksheet in which the caller is about to give this score.
@@ -50,14 +64,15 @@ pub fn worksheet_to_score(db: State, tx: Tx, id: Str, cell: Cell) -> Worksheet {
   // The rules would all hold if every score were refused, so this claims exactly when one isn't.
   claim succeeds
     == (db.worksheets.row(id) is some(saved)
+      and saved.decision is none
       and saved.figures.options.has(cell.option_id)
       and saved.figures.criteria.get(cell.criterion_id) is some(assigned)
       and assigned.specialist_id == tx.user_id)
 
-  sheet = find(db, id)
+  sheet = find_open(db, id)
   _ = sheet.option(cell.option_id)
   criterion = sheet.criterion(cell.criterion_id)
-  if not may_score(tx.user_id, criterion) {
+  if criterion.specialist_id != tx.user_id {
     fail calls.forbidden("{criterion.name} isn't assigned to you, so you can't change its scores.")
   }
 

@@ -1,4 +1,4 @@
-import calls { Edit }
+import calls { Edit, Seen }
 import server/access_test { Customer }
 import server/scenarios { TestClient, anonymous }
 import server/two_worlds
@@ -9,8 +9,10 @@ import ./people { invited }
 import ./worksheet { Topic }
 import ./worksheets
 import ./options
+import ./choice
 import ./criteria
 import ./scores
+import ./example
 
 // This fails if a visitor or someone who has left can use an export, or if a specialist can use one
 // that's only for a chief engineer. It finds each export by itself. The whole team works on the
@@ -79,4 +81,9 @@ fn use_a_worksheet(name: Str, chief: TestClient, specialist: TestClient, special
   cell = Cell { option_id, criterion_id: chief.send(Server.criteria.add(id, cost)) }
   _ = specialist.send(Server.scores.set(id, cell, Edit.of(Estimate {}, Estimate {})))
   _ = specialist.send(Server.worksheets.one(id))
+
+  example_id = chief.send(Server.example.load())
+  example = chief.send(Server.worksheets.one(example_id))
+  basis = choice.Basis { topic: example.topic, figures: example.figures }
+  chief.send(Server.choice.make(example_id, Seen.of(basis), "slots", "It's safest."))
 }

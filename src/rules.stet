@@ -1,6 +1,7 @@
 // How one change may take a worksheet from `before` to `after`. `State.rules` holds every mutation
 // to these, and no mutation calls them itself.
 import ../share/figures { Figures }
+import ../share/standings
 import ./worksheet { Worksheet }
 
 // Whether nothing but the scores is different.
@@ -28,4 +29,16 @@ pub fn keeps_scores(before: Worksheet?, after: Worksheet?) -> Bool {
       or not now.figures.options.has(cell.option_id)
       or not now.figures.criteria.has(cell.criterion_id)
   })
+}
+
+// Whether any decision is the user's own, is for an option that could win, and changes nothing
+// else.
+pub fn decides_fairly(before: Worksheet?, after: Worksheet?, user_id: Str) -> Bool {
+  now = after else return true
+  decision = now.decision else return true
+  was = before else return false
+  now == Worksheet { ..was, decision }
+    and decision.chief_id == user_id
+    and now.figures.options.has(decision.option_id)
+    and not standings.is_ruled_out(standings.totals(was.figures), decision.option_id)
 }

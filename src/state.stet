@@ -58,5 +58,17 @@ pub State is saved_state.Stored {
 
     kept_own_scores = tx.keeps_rule("only a criterion's specialist changes its scores", own_scores)
     proved require kept_own_scores
+
+    fair_choice = worksheets.all_changes(before.worksheets, (_, was, now) => {
+      rules.decides_fairly(was, now, tx.user_id)
+    })
+
+    kept_fair_choice =
+      tx.keeps_rule("a choice is of a contender, and changes no figure", fair_choice)
+    proved require kept_fair_choice
+
+    stays_frozen = worksheets.all_old_rows(before.worksheets, sheet => sheet.decision is none)
+    kept_frozen = tx.keeps_rule("a decided worksheet is never changed or deleted", stays_frozen)
+    proved require kept_frozen
   }
 }

@@ -1,21 +1,28 @@
 // These tests break each rule in `State.rules` on purpose. The mutations never do, so nothing else
 // would notice if a rule were weakened or removed.
 import ../share/figures { Cell, Criterion, Estimate, Option, Score, figures_of }
-import ./worksheet { Topic }
+import ./worksheet { Decision, Topic }
 
-// Cost is Ann's to score, and Range is Bo's. Ann has scored LoRa.
+// Cost is Ann's to score, and Range is Bo's. LTE is unscored, and Wi-Fi is ruled out.
 fn open_sheet() -> Worksheet {
-  var figures = figures_of(["LoRa", "LTE"], [("Cost", 3, ["7-9", ""]), ("Range", 1, [])])
+  var figures =
+    figures_of(["LoRa", "LTE", "Wi-Fi"], [("Cost", 3, ["7-9", "", "0-1"]), ("Range", 1, [])])
   figures.criteria["Cost"].specialist_id = "ann"
   figures.criteria["Range"].specialist_id = "bo"
   Worksheet { topic: Topic { question: "Which radio?" }, started: Moment.epoch(), figures }
 }
 
-// Returns whether the rules let someone make this edit, starting from a State with one worksheet.
+fn choice_of(option_id: Str, chief_id: Str = "chief") -> Decision {
+  Decision { option_id, reason: "It's cheap.", chief_id, made: Moment.epoch() }
+}
+
+// Returns whether the rules let someone make this edit, starting from a State with an open
+// worksheet and a decided one.
 // "chief" is a chief engineer, and anyone else is a specialist.
 fn is_allowed(user_id: Str, make_edit: fn(edit State)) -> Bool {
   var before = State {}
   before.worksheets.insert("1", open_sheet())
+  before.worksheets.insert("decided", Worksheet { ..open_sheet(), decision: choice_of("LoRa") })
   role = if user_id == "chief" { Role.chief } else { Role.specialist }
   var after = copy before, tx = saved_state.fake_tx(user_id, Moment.epoch(), role.rank())
   make_edit(edit after)
@@ -70,7 +77,31 @@ test "a new worksheet can't bring other people's scores with it" {
 test "a score goes only with its option or its criterion" {
   expect not may_edit(each("ann", "bo", "chief"), it => it.figures.scores.clear())
   expect may_edit("chief", it => {
-    it.figures.scores.clear()
+    it.figures.scores.swap_remove(cost_of("LoRa"))
     it.figures.options.swap_remove("LoRa")
   })
+}
+
+test "only a chief engineer chooses, in her own name, and only an option that could win" {
+  expect may_edit("chief", it => it.decision = choice_of(each("LoRa", "LTE")))
+  expect not may_edit("chief", it => it.decision = choice_of(each("Wi-Fi", "Pigeons")))
+  expect not may_edit("chief", it => it.decision = choice_of("LoRa", "ann"))
+  expect not may_edit("ann", it => it.decision = choice_of("LoRa", "ann"))
+}
+
+test "a choice can't bring a change of figures with it" {
+  expect not may_edit("chief", it => {
+    it.decision = choice_of("LoRa")
+    it.figures.criteria["Range"].weight = 2
+  })
+}
+
+test "a decided worksheet can't be reopened, decided again or deleted" {
+  decision = each(none, some(choice_of("LTE")))
+  expect not is_allowed("chief", db => db.worksheets.put("decided", Worksheet {
+    ..open_sheet(),
+    decision,
+  }))
+
+  expect not is_allowed("chief", db => db.worksheets.remove("decided"))
 }

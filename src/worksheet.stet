@@ -7,9 +7,20 @@ pub type Question = Text
 
 pub type Paragraph = Text where it.char_count() <= 1_000, "Keep this to 1,000 characters."
 
+pub type Reason = Text
+  where not it.is_blank() and it.char_count() <= 1_000, "Say why, in up to 1,000 characters."
+
 pub data Topic { question: Question, background: Paragraph = "" }
 
-pub data Worksheet { topic: Topic, started: Moment, figures: Figures = Figures {} }
+pub data Decision { option_id: Text, reason: Reason, chief_id: Text, made: Moment }
+
+// A worksheet is one row, so freezing that row freezes every figure in it.
+pub data Worksheet {
+  topic: Topic,
+  started: Moment,
+  figures: Figures = Figures {},
+  decision: Decision? = none,
+}
 
 pub fn Worksheet.option(self, id: Str) -> Option {
   @figures.options.get(id) else fail calls.not_found("That option has been removed.")

@@ -4,7 +4,7 @@ import server/backend { Tx, User }
 import ../share/figures { Figures }
 import ./access
 import ./state { State }
-import ./worksheet { Topic, Worksheet }
+import ./worksheet { Decision, Topic, Worksheet }
 
 pub data Summary { key id: Text, question: Text, started: Moment }
 
@@ -18,20 +18,22 @@ pub data Sheet {
   id: Text,
   topic: Topic,
   figures: Figures,
+  decision: Decision?,
   names: Map<Text, Text>,  // by user id
   may_lead: Bool,
   my_criteria: List<Text>,  // the ids of those that they may score
 }
 
 export query one(user: User, db: State, id: Text) -> Sheet {
-  Worksheet { topic, figures, .. } = access.worksheet(db, user, id)
+  sheet = access.worksheet(db, user, id)
   Sheet {
     id,
-    topic,
-    figures,
+    topic: sheet.topic,
+    figures: sheet.figures,
+    decision: sheet.decision,
     names: access.names(db, user),
-    may_lead: access.is_chief(user),
-    my_criteria: figures.criteria.filter((_, it) => access.may_score(user.id, it)).keys(),
+    may_lead: access.may_lead(user, sheet),
+    my_criteria: access.criteria_to_score(user, sheet),
   }
 }
 

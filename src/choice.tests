@@ -1,0 +1,133 @@
+import calls { Edit, ExportCall }
+import tasks
+import server/scenarios { kill, start }
+import ../share/figures { Criterion, Option }
+import ./account { signed_in }
+import ./main { play }
+import ./scores { Team, scored_team }
+import ./worksheets { Sheet, new_sheet }
+import ./options
+import ./criteria
+
+with scenarios
+
+fn Team.sheet(self) -> Sheet { @chief.send(Server.worksheets.one(@sheet_id)) }
+
+// The call that chooses this option, on the figures as they are now.
+pub fn choosing(team: Team, option: Str) -> ExportCall<()> {
+  Sheet { topic, figures, .. } = team.sheet()
+  option_id = team.cell(option, "Cost").option_id
+  Server.choice.make(team.sheet_id, Seen.of(Basis { topic, figures }), option_id, "It reaches.")
+}
+
+test "a specialist can't make the choice, and nobody can choose an option that's ruled out" {
+  play(() => {
+    team = scored_team()
+    expect team.ann.send(choosing(team, "LTE")) fails e and e.kind is :forbidden
+    expect team.chief.send(choosing(team, "Wi-Fi")) fails e
+      and e.message == "Wi-Fi is ruled out, since its best total is below another's worst."
+    expect team.sheet().decision is none
+  })
+}
+
+test "there's no choice to make among one option" {
+  play(() => {
+    chief = signed_in("chief")
+    id = new_sheet(chief)
+    option_id = chief.send(Server.options.add(id, Option { name: "LoRa" }))
+    Sheet { topic, figures, .. } = chief.send(Server.worksheets.one(id))
+    expect chief.send(
+      Server.choice.make(id, Seen.of(Basis { topic, figures }), option_id, "Why not?")
+    ) fails e and e.message == "A choice needs at least two options and a criterion."
+  })
+}
+
+test "a choice is refused if anything has changed since it was shown" {
+  play(() => {
+    team = scored_team()
+    (late, topic) = (choosing(team, "LTE"), team.sheet().topic)
+    match each("score", "a loser's score", "weight", "option", "question") {
+      "score" => team.score("LTE", "Cost", 3, 4)
+      "a loser's score" => team.score("Wi-Fi", "Range", 1, 2)
+      "weight" => team.change_criterion("Range", it => it.weight = 6)
+      "option" => _ = team.chief.send(Server.options.add(team.sheet_id, Option { name: "NB-IoT" }))
+      else => {
+        change = Edit.of(topic, Topic { question: "Which modem?" })
+        _ = team.chief.send(Server.worksheets.set_topic(team.sheet_id, change))
+      }
+    }
+
+    expect team.chief.send(late) fails e and e.message.starts_with("The figures have changed")
+    expect team.sheet().decision is none
+    team.chief.send(choosing(team, "LTE"))
+  })
+}
+
+test "of a score and a choice that race, exactly one is saved" {
+  play(() => {
+    simulate(only: [], () => {
+      team = scored_team()
+      (shown, scoring, choice) =
+        (team.figures(), team.scoring("LTE", "Cost", 0, 0), choosing(team, "LTE"))
+      is_saved = tasks.map_index(2, i => {
+        reply = if i == 0 { team.ann.post_call(scoring) } else { team.chief.post_call(choice) }
+        reply.status() < 300
+      })
+
+      expect is_saved[0] != is_saved[1]
+      expect (team.sheet().decision is not none) == is_saved[1]
+      expect (team.figures() == shown) == is_saved[1]
+    })
+  })
+}
+
+test "after the choice every change is refused, even after a restart" {
+  play(() => {
+    team = scored_team()
+    (id, shown, cell) = (team.sheet_id, team.sheet(), team.cell("LoRa", "Cost"))
+    team.chief.send(choosing(team, "LTE"))
+    kill()
+    start([])
+
+    (option, cost) =
+      (shown.figures.options[cell.option_id], shown.figures.criteria[cell.criterion_id])
+    chief = team.chief
+    for reply in [
+      team.ann.post_call(team.scoring("LoRa", "Cost", 9, 9)),
+      chief.post_call(choosing(team, "LoRa")),
+      chief.post_call(Server.worksheets.set_topic(id, Edit.of(shown.topic, Topic {
+        question: "Why?",
+      }))),
+      chief.post_call(Server.options.add(id, Option { name: "NB-IoT" })),
+      chief.post_call(Server.options.update(id, cell.option_id, Edit.of(option, Option {
+        name: "X",
+      }))),
+      chief.post_call(
+        Server.options.remove(id, Seen.of(shown.figures.option_removal(cell.option_id)))
+      ),
+      chief.post_call(Server.criteria.add(id, Criterion { ..cost, name: "Power" })),
+      chief.post_call(Server.criteria.update(id, cell.criterion_id, Edit.of(cost, Criterion {
+        ..cost,
+        weight: 9,
+      }))),
+      chief.post_call(
+        Server.criteria.remove(id, Seen.of(shown.figures.criterion_removal(cell.criterion_id)))
+      ),
+    ] {
+      expect reply.contains("The final choice has been made, so this worksheet is frozen.")
+    }
+
+    expect team.figures() == shown.figures
+    expect team.sheet().decision?.option_id == team.cell("LTE", "Cost").option_id
+  })
+}
+
+test "a choice that's sent again succeeds, even if the server crashes or its disk fails" {
+  play(() => {
+    team = scored_team()
+    (same_call, choice) = (team.chief.with_header("idempotency-key", "once"), choosing(team, "LTE"))
+    _ = simulate(() => same_call.post_call(choice))
+    same_call.send(choice)
+    expect team.sheet().decision?.reason == "It reaches."
+  })
+}
