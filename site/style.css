@@ -114,3 +114,12 @@ main, dialog { overflow-wrap: anywhere }
 .unknown .link { font-weight: 600; text-align: start; white-space: normal }
 .width { --bar: var(--warning-mark); display: grid; gap: 0.25rem; min-width: 9.5rem }
 .tipping { margin: 0; padding: 0; list-style: none }
+
+/* The final choice. */
+.choice-form { max-width: 46rem }
+.totals-chart .chosen { --bar: var(--success-mark) }
+.decision { display: flex; gap: 1rem; padding: 1.25rem; border-radius: var(--radius); background: var(--success-soft) }
+.decision > svg { flex: none; width: 1.5rem; height: 1.5rem; margin-top: 0.125rem; color: var(--success) }
+.decision > div { display: grid; gap: 0.375rem }
+.decision h2 { font-size: 1.375rem }
+.decision small { color: var(--muted-foreground) }

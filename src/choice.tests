@@ -1,6 +1,7 @@
 import calls { Edit, ExportCall }
 import tasks
-import server/scenarios { kill, start }
+import test_tabs { BrowserTab, css }
+import server/scenarios { becomes_true, kill, start, wait }
 import ../share/figures { Criterion, Option }
 import ./account { signed_in }
 import ./main { play }
@@ -129,5 +130,79 @@ test "a choice that's sent again succeeds, even if the server crashes or its dis
     _ = simulate(() => same_call.post_call(choice))
     same_call.send(choice)
     expect team.sheet().decision?.reason == "It reaches."
+  })
+}
+
+// ## Through the page
+
+fn Team.choice_tab(self, option: Str) -> BrowserTab {
+  tab = @chief.open_tab(@address("standings"))
+  tab.click("Make the final choice")
+  tab.click(option)
+  tab.type("Why", "It works indoors.")
+  tab
+}
+
+test "the chief engineer reviews the figures and chooses, and everyone's page freezes"
+    with test_tabs {
+  play(() => {
+    team = scored_team()
+    (chief, ann) = (team.choice_tab("LoRa"), team.ann.open_tab(team.address("scores")))
+    shown: List<Text> = ["4–9", "3–5", "5–9", "4–7", "7–9", "1–3"]
+    expect chief.texts(css(".score")) == shown
+    expect chief.texts(css(".totals-chart .total")) == ["44–60", "32–62", "20–42"]
+    expect chief.texts(css("fieldset label")) == ["LTE", "LoRa"]
+    expect chief.is_visible("4 unknowns could still change the winner.")
+
+    ann.click("Cost for LoRa: 4–9")
+    chief.set_network(each(:ok, :lost_reply(1)))
+    chief.click("Choose and freeze")
+    wait(45s)
+    expect chief.is_visible("We chose LoRa") and chief.is_visible("It works indoors.")
+    expect chief.texts(css(".chosen strong")) == ["LoRa"]
+    expect not chief.is_visible("Make the final choice") and not chief.is_visible("Edit question")
+    expect ann.is_visible("The final choice has frozen this score.") and not ann.is_visible("Save")
+    ann.click("Close")
+    expect ann.texts(css(".score")) == shown and ann.count(css(".score.mine")) == 0
+  })
+}
+
+test "a score that changes under her eyes stops her first press" with test_tabs {
+  play(() => {
+    team = scored_team()
+    chief = team.choice_tab("LTE")
+    team.score("LTE", "Cost", 3, 4)
+    expect becomes_true(5s, () => chief.is_visible("Cost for LTE: 3–4"))
+    chief.click("Choose and freeze")
+    expect chief.has_text(css("form"), "changed since") and team.sheet().decision is none
+    chief.click("Choose and freeze")
+    expect chief.is_visible("We chose LTE")
+    expect chief.texts(css(".chosen .total")) == ["44–57"]
+  })
+}
+
+test "a score that overtakes her choice on its way is shown to her, and nothing is frozen"
+    with test_tabs {
+  play(() => {
+    team = scored_team()
+    chief = team.choice_tab("LTE")
+    chief.set_network(:late_request(3s))
+    chief.click("Choose and freeze")
+    team.score("LTE", "Cost", 0, 1)
+    chief.set_network(:ok)
+    wait(15s)
+    expect chief.has_text(css("form"), "The figures have changed since you saw them")
+    expect chief.is_visible("Cost for LTE: 0–1") and chief.value("Why") == "It works indoors."
+    expect team.sheet().decision is none
+  })
+}
+
+test "a specialist isn't offered the choice" with test_tabs {
+  play(() => {
+    team = scored_team()
+    tab = team.ann.open_tab(team.address("standings"))
+    expect not tab.is_visible("Make the final choice")
+    tab.visit("/worksheets/{team.sheet_id}/choose")
+    expect tab.is_visible("Only the chief engineer can make the final choice.")
   })
 }

@@ -26,7 +26,16 @@ pub view ScoreDialog(sheet: Sheet, cell: Cell, on.move: Cell?) {
       } else {
         <p>"This hasn't been scored, so it counts as 0–10."</p>
       }
-      <div class="row"><button class="end" autofocus on.click={on.move(none)}>"Close"</button></div>
+      <div class="row">
+        <small class="muted">
+          if sheet.decision is not none {
+            "The final choice has frozen this score."
+          } else {
+            "Specialist: {wording.person(sheet, shown.specialist_id)}"
+          }
+        </small>
+        <button class="end" autofocus on.click={on.move(none)}>"Close"</button>
+      </div>
     }
   </FormDialog>
 }

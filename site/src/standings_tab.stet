@@ -10,6 +10,7 @@ import ./verdict { verdict }
 pub view StandingsTab(sheet: Sheet, on.open: Cell) {
   live figures = sheet.figures
   live ranked = unknowns.ranked(@figures)
+  live is_decided = sheet.decision is not none
 
   if not @figures.is_comparable() {
     <p class="empty">"The standings appear once there are two options and a criterion."</p>
@@ -17,14 +18,20 @@ pub view StandingsTab(sheet: Sheet, on.open: Cell) {
   }
   <section class="stack">
     <hgroup>
-      <h2 class="verdict">{verdict(@figures, standings.totals(@figures))}</h2>
+      if @is_decided {
+        <h2>"The standings at the time"</h2>
+      } else {
+        <h2 class="verdict">{verdict(@figures, standings.totals(@figures))}</h2>
+      }
       <p>"Each bar runs from an option's worst possible total to its best."</p>
     </hgroup>
-    <TotalsChart figures={@figures}/>
+    <TotalsChart figures={@figures} chosen_id={sheet.decision?.option_id}/>
   </section>
   <section class="stack">
     <hgroup>
-      <h2>"What to investigate next"</h2>
+      <h2>
+        if @is_decided { "What was still unknown" } else { "What to investigate next" }
+      </h2>
       <p>
         "The unknowns that could still change the winner, by how many points each could move its option."
       </p>

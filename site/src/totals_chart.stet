@@ -5,7 +5,7 @@ import ./range_bar { RangeBar, percent }
 import ./wording
 
 // The line marks the highest worst total, so a bar that stops short of it is ruled out.
-pub view TotalsChart(figures: Figures) {
+pub view TotalsChart(figures: Figures, chosen_id: Text? = none) {
   live totals = standings.totals(figures)
   live top = standings.full_points(figures)
 
@@ -17,10 +17,11 @@ pub view TotalsChart(figures: Figures) {
       for id in standings.in_order(@totals) {
         total = @totals[id]
         is_out = standings.is_ruled_out(@totals, id)
-        <li class.out={is_out}>
+        <li class.out={is_out} class.chosen={id == chosen_id}>
           <div class="option">
             <strong>{wording.option(figures, id)}</strong>
             if is_out { <small class="detail">{shortfall(total, line)}</small> }
+            if id == chosen_id { <small class="detail success">"Chosen"</small> }
           </div>
           <RangeBar low={total.worst} high={total.best} top={@top}>
             <span class="line" style.left="{percent(line, @top)}%"></span>

@@ -5,6 +5,7 @@ import widgets/tabs
 import ../../share/figures { Cell }
 import ../../src/worksheets { Sheet }
 import ./criteria_table { CriteriaTable }
+import ./decision_card { DecisionCard }
 import ./layout { Field, FormButtons, FormDialog, Shell, TextArea }
 import ./option_list { OptionList }
 import ./score_dialog { ScoreDialog }
@@ -23,6 +24,7 @@ view WorksheetScreen(id: Text, edit tab: Tab = :standings) at "/worksheets/{id}"
 
   <title>{@sheet.topic.question}</title>
   <Heading sheet={@sheet}/>
+  if @sheet.decision is some(decision) { <DecisionCard sheet={@sheet} decision={decision}/> }
   <Reminder sheet={@sheet} on.open={@open_cell = value}/>
   <tabs.Tabs
     id="sheet"
@@ -60,6 +62,11 @@ view Heading(sheet: Sheet) {
       <button class="ghost" on.click={@is_editing = true}>
         <Icon name={icons.pencil}/>"Edit question"
       </button>
+      if sheet.figures.is_comparable() {
+        <a class="button" href="/worksheets/{sheet.id}/choose">
+          <Icon name={icons.lock}/>"Make the final choice"
+        </a>
+      }
     }
   </header>
   if @is_editing {

@@ -1,0 +1,96 @@
+// Where the chief engineer makes her final choice. It shows all the figures that she'll freeze.
+import calls
+import icons { Icon }
+import router
+import ../../share/figures { Cell }
+import ../../share/standings
+import ../../share/unknowns
+import ../../src/choice { Basis }
+import ../../src/worksheets { Sheet }
+import ./layout { Shell, TextArea }
+import ./score_dialog { ScoreDialog }
+import ./score_grid { ScoreGrid }
+import ./totals_chart { TotalsChart }
+import ./verdict { verdict }
+import ./wording
+
+view ChoiceScreen(id: Text) at "/worksheets/{id}/choose" in Shell {
+  live sheet = await Server.worksheets.one(id)
+
+  <title>"Make the final choice"</title>
+  <header>
+    <hgroup>
+      <h1>"Make the final choice"</h1>
+      <p><a href="/worksheets/{id}">{@sheet.topic.question}</a></p>
+      <p class="prose">{@sheet.topic.background}</p>
+    </hgroup>
+  </header>
+  if @sheet.decision is some(decision) {
+    <p class="empty">
+      "This has been decided. The choice was {wording.option(@sheet.figures, decision.option_id)}."
+    </p>
+  } else if not @sheet.may_lead {
+    <p class="empty">"Only the chief engineer can make the final choice."</p>
+  } else if not @sheet.figures.is_comparable() {
+    <p class="empty">"A choice needs at least two options and a criterion."</p>
+  } else {
+    <Review sheet={Sheet { ..@sheet, my_criteria: [] }}/>
+    <ChoiceForm sheet={@sheet}/>
+  }
+}
+
+view Review(sheet: Sheet) {
+  var open_cell: Cell? = none
+
+  <section class="stack">
+    <h2>{verdict(sheet.figures, standings.totals(sheet.figures))}</h2>
+    <TotalsChart figures={sheet.figures}/>
+    <ScoreGrid sheet={sheet} on.open={@open_cell = value}/>
+  </section>
+  if @open_cell is some(cell) {
+    <ScoreDialog sheet={sheet} cell={cell} on.move={@open_cell = value}/>
+  }
+}
+
+// If the figures change while this is open, her next press is stopped, and she's told so.
+view ChoiceForm(sheet: Sheet) {
+  live decision = calls.deciding_on(Basis { topic: sheet.topic, figures: sheet.figures })
+  live totals = standings.totals(sheet.figures)
+  live unknown_count = unknowns.ranked(sheet.figures).size
+
+  <form
+    class="card choice-form"
+    on.submit={
+      await Server.choice.make(sheet.id, @decision.seen, form)
+      router.push("/worksheets/{sheet.id}")
+    }
+  >
+    <fieldset name="option_id">
+      <legend>"Your choice"</legend>
+      for id in standings.in_order(@totals) if not standings.is_ruled_out(@totals, id) {
+        <label>
+          <input type="radio" name="option_id" value={id} required/>
+          {wording.option(sheet.figures, id)}
+        </label>
+      }
+    </fieldset>
+    if @unknown_count > 0 {
+      <p class="alert warning">
+        "{@unknown_count.with_noun("unknown", "unknowns")} could still change the winner."
+      </p>
+    }
+    <TextArea
+      label="Why"
+      name="reason"
+      placeholder="What someone will want to know in a year"
+      required
+    />
+    <p class="muted">
+      "This freezes the figures above, exactly as they're shown. It can't be undone."
+    </p>
+    <footer>
+      <button type="button" on.click={router.push("/worksheets/{sheet.id}")}>"Not yet"</button>
+      <button class="primary"><Icon name={icons.lock}/>"Choose and freeze"</button>
+    </footer>
+  </form>
+}
