@@ -123,3 +123,6 @@ main, dialog { overflow-wrap: anywhere }
 .decision > div { display: grid; gap: 0.375rem }
 .decision h2 { font-size: 1.375rem }
 .decision small { color: var(--muted-foreground) }
+
+.history li { align-items: center }
+.history time { white-space: nowrap }

@@ -3,7 +3,9 @@
 
 import calls
 import server/backend { Tx, User }
+import server/store
 import ../share/figures { Cell }
+import ./event { Event }
 import ./roles { Role }
 import ./state { State }
 import ./worksheet { Worksheet }
@@ -27,6 +29,17 @@ pub fn worksheets(db: State, _user: User) -> List<(Text, Worksheet)> {
 }
 
 pub fn worksheet(db: State, _user: User, id: Str) -> Worksheet { find(db, id) }
+
+// Gives a page of a worksheet's events with their ids, newest first.
+pub fn history(
+  db: State,
+  _user: User,
+  id: Str,
+  cursor: Str,
+  size: Int,
+) -> store.Page<(Text, Event)> {
+  db.history.all().under(id).reversed().page(cursor, size, (key, it) => some((copy key.1, copy it)))
+}
 
 // Everyone's name, by user id. Email addresses are only in people.stet.
 pub fn names(db: State, _user: User) -> Map<Text, Text> {

@@ -52,7 +52,7 @@ test "a visitor can't tell that there's a worksheet" with scenarios {
 // What a specialist may use follows `except`, so that a route that's added later is refused too.
 const only_for_chiefs = """
   /_calls/* except /_calls/account/* /_calls/reset/* /_calls/sign_out /_calls/worksheets/list
-  /_calls/session /_calls/scores/set /_calls/worksheets/one
+  /_calls/session /_calls/history/page /_calls/scores/set /_calls/worksheets/one
   """
 
 // This is called for each of two users, on one server. If the test can't make an export work, it

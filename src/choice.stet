@@ -4,6 +4,7 @@ import server/backend { Tx }
 import ../share/figures { Figures }
 import ../share/standings
 import ./access
+import ./history
 import ./state { State }
 import ./worksheet { Decision, Reason, Topic }
 
@@ -41,5 +42,5 @@ export mutation make(
   }
 
   sheet.decision = Decision { option_id, reason, chief_id: tx.user_id, made: tx.now }
-  db.worksheets.put(sheet_id, sheet)
+  history.save(edit db, edit tx, sheet_id, sheet, :chose(option.name))
 }

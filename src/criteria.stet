@@ -5,6 +5,7 @@ import unicode
 import server/backend { Tx }
 import ../share/figures { Criterion, Figures, Removal, max_criteria }
 import ./access
+import ./history
 import ./state { State }
 
 // Returns the new criterion's id.
@@ -18,7 +19,7 @@ export mutation add(edit db: State, edit tx: Tx, sheet_id: Text, criterion: Crit
   check_name_is_free(sheet.figures, id, criterion.name)
   check_is_on_team(tx, criterion.specialist_id)
   sheet.figures.criteria[id] = criterion
-  db.worksheets.put(sheet_id, sheet)
+  history.save(edit db, edit tx, sheet_id, sheet, :criterion_added(criterion))
   id
 }
 
@@ -38,7 +39,7 @@ export mutation update(
   }
 
   sheet.figures.criteria[id] = criterion
-  db.worksheets.put(sheet_id, sheet)
+  history.save(edit db, edit tx, sheet_id, sheet, :criterion_edited(saved, criterion))
   criterion
 }
 
@@ -46,11 +47,11 @@ export mutation update(
 export mutation remove(edit db: State, edit tx: Tx, sheet_id: Text, seen: Seen<Removal>) {
   var sheet = access.worksheet_to_lead(db, tx, sheet_id)
   id = seen.value.id
-  if not sheet.figures.criteria.has(id) { return }
+  removed = copy (sheet.figures.criteria.get(id) else return)
   seen.check_unchanged(sheet.figures.criterion_removal(id))
   sheet.figures.criteria.retain((other_id, _) => other_id != id)
   sheet.figures.scores.retain((cell, _) => cell.criterion_id != id)
-  db.worksheets.put(sheet_id, sheet)
+  history.save(edit db, edit tx, sheet_id, sheet, :criterion_removed(removed.name))
 }
 
 fn check_name_is_free(figures: Figures, id: Str, name: Str) {

@@ -5,16 +5,15 @@ import ../share/figures {
   Cell, Criterion, Estimate, Figures, Mark, Name, Note, Option, Score, Weight,
 }
 import ./access
+import ./history
 import ./state { State }
 import ./worksheet { Topic, Worksheet }
 
 // Returns the new worksheet's id.
 export mutation load(edit db: State, edit tx: Tx) -> Text {
   access.check_is_chief(tx)
-  id = tx.new_id()
   figures = figures_by(tx.user_id, tx.now)
-  db.worksheets.insert(id, Worksheet { topic, started: tx.now, figures })
-  id
+  history.begin(edit db, edit tx, Worksheet { topic, started: tx.now, figures })
 }
 
 fn figures_by(user_id: Str, now: Moment) -> Figures {

@@ -4,6 +4,7 @@ import unicode
 import server/backend { Tx }
 import ../share/figures { Figures, Option, Removal, max_options }
 import ./access
+import ./history
 import ./state { State }
 
 // Returns the new option's id.
@@ -16,7 +17,7 @@ export mutation add(edit db: State, edit tx: Tx, sheet_id: Text, option: Option)
   id = tx.new_id()
   check_name_is_free(sheet.figures, id, option.name)
   sheet.figures.options[id] = option
-  db.worksheets.put(sheet_id, sheet)
+  history.save(edit db, edit tx, sheet_id, sheet, :option_added(option.name))
   id
 }
 
@@ -28,10 +29,11 @@ export mutation update(
   change: Edit<Option>,
 ) -> Option {
   var sheet = access.worksheet_to_lead(db, tx, sheet_id)
-  option = change.over(sheet.option(id))
+  saved = sheet.option(id)
+  option = change.over(saved)
   check_name_is_free(sheet.figures, id, option.name)
   sheet.figures.options[id] = option
-  db.worksheets.put(sheet_id, sheet)
+  history.save(edit db, edit tx, sheet_id, sheet, :option_edited(saved.name, option.name))
   option
 }
 
@@ -39,11 +41,11 @@ export mutation update(
 export mutation remove(edit db: State, edit tx: Tx, sheet_id: Text, seen: Seen<Removal>) {
   var sheet = access.worksheet_to_lead(db, tx, sheet_id)
   id = seen.value.id
-  if not sheet.figures.options.has(id) { return }
+  removed = copy (sheet.figures.options.get(id) else return)
   seen.check_unchanged(sheet.figures.option_removal(id))
   sheet.figures.options.retain((other_id, _) => other_id != id)
   sheet.figures.scores.retain((cell, _) => cell.option_id != id)
-  db.worksheets.put(sheet_id, sheet)
+  history.save(edit db, edit tx, sheet_id, sheet, :option_removed(removed.name))
 }
 
 fn check_name_is_free(figures: Figures, id: Str, name: Str) {

@@ -6,6 +6,7 @@ import ./account_mail
 import ./choice
 import ./criteria
 import ./example
+import ./history
 import ./options
 import ./people
 import ./reset
@@ -26,6 +27,7 @@ pub fn add(edit router: backend.Router) {
   choice.add_routes(edit router)
   criteria.add_routes(edit router)
   example.add_routes(edit router)
+  history.add_routes(edit router)
   options.add_routes(edit router)
   people.add_routes(edit router)
   reset.add_routes(edit router)

@@ -3,6 +3,8 @@ import calls { Edit }
 import server/backend { Tx }
 import ../share/figures { Cell, Estimate, Score }
 import ./access
+import ./event { Rescore }
+import ./history
 import ./state { State }
 
 // Each score is edited by itself, so specialists who save at the same time don't disturb each
@@ -15,12 +17,20 @@ export mutation set(
   change: Edit<Estimate>,
 ) -> Estimate {
   var sheet = access.worksheet_to_score(db, tx, sheet_id, cell)
+  was = copy sheet.figures.scores.get(cell)?.estimate
   estimate = change.over(sheet.figures.estimate(cell))
 
   // Saving a score as it was mustn't take it over, or look like news to the chief engineer.
-  if sheet.figures.scores.get(cell)?.estimate == estimate { return estimate }
+  if was == estimate { return estimate }
 
   sheet.figures.scores[cell] = Score { estimate, scorer_id: tx.user_id, given: tx.now }
-  db.worksheets.put(sheet_id, sheet)
+  rescore = Rescore {
+    option: sheet.option(cell.option_id).name,
+    criterion: sheet.criterion(cell.criterion_id).name,
+    was,
+    now: estimate,
+  }
+
+  history.save(edit db, edit tx, sheet_id, sheet, :scored(rescore))
   estimate
 }

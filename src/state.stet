@@ -3,6 +3,7 @@
 import server/members
 import server/saved_state
 import server/store
+import ./event { Event }
 import ./roles { Role }
 import ./rules
 import ./worksheet { Worksheet }
@@ -14,7 +15,8 @@ pub type UserName = Text
 pub type State {
   // By user id. Show these to others, and not email addresses.
   pub names: store.Table<Text, UserName> = store.Table(),
-  pub worksheets: store.Table<Text, Worksheet> = store.Table(),  // by id
+  pub worksheets: store.Table<Text, Worksheet> = store.Table(),   // by id
+  pub history: store.Table<(Text, Text), Event> = store.Table(),  // by worksheet id and its own
 }
 
 pub State is store.Tables
@@ -38,7 +40,7 @@ pub State is saved_state.Stored {
   // This runs after every change, whichever mutation made it. If a rule is broken, nothing is
   // saved. `stet prove` shows that no mutation can break one that has a `proved require`.
   fn rules(before: State, after: State, edit tx: saved_state.Tx) {
-    State { names, worksheets } = after
+    State { names, worksheets, history } = after
     is_chief = tx.role >= Role.chief.rank()
 
     only_own_name = names.all_changes(before.names, (member_id, _, _) => member_id == tx.user_id)
@@ -70,5 +72,21 @@ pub State is saved_state.Stored {
     stays_frozen = worksheets.all_old_rows(before.worksheets, sheet => sheet.decision is none)
     kept_frozen = tx.keeps_rule("a decided worksheet is never changed or deleted", stays_frozen)
     proved require kept_frozen
+
+    is_recorded = worksheets.all_changes(before.worksheets, (id, _, now) => {
+      now is none or history.count_under(id) > before.history.count_under(id)
+    })
+
+    kept_recorded = tx.keeps_rule("each change to a worksheet is in its history", is_recorded)
+    proved require kept_recorded
+
+    // An event is only ever added in the user's own name, or deleted with its worksheet.
+    is_true_record = history.all_changes(before.history, (key, was, now) => match now {
+      some(added) => was is none and added.author_id == tx.user_id
+      none => not worksheets.has(key.0)
+    })
+
+    kept_true_record = tx.keeps_rule("nobody rewrites a worksheet's history", is_true_record)
+    proved require kept_true_record
   }
 }

@@ -16,16 +16,23 @@ fn choice_of(option_id: Str, chief_id: Str = "chief") -> Decision {
   Decision { option_id, reason: "It's cheap.", chief_id, made: Moment.epoch() }
 }
 
+fn event_by(author_id: Str) -> Event { Event { author_id, made: Moment.epoch(), change: :started } }
+
 // Returns whether the rules let someone make this edit, starting from a State with an open
 // worksheet and a decided one.
 // "chief" is a chief engineer, and anyone else is a specialist.
-fn is_allowed(user_id: Str, make_edit: fn(edit State)) -> Bool {
+fn is_allowed(user_id: Str, is_recorded: Bool = true, make_edit: fn(edit State)) -> Bool {
   var before = State {}
   before.worksheets.insert("1", open_sheet())
   before.worksheets.insert("decided", Worksheet { ..open_sheet(), decision: choice_of("LoRa") })
+  before.history.insert(("1", "old"), event_by("chief"))
   role = if user_id == "chief" { Role.chief } else { Role.specialist }
   var after = copy before, tx = saved_state.fake_tx(user_id, Moment.epoch(), role.rank())
   make_edit(edit after)
+  if is_recorded {
+    for id in after.worksheets.all().keys() { after.history.insert((id, "new"), event_by(user_id)) }
+  }
+
   saved_state.run_rules(before, after, edit tx)
   tx.broken_rule is none
 }
@@ -104,4 +111,15 @@ test "a decided worksheet can't be reopened, decided again or deleted" {
   }))
 
   expect not is_allowed("chief", db => db.worksheets.remove("decided"))
+}
+
+test "each change to a worksheet is in its history" {
+  renamed = Worksheet { ..open_sheet(), topic: Topic { question: "Which case?" } }
+  expect not is_allowed("chief", is_recorded: false, db => db.worksheets.put("1", renamed))
+}
+
+test "nobody rewrites a worksheet's history, or adds to it in someone else's name" {
+  expect not is_allowed("ann", db => db.history.put(("1", "old"), event_by("ann")))
+  expect not is_allowed("chief", db => db.history.remove(("1", "old")))
+  expect not is_allowed("chief", db => db.history.put(("1", "forged"), event_by("ann")))
 }

@@ -3,6 +3,7 @@ import calls { Edit }
 import server/backend { Tx, User }
 import ../share/figures { Figures }
 import ./access
+import ./history
 import ./state { State }
 import ./worksheet { Decision, Topic, Worksheet }
 
@@ -40,14 +41,12 @@ export query one(user: User, db: State, id: Text) -> Sheet {
 // Returns the new worksheet's id.
 export mutation start(edit db: State, edit tx: Tx, topic: Topic) -> Text {
   access.check_is_chief(tx)
-  id = tx.new_id()
-  db.worksheets.insert(id, Worksheet { topic, started: tx.now })
-  id
+  history.begin(edit db, edit tx, Worksheet { topic, started: tx.now })
 }
 
 export mutation set_topic(edit db: State, edit tx: Tx, id: Text, change: Edit<Topic>) -> Topic {
   var sheet = access.worksheet_to_lead(db, tx, id)
   sheet.topic = change.over(sheet.topic)
-  db.worksheets.put(id, sheet)
+  history.save(edit db, edit tx, id, sheet, :topic_edited(sheet.topic.question))
   sheet.topic
 }

@@ -6,6 +6,7 @@ import ../../share/figures { Cell }
 import ../../src/worksheets { Sheet }
 import ./criteria_table { CriteriaTable }
 import ./decision_card { DecisionCard }
+import ./history_tab { HistoryTab }
 import ./layout { Field, FormButtons, FormDialog, Shell, TextArea }
 import ./option_list { OptionList }
 import ./score_dialog { ScoreDialog }
@@ -16,6 +17,7 @@ table Tab   | title: Str {
   standings | "Standings"
   scores    | "Scores"
   setup     | "Setup"
+  history   | "History"
 }
 
 view WorksheetScreen(id: Text, edit tab: Tab = :standings) at "/worksheets/{id}" in Shell {
@@ -39,6 +41,7 @@ view WorksheetScreen(id: Text, edit tab: Tab = :standings) at "/worksheets/{id}"
     match @tab {
       :standings => <StandingsTab sheet={@sheet} on.open={@open_cell = value}/>
       :scores => <ScoresTab sheet={@sheet} on.open={@open_cell = value}/>
+      :history => <HistoryTab sheet={@sheet}/>
       :setup => {
         <OptionList sheet={@sheet}/>
         <CriteriaTable sheet={@sheet}/>

@@ -1,0 +1,83 @@
+// Who changed what in a worksheet, and which changes decided an option's standing.
+import avatar { Avatar }
+import widgets/relative_time { RelativeTime }
+import ../../share/figures { Criterion }
+import ../../src/event { Change, Rescore }
+import ../../src/history { Entry }
+import ../../src/worksheets { Sheet }
+import ./wording
+
+pub view HistoryTab(sheet: Sheet) {
+  var cursor = ""
+  live loaded = Server.history.page(sheet.id, @cursor)
+
+  page = @loaded else return
+
+  <section class="stack">
+    <ul class="list history">
+      for entry in page.entries { <EventRow sheet={sheet} entry={entry}/> }
+    </ul>
+    <div class="row">
+      if not @cursor.is_empty() { <button on.click={@cursor = ""}>"Newest changes"</button> }
+      if page.next is some(next) {
+        <button class="end" on.click={@cursor = next}>"Older changes"</button>
+      }
+    </div>
+  </section>
+}
+
+pub view EventRow(sheet: Sheet, entry: Entry) {
+  live author = wording.person(sheet, entry.author_id)
+
+  <li>
+    <Avatar name={@author}/>
+    <div>
+      <p><strong>{@author}</strong>" {describe(sheet, entry.change)}."</p>
+      if entry.change is :scored(rescore)
+          and rescore.now.evidence != (rescore.was?.evidence else "") {
+        <small class="prose">{rescore.now.evidence}</small>
+      }
+    </div>
+    for name in entry.ruled_out { <span class="badge warning">"Ruled out {name}"</span> }
+    for name in entry.brought_back { <span class="badge success">"Brought back {name}"</span> }
+    <RelativeTime class="muted" at={entry.made} is_past={true}/>
+  </li>
+}
+
+fn describe(sheet: Sheet, change: Change) -> Text {
+  match change {
+    :started => "started this worksheet"
+    :topic_edited(question) => "edited the question or its background, as “{question}”"
+    :option_added(name) => "added the option {name}"
+    :option_edited(was, now) if was == now => "edited the description of {now}"
+    :option_edited(was, now) => "renamed the option {was} to {now}"
+    :option_removed(name) => "removed the option {name}"
+    :criterion_added(added) => "added the criterion {added.name}, with a weight of {added.weight}"
+    :criterion_edited(was, now) => "changed {was.name}: {differences(sheet, was, now).join(", ")}"
+    :criterion_removed(name) => "removed the criterion {name}"
+    :scored(rescore) => describe_score(rescore)
+    :chose(option) => "chose {option}, and froze the figures"
+  }
+}
+
+fn differences(sheet: Sheet, was: Criterion, now: Criterion) -> List<Text> {
+  var found = List<Text>()
+  if was.name != now.name { found.push("renamed to {now.name}") }
+  if was.weight != now.weight { found.push("weight from {was.weight} to {now.weight}") }
+  if was.guide != now.guide { found.push("new wording for 0 and 10") }
+  if was.specialist_id != now.specialist_id {
+    specialist = now.specialist_id.map(id => wording.person(sheet, id)) else "nobody"
+    found.push("assigned to {specialist}")
+  }
+
+  found
+}
+
+fn describe_score(rescore: Rescore) -> Text {
+  (subject, now) = ("{rescore.criterion} for {rescore.option}", rescore.now)
+  range = wording.range(now.low, now.high)
+  was = rescore.was else return "scored {subject} as {range}"
+  if (was.low, was.high) == (now.low, now.high) { return "edited the notes on {subject}" }
+  verb = if was.low <= now.low and now.high <= was.high { "narrowed" } else { "changed" }
+  "{verb} {subject} from {wording.range(was.low, was.high)} to {range}"
+}

@@ -1,0 +1,35 @@
+// One entry in a worksheet's history. It keeps names and not ids, so that it still makes sense
+// after what it's about has been renamed or removed.
+import ../share/figures { Criterion, Estimate, Figures }
+import ../share/standings
+
+pub data Rescore { option: Text, criterion: Text, was: Estimate?, now: Estimate }
+
+pub type Change =
+  | started
+  | topic_edited(question: Text)
+  | option_added(name: Text)
+  | option_edited(was: Text, now: Text)
+  | option_removed(name: Text)
+  | criterion_added(criterion: Criterion)
+  | criterion_edited(was: Criterion, now: Criterion)
+  | criterion_removed(name: Text)
+  | scored(rescore: Rescore)
+  | chose(option: Text)
+
+// `ruled_out` and `brought_back` name the options whose standing this change decided.
+pub data Event {
+  author_id: Text,
+  made: Moment,
+  change: Change,
+  ruled_out: List<Text> = [],
+  brought_back: List<Text> = [],
+}
+
+// The names of the options that are in the running on `first`, and ruled out on `second`.
+pub fn dropouts(first: Figures, second: Figures) -> List<Text> {
+  totals = standings.totals(second)
+  standings.contenders(standings.totals(first))
+    .filter(id => standings.is_ruled_out(totals, id))
+    .filter_map(id => second.options.get(id)?.name)
+}
