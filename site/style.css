@@ -126,3 +126,16 @@ main, dialog { overflow-wrap: anywhere }
 
 .history li { align-items: center }
 .history time { white-space: nowrap }
+
+/* Trying out results. The outcome stays in view beside the list. */
+.what-if { display: grid; grid-template-columns: 2fr 3fr; align-items: start; gap: 2rem }
+.what-if .outcome { position: sticky; top: 4.5rem; order: 1 }
+.what-if .list li { flex-wrap: wrap; align-items: center }
+.what-if .list li > div { min-width: 11rem }
+.what-if .segmented button { min-width: 1.75rem; padding-inline: 0 }
+.what-if .segmented [aria-pressed=true] { background: var(--primary); color: var(--primary-foreground) }
+
+@media (max-width: 60rem) {
+  .what-if { grid-template-columns: minmax(0, 1fr) }
+  .what-if .outcome { position: static; order: 0 }
+}

@@ -1,4 +1,4 @@
-// What the Standings tab shows, compared with answers that were worked out by hand.
+// What the Standings and What if tabs show, compared with answers that were worked out by hand.
 import test_tabs { BrowserTab, css }
 import server/scenarios { becomes_true }
 import ./account { signed_in }
@@ -99,5 +99,34 @@ test "a specialist narrows an unknown from the ranking, until nothing is left to
     tab.click("Save")
     expect tab.texts(css(".verdict")) == ["LTE wins, however the unknowns turn out."]
     expect tab.count(css(".unknown")) == 0 and tab.has_text(css(".empty"), "Nothing.")
+  })
+}
+
+test "supposed results add up, can be taken back, and save nothing" {
+  play(() => {
+    team = scored_team()
+    (saved, tab) = (team.figures(), team.ann.open_tab(team.address("what_if")))
+    tab.click("Suppose Range for LoRa is 7")
+    tab.click("Suppose Cost for LoRa is 9")
+    expect tab.is_visible("Supposing 2 results")
+    expect tab.texts(css(".totals-chart .total")) == ["44–60", "62", "20–42"]
+    expect tab.texts(css(".verdict")) == ["LoRa wins, however the unknowns turn out."]
+
+    tab.click("Suppose Range for LoRa is 7")
+    expect tab.texts(css(".totals-chart .total")) == ["44–60", "47–62", "20–42"]
+    tab.click("Start over")
+    expect tab.texts(css(".totals-chart .total")) == ["44–60", "32–62", "20–42"]
+    expect team.figures() == saved
+  })
+}
+
+test "a supposed result stops counting once its specialist has ruled it out" {
+  play(() => {
+    team = scored_team()
+    tab = team.ann.open_tab(team.address("what_if"))
+    tab.click("Suppose Range for LoRa is 7")
+    team.score("LoRa", "Range", 4, 6)
+    expect becomes_true(5s, () => tab.is_visible("As things stand"))
+    expect tab.texts(css(".totals-chart .total")) == ["44–60", "32–57", "20–42"]
   })
 }

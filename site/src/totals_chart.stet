@@ -4,9 +4,11 @@ import ../../share/standings { Total, Totals }
 import ./range_bar { RangeBar, percent }
 import ./wording
 
-// The line marks the highest worst total, so a bar that stops short of it is ruled out.
-pub view TotalsChart(figures: Figures, chosen_id: Text? = none) {
-  live totals = standings.totals(figures)
+// The line marks the highest worst total, so a bar that stops short of it is ruled out. With
+// `supposed`, it draws those totals, and keeps the rows in their real order.
+pub view TotalsChart(figures: Figures, chosen_id: Text? = none, supposed: Totals? = none) {
+  live actual = standings.totals(figures)
+  live totals = supposed else @actual
   live top = standings.full_points(figures)
 
   safest_id = standings.safest(@totals) else return
@@ -14,7 +16,7 @@ pub view TotalsChart(figures: Figures, chosen_id: Text? = none) {
 
   <figure class="totals-chart">
     <ol>
-      for id in standings.in_order(@totals) {
+      for id in standings.in_order(@actual) {
         total = @totals[id]
         is_out = standings.is_ruled_out(@totals, id)
         <li class.out={is_out} class.chosen={id == chosen_id}>

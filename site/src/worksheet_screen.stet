@@ -12,10 +12,12 @@ import ./option_list { OptionList }
 import ./score_dialog { ScoreDialog }
 import ./scores_tab { Reminder, ScoresTab }
 import ./standings_tab { StandingsTab }
+import ./what_if_tab { WhatIfTab }
 
 table Tab   | title: Str {
   standings | "Standings"
   scores    | "Scores"
+  what_if   | "What if"
   setup     | "Setup"
   history   | "History"
 }
@@ -41,6 +43,7 @@ view WorksheetScreen(id: Text, edit tab: Tab = :standings) at "/worksheets/{id}"
     match @tab {
       :standings => <StandingsTab sheet={@sheet} on.open={@open_cell = value}/>
       :scores => <ScoresTab sheet={@sheet} on.open={@open_cell = value}/>
+      :what_if => <WhatIfTab figures={@sheet.figures}/>
       :history => <HistoryTab sheet={@sheet}/>
       :setup => {
         <OptionList sheet={@sheet}/>
