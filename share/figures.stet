@@ -41,6 +41,8 @@ pub data Figures {
   scores: Map<Cell, Score> = Map(),
 }
 
+pub fn Figures.option_name(self, id: Str) -> Text { @options.get(id)?.name else "" }
+
 // Whether there's enough here to make a choice.
 pub fn Figures.is_comparable(self) -> Bool { @options.size >= 2 and not @criteria.is_empty() }
 
@@ -59,8 +61,7 @@ pub fn Figures.estimate(self, cell: Cell) -> Estimate {
 pub data Removal { id: Text, name: Text, scores: Map<Cell, Score> }
 
 pub fn Figures.option_removal(self, id: Str) -> Removal {
-  name = @options.get(id)?.name else ""
-  Removal { id, name, scores: @scores.filter((cell, _) => cell.option_id == id) }
+  Removal { id, name: @option_name(id), scores: @scores.filter((cell, _) => cell.option_id == id) }
 }
 
 pub fn Figures.criterion_removal(self, id: Str) -> Removal {

@@ -92,7 +92,7 @@ main, dialog { overflow-wrap: anywhere }
 .totals-chart .range-bar { transition: left 0.25s, width 0.25s }
 .totals-chart .line { position: absolute; inset-block: -0.95rem; margin-left: -1px; border-left: 2px solid var(--warning-mark); transition: left 0.25s }
 .totals-chart .total { font-weight: 600; text-align: end; white-space: nowrap }
-.totals-chart .out { --bar: var(--input); color: var(--muted-foreground) }
+.out { --bar: var(--input); color: var(--muted-foreground) }
 .totals-chart .out strong { text-decoration: line-through }
 .totals-chart .axis { display: flex; grid-column: 2; justify-content: space-between; color: var(--muted-foreground); font-size: 0.75rem }
 .totals-chart .axis span { display: flex; justify-content: center; width: 0; white-space: nowrap }
@@ -117,7 +117,7 @@ main, dialog { overflow-wrap: anywhere }
 
 /* The final choice. */
 .choice-form { max-width: 46rem }
-.totals-chart .chosen { --bar: var(--success-mark) }
+.chosen { --bar: var(--success-mark) }
 .decision { display: flex; gap: 1rem; padding: 1.25rem; border-radius: var(--radius); background: var(--success-soft) }
 .decision > svg { flex: none; width: 1.5rem; height: 1.5rem; margin-top: 0.125rem; color: var(--success) }
 .decision > div { display: grid; gap: 0.375rem }
@@ -139,3 +139,16 @@ main, dialog { overflow-wrap: anywhere }
   .what-if { grid-template-columns: minmax(0, 1fr) }
   .what-if .outcome { position: static; order: 0 }
 }
+
+/* The first screen. A card's title is a link that covers the whole card. */
+.cards { display: grid; grid-template-columns: repeat(auto-fill, minmax(min(24rem, 100%), 1fr)); gap: 1rem; padding: 0 }
+.worksheet-card { position: relative; display: flex; flex-direction: column }
+.worksheet-card:hover { box-shadow: 0 0 0 1px var(--ring) }
+.worksheet-card h3 { font-size: 1.125rem }
+.worksheet-card a { color: inherit; text-decoration: none }
+.worksheet-card a::after { content: ""; position: absolute; inset: 0; z-index: 1 }
+.worksheet-card footer { margin-top: auto }
+.small-chart { display: grid; grid-template-columns: fit-content(40%) 1fr auto; align-items: center; gap: 0.375rem 0.75rem; margin: 0; padding: 0; font-size: 0.8125rem }
+.small-chart li { display: contents }
+.small-chart .name { overflow: hidden; text-overflow: ellipsis; white-space: nowrap }
+.small-chart .out .name { text-decoration: line-through }

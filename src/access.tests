@@ -37,21 +37,27 @@ test "only a chief engineer can tell what someone's email address is" with scena
   })
 }
 
+// The visitor would try the password that the scene signs in with, and so stop being a visitor.
+// Each sign-in gets a random token, which differs between the two runs.
 test "a visitor can't tell that there's a worksheet" with scenarios {
   set_time_limit(5m)
-  two_worlds.run(play, worlds => {
-    chief = signed_in("chief")
-    _ = worlds.secretly(
-      owner: chief,
-      outsiders: [anonymous()],
-      () => chief.post_call(Server.worksheets.start(Topic { question: "Which radio?" })),
-    )
-  })
+  two_worlds.run(
+    play,
+    worlds => {
+      chief = signed_in("chief")
+      _ = worlds.secretly(
+        owner: chief,
+        outsiders: [anonymous()],
+        () => chief.post_call(Server.worksheets.start(Topic { question: "Which radio?" })),
+      )
+    },
+    except: ["POST /_calls/account/sign_in"],
+  )
 }
 
 // What a specialist may use follows `except`, so that a route that's added later is refused too.
 const only_for_chiefs = """
-  /_calls/* except /_calls/account/* /_calls/reset/* /_calls/sign_out /_calls/worksheets/list
+  /_calls/* except /_calls/account/* /_calls/reset/* /_calls/sign_out /_calls/overview/list
   /_calls/session /_calls/history/page /_calls/scores/set /_calls/worksheets/one
   """
 

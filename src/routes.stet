@@ -8,6 +8,7 @@ import ./criteria
 import ./example
 import ./history
 import ./options
+import ./overview
 import ./people
 import ./reset
 import ./scores
@@ -29,6 +30,7 @@ pub fn add(edit router: backend.Router) {
   example.add_routes(edit router)
   history.add_routes(edit router)
   options.add_routes(edit router)
+  overview.add_routes(edit router)
   people.add_routes(edit router)
   reset.add_routes(edit router)
   scores.add_routes(edit router)

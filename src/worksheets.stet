@@ -1,4 +1,4 @@
-// Listing, reading and starting worksheets.
+// Reading a worksheet, starting one, and changing its question.
 import calls { Edit }
 import server/backend { Tx, User }
 import ../share/figures { Figures }
@@ -6,13 +6,6 @@ import ./access
 import ./history
 import ./state { State }
 import ./worksheet { Decision, Topic, Worksheet }
-
-pub data Summary { key id: Text, question: Text, started: Moment }
-
-export query list(user: User, db: State) -> List<Summary> {
-  access.worksheets(db, user)
-    .map(((id, sheet)) => Summary { id, question: sheet.topic.question, started: sheet.started })
-}
 
 // A worksheet as one person sees it.
 pub data Sheet {

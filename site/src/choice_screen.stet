@@ -5,13 +5,13 @@ import router
 import ../../share/figures { Cell }
 import ../../share/standings
 import ../../share/unknowns
+import ../../share/verdict { verdict }
 import ../../src/choice { Basis }
 import ../../src/worksheets { Sheet }
 import ./layout { Shell, TextArea }
 import ./score_dialog { ScoreDialog }
 import ./score_grid { ScoreGrid }
 import ./totals_chart { TotalsChart }
-import ./verdict { verdict }
 import ./wording
 
 view ChoiceScreen(id: Text) at "/worksheets/{id}/choose" in Shell {
@@ -27,7 +27,7 @@ view ChoiceScreen(id: Text) at "/worksheets/{id}/choose" in Shell {
   </header>
   if @sheet.decision is some(decision) {
     <p class="empty">
-      "This has been decided. The choice was {wording.option(@sheet.figures, decision.option_id)}."
+      "This has been decided. The choice was {@sheet.figures.option_name(decision.option_id)}."
     </p>
   } else if not @sheet.may_lead {
     <p class="empty">"Only the chief engineer can make the final choice."</p>
@@ -70,7 +70,7 @@ view ChoiceForm(sheet: Sheet) {
       for id in standings.in_order(@totals) if not standings.is_ruled_out(@totals, id) {
         <label>
           <input type="radio" name="option_id" value={id} required/>
-          {wording.option(sheet.figures, id)}
+          {sheet.figures.option_name(id)}
         </label>
       }
     </fieldset>

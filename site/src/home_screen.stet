@@ -1,15 +1,16 @@
 // The first screen, which lists the team's worksheets.
 import icons { Icon }
-import locale
 import router
 import ../../src/account
 import ../../src/example
-import ../../src/worksheets { Summary }
+import ../../src/overview { Summary }
+import ../../src/worksheets
 import ./layout { Field, FormButtons, FormDialog, Shell, TextArea }
+import ./worksheet_card { WorksheetCard }
 
 view Home() at "/" in Shell {
   live me = await Server.account.me()
-  live summaries = await Server.worksheets.list()
+  live summaries = await Server.overview.list()
   var is_starting = false
 
   <title>"Worksheets"</title>
@@ -25,10 +26,19 @@ view Home() at "/" in Shell {
     }
   </header>
   if @summaries.is_empty() { <NoWorksheets is_chief={@me.is_chief}/> }
-  <ul class="cards">
-    for summary in @summaries { <WorksheetCard summary={summary}/> }
-  </ul>
+  <Cards title="Open" summaries={@summaries.filter(it => it.decided is none)}/>
+  <Cards title="Decided" summaries={@summaries.filter(it => it.decided is not none)}/>
   if @is_starting { <StartDialog on.close={@is_starting = false}/> }
+}
+
+view Cards(title: Str, summaries: List<Summary>) {
+  if summaries.is_empty() { return }
+  <section class="stack" aria-label={title}>
+    <h2>{title}</h2>
+    <ul class="cards">
+      for summary in summaries { <WorksheetCard summary={summary}/> }
+    </ul>
+  </section>
 }
 
 view NoWorksheets(is_chief: Bool) {
@@ -45,13 +55,6 @@ view NoWorksheets(is_chief: Bool) {
       </button>
     }
   </div>
-}
-
-view WorksheetCard(summary: Summary) {
-  <li class="card stack">
-    <h3><a href="/worksheets/{summary.id}">{summary.question}</a></h3>
-    <small class="muted">"Started {locale.date_time(summary.started)}"</small>
-  </li>
 }
 
 view StartDialog(on.close) {

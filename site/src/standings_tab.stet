@@ -2,10 +2,10 @@
 import ../../share/figures { Cell }
 import ../../share/standings
 import ../../share/unknowns
+import ../../share/verdict { verdict }
 import ../../src/worksheets { Sheet }
 import ./totals_chart { TotalsChart }
 import ./unknowns_table { UnknownsTable }
-import ./verdict { verdict }
 
 pub view StandingsTab(sheet: Sheet, on.open: Cell) {
   live figures = sheet.figures

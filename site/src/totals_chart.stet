@@ -21,7 +21,7 @@ pub view TotalsChart(figures: Figures, chosen_id: Text? = none, supposed: Totals
         is_out = standings.is_ruled_out(@totals, id)
         <li class.out={is_out} class.chosen={id == chosen_id}>
           <div class="option">
-            <strong>{wording.option(figures, id)}</strong>
+            <strong>{figures.option_name(id)}</strong>
             if is_out { <small class="detail">{shortfall(total, line)}</small> }
             if id == chosen_id { <small class="detail success">"Chosen"</small> }
           </div>
@@ -37,7 +37,7 @@ pub view TotalsChart(figures: Figures, chosen_id: Text? = none, supposed: Totals
     </div>
     if line > 0 {
       <figcaption>
-        "The line is at {line.with_commas()} points, the worst that {wording.option(figures, safest_id)} can do. An option that can't reach it is ruled out."
+        "The line is at {line.with_commas()} points, the worst that {figures.option_name(safest_id)} can do. An option that can't reach it is ruled out."
       </figcaption>
     }
   </figure>

@@ -2,8 +2,8 @@
 import ../../share/figures { Cell, Figures }
 import ../../share/standings { Totals }
 import ../../share/unknowns { Unknown }
+import ../../share/verdict { verdict }
 import ./totals_chart { TotalsChart }
-import ./verdict { verdict }
 import ./wording
 
 pub view WhatIfTab(figures: Figures) {

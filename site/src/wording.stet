@@ -13,11 +13,8 @@ pub fn range(low: Int, high: Int) -> Text {
   if low == high { low.with_commas() } else { "{low.with_commas()}–{high.with_commas()}" }
 }
 
-pub fn option(figures: Figures, id: Str) -> Text { figures.options.get(id)?.name else "" }
-
-pub fn criterion(figures: Figures, id: Str) -> Text { figures.criteria.get(id)?.name else "" }
-
 // Gives "Cost for LoRa".
 pub fn cell(figures: Figures, cell: Cell) -> Text {
-  "{criterion(figures, cell.criterion_id)} for {option(figures, cell.option_id)}"
+  criterion = figures.criteria.get(cell.criterion_id)?.name else ""
+  "{criterion} for {figures.option_name(cell.option_id)}"
 }

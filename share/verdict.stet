@@ -1,13 +1,12 @@
 // Where a worksheet stands, in a sentence.
-import ../../share/figures { Figures }
-import ../../share/standings { Totals }
-import ./wording
+import ./figures { Figures }
+import ./standings { Totals }
 
 pub fn verdict(figures: Figures, totals: Totals) -> Text {
   if not figures.is_comparable() { return "This needs two options and a criterion." }
   running = standings.contenders(totals)
   if running is [only] {
-    return "{wording.option(figures, only)} wins, however the unknowns turn out."
+    return "{figures.option_name(only)} wins, however the unknowns turn out."
   }
 
   if running.all(id => totals[id].worst == totals[id].best) {
