@@ -6,7 +6,7 @@ import ../share/figures { Cell, Criterion, Estimate, Option }
 import ./account { joined, signed_in }
 import ./main { play }
 import ./people { invited }
-import ./worksheet { Topic }
+import ./worksheet { Basis, Topic }
 import ./worksheets
 import ./options
 import ./choice
@@ -88,8 +88,12 @@ fn use_a_worksheet(name: Str, chief: TestClient, specialist: TestClient, special
   _ = specialist.send(Server.scores.set(id, cell, Edit.of(Estimate {}, Estimate {})))
   _ = specialist.send(Server.worksheets.one(id))
 
+  spare_id = chief.send(Server.worksheets.start(topic, id))
+  spare = chief.send(Server.worksheets.one(spare_id))
+  chief.send(Server.worksheets.delete(spare_id, Seen.of(Basis { topic, figures: spare.figures })))
+
   example_id = chief.send(Server.example.load())
   example = chief.send(Server.worksheets.one(example_id))
-  basis = choice.Basis { topic: example.topic, figures: example.figures }
+  basis = Basis { topic: example.topic, figures: example.figures }
   chief.send(Server.choice.make(example_id, Seen.of(basis), "slots", "It's safest."))
 }

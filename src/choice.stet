@@ -1,15 +1,11 @@
 // The chief engineer's final choice, which freezes a worksheet.
 import calls { Seen }
 import server/backend { Tx }
-import ../share/figures { Figures }
 import ../share/standings
 import ./access
 import ./history
 import ./state { State }
-import ./worksheet { Decision, Reason, Topic }
-
-// All that her choice rests on. It comes from her browser, so it's only compared, and never saved.
-pub data Basis { topic: Topic, figures: Figures }
+import ./worksheet { Basis, Decision, Reason }
 
 export mutation make(
   edit db: State,
@@ -29,7 +25,7 @@ export mutation make(
 
   var sheet = access.worksheet_to_lead(db, tx, sheet_id)
   seen.check_unchanged(
-    Basis { topic: sheet.topic, figures: sheet.figures },
+    sheet.basis(),
     message: "The figures have changed since you saw them, so nothing was frozen. Look them over, and choose again.",
   )
   if not sheet.figures.is_comparable() {

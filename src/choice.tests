@@ -6,6 +6,7 @@ import ../share/figures { Criterion, Option }
 import ./account { signed_in }
 import ./main { play }
 import ./scores { Team, scored_team }
+import ./worksheet { Topic }
 import ./worksheets { Sheet, new_sheet }
 import ./options
 import ./criteria
@@ -96,6 +97,10 @@ test "after the choice every change is refused, even after a restart" {
     for reply in [
       team.ann.post_call(team.scoring("LoRa", "Cost", 9, 9)),
       chief.post_call(choosing(team, "LoRa")),
+      chief.post_call(Server.worksheets.delete(id, Seen.of(Basis {
+        topic: shown.topic,
+        figures: shown.figures,
+      }))),
       chief.post_call(Server.worksheets.set_topic(id, Edit.of(shown.topic, Topic {
         question: "Why?",
       }))),

@@ -22,6 +22,12 @@ pub data Worksheet {
   decision: Decision? = none,
 }
 
+// All that the chief engineer sees before she decides or deletes a worksheet. Her browser sends it
+// back to be compared, and it's never saved.
+pub data Basis { topic: Topic, figures: Figures }
+
+pub fn Worksheet.basis(self) -> Basis { Basis { topic: @topic, figures: @figures } }
+
 pub fn Worksheet.option(self, id: Str) -> Option {
   @figures.options.get(id) else fail calls.not_found("That option has been removed.")
 }

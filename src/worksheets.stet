@@ -1,11 +1,11 @@
-// Reading a worksheet, starting one, and changing its question.
-import calls { Edit }
+// Reading a worksheet, starting one, changing its question, and deleting it.
+import calls { Edit, Seen }
 import server/backend { Tx, User }
 import ../share/figures { Figures }
 import ./access
 import ./history
 import ./state { State }
-import ./worksheet { Decision, Topic, Worksheet }
+import ./worksheet { Basis, Decision, Topic, Worksheet }
 
 // A worksheet as one person sees it.
 pub data Sheet {
@@ -31,10 +31,22 @@ export query one(user: User, db: State, id: Text) -> Sheet {
   }
 }
 
-// Returns the new worksheet's id.
-export mutation start(edit db: State, edit tx: Tx, topic: Topic) -> Text {
+// Returns the new worksheet's id. It can begin with the options and criteria of another, but not
+// its scores, which only their specialists may give.
+export mutation start(
+  user: User,
+  edit db: State,
+  edit tx: Tx,
+  topic: Topic,
+  source_id: Text? = none,
+) -> Text {
   access.check_is_chief(tx)
-  history.begin(edit db, edit tx, Worksheet { topic, started: tx.now })
+  var figures = Figures {}
+  if source_id is some(id) {
+    figures = Figures { ..access.worksheet(db, user, id).figures, scores: Map() }
+  }
+
+  history.begin(edit db, edit tx, Worksheet { topic, started: tx.now, figures })
 }
 
 export mutation set_topic(edit db: State, edit tx: Tx, id: Text, change: Edit<Topic>) -> Topic {
@@ -42,4 +54,10 @@ export mutation set_topic(edit db: State, edit tx: Tx, id: Text, change: Edit<To
   sheet.topic = change.over(sheet.topic)
   history.save(edit db, edit tx, id, sheet, :topic_edited(sheet.topic.question))
   sheet.topic
+}
+
+export mutation delete(edit db: State, edit tx: Tx, id: Text, seen: Seen<Basis>) {
+  seen.check_unchanged(access.worksheet_to_lead(db, tx, id).basis())
+  db.worksheets.remove(id)
+  _ = db.history.remove_range(:under(id))
 }

@@ -1,7 +1,9 @@
 import test_tabs { css }
-import server/scenarios { TestClient }
+import server/scenarios { TestClient, becomes_true }
 import ./account { joined, signed_in }
+import ./choice { choosing }
 import ./main { play }
+import ./scores { new_team, scored_team }
 
 with scenarios
 
@@ -55,5 +57,45 @@ test "an address with no worksheet says so" with test_tabs {
   play(() => {
     tab = joined("ann").open_tab("/worksheets/nothing")
     expect tab.is_visible("There's no such worksheet. It may have been deleted.")
+  })
+}
+
+test "a worksheet that's copied has the same options and criteria, and no scores" with test_tabs {
+  play(() => {
+    team = scored_team()
+    team.chief.send(choosing(team, "LTE"))
+    tab = team.chief.open_tab("/")
+    tab.click("New worksheet")
+    tab.type("Question", "Is LTE still right?")
+    tab.type("Copy options and criteria from", "Which radio?")
+    tab.click("Start")
+    expect tab.texts(css(".options strong")) == ["LoRa", "LTE", "Wi-Fi"]
+    expect tab.texts(css(".criteria td"))
+      == ["Cost", "3", "38%", "Ann", "", "Range", "5", "63%", "Bo", ""]
+    tab.click("Scores")
+    expect tab.count(css(".score.blank")) == 6 and team.figures().scores.size == 6
+  })
+}
+
+test "only the chief engineer deletes a worksheet, as she saw it, and its history goes too"
+    with test_tabs {
+  play(() => {
+    team = new_team()
+    other_id = new_sheet(team.chief)
+    seen = Seen.of(Basis { topic: Topic { question: "Which radio?" }, figures: team.figures() })
+    deleting = Server.worksheets.delete(team.sheet_id, seen)
+    ann = team.ann.open_tab(team.address("setup"))
+    expect not ann.is_visible("Delete this worksheet")
+    expect team.ann.send(deleting) fails e and e.kind is :forbidden
+    team.score("LoRa", "Cost", 1, 2)
+    expect team.chief.send(deleting) fails e and e.code == "changed_elsewhere"
+
+    chief = team.chief.open_tab(team.address("setup"))
+    chief.click("Delete this worksheet")
+    chief.click("Delete")
+    expect chief.address() == "/" and chief.count(css(".card")) == 1
+    expect becomes_true(5s, () => ann.has_text(css("h1"), "It may have been deleted."))
+    expect team.ann.send(Server.history.page(team.sheet_id, "")).entries.is_empty()
+    expect team.ann.send(Server.history.page(other_id, "")).entries.size == 1
   })
 }

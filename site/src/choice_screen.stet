@@ -6,7 +6,8 @@ import ../../share/figures { Cell }
 import ../../share/standings
 import ../../share/unknowns
 import ../../share/verdict { verdict }
-import ../../src/choice { Basis }
+import ../../src/choice
+import ../../src/worksheet { Basis }
 import ../../src/worksheets { Sheet }
 import ./layout { Shell, TextArea }
 import ./score_dialog { ScoreDialog }

@@ -28,7 +28,9 @@ view Home() at "/" in Shell {
   if @summaries.is_empty() { <NoWorksheets is_chief={@me.is_chief}/> }
   <Cards title="Open" summaries={@summaries.filter(it => it.decided is none)}/>
   <Cards title="Decided" summaries={@summaries.filter(it => it.decided is not none)}/>
-  if @is_starting { <StartDialog on.close={@is_starting = false}/> }
+  if @is_starting {
+    <StartDialog earlier={@summaries} on.close={@is_starting = false}/>
+  }
 }
 
 view Cards(title: Str, summaries: List<Summary>) {
@@ -57,7 +59,7 @@ view NoWorksheets(is_chief: Bool) {
   </div>
 }
 
-view StartDialog(on.close) {
+view StartDialog(earlier: List<Summary>, on.close) {
   <FormDialog title="New worksheet" on.close={on.close()}>
     <form
       on.submit={
@@ -73,6 +75,15 @@ view StartDialog(on.close) {
         autofocus
       />
       <TextArea label="Background" name="background"/>
+      if not earlier.is_empty() {
+        <label>
+          "Copy options and criteria from"
+          <select name="source_id">
+            <option value="">"Nowhere"</option>
+            for summary in earlier { <option value={summary.id}>{summary.question}</option> }
+          </select>
+        </label>
+      }
       <FormButtons submit="Start" on.cancel={on.close()}/>
     </form>
   </FormDialog>

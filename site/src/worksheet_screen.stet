@@ -4,13 +4,12 @@ import icons { Icon }
 import widgets/tabs
 import ../../share/figures { Cell }
 import ../../src/worksheets { Sheet }
-import ./criteria_table { CriteriaTable }
 import ./decision_card { DecisionCard }
 import ./history_tab { HistoryTab }
 import ./layout { Field, FormButtons, FormDialog, Shell, TextArea }
-import ./option_list { OptionList }
 import ./score_dialog { ScoreDialog }
 import ./scores_tab { Reminder, ScoresTab }
+import ./setup_tab { SetupTab }
 import ./standings_tab { StandingsTab }
 import ./what_if_tab { WhatIfTab }
 
@@ -45,10 +44,7 @@ view WorksheetScreen(id: Text, edit tab: Tab = :standings) at "/worksheets/{id}"
       :scores => <ScoresTab sheet={@sheet} on.open={@open_cell = value}/>
       :what_if => <WhatIfTab figures={@sheet.figures}/>
       :history => <HistoryTab sheet={@sheet}/>
-      :setup => {
-        <OptionList sheet={@sheet}/>
-        <CriteriaTable sheet={@sheet}/>
-      }
+      :setup => <SetupTab sheet={@sheet}/>
     }
   </tabs.Panel>
   if @open_cell is some(cell) {
