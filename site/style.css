@@ -152,3 +152,5 @@ main, dialog { overflow-wrap: anywhere }
 .small-chart li { display: contents }
 .small-chart .name { overflow: hidden; text-overflow: ellipsis; white-space: nowrap }
 .small-chart .out .name { text-decoration: line-through }
+
+.account { align-items: start }

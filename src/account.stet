@@ -1,9 +1,10 @@
 // Joining, signing in, and a user's own account.
-import calls
+import calls { Edit }
 import server/backend { Password, Session, User }
 import ../share/joining { anyone_may_join }
 import ./access
 import ./account_mail
+import ./names
 import ./state { database, State }
 
 pub type UserName = state.UserName
@@ -15,6 +16,17 @@ pub data Me { name: UserName, is_chief: Bool }
 export query me(user: User, db: State) -> Me {
   name = db.names.get(user.id) else panic("every account is given a name")
   Me { name, is_chief: access.is_chief(user) }
+}
+
+// Scores and choices are shown under people's names, so nobody may take someone else's.
+export mutation rename(user: User, edit db: State, change: Edit<UserName>) -> UserName {
+  name = change.over(me(user, db).name)
+  if access.names(db, user).any((id, other) => id != user.id and names.look_alike(other, name)) {
+    fail calls.invalid("Someone else has that name.")
+  }
+
+  db.names.put(user.id, name)
+  name
 }
 
 // The ids of everyone who hasn't left, including those who have yet to accept an invitation.

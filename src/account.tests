@@ -64,3 +64,15 @@ test "nobody joins without the code that was mailed to their address" with scena
     expect anonymous().send(Server.account.sign_in("bo@example.com", "a-password")) fails _
   })
 }
+
+test "people can change their own name, but not to someone else's" with scenarios, test_tabs {
+  play(() => {
+    tab = joined("ann").open_tab("/account")
+    tab.type("Name", "chief  Engineer")
+    tab.click("Change name")
+    expect tab.is_visible("Someone else has that name.")
+    tab.type("Name", "Ann Okafor")
+    tab.click("Change name")
+    expect tab.has_text(test_tabs.css(".shell > header"), "Ann Okafor")
+  })
+}

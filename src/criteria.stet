@@ -1,11 +1,11 @@
 // What a worksheet's options are judged on, how much each criterion counts, and who scores it. Only
 // the chief engineer changes these.
 import calls { Edit, Seen }
-import unicode
 import server/backend { Tx }
 import ../share/figures { Criterion, Figures, Removal, max_criteria }
 import ./access
 import ./history
+import ./names
 import ./state { State }
 
 // Returns the new criterion's id.
@@ -55,10 +55,7 @@ export mutation remove(edit db: State, edit tx: Tx, sheet_id: Text, seen: Seen<R
 }
 
 fn check_name_is_free(figures: Figures, id: Str, name: Str) {
-  name_key = unicode.name_key(name)
-  if figures.criteria.any(
-    (other_id, it) => other_id != id and unicode.name_key(it.name) == name_key
-  ) {
+  if figures.criteria.any((other_id, it) => other_id != id and names.look_alike(it.name, name)) {
     fail calls.invalid("Another criterion has that name.", field: "name")
   }
 }

@@ -1,10 +1,10 @@
 // The designs that a worksheet chooses among. Only the chief engineer changes them.
 import calls { Edit, Seen }
-import unicode
 import server/backend { Tx }
 import ../share/figures { Figures, Option, Removal, max_options }
 import ./access
 import ./history
+import ./names
 import ./state { State }
 
 // Returns the new option's id.
@@ -49,10 +49,7 @@ export mutation remove(edit db: State, edit tx: Tx, sheet_id: Text, seen: Seen<R
 }
 
 fn check_name_is_free(figures: Figures, id: Str, name: Str) {
-  name_key = unicode.name_key(name)
-  if figures.options.any(
-    (other_id, it) => other_id != id and unicode.name_key(it.name) == name_key
-  ) {
+  if figures.options.any((other_id, it) => other_id != id and names.look_alike(it.name, name)) {
     fail calls.invalid("Another option has that name.", field: "name")
   }
 }

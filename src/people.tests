@@ -24,6 +24,7 @@ test "a chief engineer invites another, demotes them, and disables them" with sc
   play(() => {
     (office, since) = (signed_in("chief").open_tab("/"), checkpoint())
     office.click("People")
+    office.click("Invite someone")
     office.type("Their name", "ann")
     office.type("Their email", "ann@example.com")
     office.type("Their role", "chief")
@@ -32,9 +33,11 @@ test "a chief engineer invites another, demotes them, and disables them" with sc
 
     ann = signed_in("ann")
     expect ann.send(Server.people.list()).size == 2
-    office.click("Make ann@example.com specialist")
+    office.click("Change ann@example.com")
+    office.click("Make specialist")
     expect ann.send(Server.people.list()) fails e and e.kind is :forbidden
-    office.click("Disable ann@example.com")
+    office.click("Change ann@example.com")
+    office.click("Disable")
     expect ann.send(Server.people.list()) fails e and e.kind is :signed_out
   })
 }
