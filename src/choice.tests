@@ -176,8 +176,10 @@ test "a score that changes under her eyes stops her first press" with test_tabs 
   play(() => {
     team = scored_team()
     chief = team.choice_tab("LTE")
+    expect chief.count(css(".history")) == 0
     team.score("LTE", "Cost", 3, 4)
     expect becomes_true(5s, () => chief.is_visible("Cost for LTE: 3–4"))
+    expect chief.texts(css(".history p")) == ["Ann narrowed Cost for LTE from 3–5 to 3–4."]
     chief.click("Choose and freeze")
     expect chief.has_text(css("form"), "changed since") and team.sheet().decision is none
     chief.click("Choose and freeze")

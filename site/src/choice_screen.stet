@@ -7,8 +7,10 @@ import ../../share/standings
 import ../../share/unknowns
 import ../../share/verdict { verdict }
 import ../../src/choice
+import ../../src/history { Entry }
 import ../../src/worksheet { Basis }
 import ../../src/worksheets { Sheet }
+import ./history_tab { EventRow }
 import ./layout { Shell, TextArea }
 import ./score_dialog { ScoreDialog }
 import ./score_grid { ScoreGrid }
@@ -17,6 +19,9 @@ import ./wording
 
 view ChoiceScreen(id: Text) at "/worksheets/{id}/choose" in Shell {
   live sheet = await Server.worksheets.one(id)
+  live recent = await Server.history.page(id, "")
+  var last_read_id = @recent.entries.first()?.id else ""
+  live news = @recent.entries.filter(entry => entry.id > @last_read_id)
 
   <title>"Make the final choice"</title>
   <header>
@@ -36,7 +41,7 @@ view ChoiceScreen(id: Text) at "/worksheets/{id}/choose" in Shell {
     <p class="empty">"A choice needs at least two options and a criterion."</p>
   } else {
     <Review sheet={Sheet { ..@sheet, my_criteria: [] }}/>
-    <ChoiceForm sheet={@sheet}/>
+    <ChoiceForm sheet={@sheet} news={@news}/>
   }
 }
 
@@ -53,8 +58,8 @@ view Review(sheet: Sheet) {
   }
 }
 
-// If the figures change while this is open, her next press is stopped, and she's told so.
-view ChoiceForm(sheet: Sheet) {
+// If the figures change while this is open, her next press is stopped, and `news` says why.
+view ChoiceForm(sheet: Sheet, news: List<Entry>) {
   live decision = calls.deciding_on(Basis { topic: sheet.topic, figures: sheet.figures })
   live totals = standings.totals(sheet.figures)
   live unknown_count = unknowns.ranked(sheet.figures).size
@@ -86,6 +91,14 @@ view ChoiceForm(sheet: Sheet) {
       placeholder="What someone will want to know in a year"
       required
     />
+    if not news.is_empty() {
+      <div>
+        <h3>"Changes while you've been here"</h3>
+        <ul class="list history">
+          for entry in news { <EventRow sheet={sheet} entry={entry}/> }
+        </ul>
+      </div>
+    }
     <p class="muted">
       "This freezes the figures above, exactly as they're shown. It can't be undone."
     </p>
