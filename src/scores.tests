@@ -257,3 +257,17 @@ test "the others see a score as soon as it's given, with its reasons and no form
     expect not chief.is_visible("Save")
   })
 }
+
+test "Enter goes on to the next blank, and Save doesn't" with test_tabs {
+  play(() => {
+    team = new_team()
+    tab = team.ann.open_tab(team.address("scores"))
+    tab.click("Score now")
+    tab.type("Low", "2")
+    tab.press_in("Low", "enter")
+    expect tab.texts(css("dialog h2")) == ["Cost for LTE"] and tab.is_focused("Low")
+    tab.click("Save")
+    expect tab.count(css("dialog")) == 0 and tab.is_visible("1 score is waiting for you.")
+    expect team.range("LoRa", "Cost") == "2-10" and team.range("LTE", "Cost") == "0-10"
+  })
+}

@@ -80,9 +80,11 @@ test "the unknowns are ranked, with what would tip each one and whom to ask" {
     expect tab.texts(css(".tipping")) == [
       "A score of 5 or less rules out LoRa.",
       "A score of 9 rules out LoRa.",
-      "Not enough by itself.",
-      "Not enough by itself.",
+      "It can't rule anything out by itself.",
+      "It can't rule anything out by itself.",
     ]
+    expect tab.texts(css(".extremes"))[0] == "Totals 32–35 if it's 4, and 47–50 if it's 7."
+    expect tab.is_visible("The widest unknown is Range for LoRa, with 15 points at stake.")
     expect tab.texts(css(".unknowns td:last-child")) == ["Bo", "Bo", "Ann", "Ann"]
     expect tab.attribute(css(".unknowns tr:last-child .range-bar"), "style")
       == "left: 0%; width: 20%;"

@@ -37,9 +37,9 @@ pub view EventRow(sheet: Sheet, entry: Entry) {
           and rescore.now.evidence != (rescore.was?.evidence else "") {
         <small class="prose">{rescore.now.evidence}</small>
       }
+      for name in entry.ruled_out { <span class="badge warning">"Ruled out {name}"</span> }
+      for name in entry.brought_back { <span class="badge success">"Brought back {name}"</span> }
     </div>
-    for name in entry.ruled_out { <span class="badge warning">"Ruled out {name}"</span> }
-    for name in entry.brought_back { <span class="badge success">"Brought back {name}"</span> }
     <RelativeTime class="muted" at={entry.made} is_past={true}/>
   </li>
 }

@@ -63,7 +63,7 @@ view Reasons(sheet: Sheet, score: Score) {
 
 view ScoreForm(sheet: Sheet, cell: Cell, on.move: Cell?) {
   var draft = Draft.of(sheet.figures.estimate(cell))
-  var goes_on = false
+  var stops_here = false
   live next_blank = sheet.figures.blanks(sheet.my_criteria).first_where(it => it != cell)
 
   <form
@@ -71,7 +71,7 @@ view ScoreForm(sheet: Sheet, cell: Cell, on.move: Cell?) {
     key={cell}
     on.submit={
       await Server.scores.set(sheet.id, cell, form)
-      on.move(if @goes_on { @next_blank } else { none })
+      on.move(if @stops_here { none } else { @next_blank })
     }
   >
     <div class="field-pair">
@@ -100,10 +100,21 @@ view ScoreForm(sheet: Sheet, cell: Cell, on.move: Cell?) {
     />
     <footer>
       <button type="button" on.click={on.move(none)}>"Cancel"</button>
-      <button class.primary={@next_blank is none} on.click={@goes_on = false}>"Save"</button>
+      // This isn't a submit button, so that Enter goes on to the next score.
       if @next_blank is not none {
-        <button class="primary" on.click={@goes_on = true}>"Save and score the next"</button>
+        <button
+          type="button"
+          on.click={
+            @stops_here = true
+            form.submit()
+          }
+        >
+          "Save"
+        </button>
       }
+      <button class="primary" on.click={@stops_here = false}>
+        if @next_blank is none { "Save" } else { "Save and score the next" }
+      </button>
     </footer>
   </form>
 }

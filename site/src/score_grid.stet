@@ -9,25 +9,29 @@ import ./range_bar { RangeBar }
 import ./wording
 
 // The last row has the totals, and no criterion.
-data Row { criterion_id: Text?, name: Text, weight: Int? }
+data Row { criterion_id: Text?, name: Text, weight: Text }
 
 Row is fields.Fields
 
 fn rows_of(figures: Figures) -> List<Row> {
-  var rows =
-    figures.criteria.map((id, it) => Row { criterion_id: id, name: it.name, weight: it.weight })
-  rows.push(Row { criterion_id: none, name: "Possible total", weight: none })
+  var rows = figures.criteria.map((id, it) => Row {
+    criterion_id: id,
+    name: it.name,
+    weight: "×{it.weight}",
+  })
+
+  rows.push(Row { criterion_id: none, name: "Possible total", weight: "" })
   rows
 }
 
 // An option's column is named by the option's id.
 fn columns_of(figures: Figures) -> List<data_table.Column> {
   var columns: List<data_table.Column> = [
-    data_table.column("name", "Criterion", sortable: false, cell_class: "wrap"),
-    data_table.column("weight", "Weight", sortable: false),
+    data_table.column("name", "Criterion", sortable: false, width: 190, cell_class: "wrap"),
+    data_table.column("weight", "Weight", sortable: false, width: 72),
   ]
   for id, option in figures.options {
-    columns.push(data_table.column(id, option.name, has_data: false))
+    columns.push(data_table.column(id, option.name, width: 164, has_data: false))
   }
 
   columns
@@ -49,7 +53,7 @@ pub view ScoreGrid(sheet: Sheet, on.open: Cell) {
           </small>
         }
         ("name", none) => <strong>{row.name}</strong>
-        ("weight", _) => if row.weight is some(weight) { "×{weight}" }
+        ("weight", _) => "{row.weight}"
         (option_id, some(criterion_id)) => {
           <ScoreButton
             sheet={sheet}

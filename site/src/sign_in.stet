@@ -3,6 +3,7 @@ import calls
 import ../../share/joining { anyone_may_join }
 import ../../src/account
 import ./layout { Field }
+import ./range_bar { RangeBar }
 
 // What a visitor sees, whichever address they came to.
 pub view Welcome() {
@@ -12,6 +13,11 @@ pub view Welcome() {
       <p>
         "Score each design as a range, rule out the ones that can't win, and see which unknowns are worth another week in the lab."
       </p>
+      <div class="sketch">
+        <RangeBar low={58} high={82} top={100}/>
+        <RangeBar low={44} high={95} top={100}/>
+        <RangeBar class="out" low={18} high={46} top={100}/>
+      </div>
     </div>
     <SignInForm/>
   </main>

@@ -6,6 +6,7 @@ import ../../share/verdict { verdict }
 import ../../src/worksheets { Sheet }
 import ./totals_chart { TotalsChart }
 import ./unknowns_table { UnknownsTable }
+import ./wording
 
 pub view StandingsTab(sheet: Sheet, on.open: Cell) {
   live figures = sheet.figures
@@ -23,7 +24,11 @@ pub view StandingsTab(sheet: Sheet, on.open: Cell) {
       } else {
         <h2 class="verdict">{verdict(@figures, standings.totals(@figures))}</h2>
       }
-      <p>"Each bar runs from an option's worst possible total to its best."</p>
+      if @ranked.first() is some(widest) and not @is_decided {
+        <p>
+          "The widest unknown is {wording.cell(@figures, widest.cell)}, with {widest.weighted_width().with_noun("point", "points")} at stake."
+        </p>
+      }
     </hgroup>
     <TotalsChart figures={@figures} chosen_id={sheet.decision?.option_id}/>
   </section>

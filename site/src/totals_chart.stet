@@ -35,11 +35,13 @@ pub view TotalsChart(figures: Figures, chosen_id: Text? = none, supposed: Totals
     <div class="axis" aria-hidden="true">
       for mark in 0..=10 by 2 { <span>{(@top * mark / 10).with_commas()}</span> }
     </div>
-    if line > 0 {
-      <figcaption>
-        "The line is at {line.with_commas()} points, the worst that {figures.option_name(safest_id)} can do. An option that can't reach it is ruled out."
-      </figcaption>
-    }
+    <figcaption>
+      "Each bar runs from an option's worst possible total to its best. "
+      if line > 0 {
+        "The line is at {line.with_commas()} points, the worst that {figures.option_name(safest_id)} can do. "
+        "An option that can't reach it is ruled out."
+      }
+    </figcaption>
   </figure>
 }
 

@@ -2,7 +2,7 @@
 import fields
 import extra/data_table { Query }
 import ../../share/figures { Cell, Figures }
-import ../../share/standings
+import ../../share/standings { Totals }
 import ../../share/unknowns { TippingPoint, Unknown }
 import ../../src/worksheets { Sheet }
 import ./range_bar { RangeBar }
@@ -39,7 +39,7 @@ fn columns() -> List<data_table.Column> {
       has_data: false,
     ),
     data_table.column("specialist", "Specialist", sortable: false, filter: true),
-    data_table.column("option", "Option", filter: true, hidden: true),
+    data_table.column("option", "Option", sortable: false, filter: true, hidden: true),
   ]
 }
 
@@ -73,13 +73,7 @@ pub view UnknownsTable(sheet: Sheet, ranked: List<Unknown>, on.open: Cell) {
             <RangeBar low={0} high={row.width} top={@widest}/>
           </div>
         }
-        "tipping" => {
-          points = unknown.tipping_points(@totals)
-          <ul class="tipping">
-            for point in points { <li>{describe(sheet.figures, unknown, point)}</li> }
-            if points.is_empty() { <li class="muted">"Not enough by itself."</li> }
-          </ul>
-        }
+        "tipping" => <Consequences figures={sheet.figures} totals={@totals} unknown={unknown}/>
         else => "{@table.cell_text(row, field)}"
       }
     }
@@ -104,7 +98,27 @@ view Title(figures: Figures, row: Row, on.open) {
   </div>
 }
 
-// Gives "5 or less rules out LoRa."
+view Consequences(figures: Figures, totals: Totals, unknown: Unknown) {
+  live points = unknown.tipping_points(totals)
+
+  <ul class="tipping">
+    for point in @points { <li>{describe(figures, unknown, point)}</li> }
+    if @points.is_empty() {
+      <li class="muted">"It can't rule anything out by itself."</li>
+    }
+  </ul>
+  <small class="detail extremes">
+    "Totals {total_at(unknown, unknown.low, totals)}, and {total_at(unknown, unknown.high, totals)}."
+  </small>
+}
+
+// Gives "32–35 if it's 4", which is what its option could then total.
+fn total_at(unknown: Unknown, mark: Int, totals: Totals) -> Text {
+  total = unknown.settled_at(mark, totals).get(unknown.cell.option_id) else return ""
+  "{wording.range(total.worst, total.best)} if it's {mark}"
+}
+
+// Gives "A score of 5 or less rules out LoRa."
 fn describe(figures: Figures, unknown: Unknown, point: TippingPoint) -> Text {
   (end, onward) = if point.loser_id == unknown.cell.option_id {
     (unknown.low, " or less")
