@@ -1,10 +1,13 @@
 // What the Standings and What if tabs show, compared with answers that were worked out by hand.
 import test_tabs { BrowserTab, css }
 import server/scenarios { becomes_true }
+import ../share/figures { Criterion, Option }
 import ./account { signed_in }
 import ./main { play }
 import ./scores { new_team, scored_team }
 import ./worksheets { new_sheet }
+import ./options
+import ./criteria
 
 with scenarios, test_tabs
 
@@ -130,5 +133,32 @@ test "a supposed result stops counting once its specialist has ruled it out" {
     team.score("LoRa", "Range", 4, 6)
     expect becomes_true(5s, () => tab.is_visible("As things stand"))
     expect tab.texts(css(".totals-chart .total")) == ["44–60", "32–57", "20–42"]
+  })
+}
+
+// Only Bo's Range is scored, so each option could total from 5 × 4 up to 5 × 6 + 3 × 10 + 18 × 10.
+test "the largest worksheet shows every score, and pages and filters its unknowns" {
+  set_time_limit(2m)
+  play(() => {
+    team = new_team()
+    for n in 4..=10 {
+      _ = team.chief.send(Server.options.add(team.sheet_id, Option { name: "Radio {n}" }))
+    }
+
+    for n in 3..=20 {
+      criterion = Criterion { name: "Concern {n}", weight: 1, specialist_id: none }
+      _ = team.chief.send(Server.criteria.add(team.sheet_id, criterion))
+    }
+
+    for _, option in team.figures().options { team.score(option.name, "Range", 4, 6) }
+    tab = team.chief.open_tab("/worksheets/{team.sheet_id}/choose")
+    expect tab.count(css(".score")) == 200
+    expect tab.texts(css(".grid-total")) == List.filled(10, Text("20–240"))
+
+    tab.visit(team.address("standings"))
+    expect tab.is_visible("1–10 of 200") and tab.texts(css(".width strong")).all(it => it == "30")
+    tab.click(css("button", text: "Specialist"))
+    tab.click(css("[role=menuitemcheckbox], [role=option], label", text: "Bo 10"))
+    expect tab.texts(css(".rank"))[..2] == ["11", "30"]
   })
 }
