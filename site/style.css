@@ -149,6 +149,7 @@ fieldset[name=code] { display: contents }
 
 /* The grid of scores. */
 .score-grid th, .score-grid th * { white-space: normal }
+.score-grid th { padding-block: 0.375rem; color: var(--foreground); font-weight: 600 }
 .score-grid td { align-items: center }
 .score {
   display: grid;

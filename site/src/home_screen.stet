@@ -45,7 +45,8 @@ view Cards(title: Str, summaries: List<Summary>) {
 
 view NoWorksheets(is_chief: Bool) {
   <div class="empty">
-    <p>"There are no worksheets yet."</p>
+    <Icon name={icons.clipboard_list}/>
+    <h3>"There are no worksheets yet."</h3>
     if is_chief {
       <button
         on.click={

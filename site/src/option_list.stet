@@ -20,7 +20,9 @@ pub view OptionList(sheet: Sheet) {
         </button>
       }
     </header>
-    if sheet.figures.options.is_empty() { <p class="empty">"There are no options yet."</p> }
+    if sheet.figures.options.is_empty() {
+      <div class="empty"><Icon name={icons.shapes}/><h3>"There are no options yet."</h3></div>
+    }
     <ul class="list options">
       for id, option in sheet.figures.options key id {
         <OptionRow sheet={sheet} id={id} option={option}/>
