@@ -164,6 +164,7 @@ test "the chief engineer reviews the figures and chooses, and everyone's page fr
     chief.click("Choose and freeze")
     wait(45s)
     expect chief.is_visible("We chose LoRa") and chief.is_visible("It works indoors.")
+    expect chief.has_text(css(".decision"), "Decided by Chief engineer on Mar 1, 2027")
     expect chief.texts(css(".chosen strong")) == ["LoRa"]
     expect not chief.is_visible("Make the final choice") and not chief.is_visible("Edit question")
     expect ann.is_visible("The final choice has frozen this score.") and not ann.is_visible("Save")

@@ -1,10 +1,14 @@
+import calls { Edit, Seen }
 import test_tabs { css }
 import server/scenarios
+import ../share/figures { Estimate, Option }
 import ./choice { choosing }
 import ./main { play }
 import ./people { id_of }
 import ./scores { new_team, scored_team }
 import ./example
+import ./options
+import ./criteria
 
 with scenarios, test_tabs
 
@@ -49,5 +53,34 @@ test "older changes start where the newer ones end, and other worksheets' aren't
     tab.click("Older changes")
     older = tab.texts(css(".history p"))
     expect older.size == 7 and older[0] == "Chief engineer changed Cost: weight from 3 to 11."
+  })
+}
+
+test "the history still makes sense after what it mentions has been renamed or removed" {
+  play(() => {
+    team = new_team()
+    (id, cell) = (team.sheet_id, team.cell("LoRa", "Cost"))
+    team.score("LoRa", "Cost", 1, 2)
+    noting =
+      Edit.of(Estimate { low: 1, high: 2 }, Estimate { low: 1, high: 2, evidence: "A quote" })
+    _ = team.ann.send(Server.scores.set(id, cell, noting))
+    renaming = Edit.of(Option { name: "LoRa" }, Option { name: "LoRaWAN" })
+    _ = team.chief.send(Server.options.update(id, cell.option_id, renaming))
+    team.chief.send(
+      Server.options.remove(id, Seen.of(team.figures().option_removal(cell.option_id)))
+    )
+    removal = team.figures().criterion_removal(cell.criterion_id)
+    team.chief.send(Server.criteria.remove(id, Seen.of(removal)))
+
+    tab = team.bo.open_tab(team.address("history"))
+    expect tab.texts(css(".history p"))[..6] == [
+      "Chief engineer removed the criterion Cost.",
+      "Chief engineer removed the option LoRaWAN.",
+      "Chief engineer renamed the option LoRa to LoRaWAN.",
+      "Ann edited the notes on Cost for LoRa.",
+      "Ann scored Cost for LoRa as 1–2.",
+      "Chief engineer added the criterion Range, with a weight of 5.",
+    ]
+    expect tab.texts(css(".history small")) == ["A quote"]
   })
 }

@@ -30,6 +30,7 @@ test "a card has its worksheet's standings, and moves down once that's decided" 
       == ["This needs two options and a criterion.", "2 of 3 options are still in the running."]
     expect tab.texts(css(".small-chart .name")) == ["LTE", "LoRa", "Wi-Fi"]
     expect tab.texts(css(".small-chart .number")) == ["44–60", "32–62", "20–42"]
+    expect tab.attribute(css(".out .range-bar"), "style") == "left: 25%; width: 27.5%;"
     expect tab.texts(css(".out .name")) == ["Wi-Fi"]
 
     team.chief.send(choosing(team, "LoRa"))

@@ -205,6 +205,10 @@ test "a specialist works through her blanks, and the grid shows them with the to
     expect tab.count(css("dialog")) == 0 and not tab.is_visible("Score now")
     expect tab.texts(css(".score-grid th")) == ["Criterion", "Weight", "LoRa", "LTE", "Wi-Fi"]
     expect tab.texts(css(".score")) == ["4–6", "2", "9–10", "8–9", "Not scored", "1–2"]
+    expect tab.texts(css(".score-grid td:nth-child(2)")) == ["×3", "×5", ""]
+    expect tab.texts(css(".score-grid .detail")) == ["Ann", "Bo"]
+    first_bar = css("[aria-label='Cost for LoRa: 4–6'] .range-bar")
+    expect tab.attribute(first_bar, "style") == "left: 40%; width: 20%;"
     expect tab.texts(css(".score.mine")) == ["4–6", "2", "9–10"]
     expect tab.texts(css(".grid-total")) == ["52–63", "6–56", "32–40 Ruled out"]
   })
@@ -252,6 +256,7 @@ test "the others see a score as soon as it's given, with its reasons and no form
 
     expect scenarios.becomes_true(5s, () => chief.is_visible("Cost for LTE: 0–4"))
     chief.click("Cost for LTE: 0–4")
+    expect chief.texts(css(".large-figure")) == ["0–4"] and chief.is_visible("Weight 3")
     reasons = chief.texts(css(".reasons dd"))
     expect reasons[..2] == ["Two quotes", "A third quote"] and reasons[2].starts_with("Ann, ")
     expect not chief.is_visible("Save")
@@ -269,5 +274,18 @@ test "Enter goes on to the next blank, and Save doesn't" with test_tabs {
     tab.click("Save")
     expect tab.count(css("dialog")) == 0 and tab.is_visible("1 score is waiting for you.")
     expect team.range("LoRa", "Cost") == "2-10" and team.range("LTE", "Cost") == "0-10"
+  })
+}
+
+test "the chief engineer is told how many scores would go with an option or a criterion"
+    with test_tabs {
+  play(() => {
+    team = scored_team()
+    tab = team.chief.open_tab(team.address("setup"))
+    (name, count) = each(("LoRa", 2), ("Cost", 3))
+    tab.click("Remove {name}")
+    expect tab.is_visible("Its {count} scores will be removed too.")
+    tab.click("Cancel")
+    expect team.figures().scores.size == 6
   })
 }

@@ -94,6 +94,16 @@ test "the unknowns are ranked, with what would tip each one and whom to ask" {
   })
 }
 
+test "a result that rules out a rival is worded as the least that would do" {
+  play(() => {
+    team = scored_team()
+    team.score("LoRa", "Cost", 4, 5)
+    team.score("LTE", "Range", 7, 10)
+    tab = team.ann.open_tab(team.address("standings"))
+    expect tab.texts(css(".tipping"))[1] == "A score of 9 or more rules out LoRa."
+  })
+}
+
 test "a specialist narrows an unknown from the ranking, until nothing is left to find out" {
   play(() => {
     team = scored_team()
@@ -111,6 +121,7 @@ test "supposed results add up, can be taken back, and save nothing" {
   play(() => {
     team = scored_team()
     (saved, tab) = (team.figures(), team.ann.open_tab(team.address("what_if")))
+    expect tab.texts(css(".what-if .list small")) == [15, 15, 10, 6].map(n => "{n} points at stake")
     tab.click("Suppose Range for LoRa is 7")
     tab.click("Suppose Cost for LoRa is 9")
     expect tab.is_visible("Supposing 2 results")
