@@ -93,6 +93,18 @@ pub proof fn true_total_is_within_its_range(figures: Figures, truth: Truth, opti
   claim true_total(truth, figures, option_id) <= total(figures, option_id).best
 }
 
+// The range is no wider than it has to be, so an option that can't win isn't kept by it.
+pub proof fn both_ends_can_be_reached(figures: Figures, truth: Truth, option_id: Text) {
+  spec cells = figures.criteria.keys().map(criterion_id => Cell { option_id, criterion_id })
+  claim if every cell in cells { true_mark(truth, cell) == figures.estimate(cell).low } {
+    true_total(truth, figures, option_id) == total(figures, option_id).worst
+  }
+
+  claim if every cell in cells { true_mark(truth, cell) == figures.estimate(cell).high } {
+    true_total(truth, figures, option_id) == total(figures, option_id).best
+  }
+}
+
 // However the scores turn out, an option that comes first, even in a tie, wasn't ruled out.
 pub proof fn winner_is_never_ruled_out(figures: Figures, truth: Truth, winner_id: Text) {
   require is_within_ranges(truth, figures)
