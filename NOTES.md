@@ -29,6 +29,7 @@ The figures:
 The final choice:
 - It freezes exactly the figures that the chief engineer was shown. If any has changed since, the
   choice is refused, and she's shown the new ones.
+- It's never of an option that's ruled out.
 - After it, nobody changes anything in that worksheet.
 
 The record:
@@ -48,3 +49,10 @@ The record:
   scores, and each still names who gave it. Removing a criterion or an option removes its scores.
 - A worksheet has up to 10 options and 20 criteria. No two of either have the same name.
 - There may be several chief engineers, and any of them may lead any worksheet.
+- A chief engineer can assign a criterion to herself and then score it. The history shows both.
+- A worksheet that's copied from another has its options, criteria and specialists, but no scores.
+  The example's criteria are all assigned to whoever loads it.
+- Deleting an open worksheet deletes its history too.
+- Someone who is disabled keeps her criteria until they're handed over, and Setup marks her as having
+  left. She can't be given any more.
+- People may change their own name, but not to someone else's. A frozen worksheet shows their new one.
