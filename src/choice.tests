@@ -67,19 +67,17 @@ test "a choice is refused if anything has changed since it was shown" {
 
 test "of a score and a choice that race, exactly one is saved" {
   play(() => {
-    simulate(only: [], () => {
-      team = scored_team()
-      (shown, scoring, choice) =
-        (team.figures(), team.scoring("LTE", "Cost", 0, 0), choosing(team, "LTE"))
-      is_saved = tasks.map_index(2, i => {
-        reply = if i == 0 { team.ann.post_call(scoring) } else { team.chief.post_call(choice) }
-        reply.status() < 300
-      })
+    team = scored_team()
+    shown = team.figures()
+    (scoring, choice) = (team.scoring("LTE", "Cost", 0, 0), choosing(team, "LTE"))
+    is_saved = simulate(only: [], () => tasks.map_index(2, i => {
+      reply = if i == 0 { team.ann.post_call(scoring) } else { team.chief.post_call(choice) }
+      reply.status() < 300
+    }))
 
-      expect is_saved[0] != is_saved[1]
-      expect (team.sheet().decision is not none) == is_saved[1]
-      expect (team.figures() == shown) == is_saved[1]
-    })
+    expect is_saved[0] != is_saved[1]
+    expect (team.sheet().decision is not none) == is_saved[1]
+    expect (team.figures() == shown) == is_saved[1]
   })
 }
 

@@ -124,17 +124,29 @@ test "a criterion that's handed over keeps its scores, and only the new speciali
 
 test "specialists who save at the same time all keep their scores" {
   play(() => {
-    simulate(only: [], () => {
-      team = new_team()
-      sends = [
-        (copy team.ann, team.scoring("LoRa", "Cost", 1, 2)),
-        (copy team.bo, team.scoring("LoRa", "Range", 3, 4)),
-        (copy team.ann, team.scoring("LTE", "Cost", 5, 6)),
-      ]
-      _ = tasks.map_index(3, i => sends[i].0.post_call(sends[i].1))
-      expect team.range("LoRa", "Cost") == "1-2" and team.range("LoRa", "Range") == "3-4"
-      expect team.range("LTE", "Cost") == "5-6"
-    })
+    team = new_team()
+    sends = [
+      (copy team.ann, team.scoring("LoRa", "Cost", 1, 2)),
+      (copy team.bo, team.scoring("LoRa", "Range", 3, 4)),
+      (copy team.ann, team.scoring("LTE", "Cost", 5, 6)),
+    ]
+    _ = simulate(only: [], () => tasks.map_index(3, i => sends[i].0.post_call(sends[i].1)))
+    expect team.range("LoRa", "Cost") == "1-2" and team.range("LoRa", "Range") == "3-4"
+    expect team.range("LTE", "Cost") == "5-6"
+  })
+}
+
+test "a visitor, or a specialist who has left, can't read a worksheet or score in it" {
+  play(() => {
+    team = new_team()
+    scoring = team.scoring("LoRa", "Cost", 1, 2)
+    team.chief.send(Server.people.set_disabled(people.id_of(team.chief, "Ann"), true))
+    for outsider in [copy team.ann, scenarios.anonymous()] {
+      expect outsider.send(scoring) fails e and e.kind is :signed_out
+      expect outsider.send(Server.worksheets.one(team.sheet_id)) fails e and e.kind is :signed_out
+    }
+
+    expect team.range("LoRa", "Cost") == "blank"
   })
 }
 
