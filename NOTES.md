@@ -16,7 +16,8 @@ Who may see and do what:
 - Only a **chief engineer** starts or deletes a worksheet, sets its question, options, criteria and
   weights, says who scores what, and makes the final choice. Only she invites people, gives roles
   and sees email addresses.
-- The chief engineer can't change a score either, unless its criterion is assigned to her.
+- The chief engineer can't change a score either, unless its criterion is assigned to her. Taking
+  over a criterion and scoring it are never one change.
 
 The figures:
 - A score's low figure is never above its high one.

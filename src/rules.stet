@@ -10,15 +10,21 @@ pub fn changes_only_scores(before: Worksheet?, after: Worksheet?) -> Bool {
   now == Worksheet { ..was, figures: Figures { ..was.figures, scores: now.figures.scores } }
 }
 
-// Whether each new or changed score is on one of the user's own criteria, and in her name.
+// Whether each new or changed score is in the user's name, and on a criterion that's hers both
+// before the change and after it. So taking one over is a change of its own, with its own entry in
+// the history. A new worksheet has nobody to take one from.
 pub fn writes_only_own_scores(before: Worksheet?, after: Worksheet?, user_id: Str) -> Bool {
   now = after else return true
   now.figures.scores.all((cell, score) => {
     (before is some(was) and was.figures.scores.get(cell) == score)
-      or (now.figures.criteria.get(cell.criterion_id) is some(criterion)
-        and criterion.specialist_id == user_id
-        and score.scorer_id == user_id)
+      or (score.scorer_id == user_id
+        and is_assigned(now, cell.criterion_id, user_id)
+        and is_assigned(before else now, cell.criterion_id, user_id))
   })
+}
+
+fn is_assigned(sheet: Worksheet, criterion_id: Str, user_id: Str) -> Bool {
+  sheet.figures.criteria.get(criterion_id) is some(criterion) and criterion.specialist_id == user_id
 }
 
 // Whether every score is still there, unless its option or its criterion has gone.

@@ -77,6 +77,32 @@ test "only a criterion's specialist gives or changes its scores, and only in her
     == (user_id == "ann" and scorer_id == "ann")
 }
 
+test "one change can't both move a criterion and score it" {
+  cell = cost_of(each("LoRa", "LTE"))
+  expect may_edit("chief", it => it.figures.criteria["Cost"].specialist_id = "chief")
+  expect not may_edit("chief", it => {
+    it.figures.criteria["Cost"].specialist_id = "chief"
+    it.figures.scores[cell] = score_by("chief")
+  })
+}
+
+test "one change can't replace a criterion with a scored one of the same name" {
+  expect not may_edit("chief", it => {
+    it.figures.criteria.swap_remove("Cost")
+    it.figures.scores.clear()
+    it.figures.criteria["new"] = Criterion { name: "Cost", weight: 3, specialist_id: "chief" }
+    it.figures.scores[Cell { option_id: "LTE", criterion_id: "new" }] = score_by("chief")
+  })
+}
+
+test "a new worksheet can bring scores on its author's own criteria" {
+  specialist_id = each("chief", "ann")
+  var sheet = open_sheet()
+  sheet.figures.criteria["Cost"].specialist_id = specialist_id
+  for _, edit score in sheet.figures.scores { score.scorer_id = "chief" }
+  expect is_allowed("chief", db => db.worksheets.put("2", sheet)) == (specialist_id == "chief")
+}
+
 test "a new worksheet can't bring other people's scores with it" {
   expect not is_allowed("chief", db => db.worksheets.put("2", open_sheet()))
 }
