@@ -8,6 +8,12 @@ import ./worksheet { Worksheet }
 pub fn changes_only_scores(before: Worksheet?, after: Worksheet?) -> Bool {
   (some(was), some(now)) = (before, after) else return false
   now == Worksheet { ..was, figures: Figures { ..was.figures, scores: now.figures.scores } }
+    and keeps_order(was.figures, now.figures)
+}
+
+// `==` ignores a Map's order, but that order decides the ties in the ranking.
+fn keeps_order(was: Figures, now: Figures) -> Bool {
+  now.options.keys() == was.options.keys() and now.criteria.keys() == was.criteria.keys()
 }
 
 // Whether each new or changed score is in the user's name, and on a criterion that's hers both
@@ -37,14 +43,17 @@ pub fn keeps_scores(before: Worksheet?, after: Worksheet?) -> Bool {
   })
 }
 
-// Whether any decision is the user's own, is for an option that could win, and changes nothing
-// else.
+// Whether any decision is the user's own, is a real choice of an option that could win, and
+// changes nothing else.
 pub fn decides_fairly(before: Worksheet?, after: Worksheet?, user_id: Str) -> Bool {
   now = after else return true
   decision = now.decision else return true
   was = before else return false
   now == Worksheet { ..was, decision }
+    and keeps_order(was.figures, now.figures)
     and decision.chief_id == user_id
+    and now.figures.options.size >= 2
+    and now.figures.criteria.size >= 1
     and now.figures.options.has(decision.option_id)
     and not standings.is_ruled_out(standings.totals(was.figures), decision.option_id)
 }

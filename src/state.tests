@@ -1,6 +1,6 @@
 // These tests break each rule in `State.rules` on purpose. The mutations never do, so nothing else
 // would notice if a rule were weakened or removed.
-import ../share/figures { Cell, Criterion, Estimate, Option, Score, figures_of }
+import ../share/figures { Cell, Criterion, Estimate, Figures, Option, Score, figures_of }
 import ./worksheet { Decision, Topic }
 
 // Cost is Ann's to score, and Range is Bo's. LTE is unscored, and Wi-Fi is ruled out.
@@ -62,6 +62,24 @@ test "only a chief engineer changes the question, an option, a weight or a speci
   expect may_edit(user_id, it => it.figures.options["LTE"] = Option { name: "5G" }) == is_chief
   expect may_edit(user_id, it => it.figures.criteria["Cost"].weight = 9) == is_chief
   expect may_edit(user_id, it => it.figures.criteria["Range"].specialist_id = "ann") == is_chief
+}
+
+// This takes out the first entry and puts it back, which leaves a Map that's still `==`.
+fn reorder(edit figures: Figures, part: Str) {
+  if part == "options" {
+    figures.options["LoRa"] = figures.options.swap_remove("LoRa") else never
+  } else {
+    figures.criteria["Cost"] = figures.criteria.swap_remove("Cost") else never
+  }
+}
+
+test "a specialist can't reorder the options or the criteria, and nor can a choice" {
+  part = each("options", "criteria")
+  expect not may_edit("ann", it => reorder(edit it.figures, part))
+  expect not may_edit("chief", it => {
+    it.decision = choice_of("LoRa")
+    reorder(edit it.figures, part)
+  })
 }
 
 fn cost_of(option_id: Str) -> Cell { Cell { option_id, criterion_id: "Cost" } }
@@ -127,6 +145,15 @@ test "a choice can't bring a change of figures with it" {
     it.decision = choice_of("LoRa")
     it.figures.criteria["Range"].weight = 2
   })
+}
+
+test "a choice needs two options and a criterion" {
+  (option_count, has_criterion) = each((2, true), (1, true), (2, false))
+  var figures = figures_of(["LoRa", "LTE"][..option_count], [("Cost", 1, [])])
+  if not has_criterion { figures.criteria.clear() }
+  open = Worksheet { ..open_sheet(), figures }
+  decided = Worksheet { ..open, decision: choice_of("LoRa") }
+  expect rules.decides_fairly(open, decided, "chief") == (option_count == 2 and has_criterion)
 }
 
 test "a decided worksheet can't be reopened, decided again or deleted" {
