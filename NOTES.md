@@ -20,6 +20,9 @@ Who may see and do what:
   over a criterion and scoring it are never one change.
 
 The figures:
+- A worksheet has up to 10 options and 20 criteria. No two of either have the same name, whatever
+  the case or the spacing.
+- Each score belongs to an option and a criterion that are in its worksheet.
 - A score's low figure is never above its high one.
 - An option's possible total runs from the sum of its weighted lows to the sum of its weighted highs.
 - An option is ruled out when, and only when, its best total is below another option's worst. A tie
@@ -48,7 +51,6 @@ The record:
   options and a criterion first.
 - A criterion has at most one specialist. Renaming it, or handing it to someone else, keeps its
   scores, and each still names who gave it. Removing a criterion or an option removes its scores.
-- A worksheet has up to 10 options and 20 criteria. No two of either have the same name.
 - There may be several chief engineers, and any of them may lead any worksheet.
 - A chief engineer can assign a criterion to herself and then score it. The history shows both.
 - A worksheet that's copied from another has its options, criteria and specialists, but no scores.

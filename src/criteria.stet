@@ -49,7 +49,9 @@ export mutation remove(edit db: State, edit tx: Tx, sheet_id: Text, seen: Seen<R
   id = seen.value.id
   removed = copy (sheet.figures.criteria.get(id) else return)
   seen.check_unchanged(sheet.figures.criterion_removal(id))
+  spec had = sheet.figures.criteria
   sheet.figures.criteria.retain((other_id, _) => other_id != id)
+  prove every other_id, _ in had { other_id == id or sheet.figures.criteria.has(other_id) }
   sheet.figures.scores.retain((cell, _) => cell.criterion_id != id)
   history.save(edit db, edit tx, sheet_id, sheet, :criterion_removed(removed.name))
 }

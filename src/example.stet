@@ -6,6 +6,7 @@ import ../share/figures {
 }
 import ./access
 import ./history
+import ./soundness
 import ./state { State }
 import ./worksheet { Topic, Worksheet }
 
@@ -13,6 +14,9 @@ import ./worksheet { Topic, Worksheet }
 export mutation load(edit db: State, edit tx: Tx) -> Text {
   access.check_is_chief(tx)
   figures = figures_by(tx.user_id, tx.now)
+
+  // A proof can't work out the keys of the names below, so it relies on this test.
+  if not soundness.passes_all(figures) { panic("the example's tables make a sound worksheet") }
   history.begin(edit db, edit tx, Worksheet { topic, started: tx.now, figures })
 }
 

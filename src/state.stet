@@ -6,6 +6,7 @@ import server/store
 import ./event { Event }
 import ./roles { Role }
 import ./rules
+import ./soundness
 import ./worksheet { Worksheet }
 
 // A form shows the message that follows each `where`.
@@ -88,5 +89,31 @@ pub State is saved_state.Stored {
 
     kept_true_record = tx.keeps_rule("nobody rewrites a worksheet's history", is_true_record)
     proved require kept_true_record
+
+    // No mutation ever trips the guard in `invariants`.
+    if not tx.skips_proof {
+      proved require if before.is_valid() { after.is_valid() }
+    }
+  }
+
+  // This runs after every change too, and on all the rows when a new release starts. So a release
+  // that lowered a limit wouldn't start while a larger worksheet was saved.
+  fn invariants(before: State, after: State, edit checks: saved_state.Checks) {
+    all_sound = after.worksheets.all_changes(before.worksheets, (_, _, now) => {
+      now is not some(sheet) or soundness.passes_all(sheet.figures)
+    })
+
+    checks.guard_rule(
+      "no worksheet has a stray score, a repeated name or too much in it",
+      all_sound,
+    )
   }
 }
+
+spec fn State.is_valid(self) -> Bool {
+  every id: Text {
+    if @worksheets.row(id) is some(sheet) { soundness.is_sound(sheet.figures) }
+  }
+}
+
+pub proof fn new_state_is_valid() { claim State {}.is_valid() }

@@ -176,3 +176,40 @@ test "nobody rewrites a worksheet's history, or adds to it in someone else's nam
   expect not is_allowed("chief", db => db.history.remove(("1", "old")))
   expect not is_allowed("chief", db => db.history.put(("1", "forged"), event_by("ann")))
 }
+
+// ## What every saved worksheet has to be like
+
+test "an option or a criterion can't go and leave its scores behind" {
+  expect not may_edit("chief", it => _ = it.figures.options.swap_remove("LoRa"))
+  expect not may_edit("chief", it => _ = it.figures.criteria.swap_remove("Cost"))
+  expect may_edit("chief", it => _ = it.figures.options.swap_remove("LTE"))
+  expect may_edit("chief", it => _ = it.figures.criteria.swap_remove("Range"))
+}
+
+test "a score can't be given to an option that isn't there" {
+  expect not may_edit("ann", it => it.figures.scores[cost_of("Pigeons")] = score_by("ann"))
+}
+
+fn criterion_named(name: Str) -> Criterion { Criterion { name, weight: 1, specialist_id: none } }
+
+test "a worksheet has up to 10 options" {
+  count = each(10, 11)
+  expect may_edit("chief", it => {
+    for n in 4..=count { it.figures.options["{n}"] = Option { name: "Radio {n}" } }
+  }) == (count == 10)
+}
+
+test "a worksheet has up to 20 criteria" {
+  count = each(20, 21)
+  expect may_edit("chief", it => {
+    for n in 3..=count { it.figures.criteria["{n}"] = criterion_named("Concern {n}") }
+  }) == (count == 20)
+}
+
+test "no two options share a name, and no two criteria, but an option and a criterion may" {
+  (option, criterion) = each(("LoRa", "Cost"), (" wi-fi ", "RANGE"))
+  expect not may_edit("chief", it => it.figures.options["new"] = Option { name: option })
+  expect not may_edit("chief", it => it.figures.criteria["new"] = criterion_named(criterion))
+  expect may_edit("chief", it => it.figures.options["new"] = Option { name: criterion })
+  expect may_edit("chief", it => it.figures.criteria["new"] = criterion_named(option))
+}

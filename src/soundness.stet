@@ -1,0 +1,55 @@
+// What every saved worksheet has to be like, whoever saved it and whenever. `State.invariants` runs
+// `passes_all` on each one, and `State.rules` claims that every mutation keeps `is_sound` true.
+import ../share/figures { Criterion, Figures, Option, max_criteria, max_options }
+import ./names
+
+// The limits are from NOTES.md, and aren't the constants that the mutations test.
+pub spec fn is_sound(figures: Figures) -> Bool {
+  figures.options.size <= 10
+    and figures.criteria.size <= 20
+    and are_scores_placed(figures)
+    and are_options_apart(figures.options)
+    and are_criteria_apart(figures.criteria)
+}
+
+spec fn are_scores_placed(figures: Figures) -> Bool {
+  every cell, _ in figures.scores {
+    figures.options.has(cell.option_id) and figures.criteria.has(cell.criterion_id)
+  }
+}
+
+spec fn are_options_apart(options: Map<Text, Option>) -> Bool {
+  every a_id, a in options {
+    every b_id, b in options { a_id == b_id or names.differ(a.name, b.name) }
+  }
+}
+
+spec fn are_criteria_apart(criteria: Map<Text, Criterion>) -> Bool {
+  every a_id, a in criteria {
+    every b_id, b in criteria { a_id == b_id or names.differ(a.name, b.name) }
+  }
+}
+
+pub fn passes_all(figures: Figures) -> Bool {
+  claim result == is_sound(figures)
+
+  figures.options.size <= max_options
+    and figures.criteria.size <= max_criteria
+    and has_no_stray_scores(figures)
+    and has_different_names(figures)
+}
+
+fn has_no_stray_scores(figures: Figures) -> Bool {
+  claim result == are_scores_placed(figures)
+
+  figures.scores.all((cell, _) => {
+    figures.options.has(cell.option_id) and figures.criteria.has(cell.criterion_id)
+  })
+}
+
+fn has_different_names(figures: Figures) -> Bool {
+  claim result == (are_options_apart(figures.options) and are_criteria_apart(figures.criteria))
+
+  names.are_all_different(figures.options.values().map(option => option.name))
+    and names.are_all_different(figures.criteria.values().map(criterion => criterion.name))
+}
