@@ -4,6 +4,7 @@ import server/backend { Tx }
 import ../share/standings
 import ./access
 import ./history
+import ./roles { Role }
 import ./state { State }
 import ./worksheet { Basis, Decision, Reason }
 
@@ -15,13 +16,27 @@ export mutation make(
   option_id: Text,
   reason: Reason,
 ) {
-  // What's frozen is exactly what she was shown, with the option that she picked.
+  // The rules would all hold if every choice were refused, so this claims exactly when one isn't.
+  claim succeeds
+    == (tx.role >= Role.chief.rank()
+      and old db.worksheets.row(sheet_id) is some(open)
+      and open.decision is none
+      and open.topic == seen.value.topic
+      and open.figures == seen.value.figures
+      and open.figures.options.size >= 2
+      and open.figures.criteria.size >= 1
+      and open.figures.options.has(option_id)
+      and not standings.is_ruled_out(standings.totals(open.figures), option_id))
+
+  // What's frozen is exactly what she was shown, with the option that she picked and her reason.
   claim if succeeds {
     db.worksheets.row(sheet_id) is some(frozen)
       and frozen.figures == seen.value.figures
       and frozen.topic == seen.value.topic
-      and frozen.decision?.option_id == option_id
+      and frozen.decision == Decision { option_id, reason, chief_id: tx.user_id, made: tx.now }
   }
+
+  claim db.keeps_other_worksheets(old db, sheet_id)
 
   var sheet = access.worksheet_to_lead(db, tx, sheet_id)
   seen.check_unchanged(
@@ -38,5 +53,6 @@ export mutation make(
   }
 
   sheet.decision = Decision { option_id, reason, chief_id: tx.user_id, made: tx.now }
+  prove sheet.figures == seen.value.figures
   history.save(edit db, edit tx, sheet_id, sheet, :chose(option.name))
 }

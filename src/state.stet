@@ -117,3 +117,10 @@ spec fn State.is_valid(self) -> Bool {
 }
 
 pub proof fn new_state_is_valid() { claim State {}.is_valid() }
+
+// Whether every worksheet but this one is as it was.
+pub spec fn State.keeps_other_worksheets(self, before: State, id: Str) -> Bool {
+  every other_id: Text {
+    other_id == id or identical(@worksheets.row(other_id), before.worksheets.row(other_id))
+  }
+}
