@@ -26,6 +26,8 @@ pub fn totals(figures: Figures) -> Totals {
     result.get(id) == if figures.options.has(id) { some(total(figures, id)) } else { none }
   }
 
+  claim result.keys() == figures.options.keys()
+
   Map.of(figures.options.keys(), id => (copy id, total(figures, id)))
 }
 
@@ -49,8 +51,16 @@ pub fn contenders(totals: Totals) -> List<Text> {
     result.has(id) == (totals.has(id) and not is_ruled_out(totals, id))
   }
 
+  // Each comes once, so counting them tells whether there's a winner.
+  claim every j in 0..result.size {
+    every i in 0..j { place(totals, result[i]) < place(totals, result[j]) }
+  }
+
   totals.keys().filter(id => not is_ruled_out(totals, id))
 }
+
+// How many entries were added to a Map before this one.
+pub spec fn place<V>(entries: Map<Text, V>, id: Text) -> Int { entries.position(id) else -1 }
 
 // The option whose worst total is highest. That's the one which rules out any that are.
 pub fn safest(totals: Totals) -> Text? {

@@ -1,6 +1,6 @@
 // The scores that are still uncertain and still matter, and what finding one out would change.
 import ./figures { Cell, Estimate, Figures, Mark, Weight }
-import ./standings { Total, Totals }
+import ./standings { Total, Totals, place }
 
 pub data Unknown { key cell: Cell, weight: Weight, low: Mark, high: Mark }
 
@@ -13,6 +13,19 @@ spec fn is_open(unknown: Unknown, figures: Figures) -> Bool {
     and figures.estimate(unknown.cell).low == unknown.low
     and figures.estimate(unknown.cell).high == unknown.high
     and unknown.low < unknown.high
+}
+
+// Whether `a` comes before `b` in the worksheet: by its option, and then by its criterion.
+spec fn is_earlier(a: Cell, b: Cell, figures: Figures) -> Bool {
+  place(figures.options, a.option_id) < place(figures.options, b.option_id)
+    or (a.option_id == b.option_id
+      and place(figures.criteria, a.criterion_id) < place(figures.criteria, b.criterion_id))
+}
+
+spec fn is_in_worksheet_order(unknowns: [Unknown], figures: Figures) -> Bool {
+  every j in 0..unknowns.size {
+    every i in 0..j { is_earlier(unknowns[i].cell, unknowns[j].cell, figures) }
+  }
 }
 
 // The unknowns that could still change the winner, widest first. Those are the open ranges of the
@@ -29,18 +42,39 @@ pub fn ranked(figures: Figures) -> List<Unknown> {
       == (running.size > 1 and running.has(unknown.cell.option_id) and is_open(unknown, figures))
   }
 
+  // No score is listed twice, and equal widths keep the worksheet's order.
+  claim every j in 0..result.size {
+    every i in 0..j { result[i].cell != result[j].cell }
+  }
+
+  claim every j in 0..result.size {
+    every i in 0..j {
+      if result[i].weighted_width() == result[j].weighted_width() {
+        is_earlier(result[i].cell, result[j].cell, figures)
+      }
+    }
+  }
+
   contenders = standings.contenders(standings.totals(figures))
   if contenders.size < 2 { return [] }
   open_ranges(figures, contenders).sorted_by(unknown => -unknown.weighted_width())
 }
 
 fn open_ranges(figures: Figures, option_ids: [Text]) -> List<Unknown> {
+  proved require every j in 0..option_ids.size {
+    every i in 0..j {
+      place(figures.options, option_ids[i]) < place(figures.options, option_ids[j])
+    }
+  }
+
+  claim is_in_worksheet_order(result, figures)
   claim every unknown: Unknown {
     result.has(unknown) == (option_ids.has(unknown.cell.option_id) and is_open(unknown, figures))
   }
 
   var found = List<Unknown>()
   for done, option_id in option_ids {
+    invariant is_in_worksheet_order(found, figures)
     invariant every unknown: Unknown {
       found.has(unknown)
         == (option_ids[..done].has(unknown.cell.option_id) and is_open(unknown, figures))
@@ -53,6 +87,7 @@ fn open_ranges(figures: Figures, option_ids: [Text]) -> List<Unknown> {
 }
 
 fn open_ranges_of(figures: Figures, option_id: Str) -> List<Unknown> {
+  claim is_in_worksheet_order(result, figures)
   claim every unknown: Unknown {
     result.has(unknown) == (unknown.cell.option_id == option_id and is_open(unknown, figures))
   }
