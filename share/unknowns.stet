@@ -1,4 +1,6 @@
 // The scores that are still uncertain and still matter, and what finding one out would change.
+part tipping_proofs
+
 import ./figures { Cell, Estimate, Figures, Mark, Weight }
 import ./standings { Total, Totals, place }
 
@@ -99,8 +101,32 @@ fn open_ranges_of(figures: Figures, option_id: Str) -> List<Unknown> {
   })
 }
 
+// ## What finding one out would change
+
+pub spec fn Unknown.worst_at(self, mark: Int, option_id: Str, total: Total) -> Int {
+  total.worst + if option_id == @cell.option_id { @weight * (mark - @low) } else { 0 }
+}
+
+pub spec fn Unknown.best_at(self, mark: Int, option_id: Str, total: Total) -> Int {
+  total.best - if option_id == @cell.option_id { @weight * (@high - mark) } else { 0 }
+}
+
+// Whether an option is in the running now, and wouldn't be if this score turned out to be `mark`.
+spec fn Unknown.ends(self, option_id: Str, mark: Int, totals: Totals) -> Bool {
+  totals.get(option_id) is some(own)
+    and not standings.is_ruled_out(totals, option_id)
+    and any id, other in totals {
+      id != option_id and @best_at(mark, option_id, own) < @worst_at(mark, id, other)
+    }
+}
+
 // The totals as they'd be if this score turned out to be `mark`.
 pub fn Unknown.settled_at(self, mark: Int, take totals: Totals) -> Totals {
+  claim every id: Text { result.has(id) == (old totals).has(id) }
+  claim every id, was in old totals {
+    result[id].worst == @worst_at(mark, id, was) and result[id].best == @best_at(mark, id, was)
+  }
+
   if edit totals.get(@cell.option_id) is some(total) {
     total.worst += @weight * (mark - @low)
     total.best -= @weight * (@high - mark)
@@ -111,6 +137,8 @@ pub fn Unknown.settled_at(self, mark: Int, take totals: Totals) -> Totals {
 
 // The options that would drop out of the running if this score turned out to be `mark`.
 pub fn Unknown.would_rule_out(self, mark: Int, totals: Totals) -> List<Text> {
+  claim every id: Text { result.has(id) == @ends(id, mark, totals) }
+
   settled = @settled_at(mark, totals)
   standings.contenders(totals).filter(id => standings.is_ruled_out(settled, id))
 }
@@ -119,13 +147,54 @@ pub fn Unknown.would_rule_out(self, mark: Int, totals: Totals) -> List<Text> {
 // too, and if it's a rival, any higher one would.
 pub data TippingPoint { key loser_id: Text, mark: Int }
 
+// Whether the page's "5 or less" or "7 or more" takes in this mark.
+spec fn Unknown.is_past(self, point: TippingPoint, mark: Int) -> Bool {
+  if point.loser_id == @cell.option_id { mark <= point.mark } else { mark >= point.mark }
+}
+
 pub fn Unknown.tipping_points(self, totals: Totals) -> List<TippingPoint> {
+  // Each option that this could rule out is listed once, with just the results that would do it.
+  claim result.all_distinct(point => point.loser_id)
+  claim every point in result {
+    @low <= point.mark <= @high and every mark in @low..=@high {
+      @ends(point.loser_id, mark, totals) == @is_past(point, mark)
+    }
+  }
+
+  claim every mark in @low..=@high {
+    every id, _ in totals {
+      if @ends(id, mark, totals) { result.any(point => point.loser_id == id) }
+    }
+  }
+
   var marks = Map<Text, Int>()  // by the loser's id
-  for mark in @low..=@high {
-    for id in @would_rule_out(mark, totals) {
+  for mark in @low..@high + 1 {
+    invariant every id: Text { @tips_at(marks.get(id), id, mark, totals) }
+
+    losers = @would_rule_out(mark, totals)
+    spec earlier = marks
+    for done, id in losers {
+      invariant every other: Text {
+        marks.get(other)
+          == if losers[..done].has(other) and (other == @cell.option_id or not earlier.has(other)) {
+            some(mark)
+          } else {
+            earlier.get(other)
+          }
+      }
+
       if id == @cell.option_id or not marks.has(id) { marks[id] = mark }
     }
   }
 
   marks.map((loser_id, mark) => TippingPoint { loser_id, mark })
+}
+
+// Whether `found` is an option's tipping point among the marks below `end`, or none if it has none.
+spec fn Unknown.tips_at(self, found: Int?, option_id: Str, end: Int, totals: Totals) -> Bool {
+  tip = found else return every mark in @low..end { not @ends(option_id, mark, totals) }
+  @low <= tip < end and @ends(option_id, tip, totals) and every mark in @low..end {
+    @ends(option_id, mark, totals)
+      == if option_id == @cell.option_id { mark <= tip } else { mark >= tip }
+  }
 }

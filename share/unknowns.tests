@@ -32,6 +32,13 @@ test "a tipping point is the least surprising result that rules an option out" {
   ]
 }
 
+test "a result that only ties tips nothing" {
+  figures = figures_of(["A", "B"], [("Cost", 1, ["4-6", "4-6"])])
+  for unknown in ranked(figures) {
+    expect unknown.tipping_points(standings.totals(figures)).is_empty()
+  }
+}
+
 test "settling an unknown gives the totals that saving that score would" (
   weights: (Weight, Weight),
   marks: [(Mark, Mark); 4],
