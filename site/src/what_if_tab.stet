@@ -1,15 +1,15 @@
 // Trying out results for the unknowns before anyone spends a week on them. Nothing here is saved.
-import ../../share/figures { Cell, Figures }
-import ../../share/standings { Totals }
+import ../../share/figures { Figures }
 import ../../share/unknowns { Unknown }
 import ../../share/verdict { verdict }
+import ../../share/what_if { Guesses, guess_for }
 import ./totals_chart { TotalsChart }
 import ./wording
 
 pub view WhatIfTab(figures: Figures) {
-  var guesses = Map<Cell, Int>()
+  var guesses: Guesses = Map()
   live ranked = unknowns.ranked(figures)
-  live supposed = supposed_totals(figures, @ranked, @guesses)
+  live supposed = what_if.totals(figures, @guesses)
   live guess_count = @ranked.count(unknown => guess_for(unknown, @guesses) is not none)
 
   if @ranked.is_empty() {
@@ -71,19 +71,4 @@ view GuessRow(title: Text, unknown: Unknown, guess: Int?, on.guess: Int, on.forg
       }
     </span>
   </li>
-}
-
-// A guess stops counting if the specialist narrows her range so that it's left outside.
-fn guess_for(unknown: Unknown, guesses: Map<Cell, Int>) -> Int? {
-  mark = try guesses.get(unknown.cell)
-  if unknown.low <= mark <= unknown.high { mark } else { none }
-}
-
-fn supposed_totals(figures: Figures, ranked: [Unknown], guesses: Map<Cell, Int>) -> Totals {
-  var totals = standings.totals(figures)
-  for unknown in ranked {
-    if guess_for(unknown, guesses) is some(mark) { totals = unknown.settled_at(mark, totals) }
-  }
-
-  totals
 }
