@@ -74,6 +74,9 @@ pub fn safest(totals: Totals) -> Text? {
 
 // The options' ids, with those in the running first, and then from the highest worst total down.
 pub fn in_order(totals: Totals) -> List<Text> {
+  // The chart and the choice form list these, so none may be missing or repeated.
+  claim is_permutation(result, totals.keys())
+
   totals.keys().sorted_by(id => (is_ruled_out(totals, id), -totals[id].worst, -totals[id].best))
 }
 
@@ -137,4 +140,16 @@ pub proof fn some_option_is_always_left(figures: Figures) {
   prove totals(figures).has(figures.options.key_at(0))
 
   if safest(totals(figures)) is some(id) { prove contenders(totals(figures)).has(id) }
+}
+
+// The page says that the last one left "wins, however the unknowns turn out". It can't even tie.
+pub proof fn last_one_left_wins(figures: Figures, truth: Truth, winner_id: Text, rival_id: Text) {
+  require is_within_ranges(truth, figures) and contenders(totals(figures)) == [winner_id]
+  require figures.options.has(rival_id) and rival_id != winner_id
+  claim true_total(truth, figures, rival_id) < true_total(truth, figures, winner_id)
+
+  true_total_is_within_its_range(figures, truth, winner_id)
+  true_total_is_within_its_range(figures, truth, rival_id)
+  if safest(totals(figures)) is some(id) { prove contenders(totals(figures)).has(id) }
+  prove not contenders(totals(figures)).has(rival_id)
 }

@@ -16,6 +16,12 @@ pub fn may_lead(user: User, sheet: Worksheet) -> Bool { is_chief(user) and sheet
 
 // The ids of the criteria that this user may score. Being the chief engineer makes no difference.
 pub fn criteria_to_score(user: User, sheet: Worksheet) -> List<Text> {
+  // The page offers her a form for just the scores that `worksheet_to_score` would accept.
+  claim every id: Text {
+    result.has(id)
+      == (sheet.decision is none and sheet.figures.criteria.get(id)?.specialist_id == user.id)
+  }
+
   if sheet.decision is not none { return [] }
   sheet.figures.criteria.filter((_, criterion) => criterion.specialist_id == user.id).keys()
 }

@@ -28,6 +28,17 @@ pub data Event {
 
 // The names of the options that are in the running on `first`, and ruled out on `second`.
 pub fn dropouts(first: Figures, second: Figures) -> List<Text> {
+  spec was = standings.totals(first)
+  spec now = standings.totals(second)
+  claim every name: Text {
+    result.has(name) == any id, option in second.options {
+      option.name == name
+        and first.options.has(id)
+        and not standings.is_ruled_out(was, id)
+        and standings.is_ruled_out(now, id)
+    }
+  }
+
   totals = standings.totals(second)
   standings.contenders(standings.totals(first))
     .filter(id => standings.is_ruled_out(totals, id))
