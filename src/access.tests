@@ -1,13 +1,14 @@
 import calls { Edit, Seen }
 import server/access_test { Customer }
-import server/scenarios { TestClient, anonymous }
+import server/scenarios { TestClient, anonymous, checkpoint }
 import server/two_worlds
 import ../share/figures { Cell, Criterion, Estimate, Option }
-import ./account { joined, signed_in }
+import ./account { joined, mailed_code, signed_in }
 import ./main { play }
 import ./people { invited }
 import ./worksheet { Basis, Topic }
-import ./worksheets
+import ./worksheets { new_sheet }
+import ./reset
 import ./options
 import ./choice
 import ./criteria
@@ -27,13 +28,36 @@ test "each route lets in just the people that it's for" with scenarios {
 test "only a chief engineer can tell what someone's email address is" with scenarios {
   set_time_limit(5m)
   two_worlds.run(play, worlds => {
-    (chief, (bo, _)) = (signed_in("chief"), invited("bo"))
+    (chief, (bo, bo_id)) = (signed_in("chief"), invited("bo"))
     _ = worlds.secretly_either(
       owner: chief,
       outsiders: [bo, anonymous()],
       () => chief.post_call(Server.people.invite("Ann", "ann@example.com", :specialist)),
       () => chief.post_call(Server.people.invite("Ann", "amy@example.com", :specialist)),
     )
+
+    // Ann is given a criterion, since a refusal to score it is what might name her.
+    ann = chief.send(Server.people.list()).first_where(it => it.name == "Ann") else never
+    id = new_sheet(chief)
+    option_id = chief.send(Server.options.add(id, Option { name: "LoRa" }))
+    for (name, specialist_id) in [("Cost", copy ann.id), ("Range", copy bo_id)] {
+      criterion = Criterion { name, weight: 1, specialist_id }
+      cell = Cell { option_id, criterion_id: chief.send(Server.criteria.add(id, criterion)) }
+      scoring = Server.scores.set(id, cell, Edit.of(Estimate {}, Estimate { low: 3, high: 7 }))
+      expect anonymous().send(scoring) fails e and e.kind is :signed_out
+      if name == "Cost" {
+        expect bo.send(scoring) fails e and e.kind is :forbidden
+      } else {
+        _ = bo.send(scoring)
+        expect bo.send(scoring) fails e and e.code == "changed_elsewhere"
+      }
+    }
+
+    sheet = bo.send(Server.worksheets.one(id))
+    seen = Seen.of(Basis { topic: sheet.topic, figures: sheet.figures })
+    choosing = Server.choice.make(id, seen, option_id, "It's mine.")
+    expect anonymous().send(choosing) fails e and e.kind is :signed_out
+    expect bo.send(choosing) fails e and e.kind is :forbidden
   })
 }
 
@@ -44,12 +68,17 @@ test "a visitor can't tell that there's a worksheet" with scenarios {
   two_worlds.run(
     play,
     worlds => {
-      chief = signed_in("chief")
+      (chief, since) = (signed_in("chief"), checkpoint())
+      chief.send(Server.people.invite("Ann", "ann@example.com", :specialist))
+      code = mailed_code("ann", since)
       _ = worlds.secretly(
         owner: chief,
         outsiders: [anonymous()],
         () => chief.post_call(Server.worksheets.start(Topic { question: "Which radio?" })),
       )
+
+      // Choosing a password doesn't sign anyone in.
+      anonymous().send(Server.reset.set_password(code, "a-password"))
     },
     except: ["POST /_calls/account/sign_in"],
   )
@@ -61,18 +90,27 @@ const only_for_chiefs = """
   /_calls/session /_calls/history/page /_calls/scores/set /_calls/worksheets/one
   """
 
+// `leavers` may use whatever is shared, which here is everything. So someone who has been disabled
+// is listed as refused too.
+const only_for_the_team = """
+  /_calls/* except /_calls/account/join /_calls/account/sign_in /_calls/reset/* /_calls/sign_out
+  /_calls/session
+  """
+
 // This is called for each of two users, on one server. If the test can't make an export work, it
 // prints a line to add here, and a release waits for that.
 fn set_up_users(name: Str) -> Customer {
   ((user, user_id), signed_out, chief) = (invited(name), joined("old-{name}"), signed_in("chief"))
   expect signed_out.post("/_calls/sign_out", "").status() == 204
   (leaver, leaver_id) = invited("left-{name}", :chief)
+  (disabled, disabled_id) = invited("gone-{name}", :chief)
+  chief.send(Server.people.set_disabled(disabled_id, true))
   use_a_worksheet(name, chief, user, user_id)
   Customer {
     people: [user],
     staff: [copy chief],
     staff_only: [only_for_chiefs],
-    refused: [(signed_out, "/_calls/account/me /_calls/worksheets/*")],
+    refused: [(signed_out, only_for_the_team), (disabled, only_for_the_team)],
     leavers: [(leaver, chief.new_call(Server.people.set_disabled(leaver_id, true)))],
   }
 }
