@@ -1,0 +1,289 @@
+// Runs generated changes on the server and on a few plain lists, which are written from NOTES.md
+// and share none of the server's code. The two have to accept the same ones, and end up the same.
+import calls { Edit, ExportCall, Seen }
+import server/scenarios { TestClient, kill, start }
+import ../share/figures { Cell, Criterion, Estimate, Figures, Mark, Option }
+import ./main { play }
+import ./scores { Team, new_team }
+import ./worksheet { Basis, Topic }
+import ./choice
+import ./criteria
+import ./history
+import ./options
+import ./overview
+import ./people { id_of }
+import ./worksheets
+
+type Person = chief | ann | bo
+
+// There are few of these, so that names often clash.
+table Label | typed: Str | meaning: Str {
+  lora      | "LoRa"     | "lora"
+  loud_lora | " LORA"    | "lora"
+  cost      | "Cost"     | "cost"
+  range     | "Range"    | "range"
+  power     | "Power"    | "power"
+}
+
+// This picks an option or a criterion, among all that there have ever been.
+type Pick = Int where 0 <= it <= 3
+type SmallWeight = Int where 1 <= it <= 9
+
+type Step =
+  | add_option(Label)
+  | rename_option(Pick, Label)
+  | remove_option(Pick)
+  | add_criterion(Label, SmallWeight, Person?)
+  | edit_criterion(Pick, Label, SmallWeight, Person?)
+  | remove_criterion(Pick)
+  | score(Person, Pick, Pick, Mark, Mark)
+  | choose(Pick)
+  | crash
+
+data PlainOption { id: Text, name: Text, meaning: Text }
+data PlainCriterion { id: Text, name: Text, meaning: Text, weight: Int, specialist: Person? }
+data PlainScore { option_id: Text, criterion_id: Text, low: Int, high: Int, scorer: Person }
+
+data Model {
+  options: List<PlainOption>,
+  criteria: List<PlainCriterion>,
+  scores: List<PlainScore> = [],
+  chosen_id: Text? = none,
+}
+
+fn Model.score(self, option_id: Str, criterion_id: Str) -> PlainScore? {
+  @scores.first_where(it => it.option_id == option_id and it.criterion_id == criterion_id)
+}
+
+fn Model.worst(self, option_id: Str) -> Int {
+  @criteria.sum(it => it.weight * (@score(option_id, it.id)?.low else 0))
+}
+
+fn Model.best(self, option_id: Str) -> Int {
+  @criteria.sum(it => it.weight * (@score(option_id, it.id)?.high else 10))
+}
+
+fn Model.is_out(self, option_id: Str) -> Bool {
+  @options.any(other => @worst(other.id) > @best(option_id))
+}
+
+fn Model.has_option(self, id: Str) -> Bool { @options.any(it => it.id == id) }
+
+// The server and the model, side by side.
+data Pair {
+  team: Team,
+  user_ids: List<Text>,  // in the order of Person
+  option_ids: List<Text>,
+  criterion_ids: List<Text>,
+  model: Model,
+}
+
+fn Pair.new() -> Pair {
+  team = new_team()
+  (option_ids, criterion_ids) = (team.figures().options.keys(), team.figures().criteria.keys())
+  model = Model {
+    options: [
+      PlainOption { id: option_ids[0], name: "LoRa", meaning: "lora" },
+      PlainOption { id: option_ids[1], name: "LTE", meaning: "lte" },
+      PlainOption { id: option_ids[2], name: "Wi-Fi", meaning: "wi-fi" },
+    ],
+    criteria: [
+      PlainCriterion {
+        id: criterion_ids[0],
+        name: "Cost",
+        meaning: "cost",
+        weight: 3,
+        specialist: :ann,
+      },
+      PlainCriterion {
+        id: criterion_ids[1],
+        name: "Range",
+        meaning: "range",
+        weight: 5,
+        specialist: :bo,
+      },
+    ],
+  }
+
+  user_ids = Person.all.map(person => id_of(team.chief, person.name))
+  Pair { team, user_ids, option_ids, criterion_ids, model }
+}
+
+fn Pair.option_id(self, pick: Pick) -> Text { @option_ids[pick % @option_ids.size] }
+fn Pair.criterion_id(self, pick: Pick) -> Text { @criterion_ids[pick % @criterion_ids.size] }
+fn Pair.user_id(self, person: Person?) -> Text? { @user_ids[Int(try person)] }
+
+// Sends a call, and gives its result if it's accepted. A 500 would mean that only a rule stopped
+// it.
+fn attempt<T: Owned>(client: TestClient, call: ExportCall<T>, should_work: Bool) -> T? {
+  if should_work { return client.send(call) }
+  expect 400 <= client.post_call(call).status() < 500
+  none
+}
+
+fn Pair.apply(edit self, step: Step) {
+  (chief, sheet_id, figures) = (copy @team.chief, copy @team.sheet_id, @team.figures())
+  is_open = @model.chosen_id is none
+  match step {
+    :add_option(label) => {
+      is_free = @model.options.all(it => it.meaning != label.meaning)
+      call = Server.options.add(sheet_id, Option { name: label.typed })
+      id = attempt(chief, call, is_open and is_free) else return
+      @model.options.push(PlainOption { id, name: label.typed, meaning: label.meaning })
+      @option_ids.push(id)
+    }
+    :rename_option(pick, label) => {
+      (id, option) = (@option_id(pick), Option { name: label.typed })
+      is_free = @model.options.all(it => it.id == id or it.meaning != label.meaning)
+      call =
+        Server.options.update(sheet_id, id, Edit.of(figures.options.get(id) else option, option))
+      if attempt(chief, call, is_open and is_free and @model.has_option(id)) is none { return }
+      for edit it in @model.options {
+        if it.id == id {
+          it = PlainOption { id, name: label.typed, meaning: label.meaning }
+        }
+      }
+    }
+    :remove_option(pick) => {
+      id = @option_id(pick)
+      call = Server.options.remove(sheet_id, Seen.of(figures.option_removal(id)))
+      if attempt(chief, call, is_open) is none { return }
+      @model.options.retain(it => it.id != id)
+      @model.scores.retain(it => it.option_id != id)
+    }
+    :add_criterion(label, weight, specialist) => {
+      is_free = @model.criteria.all(it => it.meaning != label.meaning)
+      criterion = Criterion { name: label.typed, weight, specialist_id: @user_id(specialist) }
+      id = attempt(chief, Server.criteria.add(sheet_id, criterion), is_open and is_free) else return
+      @model.criteria.push(PlainCriterion {
+        id,
+        name: label.typed,
+        meaning: label.meaning,
+        weight,
+        specialist,
+      })
+
+      @criterion_ids.push(id)
+    }
+    :edit_criterion(pick, label, weight, specialist) => {
+      id = @criterion_id(pick)
+      is_there = @model.criteria.any(it => it.id == id)
+      is_free = @model.criteria.all(it => it.id == id or it.meaning != label.meaning)
+      criterion = Criterion { name: label.typed, weight, specialist_id: @user_id(specialist) }
+      call = Server.criteria.update(
+        sheet_id,
+        id,
+        Edit.of(figures.criteria.get(id) else criterion, criterion),
+      )
+      if attempt(chief, call, is_open and is_free and is_there) is none { return }
+      for edit it in @model.criteria {
+        if it.id == id {
+          it = PlainCriterion { id, name: label.typed, meaning: label.meaning, weight, specialist }
+        }
+      }
+    }
+    :remove_criterion(pick) => {
+      id = @criterion_id(pick)
+      call = Server.criteria.remove(sheet_id, Seen.of(figures.criterion_removal(id)))
+      if attempt(chief, call, is_open) is none { return }
+      @model.criteria.retain(it => it.id != id)
+      @model.scores.retain(it => it.criterion_id != id)
+    }
+    :score(scorer, option, criterion, a, b) => {
+      (option_id, criterion_id) = (@option_id(option), @criterion_id(criterion))
+      (cell, low, high) = (Cell { option_id, criterion_id }, min(a, b), max(a, b))
+      is_hers = @model.criteria.any(it => it.id == criterion_id and it.specialist == scorer)
+      client = [chief, copy @team.ann, copy @team.bo][Int(scorer)]
+      call =
+        Server.scores.set(sheet_id, cell, Edit.of(figures.estimate(cell), Estimate { low, high }))
+      if attempt(client, call, is_open and is_hers and @model.has_option(option_id)) is none {
+        return
+      }
+
+      if @model.score(option_id, criterion_id) is some(it) and (it.low, it.high) == (low, high) {
+        return
+      }
+
+      @model.scores.retain(it => (it.option_id, it.criterion_id) != (option_id, criterion_id))
+      @model.scores.push(PlainScore { option_id, criterion_id, low, high, scorer })
+    }
+    :choose(pick) => {
+      id = @option_id(pick)
+      is_a_choice = @model.options.size >= 2 and @model.criteria.size >= 1
+      could_win = @model.has_option(id) and not @model.is_out(id)
+      seen = Seen.of(Basis { topic: Topic { question: "Which radio?" }, figures })
+      call = Server.choice.make(sheet_id, seen, id, "It's best.")
+      if attempt(chief, call, is_open and is_a_choice and could_win) is not none {
+        @model.chosen_id = id
+      }
+    }
+    :crash => {
+      kill()
+      start([])
+    }
+  }
+}
+
+fn Pair.compare(self) {
+  sheet = @team.ann.send(Server.worksheets.one(@team.sheet_id))
+  expect sheet.decision?.option_id == @model.chosen_id
+  expect sheet.figures.options.map((id, it) => (copy id, Text(it.name)))
+    == @model.options.map(it => (copy it.id, copy it.name))
+  expect sheet.figures.criteria.map(
+    (id, it) => (copy id, Text(it.name), Int(it.weight), copy it.specialist_id)
+  ) == @model.criteria.map(it => (copy it.id, copy it.name, it.weight, @user_id(it.specialist)))
+  expect sheet.figures.scores.size == @model.scores.size
+  for it in @model.scores {
+    saved = sheet.figures.scores[Cell { option_id: it.option_id, criterion_id: it.criterion_id }]
+    expect saved.estimate == Estimate { low: it.low, high: it.high }
+    expect saved.scorer_id == @user_id(it.scorer)
+  }
+
+  for bar in @team.bo.send(Server.overview.list())[0].bars {
+    expect (bar.total.worst, bar.total.best) == (@model.worst(bar.id), @model.best(bar.id))
+    expect bar.is_out == @model.is_out(bar.id)
+  }
+}
+
+fn Pair.history_size(self) -> Int {
+  @team.ann.send(Server.history.page(@team.sheet_id, "")).entries.size
+}
+
+// The first page of the history has room for the six entries that start it, and one for each step.
+type Steps = List<Step> where it.size <= 20
+
+fn run(steps: [Step]) {
+  play(() => {
+    var pair = Pair()
+    for step in steps {
+      (before, history_size) = (copy pair.model, pair.history_size())
+      pair.apply(step)
+      pair.compare()
+      expect pair.history_size() == history_size + if pair.model == before { 0 } else { 1 }
+    }
+  })
+}
+
+test "the server agrees with plain lists, whatever the team does" (steps: Steps) with scenarios {
+  set_time_limit(2m)
+  run(steps)
+}
+
+// Generated steps seldom get this far.
+test "the server agrees with plain lists as an option is ruled out, comes back and is chosen"
+    with scenarios {
+  run([
+    :score(:ann, 0, 0, 9, 10),
+    :score(:bo, 0, 1, 8, 9),
+    :score(:bo, 1, 1, 0, 1),
+    :choose(1),
+    :edit_criterion(1, :range, 1, :ann),
+    :score(:bo, 1, 1, 5, 5),
+    :score(:ann, 1, 1, 0, 1),
+    :remove_option(0),
+    :add_option(:loud_lora),
+    :crash,
+    :choose(1),
+    :score(:ann, 1, 0, 0, 0),
+  ])
+}
