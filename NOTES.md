@@ -54,7 +54,8 @@ The record:
 - There may be several chief engineers, and any of them may lead any worksheet.
 - A chief engineer can assign a criterion to herself and then score it. The history shows both.
 - A worksheet that's copied from another has its options, criteria and specialists, but no scores.
-  The example's criteria are all assigned to whoever loads it.
+  A criterion whose specialist has left is copied with nobody assigned. The example's criteria are
+  all assigned to whoever loads it.
 - Deleting an open worksheet deletes its history too.
 - Someone who is disabled keeps her criteria until they're handed over, and Setup marks her as having
   left. She can't be given any more.

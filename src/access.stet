@@ -63,6 +63,9 @@ pub fn check_is_chief(tx: Tx) {
   if tx.role < Role.chief.rank() { fail calls.forbidden("Only the chief engineer can do that.") }
 }
 
+// Whether this person may be given a criterion.
+pub fn is_on_team(tx: Tx, user_id: Str) -> Bool { tx.members.get(user_id)?.disabled == false }
+
 fn find_open(db: State, id: Str) -> Worksheet {
   sheet = find(db, id)
   if sheet.decision is not none {

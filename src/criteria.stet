@@ -64,7 +64,7 @@ fn check_name_is_free(figures: Figures, id: Str, name: Str) {
 
 fn check_is_on_team(tx: Tx, specialist_id: Text?) {
   id = specialist_id else return
-  if tx.members.get(id)?.disabled != false {
+  if not access.is_on_team(tx, id) {
     fail calls.invalid("That person isn't on the team any more.", field: "specialist_id")
   }
 }

@@ -44,6 +44,11 @@ export mutation start(
   var figures = Figures {}
   if source_id is some(id) {
     figures = Figures { ..access.worksheet(db, user, id).figures, scores: Map() }
+    for _, edit criterion in figures.criteria {
+      if criterion.specialist_id is some(it) and not access.is_on_team(tx, it) {
+        criterion.specialist_id = none
+      }
+    }
   }
 
   history.begin(edit db, edit tx, Worksheet { topic, started: tx.now, figures })

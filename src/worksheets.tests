@@ -3,6 +3,7 @@ import server/scenarios { TestClient, becomes_true }
 import ./account { joined, signed_in }
 import ./choice { choosing }
 import ./main { play }
+import ./people { id_of }
 import ./scores { new_team, scored_team }
 
 with scenarios
@@ -74,6 +75,18 @@ test "a worksheet that's copied has the same options and criteria, and no scores
       == ["Cost", "3", "38%", "Ann", "", "Range", "5", "63%", "Bo", ""]
     tab.click("Scores")
     expect tab.count(css(".score.blank")) == 6 and team.figures().scores.size == 6
+  })
+}
+
+test "a copy gives no criterion to someone who has left" {
+  play(() => {
+    team = new_team()
+    (ann_id, bo_id) = (id_of(team.chief, "Ann"), id_of(team.chief, "Bo"))
+    team.chief.send(Server.people.set_disabled(ann_id, true))
+    id = team.chief.send(Server.worksheets.start(Topic { question: "Still?" }, team.sheet_id))
+    copied = team.chief.send(Server.worksheets.one(id)).figures
+    expect copied.criteria.values().map(it => it.specialist_id) == [none, some(bo_id)]
+    expect team.figures().criteria.value_at(0).specialist_id == ann_id
   })
 }
 
