@@ -1,3 +1,4 @@
+import tasks
 import test_tabs { css }
 import server/scenarios
 import ./account { joined, signed_in }
@@ -63,6 +64,24 @@ test "the eleventh option is refused" {
 
     expect chief.send(Server.options.add(id, Option { name: "One more" })) fails e
       and e.message == "A worksheet can have up to 10 options."
+  })
+}
+
+test "of two options that race for one name, or for the last place, exactly one is added" {
+  play(() => {
+    chief = signed_in("chief")
+    id = new_sheet(chief)
+    (count, names) = each((0, ["LoRa", "LORA"]), (9, ["LoRa", "LTE"]))
+    for n in 1..=count {
+      _ = chief.send(Server.options.add(id, Option { name: "Design {n}" }))
+    }
+
+    statuses = simulate(only: [], () => tasks.map_index(2, i => {
+      chief.post_call(Server.options.add(id, Option { name: names[i] })).status()
+    }))
+
+    expect statuses.sorted() == [200, 400]
+    expect chief.send(Server.worksheets.one(id)).figures.options.size == count + 1
   })
 }
 

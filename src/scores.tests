@@ -136,6 +136,25 @@ test "specialists who save at the same time all keep their scores" {
   })
 }
 
+test "of a score and the removal of its option that race, exactly one is saved" {
+  play(() => {
+    team = new_team()
+    scoring = team.scoring("LoRa", "Cost", 1, 2)
+    removal = team.removing_option(team.figures(), team.cell("LoRa", "Cost"))
+    statuses = simulate(only: [], () => tasks.map_index(2, i => {
+      reply = if i == 0 { team.ann.post_call(scoring) } else { team.chief.post_call(removal) }
+      reply.status()
+    }))
+
+    figures = team.figures()
+    if statuses[0] == 200 {
+      expect statuses[1] == 400 and (figures.options.size, figures.scores.size) == (3, 1)
+    } else {
+      expect statuses == [404, 200] and (figures.options.size, figures.scores.size) == (2, 0)
+    }
+  })
+}
+
 test "a visitor, or a specialist who has left, can't read a worksheet or score in it" {
   play(() => {
     team = new_team()
