@@ -17,24 +17,41 @@ Open http://127.0.0.1:8081, and sign in with those as the chief engineer. Press 
     stet release          # writes a release of the server, with the page in it, to out/
 
 ## What's proved
-For every mutation, including any that's added later (src/state.stet and src/rules.stet):
-- A score is only given or changed by its criterion's specialist, in her own name. It only goes when its option, its criterion or its worksheet does.
+The proofs take the word of Stet's store for how it reads and saves rows, and say nothing about a call that panics.
+
+For every mutation, including any that's added later (src/state.stet, src/rules.stet and src/soundness.stet):
+- A score is only given or changed in the user's own name, on a criterion that's hers both before the change and after it. A new worksheet can only bring scores on its author's own criteria. A score only goes when its option, its criterion or its worksheet does.
 - Only a chief engineer starts or deletes a worksheet, or changes anything in one but its scores.
-- A final choice is of an option that isn't ruled out, and changes no figure. After it, the worksheet is never changed or deleted.
+- A final choice is of an option that isn't ruled out, among two or more with a criterion, and changes no figure. After it, the worksheet is never changed or deleted.
+- Each score belongs to an option and a criterion that exist. A worksheet keeps to 10 options and 20 criteria, and no two of either have the same name. Which spellings count as the same name is only tested.
 - Each change to a worksheet adds to its history, in the name of whoever made it. No entry is edited, or removed while its worksheet is there. That an entry describes its change truly is only tested.
 
-For the functions that decide:
-- If every true score is within its range, so is each option's true total. All the lows give exactly its worst total, and all the highs its best (share/standings.stet).
-- An option is ruled out exactly when its best total is below another's worst. One that would come first, even in a tie, is never ruled out, and one is always left.
-- The ranking has just the open ranges of the options in the running, widest first by weight × (high − low), and is empty once only one option is left (share/unknowns.stet).
-- A choice that succeeds saves the option that was picked, with just the figures that the page sent back (src/choice.stet). That the page sends the ones that it showed, and that a good choice is accepted, are only tested.
-- A specialist always passes the check for her own scores on an open worksheet (src/access.stet). That her figures are then saved is only tested.
+For giving a score and making the choice (src/scores.stet and src/choice.stet):
+- A score is accepted exactly when its worksheet is open, its option exists, its criterion is hers, and its figures and notes are still those that she saw. The figures that she sent are then in that cell, and every other score and everything else in any worksheet is as it was. The score takes her name, unless she saved it unchanged.
+- A choice is accepted exactly when it's a chief engineer's, its worksheet is open and has two options and a criterion, the question and figures that the page sent back are still the saved ones, and the option is in the running. It then saves that option and her reason with just those figures, and touches no other worksheet. That the page sends back the ones that it showed is only tested.
+- These two are about the mutations' own code. That a request gets there, past sign-in, and is then written to disk is only tested.
+
+For the arithmetic, in share/:
+- If every true score is within its range, so is each option's true total. All the lows give exactly its worst total, and all the highs its best.
+- An option is ruled out exactly when its best total is below another's worst. One that would come first, even in a tie, is never ruled out. One is always left, and if it's the only one, it beats all the others however the scores turn out within their ranges.
+- The ranking has just the open ranges of the options in the running, once each, and is empty once only one option is left. It goes widest first by weight × (high − low), and equal widths go in the worksheet's order of options, and then of criteria. That this is the order in which they were added is only tested.
+- Saving one result within an unknown's range rules out just the options whose tipping points said that it would, and gives just the totals that were forecast for it. Putting a tipping point into words, with "or less" or "or more", is only tested.
+- A What if total is the weighted sum with each guess in place of its range. A guess counts for nothing if it's outside its range, or its option isn't one of two or more in the running.
+
+## What's checked as it runs
+- Only a chief engineer sets someone else's name. A change that broke this would save nothing.
+- A low above its high, or a mark or a weight that's off its scale, is refused by its type as each request is read.
+- The example is checked for stray scores, repeated names and size each time that it's loaded, and the proof above relies on that check.
+- The proofs don't cover worksheets that an earlier release saved. A new release puts those through the same check as it starts, and doesn't start if one fails.
 
 ## What's only tested
-Nothing about the page is proved. Scenes open it for several people at once, and compare its figures, lists and bars with answers that were worked out by hand. Also only tested are the tipping points and the What if tab, stale screens, races, lost replies and restarts, that visitors and people who have left see nothing, and that only a chief engineer manages people or sees their email addresses. A low above its high is refused by its type, as each request is read.
+- Nothing that the page draws or sends is proved, including the sentence that says where a worksheet stands. Scenes open the page for several people at once, and compare its figures, lists and bars with answers that were worked out by hand.
+- That a good change to an option or a criterion is accepted, and saved as it was sent. src/model.tests compares the server with plain lists on generated changes and restarts.
+- That visitors and people who have left see nothing, that those who have left are given no criteria, and that only a chief engineer manages people or sees their email addresses. src/access.tests runs a scene with two different secrets, and compares what each route then sends an outsider. The visitor's test leaves out signing in, whose token is random.
+- Stale screens, lost replies, restarts and races. The gate tries only ten or twenty orders of each race, and `stet test src/scores.tests --for 2m` tries more.
 
 ## Finding your way
-- share/ has the arithmetic, which the server and the page both use. Start at figures.stet.
+- share/ has the arithmetic, which the server and the page both use. Start at figures.stet. The files that end in _proofs have no code that runs.
 - src/ is the server. worksheet.stet and state.stet have what's saved, and access.stet says who may do what. No table is private, since everyone who can sign in may read every worksheet.
 - site/ is the page, which starts in site/src/app.stet.
 
