@@ -39,6 +39,7 @@ export mutation make(
   claim db.keeps_other_worksheets(old db, sheet_id)
 
   var sheet = access.worksheet_to_lead(db, tx, sheet_id)
+  prove db.worksheets.row(sheet_id) is some(open) and identical(open, sheet)
   seen.check_unchanged(
     sheet.basis(),
     message: "The figures have changed since you saw them, so nothing was frozen. Look them over, and choose again.",

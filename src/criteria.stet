@@ -6,6 +6,7 @@ import ../share/figures { Criterion, Figures, Removal, max_criteria }
 import ./access
 import ./history
 import ./names
+import ./soundness
 import ./state { State }
 
 // Returns the new criterion's id.
@@ -49,11 +50,22 @@ export mutation remove(edit db: State, edit tx: Tx, sheet_id: Text, seen: Seen<R
   id = seen.value.id
   removed = copy (sheet.figures.criteria.get(id) else return)
   seen.check_unchanged(sheet.figures.criterion_removal(id))
-  spec had = sheet.figures.criteria
-  sheet.figures.criteria.retain((other_id, _) => other_id != id)
-  prove every other_id, _ in had { other_id == id or sheet.figures.criteria.has(other_id) }
-  sheet.figures.scores.retain((cell, _) => cell.criterion_id != id)
+  take_out(edit sheet.figures, id)
   history.save(edit db, edit tx, sheet_id, sheet, :criterion_removed(removed.name))
+}
+
+fn take_out(edit figures: Figures, id: Str) {
+  claim if soundness.is_sound(old figures) { soundness.is_sound(figures) }
+
+  figures.criteria.retain((other_id, _) => other_id != id)
+  prove every other_id, _ in old figures.criteria {
+    other_id == id or figures.criteria.has(other_id)
+  }
+
+  figures.scores.retain((cell, _) => cell.criterion_id != id)
+  prove every cell, _ in figures.scores {
+    cell.criterion_id != id and (old figures.scores).has(cell)
+  }
 }
 
 fn check_name_is_free(figures: Figures, id: Str, name: Str) {

@@ -5,6 +5,7 @@ import ../share/figures { Figures, Option, Removal, max_options }
 import ./access
 import ./history
 import ./names
+import ./soundness
 import ./state { State }
 
 // Returns the new option's id.
@@ -43,9 +44,17 @@ export mutation remove(edit db: State, edit tx: Tx, sheet_id: Text, seen: Seen<R
   id = seen.value.id
   removed = copy (sheet.figures.options.get(id) else return)
   seen.check_unchanged(sheet.figures.option_removal(id))
-  sheet.figures.options.retain((other_id, _) => other_id != id)
-  sheet.figures.scores.retain((cell, _) => cell.option_id != id)
+  take_out(edit sheet.figures, id)
   history.save(edit db, edit tx, sheet_id, sheet, :option_removed(removed.name))
+}
+
+fn take_out(edit figures: Figures, id: Str) {
+  claim if soundness.is_sound(old figures) { soundness.is_sound(figures) }
+
+  figures.options.retain((other_id, _) => other_id != id)
+  prove every other_id, _ in old figures.options { other_id == id or figures.options.has(other_id) }
+  figures.scores.retain((cell, _) => cell.option_id != id)
+  prove every cell, _ in figures.scores { cell.option_id != id and (old figures.scores).has(cell) }
 }
 
 fn check_name_is_free(figures: Figures, id: Str, name: Str) {
