@@ -39,7 +39,6 @@ export mutation make(
   claim db.keeps_other_worksheets(old db, sheet_id)
 
   var sheet = access.worksheet_to_lead(db, tx, sheet_id)
-  prove db.worksheets.row(sheet_id) is some(open) and identical(open, sheet)
   seen.check_unchanged(
     sheet.basis(),
     message: "The figures have changed since you saw them, so nothing was frozen. Look them over, and choose again.",
@@ -49,7 +48,10 @@ export mutation make(
   }
 
   option = sheet.option(option_id)
-  if standings.is_ruled_out(standings.totals(sheet.figures), option_id) {
+  totals = standings.totals(sheet.figures)
+  prove db.worksheets.row(sheet_id) is some(open)
+    and identical(standings.totals(open.figures), totals)
+  if standings.is_ruled_out(totals, option_id) {
     fail calls.invalid("{option.name} is ruled out, since its best total is below another's worst.")
   }
 
