@@ -7,6 +7,8 @@
   again, she starts a new worksheet from its options and criteria.
 - **Should any worksheet be hidden from some of the team?** For now none is, so people join only by
   invitation.
+- **Should a copied worksheet keep a specialist who has left?** For now it doesn't, since she can't
+  be given any more criteria. If she comes back, they have to be assigned to her again.
 
 ## Rules that must always hold
 Who may see and do what:
