@@ -76,3 +76,10 @@ test "people can change their own name, but not to someone else's" with scenario
     expect tab.has_text(test_tabs.css(".shell > header"), "Ann Okafor")
   })
 }
+
+test "a no-break space doesn't let a specialist pass for the chief engineer" with scenarios {
+  play(() => {
+    renaming = Server.account.rename(Edit.of("ann", "Chief\u{a0}engineer"))
+    expect joined("ann").send(renaming) fails e and e.message == "Someone else has that name."
+  })
+}

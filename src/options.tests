@@ -41,6 +41,17 @@ test "two options can't share a name, and what was typed stays" with test_tabs {
   })
 }
 
+test "a name that's pasted with a no-break space or a hidden character is still the same name" {
+  play(() => {
+    chief = signed_in("chief")
+    id = new_sheet(chief)
+    _ = chief.send(Server.options.add(id, Option { name: "Delta patches" }))
+    name = each("Delta\u{a0}patches", "Delta patches\u{200b}")
+    expect chief.send(Server.options.add(id, Option { name })) fails e
+      and e.message == "Another option has that name."
+  })
+}
+
 test "an option is added once, whatever the network does" with test_tabs {
   play(() => {
     chief = signed_in("chief")
