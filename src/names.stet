@@ -2,14 +2,27 @@
 import unicode
 import ../share/figures { Name }
 
-// Whether a reader would take these for one name. A page shows a run of spaces as one.
+// Whether a reader would take these for one name. A name that's typed is tested with this.
 pub fn look_alike(a: Str, b: Str) -> Bool {
-  claim result != differ(a, b) and result != differ(b, a)
+  claim result or (differ(a, b) and differ(b, a))
 
-  key_of(a) == key_of(b)
+  as_drawn(key_of(a)) == as_drawn(key_of(b))
 }
 
-// The opposite, for a claim that mustn't depend on there being the memory to make a key.
+// A page shows any run of spaces as one, and leaves out the characters that have no shape.
+fn as_drawn(key: Str) -> Text {
+  var drawn = ""
+  for c in key.chars {
+    is_hidden = unicode.is_default_ignorable(c) or unicode.category(c) is :control
+    if c.is_space() { drawn.push(' ') } else if not is_hidden { drawn.push_char(c) }
+  }
+
+  key_of(drawn)
+}
+
+// What the names in a saved worksheet are held to. It asks less than `look_alike` does, since a
+// release won't start if a saved worksheet fails it, and a frozen one can't be mended. It's true if
+// there isn't the memory to make a key, so that a claim needn't depend on that.
 pub spec fn differ(a: Str, b: Str) -> Bool {
   opaque
 

@@ -30,3 +30,7 @@ test "a letter, a digit or a sign always makes a difference" {
     expect not look_alike("Plan", "Plan{shown}")
   }
 }
+
+test "names that an earlier release saved still pass the check that a new one starts with" {
+  expect are_all_different(["Delta patches", "Delta\u{a0}patches", "Delta patches\u{200b}"])
+}
