@@ -63,3 +63,24 @@ test "a chief engineer can disable another, even the first, but not themselves" 
     expect ann.send(Server.people.set_disabled(ann_id, true)) fails e and e.kind is :forbidden
   })
 }
+
+test "nobody is invited under someone else's name" with scenarios, test_tabs {
+  play(() => {
+    (_, tab) = (invited("Ann"), signed_in("chief").open_tab("/people"))
+    tab.click("Invite someone")
+    tab.type("Their name", "ann")
+    tab.type("Their email", "another-ann@example.com")
+    tab.click("Invite")
+    expect tab.is_visible("Someone else has that name.")
+    expect signed_in("chief").send(Server.people.list()).size == 2
+  })
+}
+
+test "a chief engineer who is added by a new ADMIN_EMAIL has a name of her own" with scenarios {
+  play(() => {
+    scenarios.kill()
+    scenarios.start(["ADMIN_EMAIL=second@example.com"])
+    everyone = signed_in("second").send(Server.people.list())
+    expect everyone.map(it => copy it.name) == ["Chief engineer", "Chief engineer 2"]
+  })
+}
