@@ -4,6 +4,7 @@ import server/members
 import server/saved_state
 import server/store
 import ./event { Event }
+import ./names { look_alike }
 import ./roles { Role }
 import ./rules
 import ./soundness
@@ -21,6 +22,13 @@ pub type State {
 }
 
 pub State is store.Tables
+
+// The ids of the other people whose names a reader would take for this one.
+pub fn State.namesakes(self, user_id: Str, name: Str) -> List<Text> {
+  @names.all().keys().filter(id => {
+    id != user_id and @names.get(id) is some(other) and look_alike(other, name)
+  })
+}
 
 pub const database = saved_state.Database<State>.new()
 
@@ -46,6 +54,13 @@ pub State is saved_state.Stored {
 
     only_own_name = names.all_changes(before.names, (member_id, _, _) => member_id == tx.user_id)
     tx.guard_rule("only a chief engineer sets someone else's name", only_own_name or is_chief)
+
+    // This isn't an invariant, since an earlier release let two people share a name.
+    is_new_name = names.all_changes(before.names, (member_id, _, now) => {
+      now is not some(name) or after.namesakes(member_id, name).is_empty()
+    })
+
+    tx.guard_rule("nobody is given someone else's name", is_new_name)
 
     chief_leads = is_chief
       or worksheets.all_changes(

@@ -48,6 +48,14 @@ test "only a chief engineer sets someone else's name" {
   expect not is_allowed("bo", db => db.names.put("ann", "Ann"))
 }
 
+test "nobody is given someone else's name, even by a chief engineer" {
+  name = each("Bo", "Ann", " ANN")
+  expect is_allowed("chief", db => {
+    db.names.put("ann", "Ann")
+    db.names.put("bo", name)
+  }) == (name == "Bo")
+}
+
 test "only a chief engineer starts or deletes a worksheet" {
   user_id = each("ann", "chief")
   blank = Worksheet { topic: Topic { question: "Which case?" }, started: Moment.epoch() }
