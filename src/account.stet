@@ -1,15 +1,24 @@
 // Joining, signing in, and a user's own account.
 import calls { Edit }
+import error
 import server/backend { Password, Session, User }
 import ../share/joining { anyone_may_join }
 import ./access
 import ./account_mail
-import ./names
 import ./state { database, State }
 
 pub type UserName = state.UserName
 
 pub fn name_of(db: State, user_id: Str) -> Text { db.names.get(user_id) else "" }
+
+// Scores and choices are shown under people's names, so nobody may be given someone else's.
+pub fn set_name(edit db: State, user_id: Str, name: UserName) {
+  if not db.namesakes(user_id, name).is_empty() {
+    fail calls.invalid("Someone else has that name.")
+  }
+
+  db.names.put(user_id, name)
+}
 
 pub data Me { name: UserName, is_chief: Bool }
 
@@ -18,14 +27,9 @@ export query me(user: User, db: State) -> Me {
   Me { name, is_chief: access.is_chief(user) }
 }
 
-// Scores and choices are shown under people's names, so nobody may take someone else's.
 export mutation rename(user: User, edit db: State, change: Edit<UserName>) -> UserName {
   name = change.over(me(user, db).name)
-  if access.names(db, user).any((id, other) => id != user.id and names.look_alike(other, name)) {
-    fail calls.invalid("Someone else has that name.")
-  }
-
-  db.names.put(user.id, name)
+  set_name(edit db, user.id, name)
   name
 }
 
@@ -50,7 +54,9 @@ export mutation join(
   if not anyone_may_join { fail calls.forbidden("You need an invitation to join.") }
   account_mail.check_can_send()
   backend.sign_up_with_code(edit session, email, password, code, database, (draft, user) => {
-    draft.state.names.insert(user.id, name)
+    set_name(edit draft.state, user.id, name) catch _ {
+      fail error.new(400, "Choose another name.")
+    }
   })
 }
 

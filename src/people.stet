@@ -21,8 +21,22 @@ pub fn add_first_chief() {
     "ADMIN_PASSWORD",
     database,
     Role.chief.rank(),
-    (draft, chief) => { draft.state.names.insert(chief.id, "Chief engineer") },
+    (draft, chief) => {
+      name = spare_chief_name(draft.state, chief.id)
+      draft.state.names.insert(chief.id, name)
+    },
   )
+}
+
+// Gives "Chief engineer", with a number after it if someone has that name.
+fn spare_chief_name(db: State, chief_id: Str) -> UserName {
+  var name: UserName = "Chief engineer", number = 1
+  while not db.namesakes(chief_id, name).is_empty() {
+    number += 1
+    name = "Chief engineer {number}"
+  }
+
+  name
 }
 
 pub data Person {
@@ -61,12 +75,18 @@ Invitation is backend.Change {
   fn save(self, staff: Staff, edit db: State, edit tx: Tx) {
     member = password_reset.invite(edit tx, @email, members.as_staff(staff), database)
     members.set_role(edit tx, member.id, @role.rank(), members.as_staff(staff), database)
-    db.names.put(member.id, @name)
+
+    // A withdrawn invitation gives up its name, as when the first try had the wrong address.
+    for id in db.namesakes(member.id, @name) {
+      if tx.members.get(id) is none { db.names.remove(id) }
+    }
+
+    account.set_name(edit db, member.id, @name)
   }
 }
 
 // Removes someone who hasn't accepted, which ends their link and frees their address. Their name
-// stays, since a worksheet may mention them.
+// stays until someone else is invited under it, since a worksheet may mention them.
 export mutation withdraw(staff: Staff, edit _db: State, edit tx: Tx, id: Text) {
   members.withdraw_invitation(edit tx, id, members.as_staff(staff), database)
 }

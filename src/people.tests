@@ -1,9 +1,13 @@
+import calls { Edit }
+import tasks
 import test_tabs { open_tab }
 import server/scenarios { TestClient, anonymous, checkpoint }
 import ./account { mailed_code, signed_in }
 import ./main { play }
 import ./people
+import ./example
 import ./reset
+import ./worksheets
 import ./roles { Role }
 
 // Returns someone whom the chief engineer has invited, and their account's id.
@@ -73,6 +77,49 @@ test "nobody is invited under someone else's name" with scenarios, test_tabs {
     tab.click("Invite")
     expect tab.is_visible("Someone else has that name.")
     expect signed_in("chief").send(Server.people.list()).size == 2
+  })
+}
+
+test "an invitation can be sent again under its name, or withdrawn and sent to another address"
+    with scenarios {
+  play(() => {
+    chief = signed_in("chief")
+    for _ in 0..2 {
+      chief.send(Server.people.invite("Ann", "typo@example.com", :specialist))
+    }
+
+    chief.send(Server.people.withdraw(id_of(chief, "typo")))
+    _ = invited("Ann")
+    id = chief.send(Server.example.load())
+    expect chief.send(Server.worksheets.one(id)).names.values() == ["Chief engineer", "Ann"]
+  })
+}
+
+test "someone who has left keeps her name, since her scores are shown under it" with scenarios {
+  play(() => {
+    (chief, (_, ann_id)) = (signed_in("chief"), invited("Ann"))
+    chief.send(Server.people.set_disabled(ann_id, true))
+    expect chief.send(Server.people.invite("Ann", "new@example.com", :specialist)) fails e
+      and e.message == "Someone else has that name."
+  })
+}
+
+test "of an invitation and a change of name that race for one name, exactly one is saved"
+    with scenarios {
+  play(() => {
+    (chief, (ann, _)) = (signed_in("chief"), invited("Ann"))
+    statuses = simulate(only: [], () => tasks.map_index(2, i => {
+      reply = if i == 0 {
+        chief.post_call(Server.people.invite("Bo", "bo@example.com", :specialist))
+      } else {
+        ann.post_call(Server.account.rename(Edit.of("Ann", "Bo")))
+      }
+
+      reply.status()
+    }))
+
+    expect statuses.sorted() == [200, 400]
+    expect chief.send(Server.people.list()).count(it => it.name == "Bo") == 1
   })
 }
 
