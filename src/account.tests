@@ -83,3 +83,27 @@ test "a no-break space doesn't let a specialist pass for the chief engineer" wit
     expect joined("ann").send(renaming) fails e and e.message == "Someone else has that name."
   })
 }
+
+// The first reads "Chief engineer", and turns the rest of her lines in the history backward.
+test "a name can't be invisible, or change the direction of what follows it" with scenarios {
+  play(() => {
+    name = each("\u{202e}reenigne feihC", "Ann\u{2067}", "\u{200e}", "\u{3164}")
+    refusal = "That name has a hidden character in it. Try typing it out."
+    expect joined("ann").send(Server.account.rename(Edit.of("ann", name))) fails e
+      and e.message == refusal
+    expect signed_in("chief")
+        .send(Server.people.invite(name, "bo@example.com", :specialist)) fails e
+      and e.message == refusal
+  })
+}
+
+test "a name can be in any script, with the spaces and joiners that it needs" with scenarios {
+  play(() => {
+    ann = joined("ann")
+    var was: UserName = "ann"
+    for name in ["Zoe\u{308} O'Neil ", "山田\u{3000}花子", "דנה לוי", "علی\u{200c}رضا"] {
+      was = ann.send(Server.account.rename(Edit.of(was, name)))
+      expect was == name
+    }
+  })
+}
