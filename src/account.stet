@@ -5,6 +5,7 @@ import server/backend { Password, Session, User }
 import ../share/joining { anyone_may_join }
 import ./access
 import ./account_mail
+import ./names
 import ./state { database, State }
 
 pub type UserName = state.UserName
@@ -13,6 +14,10 @@ pub fn name_of(db: State, user_id: Str) -> Text { db.names.get(user_id) else "" 
 
 // Scores and choices are shown under people's names, so nobody may be given someone else's.
 pub fn set_name(edit db: State, user_id: Str, name: UserName) {
+  if not names.is_visible(name) {
+    fail calls.invalid("That name has a hidden character in it. Try typing it out.")
+  }
+
   if not db.namesakes(user_id, name).is_empty() {
     fail calls.invalid("Someone else has that name.")
   }

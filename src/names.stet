@@ -1,5 +1,6 @@
 // Comparing the names that people type.
 import unicode
+import server/account
 import ../share/figures { Name }
 
 // Whether a reader would take these for one name. A name that's typed is tested with this.
@@ -19,6 +20,9 @@ fn as_drawn(key: Str) -> Text {
 
   key_of(drawn)
 }
+
+// Whether all of a name is drawn. A hidden character can even reverse the text that follows it.
+pub fn is_visible(name: Str) -> Bool { account.is_visible_name(unicode.words(name).join(" ")) }
 
 // What the names in a saved worksheet are held to. It asks less than `look_alike` does, since a
 // release won't start if a saved worksheet fails it, and a frozen one can't be mended. It's true if
