@@ -5,45 +5,11 @@ A choice sends every figure back to the server, so this shows that the largest o
 request.
 """
 import json
-import os
-import subprocess
 import tempfile
-import time
-import urllib.error
-import urllib.request
-import uuid
 
-URL = os.environ["URL"]
-EMAIL, PASSWORD = "chief@example.com", "a-long-password"
-WIDE = "\U0001F6F0"  # JSON can take twelve bytes to write this.
+from support.built_server import BLANK, EMAIL, PASSWORD, WIDE, Browser, start_server
 
-browser = urllib.request.build_opener(
-    urllib.request.ProxyHandler({}), urllib.request.HTTPCookieProcessor()
-)
-
-
-def call(path, **arguments):
-    headers = {"content-type": "application/json", "idempotency-key": str(uuid.uuid4())}
-    request = urllib.request.Request(f"{URL}/_calls/{path}", json.dumps(arguments).encode(), headers)
-    try:
-        return json.loads(browser.open(request, timeout=30).read() or "null")
-    except urllib.error.HTTPError as refusal:
-        raise SystemExit(f"{path} got {refusal.code}: {refusal.read()[:300]}")
-
-
-def start_server(folder):
-    settings = {"DATA": f"{folder}/data", "ADMIN_EMAIL": EMAIL, "ADMIN_PASSWORD": PASSWORD}
-    server = subprocess.Popen(
-        [os.environ["PROGRAM"]], env=os.environ | settings, stderr=subprocess.DEVNULL
-    )
-    for _ in range(300):
-        try:
-            browser.open(f"{URL}/healthz", timeout=5)
-            return server
-        except OSError:
-            time.sleep(0.1)
-    server.kill()
-    raise SystemExit("the server didn't start")
+call = Browser().call
 
 
 def fill_worksheet():
@@ -52,8 +18,7 @@ def fill_worksheet():
     sheet_id = call("worksheets/start", topic={"question": WIDE * 120, "background": WIDE * 1000})
     options = [{"name": f"{n:02}{WIDE * 58}", "description": note} for n in range(10)]
     option_ids = [call("options/add", sheet_id=sheet_id, option=option) for option in options]
-    blank = {"low": 0, "high": 10, "evidence": "", "next_step": ""}
-    change = {"was": blank, "now": {"low": 1, "high": 10, "evidence": note, "next_step": note}}
+    change = {"was": BLANK, "now": {"low": 1, "high": 10, "evidence": note, "next_step": note}}
     for n in range(20):
         criterion = {"name": f"{n:02}{WIDE * 58}", "weight": 100, "guide": note}
         criterion["specialist_id"] = chief_id

@@ -1,0 +1,53 @@
+"""Starts the built server, and calls it as a browser would."""
+import json
+import os
+import subprocess
+import time
+import urllib.error
+import urllib.request
+import uuid
+
+URL = os.environ["URL"]
+EMAIL, PASSWORD = "chief@example.com", "a-long-password"
+WIDE = "\U0001F6F0"  # JSON can take twelve bytes to write this.
+BLANK = {"low": 0, "high": 10, "evidence": "", "next_step": ""}
+
+
+class Refused(Exception):
+    pass
+
+
+class Browser:
+    """Keeps one person's cookies. A page sends a key with each call, but a caller needn't."""
+
+    def __init__(self, sends_keys=True):
+        self.sends_keys = sends_keys
+        self.opener = urllib.request.build_opener(
+            urllib.request.ProxyHandler({}), urllib.request.HTTPCookieProcessor()
+        )
+
+    def call(self, path, **arguments):
+        headers = {"content-type": "application/json"}
+        if self.sends_keys:
+            headers["idempotency-key"] = str(uuid.uuid4())
+        body = json.dumps(arguments).encode()
+        request = urllib.request.Request(f"{URL}/_calls/{path}", body, headers)
+        try:
+            return json.loads(self.opener.open(request, timeout=30).read() or "null")
+        except urllib.error.HTTPError as refusal:
+            raise Refused(f"{path} got {refusal.code}: {refusal.read()[:300]}") from None
+
+
+def start_server(folder, **settings):
+    """The server's log goes in the folder, as `log`."""
+    settings |= {"DATA": f"{folder}/data", "ADMIN_EMAIL": EMAIL, "ADMIN_PASSWORD": PASSWORD}
+    with open(f"{folder}/log", "a") as log:
+        server = subprocess.Popen([os.environ["PROGRAM"]], env=os.environ | settings, stderr=log)
+    for _ in range(300):
+        try:
+            Browser().opener.open(f"{URL}/healthz", timeout=5)
+            return server
+        except OSError:
+            time.sleep(0.1)
+    server.kill()
+    raise SystemExit("the server didn't start")
