@@ -185,6 +185,42 @@ test "nobody rewrites a worksheet's history, or adds to it in someone else's nam
   expect not is_allowed("chief", db => db.history.put(("1", "forged"), event_by("ann")))
 }
 
+// Returns whether the rules allow this edit at noon, if Ann has already made `count` changes that
+// morning, in two worksheets, and as many the day before.
+fn is_allowed_after(
+  count: Int,
+  user_id: Str,
+  role: Role,
+  make_edit: fn(edit State, Event),
+) -> Bool {
+  noon = Moment.epoch() + 36h
+  var before = State {}
+  for id in ["1", "2"] { before.worksheets.insert(id, open_sheet()) }
+  for n in 0..count {
+    id = "{1 + n % 2}"
+    before.history.insert((id, "today {n}"), Event { ..event_by("ann"), made: noon - 12h })
+    before.history.insert((id, "earlier {n}"), Event { ..event_by("ann"), made: noon - 13h })
+  }
+
+  var after = copy before, tx = saved_state.fake_tx(user_id, noon, role.rank())
+  make_edit(edit after, Event { ..event_by(user_id), made: noon })
+  saved_state.run_rules(before, after, edit tx)
+  tx.broken_rule is none
+}
+
+test "a specialist adds at most 2,000 entries to the history in a day, by any route" {
+  (count, added) = (each(1_999, 2_000), each(1, 2))
+  expect is_allowed_after(count, "ann", :specialist, (db, event) => {
+    for n in 0..added { db.history.insert(("1", "new {n}"), event) }
+  }) == (count + added <= 2_000)
+}
+
+test "that limit holds up nobody else, no chief engineer, and nothing else that she does" {
+  (user_id, role) = each(("bo", Role.specialist), ("ann", Role.chief))
+  expect is_allowed_after(2_001, user_id, role, (db, it) => db.history.insert(("1", "new"), it))
+  expect is_allowed_after(2_001, "ann", :specialist, (db, _) => db.names.put("ann", "Ann"))
+}
+
 // ## What every saved worksheet has to be like
 
 test "an option or a criterion can't go and leave its scores behind" {
