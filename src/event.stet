@@ -1,5 +1,6 @@
 // One entry in a worksheet's history. It keeps names and not ids, so that it still makes sense
 // after what it's about has been renamed or removed.
+import time
 import ../share/figures { Criterion, Estimate, Figures }
 import ../share/standings
 
@@ -25,6 +26,9 @@ pub data Event {
   ruled_out: List<Text> = [],
   brought_back: List<Text> = [],
 }
+
+// The day is in UTC.
+pub fn Event.author_and_day(self) -> (Text, time.Date) { (copy @author_id, time.date(@made)) }
 
 // The names of the options that are in the running on `first`, and ruled out on `second`.
 pub fn dropouts(first: Figures, second: Figures) -> List<Text> {

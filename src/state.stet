@@ -1,5 +1,6 @@
 // What the server saves, and the rules that it follows. Rows are held in memory, and each change is
 // synced to a log on disk before the reply is sent.
+import time
 import server/members
 import server/saved_state
 import server/store
@@ -17,11 +18,24 @@ pub type UserName = Text
 pub type State {
   // By user id. Show these to others, and not email addresses.
   pub names: store.Table<Text, UserName> = store.Table(),
-  pub worksheets: store.Table<Text, Worksheet> = store.Table(),   // by id
-  pub history: store.Table<(Text, Text), Event> = store.Table(),  // by worksheet id and its own
+  pub worksheets: store.Table<Text, Worksheet> = store.Table(),  // by id
+
+  // By worksheet id and its own.
+  pub history: store.Table<(Text, Text), Event, store.InMemory, HistoryIndexes> = store.Table(),
 }
 
 pub State is store.Tables
+
+pub data HistoryIndexes { author_and_day: store.Index<(Text, time.Date)> }
+
+pub HistoryIndexes is store.Indexes<(Text, Text), Event> {
+  fn add_keys(edit self, _key: (Text, Text), event: Event) {
+    @author_and_day.add(event.author_and_day())
+  }
+}
+
+// Enough to give every score in ten of the largest worksheets.
+const max_daily_changes = 2_000
 
 // The ids of the other people whose names a reader would take for this one.
 pub fn State.namesakes(self, user_id: Str, name: Str) -> List<Text> {
@@ -104,6 +118,19 @@ pub State is saved_state.Stored {
 
     kept_true_record = tx.keeps_rule("nobody rewrites a worksheet's history", is_true_record)
     proved require kept_true_record
+
+    // The history is held in memory, so a specialist could otherwise leave no room for anyone.
+    is_within_limit = is_chief
+      or history.all_new_values(
+        before.history,
+        event => event.author_and_day(),
+        key => history.count_by(it => it.author_and_day, key) <= max_daily_changes,
+      )
+    tx.guard_rule(
+      "a specialist makes only so many changes in a day",
+      is_within_limit,
+      message: "You've made as many changes as one day allows. You can go on after midnight UTC.",
+    )
 
     // No mutation ever trips the guard in `invariants`.
     if not tx.skips_proof {

@@ -58,6 +58,7 @@ with tempfile.TemporaryDirectory() as folder:
         count, refusal = flood(sheet_id, cells[0])
         print(f"{count} changes were saved, and then {refusal}")
         assert count >= 2_000  # That's every score in ten of the largest worksheets.
+        assert "as many changes as one day allows" in refusal
 
         change = {"was": BLANK, "now": BLANK | {"low": 3}}
         bo.call("scores/set", sheet_id=sheet_id, cell=cells[1], change=change)
