@@ -1,7 +1,7 @@
 import calls { Edit, Seen }
 import test_tabs { css }
 import server/scenarios
-import ../share/figures { Estimate, Option }
+import ../share/figures { Criterion, Estimate, Option }
 import ./choice { choosing }
 import ./main { play }
 import ./people { id_of }
@@ -82,5 +82,15 @@ test "the history still makes sense after what it mentions has been renamed or r
       "Chief engineer added the criterion Range, with a weight of 5.",
     ]
     expect tab.texts(css(".history small")) == ["A quote"]
+  })
+}
+
+test "the history shows that the chief engineer added a criterion for herself" {
+  play(() => {
+    team = new_team()
+    power = Criterion { name: "Power", weight: 9, specialist_id: id_of(team.chief, "chief") }
+    _ = team.chief.send(Server.criteria.add(team.sheet_id, power))
+    expect team.ann.open_tab(team.address("history")).texts(css(".history p"))[0]
+      == "Chief engineer added the criterion Power, with a weight of 9, for Chief engineer to score."
   })
 }
