@@ -94,3 +94,21 @@ test "the history shows that the chief engineer added a criterion for herself" {
       == "Chief engineer added the criterion Power, with a weight of 9, for Chief engineer to score."
   })
 }
+
+test "however a criterion comes to someone, the history names her and its weight" {
+  play(() => {
+    team = new_team()
+    (account, name) = each(("Ann", "Ann"), ("chief", "Chief engineer"))
+    specialist_id = id_of(team.chief, account)
+    if each("added", "handed over") == "added" {
+      power = Criterion { name: "Power", weight: 77, specialist_id }
+      _ = team.chief.send(Server.criteria.add(team.sheet_id, power))
+    } else {
+      team.change_criterion("Range", it => it = Criterion { ..it, weight: 77, specialist_id })
+    }
+
+    line = copy team.bo.open_tab(team.address("history")).texts(css(".history p"))[0]
+    change = line.strip_prefix("Chief engineer") else panic("she made the change")
+    expect change.contains(name) and change.contains("77")
+  })
+}
