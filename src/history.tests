@@ -79,7 +79,7 @@ test "the history still makes sense after what it mentions has been renamed or r
       "Chief engineer renamed the option LoRa to LoRaWAN.",
       "Ann edited the notes on Cost for LoRa.",
       "Ann scored Cost for LoRa as 1–2.",
-      "Chief engineer added the criterion Range, with a weight of 5.",
+      "Chief engineer added the criterion Range, with a weight of 5, for Bo to score.",
     ]
     expect tab.texts(css(".history small")) == ["A quote"]
   })

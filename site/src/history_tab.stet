@@ -52,12 +52,18 @@ fn describe(sheet: Sheet, change: Change) -> Text {
     :option_edited(was, now) if was == now => "edited the description of {now}"
     :option_edited(was, now) => "renamed the option {was} to {now}"
     :option_removed(name) => "removed the option {name}"
-    :criterion_added(added) => "added the criterion {added.name}, with a weight of {added.weight}"
+    :criterion_added(added) => describe_addition(sheet, added)
     :criterion_edited(was, now) => "changed {was.name}: {differences(sheet, was, now).join(", ")}"
     :criterion_removed(name) => "removed the criterion {name}"
     :scored(rescore) => describe_score(rescore)
     :chose(option) => "chose {option}, and froze the figures"
   }
+}
+
+fn describe_addition(sheet: Sheet, added: Criterion) -> Text {
+  text = "added the criterion {added.name}, with a weight of {added.weight}"
+  id = added.specialist_id else return text
+  "{text}, for {wording.person(sheet, id)} to score"
 }
 
 fn differences(sheet: Sheet, was: Criterion, now: Criterion) -> List<Text> {
