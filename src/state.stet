@@ -110,9 +110,14 @@ pub State is saved_state.Stored {
     kept_recorded = tx.keeps_rule("each change to a worksheet is in its history", is_recorded)
     proved require kept_recorded
 
-    // An event is only ever added in the user's own name, or deleted with its worksheet.
+    // An event is only ever added in the user's own name, as of now, and to a worksheet that wasn't
+    // frozen. It's only deleted with its worksheet.
     is_true_record = history.all_changes(before.history, (key, was, now) => match now {
-      some(added) => was is none and added.author_id == tx.user_id
+      some(added) => was is none
+        and added.author_id == tx.user_id
+        and added.made == tx.now
+        and worksheets.has(key.0)
+        and before.worksheets.get(key.0)?.decision is none
       none => not worksheets.has(key.0)
     })
 

@@ -30,7 +30,11 @@ fn is_allowed(user_id: Str, is_recorded: Bool = true, make_edit: fn(edit State))
   var after = copy before, tx = saved_state.fake_tx(user_id, Moment.epoch(), role.rank())
   make_edit(edit after)
   if is_recorded {
-    for id in after.worksheets.all().keys() { after.history.insert((id, "new"), event_by(user_id)) }
+    for id in after.worksheets.all().keys() {
+      if after.worksheets.get(id) != before.worksheets.get(id) {
+        after.history.insert((id, "new"), event_by(user_id))
+      }
+    }
   }
 
   saved_state.run_rules(before, after, edit tx)
@@ -183,6 +187,16 @@ test "nobody rewrites a worksheet's history, or adds to it in someone else's nam
   expect not is_allowed("ann", db => db.history.put(("1", "old"), event_by("ann")))
   expect not is_allowed("chief", db => db.history.remove(("1", "old")))
   expect not is_allowed("chief", db => db.history.put(("1", "forged"), event_by("ann")))
+}
+
+test "nobody adds to the history of a worksheet that's frozen, or that isn't there" {
+  (user_id, id) = (each("ann", "chief"), each("1", "decided", "gone"))
+  expect is_allowed(user_id, db => db.history.put((id, "late"), event_by(user_id))) == (id == "1")
+}
+
+test "nobody gives an entry in the history another time" {
+  misdated = Event { ..event_by("ann"), made: Moment.epoch() + 24h }
+  expect not is_allowed("ann", db => db.history.put(("1", "misdated"), misdated))
 }
 
 // Returns whether the rules allow this edit at noon, if Ann has already made `count` changes that
