@@ -68,6 +68,27 @@ test "a chief engineer can disable another, even the first, but not themselves" 
   })
 }
 
+test "of two chief engineers who remove each other at once, one is left" with scenarios {
+  play(() => {
+    ((ann, ann_id), first) = (invited("ann", :chief), signed_in("chief"))
+    sides = [(copy ann, id_of(ann, "chief")), (first, ann_id)]
+    is_demotion = each(true, false)
+    statuses = simulate(only: [], () => tasks.map_index(2, i => {
+      (client, other_id) = sides[i]
+      removal = if is_demotion {
+        Server.people.set_role(other_id, :specialist)
+      } else {
+        Server.people.set_disabled(other_id, true)
+      }
+
+      client.post_call(removal).status()
+    }))
+
+    expect statuses.count(it => it == 200) == 1
+    expect sides.count(it => it.0.post_call(Server.people.list()).status() == 200) == 1
+  })
+}
+
 test "nobody is invited under someone else's name" with scenarios, test_tabs {
   play(() => {
     (_, tab) = (invited("Ann"), signed_in("chief").open_tab("/people"))

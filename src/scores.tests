@@ -294,6 +294,20 @@ test "the others see a score as soon as it's given, with its reasons and no form
   })
 }
 
+test "a page that's left open is sent nothing new once its specialist has left" with test_tabs {
+  play(() => {
+    team = new_team()
+    (ann, bo) =
+      (team.ann.open_tab(team.address("scores")), team.bo.open_tab(team.address("scores")))
+    team.chief.send(Server.people.set_disabled(people.id_of(team.chief, "Ann"), true))
+    _ = team.chief.send(Server.options.add(team.sheet_id, Option { name: "Satellite" }))
+    scenarios.wait(2m)
+    expect bo.received_text().contains("Satellite")
+    expect not ann.received_text().contains("Satellite")
+    expect ann.is_visible("Your session has ended.") and not ann.is_visible("Which radio?")
+  })
+}
+
 test "Enter goes on to the next blank, and Save doesn't" with test_tabs {
   play(() => {
     team = new_team()
