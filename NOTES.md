@@ -9,6 +9,20 @@
   invitation.
 - **Should a copied worksheet keep a specialist who has left?** For now it doesn't, since she can't
   be given any more criteria. If she comes back, they have to be assigned to her again.
+- **Should renaming an option or a criterion keep its scores?** For now it does, so by swapping two
+  options' names the chief engineer can put a specialist's figures under a design that she never
+  scored. Only the history shows it. A rename could instead clear them, or wait for her to confirm.
+- **May the chief engineer take over a criterion and score it herself?** For now she may, and so can
+  replace any specialist's figures in two steps, which the history shows. She can also delete an open
+  worksheet along with that history. The first could be refused, and the second could archive it.
+- **Should people choose their own names?** For now they do. So a specialist can take a name that
+  someone has given up, such as "Chief engineer", or imitate one with another alphabet's letters, and
+  frozen worksheets then show it too. Names could instead be set only by a chief engineer.
+- **Should an invitation end when its sender is disabled?** For now it doesn't, so a chief engineer
+  who invites another address of her own can come back within the week. People lists it as Invited,
+  and it can be withdrawn there.
+- **Is 2,000 changes a day enough for a specialist?** The spec has no limit, but without one she could
+  fill the server's memory in seconds. With it she can still add up to 12 MB a day until she's disabled.
 
 ## Rules that must always hold
 Who may see and do what:
@@ -20,6 +34,8 @@ Who may see and do what:
   and sees email addresses.
 - The chief engineer can't change a score either, unless its criterion is assigned to her. Taking
   over a criterion and scoring it are never one change.
+- Nobody is given a name that someone else has, whatever the case or the spacing.
+- A specialist makes at most 2,000 changes to worksheets in a day, which ends at midnight UTC.
 
 The figures:
 - A worksheet has up to 10 options and 20 criteria. No two of either have the same name, whatever
@@ -36,7 +52,7 @@ The final choice:
 - It freezes exactly the figures that the chief engineer was shown. If any has changed since, the
   choice is refused, and she's shown the new ones.
 - It's never of an option that's ruled out.
-- After it, nobody changes anything in that worksheet.
+- After it, nobody changes anything in that worksheet, or adds to its history.
 
 The record:
 - Every change to a worksheet goes in its history, under the name of whoever made it, and nobody
@@ -61,4 +77,10 @@ The record:
 - Deleting an open worksheet deletes its history too.
 - Someone who is disabled keeps her criteria until they're handed over, and Setup marks her as having
   left. She can't be given any more.
-- People may change their own name, but not to someone else's. A frozen worksheet shows their new one.
+- People may change their own name, and a frozen worksheet shows their new one. A person's name can't
+  have a hidden character in it, and in any other name one makes no difference.
+- Someone who is disabled keeps her name. So does someone whose invitation is withdrawn, until another
+  person is invited under it. Worksheets then call her "Someone who has left".
+- A chief engineer who is added by ADMIN_EMAIL is called "Chief engineer", with a number if that's taken.
+- Names that an earlier release saved stay, even if they look alike. To edit such an option or
+  criterion, the chief engineer has to rename it too.

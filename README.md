@@ -23,13 +23,13 @@ For every mutation, including any that's added later (src/state.stet, src/rules.
 - A score is only given or changed in the user's own name, on a criterion that's hers both before the change and after it. A new worksheet can only bring scores on its author's own criteria. A score only goes when its option, its criterion or its worksheet does.
 - Only a chief engineer starts or deletes a worksheet, or changes anything in one but its scores.
 - A final choice is of an option that isn't ruled out, among two or more with a criterion, and changes no figure. After it, the worksheet is never changed or deleted.
-- Each score belongs to an option and a criterion that exist. A worksheet keeps to 10 options and 20 criteria, and no two of either have the same name. Which spellings count as the same name is only tested.
-- Each change to a worksheet adds to its history, in the name of whoever made it. No entry is edited, or removed while its worksheet is there. That an entry describes its change truly is only tested.
+- Each score belongs to an option and a criterion that exist. A worksheet keeps to 10 options and 20 criteria, and no two of either have the same name. Which spellings count as the same name is only tested, and so is refusing one that differs only by an unusual space or a hidden character.
+- Each change to a worksheet adds to its history, in the name of whoever made it and with the time that it was made. No entry is edited, removed while its worksheet is there, or added once it's frozen. That an entry describes its change truly is only tested.
 
 For giving a score and making the choice (src/scores.stet and src/choice.stet):
 - A score is accepted exactly when its worksheet is open, its option exists, its criterion is hers, and its figures and notes are still those that she saw. The figures that she sent are then in that cell, and every other score and everything else in any worksheet is as it was. The score takes her name, unless she saved it unchanged.
 - A choice is accepted exactly when it's a chief engineer's, its worksheet is open and has two options and a criterion, the question and figures that the page sent back are still the saved ones, and the option is in the running. It then saves that option and her reason with just those figures, and touches no other worksheet. That the page sends back the ones that it showed is only tested.
-- These two are about the mutations' own code. That a request gets there, past sign-in, and is then written to disk is only tested.
+- These two are about the mutations' own code. That a request gets there, past sign-in, and is then written to disk is only tested. A score that they accept is still refused if it's over the daily limit below.
 
 For the arithmetic, in share/:
 - If every true score is within its range, so is each option's true total. All the lows give exactly its worst total, and all the highs its best.
@@ -39,7 +39,7 @@ For the arithmetic, in share/:
 - A What if total is the weighted sum with each guess in place of its range. A guess counts for nothing if it's outside its range, or its option isn't one of two or more in the running.
 
 ## What's checked as it runs
-- Only a chief engineer sets someone else's name. A change that broke this would save nothing.
+- Only a chief engineer sets someone else's name, nobody is given a name that someone else has, and a specialist makes at most 2,000 changes to worksheets in a day. A change that broke one of these would save nothing.
 - A low above its high, or a mark or a weight that's off its scale, is refused by its type as each request is read.
 - The example is checked for stray scores, repeated names and size each time that it's loaded, and the proof above relies on that check.
 - The proofs don't cover worksheets that an earlier release saved. A new release puts those through the same check as it starts, and doesn't start if one fails.
@@ -48,6 +48,8 @@ For the arithmetic, in share/:
 - Nothing that the page draws or sends is proved, including the sentence that says where a worksheet stands. Scenes open the page for several people at once, and compare its figures, lists and bars with answers that were worked out by hand.
 - That a good change to an option or a criterion is accepted, and saved as it was sent. src/model.tests compares the server with plain lists on generated changes and restarts.
 - That visitors and people who have left see nothing, that those who have left are given no criteria, and that only a chief engineer manages people or sees their email addresses. src/access.tests runs a scene with two different secrets, and compares what each route then sends an outsider. The visitor's test leaves out signing in, whose token is random.
+- That a person's name has no hidden characters. src/names.tests tries each of Unicode's spaces and hidden characters in the comparison of names. Look-alike letters from different alphabets aren't caught.
+- That one specialist can't fill a small server in a day, which test/flood.py tries on the built one.
 - Stale screens, lost replies, restarts and races. The gate tries only ten or twenty orders of each race, and `stet test src/scores.tests --for 2m` tries more.
 
 ## Finding your way

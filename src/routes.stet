@@ -15,7 +15,8 @@ import ./scores
 import ./state { database }
 import ./worksheets
 
-// To keep one user from filling the server, add `calls_per_tenant` (`stet doc OVERLOAD`).
+// `State.rules` limits how much a specialist saves. To limit how many calls one user has open too,
+// add `calls_per_tenant`.
 pub fn config() -> http.Config {
   http.Config {
     logged_params: ["id"],  // The log shows each mutation's id, so it mustn't be a secret.

@@ -17,7 +17,8 @@ export mutation set(
   cell: Cell,
   change: Edit<Estimate>,
 ) -> Estimate {
-  // It's accepted exactly when it's hers to give, and nobody has changed it since she saw it.
+  // It's accepted exactly when it's hers to give, and nobody has changed it since she saw it. The
+  // daily limit in `State.rules` comes afterward.
   claim succeeds
     == (old db.worksheets.row(sheet_id) is some(before)
       and before.decision is none
