@@ -1,37 +1,19 @@
 # Notes
 
 ## Open questions about the spec
-- **May the chief engineer choose an option that's ruled out?** For now she may not. If she still
-  prefers it, a criterion or a weight is missing, and she can change those first.
-- **Is "final" for ever?** For now it is. A decided worksheet can't be reopened or deleted. To think
-  again, she starts a new worksheet from its options and criteria.
-- **Should any worksheet be hidden from some of the team?** For now none is, so people join only by
-  invitation.
-- **Should a copied worksheet keep a specialist who has left?** For now it doesn't, since she can't
-  be given any more criteria. If she comes back, they have to be assigned to her again.
-- **Should renaming an option or a criterion keep its scores?** For now it does, so by swapping two
-  options' names the chief engineer can put a specialist's figures under a design that she never
-  scored. Only the history shows it. A rename could instead clear them, or wait for her to confirm.
-- **May the chief engineer take over a criterion and score it herself?** For now she may, and so can
-  replace any specialist's figures in two steps, which the history shows. She can also delete an open
-  worksheet along with that history. The first could be refused, and the second could archive it.
-- **Should people choose their own names?** For now they do. So a specialist can take a name that
-  someone has given up, such as "Chief engineer", or imitate one with another alphabet's letters, and
-  frozen worksheets then show it too. Names could instead be set only by a chief engineer.
-- **Should an invitation end when its sender is disabled?** For now it doesn't, so a chief engineer
-  who invites another address of her own can come back within the week. People lists it as Invited,
-  and it can be withdrawn there.
-- **Is 2,000 changes a day enough for a specialist?** The spec has no limit, but without one she could
-  fill the server's memory in seconds. With it she can still add up to 12 MB a day until she's disabled.
+- **Should finishing an investigation rewrite a score's notes?** For now it changes only the low and
+  the high, so the old evidence and next step stay beside the new range until she edits them. The
+  finding could instead become the evidence, and the next step be cleared.
 
 ## Rules that must always hold
 Who may see and do what:
 - A visitor, or someone whose account is disabled, sees nothing and changes nothing.
-- A **specialist** sees every worksheet. She changes only the scores of the criteria that are
-  assigned to her.
+- People join only by invitation, and no worksheet is hidden from any of the team.
+- A **specialist** changes only the scores of the criteria that are assigned to her, through an
+  investigation or otherwise. Only she proposes, withdraws and finishes their investigations.
 - Only a **chief engineer** starts or deletes a worksheet, sets its question, options, criteria and
-  weights, says who scores what, and makes the final choice. Only she invites people, gives roles
-  and sees email addresses.
+  weights, says who scores what, sets the budget, approves and cancels investigations, and makes the
+  final choice. Only she invites people, gives roles and sees email addresses.
 - The chief engineer can't change a score either, unless its criterion is assigned to her. Taking
   over a criterion and scoring it are never one change.
 - Nobody is given a name that someone else has, whatever the case or the spacing.
@@ -48,11 +30,24 @@ The figures:
 - An option that could still win is never ruled out, and at least one option is always left.
 - The remaining unknowns are ranked by weight × (high − low), widest first.
 
+Investigations:
+- Approved and finished ones use their days. The days used never exceed the budget, even when two
+  chief engineers act at once.
+- An open one, which is proposed or approved, covers one or more of its worksheet's scores on one
+  criterion. A score is in at most one open investigation.
+- The suggestion fits the days left, and no set of proposals that fits is worth more. A tie goes to
+  fewer days, and then to the set with the earliest proposal that the other lacks.
+- Approving the suggestion approves just the set that she saw, or nothing.
+- Only an approved one is finished, and that saves all of its scores or none. A finished one never
+  changes, and keeps its days.
+
 The final choice:
-- It freezes exactly the figures that the chief engineer was shown. If any has changed since, the
-  choice is refused, and she's shown the new ones.
-- It's never of an option that's ruled out.
-- After it, nobody changes anything in that worksheet, or adds to its history.
+- It freezes exactly the figures, the budget and the investigations that the chief engineer was
+  shown. If any has changed since, the choice is refused, and she's shown the new ones.
+- It's never of an option that's ruled out. If she prefers one, she changes the criteria or the
+  weights first.
+- After it, nobody changes anything in that worksheet, or adds to its history. It's never reopened or
+  deleted, so to think again she starts a new worksheet from it.
 
 The record:
 - Every change to a worksheet goes in its history, under the name of whoever made it, and nobody
@@ -67,20 +62,54 @@ The record:
 - Ruling out isn't permanent. If a range is widened or a weight is changed, an option can come back.
 - The chief engineer may choose while unknowns remain, but has to say why. A worksheet needs two
   options and a criterion first.
-- A criterion has at most one specialist. Renaming it, or handing it to someone else, keeps its
-  scores, and each still names who gave it. Removing a criterion or an option removes its scores.
+- A criterion has at most one specialist. Handing it to someone else keeps its scores, and each still
+  names who gave it. Removing a criterion or an option removes its scores.
+- Renaming an option or a criterion keeps its scores, even if two swap names. The history shows it.
 - There may be several chief engineers, and any of them may lead any worksheet.
-- A chief engineer can assign a criterion to herself and then score it. The history shows both.
+- A chief engineer can take over a criterion and then score it. The history shows both.
 - A worksheet that's copied from another has its options, criteria and specialists, but no scores.
-  A criterion whose specialist has left is copied with nobody assigned. The example's criteria are
-  all assigned to whoever loads it.
-- Deleting an open worksheet deletes its history too.
+  A criterion whose specialist has left is copied with nobody assigned, even if she later comes back.
+  The example's criteria are all assigned to whoever loads it.
+- Deleting an open worksheet deletes its history and its investigations too.
 - Someone who is disabled keeps her criteria until they're handed over, and Setup marks her as having
   left. She can't be given any more.
-- People may change their own name, and a frozen worksheet shows their new one. A person's name can't
+- An invitation still works after its sender is disabled, until it's withdrawn or its week is up.
+- People choose their own names, and a frozen worksheet shows their new one. They may take one that
+  someone has given up, or that imitates one with another alphabet's letters. A person's name can't
   have a hidden character in it, and in any other name one makes no difference.
 - Someone who is disabled keeps her name. So does someone whose invitation is withdrawn, until another
   person is invited under it. Worksheets then call her "Someone who has left".
 - A chief engineer who is added by ADMIN_EMAIL is called "Chief engineer", with a number if that's taken.
 - Names that an earlier release saved stay, even if they look alike. To edit such an option or
   criterion, the chief engineer has to rename it too.
+
+Investigations:
+- What she'll do, and her finding, are 1 to 300 characters and not blank. One costs 1 to 250 whole
+  days. The budget is 0 to 1,000, and is 0 in a new or copied worksheet, or one from an earlier
+  release. The example comes with a budget and three proposals.
+- A proposal may cover any of her scores, even one that's blank, exact or ruled out, and may cost more
+  than the budget. It can't be edited, so she withdraws it and proposes again, which puts it last.
+- An approval or a budget that would leave too few days is refused, with the shortfall.
+- A due date is today or later by the server's clock in UTC. An approved investigation is overdue
+  after that day, and can still be finished.
+- A chief engineer may cancel any open one, and its specialist may withdraw it until it's approved. It
+  then remains only in the history, and uses no days.
+- An open one is worth the weighted widths of those of its scores that are in the ranking. So one
+  that's worth nothing is never suggested, though it can be approved by itself.
+- It could rule out an option in the running if that would drop out with its own covered scores at
+  their lows, and the other covered scores at their highs. The suggestion says the same of itself and
+  the approved ones together.
+- A suggestion counts as changed only if it has other proposals in it, and not if just their worth has.
+- Finishing gives ordinary scores, which may be wider than before. So one that comes out as it was
+  keeps its scorer's name, and nothing is saved if one has changed since she saw it. Scoring in the
+  usual way finishes nothing.
+- A finished one keeps its finding, the ranges before and after, and the names that its criterion and
+  options had then.
+- An open one passes with its criterion to a new specialist, or waits if there's none.
+- Removing an option takes it out of open ones, at the same cost. One that's left covering nothing, or
+  whose criterion is removed, is cancelled, and the removal's entry in the history names it.
+- Proposing, withdrawing and finishing each count as one of a specialist's 2,000 changes.
+- Each row of the ranking shows its open investigation. The first screen lists my approved ones in open
+  worksheets, soonest due first.
+- A change to the budget or the investigations stops a worksheet's deletion, as it does the choice.
+- After the choice, open ones read as unfinished and never as overdue, and nothing is suggested.
