@@ -1,0 +1,33 @@
+// A worksheet's plan: its budget of days, and the investigations that narrow its scores. The whole
+// team may see all of this, so the server saves it and the page draws it in one shape.
+import time
+import ./figures { Cell }
+
+// A form shows the message that follows each `where`.
+pub type Budget = Int where 0 <= it <= 1_000, "Enter a whole number of days from 0 to 1,000."
+pub type Days = Int where 1 <= it <= 250, "Enter a whole number of days from 1 to 250."
+
+pub type Brief = Text
+  where not it.is_blank() and it.char_count() <= 300, "Enter 1 to 300 characters."
+
+// One that's open. It's a proposal until it's approved, which gives it a due date. It names no
+// specialist, since it's always that of whoever has its criterion.
+pub data Investigation {
+  key id: Text,
+  work: Brief,
+  days: Days,
+  criterion_id: Text,
+  option_ids: List<Text>,
+  due: time.Date? = none,
+}
+
+pub fn Investigation.is_approved(self) -> Bool { @due is not none }
+
+pub fn Investigation.covers(self, cell: Cell) -> Bool {
+  @criterion_id == cell.criterion_id and @option_ids.has(cell.option_id)
+}
+
+pub data Plan {
+  budget: Budget = 0,
+  open: List<Investigation> = [],  // in the order that they were proposed
+}
