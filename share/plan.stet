@@ -31,3 +31,10 @@ pub data Plan {
   budget: Budget = 0,
   open: List<Investigation> = [],  // in the order that they were proposed
 }
+
+pub fn Plan.proposals(self) -> List<Investigation> { @open.filter(it => not it.is_approved()) }
+pub fn Plan.approved(self) -> List<Investigation> { @open.filter(it => it.is_approved()) }
+
+pub fn Plan.days_used(self) -> Int { @open.sum(it => if it.is_approved() { it.days } else { 0 }) }
+
+pub fn Plan.days_left(self) -> Int { @budget - @days_used() }
