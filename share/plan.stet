@@ -1,7 +1,7 @@
 // A worksheet's plan: its budget of days, and the investigations that narrow its scores. The whole
 // team may see all of this, so the server saves it and the page draws it in one shape.
 import time
-import ./figures { Cell }
+import ./figures { Cell, Figures }
 
 // A form shows the message that follows each `where`.
 pub type Budget = Int where 0 <= it <= 1_000, "Enter a whole number of days from 0 to 1,000."
@@ -27,6 +27,19 @@ pub fn Investigation.covers(self, cell: Cell) -> Bool {
   @criterion_id == cell.criterion_id and @option_ids.has(cell.option_id)
 }
 
+// An investigation with names in place of ids, so that it still makes sense after its criterion or
+// an option has been renamed or removed.
+pub data Outline { work: Text, days: Days, criterion: Text, options: List<Text> }
+
+pub fn Investigation.outline(self, figures: Figures) -> Outline {
+  Outline {
+    work: @work,
+    days: @days,
+    criterion: figures.criteria.get(@criterion_id)?.name else "",
+    options: @option_ids.map(id => figures.option_name(id)),
+  }
+}
+
 pub data Plan {
   budget: Budget = 0,
   open: List<Investigation> = [],  // in the order that they were proposed
@@ -35,6 +48,22 @@ pub data Plan {
 pub fn Plan.proposals(self) -> List<Investigation> { @open.filter(it => not it.is_approved()) }
 pub fn Plan.approved(self) -> List<Investigation> { @open.filter(it => it.is_approved()) }
 
-pub fn Plan.days_used(self) -> Int { @open.sum(it => if it.is_approved() { it.days } else { 0 }) }
+// The open investigation that a score is in.
+pub fn Plan.covering(self, cell: Cell) -> Investigation? {
+  @open.first_where(it => it.covers(cell))
+}
+
+pub fn Plan.days_used(self) -> Int {
+  @open.sum(it => if it.is_approved() { it.days } else { 0 })
+}
 
 pub fn Plan.days_left(self) -> Int { @budget - @days_used() }
+
+// The open investigations that would be left covering nothing if this option were removed.
+pub fn Plan.only_of_option(self, id: Str) -> List<Investigation> {
+  @open.filter(it => it.option_ids.all(other_id => other_id == id))
+}
+
+pub fn Plan.of_criterion(self, id: Str) -> List<Investigation> {
+  @open.filter(it => it.criterion_id == id)
+}

@@ -4,7 +4,7 @@
 import calls
 import server/backend { Tx, User }
 import server/store
-import ../share/figures { Cell }
+import ../share/figures { Cell, Criterion }
 import ./event { Event }
 import ./roles { Role }
 import ./state { State }
@@ -99,4 +99,25 @@ pub fn worksheet_to_score(db: State, tx: Tx, id: Str, cell: Cell) -> Worksheet {
   }
 
   sheet
+}
+
+// Returns a worksheet in which the caller is about to propose an investigation of this criterion.
+pub fn worksheet_to_investigate(db: State, tx: Tx, id: Str, criterion_id: Str) -> Worksheet {
+  sheet = find_open(db, id)
+  check_may_investigate(tx, sheet.criterion(criterion_id))
+  sheet
+}
+
+// Returns a worksheet, and the place among its open investigations of one that's the caller's.
+pub fn own_investigation(db: State, tx: Tx, sheet_id: Str, id: Str) -> (Worksheet, Int) {
+  sheet = find_open(db, sheet_id)
+  at = sheet.place_of_open(id)
+  check_may_investigate(tx, sheet.criterion(sheet.plan.open[at].criterion_id))
+  (sheet, at)
+}
+
+fn check_may_investigate(tx: Tx, criterion: Criterion) {
+  if criterion.specialist_id != tx.user_id {
+    fail calls.forbidden("{criterion.name} isn't assigned to you, and nor are its investigations.")
+  }
 }

@@ -14,6 +14,7 @@ import ./choice
 import ./criteria
 import ./scores
 import ./example
+import ./investigations { Proposal }
 
 // This fails if a visitor or someone who has left can use an export, or if a specialist can use one
 // that's only for a chief engineer. It finds each export by itself. The whole team works on the
@@ -88,6 +89,7 @@ test "a visitor can't tell that there's a worksheet" with scenarios {
 const only_for_chiefs = """
   /_calls/* except /_calls/account/* /_calls/reset/* /_calls/sign_out /_calls/overview/list
   /_calls/session /_calls/history/page /_calls/scores/set /_calls/worksheets/one
+  /_calls/investigations/propose /_calls/investigations/withdraw
   """
 
 // `leavers` may use whatever is shared, which here is everything. So someone who has been disabled
@@ -125,6 +127,7 @@ fn use_a_worksheet(name: Str, chief: TestClient, specialist: TestClient, special
   cell = Cell { option_id, criterion_id: chief.send(Server.criteria.add(id, cost)) }
   _ = specialist.send(Server.scores.set(id, cell, Edit.of(Estimate {}, Estimate {})))
   _ = specialist.send(Server.worksheets.one(id))
+  use_its_plan(chief, specialist, id, cell)
 
   spare_id = chief.send(Server.worksheets.start(topic, id))
   spare = chief.send(Server.worksheets.one(spare_id))
@@ -134,4 +137,18 @@ fn use_a_worksheet(name: Str, chief: TestClient, specialist: TestClient, special
   example = chief.send(Server.worksheets.one(example_id))
   basis = Basis { topic: example.topic, figures: example.figures }
   chief.send(Server.choice.make(example_id, Seen.of(basis), "slots", "It's safest."))
+}
+
+fn use_its_plan(chief: TestClient, specialist: TestClient, id: Text, cell: Cell) {
+  proposing = Server.investigations.propose(id, Proposal {
+    work: "Get quotes",
+    days: 1,
+    criterion_id: cell.criterion_id,
+    option_ids: [cell.option_id],
+  })
+
+  specialist.send(Server.investigations.withdraw(id, specialist.send(proposing)))
+  _ = specialist.send(proposing)
+  proposed = copy chief.send(Server.worksheets.one(id)).plan.open[0]
+  chief.send(Server.investigations.cancel(id, Seen.of(proposed)))
 }

@@ -50,8 +50,17 @@ export mutation remove(edit db: State, edit tx: Tx, sheet_id: Text, seen: Seen<R
   id = seen.value.id
   removed = copy (sheet.figures.criteria.get(id) else return)
   seen.check_unchanged(sheet.figures.criterion_removal(id))
+  cancelled = sheet.plan.of_criterion(id)
   take_out(edit sheet.figures, id)
-  history.save(edit db, edit tx, sheet_id, sheet, :criterion_removed(removed.name))
+  sheet.plan.open.retain(it => it.criterion_id != id)
+  history.save(
+    edit db,
+    edit tx,
+    sheet_id,
+    sheet,
+    :criterion_removed(removed.name),
+    cancelled: cancelled,
+  )
 }
 
 fn take_out(edit figures: Figures, id: Str) {

@@ -2,6 +2,7 @@
 // after what it's about has been renamed or removed.
 import time
 import ../share/figures { Criterion, Estimate, Figures }
+import ../share/plan { Outline }
 import ../share/standings
 
 pub data Rescore { option: Text, criterion: Text, was: Estimate?, now: Estimate }
@@ -17,14 +18,19 @@ pub type Change =
   | criterion_removed(name: Text)
   | scored(rescore: Rescore)
   | chose(option: Text)
+  | proposed(outline: Outline)
+  | withdrew(outline: Outline)
+  | cancelled(outline: Outline)
 
 // `ruled_out` and `brought_back` name the options whose standing this change decided.
+// `cancelled` has the investigations that went with an option or a criterion that it removed.
 pub data Event {
   author_id: Text,
   made: Moment,
   change: Change,
   ruled_out: List<Text> = [],
   brought_back: List<Text> = [],
+  cancelled: List<Outline> = [],
 }
 
 // The day is in UTC.

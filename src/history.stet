@@ -1,6 +1,7 @@
 // Saving a worksheet along with what changed, and reading those changes back.
 import server/backend { Tx, User }
 import ../share/figures { Figures }
+import ../share/plan { Investigation, Outline }
 import ./access
 import ./event { Change, Event }
 import ./state { State }
@@ -14,12 +15,22 @@ pub fn begin(edit db: State, edit tx: Tx, sheet: Worksheet) -> Text {
   id
 }
 
-// Saves a change to a worksheet. One that makes no difference leaves no trace.
-pub fn save(edit db: State, edit tx: Tx, id: Str, sheet: Worksheet, change: Change) {
+// Saves a change to a worksheet. One that makes no difference leaves no trace. `cancelled` has
+// the investigations that a removal takes with it.
+pub fn save(
+  edit db: State,
+  edit tx: Tx,
+  id: Str,
+  sheet: Worksheet,
+  change: Change,
+  cancelled: [Investigation] = [],
+) {
   saved = db.worksheets.get(id) else panic("the caller has just read it")
   if saved == sheet { return }
   db.worksheets.put(id, sheet)
-  db.history.insert((id, tx.new_id()), event_of(tx, change, saved.figures, sheet.figures))
+  var entry = event_of(tx, change, saved.figures, sheet.figures)
+  entry.cancelled = cancelled.map(it => it.outline(saved.figures))
+  db.history.insert((id, tx.new_id()), entry)
 }
 
 fn event_of(tx: Tx, change: Change, before: Figures, after: Figures) -> Event {
@@ -40,11 +51,12 @@ pub data Entry {
   change: Change,
   ruled_out: List<Text>,
   brought_back: List<Text>,
+  cancelled: List<Outline>,
 }
 
 fn Entry.new(id: Str, saved: Event) -> Entry {
-  Event { author_id, made, change, ruled_out, brought_back } = saved
-  Entry { id, author_id, made, change, ruled_out, brought_back }
+  Event { author_id, made, change, ruled_out, brought_back, cancelled } = saved
+  Entry { id, author_id, made, change, ruled_out, brought_back, cancelled }
 }
 
 // `next` is the cursor for the older entries, if there are any.

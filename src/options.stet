@@ -2,6 +2,7 @@
 import calls { Edit, Seen }
 import server/backend { Tx }
 import ../share/figures { Figures, Option, Removal, max_options }
+import ../share/plan { Plan }
 import ./access
 import ./history
 import ./names
@@ -44,8 +45,17 @@ export mutation remove(edit db: State, edit tx: Tx, sheet_id: Text, seen: Seen<R
   id = seen.value.id
   removed = copy (sheet.figures.options.get(id) else return)
   seen.check_unchanged(sheet.figures.option_removal(id))
+  cancelled = sheet.plan.only_of_option(id)
   take_out(edit sheet.figures, id)
-  history.save(edit db, edit tx, sheet_id, sheet, :option_removed(removed.name))
+  uncover(edit sheet.plan, id)
+  history.save(
+    edit db,
+    edit tx,
+    sheet_id,
+    sheet,
+    :option_removed(removed.name),
+    cancelled: cancelled,
+  )
 }
 
 fn take_out(edit figures: Figures, id: Str) {
@@ -55,6 +65,11 @@ fn take_out(edit figures: Figures, id: Str) {
   prove every other_id, _ in old figures.options { other_id == id or figures.options.has(other_id) }
   figures.scores.retain((cell, _) => cell.option_id != id)
   prove every cell, _ in figures.scores { cell.option_id != id and (old figures.scores).has(cell) }
+}
+
+fn uncover(edit plan: Plan, id: Str) {
+  for edit it in plan.open { it.option_ids.retain(other_id => other_id != id) }
+  plan.open.retain(it => not it.option_ids.is_empty())
 }
 
 fn check_name_is_free(figures: Figures, id: Str, name: Str) {

@@ -25,7 +25,7 @@ export query list(user: User, db: State) -> List<Summary> {
 }
 
 fn summarize(user: User, id: Str, sheet: Worksheet) -> Summary {
-  Worksheet { topic, started, figures, decision } = sheet
+  Worksheet { topic, started, figures, decision, .. } = sheet
   totals = standings.totals(figures)
   chosen_id = decision?.option_id
   bars = standings.in_order(totals).map(option_id => Bar {

@@ -7,6 +7,7 @@ import ./choice
 import ./criteria
 import ./example
 import ./history
+import ./investigations
 import ./options
 import ./overview
 import ./people
@@ -30,6 +31,7 @@ pub fn add(edit router: backend.Router) {
   criteria.add_routes(edit router)
   example.add_routes(edit router)
   history.add_routes(edit router)
+  investigations.add_routes(edit router)
   options.add_routes(edit router)
   overview.add_routes(edit router)
   people.add_routes(edit router)

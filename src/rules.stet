@@ -1,13 +1,19 @@
 // How one change may take a worksheet from `before` to `after`. `State.rules` holds every mutation
 // to these, and no mutation calls them itself.
 import ../share/figures { Figures }
+import ../share/plan { Investigation }
 import ../share/standings
 import ./worksheet { Worksheet }
 
-// Whether nothing but the scores is different.
-pub fn changes_only_scores(before: Worksheet?, after: Worksheet?) -> Bool {
+// Whether nothing but the scores and the investigations is different.
+pub fn keeps_setup(before: Worksheet?, after: Worksheet?) -> Bool {
   (some(was), some(now)) = (before, after) else return false
-  now == Worksheet { ..was, figures: Figures { ..was.figures, scores: now.figures.scores } }
+  now == Worksheet {
+    ..was,
+    figures: Figures { ..was.figures, scores: now.figures.scores },
+    plan: now.plan,
+  }
+    and now.plan.budget == was.plan.budget
     and keeps_order(was.figures, now.figures)
 }
 
@@ -40,6 +46,34 @@ pub fn keeps_scores(before: Worksheet?, after: Worksheet?) -> Bool {
     now.figures.scores.has(cell)
       or not now.figures.options.has(cell.option_id)
       or not now.figures.criteria.has(cell.criterion_id)
+  })
+}
+
+// Whether each open investigation was open before, or is a proposal on a criterion of the user's.
+// A chief engineer may also have approved one, or taken options out of it.
+pub fn opens_fairly(before: Worksheet?, after: Worksheet?, user_id: Str, is_chief: Bool) -> Bool {
+  now = after else return true
+  now.plan.open.all(it => {
+    (before is some(was)
+        and was.plan.open.any(earlier => earlier == it or (is_chief and goes_on_as(earlier, it))))
+      or (it.due is none and is_assigned(before else now, it.criterion_id, user_id))
+  })
+}
+
+fn goes_on_as(was: Investigation, now: Investigation) -> Bool {
+  now.id == was.id
+    and now.work == was.work
+    and now.days == was.days
+    and now.criterion_id == was.criterion_id
+    and now.option_ids.all(id => was.option_ids.has(id))
+    and (was.due is none or now.due == was.due)
+}
+
+// Whether each open investigation is still there, unless it's the user's own proposal.
+pub fn closes_only_own(before: Worksheet?, after: Worksheet?, user_id: Str) -> Bool {
+  (some(was), some(now)) = (before, after) else return true
+  was.plan.open.all(it => {
+    now.plan.open.has(it) or (is_assigned(was, it.criterion_id, user_id) and it.due is none)
   })
 }
 

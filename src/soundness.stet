@@ -1,6 +1,8 @@
 // What every saved worksheet has to be like, whoever saved it and whenever. `State.invariants` runs
 // `passes_all` on each one, and `State.rules` claims that every mutation keeps `is_sound` true.
+// Both use `is_sound_plan`.
 import ../share/figures { Criterion, Figures, Option, max_criteria, max_options }
+import ../share/plan { Investigation, Plan }
 import ./names
 
 // The limits are from NOTES.md, and aren't the constants that the mutations test.
@@ -52,4 +54,24 @@ fn has_different_names(figures: Figures) -> Bool {
 
   names.are_all_different(figures.options.values().map(option => option.name))
     and names.are_all_different(figures.criteria.values().map(criterion => criterion.name))
+}
+
+// ## The plan
+
+pub fn is_sound_plan(plan: Plan, figures: Figures) -> Bool {
+  plan.days_used() <= plan.budget
+    and plan.open.all(it => is_placed(it, figures))
+    and every j in 0..plan.open.size {
+      every i in 0..j { are_apart(plan.open[i], plan.open[j]) }
+    }
+}
+
+fn is_placed(investigation: Investigation, figures: Figures) -> Bool {
+  figures.criteria.has(investigation.criterion_id)
+    and not investigation.option_ids.is_empty()
+    and investigation.option_ids.all(id => figures.options.has(id))
+}
+
+fn are_apart(a: Investigation, b: Investigation) -> Bool {
+  a.criterion_id != b.criterion_id or a.option_ids.all(id => not b.option_ids.has(id))
 }

@@ -77,10 +77,7 @@ pub State is saved_state.Stored {
     tx.guard_rule("nobody is given someone else's name", is_new_name)
 
     chief_leads = is_chief
-      or worksheets.all_changes(
-        before.worksheets,
-        (_, was, now) => rules.changes_only_scores(was, now),
-      )
+      or worksheets.all_changes(before.worksheets, (_, was, now) => rules.keeps_setup(was, now))
     kept_chief_leads = tx.keeps_rule("only a chief engineer sets up a worksheet", chief_leads)
     proved require kept_chief_leads
 
@@ -90,6 +87,17 @@ pub State is saved_state.Stored {
 
     kept_own_scores = tx.keeps_rule("only a criterion's specialist changes its scores", own_scores)
     proved require kept_own_scores
+
+    own_investigations = worksheets.all_changes(before.worksheets, (_, was, now) => {
+      rules.opens_fairly(was, now, tx.user_id, is_chief)
+        and (is_chief or rules.closes_only_own(was, now, tx.user_id))
+    })
+
+    kept_own_investigations = tx.keeps_rule(
+      "a criterion's specialist proposes, and a chief engineer approves or cancels",
+      own_investigations,
+    )
+    proved require kept_own_investigations
 
     fair_choice = worksheets.all_changes(before.worksheets, (_, was, now) => {
       rules.decides_fairly(was, now, tx.user_id)
@@ -154,12 +162,23 @@ pub State is saved_state.Stored {
       "no worksheet has a stray score, a repeated name or too much in it",
       all_sound,
     )
+
+    plans_are_sound = after.worksheets.all_changes(before.worksheets, (_, _, now) => {
+      now is not some(sheet) or soundness.is_sound_plan(sheet.plan, sheet.figures)
+    })
+
+    checks.guard_rule(
+      "no plan is over its budget, or covers a score twice or one that isn't there",
+      plans_are_sound,
+    )
   }
 }
 
 spec fn State.is_valid(self) -> Bool {
   every id: Text {
-    if @worksheets.row(id) is some(sheet) { soundness.is_sound(sheet.figures) }
+    if @worksheets.row(id) is some(sheet) {
+      soundness.is_sound(sheet.figures) and soundness.is_sound_plan(sheet.plan, sheet.figures)
+    }
   }
 }
 

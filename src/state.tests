@@ -1,6 +1,7 @@
 // These tests break each rule in `State.rules` on purpose. The mutations never do, so nothing else
 // would notice if a rule were weakened or removed.
 import ../share/figures { Cell, Criterion, Estimate, Figures, Option, Score, figures_of }
+import ../share/plan { Investigation, Plan, proposal }
 import ./worksheet { Decision, Topic }
 
 // Cost is Ann's to score, and Range is Bo's. LTE is unscored, and Wi-Fi is ruled out.
@@ -21,9 +22,14 @@ fn event_by(author_id: Str) -> Event { Event { author_id, made: Moment.epoch(), 
 // Returns whether the rules let someone make this edit, starting from a State with an open
 // worksheet and a decided one.
 // "chief" is a chief engineer, and anyone else is a specialist.
-fn is_allowed(user_id: Str, is_recorded: Bool = true, make_edit: fn(edit State)) -> Bool {
+fn is_allowed(
+  user_id: Str,
+  is_recorded: Bool = true,
+  plan: Plan = Plan {},
+  make_edit: fn(edit State),
+) -> Bool {
   var before = State {}
-  before.worksheets.insert("1", open_sheet())
+  before.worksheets.insert("1", Worksheet { ..open_sheet(), plan })
   before.worksheets.insert("decided", Worksheet { ..open_sheet(), decision: choice_of("LoRa") })
   before.history.insert(("1", "old"), event_by("chief"))
   role = if user_id == "chief" { Role.chief } else { Role.specialist }
@@ -270,4 +276,58 @@ test "no two options share a name, and no two criteria, but an option and a crit
   expect not may_edit("chief", it => it.figures.criteria["new"] = criterion_named(criterion))
   expect may_edit("chief", it => it.figures.options["new"] = Option { name: criterion })
   expect may_edit("chief", it => it.figures.criteria["new"] = criterion_named(option))
+}
+
+// ## Investigations
+
+const some_day: time.Date? = time.date(Moment.epoch())
+
+// Ann has a proposal for 3 days, and an approved investigation that uses 4 of the 10.
+fn ann_s_plan() -> Plan {
+  approved = Investigation { ..proposal("Audit", "Cost", ["LTE"], 4), due: some_day }
+  Plan { budget: 10, open: [proposal("Quotes", "Cost", ["LoRa"], 3), approved] }
+}
+
+fn may_replan(user_id: Str, make_edit: fn(edit Worksheet)) -> Bool {
+  var sheet = Worksheet { ..open_sheet(), plan: ann_s_plan() }
+  make_edit(edit sheet)
+  is_allowed(user_id, plan: ann_s_plan(), db => db.worksheets.put("1", sheet))
+}
+
+test "only a criterion's specialist proposes, and nobody adds one that's already approved" {
+  (user_id, due) = (each("ann", "bo", "chief"), each(none, some_day))
+  added = Investigation { ..proposal("New", "Cost", ["Wi-Fi"], 1), due }
+  expect may_replan(user_id, it => it.plan.open.push(added)) == (user_id == "ann" and due is none)
+}
+
+test "only a chief engineer sets the budget, approves, or cancels what has been approved" {
+  user_id = each("ann", "bo", "chief")
+  is_chief = user_id == "chief"
+  expect may_replan(user_id, it => it.plan.budget = 11) == is_chief
+  expect may_replan(user_id, it => it.plan.open[0].due = some_day) == is_chief
+  expect may_replan(user_id, it => _ = it.plan.open.remove(1)) == is_chief
+  expect may_replan(user_id, it => _ = it.plan.open.remove(0)) == (user_id != "bo")
+}
+
+test "nobody changes what an approved investigation costs or covers, or undoes its approval" {
+  user_id = each("ann", "chief")
+  expect not may_replan(user_id, it => it.plan.open[1].days = 1)
+  expect not may_replan(user_id, it => it.plan.open[1].option_ids.push("Wi-Fi"))
+  expect not may_replan(user_id, it => it.plan.open[1].due = none)
+}
+
+test "the days used never exceed the budget" {
+  budget = each(3, 4, 6, 7)
+  expect may_replan("chief", it => it.plan.budget = budget) == (budget >= 4)
+  expect may_replan("chief", it => {
+    it.plan.budget = budget
+    it.plan.open[0].due = some_day
+  }) == (budget >= 7)
+}
+
+test "an open investigation covers scores that exist, and that no other covers" {
+  option_ids: List<Text> = each([], ["Pigeons"], ["Wi-Fi", "LoRa"], ["LTE"])
+  expect not may_replan("ann", it => it.plan.open.push(proposal("New", "Cost", option_ids, 1)))
+  expect may_replan("bo", it => it.plan.open.push(proposal("New", "Range", ["LoRa"], 1)))
+  expect not may_replan("chief", it => _ = it.figures.options.swap_remove("LTE"))
 }

@@ -1,6 +1,7 @@
 // A worksheet, which is one choice among designs.
 import calls
 import ../share/figures { Criterion, Figures, Option }
+import ../share/plan { Plan }
 
 pub type Question = Text
   where not it.is_blank() and it.char_count() <= 120, "Enter a question of up to 120 characters."
@@ -14,12 +15,13 @@ pub data Topic { question: Question, background: Paragraph = "" }
 
 pub data Decision { option_id: Text, reason: Reason, chief_id: Text, made: Moment }
 
-// A worksheet is one row, so freezing that row freezes every figure in it.
+// A worksheet is one row, so freezing that row freezes every figure and investigation in it.
 pub data Worksheet {
   topic: Topic,
   started: Moment,
   figures: Figures = Figures {},
   decision: Decision? = none,
+  plan: Plan = Plan {},
 }
 
 // All that the chief engineer sees before she decides or deletes a worksheet. Her browser sends it
@@ -34,4 +36,10 @@ pub fn Worksheet.option(self, id: Str) -> Option {
 
 pub fn Worksheet.criterion(self, id: Str) -> Criterion {
   @figures.criteria.get(id) else fail calls.not_found("That criterion has been removed.")
+}
+
+// Where an investigation is among the open ones.
+pub fn Worksheet.place_of_open(self, id: Str) -> Int {
+  @plan.open.find_where(it => it.id == id)
+    else fail calls.not_found("That investigation isn't open any more.")
 }

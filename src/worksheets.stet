@@ -2,6 +2,7 @@
 import calls { Edit, Seen }
 import server/backend { Tx, User }
 import ../share/figures { Figures }
+import ../share/plan { Plan }
 import ./access
 import ./history
 import ./state { State }
@@ -12,6 +13,7 @@ pub data Sheet {
   id: Text,
   topic: Topic,
   figures: Figures,
+  plan: Plan,
   decision: Decision?,
   names: Map<Text, Text>,  // by user id
   may_lead: Bool,
@@ -24,6 +26,7 @@ export query one(user: User, db: State, id: Text) -> Sheet {
     id,
     topic: sheet.topic,
     figures: sheet.figures,
+    plan: sheet.plan,
     decision: sheet.decision,
     names: access.names(db, user),
     may_lead: access.may_lead(user, sheet),
@@ -32,7 +35,7 @@ export query one(user: User, db: State, id: Text) -> Sheet {
 }
 
 // Returns the new worksheet's id. It can begin with the options and criteria of another, but not
-// its scores, which only their specialists may give.
+// its scores, which only their specialists may give, or its plan.
 export mutation start(
   user: User,
   edit db: State,

@@ -37,6 +37,9 @@ pub view EventRow(sheet: Sheet, entry: Entry) {
           and rescore.now.evidence != (rescore.was?.evidence else "") {
         <small class="prose">{rescore.now.evidence}</small>
       }
+      for i, outline in entry.cancelled key i {
+        <small>"This cancelled {wording.investigation(outline)}."</small>
+      }
       for name in entry.ruled_out { <span class="badge warning">"Ruled out {name}"</span> }
       for name in entry.brought_back { <span class="badge success">"Brought back {name}"</span> }
     </div>
@@ -57,6 +60,9 @@ fn describe(sheet: Sheet, change: Change) -> Text {
     :criterion_removed(name) => "removed the criterion {name}"
     :scored(rescore) => describe_score(rescore)
     :chose(option) => "chose {option}, and froze the figures"
+    :proposed(outline) => "proposed {wording.investigation(outline)}"
+    :withdrew(outline) => "withdrew {wording.investigation(outline)}"
+    :cancelled(outline) => "cancelled {wording.investigation(outline)}"
   }
 }
 

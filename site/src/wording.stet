@@ -1,5 +1,6 @@
 // Names and figures, as the screens write them.
 import ../../share/figures { Cell, Figures }
+import ../../share/plan { Outline }
 import ../../src/worksheets { Sheet }
 
 // The name of a criterion's specialist or a score's author.
@@ -17,4 +18,20 @@ pub fn range(low: Int, high: Int) -> Text {
 pub fn cell(figures: Figures, cell: Cell) -> Text {
   criterion = figures.criteria.get(cell.criterion_id)?.name else ""
   "{criterion} for {figures.option_name(cell.option_id)}"
+}
+
+pub fn days(count: Int) -> Text { count.with_noun("day", "days") }
+
+// Gives "LoRa, LTE and Wi-Fi".
+pub fn all_of(names: [Text]) -> Text {
+  if names.size < 2 { return names.join("") }
+  "{names[..names.size - 1].join(", ")} and {names[names.size - 1]}"
+}
+
+// Gives "Cost for LoRa and LTE".
+pub fn covered(outline: Outline) -> Text { "{outline.criterion} for {all_of(outline.options)}" }
+
+// Gives "“Get quotes” (Cost for LoRa and LTE, 5 days)".
+pub fn investigation(outline: Outline) -> Text {
+  "“{outline.work}” ({covered(outline)}, {days(outline.days)})"
 }

@@ -1,0 +1,51 @@
+// Proposing an investigation, and withdrawing or cancelling one.
+import calls { Seen }
+import server/backend { Tx }
+import ../share/figures { Cell }
+import ../share/plan { Brief, Days, Investigation }
+import ./access
+import ./history
+import ./state { State }
+
+pub data Proposal { work: Brief, days: Days, criterion_id: Text, option_ids: List<Text> }
+
+// Returns the new investigation's id.
+export mutation propose(edit db: State, edit tx: Tx, sheet_id: Text, proposal: Proposal) -> Text {
+  Proposal { work, days, criterion_id, option_ids } = proposal
+  var sheet = access.worksheet_to_investigate(db, tx, sheet_id, criterion_id)
+  if option_ids.is_empty() {
+    fail calls.invalid("Pick one or more options.", field: "option_ids")
+  }
+
+  for option_id in option_ids {
+    option = sheet.option(option_id)
+    if sheet.plan.covering(Cell { option_id, criterion_id }) is some(other) {
+      fail calls.invalid("“{other.work}” already covers {option.name}.", field: "option_ids")
+    }
+  }
+
+  id = tx.new_id()
+  in_order = sheet.figures.options.keys().filter(it => option_ids.has(it))
+  proposed = Investigation { id, work, days, criterion_id, option_ids: in_order }
+  sheet.plan.open.push(proposed)
+  history.save(edit db, edit tx, sheet_id, sheet, :proposed(proposed.outline(sheet.figures)))
+  id
+}
+
+export mutation withdraw(edit db: State, edit tx: Tx, sheet_id: Text, id: Text) {
+  var (sheet, at) = access.own_investigation(db, tx, sheet_id, id)
+  withdrawn = sheet.plan.open.remove(at)
+  if withdrawn.is_approved() {
+    fail calls.forbidden("That has been approved, so only a chief engineer can cancel it.")
+  }
+
+  history.save(edit db, edit tx, sheet_id, sheet, :withdrew(withdrawn.outline(sheet.figures)))
+}
+
+export mutation cancel(edit db: State, edit tx: Tx, sheet_id: Text, seen: Seen<Investigation>) {
+  var sheet = access.worksheet_to_lead(db, tx, sheet_id)
+  at = sheet.place_of_open(seen.value.id)
+  cancelled = sheet.plan.open.remove(at)
+  seen.check_unchanged(cancelled)
+  history.save(edit db, edit tx, sheet_id, sheet, :cancelled(cancelled.outline(sheet.figures)))
+}
