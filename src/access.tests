@@ -3,6 +3,7 @@ import server/access_test { Customer }
 import server/scenarios { TestClient, anonymous, checkpoint }
 import server/two_worlds
 import ../share/figures { Cell, Criterion, Estimate, Option }
+import ../share/plan { Budget }
 import ./account { joined, mailed_code, signed_in }
 import ./main { play }
 import ./people { invited }
@@ -10,6 +11,7 @@ import ./worksheet { Basis, Topic }
 import ./worksheets { new_sheet }
 import ./reset
 import ./options
+import ./budget { march }
 import ./choice
 import ./criteria
 import ./scores
@@ -59,6 +61,9 @@ test "only a chief engineer can tell what someone's email address is" with scena
     choosing = Server.choice.make(id, seen, option_id, "It's mine.")
     expect anonymous().send(choosing) fails e and e.kind is :signed_out
     expect bo.send(choosing) fails e and e.kind is :forbidden
+    approving = Server.budget.approve_suggestion(id, Seen.of(List<Text>()), march(31))
+    expect anonymous().send(approving) fails e and e.kind is :signed_out
+    expect bo.send(approving) fails e and e.kind is :forbidden
   })
 }
 
@@ -140,15 +145,21 @@ fn use_a_worksheet(name: Str, chief: TestClient, specialist: TestClient, special
 }
 
 fn use_its_plan(chief: TestClient, specialist: TestClient, id: Text, cell: Cell) {
+  rival_id = chief.send(Server.options.add(id, Option { name: "LTE" }))
   proposing = Server.investigations.propose(id, Proposal {
     work: "Get quotes",
     days: 1,
     criterion_id: cell.criterion_id,
-    option_ids: [cell.option_id],
+    option_ids: [cell.option_id, rival_id],
   })
 
   specialist.send(Server.investigations.withdraw(id, specialist.send(proposing)))
   _ = specialist.send(proposing)
   proposed = copy chief.send(Server.worksheets.one(id)).plan.open[0]
-  chief.send(Server.investigations.cancel(id, Seen.of(proposed)))
+  _ = chief.send(Server.budget.set(id, Edit<Budget>.of(0, 9)))
+  chief.send(Server.budget.approve(id, Seen.of(proposed), march(31)))
+  approved = copy chief.send(Server.worksheets.one(id)).plan.open[0]
+  chief.send(Server.investigations.cancel(id, Seen.of(approved)))
+  suggested: List<Text> = [specialist.send(proposing)]
+  chief.send(Server.budget.approve_suggestion(id, Seen.of(suggested), march(31)))
 }

@@ -21,6 +21,8 @@ pub type Change =
   | proposed(outline: Outline)
   | withdrew(outline: Outline)
   | cancelled(outline: Outline)
+  | budget_set(was: Int, now: Int)
+  | approved(outlines: List<Outline>, due: time.Date)
 
 // `ruled_out` and `brought_back` name the options whose standing this change decided.
 // `cancelled` has the investigations that went with an option or a criterion that it removed.

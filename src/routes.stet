@@ -3,6 +3,7 @@ import server/backend
 import server/http
 import ./account
 import ./account_mail
+import ./budget
 import ./choice
 import ./criteria
 import ./example
@@ -27,6 +28,7 @@ pub fn config() -> http.Config {
 // A file's add_routes serves its queries and mutations.
 pub fn add(edit router: backend.Router) {
   account.add_routes(edit router)
+  budget.add_routes(edit router)
   choice.add_routes(edit router)
   criteria.add_routes(edit router)
   example.add_routes(edit router)

@@ -1,5 +1,6 @@
 // Who changed what in a worksheet, and which changes decided an option's standing.
 import avatar { Avatar }
+import locale
 import widgets/relative_time { RelativeTime }
 import ../../share/figures { Criterion }
 import ../../src/event { Change, Rescore }
@@ -63,6 +64,9 @@ fn describe(sheet: Sheet, change: Change) -> Text {
     :proposed(outline) => "proposed {wording.investigation(outline)}"
     :withdrew(outline) => "withdrew {wording.investigation(outline)}"
     :cancelled(outline) => "cancelled {wording.investigation(outline)}"
+    :budget_set(was, now) => "changed the budget from {wording.days(was)} to {wording.days(now)}"
+    :approved(outlines, due) =>
+      "approved {wording.all_of(outlines.map(wording.investigation))}, due {locale.date(due)}"
   }
 }
 

@@ -1,0 +1,82 @@
+// Setting a worksheet's budget of days, and approving proposals within it. Only a chief engineer
+// does these.
+import calls { Edit, Seen }
+import time
+import server/backend { Tx }
+import ../share/plan { Budget, Investigation, Plan }
+import ../share/suggestion { suggest }
+import ../share/worth { Stakes }
+import ./access
+import ./history
+import ./state { State }
+import ./worksheet { Worksheet }
+
+export mutation set(edit db: State, edit tx: Tx, sheet_id: Text, change: Edit<Budget>) -> Budget {
+  var sheet = access.worksheet_to_lead(db, tx, sheet_id)
+  was = copy sheet.plan.budget
+  budget = change.over(was)
+  sheet.plan.budget = budget
+  check_fits(sheet.plan)
+  history.save(edit db, edit tx, sheet_id, sheet, :budget_set(was, budget))
+  budget
+}
+
+export mutation approve(
+  edit db: State,
+  edit tx: Tx,
+  sheet_id: Text,
+  seen: Seen<Investigation>,
+  due: time.Date,
+) {
+  sheet = access.worksheet_to_lead(db, tx, sheet_id)
+  proposal = copy sheet.plan.open[sheet.place_of_open(seen.value.id)]
+  seen.check_unchanged(proposal)
+  if proposal.is_approved() { fail calls.invalid("That has already been approved.") }
+  approve_all(edit db, edit tx, sheet_id, sheet, [proposal], due)
+}
+
+// `seen` has the ids of the proposals that she was shown as the suggestion.
+export mutation approve_suggestion(
+  edit db: State,
+  edit tx: Tx,
+  sheet_id: Text,
+  seen: Seen<List<Text>>,
+  due: time.Date,
+) {
+  sheet = access.worksheet_to_lead(db, tx, sheet_id)
+  suggested = suggest(sheet.plan, Stakes(sheet.figures))
+  seen.check_unchanged(
+    suggested.ids(),
+    message: "The suggestion has changed since you saw it, so nothing was approved.",
+  )
+  if suggested.proposals.is_empty() { fail calls.invalid("Nothing is suggested.") }
+  approve_all(edit db, edit tx, sheet_id, sheet, suggested.proposals, due)
+}
+
+fn approve_all(
+  edit db: State,
+  edit tx: Tx,
+  sheet_id: Str,
+  take sheet: Worksheet,
+  proposals: [Investigation],
+  due: time.Date,
+) {
+  if due < time.date(tx.now) {
+    fail calls.invalid("Pick today or a later day. It's {time.date(tx.now)} in UTC.", field: "due")
+  }
+
+  for edit it in sheet.plan.open {
+    if proposals.has(it) { it.due = due }
+  }
+
+  check_fits(sheet.plan)
+  outlines = proposals.map(it => it.outline(sheet.figures))
+  history.save(edit db, edit tx, sheet_id, sheet, :approved(outlines, due))
+}
+
+fn check_fits(plan: Plan) {
+  shortfall = plan.days_used() - plan.budget
+  if shortfall > 0 {
+    fail calls.invalid("That would leave the budget {shortfall.with_noun("day", "days")} short.")
+  }
+}

@@ -1,0 +1,141 @@
+import calls { ExportCall }
+import tasks
+import test_tabs { css }
+import server/scenarios { wait }
+import ./investigations { cancelling, open_one, plan_of, planning_team, withdrawing }
+import ./main { play }
+import ./people { invited }
+import ./scores { Team }
+import ./worksheets
+
+with scenarios
+
+// A scene starts on the 1st.
+pub fn march(day: Int) -> time.Date { time.Date.of(2027, 3, day) else never }
+
+pub fn budgeting(team: Team, days: Int) -> ExportCall<Budget> {
+  Server.budget.set(team.sheet_id, Edit.of(plan_of(team).budget, Budget.of(days) else never))
+}
+
+pub fn approving(team: Team, work: Str, due: time.Date = march(8)) -> ExportCall<()> {
+  Server.budget.approve(team.sheet_id, Seen.of(open_one(team, work)), due)
+}
+
+// The ticket's worksheet, with this budget and these approved.
+pub fn team_with(budget: Int, approved: [Str] = []) -> Team {
+  team = planning_team()
+  _ = team.chief.send(budgeting(team, budget))
+  for work in approved { team.chief.send(approving(team, work)) }
+  team
+}
+
+pub fn approved_names(team: Team) -> List<Text> {
+  plan_of(team).approved().map(it => Text(it.work))
+}
+
+fn approving_set(team: Team, works: [Str]) -> ExportCall<()> {
+  ids = works.map(work => open_one(team, work).id)
+  Server.budget.approve_suggestion(team.sheet_id, Seen.of(ids), march(9))
+}
+
+test "a specialist can't set the budget or approve anything, or withdraw what's approved" {
+  play(() => {
+    team = team_with(11, ["Power cuts"])
+    for specialist in [copy team.ann, copy team.bo] {
+      expect specialist.post_call(budgeting(team, 20)).status() == 403
+      expect specialist.post_call(approving(team, "Quotes")).status() == 403
+      expect specialist.post_call(approving_set(team, ["Quotes"])).status() == 403
+    }
+
+    expect team.ann.send(withdrawing(team, "Power cuts")) fails e
+      and e.message == "That has been approved, so only a chief engineer can cancel it."
+    expect plan_of(team).budget == 11 and approved_names(team) == ["Power cuts"]
+  })
+}
+
+test "a budget starts at 0, is up to 1,000 whole days, and doesn't overwrite another unseen" {
+  play(() => {
+    team = planning_team()
+    expect plan_of(team).budget == 0
+    (call, late) = (budgeting(team, 1_000), budgeting(team, 3))
+    for bad in ["1001", "-1", "2.5"] {
+      expect team.chief.post(call.path, call.body.replace(":1000", ":{bad}")).status() == 400
+    }
+
+    expect team.chief.send(call) == 1_000
+    expect team.chief.send(late) fails e and e.code == "changed_elsewhere"
+  })
+}
+
+test "of two chief engineers' approvals that don't both fit, exactly one is saved" {
+  play(() => {
+    (team, (other, _)) = (team_with(10), invited("Cy", :chief))
+    sends = [(copy team.chief, approving(team, "Power cuts")), (other, approving(team, "Quotes"))]
+    replies = simulate(only: [], () => tasks.map_index(2, i => sends[i].0.post_call(sends[i].1)))
+    winner = if replies[0].status() < 300 { 0 } else { 1 }
+    expect replies[1 - winner].contains("That would leave the budget 1 day short.")
+    expect approved_names(team) == [Text(["Power cuts", "Quotes"][winner])]
+  })
+}
+
+test "of an approval and a cut in the budget that race, exactly one is saved" {
+  play(() => {
+    (team, (other, _)) = (team_with(10), invited("Cy", :chief))
+    (approval, cut) = (approving(team, "Power cuts"), budgeting(team, 5))
+    _ = simulate(only: [], () => tasks.map_index(2, i => {
+      if i == 0 { team.chief.post_call(approval) } else { other.post_call(cut) }
+    }))
+
+    expect (Int(plan_of(team).budget), plan_of(team).days_used()) is (10, 6) | (5, 0)
+  })
+}
+
+test "a budget can't go below the days used, and cancelling gives them back" {
+  play(() => {
+    team = team_with(10, ["Power cuts"])
+    for (budget, shortfall) in [(5, "1 day"), (2, "4 days")] {
+      expect team.chief.send(budgeting(team, budget)) fails e
+        and e.message == "That would leave the budget {shortfall} short."
+    }
+
+    _ = team.chief.send(budgeting(team, 6))
+    team.chief.send(cancelling(team, "Power cuts"))
+    expect plan_of(team).days_used() == 0 and plan_of(team).budget == 6
+  })
+}
+
+test "a due date is today or later in UTC, and is only given once" {
+  play(() => {
+    team = team_with(11)
+    wait(38h)  // It's now 23:00 on the 2nd.
+    expect team.chief.send(approving(team, "Power cuts", march(1))) fails e
+      and e.message == "Pick today or a later day. It's 2027-03-02 in UTC."
+    due = each(march(2), time.Date.of(9999, 12, 31) else never)
+    team.chief.send(approving(team, "Power cuts", due))
+    expect team.chief.send(approving(team, "Power cuts", march(9))) fails e
+      and e.message == "That has already been approved."
+    expect open_one(team, "Power cuts").due == due
+  })
+}
+
+test "the suggestion is approved in one step, and only as she saw it" with test_tabs {
+  play(() => {
+    team = team_with(11)
+    late = approving_set(team, ["Power cuts", "Quotes"])
+    team.bo.send(withdrawing(team, "Quotes"))
+    for call in [late, approving_set(team, ["Power cuts"]), approving_set(team, [])] {
+      expect team.chief.send(call) fails e and e.code == "changed_elsewhere"
+    }
+
+    expect approved_names(team).is_empty()
+    team.chief.send(approving_set(team, ["Power cuts", "Field trial"]))
+    expect plan_of(team).open.map(it => it.due) == [some(march(9)), some(march(9))]
+    expect team.chief.send(approving_set(team, [])) fails e and e.message == "Nothing is suggested."
+
+    expect team.bo.open_tab(team.address("history")).texts(css(".history p"))[..3] == [
+      "Chief engineer approved “Power cuts” (Recovery for Delta, 6 days) and “Field trial” (Recovery for USB, 5 days), due Mar 9, 2027.",
+      "Bob withdrew “Quotes” (Cost for Delta and USB, 5 days).",
+      "Chief engineer changed the budget from 0 days to 11 days.",
+    ]
+  })
+}
