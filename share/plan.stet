@@ -1,7 +1,7 @@
 // A worksheet's plan: its budget of days, and the investigations that narrow its scores. The whole
 // team may see all of this, so the server saves it and the page draws it in one shape.
 import time
-import ./figures { Cell, Figures }
+import ./figures { Cell, Estimate, Figures, Mark }
 
 // A form shows the message that follows each `where`.
 pub type Budget = Int where 0 <= it <= 1_000, "Enter a whole number of days from 0 to 1,000."
@@ -40,9 +40,33 @@ pub fn Investigation.outline(self, figures: Figures) -> Outline {
   }
 }
 
+// One option's low and high, on an investigation's criterion.
+pub data Range { key option_id: Text, low: Mark, high: Mark }
+  where low <= high, "The low figure can't be above the high one."
+
+// The scores that it covers, as they are now.
+pub fn Investigation.ranges(self, figures: Figures) -> List<Range> {
+  @option_ids.map(option_id => {
+    Estimate { low, high, .. } = figures.estimate(Cell { option_id, criterion_id: @criterion_id })
+    Range { option_id, low, high }
+  })
+}
+
+// `before` and `after` have a range for each of the outline's options, in its order.
+pub data Finished {
+  key id: Text,
+  outline: Outline,
+  finding: Brief,
+  before: List<Range>,
+  after: List<Range>,
+  finisher_id: Text,
+  made: Moment,
+}
+
 pub data Plan {
   budget: Budget = 0,
   open: List<Investigation> = [],  // in the order that they were proposed
+  finished: List<Finished> = [],   // in the order that they were finished
 }
 
 pub fn Plan.proposals(self) -> List<Investigation> { @open.filter(it => not it.is_approved()) }
@@ -54,7 +78,7 @@ pub fn Plan.covering(self, cell: Cell) -> Investigation? {
 }
 
 pub fn Plan.days_used(self) -> Int {
-  @open.sum(it => if it.is_approved() { it.days } else { 0 })
+  @open.sum(it => if it.is_approved() { it.days } else { 0 }) + @finished.sum(it => it.outline.days)
 }
 
 pub fn Plan.days_left(self) -> Int { @budget - @days_used() }

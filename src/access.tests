@@ -16,6 +16,7 @@ import ./choice
 import ./criteria
 import ./scores
 import ./example
+import ./finishing
 import ./investigations { Proposal }
 
 // This fails if a visitor or someone who has left can use an export, or if a specialist can use one
@@ -94,7 +95,7 @@ test "a visitor can't tell that there's a worksheet" with scenarios {
 const only_for_chiefs = """
   /_calls/* except /_calls/account/* /_calls/reset/* /_calls/sign_out /_calls/overview/list
   /_calls/session /_calls/history/page /_calls/scores/set /_calls/worksheets/one
-  /_calls/investigations/propose /_calls/investigations/withdraw
+  /_calls/investigations/propose /_calls/investigations/withdraw /_calls/finishing/finish
   """
 
 // `leavers` may use whatever is shared, which here is everything. So someone who has been disabled
@@ -162,4 +163,7 @@ fn use_its_plan(chief: TestClient, specialist: TestClient, id: Text, cell: Cell)
   chief.send(Server.investigations.cancel(id, Seen.of(approved)))
   suggested: List<Text> = [specialist.send(proposing)]
   chief.send(Server.budget.approve_suggestion(id, Seen.of(suggested), march(31)))
+  sheet = specialist.send(Server.worksheets.one(id))
+  ranges = sheet.plan.open[0].ranges(sheet.figures)
+  _ = specialist.send(Server.finishing.finish(id, suggested[0], Edit.of(ranges, ranges), "Cheap"))
 }

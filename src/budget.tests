@@ -6,7 +6,6 @@ import ./investigations { cancelling, open_one, plan_of, planning_team, withdraw
 import ./main { play }
 import ./people { invited }
 import ./scores { Team }
-import ./worksheets
 
 with scenarios
 

@@ -2,7 +2,7 @@
 // after what it's about has been renamed or removed.
 import time
 import ../share/figures { Criterion, Estimate, Figures }
-import ../share/plan { Outline }
+import ../share/plan { Finished, Outline }
 import ../share/standings
 
 pub data Rescore { option: Text, criterion: Text, was: Estimate?, now: Estimate }
@@ -23,6 +23,7 @@ pub type Change =
   | cancelled(outline: Outline)
   | budget_set(was: Int, now: Int)
   | approved(outlines: List<Outline>, due: time.Date)
+  | finished(finished: Finished)
 
 // `ruled_out` and `brought_back` name the options whose standing this change decided.
 // `cancelled` has the investigations that went with an option or a criterion that it removed.

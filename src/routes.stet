@@ -7,6 +7,7 @@ import ./budget
 import ./choice
 import ./criteria
 import ./example
+import ./finishing
 import ./history
 import ./investigations
 import ./options
@@ -32,6 +33,7 @@ pub fn add(edit router: backend.Router) {
   choice.add_routes(edit router)
   criteria.add_routes(edit router)
   example.add_routes(edit router)
+  finishing.add_routes(edit router)
   history.add_routes(edit router)
   investigations.add_routes(edit router)
   options.add_routes(edit router)

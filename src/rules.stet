@@ -69,12 +69,32 @@ fn goes_on_as(was: Investigation, now: Investigation) -> Bool {
     and (was.due is none or now.due == was.due)
 }
 
-// Whether each open investigation is still there, unless it's the user's own proposal.
+// Whether each open investigation is still there, unless it's the user's own, and either was
+// a proposal or is now finished.
 pub fn closes_only_own(before: Worksheet?, after: Worksheet?, user_id: Str) -> Bool {
   (some(was), some(now)) = (before, after) else return true
   was.plan.open.all(it => {
-    now.plan.open.has(it) or (is_assigned(was, it.criterion_id, user_id) and it.due is none)
+    now.plan.open.has(it)
+      or (is_assigned(was, it.criterion_id, user_id)
+        and (it.due is none or now.plan.finished.last()?.id == it.id))
   })
+}
+
+// Whether the finished investigations are as they were, apart from at most one more. That one is in
+// the user's name, and has the days of an approved one on a criterion of hers.
+pub fn finishes_fairly(before: Worksheet?, after: Worksheet?, user_id: Str) -> Bool {
+  now = after else return true
+  was = before else return now.plan.finished.is_empty()
+  if now.plan.finished == was.plan.finished { return true }
+  added = now.plan.finished.last() else return false
+  now.plan.finished[..now.plan.finished.size - 1] == was.plan.finished
+    and added.finisher_id == user_id
+    and was.plan.open.any(it => {
+      it.id == added.id
+        and it.due is not none
+        and it.days == added.outline.days
+        and is_assigned(was, it.criterion_id, user_id)
+    })
 }
 
 // Whether any decision is the user's own, is a real choice of an option that could win, and

@@ -99,6 +99,16 @@ pub State is saved_state.Stored {
     )
     proved require kept_own_investigations
 
+    fair_finish = worksheets.all_changes(before.worksheets, (_, was, now) => {
+      rules.finishes_fairly(was, now, tx.user_id)
+    })
+
+    kept_fair_finish = tx.keeps_rule(
+      "its specialist finishes an investigation, which then never changes",
+      fair_finish,
+    )
+    proved require kept_fair_finish
+
     fair_choice = worksheets.all_changes(before.worksheets, (_, was, now) => {
       rules.decides_fairly(was, now, tx.user_id)
     })

@@ -1,7 +1,7 @@
 // These tests break each rule in `State.rules` on purpose. The mutations never do, so nothing else
 // would notice if a rule were weakened or removed.
 import ../share/figures { Cell, Criterion, Estimate, Figures, Option, Score, figures_of }
-import ../share/plan { Investigation, Plan, proposal }
+import ../share/plan { Finished, Investigation, Plan, proposal }
 import ./worksheet { Decision, Topic }
 
 // Cost is Ann's to score, and Range is Bo's. LTE is unscored, and Wi-Fi is ruled out.
@@ -330,4 +330,47 @@ test "an open investigation covers scores that exist, and that no other covers" 
   expect not may_replan("ann", it => it.plan.open.push(proposal("New", "Cost", option_ids, 1)))
   expect may_replan("bo", it => it.plan.open.push(proposal("New", "Range", ["LoRa"], 1)))
   expect not may_replan("chief", it => _ = it.figures.options.swap_remove("LTE"))
+}
+
+fn finish(edit sheet: Worksheet, at: Int, finisher_id: Str) {
+  it = sheet.plan.open.remove(at)
+  sheet.plan.finished.push(Finished {
+    id: it.id,
+    outline: it.outline(sheet.figures),
+    finding: "It held up.",
+    before: it.ranges(sheet.figures),
+    after: it.ranges(sheet.figures),
+    finisher_id,
+    made: Moment.epoch(),
+  })
+}
+
+test "only its specialist finishes an investigation, in her own name, and only an approved one" {
+  (user_id, finisher_id, at) = (each("ann", "bo", "chief"), each("ann", "bo", "chief"), each(0, 1))
+  expect may_replan(user_id, it => finish(edit it, at, finisher_id))
+    == (user_id == "ann" and finisher_id == "ann" and at == 1)
+}
+
+test "finishing gives back no days" {
+  expect not may_replan("ann", it => {
+    finish(edit it, 1, "ann")
+    it.plan.finished[0].outline.days = 1
+  })
+}
+
+test "a finished investigation is never changed or removed, and its days still count" {
+  var was = Worksheet { ..open_sheet(), plan: ann_s_plan() }
+  finish(edit was, 1, "ann")
+  var now = copy was
+  change = each("nothing", "finding", "removed", "budget")
+  match change {
+    "finding" => now.plan.finished[0].finding = "It fell over."
+    "removed" => now.plan.finished.clear()
+    "budget" => now.plan.budget = 3
+    else => {}
+  }
+
+  expect is_allowed(each("ann", "chief"), plan: was.plan, db => db.worksheets.put("1", now))
+    == (change == "nothing")
+  expect not rules.finishes_fairly(none, was, "chief")
 }

@@ -38,6 +38,10 @@ pub view EventRow(sheet: Sheet, entry: Entry) {
           and rescore.now.evidence != (rescore.was?.evidence else "") {
         <small class="prose">{rescore.now.evidence}</small>
       }
+      if entry.change is :finished(finished) {
+        <small class="prose">{finished.finding}</small>
+        for i, line in wording.results(finished) key i { <small>{line}</small> }
+      }
       for i, outline in entry.cancelled key i {
         <small>"This cancelled {wording.investigation(outline)}."</small>
       }
@@ -67,6 +71,7 @@ fn describe(sheet: Sheet, change: Change) -> Text {
     :budget_set(was, now) => "changed the budget from {wording.days(was)} to {wording.days(now)}"
     :approved(outlines, due) =>
       "approved {wording.all_of(outlines.map(wording.investigation))}, due {locale.date(due)}"
+    :finished(finished) => "finished {wording.investigation(finished.outline)}"
   }
 }
 

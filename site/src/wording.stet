@@ -1,6 +1,6 @@
 // Names and figures, as the screens write them.
 import ../../share/figures { Cell, Figures }
-import ../../share/plan { Outline }
+import ../../share/plan { Finished, Outline }
 import ../../src/worksheets { Sheet }
 
 // The name of a criterion's specialist or a score's author.
@@ -34,4 +34,13 @@ pub fn covered(outline: Outline) -> Text { "{outline.criterion} for {all_of(outl
 // Gives "“Get quotes” (Cost for LoRa and LTE, 5 days)".
 pub fn investigation(outline: Outline) -> Text {
   "“{outline.work}” ({covered(outline)}, {days(outline.days)})"
+}
+
+// Gives "LoRa: 3–8 before, 6–7 after" for each score that it covered.
+pub fn results(finished: Finished) -> List<Text> {
+  Finished { outline, before, after, .. } = finished
+  List.filled_by(outline.options.size, i => {
+    (was, now) = (range(before[i].low, before[i].high), range(after[i].low, after[i].high))
+    "{outline.options[i]}: {was} before, {now} after"
+  })
 }

@@ -1,0 +1,49 @@
+// Finishing an approved investigation, which only its criterion's specialist does.
+import calls { Edit }
+import server/backend { Tx }
+import ../share/figures { Cell, Estimate, Figures, Score }
+import ../share/plan { Brief, Finished, Range }
+import ./access
+import ./history
+import ./state { State }
+
+// `change` has a range for each score that it covers, in the investigation's order. Like any score,
+// they're refused if one has changed since she saw it.
+export mutation finish(
+  edit db: State,
+  edit tx: Tx,
+  sheet_id: Text,
+  id: Text,
+  change: Edit<List<Range>>,
+  finding: Brief,
+) -> List<Range> {
+  var (sheet, at) = access.own_investigation(db, tx, sheet_id, id)
+  investigation = sheet.plan.open.remove(at)
+  if not investigation.is_approved() {
+    fail calls.forbidden("That has to be approved before it can be finished.")
+  }
+
+  before = investigation.ranges(sheet.figures)
+  after = change.over(before)
+  if after.map(it => it.option_id) != investigation.option_ids {
+    fail calls.invalid("Give one range for each score that it covers.")
+  }
+
+  rescore(edit sheet.figures, investigation.criterion_id, after, tx.user_id, tx.now)
+  outline = investigation.outline(sheet.figures)
+  finished = Finished { id, outline, finding, before, after, finisher_id: tx.user_id, made: tx.now }
+  sheet.plan.finished.push(finished)
+  history.save(edit db, edit tx, sheet_id, sheet, :finished(finished))
+  after
+}
+
+// As in scores.set, a score that comes out just as it was isn't taken over.
+fn rescore(edit figures: Figures, criterion_id: Str, ranges: [Range], user_id: Str, now: Moment) {
+  for range in ranges {
+    cell = Cell { option_id: range.option_id, criterion_id }
+    estimate = Estimate { ..figures.estimate(cell), low: range.low, high: range.high }
+    if figures.scores.get(cell)?.estimate != estimate {
+      figures.scores[cell] = Score { estimate, scorer_id: user_id, given: now }
+    }
+  }
+}

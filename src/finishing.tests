@@ -1,0 +1,169 @@
+import calls { ExportCall }
+import tasks
+import test_tabs { css }
+import server/scenarios { kill, start }
+import ../share/figures { Option }
+import ../share/standings
+import ../share/suggestion { suggest }
+import ../share/worth { Stakes }
+import ./budget { approving, budgeting, team_with }
+import ./investigations {
+  cancelling, hand_over, open_names, open_one, plan_of, proposing, remove_criterion, remove_option,
+}
+import ./main { play }
+import ./people { id_of }
+import ./scores { Team }
+import ./options
+
+with scenarios
+
+// The call that finishes it with these ranges, on the scores as they are now.
+pub fn finishing(team: Team, work: Str, results: [(Int, Int)]) -> ExportCall<List<Range>> {
+  investigation = open_one(team, work)
+  after = List.filled_by(results.size, i => Range {
+    option_id: investigation.option_ids[i],
+    low: results[i].0,
+    high: results[i].1,
+  })
+
+  change = Edit.of(investigation.ranges(team.figures()), after)
+  Server.finishing.finish(team.sheet_id, investigation.id, change, "It held up.")
+}
+
+fn totals_of(team: Team) -> List<Text> {
+  standings.totals(team.figures()).values().map(it => "{it.worst}-{it.best}")
+}
+
+test "finishing saves the scores and keeps its days, whatever is then removed" with test_tabs {
+  play(() => {
+    team = team_with(16, ["Power cuts", "Quotes"])
+    expect team.ann.send(finishing(team, "Field trial", [(3, 3)])) fails e
+      and e.message == "That has to be approved before it can be finished."
+    call = finishing(team, "Power cuts", [(8, 8)])
+    _ = team.ann.send(call)
+    expect team.ann.send(call) fails e and e.kind is :not_found
+    expect totals_of(team) == ["290-410", "360-420", "160-310"]
+
+    tab = team.bo.open_tab(team.address("history"))
+    expect tab.texts(css(".history li:first-child :is(p, small, .badge)")) == [
+      "Ann finished “Power cuts” (Recovery for Delta, 6 days).",
+      "It held up.",
+      "Delta: 3–8 before, 8 after",
+      "Ruled out USB",
+    ]
+
+    (plan, stakes) = (plan_of(team), Stakes(team.figures()))
+    expect plan.open.map(it => stakes.worth(it)) == [60, 0]
+    expect plan.days_left() == 5 and suggest(plan, stakes).proposals.is_empty()
+    remove_option(team, "USB")
+    expect open_names(team) == ["Quotes"] and plan_of(team).days_used() == 11
+    expect open_one(team, "Quotes").outline(team.figures()).options == ["Delta"]
+    remove_criterion(team, "Cost")
+    expect open_names(team).is_empty() and plan_of(team).days_used() == 6
+
+    remove_option(team, "Delta")
+    remove_criterion(team, "Recovery")
+    kill()
+    start([])
+    expect plan_of(team).finished == plan.finished
+    expect team.chief.send(budgeting(team, 5)) fails e and e.message.contains("1 day short")
+  })
+}
+
+test "all of its scores are saved or none, and only by whoever has the criterion now" {
+  play(() => {
+    team = team_with(5, ["Quotes"])
+    (before, call) = (team.figures().scores, finishing(team, "Quotes", [(7, 8), (6, 6)]))
+    backward = call.body.replace(`"low":6,"high":6`, `"low":6,"high":5`)
+    expect team.bo.post(call.path, backward).status() == 400
+    expect team.bo.send(finishing(team, "Quotes", [(7, 8)])) fails e
+      and e.message == "Give one range for each score that it covers."
+    for other in [copy team.ann, copy team.chief] { expect other.post_call(call).status() == 403 }
+
+    hand_over(team, "Cost", "Ann")
+    expect team.bo.send(call) fails e and e.kind is :forbidden
+    expect team.figures().scores == before
+    _ = team.ann.send(call)
+    expect totals_of(team) == ["290-410", "230-400", "180-270"]
+    expect standings.is_ruled_out(
+      standings.totals(team.figures()),
+      team.cell("USB", "Cost").option_id,
+    )
+    for option in ["Delta", "USB"] {
+      expect team.figures().scores[team.cell(option, "Cost")].scorer_id == id_of(team.chief, "Ann")
+    }
+  })
+}
+
+test "it can't give a score that it doesn't cover" {
+  play(() => {
+    team = team_with(5, ["Quotes"])
+    quotes = open_one(team, "Quotes")
+    was = quotes.ranges(team.figures())
+    slots = Range { option_id: team.cell("Slots", "Cost").option_id, low: 0, high: 0 }
+    for now in [was + [copy slots], [copy was[0], copy slots], [copy was[0], copy was[0]]] {
+      call = Server.finishing.finish(team.sheet_id, quotes.id, Edit.of(was, now), "Done")
+      expect team.bo.post_call(call).status() == 400
+    }
+  })
+}
+
+test "scoring in the usual way finishes nothing, and a late finish doesn't undo it" {
+  play(() => {
+    team = team_with(6, ["Power cuts"])
+    late = finishing(team, "Power cuts", [(8, 8)])
+    _ = team.ann.send(team.scoring("Delta", "Recovery", 4, 5))
+    expect team.ann.send(late) fails e and e.code == "changed_elsewhere"
+    expect open_one(team, "Power cuts").is_approved() and plan_of(team).finished.is_empty()
+
+    _ = team.ann.send(finishing(team, "Power cuts", [(1, 9)]))
+    Finished { before, after, .. } = copy plan_of(team).finished[0]
+    expect (before + after).map(it => "{it.low}-{it.high}") == ["4-5", "1-9"]
+  })
+}
+
+test "a score keeps its notes, one that's unchanged keeps its scorer, and a blank is given" {
+  play(() => {
+    team = team_with(1)
+    _ = team.chief.send(Server.options.add(team.sheet_id, Option { name: "Radio" }))
+    (slots, radio) = (team.cell("Slots", "Cost"), team.cell("Radio", "Cost"))
+    noted = Estimate { low: 4, high: 7, evidence: "A quote", next_step: "Another" }
+    _ = team.bo.send(
+      Server.scores.set(team.sheet_id, slots, Edit.of(Estimate { low: 4, high: 7 }, noted))
+    )
+    _ = team.bo.send(proposing(team, "Ask", "Cost", ["Slots", "Radio"], 1))
+    team.chief.send(approving(team, "Ask"))
+    hand_over(team, "Cost", "Ann")
+    (high, scorer) = each((7, "Bob"), (6, "Ann"))
+    _ = team.ann.send(finishing(team, "Ask", [(4, high), (0, 10)]))
+    scores = team.figures().scores
+    expect scores[slots].estimate == Estimate { ..noted, high }
+    expect scores[slots].scorer_id == id_of(team.chief, scorer) and scores.has(radio)
+  })
+}
+
+test "of a finish and a cancellation that race, exactly one is saved" {
+  play(() => {
+    team = team_with(6, ["Power cuts"])
+    (finish, cancel) = (finishing(team, "Power cuts", [(8, 8)]), cancelling(team, "Power cuts"))
+    is_saved = simulate(only: [], () => tasks.map_index(2, i => {
+      reply = if i == 0 { team.ann.post_call(finish) } else { team.chief.post_call(cancel) }
+      reply.status() < 300
+    }))
+
+    expect is_saved[0] != is_saved[1]
+    expect (plan_of(team).days_used(), totals_of(team)[1])
+      == if is_saved[0] { (6, Text("360-420")) } else { (0, Text("210-420")) }
+  })
+}
+
+test "a finish that's sent again is saved once, even if the server crashes or its disk fails" {
+  play(() => {
+    team = team_with(5, ["Quotes"])
+    same_call = team.bo.with_header("idempotency-key", "once")
+    finish = finishing(team, "Quotes", [(7, 8), (6, 6)])
+    _ = simulate(() => same_call.post_call(finish))
+    _ = same_call.send(finish)
+    expect plan_of(team).finished.size == 1 and totals_of(team)[1..] == ["230-400", "180-270"]
+  })
+}
