@@ -96,6 +96,7 @@ const only_for_chiefs = """
   /_calls/* except /_calls/account/* /_calls/reset/* /_calls/sign_out /_calls/overview/list
   /_calls/session /_calls/history/page /_calls/scores/set /_calls/worksheets/one
   /_calls/investigations/propose /_calls/investigations/withdraw /_calls/finishing/finish
+  /_calls/investigations/today
   """
 
 // `leavers` may use whatever is shared, which here is everything. So someone who has been disabled

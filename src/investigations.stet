@@ -1,6 +1,7 @@
 // Proposing an investigation, and withdrawing or cancelling one.
 import calls { Seen }
-import server/backend { Tx }
+import time
+import server/backend { Now, Tx, User }
 import ../share/figures { Cell }
 import ../share/plan { Brief, Days, Investigation }
 import ./access
@@ -49,3 +50,7 @@ export mutation cancel(edit db: State, edit tx: Tx, sheet_id: Text, seen: Seen<I
   seen.check_unchanged(cancelled)
   history.save(edit db, edit tx, sheet_id, sheet, :cancelled(cancelled.outline(sheet.figures)))
 }
+
+// The day in UTC, which says what's overdue. It's a query of its own, since one that takes the time
+// is run again every few seconds for each page that shows it.
+export query today(_user: User, now: Now) -> time.Date { time.date(now) }

@@ -28,6 +28,11 @@ pub fn all_of(names: [Text]) -> Text {
   "{names[..names.size - 1].join(", ")} and {names[names.size - 1]}"
 }
 
+// Names these options, or says "Nothing" if there are none.
+pub fn options(figures: Figures, ids: [Text]) -> Text {
+  if ids.is_empty() { "Nothing" } else { all_of(ids.map(id => figures.option_name(id))) }
+}
+
 // Gives "Cost for LoRa and LTE".
 pub fn covered(outline: Outline) -> Text { "{outline.criterion} for {all_of(outline.options)}" }
 

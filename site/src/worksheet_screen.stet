@@ -6,6 +6,7 @@ import ../../share/figures { Cell }
 import ../../src/worksheets { Sheet }
 import ./decision_card { DecisionCard }
 import ./history_tab { HistoryTab }
+import ./investigations_tab { InvestigationsTab }
 import ./layout { Field, FormButtons, FormDialog, Shell, TextArea }
 import ./score_dialog { ScoreDialog }
 import ./scores_tab { Reminder, ScoresTab }
@@ -13,12 +14,13 @@ import ./setup_tab { SetupTab }
 import ./standings_tab { StandingsTab }
 import ./what_if_tab { WhatIfTab }
 
-table Tab   | title: Str {
-  standings | "Standings"
-  scores    | "Scores"
-  what_if   | "What if"
-  setup     | "Setup"
-  history   | "History"
+table Tab        | title: Str {
+  standings      | "Standings"
+  scores         | "Scores"
+  what_if        | "What if"
+  investigations | "Investigations"
+  setup          | "Setup"
+  history        | "History"
 }
 
 view WorksheetScreen(id: Text, edit tab: Tab = :standings) at "/worksheets/{id}" in Shell {
@@ -43,6 +45,7 @@ view WorksheetScreen(id: Text, edit tab: Tab = :standings) at "/worksheets/{id}"
       :standings => <StandingsTab sheet={@sheet} on.open={@open_cell = value}/>
       :scores => <ScoresTab sheet={@sheet} on.open={@open_cell = value}/>
       :what_if => <WhatIfTab figures={@sheet.figures}/>
+      :investigations => <InvestigationsTab sheet={@sheet}/>
       :history => <HistoryTab sheet={@sheet}/>
       :setup => <SetupTab sheet={@sheet}/>
     }
