@@ -1,8 +1,8 @@
 // What the Investigations tab shows, compared with answers that were worked out by hand.
 import test_tabs { BrowserTab, css }
 import server/scenarios { becomes_true, wait }
-import ./budget { approving, march, team_with }
-import ./investigations { hand_over, open_names, planning_team }
+import ./budget { approved_names, approving, march, team_with }
+import ./investigations { hand_over, open_names, planning_team, withdrawing }
 import ./main { play }
 import ./scores { new_team }
 
@@ -19,7 +19,7 @@ test "everyone sees each investigation's worth and what it could rule out, and h
     (client, buttons) = each(
       (copy team.ann, "Withdraw||Withdraw"),
       (copy team.bo, "|Withdraw|"),
-      (copy team.chief, "Cancel|Cancel|Cancel"),
+      (copy team.chief, "Approve Cancel|Approve Cancel|Approve Cancel"),
     )
     tab = client.open_tab(team.address("investigations"))
     expect column(tab, 1, "strong") == ["Power cuts", "Quotes", "Field trial"]
@@ -30,6 +30,7 @@ test "everyone sees each investigation's worth and what it could rule out, and h
     expect column(tab, 5) == ["Proposed", "Proposed", "Proposed"]
     expect column(tab, 6).join("|") == buttons
     expect tab.is_visible("Propose an investigation") == buttons.contains("Withdraw")
+    expect tab.is_visible("Set the budget") == buttons.contains("Approve")
   })
 }
 
@@ -77,5 +78,92 @@ test "a worksheet starts with no investigations" {
   play(() => {
     team = new_team()
     expect team.ann.open_tab(team.address("investigations")).is_visible("There are none.")
+  })
+}
+
+fn set_budget(tab: BrowserTab, days: Int) {
+  tab.click("Set the budget")
+  tab.type("Days", "{days}")
+  tab.click("Save")
+}
+
+// Gives the suggestion's days and worth, what's in it, and what it could rule out.
+fn suggestion_in(tab: BrowserTab) -> Text {
+  parts = tab.texts(css(".suggestion :is(h3, li, .losers)"))
+  parts
+    .map(it => Text(it.cut_text(" (").0))
+    .join(" | ")
+    .replace("With what's already approved, this ", "")
+}
+
+test "the suggestion follows the budget, and counts what's approved in what it could rule out" {
+  play(() => {
+    team = planning_team()
+    (chief, bob) = (
+      team.chief.open_tab(team.address("investigations")),
+      team.bo.open_tab(team.address("investigations")),
+    )
+    set_budget(chief, 4)
+    expect chief.is_visible("Nothing is suggested for the 4 days left.")
+    for (budget, expected) in [
+      (6, "6 days, worth 150 | “Power cuts” | could rule out: Delta and USB."),
+      (10, "10 days, worth 210 | “Quotes” | “Field trial” | could rule out: USB."),
+      (11, "11 days, worth 270 | “Power cuts” | “Quotes” | could rule out: Slots, Delta and USB."),
+    ] {
+      set_budget(chief, budget)
+      expect suggestion_in(chief) == expected
+      expect becomes_true(5s, () => suggestion_in(bob) == expected)
+    }
+
+    expect not bob.is_visible("Approve the suggestion")
+    chief.click("Approve Power cuts")
+    chief.type("Due date", "2027-02-28")
+    chief.click("Approve")
+    expect chief.has_text(css("dialog"), "Pick today or a later day.")
+    chief.type("Due date", "2027-03-01")
+    chief.click("Approve")
+    expect chief.texts(css(".budget dd")) == ["11 days", "6 days", "5 days"]
+    expect suggestion_in(chief)
+      == "5 days, worth 120 | “Quotes” | could rule out: Slots, Delta and USB."
+  })
+}
+
+test "an approval or a budget that would leave too few days says how many" {
+  play(() => {
+    team = team_with(10, ["Power cuts"])
+    tab = team.chief.open_tab(team.address("investigations"))
+    tab.click("Approve Quotes")
+    tab.type("Due date", "2027-03-05")
+    tab.click("Approve")
+    expect tab.has_text(css("dialog"), "That would leave the budget 1 day short.")
+    tab.click(css("dialog button", text: "Cancel"))
+    set_budget(tab, 4)
+    expect tab.has_text(css("dialog"), "That would leave the budget 2 days short.")
+  })
+}
+
+test "a suggestion that changes before her approval arrives is shown to her, and not approved" {
+  play(() => {
+    team = team_with(11)
+    tab = team.chief.open_tab(team.address("investigations"))
+    tab.type("Due date for all", "2027-03-05")
+    if each("on its way", "under her eyes") == "on its way" {
+      tab.set_network(:late_request(3s))
+      tab.click("Approve the suggestion")
+      team.bo.send(withdrawing(team, "Quotes"))
+      tab.set_network(:ok)
+      wait(15s)
+    } else {
+      team.bo.send(withdrawing(team, "Quotes"))
+      wait(5s)
+      tab.click("Approve the suggestion")
+    }
+
+    expect tab.has_text(css(".suggestion form"), "changed since")
+      and approved_names(team).is_empty()
+    expect suggestion_in(tab).starts_with("11 days, worth 240 | “Power cuts” | “Field trial” |")
+    tab.click("Approve the suggestion")
+    expect column(tab, 5, "small") == ["Due Mar 5, 2027", "Due Mar 5, 2027"]
+    expect tab.is_visible("Nothing is suggested for the 0 days left.")
   })
 }

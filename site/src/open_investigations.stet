@@ -8,6 +8,7 @@ import ../../share/plan { Investigation }
 import ../../share/worth { Stakes }
 import ../../src/investigations
 import ../../src/worksheets { Sheet }
+import ./approving { ApprovalDialog }
 import ./investigation_status { Status }
 import ./proposal_dialog { ProposalDialog }
 import ./wording
@@ -37,6 +38,7 @@ pub view OpenInvestigations(sheet: Sheet) {
   )
   live title = if sheet.decision is none { "Open investigations" } else { "Left unfinished" }
   var is_proposing = false
+  var approving_id: Text? = none
 
   <section class="stack">
     <header class="row">
@@ -57,7 +59,11 @@ pub view OpenInvestigations(sheet: Sheet) {
           "investigation.work" => <Title sheet={sheet} investigation={it}/>
           "losers" => "{wording.options(sheet.figures, @stakes.could_rule_out([copy it]))}"
           "status" => <Status due={it.due} is_frozen={sheet.decision is not none}/>
-          "actions" => <Buttons sheet={sheet} investigation={it}/>
+          "actions" => <Buttons
+            sheet={sheet}
+            investigation={it}
+            on.approve={@approving_id = it.id}
+          />
           else => "{@table.cell_text(row, field)}"
         }
       }
@@ -66,6 +72,9 @@ pub view OpenInvestigations(sheet: Sheet) {
   </section>
   if @is_proposing {
     <ProposalDialog sheet={sheet} on.close={@is_proposing = false}/>
+  }
+  if sheet.plan.open.first_where(it => it.id == @approving_id) is some(proposal) {
+    <ApprovalDialog sheet={sheet} proposal={proposal} on.close={@approving_id = none}/>
   }
 }
 
@@ -78,11 +87,16 @@ view Title(sheet: Sheet, investigation: Investigation) {
   </small>
 }
 
-view Buttons(sheet: Sheet, investigation: Investigation) {
+view Buttons(sheet: Sheet, investigation: Investigation, on.approve) {
   live decision = calls.deciding_on(investigation)
   live is_mine = sheet.my_criteria.has(investigation.criterion_id)
 
   <span class="row-buttons">
+    if sheet.may_lead and not investigation.is_approved() {
+      <button class="small" aria-label="Approve {investigation.work}" on.click={on.approve()}>
+        "Approve"
+      </button>
+    }
     if sheet.may_lead {
       <button
         class="ghost small"
