@@ -2,7 +2,9 @@
 import test_tabs { BrowserTab, css }
 import server/scenarios { becomes_true, wait }
 import ./budget { approved_names, approving, march, team_with }
-import ./investigations { hand_over, open_names, planning_team, withdrawing }
+import ./investigations {
+  hand_over, open_names, planning_team, remove_criterion, remove_option, withdrawing,
+}
 import ./main { play }
 import ./scores { new_team }
 
@@ -165,5 +167,60 @@ test "a suggestion that changes before her approval arrives is shown to her, and
     tab.click("Approve the suggestion")
     expect column(tab, 5, "small") == ["Due Mar 5, 2027", "Due Mar 5, 2027"]
     expect tab.is_visible("Nothing is suggested for the 0 days left.")
+  })
+}
+
+test "a specialist finishes hers, which stays readable after its criterion and options have gone" {
+  play(() => {
+    team = team_with(5, ["Quotes"])
+    expect not team.ann.open_tab(team.address("investigations")).is_visible("Finish Quotes")
+    (before, tab) = (team.figures(), team.bo.open_tab(team.address("investigations")))
+    tab.click("Finish Quotes")
+    expect (tab.value("Low for Delta"), tab.value("High for USB")) == ("6", "8")
+    for (label, text) in [
+      ("Finding", "Both came in."),
+      ("Low for Delta", "7"),
+      ("High for Delta", "8"),
+      ("Low for USB", "6"),
+      ("High for USB", "5"),
+    ] {
+      tab.type(label, text)
+    }
+
+    tab.click("Save and finish")
+    expect tab.has_text(css("dialog"), "The low figure can't be above the high one.")
+    expect team.figures() == before
+    tab.type("High for USB", "6")
+    tab.click("Save and finish")
+    expect tab.count(css("dialog")) == 0
+      and column(tab, 1, "strong") == ["Power cuts", "Field trial"]
+
+    remove_option(team, "USB")
+    remove_criterion(team, "Cost")
+    tab.reload()
+    expect tab.texts(css(".finished td")) == [
+      "Quotes Cost · Bob, Mar 1, 2027",
+      "5",
+      "Both came in.",
+      "Delta: 6–9 before, 7–8 after USB: 5–8 before, 6 after",
+    ]
+    expect tab.texts(css(".budget dd")) == ["5 days", "5 days", "0 days"]
+  })
+}
+
+test "an option that's removed while she's finishing leaves her form, and the rest is saved" {
+  play(() => {
+    team = team_with(5, ["Quotes"])
+    tab = team.bo.open_tab(team.address("investigations"))
+    tab.click("Finish Quotes")
+    tab.type("Finding", "One came in.")
+    tab.type("Low for USB", "7")
+    if each(false, true) { tab.type("Low for Delta", "8") }
+    remove_option(team, "Delta")
+    wait(5s)
+    tab.click("Save and finish")
+    expect tab.has_text(css("dialog"), "changed since") and tab.count(css("dialog input")) == 2
+    tab.click("Save and finish")
+    expect tab.texts(css(".finished td:last-child")) == ["USB: 5–8 before, 7–8 after"]
   })
 }

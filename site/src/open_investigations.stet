@@ -9,6 +9,7 @@ import ../../share/worth { Stakes }
 import ../../src/investigations
 import ../../src/worksheets { Sheet }
 import ./approving { ApprovalDialog }
+import ./finish_dialog { FinishDialog }
 import ./investigation_status { Status }
 import ./proposal_dialog { ProposalDialog }
 import ./wording
@@ -39,6 +40,7 @@ pub view OpenInvestigations(sheet: Sheet) {
   live title = if sheet.decision is none { "Open investigations" } else { "Left unfinished" }
   var is_proposing = false
   var approving_id: Text? = none
+  var finishing_id: Text? = none
 
   <section class="stack">
     <header class="row">
@@ -63,6 +65,7 @@ pub view OpenInvestigations(sheet: Sheet) {
             sheet={sheet}
             investigation={it}
             on.approve={@approving_id = it.id}
+            on.finish={@finishing_id = it.id}
           />
           else => "{@table.cell_text(row, field)}"
         }
@@ -76,6 +79,9 @@ pub view OpenInvestigations(sheet: Sheet) {
   if sheet.plan.open.first_where(it => it.id == @approving_id) is some(proposal) {
     <ApprovalDialog sheet={sheet} proposal={proposal} on.close={@approving_id = none}/>
   }
+  if sheet.plan.open.first_where(it => it.id == @finishing_id) is some(approved) {
+    <FinishDialog sheet={sheet} investigation={approved} on.close={@finishing_id = none}/>
+  }
 }
 
 view Title(sheet: Sheet, investigation: Investigation) {
@@ -87,7 +93,7 @@ view Title(sheet: Sheet, investigation: Investigation) {
   </small>
 }
 
-view Buttons(sheet: Sheet, investigation: Investigation, on.approve) {
+view Buttons(sheet: Sheet, investigation: Investigation, on.approve, on.finish) {
   live decision = calls.deciding_on(investigation)
   live is_mine = sheet.my_criteria.has(investigation.criterion_id)
 
@@ -95,6 +101,11 @@ view Buttons(sheet: Sheet, investigation: Investigation, on.approve) {
     if sheet.may_lead and not investigation.is_approved() {
       <button class="small" aria-label="Approve {investigation.work}" on.click={on.approve()}>
         "Approve"
+      </button>
+    }
+    if @is_mine and investigation.is_approved() {
+      <button class="small" aria-label="Finish {investigation.work}" on.click={on.finish()}>
+        "Finish"
       </button>
     }
     if sheet.may_lead {
