@@ -1,9 +1,11 @@
 // What the Investigations tab shows, compared with answers that were worked out by hand.
+import calls { Edit }
 import test_tabs { BrowserTab, css }
 import server/scenarios { becomes_true, wait }
+import ../share/figures { Estimate }
 import ./budget { approved_names, approving, march, team_with }
 import ./investigations {
-  hand_over, open_names, planning_team, remove_criterion, remove_option, withdrawing,
+  hand_over, open_names, open_one, planning_team, remove_criterion, remove_option, withdrawing,
 }
 import ./main { play }
 import ./scores { new_team }
@@ -222,5 +224,50 @@ test "an option that's removed while she's finishing leaves her form, and the re
     expect tab.has_text(css("dialog"), "changed since") and tab.count(css("dialog input")) == 2
     tab.click("Save and finish")
     expect tab.texts(css(".finished td:last-child")) == ["USB: 5–8 before, 7–8 after"]
+  })
+}
+
+// ## In the ranking
+
+test "each row of the ranking shows its open investigation, or lets its specialist propose one" {
+  play(() => {
+    team = team_with(5, ["Quotes"])
+    slots = team.cell("Slots", "Recovery")
+    noted = Estimate { low: 7, high: 9, next_step: "Pull the plug" }
+    _ = team.ann.send(
+      Server.scores.set(team.sheet_id, slots, Edit.of(Estimate { low: 7, high: 9 }, noted))
+    )
+    tab = team.ann.open_tab(team.address("standings"))
+    expect tab.texts(css(".unknown button")) == [
+      "Recovery for Delta",
+      "Recovery for USB",
+      "Recovery for Slots",
+      "Cost for Slots",
+      "Cost for Delta",
+      "Cost for USB",
+    ]
+    quotes = "Quotes Approved Due Mar 8, 2027"
+    expect tab.texts(css(".planned"))
+      == ["Power cuts Proposed", "Field trial Proposed", "Propose", "None", quotes, quotes]
+
+    tab.click("Propose for Recovery for Slots")
+    expect tab.value("What you'll do") == "Pull the plug" and tab.is_checked("Slots, now 7–9")
+    tab.type("Days", "3")
+    tab.click("Propose")
+    expect tab.texts(css(".planned"))[2] == "Pull the plug Proposed"
+    expect open_one(team, "Pull the plug").ranges(team.figures()).map(it => it.low) == [7]
+  })
+}
+
+test "a proposal from one row doesn't begin with what was typed for another" {
+  play(() => {
+    team = planning_team()
+    hand_over(team, "Cost", "Ann")
+    tab = team.ann.open_tab(team.address("standings"))
+    tab.click("Propose for Recovery for Slots")
+    tab.type("What you'll do", "Pull the plug")
+    if each("cancel", "reload") == "cancel" { tab.click("Cancel") } else { tab.reload() }
+    tab.click("Propose for Cost for Slots")
+    expect tab.value("What you'll do") == "" and tab.is_checked("Slots, now 4–7")
   })
 }

@@ -1,5 +1,7 @@
 // The list of worksheets, with where each one stands.
+import time
 import server/backend { User }
+import ../share/plan { Outline }
 import ../share/standings { Total }
 import ../share/verdict { verdict }
 import ./access
@@ -7,6 +9,9 @@ import ./state { State }
 import ./worksheet { Worksheet }
 
 pub data Bar { key id: Text, name: Text, total: Total, is_out: Bool, is_chosen: Bool }
+
+// An approved investigation that's this user's to finish.
+pub data Assignment { id: Text, sheet_id: Text, question: Text, outline: Outline, due: time.Date }
 
 pub data Summary {
   key id: Text,
@@ -17,6 +22,7 @@ pub data Summary {
   started: Moment,
   decided: Moment?,
   my_blanks: Int,  // how many scores this user has yet to give
+  my_investigations: List<Assignment>,
 }
 
 // Gives the newest first.
@@ -25,7 +31,8 @@ export query list(user: User, db: State) -> List<Summary> {
 }
 
 fn summarize(user: User, id: Str, sheet: Worksheet) -> Summary {
-  Worksheet { topic, started, figures, decision, .. } = sheet
+  Worksheet { topic, started, figures, decision, plan } = sheet
+  my_criteria = access.criteria_to_score(user, sheet)
   totals = standings.totals(figures)
   chosen_id = decision?.option_id
   bars = standings.in_order(totals).map(option_id => Bar {
@@ -45,6 +52,16 @@ fn summarize(user: User, id: Str, sheet: Worksheet) -> Summary {
     full_points: standings.full_points(figures),
     started,
     decided: decision?.made,
-    my_blanks: figures.blanks(access.criteria_to_score(user, sheet)).size,
+    my_blanks: figures.blanks(my_criteria).size,
+    my_investigations: plan.open.filter(it => my_criteria.has(it.criterion_id)).filter_map(it => {
+      due = try it.due
+      some(Assignment {
+        id: it.id,
+        sheet_id: id,
+        question: topic.question,
+        outline: it.outline(figures),
+        due,
+      })
+    }),
   }
 }

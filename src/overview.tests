@@ -1,8 +1,12 @@
 import test_tabs { css }
-import server/scenarios { becomes_true }
+import server/scenarios { becomes_true, wait }
+import ./budget { approving, budgeting, march, team_with }
 import ./choice { choosing }
+import ./finishing { finishing }
+import ./investigations { hand_over, proposing }
 import ./main { play }
-import ./scores { new_team, scored_team }
+import ./scores { Team, new_team, scored_team }
+import ./worksheet { Topic }
 import ./worksheets { new_sheet }
 
 with scenarios, test_tabs
@@ -37,5 +41,35 @@ test "a card has its worksheet's standings, and moves down once that's decided" 
     tab.reload()
     expect tab.texts(css("[aria-label=Decided] hgroup p")) == ["We chose LoRa."]
     expect tab.texts(css(".chosen .name")) == ["LoRa"]
+  })
+}
+
+test "my approved investigations are listed from every open worksheet, soonest due first" {
+  play(() => {
+    team = team_with(16)
+    for (work, day) in [("Power cuts", 9), ("Quotes", 3), ("Field trial", 1)] {
+      team.chief.send(approving(team, work, march(day)))
+    }
+
+    _ = team.ann.send(proposing(team, "Only proposed", "Recovery", ["Slots"], 1))
+    copy_id = team.chief.send(Server.worksheets.start(Topic { question: "Still?" }, team.sheet_id))
+    other = Team { ..team, sheet_id: copy_id }
+    _ = other.chief.send(budgeting(other, 2))
+    _ = other.ann.send(proposing(other, "Again", "Recovery", ["Slots", "USB"], 2))
+    other.chief.send(approving(other, "Again", march(5)))
+    wait(24h)
+
+    (ann, bob, listed) = (team.ann.open_tab("/"), team.bo.open_tab("/"), css(".assignments a"))
+    expect ann.texts(listed) == ["Field trial", "Again", "Power cuts"]
+    expect ann.texts(css(".assignments .badge")) == ["Overdue", "Approved", "Approved"]
+    expect ann.has_text(css(".assignments"), "Recovery for Slots and USB · 2 days · Still?")
+    expect bob.texts(listed) == ["Quotes"] and team.chief.open_tab("/").count(listed) == 0
+
+    hand_over(team, "Cost", "Ann")
+    _ = team.ann.send(finishing(team, "Field trial", [(2, 3)]))
+    wait(5s)
+    expect ann.texts(listed) == ["Quotes", "Again", "Power cuts"] and bob.count(listed) == 0
+    ann.click("Quotes")
+    expect ann.is_visible("Finish Quotes")
   })
 }

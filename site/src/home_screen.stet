@@ -5,7 +5,9 @@ import ../../src/account
 import ../../src/example
 import ../../src/overview { Summary }
 import ../../src/worksheets
+import ./investigation_status { Status }
 import ./layout { Field, FormButtons, FormDialog, Shell, TextArea }
+import ./wording
 import ./worksheet_card { WorksheetCard }
 
 view Home() at "/" in Shell {
@@ -26,11 +28,34 @@ view Home() at "/" in Shell {
     }
   </header>
   if @summaries.is_empty() { <NoWorksheets is_chief={@me.is_chief}/> }
+  <MyInvestigations summaries={@summaries}/>
   <Cards title="Open" summaries={@summaries.filter(it => it.decided is none)}/>
   <Cards title="Decided" summaries={@summaries.filter(it => it.decided is not none)}/>
   if @is_starting {
     <StartDialog earlier={@summaries} on.close={@is_starting = false}/>
   }
+}
+
+view MyInvestigations(summaries: List<Summary>) {
+  live mine = summaries.flat_map(it => it.my_investigations).sorted_by(it => it.due)
+
+  if @mine.is_empty() { return }
+  <section class="stack">
+    <h2>"Your investigations"</h2>
+    <ul class="list assignments">
+      for it in @mine key "{it.sheet_id} {it.id}" {
+        <li>
+          <div>
+            <a href="/worksheets/{it.sheet_id}?tab=investigations">{it.outline.work}</a>
+            <small>
+              "{wording.covered(it.outline)} · {wording.days(it.outline.days)} · {it.question}"
+            </small>
+          </div>
+          <span class="deadline"><Status due={it.due}/></span>
+        </li>
+      }
+    </ul>
+  </section>
 }
 
 view Cards(title: Str, summaries: List<Summary>) {

@@ -5,17 +5,20 @@ import ../../src/worksheets { Sheet }
 import ./layout { Field, FormButtons, FormDialog, TextArea }
 import ./wording
 
-pub view ProposalDialog(sheet: Sheet, on.close) {
-  var criterion_id = sheet.my_criteria.first() else ""
+// With `start`, it begins with that score ticked, and its next step filled in.
+pub view ProposalDialog(sheet: Sheet, start: Cell? = none, on.close) {
+  var criterion_id = start?.criterion_id else sheet.my_criteria.first() else ""
+  live next_step = start.map(cell => sheet.figures.estimate(cell).next_step) else ""
 
   <FormDialog title="Propose an investigation" on.close={on.close()}>
+    // allow(unchecked-edit): it adds a proposal, and the next step is only a suggestion for it.
     <form
       on.submit={
         _ = await Server.investigations.propose(sheet.id, form)
         on.close()
       }
     >
-      <TextArea label="What you'll do" name="work" required autofocus/>
+      <TextArea label="What you'll do" name="work" value={@next_step} required autofocus/>
       <div class="field-pair">
         <div>
           <label>
@@ -36,7 +39,12 @@ pub view ProposalDialog(sheet: Sheet, on.close) {
           estimate = sheet.figures.estimate(cell)
           if sheet.plan.covering(cell) is none {
             <label>
-              <input type="checkbox" name="option_ids" value={option_id}/>
+              <input
+                type="checkbox"
+                name="option_ids"
+                value={option_id}
+                checked={option_id == start?.option_id}
+              />
               "{option.name}, now {wording.range(estimate.low, estimate.high)}"
             </label>
           } else {

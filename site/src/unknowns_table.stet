@@ -5,6 +5,8 @@ import ../../share/figures { Cell, Figures }
 import ../../share/standings { Totals }
 import ../../share/unknowns { TippingPoint, Unknown }
 import ../../src/worksheets { Sheet }
+import ./investigation_status { Status }
+import ./proposal_dialog { ProposalDialog }
 import ./range_bar { RangeBar }
 import ./wording
 
@@ -38,6 +40,7 @@ fn columns() -> List<data_table.Column> {
       cell_class: "wrap",
       has_data: false,
     ),
+    data_table.column("investigation", "Investigation", cell_class: "wrap", has_data: false),
     data_table.column("specialist", "Specialist", sortable: false, filter: true),
     data_table.column("option", "Option", sortable: false, filter: true, hidden: true),
   ]
@@ -45,6 +48,7 @@ fn columns() -> List<data_table.Column> {
 
 pub view UnknownsTable(sheet: Sheet, ranked: List<Unknown>, on.open: Cell) {
   var query = Query { page_size: 10 }
+  var proposing: Cell? = none
   live totals = standings.totals(sheet.figures)
   live widest = ranked.first()?.weighted_width() else 0
   live table = data_table.table(
@@ -74,11 +78,38 @@ pub view UnknownsTable(sheet: Sheet, ranked: List<Unknown>, on.open: Cell) {
           </div>
         }
         "tipping" => <Consequences figures={sheet.figures} totals={@totals} unknown={unknown}/>
+        "investigation" => <Planned
+          sheet={sheet}
+          cell={unknown.cell}
+          on.propose={@proposing = unknown.cell}
+        />
         else => "{@table.cell_text(row, field)}"
       }
     }
   </data_table.Table>
   if ranked.size > 10 { <data_table.Footer table={@table}/> }
+  if @proposing is some(cell) {
+    <ProposalDialog sheet={sheet} start={cell} on.close={@proposing = none}/>
+  }
+}
+
+view Planned(sheet: Sheet, cell: Cell, on.propose) {
+  <div class="planned">
+    if sheet.plan.covering(cell) is some(it) {
+      <div class="prose">{it.work}</div>
+      <Status due={it.due} is_frozen={sheet.decision is not none}/>
+    } else if sheet.my_criteria.has(cell.criterion_id) {
+      <button
+        class="small"
+        aria-label="Propose for {wording.cell(sheet.figures, cell)}"
+        on.click={on.propose()}
+      >
+        "Propose"
+      </button>
+    } else {
+      <span class="muted">"None"</span>
+    }
+  </div>
 }
 
 view Title(figures: Figures, row: Row, on.open) {
