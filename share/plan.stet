@@ -91,3 +91,12 @@ pub fn Plan.only_of_option(self, id: Str) -> List<Investigation> {
 pub fn Plan.of_criterion(self, id: Str) -> List<Investigation> {
   @open.filter(it => it.criterion_id == id)
 }
+
+// What's compared to tell whether a plan has changed since it was shown. Finished investigations
+// are never changed or removed, so their count stands for them. They could be too many to send
+// back.
+pub data Digest { budget: Budget = 0, open: List<Investigation> = [], finished_count: Int = 0 }
+
+pub fn Plan.digest(self) -> Digest {
+  Digest { budget: @budget, open: @open, finished_count: @finished.size }
+}

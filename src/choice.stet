@@ -23,6 +23,9 @@ export mutation make(
       and open.decision is none
       and open.topic == seen.value.topic
       and open.figures == seen.value.figures
+      and open.plan.budget == seen.value.plan.budget
+      and open.plan.open == seen.value.plan.open
+      and open.plan.finished.size == seen.value.plan.finished_count
       and open.figures.options.size >= 2
       and open.figures.criteria.size >= 1
       and open.figures.options.has(option_id)
@@ -33,15 +36,24 @@ export mutation make(
     db.worksheets.row(sheet_id) is some(frozen)
       and frozen.figures == seen.value.figures
       and frozen.topic == seen.value.topic
+      and frozen.plan.budget == seen.value.plan.budget
+      and frozen.plan.open == seen.value.plan.open
+      and frozen.plan.finished.size == seen.value.plan.finished_count
       and frozen.decision == Decision { option_id, reason, chief_id: tx.user_id, made: tx.now }
   }
 
   claim db.keeps_other_worksheets(old db, sheet_id)
 
   var sheet = access.worksheet_to_lead(db, tx, sheet_id)
+  changed = if sheet.plan.digest() == seen.value.plan {
+    "figures"
+  } else {
+    "budget or investigations"
+  }
+
   seen.check_unchanged(
     sheet.basis(),
-    message: "The figures have changed since you saw them, so nothing was frozen. Look them over, and choose again.",
+    message: "The {changed} have changed since you saw them, so nothing was frozen. Look them over, and choose again.",
   )
   if not sheet.figures.is_comparable() {
     fail calls.invalid("A choice needs at least two options and a criterion.")

@@ -4,6 +4,10 @@ import test_tabs { BrowserTab, css }
 import server/scenarios { becomes_true, kill, start, wait }
 import ../share/figures { Criterion, Option }
 import ./account { signed_in }
+import ./budget { approving, budgeting, march, team_with }
+import ./finishing { finishing }
+import ./investigation_screens { column }
+import ./investigations { cancelling, plan_of, proposing, withdrawing }
 import ./main { play }
 import ./scores { Team, scored_team }
 import ./worksheet { Topic }
@@ -15,11 +19,12 @@ with scenarios
 
 fn Team.sheet(self) -> Sheet { @chief.send(Server.worksheets.one(@sheet_id)) }
 
-// The call that chooses this option, on the figures as they are now.
+// The call that chooses this option, on the figures and the plan as they are now.
 pub fn choosing(team: Team, option: Str) -> ExportCall<()> {
-  Sheet { topic, figures, .. } = team.sheet()
+  Sheet { topic, figures, plan, .. } = team.sheet()
   option_id = team.cell(option, "Cost").option_id
-  Server.choice.make(team.sheet_id, Seen.of(Basis { topic, figures }), option_id, "It reaches.")
+  seen = Seen.of(Basis { topic, figures, plan: plan.digest() })
+  Server.choice.make(team.sheet_id, seen, option_id, "It reaches.")
 }
 
 test "a specialist can't make the choice, and nobody can choose an option that's ruled out" {
@@ -210,5 +215,100 @@ test "a specialist isn't offered the choice" with test_tabs {
     expect not tab.is_visible("Make the final choice")
     tab.visit("/worksheets/{team.sheet_id}/choose")
     expect tab.is_visible("Only the chief engineer can make the final choice.")
+  })
+}
+
+// ## With investigations
+
+test "a choice or a deletion is refused if the budget or an investigation has changed" {
+  play(() => {
+    team = team_with(11, ["Power cuts"])
+    (late, shown) = (choosing(team, "Slots"), team.sheet())
+    match each("budget", "propose", "withdraw", "approve", "cancel", "finish") {
+      "budget" => _ = team.chief.send(budgeting(team, 12))
+      "propose" => _ = team.ann.send(proposing(team, "Bench", "Recovery", ["Slots"], 1))
+      "withdraw" => team.bo.send(withdrawing(team, "Quotes"))
+      "approve" => team.chief.send(approving(team, "Quotes"))
+      "cancel" => team.chief.send(cancelling(team, "Power cuts"))
+      else => _ = team.ann.send(finishing(team, "Power cuts", [(3, 8)]))
+    }
+
+    expect team.figures() == shown.figures
+    expect team.chief.send(late) fails e
+      and e.message.starts_with("The budget or investigations have changed")
+    seen = Seen.of(Basis { topic: shown.topic, figures: shown.figures, plan: shown.plan.digest() })
+    expect team.chief.send(Server.worksheets.delete(team.sheet_id, seen)) fails e
+      and e.code == "changed_elsewhere"
+    team.chief.send(choosing(team, "Slots"))
+  })
+}
+
+test "one that's proposed, approved and finished unseen stops a choice, though no figure changed" {
+  play(() => {
+    team = team_with(1)
+    late = choosing(team, "Slots")
+    _ = team.ann.send(proposing(team, "Bench", "Recovery", ["Slots"], 1))
+    team.chief.send(approving(team, "Bench"))
+    _ = team.ann.send(finishing(team, "Bench", [(7, 9)]))
+    expect team.chief.send(late) fails e and e.code == "changed_elsewhere"
+  })
+}
+
+test "the choice shows the plan, is stopped by a change to it, and freezes it" with test_tabs {
+  play(() => {
+    team = team_with(6)
+    team.chief.send(approving(team, "Power cuts", march(1)))
+    wait(24h)
+    (chief, ann) = (team.choice_tab("Slots"), team.ann.open_tab("/"))
+    expect chief.texts(css(".budget dd")) == ["6 days", "6 days", "0 days"]
+    expect column(chief, 5, ".badge") == ["Overdue", "Proposed", "Proposed"]
+    expect not chief.is_visible("Set the budget") and not chief.is_visible("Cancel Quotes")
+    expect ann.is_visible("Power cuts")
+
+    team.ann.send(withdrawing(team, "Field trial"))
+    expect becomes_true(5s, () => column(chief, 1, "strong") == ["Power cuts", "Quotes"])
+    expect chief.texts(css(".history p"))
+      == ["Ann withdrew “Field trial” (Recovery for USB, 5 days)."]
+    chief.click("Choose and freeze")
+    expect chief.has_text(css("form"), "changed since") and team.sheet().decision is none
+    chief.click("Choose and freeze")
+    expect chief.is_visible("We chose Slots")
+    expect chief.texts(css(".planned .badge")) == ["Unfinished", "Unfinished", "Unfinished"]
+    chief.click("Investigations")
+    expect column(chief, 5, ".badge") == ["Unfinished", "Unfinished"]
+    expect not chief.screen().contains("Overdue") and not chief.is_visible("Suggestion")
+    expect becomes_true(5s, () => not ann.is_visible("Power cuts"))
+
+    for reply in [
+      team.ann.post_call(finishing(team, "Power cuts", [(8, 8)])),
+      team.ann.post_call(proposing(team, "Bench", "Recovery", ["Slots"], 1)),
+      team.bo.post_call(withdrawing(team, "Quotes")),
+      team.chief.post_call(cancelling(team, "Quotes")),
+      team.chief.post_call(approving(team, "Quotes")),
+      team.chief.post_call(
+        Server.budget.approve_suggestion(team.sheet_id, Seen.of(List<Text>()), march(9))
+      ),
+      team.chief.post_call(budgeting(team, 20)),
+    ] {
+      expect reply.contains("The final choice has been made, so this worksheet is frozen.")
+    }
+
+    copy_id = team.chief.send(Server.worksheets.start(Topic { question: "Still?" }, team.sheet_id))
+    copied = plan_of(Team { ..team, sheet_id: copy_id })
+    expect copied.budget == 0 and copied.open.is_empty() and copied.finished.is_empty()
+  })
+}
+
+test "a worksheet with a finished investigation shows it at the choice, and can be deleted"
+    with test_tabs {
+  play(() => {
+    team = team_with(6, ["Power cuts"])
+    _ = team.ann.send(finishing(team, "Power cuts", [(8, 8)]))
+    tab = team.choice_tab("Slots")
+    expect tab.texts(css(".finished td:last-child")) == ["Delta: 3–8 before, 8 after"]
+    tab.visit(team.address("setup"))
+    tab.click("Delete this worksheet")
+    tab.click("Delete")
+    expect tab.is_visible("There are no worksheets yet.")
   })
 }

@@ -1,7 +1,7 @@
 // A worksheet, which is one choice among designs.
 import calls
 import ../share/figures { Criterion, Figures, Option }
-import ../share/plan { Plan }
+import ../share/plan { Digest, Plan }
 
 pub type Question = Text
   where not it.is_blank() and it.char_count() <= 120, "Enter a question of up to 120 characters."
@@ -26,9 +26,11 @@ pub data Worksheet {
 
 // All that the chief engineer sees before she decides or deletes a worksheet. Her browser sends it
 // back to be compared, and it's never saved.
-pub data Basis { topic: Topic, figures: Figures }
+pub data Basis { topic: Topic, figures: Figures, plan: Digest = Digest {} }
 
-pub fn Worksheet.basis(self) -> Basis { Basis { topic: @topic, figures: @figures } }
+pub fn Worksheet.basis(self) -> Basis {
+  Basis { topic: @topic, figures: @figures, plan: @plan.digest() }
+}
 
 pub fn Worksheet.option(self, id: Str) -> Option {
   @figures.options.get(id) else fail calls.not_found("That option has been removed.")

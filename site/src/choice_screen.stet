@@ -1,4 +1,4 @@
-// Where the chief engineer makes her final choice. It shows all the figures that she'll freeze.
+// Where the chief engineer makes her final choice. It shows all that she'll freeze.
 import calls
 import icons { Icon }
 import router
@@ -10,8 +10,11 @@ import ../../src/choice
 import ../../src/history { Entry }
 import ../../src/worksheet { Basis }
 import ../../src/worksheets { Sheet }
+import ./budget_section { BudgetSection }
+import ./finished_investigations { FinishedInvestigations }
 import ./history_tab { EventRow }
 import ./layout { Shell, TextArea }
+import ./open_investigations { OpenInvestigations }
 import ./score_dialog { ScoreDialog }
 import ./score_grid { ScoreGrid }
 import ./totals_chart { TotalsChart }
@@ -40,7 +43,7 @@ view ChoiceScreen(id: Text) at "/worksheets/{id}/choose" in Shell {
   } else if not @sheet.figures.is_comparable() {
     <p class="empty">"A choice needs at least two options and a criterion."</p>
   } else {
-    <Review sheet={Sheet { ..@sheet, my_criteria: [] }}/>
+    <Review sheet={Sheet { ..@sheet, my_criteria: [], may_lead: false }}/>
     <ChoiceForm sheet={@sheet} news={@news}/>
   }
 }
@@ -53,14 +56,23 @@ view Review(sheet: Sheet) {
     <TotalsChart figures={sheet.figures}/>
     <ScoreGrid sheet={sheet} on.open={@open_cell = value}/>
   </section>
+  <BudgetSection sheet={sheet}/>
+  <OpenInvestigations sheet={sheet}/>
+  <FinishedInvestigations sheet={sheet}/>
   if @open_cell is some(cell) {
     <ScoreDialog sheet={sheet} cell={cell} on.move={@open_cell = value}/>
   }
 }
 
-// If the figures change while this is open, her next press is stopped, and `news` says why.
+// If the figures or the plan change while this is open, her next press is stopped, and `news` says
+// why.
 view ChoiceForm(sheet: Sheet, news: List<Entry>) {
-  live decision = calls.deciding_on(Basis { topic: sheet.topic, figures: sheet.figures })
+  live decision = calls.deciding_on(Basis {
+    topic: sheet.topic,
+    figures: sheet.figures,
+    plan: sheet.plan.digest(),
+  })
+
   live totals = standings.totals(sheet.figures)
   live unknown_count = unknowns.ranked(sheet.figures).size
 
@@ -100,7 +112,7 @@ view ChoiceForm(sheet: Sheet, news: List<Entry>) {
       </div>
     }
     <p class="muted">
-      "This freezes the figures above, exactly as they're shown. It can't be undone."
+      "This freezes the figures, the budget and the investigations above, exactly as they're shown. It can't be undone."
     </p>
     <footer>
       <button type="button" on.click={router.push("/worksheets/{sheet.id}")}>"Not yet"</button>

@@ -14,13 +14,17 @@ pub view SetupTab(sheet: Sheet) {
 }
 
 view DeleteButton(sheet: Sheet) {
-  live decision = calls.deciding_on(Basis { topic: sheet.topic, figures: sheet.figures })
+  live decision = calls.deciding_on(Basis {
+    topic: sheet.topic,
+    figures: sheet.figures,
+    plan: sheet.plan.digest(),
+  })
 
   <div>
     <button
       class="ghost danger"
       on.click={
-        detail = "Its scores and its history will go too. This can't be undone."
+        detail = "Its scores, its investigations and its history will go too. This can't be undone."
         if await dialog.confirm(
           "Delete this worksheet?",
           detail: detail,
