@@ -142,7 +142,7 @@ fn use_a_worksheet(name: Str, chief: TestClient, specialist: TestClient, special
 
   example_id = chief.send(Server.example.load())
   example = chief.send(Server.worksheets.one(example_id))
-  basis = Basis { topic: example.topic, figures: example.figures }
+  basis = Basis { topic: example.topic, figures: example.figures, plan: example.plan.digest() }
   chief.send(Server.choice.make(example_id, Seen.of(basis), "slots", "It's safest."))
 }
 

@@ -4,6 +4,7 @@ import server/backend { Tx }
 import ../share/figures {
   Cell, Criterion, Estimate, Figures, Mark, Name, Note, Option, Score, Weight,
 }
+import ../share/plan { Investigation, Plan }
 import ./access
 import ./history
 import ./soundness
@@ -14,10 +15,14 @@ import ./worksheet { Topic, Worksheet }
 export mutation load(edit db: State, edit tx: Tx) -> Text {
   access.check_is_chief(tx)
   figures = figures_by(tx.user_id, tx.now)
+  plan = Plan { budget: 10, open: proposals() }
 
   // A proof can't work out the keys of the names below, so it relies on this test.
-  if not soundness.passes_all(figures) { panic("the example's tables make a sound worksheet") }
-  history.begin(edit db, edit tx, Worksheet { topic, started: tx.now, figures })
+  if not soundness.passes_all(figures) or not soundness.is_sound_plan(plan, figures) {
+    panic("the example's tables make a sound worksheet")
+  }
+
+  history.begin(edit db, edit tx, Worksheet { topic, started: tx.now, figures, plan })
 }
 
 fn figures_by(user_id: Str, now: Moment) -> Figures {
@@ -46,6 +51,21 @@ fn figures_by(user_id: Str, now: Moment) -> Figures {
   }
 
   figures
+}
+
+fn proposals() -> List<Investigation> {
+  [
+    proposal("Cut the power during 200 patches.", 6, :recovery, [:delta]),
+    proposal("Read the vendor's audit report.", 3, :security, [:managed]),
+    proposal("Get quotes for data and fees at 20,000 units.", 4, :running, [
+      :slots, :delta, :managed,
+    ]),
+  ]
+}
+
+fn proposal(work: Str, days: Int, concern: Concern, designs: [Design]) -> Investigation {
+  option_ids = designs.map(design => Text(design.name))
+  Investigation { id: concern.name, work, days, criterion_id: concern.name, option_ids }
 }
 
 const topic = Topic {

@@ -19,5 +19,10 @@ test "only the chief engineer can load the example" with scenarios, test_tabs {
       "Security for Managed service",
       "Hardware cost for Managed service",
     ]
+
+    tab.click("Investigations")
+    expect tab.texts(css(".budget dd")) == ["10 days", "0 days", "10 days"]
+    expect tab.texts(css(".investigations td:nth-child(3)")) == ["120", "100", "140"]
+    expect tab.texts(css(".suggestion h3")) == ["10 days, worth 260"]
   })
 }
