@@ -170,6 +170,12 @@ fieldset[name=code] { display: contents }
 /* Every bar is on the same scale, though the last column takes whatever room is left. */
 @media (min-width: 40rem) {
   .score { max-width: 8.75rem }
+
+  .score-grid.compact :is(th, td) { font-size: 0.8125rem }
+  .score-grid.compact :is(th, td):nth-child(n + 2) { padding-inline: 0.25rem; white-space: normal }
+  .score-grid.compact th { hyphens: auto }
+  .score-grid.compact .score { max-width: 5.25rem; padding-inline: 0.25rem; font-size: inherit }
+  .score-grid.compact .grid-total { padding-left: 0.25rem }
 }
 
 /* One score's dialog. */

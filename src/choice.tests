@@ -9,6 +9,7 @@ import ./finishing { finishing }
 import ./investigation_screens { column }
 import ./investigations { cancelling, plan_of, proposing, withdrawing }
 import ./main { play }
+import ./people { id_of }
 import ./scores { Team, scored_team }
 import ./worksheet { Topic }
 import ./worksheets { Sheet, new_sheet }
@@ -310,5 +311,36 @@ test "a worksheet with a finished investigation shows it at the choice, and can 
     tab.click("Delete this worksheet")
     tab.click("Delete")
     expect tab.is_visible("There are no worksheets yet.")
+  })
+}
+
+// This needs layout, so it runs in Chromium.
+test "all ten options fit a 1280-pixel screen, with the longest names and totals" with test_tabs {
+  set_time_limit(3m)
+  play(() => {
+    team = scored_team()
+    for n in 4..=each(5, 6, 10) {
+      _ = team.chief.send(Server.options.add(team.sheet_id, Option {
+        name: "{n}".pad_end(60, 'W'),
+      }))
+    }
+
+    specialist_id = id_of(team.chief, "Bo")
+    for n in 3..=20 {
+      criterion = Criterion { name: "{n}".pad_end(60, 'W'), weight: 100, specialist_id }
+      _ = team.chief.send(Server.criteria.add(team.sheet_id, criterion))
+      team.score("LoRa", criterion.name, 9, 10)
+    }
+
+    tab = team.chief.open_tab("/worksheets/{team.sheet_id}/choose")
+    tab.resize(1280, 800)
+    expect not tab.overflows_horizontally(css(".score-grid"))
+    expect not tab.overflows_horizontally(css("html"))
+    cells = tab.bounding_boxes(css(".score-grid tr:last-child td:nth-child(n + 3)"))
+    totals = tab.bounding_boxes(css(".grid-total strong"))
+    expect cells.size == team.figures().options.size
+    for i, cell in cells {
+      expect totals[i].x + totals[i].width <= cell.x + cell.width <= 1280.0
+    }
   })
 }

@@ -24,26 +24,43 @@ fn rows_of(figures: Figures) -> List<Row> {
   rows
 }
 
-// An option's column is named by the option's id.
-fn columns_of(figures: Figures) -> List<data_table.Column> {
+// An option's column is named by the option's id. Compact columns share what a 1280-pixel screen
+// has.
+fn columns_of(figures: Figures, is_compact: Bool) -> List<data_table.Column> {
+  (name, weight, score) = if is_compact {
+    (140, 60, 930 / figures.options.size)
+  } else {
+    (190, 72, 164)
+  }
+
   var columns: List<data_table.Column> = [
-    data_table.column("name", "Criterion", sortable: false, width: 190, cell_class: "wrap"),
-    data_table.column("weight", "Weight", sortable: false, width: 72),
+    data_table.column("name", "Criterion", sortable: false, width: name, cell_class: "wrap"),
+    data_table.column("weight", "Weight", sortable: false, width: weight),
   ]
   for id, option in figures.options {
-    columns.push(data_table.column(id, option.name, width: 164, has_data: false))
+    columns.push(data_table.column(id, option.name, width: score, has_data: false))
   }
 
   columns
 }
 
-pub view ScoreGrid(sheet: Sheet, on.open: Cell) {
+// Five options fit a 1280-pixel screen as they are. With `shows_all`, more are made to fit it too.
+pub view ScoreGrid(sheet: Sheet, shows_all: Bool = false, on.open: Cell) {
   live figures = sheet.figures
+  live is_compact = shows_all and @figures.options.size > 5
   live totals = standings.totals(@figures)
-  live table =
-    data_table.table(rows_of(@figures), row => row.criterion_id else "", columns_of(@figures))
+  live table = data_table.table(
+    rows_of(@figures),
+    row => row.criterion_id else "",
+    columns_of(@figures, @is_compact),
+  )
 
-  <data_table.Table table={@table} label="Scores" class="score-grid pin-first">
+  <data_table.Table
+    table={@table}
+    label="Scores"
+    class="score-grid pin-first"
+    class.compact={@is_compact}
+  >
     view cell(row, field) {
       match (field, row.criterion_id) {
         ("name", some(id)) => {
