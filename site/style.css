@@ -205,6 +205,12 @@ fieldset[name=code] { display: contents }
   .what-if figcaption { display: none }
 }
 
+/* Investigations. */
+.suggestion .card { max-width: 46rem }
+.investigations .row-buttons { gap: 0.25rem }
+.planned { max-width: 14rem; padding-block: 0.25rem }
+.deadline { flex: none; text-align: end }
+
 /* The history. */
 .history li { align-items: center }
 .history .badge { margin: 0.25rem 0.375rem 0 0; white-space: normal }
