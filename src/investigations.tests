@@ -193,3 +193,17 @@ test "a removal cancels what's left covering nothing, and the history has each s
     ]
   })
 }
+
+test "the chief engineer is told how many investigations a removal would cancel" with test_tabs {
+  play(() => {
+    team = planning_team()
+    tab = team.chief.open_tab(team.address("setup"))
+    (name, warning) = each(
+      ("Slots", "Its 2 scores will be removed too."),
+      ("USB", "Its 2 scores will be removed too. This cancels 1 open investigation."),
+      ("Recovery", "Its 3 scores will be removed too. This cancels 2 open investigations."),
+    )
+    tab.click("Remove {name}")
+    expect tab.is_visible(warning)
+  })
+}
