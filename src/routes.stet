@@ -30,7 +30,6 @@ pub fn config() -> http.Config {
 pub fn add(edit router: backend.Router) {
   account.add_routes(edit router)
   budget.add_routes(edit router)
-  choice.add_routes(edit router)
   criteria.add_routes(edit router)
   example.add_routes(edit router)
   finishing.add_routes(edit router)
@@ -41,7 +40,13 @@ pub fn add(edit router: backend.Router) {
   people.add_routes(edit router)
   reset.add_routes(edit router)
   scores.add_routes(edit router)
-  worksheets.add_routes(edit router)
+
+  // A choice or a deletion sends back every figure and open investigation, which can take 2.4 MB.
+  router.with(http.Options { max_body: 3_000_000 }, group => {
+    choice.add_routes(edit group)
+    worksheets.add_routes(edit group)
+  })
+
   backend.add_sign_out(edit router, database)
   router.background(() => account_mail.send_codes(database))
   router.background(() => account_mail.send_links(database))

@@ -1,15 +1,19 @@
 #!/usr/bin/env python3
 """Fills the largest worksheet that's allowed, freezes it, and reads it back after a kill.
 
-A choice sends every figure back to the server, so this shows that the largest one still fits in a
-request.
+A choice sends every figure and open investigation back to the server, so this shows that the largest
+one still fits in a request. It finishes 20 investigations, and `FINISHED=1000` makes that the most
+that a budget allows.
 """
 import json
+import os
 import tempfile
 
 from support.built_server import BLANK, EMAIL, PASSWORD, WIDE, Browser, start_server
 
 call = Browser().call
+FINISHED = int(os.environ.get("FINISHED", 20))
+DUE = "9999-12-31"
 
 
 def fill_worksheet():
@@ -26,16 +30,43 @@ def fill_worksheet():
         for option_id in option_ids:
             cell = {"option_id": option_id, "criterion_id": criterion_id}
             call("scores/set", sheet_id=sheet_id, cell=cell, change=change)
-    return sheet_id, option_ids[0]
+    return sheet_id, option_ids
+
+
+def propose(sheet_id, criterion_id, option_ids, days):
+    proposal = {"work": WIDE * 300, "days": days, "criterion_id": criterion_id}
+    proposal["option_ids"] = option_ids
+    return call("investigations/propose", sheet_id=sheet_id, proposal=proposal)
+
+
+def fill_plan(sheet_id, option_ids):
+    """Finishes investigations that cover every option, and then opens one for each score."""
+    criterion_ids = list(call("worksheets/one", id=sheet_id)["figures"]["criteria"])
+    call("budget/set", sheet_id=sheet_id, change={"was": 0, "now": 1000})
+    ranges = [{"option_id": id, "low": 1, "high": 10} for id in option_ids]
+    for _ in range(FINISHED // 20):
+        ids = [propose(sheet_id, criterion_id, option_ids, 1) for criterion_id in criterion_ids]
+        call("budget/approve_suggestion", sheet_id=sheet_id, seen=ids, due=DUE)
+        for id in ids:
+            change = {"was": ranges, "now": ranges}
+            call("finishing/finish", sheet_id=sheet_id, id=id, change=change, finding=WIDE * 300)
+
+    # They're all worth the same, so the earliest that fit are suggested.
+    ids = [propose(sheet_id, it, [option_id], 5) for it in criterion_ids for option_id in option_ids]
+    if fitting := ids[: (1000 - FINISHED) // 5]:
+        call("budget/approve_suggestion", sheet_id=sheet_id, seen=fitting, due=DUE)
 
 
 with tempfile.TemporaryDirectory() as folder:
     server = start_server(folder)
     try:
         call("account/sign_in", email=EMAIL, password=PASSWORD)
-        sheet_id, option_id = fill_worksheet()
+        sheet_id, option_ids = fill_worksheet()
+        fill_plan(sheet_id, option_ids)
+        option_id = option_ids[0]
         shown = call("worksheets/one", id=sheet_id)
-        seen = {"topic": shown["topic"], "figures": shown["figures"]}
+        plan = {"budget": 1000, "open": shown["plan"]["open"], "finished_count": FINISHED}
+        seen = {"topic": shown["topic"], "figures": shown["figures"], "plan": plan}
         call("choice/make", sheet_id=sheet_id, seen=seen, option_id=option_id, reason=WIDE * 1000)
 
         server.kill()
@@ -44,6 +75,7 @@ with tempfile.TemporaryDirectory() as folder:
         frozen = call("worksheets/one", id=sheet_id)
         assert len(frozen["figures"]["scores"]) == 200
         assert json.dumps(frozen["figures"]) == json.dumps(shown["figures"])  # in the same order too
+        assert frozen["plan"] == shown["plan"] and len(frozen["plan"]["open"]) == 200
         assert frozen["decision"]["option_id"] == option_id
         assert call("overview/list")[0]["bars"][0]["total"] == {"worst": 2000, "best": 20000}
     finally:
