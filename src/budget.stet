@@ -8,6 +8,8 @@ import ../share/suggestion { suggest }
 import ../share/worth { Stakes }
 import ./access
 import ./history
+import ./rules
+import ./soundness
 import ./state { State }
 import ./worksheet { Worksheet }
 
@@ -61,12 +63,15 @@ fn approve_all(
   proposals: [Investigation],
   due: time.Date,
 ) {
+  proved require every it in proposals { it.due is none }
+
   if due < time.date(tx.now) {
     fail calls.invalid("Pick today or a later day. It's {time.date(tx.now)} in UTC.", field: "due")
   }
 
-  for edit it in sheet.plan.open {
-    if proposals.has(it) { it.due = due }
+  sheet.plan.open = with_due_date(sheet.plan.open, proposals, due)
+  prove every now in sheet.plan.open {
+    any was in old sheet.plan.open { rules.goes_on_as(was, now) }
   }
 
   check_fits(sheet.plan)
@@ -74,7 +79,26 @@ fn approve_all(
   history.save(edit db, edit tx, sheet_id, sheet, :approved(outlines, due))
 }
 
+fn with_due_date(
+  open: [Investigation],
+  proposals: [Investigation],
+  due: time.Date,
+) -> List<Investigation> {
+  proved require every it in proposals { it.due is none }
+  claim result.size == open.size and every i, was in open {
+    if proposals.has(was) {
+      was.due is none and result[i] == Investigation { ..was, due }
+    } else {
+      result[i] == was
+    }
+  }
+
+  open.map(it => if proposals.has(it) { Investigation { ..it, due } } else { it })
+}
+
 fn check_fits(plan: Plan) {
+  claim succeeds == soundness.is_within_budget(plan)
+
   shortfall = plan.days_used() - plan.budget
   if shortfall > 0 {
     fail calls.invalid("That would leave the budget {shortfall.with_noun("day", "days")} short.")

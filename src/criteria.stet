@@ -3,6 +3,7 @@
 import calls { Edit, Seen }
 import server/backend { Tx }
 import ../share/figures { Criterion, Figures, Removal, max_criteria }
+import ../share/plan { Plan }
 import ./access
 import ./history
 import ./names
@@ -52,7 +53,7 @@ export mutation remove(edit db: State, edit tx: Tx, sheet_id: Text, seen: Seen<R
   seen.check_unchanged(sheet.figures.criterion_removal(id))
   cancelled = sheet.plan.of_criterion(id)
   take_out(edit sheet.figures, id)
-  sheet.plan.open.retain(it => it.criterion_id != id)
+  uncover(edit sheet.plan, id)
   history.save(
     edit db,
     edit tx,
@@ -65,6 +66,9 @@ export mutation remove(edit db: State, edit tx: Tx, sheet_id: Text, seen: Seen<R
 
 fn take_out(edit figures: Figures, id: Str) {
   claim if soundness.is_sound(old figures) { soundness.is_sound(figures) }
+  claim every other_id, _ in old figures.criteria {
+    other_id == id or figures.criteria.has(other_id)
+  }
 
   figures.criteria.retain((other_id, _) => other_id != id)
   prove every other_id, _ in old figures.criteria {
@@ -75,6 +79,13 @@ fn take_out(edit figures: Figures, id: Str) {
   prove every cell, _ in figures.scores {
     cell.criterion_id != id and (old figures.scores).has(cell)
   }
+}
+
+fn uncover(edit plan: Plan, id: Str) {
+  claim if soundness.is_within_budget(old plan) { soundness.is_within_budget(plan) }
+  claim if soundness.cover_each_once(old plan.open) { soundness.cover_each_once(plan.open) }
+
+  plan.open.retain(it => it.criterion_id != id)
 }
 
 fn check_name_is_free(figures: Figures, id: Str, name: Str) {

@@ -18,7 +18,7 @@ export mutation load(edit db: State, edit tx: Tx) -> Text {
   plan = Plan { budget: 10, open: proposals() }
 
   // A proof can't work out the keys of the names below, so it relies on this test.
-  if not soundness.passes_all(figures) or not soundness.is_sound_plan(plan, figures) {
+  if not soundness.passes_all(figures) or not soundness.plan_passes(plan, figures) {
     panic("the example's tables make a sound worksheet")
   }
 
@@ -29,6 +29,8 @@ fn figures_by(user_id: Str, now: Moment) -> Figures {
   claim every cell, score in result.scores {
     score.scorer_id == user_id and result.criteria.get(cell.criterion_id)?.specialist_id == user_id
   }
+
+  claim every _, criterion in result.criteria { criterion.specialist_id == user_id }
 
   var figures = Figures {}
   for design in Design.all {
@@ -54,6 +56,8 @@ fn figures_by(user_id: Str, now: Moment) -> Figures {
 }
 
 fn proposals() -> List<Investigation> {
+  claim every it in result { it.due is none }
+
   [
     proposal("Cut the power during 200 patches.", 6, :recovery, [:delta]),
     proposal("Read the vendor's audit report.", 3, :security, [:managed]),

@@ -39,11 +39,33 @@ export mutation finish(
 
 // As in scores.set, a score that comes out just as it was isn't taken over.
 fn rescore(edit figures: Figures, criterion_id: Str, ranges: [Range], user_id: Str, now: Moment) {
-  for range in ranges {
+  claim is_rescored(old figures, figures, criterion_id, ranges, user_id)
+
+  for done, range in ranges {
+    invariant is_rescored(old figures, figures, criterion_id, ranges[..done], user_id)
+
     cell = Cell { option_id: range.option_id, criterion_id }
     estimate = Estimate { ..figures.estimate(cell), low: range.low, high: range.high }
     if figures.scores.get(cell)?.estimate != estimate {
       figures.scores[cell] = Score { estimate, scorer_id: user_id, given: now }
     }
   }
+}
+
+// Whether the only difference is that some of these scores are now in the user's name.
+spec fn is_rescored(
+  was: Figures,
+  now: Figures,
+  criterion_id: Str,
+  ranges: [Range],
+  user_id: Str,
+) -> Bool {
+  identical(now.options, was.options)
+    and identical(now.criteria, was.criteria)
+    and every cell: Cell {
+      now.scores.get(cell) == was.scores.get(cell)
+        or (now.scores.get(cell)?.scorer_id == user_id
+          and cell.criterion_id == criterion_id
+          and any range in ranges { range.option_id == cell.option_id })
+    }
 }

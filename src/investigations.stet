@@ -7,6 +7,7 @@ import ../share/plan { Brief, Days, Investigation }
 import ./access
 import ./history
 import ./state { State }
+import ./worksheet { Worksheet }
 
 pub data Proposal { work: Brief, days: Days, criterion_id: Text, option_ids: List<Text> }
 
@@ -14,23 +15,45 @@ pub data Proposal { work: Brief, days: Days, criterion_id: Text, option_ids: Lis
 export mutation propose(edit db: State, edit tx: Tx, sheet_id: Text, proposal: Proposal) -> Text {
   Proposal { work, days, criterion_id, option_ids } = proposal
   var sheet = access.worksheet_to_investigate(db, tx, sheet_id, criterion_id)
+  id = tx.new_id()
+  in_order = free_options(sheet, criterion_id, option_ids)
+  proposed = Investigation { id, work, days, criterion_id, option_ids: in_order }
+  sheet.plan.open.push(proposed)
+  history.save(edit db, edit tx, sheet_id, sheet, :proposed(proposed.outline(sheet.figures)))
+  id
+}
+
+// Gives these options once each and in the worksheet's order, if a new investigation may cover
+// them.
+fn free_options(sheet: Worksheet, criterion_id: Str, option_ids: [Text]) -> List<Text> {
+  claim if succeeds {
+    result.size >= 1
+      and (every id in result { sheet.figures.options.has(id) })
+      and every it in sheet.plan.open {
+        it.criterion_id != criterion_id or every id in it.option_ids { not result.has(id) }
+      }
+  }
+
   if option_ids.is_empty() {
     fail calls.invalid("Pick one or more options.", field: "option_ids")
   }
 
-  for option_id in option_ids {
+  for done, option_id in option_ids {
+    invariant every id in option_ids[..done] {
+      sheet.figures.options.has(id) and every it in sheet.plan.open {
+        it.criterion_id != criterion_id or not it.option_ids.has(id)
+      }
+    }
+
     option = sheet.option(option_id)
     if sheet.plan.covering(Cell { option_id, criterion_id }) is some(other) {
       fail calls.invalid("“{other.work}” already covers {option.name}.", field: "option_ids")
     }
   }
 
-  id = tx.new_id()
-  in_order = sheet.figures.options.keys().filter(it => option_ids.has(it))
-  proposed = Investigation { id, work, days, criterion_id, option_ids: in_order }
-  sheet.plan.open.push(proposed)
-  history.save(edit db, edit tx, sheet_id, sheet, :proposed(proposed.outline(sheet.figures)))
-  id
+  in_order = sheet.figures.options.keys().filter(id => option_ids.has(id))
+  prove in_order.has(option_ids[0])
+  in_order
 }
 
 export mutation withdraw(edit db: State, edit tx: Tx, sheet_id: Text, id: Text) {

@@ -2,7 +2,7 @@
 import calls { Edit, Seen }
 import server/backend { Tx }
 import ../share/figures { Figures, Option, Removal, max_options }
-import ../share/plan { Plan }
+import ../share/plan { Investigation, Plan }
 import ./access
 import ./history
 import ./names
@@ -46,8 +46,20 @@ export mutation remove(edit db: State, edit tx: Tx, sheet_id: Text, seen: Seen<R
   removed = copy (sheet.figures.options.get(id) else return)
   seen.check_unchanged(sheet.figures.option_removal(id))
   cancelled = sheet.plan.only_of_option(id)
+  spec shown = sheet.figures
   take_out(edit sheet.figures, id)
+  spec before = sheet.plan.open
   uncover(edit sheet.plan, id)
+  prove every it in sheet.plan.open {
+    every other_id in it.option_ids {
+      other_id != id and any was in before { was.option_ids.has(other_id) }
+    }
+  }
+
+  prove if soundness.are_placed(before, shown) {
+    soundness.are_placed(sheet.plan.open, sheet.figures)
+  }
+
   history.save(
     edit db,
     edit tx,
@@ -60,6 +72,7 @@ export mutation remove(edit db: State, edit tx: Tx, sheet_id: Text, seen: Seen<R
 
 fn take_out(edit figures: Figures, id: Str) {
   claim if soundness.is_sound(old figures) { soundness.is_sound(figures) }
+  claim every other_id, _ in old figures.options { other_id == id or figures.options.has(other_id) }
 
   figures.options.retain((other_id, _) => other_id != id)
   prove every other_id, _ in old figures.options { other_id == id or figures.options.has(other_id) }
@@ -68,7 +81,21 @@ fn take_out(edit figures: Figures, id: Str) {
 }
 
 fn uncover(edit plan: Plan, id: Str) {
-  for edit it in plan.open { it.option_ids.retain(other_id => other_id != id) }
+  claim plan.budget == old plan.budget and identical(plan.finished, old plan.finished)
+  claim if soundness.is_within_budget(old plan) { soundness.is_within_budget(plan) }
+  claim if soundness.cover_each_once(old plan.open) { soundness.cover_each_once(plan.open) }
+  claim every now in plan.open {
+    now.option_ids.size >= 1 and any was in old plan.open {
+      now == Investigation { ..was, option_ids: now.option_ids }
+        and every other_id in now.option_ids { other_id != id and was.option_ids.has(other_id) }
+    }
+  }
+
+  plan.open = plan.open.map(it => Investigation {
+    ..it,
+    option_ids: it.option_ids.filter(other_id => other_id != id),
+  })
+
   plan.open.retain(it => not it.option_ids.is_empty())
 }
 

@@ -60,7 +60,7 @@ pub fn opens_fairly(before: Worksheet?, after: Worksheet?, user_id: Str, is_chie
   })
 }
 
-fn goes_on_as(was: Investigation, now: Investigation) -> Bool {
+pub fn goes_on_as(was: Investigation, now: Investigation) -> Bool {
   now.id == was.id
     and now.work == was.work
     and now.days == was.days

@@ -1,6 +1,5 @@
 // What every saved worksheet has to be like, whoever saved it and whenever. `State.invariants` runs
 // `passes_all` on each one, and `State.rules` claims that every mutation keeps `is_sound` true.
-// Both use `is_sound_plan`.
 import ../share/figures { Criterion, Figures, Option, max_criteria, max_options }
 import ../share/plan { Investigation, Plan }
 import ./names
@@ -57,8 +56,39 @@ fn has_different_names(figures: Figures) -> Bool {
 }
 
 // ## The plan
+// `plan_passes` and `is_sound_plan` are used in the same way.
 
-pub fn is_sound_plan(plan: Plan, figures: Figures) -> Bool {
+pub spec fn is_sound_plan(plan: Plan, figures: Figures) -> Bool {
+  is_within_budget(plan) and are_placed(plan.open, figures) and cover_each_once(plan.open)
+}
+
+// This adds up the days for itself, and doesn't rely on the sum that the mutations test.
+pub spec fn is_within_budget(plan: Plan) -> Bool {
+  plan.open.sum(it => if it.due is none { 0 } else { it.days })
+      + plan.finished.sum(it => it.outline.days)
+    <= plan.budget
+}
+
+pub spec fn are_placed(open: [Investigation], figures: Figures) -> Bool {
+  every it in open {
+    figures.criteria.has(it.criterion_id)
+      and it.option_ids.size >= 1
+      and every id in it.option_ids { figures.options.has(id) }
+  }
+}
+
+pub spec fn cover_each_once(open: [Investigation]) -> Bool {
+  every j in 0..open.size {
+    every i in 0..j {
+      open[i].criterion_id != open[j].criterion_id
+        or every id in open[i].option_ids { not open[j].option_ids.has(id) }
+    }
+  }
+}
+
+pub fn plan_passes(plan: Plan, figures: Figures) -> Bool {
+  claim result == is_sound_plan(plan, figures)
+
   plan.days_used() <= plan.budget
     and plan.open.all(it => is_placed(it, figures))
     and every j in 0..plan.open.size {

@@ -174,7 +174,7 @@ pub State is saved_state.Stored {
     )
 
     plans_are_sound = after.worksheets.all_changes(before.worksheets, (_, _, now) => {
-      now is not some(sheet) or soundness.is_sound_plan(sheet.plan, sheet.figures)
+      now is not some(sheet) or soundness.plan_passes(sheet.plan, sheet.figures)
     })
 
     checks.guard_rule(
