@@ -207,3 +207,12 @@ test "the chief engineer is told how many investigations a removal would cancel"
     expect tab.is_visible(warning)
   })
 }
+
+test "a proposal can't turn its own days backward" with test_tabs {
+  play(() => {
+    team = planning_team()
+    _ = team.ann.send(proposing(team, "Bench\u{2069}\u{202e}", "Recovery", ["Slots"], 91))
+    expect team.chief.open_tab(team.address("history")).texts(css(".history p"))[0]
+      == "Ann proposed “Bench” (Recovery for Slots, 91 days)."
+  })
+}

@@ -38,7 +38,13 @@ pub fn covered(outline: Outline) -> Text { "{outline.criterion} for {all_of(outl
 
 // Gives "“Get quotes” (Cost for LoRa and LTE, 5 days)".
 pub fn investigation(outline: Outline) -> Text {
-  "“{outline.work}” ({covered(outline)}, {days(outline.days)})"
+  // A character that sets the direction of text could otherwise draw the days backward.
+  var work = ""
+  for c in outline.work.chars {
+    if c is not '\u{202a}'..='\u{202e}' | '\u{2066}'..='\u{2069}' { work.push_char(c) }
+  }
+
+  "“{work}” ({covered(outline)}, {days(outline.days)})"
 }
 
 // Gives "LoRa: 3–8 before, 6–7 after" for each score that it covered.
