@@ -131,8 +131,10 @@ test "the suggestion is approved in one step, and only as she saw it" with test_
     expect plan_of(team).open.map(it => it.due) == [some(march(9)), some(march(9))]
     expect team.chief.send(approving_set(team, [])) fails e and e.message == "Nothing is suggested."
 
-    expect team.bo.open_tab(team.address("history")).texts(css(".history p"))[..3] == [
-      "Chief engineer approved “Power cuts” (Recovery for Delta, 6 days) and “Field trial” (Recovery for USB, 5 days), due Mar 9, 2027.",
+    expect team.bo.open_tab(team.address("history")).texts(css(".history :is(p, small)"))[..5] == [
+      "Chief engineer approved 2 investigations, due Mar 9, 2027.",
+      "“Power cuts” (Recovery for Delta, 6 days)",
+      "“Field trial” (Recovery for USB, 5 days)",
       "Bob withdrew “Quotes” (Cost for Delta and USB, 5 days).",
       "Chief engineer changed the budget from 0 days to 11 days.",
     ]

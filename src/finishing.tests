@@ -51,6 +51,8 @@ test "finishing saves the scores and keeps its days, whatever is then removed" w
       "Delta: 3–8 before, 8 after",
       "Ruled out USB",
     ]
+    expect tab.texts(css(".history p"))[1]
+      == "Chief engineer approved “Quotes” (Cost for Delta and USB, 5 days), due Mar 8, 2027."
 
     (plan, stakes) = (plan_of(team), Stakes(team.figures()))
     expect plan.open.map(it => stakes.worth(it)) == [60, 0]

@@ -38,6 +38,9 @@ pub view EventRow(sheet: Sheet, entry: Entry) {
           and rescore.now.evidence != (rescore.was?.evidence else "") {
         <small class="prose">{rescore.now.evidence}</small>
       }
+      if entry.change is :approved(outlines, _) and outlines.size > 1 {
+        for i, outline in outlines key i { <small>{wording.investigation(outline)}</small> }
+      }
       if entry.change is :finished(finished) {
         <small class="prose">{finished.finding}</small>
         for i, line in wording.results(finished) key i { <small>{line}</small> }
@@ -69,8 +72,8 @@ fn describe(sheet: Sheet, change: Change) -> Text {
     :withdrew(outline) => "withdrew {wording.investigation(outline)}"
     :cancelled(outline) => "cancelled {wording.investigation(outline)}"
     :budget_set(was, now) => "changed the budget from {wording.days(was)} to {wording.days(now)}"
-    :approved(outlines, due) =>
-      "approved {wording.all_of(outlines.map(wording.investigation))}, due {locale.date(due)}"
+    :approved([only], due) => "approved {wording.investigation(only)}, due {locale.date(due)}"
+    :approved(outlines, due) => "approved {outlines.size} investigations, due {locale.date(due)}"
     :finished(finished) => "finished {wording.investigation(finished.outline)}"
   }
 }
