@@ -60,6 +60,7 @@ The record:
 - An unknown "remains" if its option is still in the running and has a rival. Equal widths go in the
   order that their options, and then their criteria, were added.
 - Ruling out isn't permanent. If a range is widened or a weight is changed, an option can come back.
+- The choice screen shows all ten options on a 1280-pixel screen without scrolling sideways.
 - The chief engineer may choose while unknowns remain, but has to say why. A worksheet needs two
   options and a criterion first.
 - A criterion has at most one specialist. Handing it to someone else keeps its scores, and each still

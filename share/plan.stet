@@ -81,7 +81,14 @@ pub fn Plan.days_used(self) -> Int {
   @open.sum(it => if it.is_approved() { it.days } else { 0 }) + @finished.sum(it => it.outline.days)
 }
 
-pub fn Plan.days_left(self) -> Int { @budget - @days_used() }
+pub fn Plan.days_left(self) -> Int {
+  claim result
+    == @budget
+      - @open.sum(it => if it.due is none { 0 } else { it.days })
+      - @finished.sum(it => it.outline.days)
+
+  @budget - @days_used()
+}
 
 // The open investigations that would be left covering nothing if this option were removed.
 pub fn Plan.only_of_option(self, id: Str) -> List<Investigation> {
