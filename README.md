@@ -59,7 +59,7 @@ For the arithmetic, in share/:
 - That visitors and people who have left see nothing, that those who have left are given no criteria, and that only a chief engineer manages people or sees their email addresses. src/access.tests runs a scene with two different secrets, and compares what each route then sends an outsider. The visitor's test leaves out signing in, whose token is random.
 - That a person's name has no hidden characters. src/names.tests tries each of Unicode's spaces and hidden characters in the comparison of names. Look-alike letters from different alphabets aren't caught.
 - That one specialist can't fill a small server in a day, which test/flood.py tries on the built one.
-- Stale screens, lost replies, restarts and races. The gate tries only ten or twenty orders of each race, and `stet test src/scores.tests --for 2m` tries more.
+- Stale screens, lost replies, restarts and races. The gate tries only about ten orders of each race, and `stet test src/scores.tests --for 2m` tries more.
 
 ## Finding your way
 - share/ has the arithmetic, which the server and the page both use. Start at figures.stet, and for investigations at plan.stet. The files that end in _proofs have no code that runs.
