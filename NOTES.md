@@ -1,16 +1,16 @@
 # Notes
 
 ## Open questions about the spec
-- **Should finishing an investigation rewrite a score's notes?** For now it changes only the low and
-  the high, so the old evidence and next step stay beside the new range until she edits them. The
-  finding could instead become the evidence, and the next step be cleared.
+- **May an edit take an approved investigation over the budget?** Its days go "up or down", but the
+  days used never exceed the budget. For now such an edit is refused, with the shortfall, so a chief
+  engineer has to raise the budget first. An increase that fits needs no new approval.
 
 ## Rules that must always hold
 Who may see and do what:
 - A visitor, or someone whose account is disabled, sees nothing and changes nothing.
 - People join only by invitation, and no worksheet is hidden from any of the team.
 - A **specialist** changes only the scores of the criteria that are assigned to her, through an
-  investigation or otherwise. Only she proposes, withdraws and finishes their investigations.
+  investigation or otherwise. Only she proposes, edits, withdraws and finishes their investigations.
 - Only a **chief engineer** starts or deletes a worksheet, sets its question, options, criteria and
   weights, says who scores what, sets the budget, approves and cancels investigations, and makes the
   final choice. Only she invites people, gives roles and sees email addresses.
@@ -37,7 +37,10 @@ Investigations:
   criterion. A score is in at most one open investigation.
 - The suggestion fits the days left, and no set of proposals that fits is worth more. A tie goes to
   fewer days, and then to the set with the earliest proposal that the other lacks.
-- Approving the suggestion approves just the set that she saw, or nothing.
+- Approving the suggestion approves just the set that she saw, with the wording and days that she
+  saw, or nothing.
+- An edit changes only an open one's wording and days. It keeps its scores, its place in the order,
+  its status and its due date, and changes no score and no other investigation.
 - Only an approved one is finished, and that saves all of its scores or none. A finished one never
   changes, and keeps its days.
 
@@ -60,7 +63,8 @@ The record:
 - An unknown "remains" if its option is still in the running and has a rival. Equal widths go in the
   order that their options, and then their criteria, were added.
 - Ruling out isn't permanent. If a range is widened or a weight is changed, an option can come back.
-- The choice screen shows all ten options on a 1280-pixel screen without scrolling sideways.
+- The Scores tab and the choice screen show all ten options on a 1280-pixel screen without scrolling
+  sideways.
 - The chief engineer may choose while unknowns remain, but has to say why. A worksheet needs two
   options and a criterion first.
 - A criterion has at most one specialist. Handing it to someone else keeps its scores, and each still
@@ -89,8 +93,11 @@ Investigations:
   days. The budget is 0 to 1,000, and is 0 in a new or copied worksheet, or one from an earlier
   release. The example comes with a budget and three proposals.
 - A proposal may cover any of her scores, even one that's blank, exact or ruled out, and may cost more
-  than the budget. It can't be edited, so she withdraws it and proposes again, which puts it last.
-- An approval or a budget that would leave too few days is refused, with the shortfall.
+  than the budget. To cover other scores, she withdraws it and proposes again, which puts it last.
+- An edit is refused if the wording or the days have changed since she saw them, or if it's no longer
+  open. Its approval meanwhile doesn't stop it. The history shows before and after, and has no entry
+  for a save that changes nothing.
+- An approval, an edit or a budget that would leave too few days is refused, with the shortfall.
 - A due date is today or later by the server's clock in UTC. An approved investigation is overdue
   after that day, and can still be finished.
 - A chief engineer may cancel any open one, and its specialist may withdraw it until it's approved. It
@@ -100,16 +107,19 @@ Investigations:
 - It could rule out an option in the running if that would drop out with its own covered scores at
   their lows, and the other covered scores at their highs. The suggestion says the same of itself and
   the approved ones together.
-- A suggestion counts as changed only if it has other proposals in it, and not if just their worth has.
-- Finishing gives ordinary scores, which may be wider than before. So one that comes out as it was
-  keeps its scorer's name, and nothing is saved if one has changed since she saw it. Scoring in the
-  usual way finishes nothing.
-- A finished one keeps its finding, the ranges before and after, and the names that its criterion and
-  options had then.
+- A suggestion counts as changed only if it has other proposals in it, or one of them has other wording
+  or days, and not if just their worth has changed.
+- Finishing gives ordinary scores, which may be wider than before. The finding becomes the evidence of
+  each, and their next steps are cleared, as the form says. One whose range or notes change takes her
+  name, and any other keeps its scorer's. Nothing is saved if a range or a note has changed since she
+  saw it. Scoring in the usual way finishes nothing.
+- Those that an earlier release finished change no notes.
+- A finished one keeps its finding, the ranges before and after, its latest wording and days, and the
+  names that its criterion and options had then.
 - An open one passes with its criterion to a new specialist, or waits if there's none.
 - Removing an option takes it out of open ones, at the same cost. One that's left covering nothing, or
   whose criterion is removed, is cancelled, and the removal's entry in the history names it.
-- Proposing, withdrawing and finishing each count as one of a specialist's 2,000 changes.
+- Proposing, editing, withdrawing and finishing each count as one of a specialist's 2,000 changes.
 - Each row of the ranking shows its open investigation. The first screen lists my approved ones in open
   worksheets, soonest due first.
 - A change to the budget or the investigations stops a worksheet's deletion, as it does the choice.
