@@ -21,6 +21,11 @@ pub data Investigation {
   due: time.Date? = none,
 }
 
+// The part of an open investigation that its specialist may correct.
+pub data Terms { work: Brief, days: Days }
+
+pub fn Investigation.terms(self) -> Terms { Terms { work: @work, days: @days } }
+
 pub fn Investigation.is_approved(self) -> Bool { @due is not none }
 
 pub fn Investigation.covers(self, cell: Cell) -> Bool {

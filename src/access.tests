@@ -3,7 +3,7 @@ import server/access_test { Customer }
 import server/scenarios { TestClient, anonymous, checkpoint }
 import server/two_worlds
 import ../share/figures { Cell, Criterion, Estimate, Option }
-import ../share/plan { Budget }
+import ../share/plan { Budget, Terms }
 import ./account { joined, mailed_code, signed_in }
 import ./main { play }
 import ./people { invited }
@@ -96,7 +96,7 @@ const only_for_chiefs = """
   /_calls/* except /_calls/account/* /_calls/reset/* /_calls/sign_out /_calls/overview/list
   /_calls/session /_calls/history/page /_calls/scores/set /_calls/worksheets/one
   /_calls/investigations/propose /_calls/investigations/withdraw /_calls/finishing/finish
-  /_calls/investigations/today
+  /_calls/investigations/today /_calls/investigations/update
   """
 
 // `leavers` may use whatever is shared, which here is everything. So someone who has been disabled
@@ -156,7 +156,8 @@ fn use_its_plan(chief: TestClient, specialist: TestClient, id: Text, cell: Cell)
   })
 
   specialist.send(Server.investigations.withdraw(id, specialist.send(proposing)))
-  _ = specialist.send(proposing)
+  change = Edit.of(Terms { work: "Get quotes", days: 1 }, Terms { work: "Get a quote", days: 2 })
+  _ = specialist.send(Server.investigations.update(id, specialist.send(proposing), change))
   proposed = copy chief.send(Server.worksheets.one(id)).plan.open[0]
   _ = chief.send(Server.budget.set(id, Edit<Budget>.of(0, 9)))
   chief.send(Server.budget.approve(id, Seen.of(proposed), march(31)))

@@ -96,7 +96,7 @@ fn with_due_date(
   open.map(it => if proposals.has(it) { Investigation { ..it, due } } else { it })
 }
 
-fn check_fits(plan: Plan) {
+pub fn check_fits(plan: Plan) {
   claim succeeds == soundness.is_within_budget(plan)
 
   shortfall = plan.days_used() - plan.budget

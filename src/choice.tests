@@ -7,7 +7,7 @@ import ./account { signed_in }
 import ./budget { approving, budgeting, march, team_with }
 import ./finishing { finishing }
 import ./investigation_screens { column }
-import ./investigations { cancelling, plan_of, proposing, withdrawing }
+import ./investigations { cancelling, editing, plan_of, proposing, withdrawing }
 import ./main { play }
 import ./people { id_of }
 import ./scores { Team, scored_team }
@@ -225,9 +225,10 @@ test "a choice or a deletion is refused if the budget or an investigation has ch
   play(() => {
     team = team_with(11, ["Power cuts"])
     (late, shown) = (choosing(team, "Slots"), team.sheet())
-    match each("budget", "propose", "withdraw", "approve", "cancel", "finish") {
+    match each("budget", "propose", "edit", "withdraw", "approve", "cancel", "finish") {
       "budget" => _ = team.chief.send(budgeting(team, 12))
       "propose" => _ = team.ann.send(proposing(team, "Bench", "Recovery", ["Slots"], 1))
+      "edit" => _ = team.ann.send(editing(team, "Power cuts", "More power cuts", 6))
       "withdraw" => team.bo.send(withdrawing(team, "Quotes"))
       "approve" => team.chief.send(approving(team, "Quotes"))
       "cancel" => team.chief.send(cancelling(team, "Power cuts"))
@@ -283,6 +284,7 @@ test "the choice shows the plan, is stopped by a change to it, and freezes it" w
     for reply in [
       team.ann.post_call(finishing(team, "Power cuts", [(8, 8)])),
       team.ann.post_call(proposing(team, "Bench", "Recovery", ["Slots"], 1)),
+      team.bo.post_call(editing(team, "Quotes", "Quotes", 4)),
       team.bo.post_call(withdrawing(team, "Quotes")),
       team.chief.post_call(cancelling(team, "Quotes")),
       team.chief.post_call(approving(team, "Quotes")),

@@ -24,6 +24,7 @@ pub type Change =
   | budget_set(was: Int, now: Int)
   | approved(outlines: List<Outline>, due: time.Date)
   | finished(finished: Finished)
+  | investigation_edited(was: Outline, now: Outline)
 
 // `ruled_out` and `brought_back` name the options whose standing this change decided.
 // `cancelled` has the investigations that went with an option or a criterion that it removed.

@@ -1,10 +1,12 @@
-// Proposing an investigation, and withdrawing or cancelling one.
-import calls { Seen }
+// Proposing an investigation, and editing, withdrawing or cancelling one.
+import calls { Edit, Seen }
 import time
 import server/backend { Now, Tx, User }
 import ../share/figures { Cell }
-import ../share/plan { Brief, Days, Investigation }
+import ../share/plan { Brief, Days, Investigation, Terms }
 import ./access
+import ./budget
+import ./event { Change }
 import ./history
 import ./state { State }
 import ./worksheet { Worksheet }
@@ -54,6 +56,25 @@ fn free_options(sheet: Worksheet, criterion_id: Str, option_ids: [Text]) -> List
   in_order = sheet.figures.options.keys().filter(id => option_ids.has(id))
   prove in_order.has(option_ids[0])
   in_order
+}
+
+// An approved investigation's days are in use, so it can only grow by the days that are left.
+export mutation update(
+  edit db: State,
+  edit tx: Tx,
+  sheet_id: Text,
+  id: Text,
+  change: Edit<Terms>,
+) -> Terms {
+  var (sheet, at) = access.own_investigation(db, tx, sheet_id, id)
+  was = copy sheet.plan.open[at]
+  terms = change.over(was.terms())
+  now = Investigation { ..was, work: terms.work, days: terms.days }
+  sheet.plan.open[at] = now
+  budget.check_fits(sheet.plan)
+  edited = Change.investigation_edited(was.outline(sheet.figures), now.outline(sheet.figures))
+  history.save(edit db, edit tx, sheet_id, sheet, edited)
+  terms
 }
 
 export mutation withdraw(edit db: State, edit tx: Tx, sheet_id: Text, id: Text) {

@@ -67,6 +67,13 @@ pub fn proposing(
   })
 }
 
+// The call that gives it this wording and these days, from those that it has now.
+pub fn editing(team: Team, work: Str, new_work: Str, days: Int) -> ExportCall<Terms> {
+  shown = open_one(team, work)
+  change = Edit.of(shown.terms(), Terms { work: new_work, days })
+  Server.investigations.update(team.sheet_id, shown.id, change)
+}
+
 pub fn withdrawing(team: Team, work: Str) -> ExportCall<()> {
   Server.investigations.withdraw(team.sheet_id, open_one(team, work).id)
 }

@@ -50,14 +50,22 @@ pub fn keeps_scores(before: Worksheet?, after: Worksheet?) -> Bool {
 }
 
 // Whether each open investigation was open before, or is a proposal on a criterion of the user's.
-// A chief engineer may also have approved one, or taken options out of it.
+// She may also have edited one of hers. A chief engineer may have approved one, or taken options
+// out of it.
 pub fn opens_fairly(before: Worksheet?, after: Worksheet?, user_id: Str, is_chief: Bool) -> Bool {
   now = after else return true
   now.plan.open.all(it => {
     (before is some(was)
         and was.plan.open.any(earlier => earlier == it or (is_chief and goes_on_as(earlier, it))))
       or (it.due is none and is_assigned(before else now, it.criterion_id, user_id))
+      or (before is some(was)
+        and is_assigned(was, it.criterion_id, user_id)
+        and was.plan.open.any(earlier => differs_only_in_terms(earlier, it)))
   })
+}
+
+fn differs_only_in_terms(was: Investigation, now: Investigation) -> Bool {
+  now == Investigation { ..was, work: now.work, days: now.days }
 }
 
 pub fn goes_on_as(was: Investigation, now: Investigation) -> Bool {
@@ -70,13 +78,15 @@ pub fn goes_on_as(was: Investigation, now: Investigation) -> Bool {
 }
 
 // Whether each open investigation is still there, unless it's the user's own, and either was
-// a proposal or is now finished.
+// a proposal, or is now finished or edited.
 pub fn closes_only_own(before: Worksheet?, after: Worksheet?, user_id: Str) -> Bool {
   (some(was), some(now)) = (before, after) else return true
   was.plan.open.all(it => {
     now.plan.open.has(it)
       or (is_assigned(was, it.criterion_id, user_id)
-        and (it.due is none or now.plan.finished.last()?.id == it.id))
+        and (it.due is none
+          or now.plan.finished.last()?.id == it.id
+          or now.plan.open.any(later => differs_only_in_terms(it, later))))
   })
 }
 

@@ -94,7 +94,7 @@ pub State is saved_state.Stored {
     })
 
     kept_own_investigations = tx.keeps_rule(
-      "a criterion's specialist proposes, and a chief engineer approves or cancels",
+      "a criterion's specialist proposes or edits, and a chief engineer approves or cancels",
       own_investigations,
     )
     proved require kept_own_investigations

@@ -309,9 +309,23 @@ test "only a chief engineer sets the budget, approves, or cancels what has been 
   expect may_replan(user_id, it => _ = it.plan.open.remove(0)) == (user_id != "bo")
 }
 
-test "nobody changes what an approved investigation costs or covers, or undoes its approval" {
+test "only its specialist changes an investigation's wording or days" {
+  (user_id, at) = (each("ann", "bo", "chief"), each(0, 1))
+  expect may_replan(user_id, it => it.plan.open[at].days = 1) == (user_id == "ann")
+  expect may_replan(user_id, it => it.plan.open[at].work = "Ask") == (user_id == "ann")
+}
+
+test "an edit can't take an approved investigation over the budget, or move its due date" {
+  days = each(10, 11)
+  expect may_replan("ann", it => it.plan.open[1].days = days) == (days == 10)
+  expect not may_replan("ann", it => {
+    it.plan.open[1].days = 1
+    it.plan.open[1].due = time.date(Moment.epoch() + 24h)
+  })
+}
+
+test "nobody changes what an approved investigation covers, or undoes its approval" {
   user_id = each("ann", "chief")
-  expect not may_replan(user_id, it => it.plan.open[1].days = 1)
   expect not may_replan(user_id, it => it.plan.open[1].option_ids.push("Wi-Fi"))
   expect not may_replan(user_id, it => it.plan.open[1].due = none)
 }

@@ -69,6 +69,9 @@ fn describe(sheet: Sheet, change: Change) -> Text {
     :scored(rescore) => describe_score(rescore)
     :chose(option) => "chose {option}, and froze the figures"
     :proposed(outline) => "proposed {wording.investigation(outline)}"
+    :investigation_edited(was, now) => {
+      "changed {wording.investigation(was)} to {wording.investigation(now)}"
+    }
     :withdrew(outline) => "withdrew {wording.investigation(outline)}"
     :cancelled(outline) => "cancelled {wording.investigation(outline)}"
     :budget_set(was, now) => "changed the budget from {wording.days(was)} to {wording.days(now)}"
