@@ -1,12 +1,15 @@
 // Which proposals to approve: the set that's worth most, of those that fit the days left.
 part suggestion_proofs
 
-import ./plan { Budget, Days, Investigation, Plan }
+import ./plan { Budget, Days, Investigation, Plan, Terms }
 import ./worth { Stakes }
 
 pub data Suggestion { proposals: List<Investigation> = [], days: Int = 0, worth: Int = 0 }
 
-pub fn Suggestion.ids(self) -> List<Text> { @proposals.map(it => it.id) }
+// What a chief engineer approves: each proposal's wording and days, by its id.
+pub fn Suggestion.terms(self) -> Map<Text, Terms> {
+  Map.of(@proposals, it => (copy it.id, it.terms()))
+}
 
 pub fn suggest(plan: Plan, stakes: Stakes) -> Suggestion {
   // The days that it shows are those of its proposals, and they fit. So is its worth.

@@ -3,7 +3,7 @@ import ./plan { proposal, update_figures, update_proposals }
 
 fn suggested(budget: Int, open: List<Investigation>) -> (Text, Int, Int) {
   found = suggest(Plan { budget, open }, Stakes(update_figures()))
-  (found.ids().join(", "), found.days, found.worth)
+  (found.terms().keys().join(", "), found.days, found.worth)
 }
 
 test "the suggestion is the set that's worth most, which needn't have the best single proposal" {

@@ -62,7 +62,7 @@ test "only a chief engineer can tell what someone's email address is" with scena
     choosing = Server.choice.make(id, seen, option_id, "It's mine.")
     expect anonymous().send(choosing) fails e and e.kind is :signed_out
     expect bo.send(choosing) fails e and e.kind is :forbidden
-    approving = Server.budget.approve_suggestion(id, Seen.of(List<Text>()), march(31))
+    approving = Server.budget.approve_suggestion(id, Seen.of(Map<Text, Terms>()), march(31))
     expect anonymous().send(approving) fails e and e.kind is :signed_out
     expect bo.send(approving) fails e and e.kind is :forbidden
   })
@@ -163,9 +163,10 @@ fn use_its_plan(chief: TestClient, specialist: TestClient, id: Text, cell: Cell)
   chief.send(Server.budget.approve(id, Seen.of(proposed), march(31)))
   approved = copy chief.send(Server.worksheets.one(id)).plan.open[0]
   chief.send(Server.investigations.cancel(id, Seen.of(approved)))
-  suggested: List<Text> = [specialist.send(proposing)]
+  last_id = specialist.send(proposing)
+  suggested = Map.of([copy last_id], it => (copy it, Terms { work: "Get quotes", days: 1 }))
   chief.send(Server.budget.approve_suggestion(id, Seen.of(suggested), march(31)))
   sheet = specialist.send(Server.worksheets.one(id))
   ranges = sheet.plan.open[0].ranges(sheet.figures)
-  _ = specialist.send(Server.finishing.finish(id, suggested[0], Edit.of(ranges, ranges), "Cheap"))
+  _ = specialist.send(Server.finishing.finish(id, last_id, Edit.of(ranges, ranges), "Cheap"))
 }

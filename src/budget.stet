@@ -3,7 +3,7 @@
 import calls { Edit, Seen }
 import time
 import server/backend { Tx }
-import ../share/plan { Budget, Investigation, Plan }
+import ../share/plan { Budget, Investigation, Plan, Terms }
 import ../share/suggestion { suggest }
 import ../share/worth { Stakes }
 import ./access
@@ -37,18 +37,18 @@ export mutation approve(
   approve_all(edit db, edit tx, sheet_id, sheet, [proposal], due)
 }
 
-// `seen` has the ids of the proposals that she was shown as the suggestion.
+// `seen` has the proposals that she was shown as the suggestion.
 export mutation approve_suggestion(
   edit db: State,
   edit tx: Tx,
   sheet_id: Text,
-  seen: Seen<List<Text>>,
+  seen: Seen<Map<Text, Terms>>,
   due: time.Date,
 ) {
   sheet = access.worksheet_to_lead(db, tx, sheet_id)
   suggested = suggest(sheet.plan, Stakes(sheet.figures))
   seen.check_unchanged(
-    suggested.ids(),
+    suggested.terms(),
     message: "The suggestion has changed since you saw it, so nothing was approved.",
   )
   if suggested.proposals.is_empty() { fail calls.invalid("Nothing is suggested.") }

@@ -2,7 +2,8 @@ import calls { ExportCall }
 import tasks
 import test_tabs { css }
 import server/scenarios { wait }
-import ./investigations { cancelling, open_one, plan_of, planning_team, withdrawing }
+import ../share/suggestion { Suggestion }
+import ./investigations { cancelling, editing, open_one, plan_of, planning_team, withdrawing }
 import ./main { play }
 import ./people { invited }
 import ./scores { Team }
@@ -33,8 +34,8 @@ pub fn approved_names(team: Team) -> List<Text> {
 }
 
 fn approving_set(team: Team, works: [Str]) -> ExportCall<()> {
-  ids = works.map(work => open_one(team, work).id)
-  Server.budget.approve_suggestion(team.sheet_id, Seen.of(ids), march(9))
+  shown = Suggestion { proposals: works.map(work => open_one(team, work)) }
+  Server.budget.approve_suggestion(team.sheet_id, Seen.of(shown.terms()), march(9))
 }
 
 test "a specialist can't set the budget or approve anything, or withdraw what's approved" {
@@ -138,5 +139,22 @@ test "the suggestion is approved in one step, and only as she saw it" with test_
       "Bob withdrew “Quotes” (Cost for Delta and USB, 5 days).",
       "Chief engineer changed the budget from 0 days to 11 days.",
     ]
+  })
+}
+
+test "an edit to a suggested proposal stops its approval, but another edit or a new worth doesn't" {
+  play(() => {
+    team = team_with(12)
+    late = approving_set(team, ["Power cuts", "Quotes"])
+    (work, days) = each(("Power cuts", 7), ("Power cuts", 5), ("One power cut", 6))
+    _ = team.ann.send(editing(team, "Power cuts", work, days))
+    expect team.chief.send(late) fails e and e.code == "changed_elsewhere"
+    expect approved_names(team).is_empty()
+
+    fresh = approving_set(team, [work, "Quotes"])
+    _ = team.ann.send(editing(team, "Field trial", "Field trial", 9))
+    _ = team.ann.send(team.scoring("Delta", "Recovery", 3, 9))
+    team.chief.send(fresh)
+    expect plan_of(team).days_used() == days + 5
   })
 }

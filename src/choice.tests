@@ -3,6 +3,7 @@ import tasks
 import test_tabs { BrowserTab, css }
 import server/scenarios { becomes_true, kill, start, wait }
 import ../share/figures { Criterion, Option }
+import ../share/plan { Terms }
 import ./account { signed_in }
 import ./budget { approving, budgeting, march, team_with }
 import ./finishing { finishing }
@@ -289,7 +290,7 @@ test "the choice shows the plan, is stopped by a change to it, and freezes it" w
       team.chief.post_call(cancelling(team, "Quotes")),
       team.chief.post_call(approving(team, "Quotes")),
       team.chief.post_call(
-        Server.budget.approve_suggestion(team.sheet_id, Seen.of(List<Text>()), march(9))
+        Server.budget.approve_suggestion(team.sheet_id, Seen.of(Map<Text, Terms>()), march(9))
       ),
       team.chief.post_call(budgeting(team, 20)),
     ] {

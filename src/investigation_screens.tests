@@ -5,7 +5,8 @@ import server/scenarios { becomes_true, wait }
 import ../share/figures { Estimate }
 import ./budget { approved_names, approving, march, team_with }
 import ./investigations {
-  hand_over, open_names, open_one, planning_team, remove_criterion, remove_option, withdrawing,
+  editing, hand_over, open_names, open_one, planning_team, remove_criterion, remove_option,
+  withdrawing,
 }
 import ./main { play }
 import ./scores { new_team }
@@ -169,6 +170,21 @@ test "a suggestion that changes before her approval arrives is shown to her, and
     tab.click("Approve the suggestion")
     expect column(tab, 5, "small") == ["Due Mar 5, 2027", "Due Mar 5, 2027"]
     expect tab.is_visible("Nothing is suggested for the 0 days left.")
+  })
+}
+
+test "a suggested proposal that's edited under her eyes stops her first press" {
+  play(() => {
+    team = team_with(12)
+    tab = team.chief.open_tab(team.address("investigations"))
+    tab.type("Due date for all", "2027-03-05")
+    _ = team.ann.send(editing(team, "Power cuts", "Power cuts", 7))
+    wait(5s)
+    tab.click("Approve the suggestion")
+    expect tab.has_text(css(".suggestion form"), "changed since")
+    expect suggestion_in(tab).starts_with("12 days, worth 270") and approved_names(team).is_empty()
+    tab.click("Approve the suggestion")
+    expect approved_names(team) == ["Power cuts", "Quotes"]
   })
 }
 

@@ -3,7 +3,7 @@
 import calls { Edit, ExportCall, Seen }
 import server/scenarios { TestClient, kill, start }
 import ../share/figures { Cell, Criterion, Estimate, Figures, Mark, Option }
-import ../share/plan { Budget, Investigation, Range }
+import ../share/plan { Budget, Investigation, Range, Terms }
 import ./budget { march }
 import ./investigations { Proposal, plan_of }
 import ./main { play }
@@ -340,7 +340,9 @@ fn Pair.apply(edit self, step: Step) {
     }
     :approve_suggestion => {
       ids = @model.suggested_ids()
-      call = Server.budget.approve_suggestion(sheet_id, Seen.of(ids), march(9))
+      suggested = @model.investigations.filter(it => ids.has(it.id))
+      shown = Map.of(suggested, it => (copy it.id, Terms { work: "Test it", days: it.days }))
+      call = Server.budget.approve_suggestion(sheet_id, Seen.of(shown), march(9))
       if attempt(chief, call, is_open and not ids.is_empty()) is none { return }
       @model.move(ids, :approved)
     }

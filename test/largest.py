@@ -39,6 +39,11 @@ def propose(sheet_id, criterion_id, option_ids, days):
     return call("investigations/propose", sheet_id=sheet_id, proposal=proposal)
 
 
+def approve_suggestion(sheet_id, ids, days):
+    seen = {id: {"work": WIDE * 300, "days": days} for id in ids}
+    call("budget/approve_suggestion", sheet_id=sheet_id, seen=seen, due=DUE)
+
+
 def fill_plan(sheet_id, option_ids):
     """Finishes investigations that cover every option, and then opens one for each score."""
     criterion_ids = list(call("worksheets/one", id=sheet_id)["figures"]["criteria"])
@@ -46,15 +51,19 @@ def fill_plan(sheet_id, option_ids):
     ranges = [{"option_id": id, "low": 1, "high": 10} for id in option_ids]
     for _ in range(FINISHED // 20):
         ids = [propose(sheet_id, criterion_id, option_ids, 1) for criterion_id in criterion_ids]
-        call("budget/approve_suggestion", sheet_id=sheet_id, seen=ids, due=DUE)
+        approve_suggestion(sheet_id, ids, 1)
         for id in ids:
             change = {"was": ranges, "now": ranges}
             call("finishing/finish", sheet_id=sheet_id, id=id, change=change, finding=WIDE * 300)
 
-    # They're all worth the same, so the earliest that fit are suggested.
     ids = [propose(sheet_id, it, [option_id], 5) for it in criterion_ids for option_id in option_ids]
-    if fitting := ids[: (1000 - FINISHED) // 5]:
-        call("budget/approve_suggestion", sheet_id=sheet_id, seen=fitting, due=DUE)
+    change = {"was": {"work": WIDE * 300, "days": 5}, "now": {"work": WIDE * 300, "days": 4}}
+    for id in ids:
+        call("investigations/update", sheet_id=sheet_id, id=id, change=change)
+
+    # They're all worth the same, so the earliest that fit are suggested. By default that's all 200.
+    if fitting := ids[: (1000 - FINISHED) // 4]:
+        approve_suggestion(sheet_id, fitting, 4)
 
 
 with tempfile.TemporaryDirectory() as folder:

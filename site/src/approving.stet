@@ -8,11 +8,11 @@ import ../../src/worksheets { Sheet }
 import ./layout { Field, FormButtons, FormDialog }
 import ./wording
 
-// If the suggested set changes while this is open, her next press is stopped.
+// If the suggested set changes or is edited while this is open, her next press is stopped.
 pub view SuggestionSection(sheet: Sheet) {
   live stakes = Stakes(sheet.figures)
   live suggested = suggest(sheet.plan, @stakes)
-  live decision = calls.deciding_on(@suggested.ids())
+  live decision = calls.deciding_on(@suggested.terms())
   live losers = @stakes.could_rule_out(@suggested.proposals + sheet.plan.approved())
 
   <section class="stack suggestion">
