@@ -1,11 +1,11 @@
 // Correcting an open investigation's wording and days.
-import calls { Edit }
 import tasks
-import test_tabs { css }
-import server/scenarios { kill, start }
+import test_tabs { BrowserTab, css }
+import server/scenarios { kill, start, wait }
 import ../share/plan { Investigation, Plan, Terms }
 import ./budget { approving, budgeting, march, team_with }
 import ./finishing { finishing }
+import ./investigation_screens { column, suggestion_in }
 import ./investigations { cancelling, editing, hand_over, open_names, open_one, plan_of }
 import ./main { play }
 
@@ -146,5 +146,137 @@ test "of an edit and a cut in the budget that race, exactly one is saved" {
     }))
 
     expect (Int(plan_of(team).budget), plan_of(team).days_used()) is (10, 9) | (7, 6)
+  })
+}
+
+// ## On the page
+
+fn save_days(tab: BrowserTab, days: Int) {
+  tab.type("Days", "{days}")
+  tab.click("Save")
+}
+
+test "an edited proposal keeps its place and its worth, and each screen shows it" with test_tabs {
+  play(() => {
+    team = team_with(10)
+    tab = team.ann.open_tab(team.address("investigations"))
+    expect suggestion_in(tab).starts_with("10 days, worth 210 | “Quotes” | “Field trial” |")
+    tab.click("Edit Power cuts")
+    expect (tab.value("What you'll do"), tab.value("Days")) == ("Power cuts", "6")
+    tab.type("What you'll do", "100 power cuts")
+    save_days(tab, 4)
+    expect column(tab, 1, "strong") == ["100 power cuts", "Quotes", "Field trial"]
+    expect column(tab, 2) == ["4", "5", "5"] and column(tab, 3) == ["150", "120", "90"]
+    expect suggestion_in(tab).starts_with("9 days, worth 270 | “100 power cuts” | “Quotes” |")
+
+    tab.click("Edit 100 power cuts")
+    tab.click("Save")
+    expect tab.count(css("dialog")) == 0
+    tab.click("History")
+    expect tab.texts(css(".history p")).count(it => it.starts_with("Ann changed “")) == 1
+    tab.click("Standings")
+    expect tab.texts(css(".planned"))[0] == "100 power cuts Proposed"
+    choice = team.chief.open_tab("/worksheets/{team.sheet_id}/choose")
+    expect (column(choice, 1, "strong")[0], column(choice, 2)[0]) == ("100 power cuts", "4")
+  })
+}
+
+test "the form refuses bad days or a blank wording, and passes with its criterion" with test_tabs {
+  play(() => {
+    team = team_with(0)
+    (before, tab) = (plan_of(team), team.ann.open_tab(team.address("investigations")))
+    tab.click("Edit Power cuts")
+    (work, days, message) = each(
+      ("Cuts", 0, "Enter a whole number of days from 1 to 250."),
+      ("Cuts", 251, "Enter a whole number of days from 1 to 250."),
+      (" ", 4, "Enter 1 to 300 characters."),
+    )
+    tab.type("What you'll do", work)
+    save_days(tab, days)
+    expect tab.has_text(css("dialog"), message) and plan_of(team) == before
+
+    tab.click("Cancel")
+    hand_over(team, "Recovery", "Bob")
+    wait(5s)
+    expect not tab.is_visible("Edit Power cuts")
+    expect team.bo.open_tab(team.address("investigations")).is_visible("Edit Power cuts")
+  })
+}
+
+test "an approved one's new days show in the budget, on her first screen and once it's finished"
+    with test_tabs {
+  play(() => {
+    team = team_with(11, ["Power cuts"])
+    tab = team.ann.open_tab(team.address("investigations"))
+    tab.click("Edit Power cuts")
+    save_days(tab, 4)
+    expect column(tab, 5)[0] == "Approved Due Mar 8, 2027"
+    expect tab.texts(css(".budget dd")) == ["11 days", "4 days", "7 days"]
+    tab.click("Edit Power cuts")
+    expect tab.is_visible("It's approved, and the budget has 7 days left.")
+    save_days(tab, 12)
+    expect tab.has_text(css("dialog"), "That would leave the budget 1 day short.")
+    save_days(tab, 8)
+    expect tab.texts(css(".budget dd")) == ["11 days", "8 days", "3 days"]
+    expect team.ann.open_tab("/").texts(css(".assignments div small"))
+      == ["Recovery for Delta · 8 days · How do we update it?"]
+
+    tab.click("Finish Power cuts")
+    tab.type("Finding", "It held up.")
+    tab.click("Save and finish")
+    expect tab.texts(css(".finished td"))[1] == "8" and not tab.is_visible("Edit Power cuts")
+  })
+}
+
+test "a second tab's save is refused, and so is one after a cancellation" with test_tabs {
+  play(() => {
+    team = team_with(0)
+    address = team.address("investigations")
+    (first, second) = (team.ann.open_tab(address), team.ann.open_tab(address))
+    first.click("Edit Field trial")
+    second.click("Edit Field trial")
+    if each(false, true) { second.type("Days", "7") }
+    save_days(first, 3)
+    pause = each(0s, 5s)
+    wait(pause)
+    save_days(second, 7)
+    expect second.has_text(css("dialog"), "changed since")
+      and open_one(team, "Field trial").days == 3
+
+    first.click("Edit Field trial")
+    team.chief.send(cancelling(team, "Field trial"))
+    wait(pause)
+    save_days(first, 4)
+    expect first.has_text(css("dialog"), "That investigation isn't open any more.")
+    expect open_names(team) == ["Power cuts", "Quotes"]
+  })
+}
+
+test "after a refusal she's shown the other change, and can save hers beside it" with test_tabs {
+  play(() => {
+    team = team_with(0)
+    tab = team.ann.open_tab(team.address("investigations"))
+    tab.click("Edit Field trial")
+    _ = team.ann.send(editing(team, "Field trial", "Field test", 3))
+    wait(5s)
+    save_days(tab, 7)
+    expect tab.has_text(css("dialog"), "This changed to “3” while you were editing.")
+    tab.click("Keep mine")
+    tab.click("Save")
+    expect tab.count(css("dialog")) == 0 and open_one(team, "Field test").days == 7
+  })
+}
+
+test "a chief engineer who edits her own proposal then approves it in one press" with test_tabs {
+  play(() => {
+    team = team_with(11)
+    hand_over(team, "Recovery", "chief")
+    tab = team.chief.open_tab(team.address("investigations"))
+    expect column(tab, 6) == ["Approve Edit Cancel", "Approve Cancel", "Approve Edit Cancel"]
+    tab.click("Edit Power cuts")
+    save_days(tab, 4)
+    tab.type("Due date for all", "2027-03-05")
+    tab.click("Approve the suggestion")
+    expect plan_of(team).days_used() == 9
   })
 }

@@ -22,8 +22,8 @@ test "everyone sees each investigation's worth and what it could rule out, and h
   play(() => {
     team = planning_team()
     (client, buttons) = each(
-      (copy team.ann, "Withdraw||Withdraw"),
-      (copy team.bo, "|Withdraw|"),
+      (copy team.ann, "Edit Withdraw||Edit Withdraw"),
+      (copy team.bo, "|Edit Withdraw|"),
       (copy team.chief, "Approve Cancel|Approve Cancel|Approve Cancel"),
     )
     tab = client.open_tab(team.address("investigations"))
@@ -93,7 +93,7 @@ fn set_budget(tab: BrowserTab, days: Int) {
 }
 
 // Gives the suggestion's days and worth, what's in it, and what it could rule out.
-fn suggestion_in(tab: BrowserTab) -> Text {
+pub fn suggestion_in(tab: BrowserTab) -> Text {
   parts = tab.texts(css(".suggestion :is(h3, li, .losers)"))
   parts
     .map(it => Text(it.cut_text(" (").0))

@@ -9,6 +9,7 @@ import ../../share/worth { Stakes }
 import ../../src/investigations
 import ../../src/worksheets { Sheet }
 import ./approving { ApprovalDialog }
+import ./edit_dialog { EditDialog }
 import ./finish_dialog { FinishDialog }
 import ./investigation_status { Status }
 import ./proposal_dialog { ProposalDialog }
@@ -26,7 +27,7 @@ fn columns(may_act: Bool) -> List<data_table.Column> {
     data_table.column("losers", "Could rule out", cell_class: "wrap", has_data: false),
     data_table.column("status", "Status", has_data: false),
   ]
-  if may_act { shown.push(data_table.actions_column("Change", width: 176)) }
+  if may_act { shown.push(data_table.actions_column("Change", width: 216)) }
   shown
 }
 
@@ -41,6 +42,7 @@ pub view OpenInvestigations(sheet: Sheet) {
   var is_proposing = false
   var approving_id: Text? = none
   var finishing_id: Text? = none
+  var being_edited: Investigation? = none
 
   <section class="stack">
     <header class="row">
@@ -66,6 +68,7 @@ pub view OpenInvestigations(sheet: Sheet) {
             investigation={it}
             on.approve={@approving_id = it.id}
             on.finish={@finishing_id = it.id}
+            on.correct={@being_edited = it}
           />
           else => "{@table.cell_text(row, field)}"
         }
@@ -82,6 +85,9 @@ pub view OpenInvestigations(sheet: Sheet) {
   if sheet.plan.open.first_where(it => it.id == @finishing_id) is some(approved) {
     <FinishDialog sheet={sheet} investigation={approved} on.close={@finishing_id = none}/>
   }
+  if @being_edited is some(opened) {
+    <EditDialog sheet={sheet} opened={opened} on.close={@being_edited = none}/>
+  }
 }
 
 view Title(sheet: Sheet, investigation: Investigation) {
@@ -93,7 +99,7 @@ view Title(sheet: Sheet, investigation: Investigation) {
   </small>
 }
 
-view Buttons(sheet: Sheet, investigation: Investigation, on.approve, on.finish) {
+view Buttons(sheet: Sheet, investigation: Investigation, on.approve, on.finish, on.correct) {
   live decision = calls.deciding_on(investigation)
   live is_mine = sheet.my_criteria.has(investigation.criterion_id)
 
@@ -106,6 +112,11 @@ view Buttons(sheet: Sheet, investigation: Investigation, on.approve, on.finish) 
     if @is_mine and investigation.is_approved() {
       <button class="small" aria-label="Finish {investigation.work}" on.click={on.finish()}>
         "Finish"
+      </button>
+    }
+    if @is_mine {
+      <button class="ghost small" aria-label="Edit {investigation.work}" on.click={on.correct()}>
+        "Edit"
       </button>
     }
     if sheet.may_lead {
