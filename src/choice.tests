@@ -6,7 +6,7 @@ import ../share/figures { Criterion, Option }
 import ../share/plan { Terms }
 import ./account { signed_in }
 import ./budget { approving, budgeting, march, team_with }
-import ./finishing { finishing }
+import ./finishing { finishing, noting }
 import ./investigation_screens { column }
 import ./investigations { cancelling, editing, plan_of, proposing, withdrawing }
 import ./main { play }
@@ -225,6 +225,7 @@ test "a specialist isn't offered the choice" with test_tabs {
 test "a choice or a deletion is refused if the budget or an investigation has changed" {
   play(() => {
     team = team_with(11, ["Power cuts"])
+    _ = team.ann.send(noting(team, "Delta", "Recovery", "It held up."))  // as finishing leaves it
     (late, shown) = (choosing(team, "Slots"), team.sheet())
     match each("budget", "propose", "edit", "withdraw", "approve", "cancel", "finish") {
       "budget" => _ = team.chief.send(budgeting(team, 12))
@@ -249,10 +250,12 @@ test "a choice or a deletion is refused if the budget or an investigation has ch
 test "one that's proposed, approved and finished unseen stops a choice, though no figure changed" {
   play(() => {
     team = team_with(1)
-    late = choosing(team, "Slots")
+    _ = team.ann.send(noting(team, "Slots", "Recovery", "It held up."))  // as finishing leaves it
+    (late, shown) = (choosing(team, "Slots"), team.figures())
     _ = team.ann.send(proposing(team, "Bench", "Recovery", ["Slots"], 1))
     team.chief.send(approving(team, "Bench"))
     _ = team.ann.send(finishing(team, "Bench", [(7, 9)]))
+    expect team.figures() == shown
     expect team.chief.send(late) fails e and e.code == "changed_elsewhere"
   })
 }

@@ -26,3 +26,23 @@ test "only the chief engineer can load the example" with scenarios, test_tabs {
     expect tab.texts(css(".suggestion h3")) == ["10 days, worth 260"]
   })
 }
+
+test "finishing the example's power cuts replaces “It's untested.”" with scenarios, test_tabs {
+  play(() => {
+    tab = signed_in("chief").open_tab("/")
+    tab.click("Load an example")
+    tab.click("Investigations")
+    tab.type("Due date for all", "2027-03-05")
+    tab.click("Approve the suggestion")
+    tab.click("Finish Cut the power during 200 patches.")
+    expect tab.is_visible(
+      "The finding becomes the evidence of every score below, and their next steps are cleared."
+    )
+    tab.type("Finding", "All 200 recovered.")
+    tab.type("Low for Delta patches", "7")
+    tab.click("Save and finish")
+    tab.click("Scores")
+    tab.click("Recovery for Delta patches: 7–8")
+    expect (tab.value("Evidence"), tab.value("What would narrow it")) == ("All 200 recovered.", "")
+  })
+}

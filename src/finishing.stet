@@ -29,7 +29,7 @@ export mutation finish(
     fail calls.invalid("Give one range for each score that it covers.")
   }
 
-  rescore(edit sheet.figures, investigation.criterion_id, after, tx.user_id, tx.now)
+  rescore(edit sheet.figures, investigation.criterion_id, after, finding, tx.user_id, tx.now)
   outline = investigation.outline(sheet.figures)
   finished = Finished { id, outline, finding, before, after, finisher_id: tx.user_id, made: tx.now }
   sheet.plan.finished.push(finished)
@@ -37,15 +37,23 @@ export mutation finish(
   after
 }
 
-// As in scores.set, a score that comes out just as it was isn't taken over.
-fn rescore(edit figures: Figures, criterion_id: Str, ranges: [Range], user_id: Str, now: Moment) {
+// The finding becomes each score's evidence, and its next step is cleared. As in scores.set, a
+// score that comes out just as it was isn't taken over.
+fn rescore(
+  edit figures: Figures,
+  criterion_id: Str,
+  ranges: [Range],
+  finding: Brief,
+  user_id: Str,
+  now: Moment,
+) {
   claim is_rescored(old figures, figures, criterion_id, ranges, user_id)
 
   for done, range in ranges {
     invariant is_rescored(old figures, figures, criterion_id, ranges[..done], user_id)
 
     cell = Cell { option_id: range.option_id, criterion_id }
-    estimate = Estimate { ..figures.estimate(cell), low: range.low, high: range.high }
+    estimate = Estimate { low: range.low, high: range.high, evidence: finding, next_step: "" }
     if figures.scores.get(cell)?.estimate != estimate {
       figures.scores[cell] = Score { estimate, scorer_id: user_id, given: now }
     }

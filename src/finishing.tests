@@ -18,7 +18,12 @@ import ./options
 with scenarios
 
 // The call that finishes it with these ranges, on the scores as they are now.
-pub fn finishing(team: Team, work: Str, results: [(Int, Int)]) -> ExportCall<List<Range>> {
+pub fn finishing(
+  team: Team,
+  work: Str,
+  results: [(Int, Int)],
+  finding: Str = "It held up.",
+) -> ExportCall<List<Range>> {
   investigation = open_one(team, work)
   after = List.filled_by(results.size, i => Range {
     option_id: investigation.option_ids[i],
@@ -27,7 +32,20 @@ pub fn finishing(team: Team, work: Str, results: [(Int, Int)]) -> ExportCall<Lis
   })
 
   change = Edit.of(investigation.ranges(team.figures()), after)
-  Server.finishing.finish(team.sheet_id, investigation.id, change, "It held up.")
+  Server.finishing.finish(team.sheet_id, investigation.id, change, finding)
+}
+
+// The call that gives a score these notes, and leaves its range as it is.
+pub fn noting(
+  team: Team,
+  option: Str,
+  criterion: Str,
+  evidence: Str,
+  next_step: Str = "",
+) -> ExportCall<Estimate> {
+  cell = team.cell(option, criterion)
+  was = team.figures().estimate(cell)
+  Server.scores.set(team.sheet_id, cell, Edit.of(was, Estimate { ..was, evidence, next_step }))
 }
 
 fn totals_of(team: Team) -> List<Text> {
@@ -124,23 +142,48 @@ test "scoring in the usual way finishes nothing, and a late finish doesn't undo 
   })
 }
 
-test "a score keeps its notes, one that's unchanged keeps its scorer, and a blank is given" {
+test "the finding replaces the notes of each score that's covered, which takes her name" {
+  play(() => {
+    team = team_with(5, ["Quotes"])
+    _ = team.bo.send(noting(team, "Delta", "Cost", "A guess", "Ask the carrier"))
+    _ = team.bo.send(noting(team, "Slots", "Cost", "A list price", "Haggle"))
+    hand_over(team, "Cost", "Ann")
+    before = team.figures().scores
+    _ = team.ann.send(finishing(team, "Quotes", [(7, 8), (5, 8)], "Three quotes are in"))
+    scores = team.figures().scores
+    for (option, low) in [("Delta", 7), ("USB", 5)] {
+      score = scores[team.cell(option, "Cost")]
+      expect score.estimate
+        == Estimate { low, high: 8, evidence: "Three quotes are in", next_step: "" }
+      expect score.scorer_id == id_of(team.chief, "Ann")
+    }
+
+    slots = team.cell("Slots", "Cost")
+    expect scores[slots] == before[slots] and scores[slots].scorer_id == id_of(team.chief, "Bob")
+    expect scores.count((cell, score) => score != before[cell]) == 2
+  })
+}
+
+test "only a score whose range and notes are unchanged keeps its scorer, and a blank is given" {
   play(() => {
     team = team_with(1)
     _ = team.chief.send(Server.options.add(team.sheet_id, Option { name: "Radio" }))
     (slots, radio) = (team.cell("Slots", "Cost"), team.cell("Radio", "Cost"))
-    noted = Estimate { low: 4, high: 7, evidence: "A quote", next_step: "Another" }
-    _ = team.bo.send(
-      Server.scores.set(team.sheet_id, slots, Edit.of(Estimate { low: 4, high: 7 }, noted))
+    (high, evidence, next_step, scorer) = each(
+      (7, "It held up.", "", "Bob"),
+      (6, "It held up.", "", "Ann"),
+      (7, "A quote", "", "Ann"),
+      (7, "It held up.", "Another", "Ann"),
     )
+    _ = team.bo.send(noting(team, "Slots", "Cost", evidence, next_step))
     _ = team.bo.send(proposing(team, "Ask", "Cost", ["Slots", "Radio"], 1))
     team.chief.send(approving(team, "Ask"))
     hand_over(team, "Cost", "Ann")
-    (high, scorer) = each((7, "Bob"), (6, "Ann"))
     _ = team.ann.send(finishing(team, "Ask", [(4, high), (0, 10)]))
     scores = team.figures().scores
-    expect scores[slots].estimate == Estimate { ..noted, high }
-    expect scores[slots].scorer_id == id_of(team.chief, scorer) and scores.has(radio)
+    expect scores[slots].estimate == Estimate { low: 4, high, evidence: "It held up." }
+    expect scores[slots].scorer_id == id_of(team.chief, scorer)
+    expect scores[radio].estimate == Estimate { low: 0, high: 10, evidence: "It held up." }
   })
 }
 

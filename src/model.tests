@@ -54,7 +54,15 @@ type Step =
 
 data PlainOption { id: Text, name: Text, meaning: Text }
 data PlainCriterion { id: Text, name: Text, meaning: Text, weight: Int, specialist: Person? }
-data PlainScore { option_id: Text, criterion_id: Text, low: Int, high: Int, scorer: Person }
+
+data PlainScore {
+  option_id: Text,
+  criterion_id: Text,
+  low: Int,
+  high: Int,
+  evidence: Text = "",
+  scorer: Person,
+}
 
 type Stage = proposed | approved | finished
 
@@ -99,7 +107,8 @@ fn Model.is_hers(self, person: Person, criterion_id: Str) -> Bool {
 
 fn Model.give(edit self, given: PlainScore) {
   if @score(given.option_id, given.criterion_id) is some(it)
-      and (it.low, it.high) == (given.low, given.high) {
+      and (it.low, it.high) == (given.low, given.high)
+      and it.evidence == given.evidence {
     return
   }
 
@@ -355,7 +364,14 @@ fn Pair.apply(edit self, step: Step) {
       if attempt(@client(scorer), call, is_allowed) is none { return }
       @model.move([shown.id], :finished)
       for option_id in shown.option_ids {
-        @model.give(PlainScore { option_id, criterion_id: shown.criterion_id, low, high, scorer })
+        @model.give(PlainScore {
+          option_id,
+          criterion_id: shown.criterion_id,
+          low,
+          high,
+          evidence: "It works.",
+          scorer,
+        })
       }
     }
   }
@@ -381,7 +397,7 @@ fn Pair.compare(self) {
   expect sheet.figures.scores.size == @model.scores.size
   for it in @model.scores {
     saved = sheet.figures.scores[Cell { option_id: it.option_id, criterion_id: it.criterion_id }]
-    expect saved.estimate == Estimate { low: it.low, high: it.high }
+    expect saved.estimate == Estimate { low: it.low, high: it.high, evidence: it.evidence }
     expect saved.scorer_id == @user_id(it.scorer)
   }
 

@@ -56,6 +56,14 @@ def fill_plan(sheet_id, option_ids):
             change = {"was": ranges, "now": ranges}
             call("finishing/finish", sheet_id=sheet_id, id=id, change=change, finding=WIDE * 300)
 
+    # Finishing has cleared the next steps, which the largest choice has to send back too.
+    found = {"low": 1, "high": 10, "evidence": WIDE * 300, "next_step": ""}
+    change = {"was": found, "now": found | {"next_step": WIDE * 300}}
+    for criterion_id in criterion_ids:
+        for option_id in option_ids:
+            cell = {"option_id": option_id, "criterion_id": criterion_id}
+            call("scores/set", sheet_id=sheet_id, cell=cell, change=change)
+
     ids = [propose(sheet_id, it, [option_id], 5) for it in criterion_ids for option_id in option_ids]
     change = {"was": {"work": WIDE * 300, "days": 5}, "now": {"work": WIDE * 300, "days": 4}}
     for id in ids:

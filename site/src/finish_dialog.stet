@@ -27,6 +27,9 @@ pub view FinishDialog(sheet: Sheet, investigation: Investigation, on.close) {
       }
     >
       <TextArea label="Finding" name="finding" required autofocus/>
+      <p class="muted">
+        "The finding becomes the evidence of every score below, and their next steps are cleared."
+      </p>
       for i, range in @draft {
         name = sheet.figures.option_name(range.option_id.text())
         <div class="field-pair">
