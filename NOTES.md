@@ -111,8 +111,8 @@ Investigations:
   or days, and not if just their worth has changed.
 - Finishing gives ordinary scores, which may be wider than before. The finding becomes the evidence of
   each, and their next steps are cleared, as the form says. One whose range or notes change takes her
-  name, and any other keeps its scorer's. Nothing is saved if a range or a note has changed since she
-  saw it. Scoring in the usual way finishes nothing.
+  name, and any other keeps its scorer's. The form shows the notes that will go, and nothing is saved
+  if a range or a note has changed since it was shown. Scoring in the usual way finishes nothing.
 - Those that an earlier release finished change no notes.
 - A finished one keeps its finding, the ranges before and after, its latest wording and days, and the
   names that its criterion and options had then.

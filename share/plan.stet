@@ -57,6 +57,16 @@ pub fn Investigation.ranges(self, figures: Figures) -> List<Range> {
   })
 }
 
+// The notes of one of its scores, which finishing would replace.
+pub data Notes { evidence: Text, next_step: Text }
+
+pub fn Investigation.notes(self, figures: Figures) -> List<Notes> {
+  @option_ids.map(option_id => {
+    estimate = figures.estimate(Cell { option_id, criterion_id: @criterion_id })
+    Notes { evidence: estimate.evidence, next_step: estimate.next_step }
+  })
+}
+
 // `before` and `after` have a range for each of the outline's options, in its order.
 pub data Finished {
   key id: Text,

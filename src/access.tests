@@ -168,5 +168,6 @@ fn use_its_plan(chief: TestClient, specialist: TestClient, id: Text, cell: Cell)
   chief.send(Server.budget.approve_suggestion(id, Seen.of(suggested), march(31)))
   sheet = specialist.send(Server.worksheets.one(id))
   ranges = sheet.plan.open[0].ranges(sheet.figures)
-  _ = specialist.send(Server.finishing.finish(id, last_id, Edit.of(ranges, ranges), "Cheap"))
+  seen = Seen.of(sheet.plan.open[0].notes(sheet.figures))
+  _ = specialist.send(Server.finishing.finish(id, last_id, seen, Edit.of(ranges, ranges), "Cheap"))
 }

@@ -1,19 +1,20 @@
 // Finishing an approved investigation, which only its criterion's specialist does.
-import calls { Edit }
+import calls { Edit, Seen }
 import server/backend { Tx }
 import ../share/figures { Cell, Estimate, Figures, Score }
-import ../share/plan { Brief, Finished, Range }
+import ../share/plan { Brief, Finished, Notes, Range }
 import ./access
 import ./history
 import ./state { State }
 
-// `change` has a range for each score that it covers, in the investigation's order. Like any score,
-// they're refused if one has changed since she saw it.
+// `seen` has the notes of each score that it covers, and `change` has its range, in the
+// investigation's order. Like any score, they're refused if one has changed since she saw it.
 export mutation finish(
   edit db: State,
   edit tx: Tx,
   sheet_id: Text,
   id: Text,
+  seen: Seen<List<Notes>>,
   change: Edit<List<Range>>,
   finding: Brief,
 ) -> List<Range> {
@@ -25,6 +26,7 @@ export mutation finish(
 
   before = investigation.ranges(sheet.figures)
   after = change.over(before)
+  seen.check_unchanged(investigation.notes(sheet.figures))
   if after.map(it => it.option_id) != investigation.option_ids {
     fail calls.invalid("Give one range for each score that it covers.")
   }

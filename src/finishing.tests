@@ -32,7 +32,8 @@ pub fn finishing(
   })
 
   change = Edit.of(investigation.ranges(team.figures()), after)
-  Server.finishing.finish(team.sheet_id, investigation.id, change, finding)
+  seen = Seen.of(investigation.notes(team.figures()))
+  Server.finishing.finish(team.sheet_id, investigation.id, seen, change, finding)
 }
 
 // The call that gives a score these notes, and leaves its range as it is.
@@ -119,10 +120,10 @@ test "it can't give a score that it doesn't cover" {
   play(() => {
     team = team_with(5, ["Quotes"])
     quotes = open_one(team, "Quotes")
-    was = quotes.ranges(team.figures())
+    (seen, was) = (Seen.of(quotes.notes(team.figures())), quotes.ranges(team.figures()))
     slots = Range { option_id: team.cell("Slots", "Cost").option_id, low: 0, high: 0 }
     for now in [was + [copy slots], [copy was[0], copy slots], [copy was[0], copy was[0]]] {
-      call = Server.finishing.finish(team.sheet_id, quotes.id, Edit.of(was, now), "Done")
+      call = Server.finishing.finish(team.sheet_id, quotes.id, seen, Edit.of(was, now), "Done")
       expect team.bo.post_call(call).status() == 400
     }
   })
@@ -139,6 +140,18 @@ test "scoring in the usual way finishes nothing, and a late finish doesn't undo 
     _ = team.ann.send(finishing(team, "Power cuts", [(1, 9)]))
     Finished { before, after, .. } = copy plan_of(team).finished[0]
     expect (before + after).map(it => "{it.low}-{it.high}") == ["4-5", "1-9"]
+  })
+}
+
+test "a late finish doesn't replace notes that she hasn't seen" {
+  play(() => {
+    team = team_with(5, ["Quotes"])
+    late = finishing(team, "Quotes", [(7, 8), (6, 6)])
+    (evidence, next_step) = each(("A fourth quote", ""), ("", "Haggle"))
+    _ = team.bo.send(noting(team, "USB", "Cost", evidence, next_step))
+    before = team.figures()
+    expect team.bo.send(late) fails e and e.code == "changed_elsewhere"
+    expect team.figures() == before and plan_of(team).finished.is_empty()
   })
 }
 

@@ -4,6 +4,7 @@ import test_tabs { BrowserTab, css }
 import server/scenarios { becomes_true, wait }
 import ../share/figures { Estimate }
 import ./budget { approved_names, approving, march, team_with }
+import ./finishing { noting }
 import ./investigations {
   editing, hand_over, open_names, open_one, planning_team, remove_criterion, remove_option,
   withdrawing,
@@ -240,6 +241,27 @@ test "an option that's removed while she's finishing leaves her form, and the re
     expect tab.has_text(css("dialog"), "changed since") and tab.count(css("dialog input")) == 2
     tab.click("Save and finish")
     expect tab.texts(css(".finished td:last-child")) == ["USB: 5–8 before, 7–8 after"]
+  })
+}
+
+test "the finishing form shows the notes that it replaces, and replaces no others" {
+  play(() => {
+    team = team_with(5, ["Quotes"])
+    _ = team.bo.send(noting(team, "Delta", "Cost", "A guess"))
+    tab = team.bo.open_tab(team.address("investigations"))
+    tab.click("Finish Quotes")
+    expect tab.texts(css(".replaced div")) == ["Evidence until now: A guess"]
+    tab.type("Finding", "Both came in.")
+    tab.set_network(:late_request(3s))
+    tab.click("Save and finish")
+    _ = team.bo.send(noting(team, "USB", "Cost", "", "Haggle"))
+    tab.set_network(:ok)
+    wait(15s)
+    expect tab.has_text(css("dialog"), "changed since")
+    expect tab.texts(css(".replaced div"))
+      == ["Evidence until now: A guess", "Next step until now: Haggle"]
+    tab.click("Save and finish")
+    expect tab.texts(css(".finished td"))[2] == "Both came in."
   })
 }
 

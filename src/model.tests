@@ -360,7 +360,8 @@ fn Pair.apply(edit self, step: Step) {
       ranges = shown.option_ids.map(option_id => Range { option_id, low, high })
       change = Edit.of(shown.ranges(figures), ranges)
       is_allowed = is_open and stage == :approved and @model.is_hers(scorer, shown.criterion_id)
-      call = Server.finishing.finish(sheet_id, shown.id, change, "It works.")
+      seen = Seen.of(shown.notes(figures))
+      call = Server.finishing.finish(sheet_id, shown.id, seen, change, "It works.")
       if attempt(@client(scorer), call, is_allowed) is none { return }
       @model.move([shown.id], :finished)
       for option_id in shown.option_ids {

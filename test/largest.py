@@ -49,12 +49,14 @@ def fill_plan(sheet_id, option_ids):
     criterion_ids = list(call("worksheets/one", id=sheet_id)["figures"]["criteria"])
     call("budget/set", sheet_id=sheet_id, change={"was": 0, "now": 1000})
     ranges = [{"option_id": id, "low": 1, "high": 10} for id in option_ids]
-    for _ in range(FINISHED // 20):
+    for round in range(FINISHED // 20):
+        seen = [{"evidence": WIDE * 300, "next_step": "" if round else WIDE * 300}] * len(option_ids)
         ids = [propose(sheet_id, criterion_id, option_ids, 1) for criterion_id in criterion_ids]
         approve_suggestion(sheet_id, ids, 1)
         for id in ids:
             change = {"was": ranges, "now": ranges}
-            call("finishing/finish", sheet_id=sheet_id, id=id, change=change, finding=WIDE * 300)
+            result = {"seen": seen, "change": change, "finding": WIDE * 300}
+            call("finishing/finish", sheet_id=sheet_id, id=id, **result)
 
     # Finishing has cleared the next steps, which the largest choice has to send back too.
     found = {"low": 1, "high": 10, "evidence": WIDE * 300, "next_step": ""}

@@ -1,5 +1,7 @@
 // Where a specialist gives an investigation's finding, and a range for each score that it covers.
+import calls { Seen }
 import editing { Draft }
+import ../../share/figures { Cell }
 import ../../share/plan { Investigation }
 import ../../src/finishing
 import ../../src/worksheets { Sheet }
@@ -8,6 +10,9 @@ import ./wording
 
 pub view FinishDialog(sheet: Sheet, investigation: Investigation, on.close) {
   var draft = Draft.of(investigation.ranges(sheet.figures))
+
+  // The form shows the latest notes. `deciding_on` would stop her a second time after a removal.
+  live seen = Seen.of(investigation.notes(sheet.figures))
 
   // An option that's removed meanwhile leaves the form, even if she has typed its figures.
   task drop_removed {
@@ -22,7 +27,7 @@ pub view FinishDialog(sheet: Sheet, investigation: Investigation, on.close) {
       edits={edit @draft}
       key={investigation.id}
       on.submit={
-        await Server.finishing.finish(sheet.id, investigation.id, form)
+        await Server.finishing.finish(sheet.id, investigation.id, @seen, form)
         on.close()
       }
     >
@@ -31,11 +36,18 @@ pub view FinishDialog(sheet: Sheet, investigation: Investigation, on.close) {
         "The finding becomes the evidence of every score below, and their next steps are cleared."
       </p>
       for i, range in @draft {
-        name = sheet.figures.option_name(range.option_id.text())
+        cell = Cell { option_id: range.option_id.text(), criterion_id: investigation.criterion_id }
+        (name, was) = (sheet.figures.option_name(cell.option_id), sheet.figures.estimate(cell))
         <div class="field-pair">
           <Field label="Low for {name}" type="number" value={edit @draft[i].low} required/>
           <Field label="High for {name}" type="number" value={edit @draft[i].high} required/>
         </div>
+        if not was.evidence.is_blank() or not was.next_step.is_blank() {
+          <small class="detail prose replaced">
+            if not was.evidence.is_blank() { <div>"Evidence until now: {was.evidence}"</div> }
+            if not was.next_step.is_blank() { <div>"Next step until now: {was.next_step}"</div> }
+          </small>
+        }
       }
       <FormButtons submit="Save and finish" on.cancel={on.close()}/>
     </form>
