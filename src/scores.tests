@@ -334,3 +334,33 @@ test "the chief engineer is told how many scores would go with an option or a cr
     expect team.figures().scores.size == 6
   })
 }
+
+// This needs layout, so it runs in Chromium.
+test "a specialist's Scores tab fits ten options in 1280 pixels, and she can open each of hers"
+    with test_tabs {
+  set_time_limit(3m)
+  play(() => {
+    team = scored_team()
+    for n in 4..=each(6, 10) {
+      name = "{n}".pad_end(60, 'W')
+      _ = team.chief.send(Server.options.add(team.sheet_id, Option { name }))
+      if n % 2 == 0 { team.score(name, "Cost", 9, 10) }
+    }
+
+    names = team.figures().options.values().map(it => Text(it.name))
+    tab = team.ann.open_tab(team.address("scores"))
+    tab.resize(1280, 800)
+    expect not tab.overflows_horizontally(css(".score-grid"))
+    expect not tab.overflows_horizontally(css("html"))
+    buttons = tab.bounding_boxes(css(".score.mine"))
+    pencils = tab.bounding_boxes(css(".score.mine svg"))
+    expect buttons.size == names.size
+    for i, button in buttons {
+      expect pencils[i].width >= 10.0
+      expect pencils[i].x + pencils[i].width <= button.x + button.width <= 1280.0
+      tab.click(css("td:nth-child({i + 3}) .score.mine"))
+      expect tab.texts(css("dialog h2")) == ["Cost for {names[i]}"] and tab.is_visible("Low")
+      tab.click("Cancel")
+    }
+  })
+}

@@ -54,7 +54,7 @@ view Review(sheet: Sheet) {
   <section class="stack">
     <h2>{verdict(sheet.figures, standings.totals(sheet.figures))}</h2>
     <TotalsChart figures={sheet.figures}/>
-    <ScoreGrid sheet={sheet} shows_all={true} on.open={@open_cell = value}/>
+    <ScoreGrid sheet={sheet} on.open={@open_cell = value}/>
   </section>
   <BudgetSection sheet={sheet}/>
   <OpenInvestigations sheet={sheet}/>

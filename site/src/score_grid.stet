@@ -44,10 +44,10 @@ fn columns_of(figures: Figures, is_compact: Bool) -> List<data_table.Column> {
   columns
 }
 
-// Five options fit a 1280-pixel screen as they are. With `shows_all`, more are made to fit it too.
-pub view ScoreGrid(sheet: Sheet, shows_all: Bool = false, on.open: Cell) {
+// Five options fit a 1280-pixel screen as they are. More are made to fit it too.
+pub view ScoreGrid(sheet: Sheet, on.open: Cell) {
   live figures = sheet.figures
-  live is_compact = shows_all and @figures.options.size > 5
+  live is_compact = @figures.options.size > 5
   live totals = standings.totals(@figures)
   live table = data_table.table(
     rows_of(@figures),
