@@ -210,6 +210,7 @@ fieldset[name=code] { display: contents }
 .investigations .row-buttons { gap: 0.25rem }
 .planned { max-width: 14rem; padding-block: 0.25rem }
 .deadline { flex: none; text-align: end }
+.replaced { margin-top: -0.875rem }
 
 /* The history. */
 .history li { align-items: center }
