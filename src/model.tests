@@ -45,6 +45,7 @@ type Step =
   | choose(Pick)
   | crash
   | propose(Person, Pick, Pick, Pick, SmallWeight)  // on a criterion, for one or two options
+  | correct(Person, Pick, Label, SmallWeight)
   | withdraw(Person, Pick)
   | cancel(Pick)
   | set_budget(SmallBudget)
@@ -70,6 +71,7 @@ data PlainInvestigation {
   id: Text,
   criterion_id: Text,
   option_ids: List<Text>,
+  work: Text = "Test it",
   days: Int,
   stage: Stage = :proposed,
 }
@@ -322,6 +324,18 @@ fn Pair.apply(edit self, step: Step) {
       @model.investigations.push(PlainInvestigation { id, criterion_id, option_ids, days })
       @investigation_ids.insert(0, id)
     }
+    :correct(person, pick, label, days) => {
+      (shown, stage) = @investigation(pick)
+      fits = stage == :proposed
+        or (stage == :approved and @model.used() - shown.days + days <= @model.budget)
+      is_allowed = is_open and fits and @model.is_hers(person, shown.criterion_id)
+      change = Edit.of(shown.terms(), Terms { work: label.typed, days })
+      call = Server.investigations.update(sheet_id, shown.id, change)
+      if attempt(@client(person), call, is_allowed) is none { return }
+      for edit it in @model.investigations {
+        if it.id == shown.id { it = PlainInvestigation { ..it, work: label.typed, days } }
+      }
+    }
     :withdraw(person, pick) => {
       (shown, stage) = @investigation(pick)
       is_allowed = is_open and stage == :proposed and @model.is_hers(person, shown.criterion_id)
@@ -350,7 +364,7 @@ fn Pair.apply(edit self, step: Step) {
     :approve_suggestion => {
       ids = @model.suggested_ids()
       suggested = @model.investigations.filter(it => ids.has(it.id))
-      shown = Map.of(suggested, it => (copy it.id, Terms { work: "Test it", days: it.days }))
+      shown = Map.of(suggested, it => (copy it.id, Terms { work: it.work, days: it.days }))
       call = Server.budget.approve_suggestion(sheet_id, Seen.of(shown), march(9))
       if attempt(chief, call, is_open and not ids.is_empty()) is none { return }
       @model.move(ids, :approved)
@@ -407,12 +421,14 @@ fn Pair.compare(self) {
     id: it.id,
     criterion_id: it.criterion_id,
     option_ids: it.option_ids,
+    work: it.work,
     days: it.days,
     stage: if it.due is none { :proposed } else { :approved },
   }) == @model.investigations.filter(it => it.stage != :finished)
 
-  expect sheet.plan.finished.map(it => it.id).sorted()
-    == @model.investigations.filter(it => it.stage == :finished).map(it => it.id).sorted()
+  finished = @model.investigations.filter(it => it.stage == :finished)
+  expect sheet.plan.finished.map(it => "{it.id} {it.outline.work} {it.outline.days}").sorted()
+    == finished.map(it => "{it.id} {it.work} {it.days}").sorted()
 
   for bar in @team.bo.send(Server.overview.list())[0].bars {
     expect (bar.total.worst, bar.total.best) == (@model.worst(bar.id), @model.best(bar.id))
@@ -498,5 +514,26 @@ test "the server agrees with plain lists as investigations tie, finish and lose 
     :remove_criterion(0),
     :crash,
     :set_budget(5),
+  ]))
+}
+
+test "the server agrees with plain lists as investigations are edited up to the budget"
+    with scenarios {
+  run(with_a_plan([
+    :correct(:bo, 1, :power, 2),
+    :correct(:ann, 1, :power, 7),
+    :correct(:ann, 1, :power, 7),
+    :approve_suggestion,
+    :correct(:bo, 0, :range, 2),
+    :approve_suggestion,
+    :correct(:ann, 1, :power, 8),
+    :correct(:bo, 0, :range, 1),
+    :correct(:ann, 1, :cost, 8),
+    :crash,
+    :finish(:ann, 1, 2, 3),
+    :correct(:ann, 1, :cost, 1),
+    :score(:ann, 0, 0, 2, 3),
+    :choose(2),
+    :correct(:bo, 0, :lora, 1),
   ]))
 }
