@@ -50,9 +50,15 @@ fn rescore(
   now: Moment,
 ) {
   claim is_rescored(old figures, figures, criterion_id, ranges, user_id)
+  claim every range in ranges {
+    has_finding(figures, Cell { option_id: range.option_id, criterion_id }, finding)
+  }
 
   for done, range in ranges {
     invariant is_rescored(old figures, figures, criterion_id, ranges[..done], user_id)
+    invariant every it in ranges[..done] {
+      has_finding(figures, Cell { option_id: it.option_id, criterion_id }, finding)
+    }
 
     cell = Cell { option_id: range.option_id, criterion_id }
     estimate = Estimate { low: range.low, high: range.high, evidence: finding, next_step: "" }
@@ -60,6 +66,12 @@ fn rescore(
       figures.scores[cell] = Score { estimate, scorer_id: user_id, given: now }
     }
   }
+}
+
+spec fn has_finding(figures: Figures, cell: Cell, finding: Str) -> Bool {
+  figures.scores.get(cell) is some(score)
+    and score.estimate.evidence == finding
+    and score.estimate.next_step == ""
 }
 
 // Whether the only difference is that some of these scores are now in the user's name.

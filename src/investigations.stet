@@ -3,7 +3,7 @@ import calls { Edit, Seen }
 import time
 import server/backend { Now, Tx, User }
 import ../share/figures { Cell }
-import ../share/plan { Brief, Days, Investigation, Terms }
+import ../share/plan { Brief, Days, Investigation, Plan, Terms }
 import ./access
 import ./budget
 import ./event { Change }
@@ -66,6 +66,29 @@ export mutation update(
   id: Text,
   change: Edit<Terms>,
 ) -> Terms {
+  // It's accepted exactly when it's open and hers, is as she saw it, and fits the budget if it's
+  // approved. The daily limit in `State.rules` comes afterward.
+  claim succeeds
+    == (old db.worksheets.row(sheet_id) is some(before)
+      and before.decision is none
+      and before.plan.open.find_where(it => it.id == id) is some(place)
+      and before.figures.criteria.get(before.plan.open[place].criterion_id)?.specialist_id
+        == tx.user_id
+      and change.over(before.plan.open[place].terms()) returns sent
+      and fits_budget(before.plan, before.plan.open[place], sent))
+
+  // It then has the wording and the days that she sent, and nothing else in any worksheet is
+  // different.
+  claim if succeeds {
+    old db.worksheets.row(sheet_id) is some(before)
+      and db.worksheets.row(sheet_id) is some(after)
+      and before.plan.open.find_where(it => it.id == id) is some(place)
+      and result == change.over(before.plan.open[place].terms())
+      and is_edited(before, after, place, result)
+  }
+
+  claim db.keeps_other_worksheets(old db, sheet_id)
+
   var (sheet, at) = access.own_investigation(db, tx, sheet_id, id)
   was = copy sheet.plan.open[at]
   terms = change.over(was.terms())
@@ -75,6 +98,24 @@ export mutation update(
   edited = Change.investigation_edited(was.outline(sheet.figures), now.outline(sheet.figures))
   history.save(edit db, edit tx, sheet_id, sheet, edited)
   terms
+}
+
+spec fn fits_budget(plan: Plan, was: Investigation, sent: Terms) -> Bool {
+  extra = if was.due is none { 0 } else { sent.days - was.days }
+  extra <= plan.days_left()
+}
+
+spec fn is_edited(before: Worksheet, after: Worksheet, place: Int, terms: Terms) -> Bool {
+  identical(after, Worksheet { ..before, plan: Plan { ..before.plan, open: after.plan.open } })
+    and after.plan.open.size == before.plan.open.size
+    and every i, was in before.plan.open {
+      after.plan.open[i]
+        == if i == place {
+          Investigation { ..was, work: terms.work, days: terms.days }
+        } else {
+          was
+        }
+    }
 }
 
 export mutation withdraw(edit db: State, edit tx: Tx, sheet_id: Text, id: Text) {

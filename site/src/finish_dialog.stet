@@ -11,7 +11,8 @@ import ./wording
 pub view FinishDialog(sheet: Sheet, investigation: Investigation, on.close) {
   var draft = Draft.of(investigation.ranges(sheet.figures))
 
-  // The form shows the latest notes. `deciding_on` would stop her a second time after a removal.
+  // `deciding_on` would stop her a second time after a removal, which the draft already reports.
+  // allow(unchecked-edit): the form shows the latest notes, and says that they'll be replaced.
   live seen = Seen.of(investigation.notes(sheet.figures))
 
   // An option that's removed meanwhile leaves the form, even if she has typed its figures.
