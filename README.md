@@ -1,6 +1,6 @@
 # What Would Change Our Minds
 
-A worksheet for choosing among designs when the scores aren't known yet. The chief engineer sets the options and the weighted criteria, and each specialist scores her own criteria with a low and a high figure. The app charts every option's possible total, rules out those that can't win, and ranks the remaining unknowns, each with the result that would tip it. The team can try out results before investigating, and see in the history which change ruled what out. Specialists propose investigations, the app suggests the set that's worth most within a budget of days, and the chief engineer approves them. Her final choice freezes the figures and the investigations that she was shown.
+A worksheet for choosing among designs when the scores aren't known yet. The chief engineer sets the options and the weighted criteria, and each specialist scores her own criteria with a low and a high figure. The app charts every option's possible total, rules out those that can't win, and ranks the remaining unknowns, each with the result that would tip it. The team can try out results before investigating, and see in the history which change ruled what out. Specialists propose investigations, the app suggests the set that's worth most within a budget of days, and the chief engineer approves them. A specialist can correct an open one's wording and days, and its finding becomes the evidence of its scores. The chief engineer's final choice freezes the figures and the investigations that she was shown.
 
 NOTES.md has the rules, and the open questions.
 
@@ -23,18 +23,22 @@ The proofs take the word of Stet's store for how it reads and saves rows, and sa
 For every mutation, including any that's added later (src/state.stet, src/rules.stet and src/soundness.stet):
 - A score is only given or changed, through an investigation or otherwise, in the user's own name, on a criterion that's hers both before the change and after it. A new worksheet can only bring scores on its author's own criteria. A score only goes when its option, its criterion or its worksheet does.
 - Only a chief engineer starts or deletes a worksheet, sets its budget, or changes anything in one but its scores and investigations.
-- The days of the approved and finished investigations never exceed the budget. Changes take effect one at a time, so that holds when two chief engineers act at once.
+- The days of the approved and finished investigations never exceed the budget. Changes take effect one at a time, so that holds when two chief engineers act at once, or one does while a specialist edits.
 - An open investigation covers one or more scores that exist, and none that another open one covers.
-- Only its criterion's specialist proposes one. Only a chief engineer approves one or cancels an approved one, and no specialist withdraws another's proposal.
+- Only its criterion's specialist proposes one, or changes its wording or days. Only a chief engineer approves one or cancels an approved one, and no specialist withdraws another's proposal.
 - Only its criterion's specialist finishes one, in her own name, and only if it's approved. It keeps its days, and is then never changed, or removed while its worksheet is there.
 - A final choice is of an option that isn't ruled out, among two or more with a criterion, and changes no figure or investigation. After it, the worksheet is never changed or deleted.
 - Each score belongs to an option and a criterion that exist. A worksheet keeps to 10 options and 20 criteria, and no two of either have the same name. Which spellings count as the same name is only tested, and so is refusing one that differs only by an unusual space or a hidden character.
 - Each change to a worksheet adds to its history, in the name of whoever made it and with the time that it was made. No entry is edited, removed while its worksheet is there, or added once it's frozen. That an entry describes its change truly is only tested.
 
-For giving a score and making the choice (src/scores.stet and src/choice.stet):
+For giving a score, editing an investigation and making the choice (src/scores.stet, src/investigations.stet and src/choice.stet):
 - A score is accepted exactly when its worksheet is open, its option exists, its criterion is hers, and its figures and notes are still those that she saw. The figures that she sent are then in that cell, and every other score and everything else in any worksheet is as it was. The score takes her name, unless she saved it unchanged.
+- An edit is accepted exactly when its worksheet is open, the investigation is open and on a criterion of hers, its wording and days are still those that she saw, and, if it's approved, its extra days fit what's left of the budget. It then has the wording and days that she sent. Its scores, place, status and due date, and everything else in any worksheet, are as they were.
 - A choice is accepted exactly when it's a chief engineer's, its worksheet is open and has two options and a criterion, the question, figures, budget, open investigations and number of finished ones that the page sent back are still the saved ones, and the option is in the running. It then saves that option and her reason with just those, and touches no other worksheet. That the page sends back the ones that it showed is only tested.
-- These two are about the mutations' own code. That a request gets there, past sign-in, and is then written to disk is only tested. A score that they accept is still refused if it's over the daily limit below.
+- These three are about the mutations' own code. That a request gets there, past sign-in, and is then written to disk is only tested. A score or an edit that they accept is still refused if it's over the daily limit below.
+
+For finishing (src/finishing.stet):
+- The step that writes its scores gives each the finding as its evidence and no next step, and changes no other score. That finishing hands it the right scores and finding, and that the ranges are saved, is only tested.
 
 For the arithmetic, in share/:
 - If every true score is within its range, so is each option's true total. All the lows give exactly its worst total, and all the highs its best.
@@ -53,9 +57,9 @@ For the arithmetic, in share/:
 
 ## What's only tested
 - Nothing that the page draws or sends is proved, including the sentence that says where a worksheet stands. Scenes open the page for several people at once, and compare its figures, lists and bars with answers that were worked out by hand.
-- That a good change to an option, a criterion, the budget or an investigation is accepted, and saved as it was sent. src/model.tests compares the server with plain lists on generated changes and restarts.
-- Due dates and what's overdue, the shortfall, approving only the suggestion that was seen, finishing with all of the scores or none, and what a removal cancels.
-- That ten options fit the choice screen at 1280 pixels, which a test in src/choice.tests measures. It needs Chromium.
+- That a good change to an option, a criterion, the budget or an investigation is accepted, and saved as it was sent, apart from the edits above. src/model.tests compares the server with plain lists on generated changes and restarts.
+- Due dates and what's overdue, the shortfall, approving only the suggestion that was seen with its wording and days, finishing with all of the scores or none and only over the notes that were shown, and what a removal cancels.
+- That ten options fit the Scores tab and the choice screen at 1280 pixels, which tests in src/scores.tests and src/choice.tests measure. They need Chromium.
 - That visitors and people who have left see nothing, that those who have left are given no criteria, and that only a chief engineer manages people or sees their email addresses. src/access.tests runs a scene with two different secrets, and compares what each route then sends an outsider. The visitor's test leaves out signing in, whose token is random.
 - That a person's name has no hidden characters. src/names.tests tries each of Unicode's spaces and hidden characters in the comparison of names. Look-alike letters from different alphabets aren't caught.
 - That one specialist can't fill a small server in a day, which test/flood.py tries on the built one.
@@ -74,7 +78,7 @@ Stet's pages are experimental, and `stet doc KNOWN.pages` lists their known bugs
 For a hosting service, run `stet release --verify --target x86_64-linux-gnu` and then `stet deploy docker`, which adds a Dockerfile and out/backup. Ship everything in out/, and give it these settings. `stet doc DEPLOY BACKUPS` has the rest.
 - HOST=0.0.0.0 serves other machines, and PORT is 8080 by default. HOSTS lists the names that people call it by, separated by commas, such as notes.example.com or a router's nas.lan or nas.fritz.box. The server refuses any other, apart from an address or a local name such as localhost.
 - STET_BEHIND_PROXY=https says that a proxy in front of it handles TLS. With no proxy, as on a local network, set it to `none`. Passwords and cookies then travel unencrypted.
-- A release from before investigations won't start on data that this one has changed, so back up before you upgrade.
+- An earlier release won't start on data in which an investigation has been edited, and one from before investigations won't on any that this one has changed. So back up before you upgrade.
 - DATA is the folder that it saves in, which has to be on a disk that lasts. After the first start, set DATA_THERE=1, so that it won't start empty if that disk is missing. Back it up with `out/backup --from FOLDER --to NEW_FOLDER`, and never with cp.
 - ADMIN_EMAIL and ADMIN_PASSWORD add the first chief engineer. Use her own address, since its mail can reset the password. If no chief engineer can sign in, a new address adds another. Any chief engineer can demote or disable any other.
 - SMTP is the mail relay's HOST:PORT, and SMTP_LOGIN is user:password@HOST if it needs a login. MAIL_FROM is the sender's address, and SITE_URL is where a mail's links lead.
