@@ -18,27 +18,31 @@ Open http://127.0.0.1:8081, and sign in with those as the chief engineer. Press 
     stet release          # writes a release of the server, with the page in it, to out/
 
 ## What's proved
-The proofs take the word of Stet's store for how it reads and saves rows, and say nothing about a call that panics.
+The proofs trust Stet's store to read and save rows, and sign-in to say who the user is and whether she's a chief engineer. They say nothing about the page, or about a call that panics.
 
-For every mutation, including any that's added later (src/state.stet, src/rules.stet and src/soundness.stet):
+For every change that the server can make, including any that's added later (src/state.stet, src/rules.stet and src/soundness.stet):
 - A score is only given or changed, through an investigation or otherwise, in the user's own name, on a criterion that's hers both before the change and after it. A new worksheet can only bring scores on its author's own criteria. A score only goes when its option, its criterion or its worksheet does.
 - Only a chief engineer starts or deletes a worksheet, sets its budget, or changes anything in one but its scores and investigations.
 - The days of the approved and finished investigations never exceed the budget. Changes take effect one at a time, so that holds when two chief engineers act at once, or one does while a specialist edits.
 - An open investigation covers one or more scores that exist, and none that another open one covers.
-- Only its criterion's specialist proposes one, or changes its wording or days. Only a chief engineer approves one or cancels an approved one, and no specialist withdraws another's proposal.
-- Only its criterion's specialist finishes one, in her own name, and only if it's approved. It keeps its days, and is then never changed, or removed while its worksheet is there.
-- A final choice is of an option that isn't ruled out, among two or more with a criterion, and changes no figure or investigation. After it, the worksheet is never changed or deleted.
+- Only its criterion's specialist proposes one or edits its wording or days, and no specialist withdraws another's proposal.
+- Only a chief engineer approves one, or cancels an approved one. An edit needs no new approval, so its wording and days may not be the ones that she approved.
+- Only its criterion's specialist finishes one, in her own name, and only if it's approved. It keeps the days that it had then. After that it's never changed, and only goes if its worksheet is deleted.
+- A final choice is of an option that isn't ruled out, among two or more with a criterion, and changes no figure or investigation. After it, the worksheet is never changed or deleted, though it shows people under their latest names.
 - Each score belongs to an option and a criterion that exist. A worksheet keeps to 10 options and 20 criteria, and no two of either have the same name. Which spellings count as the same name is only tested, and so is refusing one that differs only by an unusual space or a hidden character.
 - Each change to a worksheet adds to its history, in the name of whoever made it and with the time that it was made. No entry is edited, removed while its worksheet is there, or added once it's frozen. That an entry describes its change truly is only tested.
 
 For giving a score, editing an investigation and making the choice (src/scores.stet, src/investigations.stet and src/choice.stet):
 - A score is accepted exactly when its worksheet is open, its option exists, its criterion is hers, and its figures and notes are still those that she saw. The figures that she sent are then in that cell, and every other score and everything else in any worksheet is as it was. The score takes her name, unless she saved it unchanged.
-- An edit is accepted exactly when its worksheet is open, the investigation is open and on a criterion of hers, its wording and days are still those that she saw, and, if it's approved, its extra days fit what's left of the budget. It then has the wording and days that she sent. Its scores, place, status and due date, and everything else in any worksheet, are as they were.
-- A choice is accepted exactly when it's a chief engineer's, its worksheet is open and has two options and a criterion, the question, figures, budget, open investigations and number of finished ones that the page sent back are still the saved ones, and the option is in the running. It then saves that option and her reason with just those, and touches no other worksheet. That the page sends back the ones that it showed is only tested.
-- These three are about the mutations' own code. That a request gets there, past sign-in, and is then written to disk is only tested. A score or an edit that they accept is still refused if it's over the daily limit below.
+- An edit is accepted exactly when the worksheet and the investigation are open, its criterion is hers, and its wording and days are still those that she saw. If it's approved, any extra days also have to fit what's left of the budget.
+- The investigation then has the wording and days that she sent. Its scores, place, status and due date are as they were, and so is everything else in any worksheet.
+- A chief engineer's choice is accepted exactly when the worksheet is open, has two options and a criterion, and still matches what her page sent back, and her option is in the running. What has to match is the question, the figures, the budget, the open investigations and the number of finished ones.
+- The choice then freezes just those, with her option and her reason, and touches no other worksheet. That the page sends back what it showed her is only tested.
+- "Accepted" leaves out the checks in the next section, so a blank wording, a figure that's off its scale or a change over the daily limit is still refused. That a request gets past sign-in, and is then written to disk, is only tested.
 
 For finishing (src/finishing.stet):
-- The step that writes its scores gives each the finding as its evidence and no next step, and changes no other score. That finishing hands it the right scores and finding, and that the ranges are saved, is only tested.
+- Finishing makes the finding the evidence of each covered score, and clears its next step. What's proved is the step that writes them: given some scores and a finding, it does that to each of them, and changes no other score.
+- It's only tested that those are the investigation's scores and her finding, that her ranges are saved, and that the finished investigation keeps its latest wording.
 
 For the arithmetic, in share/:
 - If every true score is within its range, so is each option's true total. All the lows give exactly its worst total, and all the highs its best.
@@ -47,11 +51,13 @@ For the arithmetic, in share/:
 - Saving one result within an unknown's range rules out just the options whose tipping points said that it would, and gives just the totals that were forecast for it. Putting a tipping point into words, with "or less" or "or more", is only tested.
 - A What if total is the weighted sum with each guess in place of its range. A guess counts for nothing if it's outside its range, or its option isn't one of two or more in the running.
 - An investigation's worth is the sum of the weighted widths of its scores in the ranking. An option is named as one that could be ruled out exactly when it's in the running, and would drop out with its own covered scores in the ranking at their lows and the others at their highs. That scores outside the ranking make no difference to this is only tested.
-- The suggestion is made of proposals, fits the days left, and shows their true days and worth. No set of proposals that fits is worth more. The search behind it breaks a tie by fewer days, and then by the earliest proposal. That the suggestion lists just the tied set that the search picked is only tested, and so is that the page and the server give all of this the worksheet's own ranking.
+- The suggestion is made of proposals, fits the days left, and has their true days and worth. No set of proposals that fits is worth more.
+- A tie between sets goes to fewer days, and then to the earliest proposal. That's proved of the search for the best set, and only tested of the list that's suggested.
+- Worth, what could be ruled out and the suggestion all start from the totals and the ranking. That the page and the server give them the worksheet's own is only tested.
 
 ## What's checked as it runs
 - Only a chief engineer sets someone else's name, nobody is given a name that someone else has, and a specialist makes at most 2,000 changes to worksheets in a day. A change that broke one of these would save nothing.
-- A low above its high, or a mark, a weight, a cost or a budget that's off its scale, is refused by its type as each request is read.
+- As each request is read, it's refused if it has a low above its high, a mark, a weight, a cost or a budget that's off its scale, text that's too long, or a blank name, wording, finding or reason.
 - The example is checked for stray scores, repeated names, size and the soundness of its proposals each time that it's loaded, and the proof above relies on that check.
 - The proofs don't cover worksheets that an earlier release saved. A new release puts those through the same check as it starts, and doesn't start if one fails.
 
