@@ -3,31 +3,11 @@
 
 Each change stays in the history, so she mustn't be able to use up the room that the others need.
 """
-import re
 import tempfile
-import time
 
-from support.built_server import BLANK, EMAIL, PASSWORD, WIDE, Browser, Refused, start_server
+from support.built_server import BLANK, EMAIL, PASSWORD, WIDE, Browser, Refused, bring_in, start_server
 
 chief, ann, bo = Browser(), Browser(sends_keys=False), Browser()
-
-
-def mailed_codes(folder):
-    with open(f"{folder}/log") as log:
-        return re.findall(r"/reset#([\w.-]+)", log.read())
-
-
-def bring_in(folder, browser, name):
-    """Invites a specialist and signs her in. Returns her id."""
-    email, count = f"{name}@example.com", len(mailed_codes(folder))
-    chief.call("people/invite", name=name, email=email, role="specialist")
-    for _ in range(300):
-        if len(mailed_codes(folder)) > count:
-            break
-        time.sleep(0.1)
-    browser.call("reset/set_password", code=mailed_codes(folder)[count], password=PASSWORD)
-    browser.call("account/sign_in", email=email, password=PASSWORD)
-    return chief.call("account/team")[-1]
 
 
 def flood(sheet_id, cell):
@@ -51,7 +31,8 @@ with tempfile.TemporaryDirectory() as folder:
         option_id = chief.call("options/add", sheet_id=sheet_id, option={"name": "LoRa"})
         cells = []
         for browser, name in [(ann, "ann"), (bo, "bo")]:
-            criterion = {"name": name, "weight": 1, "specialist_id": bring_in(folder, browser, name)}
+            specialist_id = bring_in(folder, chief, browser, name)
+            criterion = {"name": name, "weight": 1, "specialist_id": specialist_id}
             criterion_id = chief.call("criteria/add", sheet_id=sheet_id, criterion=criterion)
             cells.append({"option_id": option_id, "criterion_id": criterion_id})
 

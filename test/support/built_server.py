@@ -1,6 +1,8 @@
 """Starts the built server, and calls it as a browser would."""
+import http.cookiejar
 import json
 import os
+import re
 import subprocess
 import time
 import urllib.error
@@ -22,8 +24,9 @@ class Browser:
 
     def __init__(self, sends_keys=True):
         self.sends_keys = sends_keys
+        self.cookies = http.cookiejar.CookieJar()
         self.opener = urllib.request.build_opener(
-            urllib.request.ProxyHandler({}), urllib.request.HTTPCookieProcessor()
+            urllib.request.ProxyHandler({}), urllib.request.HTTPCookieProcessor(self.cookies)
         )
 
     def call(self, path, **arguments):
@@ -51,3 +54,21 @@ def start_server(folder, **settings):
             time.sleep(0.1)
     server.kill()
     raise SystemExit("the server didn't start")
+
+
+def mailed_codes(folder):
+    with open(f"{folder}/log") as log:
+        return re.findall(r"/reset#([\w.-]+)", log.read())
+
+
+def bring_in(folder, chief, browser, name):
+    """Invites a specialist and signs her in. Returns her id."""
+    email, count = f"{name.lower()}@example.com", len(mailed_codes(folder))
+    chief.call("people/invite", name=name, email=email, role="specialist")
+    for _ in range(300):
+        if len(mailed_codes(folder)) > count:
+            break
+        time.sleep(0.1)
+    browser.call("reset/set_password", code=mailed_codes(folder)[count], password=PASSWORD)
+    browser.call("account/sign_in", email=email, password=PASSWORD)
+    return chief.call("account/team")[-1]
