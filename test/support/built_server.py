@@ -16,7 +16,9 @@ BLANK = {"low": 0, "high": 10, "evidence": "", "next_step": ""}
 
 
 class Refused(Exception):
-    pass
+    def __init__(self, path, status, body):
+        super().__init__(f"{path} got {status}: {body[:300]}")
+        self.body = body
 
 
 class Browser:
@@ -38,7 +40,7 @@ class Browser:
         try:
             return json.loads(self.opener.open(request, timeout=30).read() or "null")
         except urllib.error.HTTPError as refusal:
-            raise Refused(f"{path} got {refusal.code}: {refusal.read()[:300]}") from None
+            raise Refused(path, refusal.code, refusal.read()) from None
 
 
 def start_server(folder, **settings):

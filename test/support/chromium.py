@@ -18,6 +18,7 @@ class Tab:
         program = os.environ.get("CHROME_PATH") or shutil.which("chromium")
         flags = ["--headless", "--no-sandbox", "--remote-debugging-pipe", "--no-proxy-server"]
         flags += ["--disable-background-networking", "--window-size=1280,900", "--lang=en-US"]
+        flags += ["--force-prefers-reduced-motion"]
         # Chromium reads commands from file 3, and answers on file 4.
         self.process = subprocess.Popen(
             ["sh", "-c", 'exec "$@" 3<&0 4>&1 >/dev/null 2>&1', "sh", program, *flags]
@@ -63,10 +64,10 @@ class Tab:
         return reply["result"].get("value")
 
     def until(self, function, *arguments):
-        for _ in range(600):
+        for _ in range(3000):
             if self.run(function, *arguments):
                 return
-            time.sleep(0.05)
+            time.sleep(0.01)
         raise SystemExit(f"{function}{arguments} never worked, on:\n" + "\n".join(self.lines()))
 
     def visit(self, address):
@@ -78,6 +79,12 @@ class Tab:
 
     def type(self, selector, text):
         self.until("enter", selector, text)
+
+    def press_escape(self):
+        """Closes the dialog that's open."""
+        for kind in ["keyDown", "keyUp"]:
+            self.command("Input.dispatchKeyEvent", type=kind, key="Escape", windowsVirtualKeyCode=27)
+        self.until("lacks", "dialog[open]")
 
     def wait_for(self, selector, text=""):
         self.until("shows", selector, text)

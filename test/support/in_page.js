@@ -7,6 +7,11 @@ function find(selector, text) {
 
 function isReady() { return document.readyState == "complete" }
 function shows(selector, text) { return find(selector, text) != undefined }
+function lacks(selector) { return find(selector, "") == undefined }
+
+function addParagraph(text) {
+  document.querySelector("main").appendChild(document.createElement("p")).append(text)
+}
 
 function press(selector, text) {
   const found = find(selector, text)

@@ -32,6 +32,22 @@ class Worksheet:
         was = self.read()["figures"][kind][self.ids[key]]
         self.lead(f"{kind}/update", id=self.ids[key], change={"was": was, "now": was | fields})
 
+    def remove(self, kind, key):
+        id, figures = self.ids[key], self.read()["figures"]
+        scores = [[cell, score] for cell, score in figures["scores"] if id in cell.values()]
+        self.lead(f"{kind}/remove", seen={"id": id, "name": figures[kind][id]["name"], "scores": scores})
+
+    def set_topic(self, **fields):
+        was = self.read()["topic"]
+        self.chief.call("worksheets/set_topic", id=self.id, change={"was": was, "now": was | fields})
+
+    def choose(self, option, reason):
+        shown = self.read()
+        plan = shown["plan"]
+        plan["finished_count"] = len(plan.pop("finished"))
+        seen = {"topic": shown["topic"], "figures": shown["figures"], "plan": plan}
+        self.lead("choice/make", seen=seen, option_id=self.ids[option], reason=reason)
+
     def set_budget(self, days):
         self.lead("budget/set", change={"was": self.read()["plan"]["budget"], "now": days})
 
@@ -65,6 +81,12 @@ class Worksheet:
 
     def approve(self, work):
         self.lead("budget/approve", seen=self.open_one(work), due=DUE)
+
+    def approve_suggestion(self):
+        """This expects every proposal to be suggested."""
+        proposals = [it for it in self.read()["plan"]["open"] if not it.get("due")]
+        seen = {it["id"]: {"work": it["work"], "days": it["days"]} for it in proposals}
+        self.lead("budget/approve_suggestion", seen=seen, due=DUE)
 
     def finish(self, work, low, high, finding):
         it = self.open_one(work)
