@@ -29,6 +29,8 @@ The figures:
   rules nothing out.
 - An option that could still win is never ruled out, and at least one option is always left.
 - The remaining unknowns are ranked by weight × (high − low), widest first.
+- Nothing that anyone types, or has already saved, changes the order of the words and figures around
+  it, on any screen, form or message.
 
 Investigations:
 - Approved and finished ones use their days. The days used never exceed the budget, even when two
@@ -82,6 +84,8 @@ The record:
 - People choose their own names, and a frozen worksheet shows their new one. They may take one that
   someone has given up, or that imitates one with another alphabet's letters. A person's name can't
   have a hidden character in it, and in any other name one makes no difference.
+- Hebrew and Arabic read right to left. All text is saved just as it's typed, but a sentence that
+  quotes it leaves out any hidden characters that would force a direction.
 - Someone who is disabled keeps her name. So does someone whose invitation is withdrawn, until another
   person is invited under it. Worksheets then call her "Someone who has left".
 - A chief engineer who is added by ADMIN_EMAIL is called "Chief engineer", with a number if that's taken.

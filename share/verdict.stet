@@ -1,12 +1,13 @@
 // Where a worksheet stands, in a sentence.
 import ./figures { Figures }
 import ./standings { Totals }
+import ./typed { isolated }
 
 pub fn verdict(figures: Figures, totals: Totals) -> Text {
   if not figures.is_comparable() { return "This needs two options and a criterion." }
   running = standings.contenders(totals)
   if running is [only] {
-    return "{figures.option_name(only)} wins, however the unknowns turn out."
+    return "{isolated(figures.option_name(only))} wins, however the unknowns turn out."
   }
 
   if running.all(id => totals[id].worst == totals[id].best) {

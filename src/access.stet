@@ -5,6 +5,7 @@ import calls
 import server/backend { Tx, User }
 import server/store
 import ../share/figures { Cell, Criterion }
+import ../share/typed { isolated }
 import ./event { Event }
 import ./roles { Role }
 import ./state { State }
@@ -95,7 +96,8 @@ pub fn worksheet_to_score(db: State, tx: Tx, id: Str, cell: Cell) -> Worksheet {
   _ = sheet.option(cell.option_id)
   criterion = sheet.criterion(cell.criterion_id)
   if criterion.specialist_id != tx.user_id {
-    fail calls.forbidden("{criterion.name} isn't assigned to you, so you can't change its scores.")
+    name = isolated(criterion.name)
+    fail calls.forbidden("{name} isn't assigned to you, so you can't change its scores.")
   }
 
   sheet
@@ -118,6 +120,7 @@ pub fn own_investigation(db: State, tx: Tx, sheet_id: Str, id: Str) -> (Workshee
 
 fn check_may_investigate(tx: Tx, criterion: Criterion) {
   if criterion.specialist_id != tx.user_id {
-    fail calls.forbidden("{criterion.name} isn't assigned to you, and nor are its investigations.")
+    name = isolated(criterion.name)
+    fail calls.forbidden("{name} isn't assigned to you, and nor are its investigations.")
   }
 }

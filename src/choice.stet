@@ -2,6 +2,7 @@
 import calls { Seen }
 import server/backend { Tx }
 import ../share/standings
+import ../share/typed { isolated }
 import ./access
 import ./history
 import ./roles { Role }
@@ -64,7 +65,8 @@ export mutation make(
   prove db.worksheets.row(sheet_id) is some(open)
     and identical(standings.totals(open.figures), totals)
   if standings.is_ruled_out(totals, option_id) {
-    fail calls.invalid("{option.name} is ruled out, since its best total is below another's worst.")
+    name = isolated(option.name)
+    fail calls.invalid("{name} is ruled out, since its best total is below another's worst.")
   }
 
   sheet.decision = Decision { option_id, reason, chief_id: tx.user_id, made: tx.now }

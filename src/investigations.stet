@@ -4,6 +4,7 @@ import time
 import server/backend { Now, Tx, User }
 import ../share/figures { Cell }
 import ../share/plan { Brief, Days, Investigation, Plan, Terms }
+import ../share/typed { isolated, quoted }
 import ./access
 import ./budget
 import ./event { Change }
@@ -49,7 +50,8 @@ fn free_options(sheet: Worksheet, criterion_id: Str, option_ids: [Text]) -> List
 
     option = sheet.option(option_id)
     if sheet.plan.covering(Cell { option_id, criterion_id }) is some(other) {
-      fail calls.invalid("“{other.work}” already covers {option.name}.", field: "option_ids")
+      message = "{quoted(other.work)} already covers {isolated(option.name)}."
+      fail calls.invalid(message, field: "option_ids")
     }
   }
 

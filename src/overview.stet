@@ -3,6 +3,7 @@ import time
 import server/backend { User }
 import ../share/plan { Outline }
 import ../share/standings { Total }
+import ../share/typed { isolated }
 import ../share/verdict { verdict }
 import ./access
 import ./state { State }
@@ -46,7 +47,7 @@ fn summarize(user: User, id: Str, sheet: Worksheet) -> Summary {
   Summary {
     id,
     question: topic.question,
-    headline: chosen_id.map(it => "We chose {figures.option_name(it)}.")
+    headline: chosen_id.map(it => "We chose {isolated(figures.option_name(it))}.")
       else verdict(figures, totals),
     bars: if figures.is_comparable() { bars } else { [] },
     full_points: standings.full_points(figures),

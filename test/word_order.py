@@ -45,10 +45,16 @@ def typists():
         yield Typist(GREEK, lambda: "".join(draw.choice(draw.choice(PIECES)) for _ in range(5)))
 
 
-def check(selector, text="", unchecked=TYPED):
+def check(selector, text=""):
     """Waits for something to show, and then checks all of the screen."""
     tab.wait_for(selector, text)
-    for line in tab.run("linesIn", "body"):
+    check_lines("body > :not(#notices)", TYPED)
+    # Stet's notice of unsaved text has it just as it was typed, to copy. Only this mark follows it.
+    check_lines("#notices", TYPED | {"”"})
+
+
+def check_lines(selector, unchecked):
+    for line in tab.run("linesIn", selector):
         drawn = sorted(line, key=lambda it: it[1])
         if any(it[0] not in unchecked and it != drawn[at] for at, it in enumerate(line)):
             faults["".join(it[0] for it in line if it[0] not in TYPED)] = as_drawn(line)
@@ -157,13 +163,11 @@ def visit_every_screen(text):
     tab.click("[role=tab]", "History")
     check(".history li")
 
-    # A reload quotes what was typed in a dialog, which is then gone. That notice is Stet's, and has
-    # the text just as it was typed, to copy. Only a quotation mark follows it.
+    # A reload quotes what was typed in a dialog, which is then gone.
     tab.click("button", "Edit question")
     tab.type("dialog input", text())
     tab.visit(sheet.address("history"))
-    check("[role=alert]", "You had typed", unchecked=TYPED | {"”"})
-    tab.click("[role=alert] button", "Dismiss")
+    check("#notices", "You had typed")
 
     tab.visit(f"/worksheets/{sheet.id}/choose")
     check(".choice-form")

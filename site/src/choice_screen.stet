@@ -36,7 +36,7 @@ view ChoiceScreen(id: Text) at "/worksheets/{id}/choose" in Shell {
   </header>
   if @sheet.decision is some(decision) {
     <p class="empty">
-      "This has been decided. The choice was {@sheet.figures.option_name(decision.option_id)}."
+      "This has been decided. The choice was {wording.option(@sheet.figures, decision.option_id)}."
     </p>
   } else if not @sheet.may_lead {
     <p class="empty">"Only the chief engineer can make the final choice."</p>

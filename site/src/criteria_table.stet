@@ -4,6 +4,7 @@ import fields
 import icons { Icon }
 import extra/data_table
 import ../../share/figures { Criterion }
+import ../../share/typed { isolated }
 import ../../src/account
 import ../../src/criteria
 import ../../src/worksheets { Sheet }
@@ -22,7 +23,7 @@ fn rows_of(sheet: Sheet) -> List<Row> {
     id,
     criterion,
     share: (200 * criterion.weight + all_weights) / (2 * all_weights),  // to the nearest percent
-    specialist: wording.person(sheet, criterion.specialist_id),
+    specialist: wording.bare_name(sheet, criterion.specialist_id),
   })
 }
 
@@ -69,7 +70,7 @@ pub view CriteriaTable(sheet: Sheet) {
           }
           "share" => "{row.share}%"
           "specialist" => {
-            {row.specialist}
+            {isolated(row.specialist)}
             if row.criterion.specialist_id is some(id) and @team?.has(id) == false {
               " " <span class="badge warning">"Has left"</span>
             }

@@ -9,7 +9,7 @@ pub view DecisionCard(sheet: Sheet, decision: Decision) {
   <div class="decision">
     <Icon name={icons.lock}/>
     <div>
-      <h2>"We chose {sheet.figures.option_name(decision.option_id)}"</h2>
+      <h2>"We chose {wording.option(sheet.figures, decision.option_id)}"</h2>
       <p class="prose">{decision.reason}</p>
       <small>
         "Decided by {wording.person(sheet, decision.chief_id)} on {locale.date_time(decision.made)}. The figures are frozen as they stood."

@@ -3,6 +3,7 @@ import calls { Seen }
 import editing { Draft }
 import ../../share/figures { Cell }
 import ../../share/plan { Investigation }
+import ../../share/typed { isolated }
 import ../../src/finishing
 import ../../src/worksheets { Sheet }
 import ./layout { Field, FormButtons, FormDialog, TextArea }
@@ -38,15 +39,19 @@ pub view FinishDialog(sheet: Sheet, investigation: Investigation, on.close) {
       </p>
       for i, range in @draft {
         cell = Cell { option_id: range.option_id.text(), criterion_id: investigation.criterion_id }
-        (name, was) = (sheet.figures.option_name(cell.option_id), sheet.figures.estimate(cell))
+        (name, was) = (wording.option(sheet.figures, cell.option_id), sheet.figures.estimate(cell))
         <div class="field-pair">
           <Field label="Low for {name}" type="number" value={edit @draft[i].low} required/>
           <Field label="High for {name}" type="number" value={edit @draft[i].high} required/>
         </div>
         if not was.evidence.is_blank() or not was.next_step.is_blank() {
           <small class="detail prose replaced">
-            if not was.evidence.is_blank() { <div>"Evidence until now: {was.evidence}"</div> }
-            if not was.next_step.is_blank() { <div>"Next step until now: {was.next_step}"</div> }
+            if not was.evidence.is_blank() {
+              <div>"Evidence until now: {isolated(was.evidence)}"</div>
+            }
+            if not was.next_step.is_blank() {
+              <div>"Next step until now: {isolated(was.next_step)}"</div>
+            }
           </small>
         }
       }

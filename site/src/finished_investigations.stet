@@ -3,6 +3,7 @@ import fields
 import locale
 import extra/data_table
 import ../../share/plan { Finished }
+import ../../share/typed { isolated }
 import ../../src/worksheets { Sheet }
 import ./wording
 
@@ -36,7 +37,7 @@ pub view FinishedInvestigations(sheet: Sheet) {
           "title" => {
             <strong class="prose">{it.outline.work}</strong>
             <small class="detail">
-              "{it.outline.criterion} · {wording.person(sheet, it.finisher_id)}, {locale.moment_date(it.made)}"
+              "{isolated(it.outline.criterion)} · {wording.person(sheet, it.finisher_id)}, {locale.moment_date(it.made)}"
             </small>
           }
           "finding" => <span class="prose">{it.finding}</span>

@@ -3,6 +3,7 @@ import avatar { Avatar }
 import locale
 import widgets/relative_time { RelativeTime }
 import ../../share/figures { Criterion }
+import ../../share/typed { isolated, quoted }
 import ../../src/event { Change, Rescore }
 import ../../src/history { Entry }
 import ../../src/worksheets { Sheet }
@@ -28,12 +29,12 @@ pub view HistoryTab(sheet: Sheet) {
 }
 
 pub view EventRow(sheet: Sheet, entry: Entry) {
-  live author = wording.person(sheet, entry.author_id)
-
   <li>
-    <Avatar name={@author}/>
+    <Avatar name={wording.bare_name(sheet, entry.author_id)}/>
     <div>
-      <p><strong>{@author}</strong>" {describe(sheet, entry.change)}."</p>
+      <p>
+        <strong>{wording.person(sheet, entry.author_id)}</strong>" {describe(sheet, entry.change)}."
+      </p>
       if entry.change is :scored(rescore)
           and rescore.now.evidence != (rescore.was?.evidence else "") {
         <small class="prose">{rescore.now.evidence}</small>
@@ -48,8 +49,12 @@ pub view EventRow(sheet: Sheet, entry: Entry) {
       for i, outline in entry.cancelled key i {
         <small>"This cancelled {wording.investigation(outline)}."</small>
       }
-      for name in entry.ruled_out { <span class="badge warning">"Ruled out {name}"</span> }
-      for name in entry.brought_back { <span class="badge success">"Brought back {name}"</span> }
+      for name in entry.ruled_out {
+        <span class="badge warning">"Ruled out {isolated(name)}"</span>
+      }
+      for name in entry.brought_back {
+        <span class="badge success">"Brought back {isolated(name)}"</span>
+      }
     </div>
     <RelativeTime class="muted" at={entry.made} is_past={true}/>
   </li>
@@ -58,16 +63,18 @@ pub view EventRow(sheet: Sheet, entry: Entry) {
 fn describe(sheet: Sheet, change: Change) -> Text {
   match change {
     :started => "started this worksheet"
-    :topic_edited(question) => "edited the question or its background, as “{question}”"
-    :option_added(name) => "added the option {name}"
-    :option_edited(was, now) if was == now => "edited the description of {now}"
-    :option_edited(was, now) => "renamed the option {was} to {now}"
-    :option_removed(name) => "removed the option {name}"
+    :topic_edited(question) => "edited the question or its background, as {quoted(question)}"
+    :option_added(name) => "added the option {isolated(name)}"
+    :option_edited(was, now) if was == now => "edited the description of {isolated(now)}"
+    :option_edited(was, now) => "renamed the option {isolated(was)} to {isolated(now)}"
+    :option_removed(name) => "removed the option {isolated(name)}"
     :criterion_added(added) => describe_addition(sheet, added)
-    :criterion_edited(was, now) => "changed {was.name}: {differences(sheet, was, now).join(", ")}"
-    :criterion_removed(name) => "removed the criterion {name}"
+    :criterion_edited(was, now) => {
+      "changed {isolated(was.name)}: {differences(sheet, was, now).join(", ")}"
+    }
+    :criterion_removed(name) => "removed the criterion {isolated(name)}"
     :scored(rescore) => describe_score(rescore)
-    :chose(option) => "chose {option}, and froze the figures"
+    :chose(option) => "chose {isolated(option)}, and froze the figures"
     :proposed(outline) => "proposed {wording.investigation(outline)}"
     :investigation_edited(was, now) => {
       "changed {wording.investigation(was)} to {wording.investigation(now)}"
@@ -82,14 +89,14 @@ fn describe(sheet: Sheet, change: Change) -> Text {
 }
 
 fn describe_addition(sheet: Sheet, added: Criterion) -> Text {
-  text = "added the criterion {added.name}, with a weight of {added.weight}"
+  text = "added the criterion {isolated(added.name)}, with a weight of {added.weight}"
   id = added.specialist_id else return text
   "{text}, for {wording.person(sheet, id)} to score"
 }
 
 fn differences(sheet: Sheet, was: Criterion, now: Criterion) -> List<Text> {
   var found = List<Text>()
-  if was.name != now.name { found.push("renamed to {now.name}") }
+  if was.name != now.name { found.push("renamed to {isolated(now.name)}") }
   if was.weight != now.weight { found.push("weight from {was.weight} to {now.weight}") }
   if was.guide != now.guide { found.push("new wording for 0 and 10") }
   if was.specialist_id != now.specialist_id {
@@ -101,7 +108,7 @@ fn differences(sheet: Sheet, was: Criterion, now: Criterion) -> List<Text> {
 }
 
 fn describe_score(rescore: Rescore) -> Text {
-  (subject, now) = ("{rescore.criterion} for {rescore.option}", rescore.now)
+  (subject, now) = ("{isolated(rescore.criterion)} for {isolated(rescore.option)}", rescore.now)
   range = wording.range(now.low, now.high)
   was = rescore.was else return "scored {subject} as {range}"
   if (was.low, was.high) == (now.low, now.high) { return "edited the notes on {subject}" }

@@ -1,6 +1,7 @@
 // The first screen, which lists the team's worksheets.
 import icons { Icon }
 import router
+import ../../share/typed { isolated }
 import ../../src/account
 import ../../src/example
 import ../../src/overview { Summary }
@@ -48,7 +49,7 @@ view MyInvestigations(summaries: List<Summary>) {
           <div>
             <a href="/worksheets/{it.sheet_id}?tab=investigations">{it.outline.work}</a>
             <small>
-              "{wording.covered(it.outline)} · {wording.days(it.outline.days)} · {it.question}"
+              "{wording.covered(it.outline)} · {wording.days(it.outline.days)} · {isolated(it.question)}"
             </small>
           </div>
           <span class="deadline"><Status due={it.due}/></span>

@@ -1,9 +1,11 @@
 // What the screens share.
 import avatar { Avatar }
 import icons { Icon }
+import notices { Notices }
 import router
 import widgets/dialog
 import widgets/toasts
+import ../../share/typed { quoted }
 import ../../src/account
 import ./sign_in { SignInAgain }
 
@@ -65,12 +67,34 @@ pub view Shell(children: view()) in Layout {
 pub view Field(label: Str, hint: Str = "", ...input) {
   <div>
     <label>{label} <input .../></label>
+    <Conflict label={label}/>
     if not hint.is_empty() { <small class="muted">{hint}</small> }
   </div>
 }
 
 pub view TextArea(label: Str, ...textarea) {
-  <div><label>{label} <textarea rows="2" ...></textarea></label></div>
+  <div><label>{label} <textarea rows="2" ...></textarea></label><Conflict label={label}/></div>
+}
+
+// Stet's message that someone else has changed this field. It quotes what they typed in the middle
+// of a sentence, so it's drawn here with that isolated.
+view Conflict(label: Str) {
+  <Notices>
+    view show(notice) {
+      if notice.kind is :changed_elsewhere and notice.label == label {
+        <small class="field-error">
+          <span>{with_quote_isolated(notice.text.strip_prefix("{label}: ") else notice.text)}</span>
+          " " <notices.Buttons notice={notice}/>
+        </small>
+      }
+    }
+  </Notices>
+}
+
+fn with_quote_isolated(message: Str) -> Text {
+  (before, some(rest)) = message.cut_text("“") else return message
+  (quote, some(after)) = rest.cut_last_text("”") else return message
+  "{before}{quoted(quote)}{after}"
 }
 
 // A click outside doesn't close this, since that would hide what has been typed.

@@ -5,6 +5,7 @@ import icons { Icon }
 import extra/data_table
 import widgets/dialog
 import ../../share/plan { Investigation }
+import ../../share/typed { quoted }
 import ../../share/worth { Stakes }
 import ../../src/investigations
 import ../../src/worksheets { Sheet }
@@ -150,7 +151,7 @@ view Buttons(sheet: Sheet, investigation: Investigation, on.approve, on.finish, 
 fn confirm(verb: Str, investigation: Investigation) -> Bool {
   await dialog.confirm(
     "{verb} this investigation?",
-    detail: "“{investigation.work}” will remain only in the history, and use no days.",
+    detail: "{quoted(investigation.work)} will remain only in the history, and use no days.",
     accept: "{verb} it",
     decline: "Keep it",
     is_destructive: true,

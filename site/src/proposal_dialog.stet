@@ -1,5 +1,6 @@
 // Where a specialist proposes an investigation of some of her scores.
 import ../../share/figures { Cell }
+import ../../share/typed { isolated }
 import ../../src/investigations
 import ../../src/worksheets { Sheet }
 import ./layout { Field, FormButtons, FormDialog, TextArea }
@@ -45,10 +46,12 @@ pub view ProposalDialog(sheet: Sheet, start: Cell? = none, on.close) {
                 value={option_id}
                 checked={option_id == start?.option_id}
               />
-              "{option.name}, now {wording.range(estimate.low, estimate.high)}"
+              "{isolated(option.name)}, now {wording.range(estimate.low, estimate.high)}"
             </label>
           } else {
-            <small class="detail">"{option.name} is already in an open investigation."</small>
+            <small class="detail">
+              "{isolated(option.name)} is already in an open investigation."
+            </small>
           }
         }
       </fieldset>

@@ -1,6 +1,7 @@
 // Asking before an option or a criterion is removed.
 import widgets/dialog
 import ../../share/figures { Removal }
+import ../../share/typed { isolated }
 
 // `cancelled` is how many open investigations would go with it.
 pub fn confirm(removal: Removal, cancelled: Int) -> Bool {
@@ -16,7 +17,7 @@ pub fn confirm(removal: Removal, cancelled: Int) -> Bool {
   }
 
   await dialog.confirm(
-    "Remove {removal.name}?",
+    "Remove {isolated(removal.name)}?",
     detail: detail,
     accept: "Remove",
     is_destructive: true,

@@ -3,6 +3,7 @@ import editing { Draft }
 import widgets/range_slider { Range }
 import widgets/relative_time { RelativeTime }
 import ../../share/figures { Cell, Estimate, Score, top_mark }
+import ../../share/typed { isolated }
 import ../../src/scores
 import ../../src/worksheets { Sheet }
 import ./layout { Field, FormDialog, TextArea }
@@ -17,7 +18,9 @@ pub view ScoreDialog(sheet: Sheet, cell: Cell, on.move: Cell?) {
 
   if not sheet.figures.options.has(cell.option_id) { return }
   <FormDialog title={wording.cell(sheet.figures, cell)} on.close={on.move(none)}>
-    <p class="muted prose"><span class="badge">"Weight {shown.weight}"</span>" {shown.guide}"</p>
+    <p class="muted prose">
+      <span class="badge">"Weight {shown.weight}"</span>" {isolated(shown.guide)}"
+    </p>
     if sheet.my_criteria.has(cell.criterion_id) {
       <ScoreForm key={cell} sheet={sheet} cell={cell} on.move={on.move(value)}/>
     } else {

@@ -38,7 +38,7 @@ pub view TotalsChart(figures: Figures, chosen_id: Text? = none, supposed: Totals
     <figcaption>
       "Each bar runs from an option's worst possible total to its best. "
       if line > 0 {
-        "The line is at {line.with_commas()} points, the worst that {figures.option_name(safest_id)} can do. "
+        "The line is at {line.with_commas()} points, the worst that {wording.option(figures, safest_id)} can do. "
         "An option that can't reach it is ruled out."
       }
     </figcaption>

@@ -22,7 +22,7 @@ fn rows_of(sheet: Sheet, ranked: [Unknown]) -> List<Row> {
       rank: i + 1,
       unknown,
       option: sheet.figures.option_name(unknown.cell.option_id),
-      specialist: wording.person(sheet, specialist_id),
+      specialist: wording.bare_name(sheet, specialist_id),
       width: unknown.weighted_width(),
     })
   }
@@ -158,5 +158,5 @@ fn describe(figures: Figures, unknown: Unknown, point: TippingPoint) -> Text {
   }
 
   result = if point.mark == end { "{point.mark}" } else { "{point.mark}{onward}" }
-  "A score of {result} rules out {figures.option_name(point.loser_id)}."
+  "A score of {result} rules out {wording.option(figures, point.loser_id)}."
 }

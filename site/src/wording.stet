@@ -1,10 +1,15 @@
-// Names and figures, as the screens write them.
+// Names and figures, as the screens write them. Whatever was typed comes back isolated, so it can
+// go in a sentence.
 import ../../share/figures { Cell, Figures }
 import ../../share/plan { Finished, Outline }
+import ../../share/typed { isolated, quoted }
 import ../../src/worksheets { Sheet }
 
 // The name of a criterion's specialist or a score's author.
-pub fn person(sheet: Sheet, user_id: Text?) -> Text {
+pub fn person(sheet: Sheet, user_id: Text?) -> Text { isolated(bare_name(sheet, user_id)) }
+
+// This isn't isolated, so that it can be sorted by, or cut to initials.
+pub fn bare_name(sheet: Sheet, user_id: Text?) -> Text {
   id = user_id else return "Nobody yet"
   sheet.names.get(id) else "Someone who has left"
 }
@@ -14,16 +19,19 @@ pub fn range(low: Int, high: Int) -> Text {
   if low == high { low.with_commas() } else { "{low.with_commas()}–{high.with_commas()}" }
 }
 
+pub fn option(figures: Figures, id: Str) -> Text { isolated(figures.option_name(id)) }
+
 // Gives "Cost for LoRa".
 pub fn cell(figures: Figures, cell: Cell) -> Text {
   criterion = figures.criteria.get(cell.criterion_id)?.name else ""
-  "{criterion} for {figures.option_name(cell.option_id)}"
+  "{isolated(criterion)} for {option(figures, cell.option_id)}"
 }
 
 pub fn days(count: Int) -> Text { count.with_noun("day", "days") }
 
 // Gives "LoRa, LTE and Wi-Fi".
-pub fn all_of(names: [Text]) -> Text {
+pub fn all_of(typed_names: [Text]) -> Text {
+  names = typed_names.map(name => isolated(name))
   if names.size < 2 { return names.join("") }
   "{names[..names.size - 1].join(", ")} and {names[names.size - 1]}"
 }
@@ -34,17 +42,13 @@ pub fn options(figures: Figures, ids: [Text]) -> Text {
 }
 
 // Gives "Cost for LoRa and LTE".
-pub fn covered(outline: Outline) -> Text { "{outline.criterion} for {all_of(outline.options)}" }
+pub fn covered(outline: Outline) -> Text {
+  "{isolated(outline.criterion)} for {all_of(outline.options)}"
+}
 
 // Gives "“Get quotes” (Cost for LoRa and LTE, 5 days)".
 pub fn investigation(outline: Outline) -> Text {
-  // A character that sets the direction of text could otherwise draw the days backward.
-  var work = ""
-  for c in outline.work.chars {
-    if c is not '\u{202a}'..='\u{202e}' | '\u{2066}'..='\u{2069}' { work.push_char(c) }
-  }
-
-  "“{work}” ({covered(outline)}, {days(outline.days)})"
+  "{quoted(outline.work)} ({covered(outline)}, {days(outline.days)})"
 }
 
 // Gives "LoRa: 3–8 before, 6–7 after" for each score that it covered.
@@ -52,6 +56,6 @@ pub fn results(finished: Finished) -> List<Text> {
   Finished { outline, before, after, .. } = finished
   List.filled_by(outline.options.size, i => {
     (was, now) = (range(before[i].low, before[i].high), range(after[i].low, after[i].high))
-    "{outline.options[i]}: {was} before, {now} after"
+    "{isolated(outline.options[i])}: {was} before, {now} after"
   })
 }
