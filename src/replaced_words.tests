@@ -2,17 +2,19 @@
 import calls { Edit }
 import test_tabs { css }
 import server/scenarios { kill, start }
-import ../share/figures { Estimate, Option }
+import ../share/figures { Cell, Criterion, Estimate, Option }
+import ../share/plan { Investigation }
 import ./account { signed_in }
 import ./budget { approving, team_with }
 import ./finishing { finishing, noting }
-import ./investigations { planning_team, remove_option }
+import ./investigations { Proposal, editing, planning_team, remove_option }
 import ./main { play }
 import ./scores { Team }
 import ./worksheet { Topic }
+import ./worksheets { Sheet }
+import ./criteria
 import ./example
 import ./options
-import ./worksheets
 
 with scenarios, test_tabs
 
@@ -24,8 +26,10 @@ fn entry(team: Team, number: Int = 1) -> List<Text> {
   lines
 }
 
+fn sheet_of(team: Team) -> Sheet { team.chief.send(Server.worksheets.one(team.sheet_id)) }
+
 fn set_topic(team: Team, topic: Topic) {
-  was = team.chief.send(Server.worksheets.one(team.sheet_id)).topic
+  was = sheet_of(team).topic
   _ = team.chief.send(Server.worksheets.set_topic(team.sheet_id, Edit.of(was, topic)))
 }
 
@@ -113,4 +117,175 @@ test "renaming an option doesn't hide a change to its description" {
       "Changed the description from “Two images” to “Two banks”",
     ]
   })
+}
+
+// ## Any edit
+// This compares all of a worksheet's words before and after each save, whatever made it.
+
+type Typing = keep | empty | retype
+type Pick = Int where 0 <= it <= 1
+
+// A Bool says whether the same save changes the name or a figure too.
+type Save =
+  | topic(Bool, Typing)
+  | option(Pick, Bool, Typing)
+  | criterion(Bool, Bool, Typing)
+  | score(Pick, Bool, Typing, Typing)
+  | terms(Bool, Bool)
+  | finish(Bool)  // whether the finding is the evidence that the first score already has
+
+type Saves = List<Save> where it.size <= 8
+
+// No two texts that this makes are alike, or have one inside the other.
+data Typist { count: Int = 0 }
+
+fn Typist.write(edit self, typing: Typing, was: Str) -> Text {
+  @count += 1
+  match typing {
+    :keep => was
+    :empty => ""
+    :retype => "<{@count}>"
+  }
+}
+
+fn Typist.rename(edit self, is_renamed: Bool, was: Str) -> Text {
+  @write(if is_renamed { :retype } else { :keep }, was)
+}
+
+// The picks are the options that the approved investigation covers, which is Bob's.
+fn Typist.save(edit self, team: Team, save: Save) {
+  sheet = sheet_of(team)
+  quotes = sheet.plan.approved()[0]
+  (id, option_ids, criterion_id) = (team.sheet_id, quotes.option_ids, quotes.criterion_id)
+  match save {
+    :topic(is_renamed, background) => set_topic(team, Topic {
+      question: @rename(is_renamed, sheet.topic.question),
+      background: @write(background, sheet.topic.background),
+    })
+    :option(pick, is_renamed, description) => {
+      was = sheet.figures.options[option_ids[pick]]
+      set_option(team, option_ids[pick], Option {
+        name: @rename(is_renamed, was.name),
+        description: @write(description, was.description),
+      })
+    }
+    :criterion(is_renamed, is_reweighed, guide) => {
+      was = sheet.figures.criteria[criterion_id]
+      var now = Criterion { ..was, name: @rename(is_renamed, was.name) }
+      now.guide = @write(guide, was.guide)
+      if is_reweighed { now.weight += 1 }
+      _ = team.chief.send(Server.criteria.update(id, criterion_id, Edit.of(was, now)))
+    }
+    :score(pick, is_moved, evidence, next_step) => {
+      cell = Cell { option_id: option_ids[pick], criterion_id }
+      was = sheet.figures.estimate(cell)
+      now = Estimate {
+        low: if is_moved { (was.low + 1) % 5 } else { was.low },
+        high: was.high,
+        evidence: @write(evidence, was.evidence),
+        next_step: @write(next_step, was.next_step),
+      }
+
+      _ = team.bo.send(Server.scores.set(id, cell, Edit.of(was, now)))
+    }
+    :terms(is_reworded, is_longer) => {
+      days = if is_longer { quotes.days + 1 } else { quotes.days }
+      _ = team.bo.send(editing(team, quotes.work, @rename(is_reworded, quotes.work), days))
+    }
+    :finish(is_repeated) => {
+      evidence = quotes.notes(sheet.figures)[0].evidence
+      finding = @rename(evidence.is_empty() or not is_repeated, evidence)
+      _ = team.bo.send(finishing(team, quotes.work, [(7, 8), (7, 8)], finding))
+    }
+  }
+}
+
+// Each name, and then each note, by where it is.
+fn words_of(sheet: Sheet) -> (Map<Text, Text>, Map<Text, Text>) {
+  var names = Map<Text, Text>(), notes = Map<Text, Text>()
+  notes["question"] = sheet.topic.question
+  notes["background"] = sheet.topic.background
+  for id, it in sheet.figures.options {
+    names[id] = it.name
+    notes[id] = it.description
+  }
+
+  for id, it in sheet.figures.criteria {
+    names[id] = it.name
+    notes[id] = it.guide
+  }
+
+  for cell, it in sheet.figures.scores {
+    notes["evidence {cell.option_id} {cell.criterion_id}"] = it.estimate.evidence
+    notes["next step {cell.option_id} {cell.criterion_id}"] = it.estimate.next_step
+  }
+
+  for it in sheet.plan.open { names[it.id] = it.work }
+  (names, notes)
+}
+
+fn changes(before: Map<Text, Text>, after: Map<Text, Text>) -> List<(Text, Text)> {
+  before.map((place, was) => (copy was, after.get(place) else was)).filter(it => it.0 != it.1)
+}
+
+fn check_entries(saves: [Save]) {
+  play(() => {
+    team = team_with(200, ["Quotes"])
+    var typist = Typist {}
+    filling: List<Save> = [
+      :topic(false, :retype),
+      :option(0, false, :retype),
+      :criterion(false, false, :retype),
+      :score(0, false, :retype, :retype),
+    ]
+    for save in filling { typist.save(team, save) }
+    for save in saves {
+      before = sheet_of(team)
+      typist.save(team, save)
+      after = sheet_of(team)
+      if after == before { continue }
+
+      ((names, notes), (new_names, new_notes)) = (words_of(before), words_of(after))
+      shown = entry(team).join("\n")
+      changed = changes(names, new_names) + changes(notes, new_notes)
+      for (was, now) in changed { expect shown.contains(was) and shown.contains(now) }
+      expect shown.lower_ascii().count("emptied") == changed.count(it => it.1.is_empty())
+
+      // Words that stayed are only shown if they're also a finding, or were replaced elsewhere.
+      finding = if save is :finish(_) { after.plan.finished.last()?.finding } else { none }
+      for _, note in notes {
+        if note.is_empty() or note == finding or changed.any(it => it.0 == note) { continue }
+        expect not shown.contains(note)
+      }
+
+      if save is :finish(_) { reopen(team, before.plan.approved()[0]) }
+    }
+  })
+}
+
+fn reopen(team: Team, finished: Investigation) {
+  Investigation { work, days, criterion_id, option_ids, .. } = finished
+  proposal = Proposal { work, days, criterion_id, option_ids }
+  _ = team.bo.send(Server.investigations.propose(team.sheet_id, proposal))
+  team.chief.send(approving(team, work))
+}
+
+test "an entry has all the words that its save changed, before and after, and no other notes" (
+  saves: Saves,
+) {
+  set_time_limit(2m)
+  check_entries(saves)
+}
+
+// Generated saves seldom try all of these.
+test "each kind of note is shown when it's emptied, added or changed along with something else" {
+  set_time_limit(2m)
+  check_entries(
+    [Typing.empty, :retype, :retype].flat_map(typing => [
+      Save.topic(true, typing),
+      :option(0, true, typing),
+      :criterion(true, true, typing),
+      :score(0, true, typing, typing),
+    ]) + [Save.finish(true), :score(1, false, :keep, :retype), :finish(false), :terms(true, true)]
+  )
 }
