@@ -57,6 +57,7 @@ The final choice:
 The record:
 - Every change to a worksheet goes in its history, under the name of whoever made it, and nobody
   rewrites that history.
+- When an edit or a finish replaces words, the history shows what they were.
 
 ## Other rules that a user would notice
 - Scores are whole numbers from 0 to 10, and higher is always better. Weights are whole numbers from
@@ -117,6 +118,8 @@ Investigations:
   each, and their next steps are cleared, as the form says. One whose range or notes change takes her
   name, and any other keeps its scorer's. The form shows the notes that will go, and nothing is saved
   if a range or a note has changed since it was shown. Scoring in the usual way finishes nothing.
+- A finish's entry shows each covered score's old evidence and next step, where it had any, unless the
+  evidence was the same as the finding.
 - Those that an earlier release finished change no notes.
 - A finished one keeps its finding, the ranges before and after, its latest wording and days, and the
   names that its criterion and options had then.

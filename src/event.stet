@@ -2,7 +2,7 @@
 // after what it's about has been renamed or removed.
 import time
 import ../share/figures { Criterion, Estimate, Figures }
-import ../share/plan { Finished, Outline }
+import ../share/plan { Finished, Notes, Outline }
 import ../share/standings
 
 pub data Rescore { option: Text, criterion: Text, was: Estimate?, now: Estimate }
@@ -28,6 +28,7 @@ pub type Change =
 
 // `ruled_out` and `brought_back` name the options whose standing this change decided.
 // `cancelled` has the investigations that went with an option or a criterion that it removed.
+// `replaced` has the old notes of each score that it finished, in the order of their ranges.
 pub data Event {
   author_id: Text,
   made: Moment,
@@ -35,6 +36,7 @@ pub data Event {
   ruled_out: List<Text> = [],
   brought_back: List<Text> = [],
   cancelled: List<Outline> = [],
+  replaced: List<Notes> = [],
 }
 
 // The day is in UTC.

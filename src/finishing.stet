@@ -26,7 +26,8 @@ export mutation finish(
 
   before = investigation.ranges(sheet.figures)
   after = change.over(before)
-  seen.check_unchanged(investigation.notes(sheet.figures))
+  notes = investigation.notes(sheet.figures)
+  seen.check_unchanged(notes)
   if after.map(it => it.option_id) != investigation.option_ids {
     fail calls.invalid("Give one range for each score that it covers.")
   }
@@ -35,7 +36,7 @@ export mutation finish(
   outline = investigation.outline(sheet.figures)
   finished = Finished { id, outline, finding, before, after, finisher_id: tx.user_id, made: tx.now }
   sheet.plan.finished.push(finished)
-  history.save(edit db, edit tx, sheet_id, sheet, :finished(finished))
+  history.save(edit db, edit tx, sheet_id, sheet, :finished(finished), replaced: notes)
   after
 }
 

@@ -1,7 +1,7 @@
 // Saving a worksheet along with what changed, and reading those changes back.
 import server/backend { Tx, User }
 import ../share/figures { Figures }
-import ../share/plan { Investigation, Outline }
+import ../share/plan { Investigation, Notes, Outline }
 import ./access
 import ./event { Change, Event }
 import ./state { State }
@@ -16,7 +16,7 @@ pub fn begin(edit db: State, edit tx: Tx, sheet: Worksheet) -> Text {
 }
 
 // Saves a change to a worksheet. One that makes no difference leaves no trace. `cancelled` has
-// the investigations that a removal takes with it.
+// the investigations that a removal takes with it, and `replaced` the notes that a finish does.
 pub fn save(
   edit db: State,
   edit tx: Tx,
@@ -24,12 +24,14 @@ pub fn save(
   sheet: Worksheet,
   change: Change,
   cancelled: [Investigation] = [],
+  replaced: [Notes] = [],
 ) {
   saved = db.worksheets.get(id) else panic("the caller has just read it")
   if saved == sheet { return }
   db.worksheets.put(id, sheet)
   var entry = event_of(tx, change, saved.figures, sheet.figures)
   entry.cancelled = cancelled.map(it => it.outline(saved.figures))
+  entry.replaced = replaced
   db.history.insert((id, tx.new_id()), entry)
 }
 
@@ -52,11 +54,12 @@ pub data Entry {
   ruled_out: List<Text>,
   brought_back: List<Text>,
   cancelled: List<Outline>,
+  replaced: List<Notes>,
 }
 
 fn Entry.new(id: Str, saved: Event) -> Entry {
-  Event { author_id, made, change, ruled_out, brought_back, cancelled } = saved
-  Entry { id, author_id, made, change, ruled_out, brought_back, cancelled }
+  Event { author_id, made, change, ruled_out, brought_back, cancelled, replaced } = saved
+  Entry { id, author_id, made, change, ruled_out, brought_back, cancelled, replaced }
 }
 
 // `next` is the cursor for the older entries, if there are any.

@@ -3,6 +3,7 @@ import avatar { Avatar }
 import locale
 import widgets/relative_time { RelativeTime }
 import ../../share/figures { Criterion }
+import ../../share/plan { Finished, Notes }
 import ../../share/typed { isolated, quoted }
 import ../../src/event { Change, Rescore }
 import ../../src/history { Entry }
@@ -45,6 +46,9 @@ pub view EventRow(sheet: Sheet, entry: Entry) {
       if entry.change is :finished(finished) {
         <small class="prose">{finished.finding}</small>
         for i, line in wording.results(finished) key i { <small>{line}</small> }
+        for i, line in replaced_notes(finished, entry.replaced) key i {
+          <small class="prose">{line}</small>
+        }
       }
       for i, outline in entry.cancelled key i {
         <small>"This cancelled {wording.investigation(outline)}."</small>
@@ -86,6 +90,23 @@ fn describe(sheet: Sheet, change: Change) -> Text {
     :approved(outlines, due) => "approved {outlines.size} investigations, due {locale.date(due)}"
     :finished(finished) => "finished {wording.investigation(finished.outline)}"
   }
+}
+
+// Evidence that was the same as the finding wasn't replaced.
+fn replaced_notes(finished: Finished, replaced: [Notes]) -> List<Text> {
+  var lines = List<Text>()
+  for i, notes in replaced {
+    option = isolated(finished.outline.options[i])
+    if not notes.evidence.is_blank() and notes.evidence != finished.finding {
+      lines.push("{option}: replaced the evidence, which was {quoted(notes.evidence)}")
+    }
+
+    if not notes.next_step.is_blank() {
+      lines.push("{option}: emptied the next step, which was {quoted(notes.next_step)}")
+    }
+  }
+
+  lines
 }
 
 fn describe_addition(sheet: Sheet, added: Criterion) -> Text {
