@@ -4,12 +4,13 @@ import time
 import ../share/figures { Criterion, Estimate, Figures }
 import ../share/plan { Finished, Notes, Outline }
 import ../share/standings
+import ./worksheet { Topic }
 
 pub data Rescore { option: Text, criterion: Text, was: Estimate?, now: Estimate }
 
 pub type Change =
   | started
-  | topic_edited(question: Text)
+  | topic_edited(question: Text)  // Only an earlier release saved this.
   | option_added(name: Text)
   | option_edited(was: Text, now: Text)
   | option_removed(name: Text)
@@ -25,6 +26,7 @@ pub type Change =
   | approved(outlines: List<Outline>, due: time.Date)
   | finished(finished: Finished)
   | investigation_edited(was: Outline, now: Outline)
+  | topic_changed(was: Topic, now: Topic)
 
 // `ruled_out` and `brought_back` name the options whose standing this change decided.
 // `cancelled` has the investigations that went with an option or a criterion that it removed.

@@ -59,8 +59,9 @@ export mutation start(
 
 export mutation set_topic(edit db: State, edit tx: Tx, id: Text, change: Edit<Topic>) -> Topic {
   var sheet = access.worksheet_to_lead(db, tx, id)
-  sheet.topic = change.over(sheet.topic)
-  history.save(edit db, edit tx, id, sheet, :topic_edited(sheet.topic.question))
+  was = copy sheet.topic
+  sheet.topic = change.over(was)
+  history.save(edit db, edit tx, id, sheet, :topic_changed(was, sheet.topic))
   sheet.topic
 }
 

@@ -40,6 +40,7 @@ pub view EventRow(sheet: Sheet, entry: Entry) {
           and rescore.now.evidence != (rescore.was?.evidence else "") {
         <small class="prose">{rescore.now.evidence}</small>
       }
+      for i, line in changed_notes(entry.change) key i { <small class="prose">{line}</small> }
       if entry.change is :approved(outlines, _) and outlines.size > 1 {
         for i, outline in outlines key i { <small>{wording.investigation(outline)}</small> }
       }
@@ -68,6 +69,10 @@ fn describe(sheet: Sheet, change: Change) -> Text {
   match change {
     :started => "started this worksheet"
     :topic_edited(question) => "edited the question or its background, as {quoted(question)}"
+    :topic_changed(was, now) if was.question == now.question => "edited the background"
+    :topic_changed(was, now) => {
+      "changed the question from {quoted(was.question)} to {quoted(now.question)}"
+    }
     :option_added(name) => "added the option {isolated(name)}"
     :option_edited(was, now) if was == now => "edited the description of {isolated(now)}"
     :option_edited(was, now) => "renamed the option {isolated(was)} to {isolated(now)}"
@@ -89,6 +94,25 @@ fn describe(sheet: Sheet, change: Change) -> Text {
     :approved([only], due) => "approved {wording.investigation(only)}, due {locale.date(due)}"
     :approved(outlines, due) => "approved {outlines.size} investigations, due {locale.date(due)}"
     :finished(finished) => "finished {wording.investigation(finished.outline)}"
+  }
+}
+
+// Gives a line for each note that an edit changed.
+fn changed_notes(change: Change) -> List<Text> {
+  match change {
+    :topic_changed(was, now) => changed_note("the background", was.background, now.background)
+    else => []
+  }
+}
+
+// Gives one line, or none. A note that's only spaces counts as empty, as it does on the screens.
+fn changed_note(note: Str, was: Str, now: Str) -> List<Text> {
+  if was == now { return [] }
+  match (was.is_blank(), now.is_blank()) {
+    (true, true) => []
+    (true, false) => ["Added {note} {quoted(now)}"]
+    (false, true) => ["Emptied {note}, which was {quoted(was)}"]
+    (false, false) => ["Changed {note} from {quoted(was)} to {quoted(now)}"]
   }
 }
 
