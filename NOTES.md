@@ -73,6 +73,9 @@ The record:
 - A criterion has at most one specialist. Handing it to someone else keeps its scores, and each still
   names who gave it. Removing a criterion or an option removes its scores.
 - Renaming an option or a criterion keeps its scores, even if two swap names. The history shows it.
+- An edit's entry shows the question, the background, a description, a wording for 0 and 10, evidence
+  or a next step, before and after, if it changed and not otherwise. It says so if one was emptied, and
+  one that's only spaces counts as empty. An earlier release's entries show only what they recorded.
 - There may be several chief engineers, and any of them may lead any worksheet.
 - A chief engineer can take over a criterion and then score it. The history shows both.
 - A worksheet that's copied from another has its options, criteria and specialists, but no scores.

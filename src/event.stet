@@ -1,7 +1,7 @@
 // One entry in a worksheet's history. It keeps names and not ids, so that it still makes sense
 // after what it's about has been renamed or removed.
 import time
-import ../share/figures { Criterion, Estimate, Figures }
+import ../share/figures { Criterion, Estimate, Figures, Option }
 import ../share/plan { Finished, Notes, Outline }
 import ../share/standings
 import ./worksheet { Topic }
@@ -12,7 +12,7 @@ pub type Change =
   | started
   | topic_edited(question: Text)  // Only an earlier release saved this.
   | option_added(name: Text)
-  | option_edited(was: Text, now: Text)
+  | option_edited(was: Text, now: Text)  // Only an earlier release saved this.
   | option_removed(name: Text)
   | criterion_added(criterion: Criterion)
   | criterion_edited(was: Criterion, now: Criterion)
@@ -27,6 +27,7 @@ pub type Change =
   | finished(finished: Finished)
   | investigation_edited(was: Outline, now: Outline)
   | topic_changed(was: Topic, now: Topic)
+  | option_changed(was: Option, now: Option)
 
 // `ruled_out` and `brought_back` name the options whose standing this change decided.
 // `cancelled` has the investigations that went with an option or a criterion that it removed.

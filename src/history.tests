@@ -81,7 +81,7 @@ test "the history still makes sense after what it mentions has been renamed or r
       "Ann scored Cost for LoRa as 1–2.",
       "Chief engineer added the criterion Range, with a weight of 5, for Bo to score.",
     ]
-    expect tab.texts(css(".history small")) == ["A quote"]
+    expect tab.texts(css(".history small")) == ["Added the evidence “A quote”"]
   })
 }
 

@@ -35,7 +35,7 @@ export mutation update(
   option = change.over(saved)
   check_name_is_free(sheet.figures, id, option.name)
   sheet.figures.options[id] = option
-  history.save(edit db, edit tx, sheet_id, sheet, :option_edited(saved.name, option.name))
+  history.save(edit db, edit tx, sheet_id, sheet, :option_changed(saved, option))
   option
 }
 

@@ -119,6 +119,25 @@ test "renaming an option doesn't hide a change to its description" {
   })
 }
 
+test "a criterion's wording and a next step are shown too, and spaces count as empty" {
+  play(() => {
+    team = planning_team()
+    id = team.cell("Slots", "Cost").criterion_id
+    for guide in ["10 is free", " "] {
+      was = copy team.figures().criteria[id]
+      change = Edit.of(was, Criterion { ..was, guide, weight: was.weight + 1 })
+      _ = team.chief.send(Server.criteria.update(team.sheet_id, id, change))
+    }
+
+    expect entry(team) == [
+      "Chief engineer changed Cost: weight from 21 to 22, no wording for 0 and 10.",
+      "Emptied the wording for 0 and 10, which was “10 is free”",
+    ]
+    _ = team.bo.send(noting(team, "USB", "Cost", " ", "Haggle"))
+    expect entry(team) == ["Bob edited the notes on Cost for USB.", "Added the next step “Haggle”"]
+  })
+}
+
 // ## Any edit
 // This compares all of a worksheet's words before and after each save, whatever made it.
 

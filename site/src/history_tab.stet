@@ -2,7 +2,7 @@
 import avatar { Avatar }
 import locale
 import widgets/relative_time { RelativeTime }
-import ../../share/figures { Criterion }
+import ../../share/figures { Criterion, Estimate }
 import ../../share/plan { Finished, Notes }
 import ../../share/typed { isolated, quoted }
 import ../../src/event { Change, Rescore }
@@ -36,10 +36,6 @@ pub view EventRow(sheet: Sheet, entry: Entry) {
       <p>
         <strong>{wording.person(sheet, entry.author_id)}</strong>" {describe(sheet, entry.change)}."
       </p>
-      if entry.change is :scored(rescore)
-          and rescore.now.evidence != (rescore.was?.evidence else "") {
-        <small class="prose">{rescore.now.evidence}</small>
-      }
       for i, line in changed_notes(entry.change) key i { <small class="prose">{line}</small> }
       if entry.change is :approved(outlines, _) and outlines.size > 1 {
         for i, outline in outlines key i { <small>{wording.investigation(outline)}</small> }
@@ -74,8 +70,8 @@ fn describe(sheet: Sheet, change: Change) -> Text {
       "changed the question from {quoted(was.question)} to {quoted(now.question)}"
     }
     :option_added(name) => "added the option {isolated(name)}"
-    :option_edited(was, now) if was == now => "edited the description of {isolated(now)}"
-    :option_edited(was, now) => "renamed the option {isolated(was)} to {isolated(now)}"
+    :option_edited(was, now) => describe_option(was, now)
+    :option_changed(was, now) => describe_option(was.name, now.name)
     :option_removed(name) => "removed the option {isolated(name)}"
     :criterion_added(added) => describe_addition(sheet, added)
     :criterion_edited(was, now) => {
@@ -101,6 +97,13 @@ fn describe(sheet: Sheet, change: Change) -> Text {
 fn changed_notes(change: Change) -> List<Text> {
   match change {
     :topic_changed(was, now) => changed_note("the background", was.background, now.background)
+    :option_changed(was, now) => changed_note("the description", was.description, now.description)
+    :criterion_edited(was, now) => changed_note("the wording for 0 and 10", was.guide, now.guide)
+    :scored(rescore) => {
+      (was, now) = (rescore.was else Estimate {}, rescore.now)
+      changed_note("the evidence", was.evidence, now.evidence)
+        + changed_note("the next step", was.next_step, now.next_step)
+    }
     else => []
   }
 }
@@ -133,6 +136,11 @@ fn replaced_notes(finished: Finished, replaced: [Notes]) -> List<Text> {
   lines
 }
 
+fn describe_option(was: Str, now: Str) -> Text {
+  if was == now { return "edited the description of {isolated(now)}" }
+  "renamed the option {isolated(was)} to {isolated(now)}"
+}
+
 fn describe_addition(sheet: Sheet, added: Criterion) -> Text {
   text = "added the criterion {isolated(added.name)}, with a weight of {added.weight}"
   id = added.specialist_id else return text
@@ -143,7 +151,10 @@ fn differences(sheet: Sheet, was: Criterion, now: Criterion) -> List<Text> {
   var found = List<Text>()
   if was.name != now.name { found.push("renamed to {isolated(now.name)}") }
   if was.weight != now.weight { found.push("weight from {was.weight} to {now.weight}") }
-  if was.guide != now.guide { found.push("new wording for 0 and 10") }
+  if was.guide != now.guide {
+    found.push("{if now.guide.is_blank() { "no" } else { "new" }} wording for 0 and 10")
+  }
+
   if was.specialist_id != now.specialist_id {
     specialist = now.specialist_id.map(id => wording.person(sheet, id)) else "nobody"
     found.push("assigned to {specialist}")
