@@ -1,10 +1,14 @@
 // A removal, and the investigations that change while the chief engineer is being asked about it.
 import test_tabs { css }
-import server/scenarios { wait }
+import server/scenarios { TestClient, wait }
+import ../share/plan { Investigation }
 import ./budget { approving, team_with }
-import ./investigations { editing, open_names, planning_team, proposing }
+import ./investigations {
+  cancelling, editing, open_names, plan_of, planning_team, proposing, remove_option,
+}
 import ./main { play }
 import ./people { invited }
+import ./scores { Team }
 
 with scenarios, test_tabs
 
@@ -43,4 +47,110 @@ test "a removal doesn't cancel an investigation that was approved after she was 
     expect team.figures() == figures and open_names(team).has("Quotes")
     expect tab.has_text(css("#notices"), "so nothing was removed")
   })
+}
+
+test "an investigation that has lost its other option meanwhile stops a removal too" {
+  play(() => {
+    team = planning_team()
+    tab = team.chief.open_tab(team.address("setup"))
+    tab.click("Remove Delta")
+    remove_option(team, "USB")
+    wait(5s)
+    tab.click("Remove")
+    expect open_names(team) == ["Power cuts", "Quotes"]
+  })
+}
+
+// ## Whatever happens meanwhile
+
+table Target | title: Str {
+  slots      | "Slots"
+  delta      | "Delta"
+  usb        | "USB"
+  recovery   | "Recovery"
+  cost       | "Cost"
+}
+
+type Action = propose | reword | lengthen | approve | cancel
+
+// This picks an open investigation, or for `propose`, a score that's in none.
+type Pick = Int where 0 <= it <= 3
+type Steps = List<(Action, Pick)> where it.size <= 3
+
+fn act(team: Team, action: Action, pick: Pick, new_work: Str) {
+  (figures, plan) = (team.figures(), plan_of(team))
+  if action is :propose {
+    free = figures.scores.keys().filter(cell => plan.covering(cell) is none)
+    if free.is_empty() { return }
+    cell = free[pick % free.size]
+    (criterion, option) = (figures.criteria[cell.criterion_id], figures.options[cell.option_id])
+    call = proposing(team, new_work, criterion.name, [option.name], 3)
+    _ = specialist_of(team, cell.criterion_id).send(call)
+  } else if not plan.open.is_empty() {
+    picked = plan.open[pick % plan.open.size]
+    (work, days, specialist) = (picked.work, picked.days, specialist_of(team, picked.criterion_id))
+    match action {
+      :reword => _ = specialist.send(editing(team, work, new_work, days))
+      :lengthen => _ = specialist.send(editing(team, work, work, days + 1))
+      :approve if picked.due is none => team.chief.send(approving(team, work))
+      else => team.chief.send(cancelling(team, work))
+    }
+  }
+}
+
+fn specialist_of(team: Team, criterion_id: Str) -> TestClient {
+  if team.figures().criteria[criterion_id].name == "Cost" { team.bo } else { team.ann }
+}
+
+// The open investigations that need this option or criterion, going by their names.
+fn at_stake(team: Team, target: Target) -> List<Investigation> {
+  figures = team.figures()
+  plan_of(team).open.filter(it => {
+    outline = it.outline(figures)
+    outline.criterion == target.title or outline.options == [target.title]
+  })
+}
+
+// Her page is open all along, and what happens before she presses Remove mustn't stop her.
+fn check_removal(target: Target, earlier: [(Action, Pick)], meanwhile: [(Action, Pick)]) {
+  play(() => {
+    team = team_with(100)
+    tab = team.chief.open_tab(team.address("setup"))
+    for i, (action, pick) in earlier { act(team, action, pick, "Earlier {i}") }
+    wait(5s)
+    asked_about = at_stake(team, target)
+    tab.click("Remove {target.title}")
+    warning = if asked_about.is_empty() { "cancels" } else { "cancels {asked_about.size} open" }
+    expect tab.has_text(css("dialog"), warning) == not asked_about.is_empty()
+
+    for i, (action, pick) in meanwhile { act(team, action, pick, "Later {i}") }
+    wait(5s)
+    (before, is_as_asked) = (plan_of(team), at_stake(team, target) == asked_about)
+    tab.click("Remove")
+    still_open = open_names(team)
+    gone = before.open.filter(it => not still_open.has(it.work))
+    expect gone == if is_as_asked { asked_about } else { [] }
+    expect tab.is_visible("Remove {target.title}") == not is_as_asked
+  })
+}
+
+test "a removal goes ahead just when what it cancels is exactly what she was asked about" (
+  target: Target,
+  earlier: Steps,
+  meanwhile: Steps,
+) {
+  set_time_limit(2m)
+  check_removal(target, earlier, meanwhile)
+}
+
+// Power cuts is the first investigation, and Recovery of Slots is the first score that's in none.
+test "each kind of change stops only the removals that it bears on, and only once she's asked" {
+  set_time_limit(2m)
+  steps: Steps = [(each(Action.propose, :reword, :lengthen, :approve, :cancel), 0)]
+  target = each(Target.slots, :delta, :recovery)
+  if each(true, false) {
+    check_removal(target, steps, [])
+  } else {
+    check_removal(target, [], steps)
+  }
 }
