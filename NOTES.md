@@ -43,6 +43,8 @@ Investigations:
   saw, or nothing.
 - An edit changes only an open one's wording and days. It keeps its scores, its place in the order,
   its status and its due date, and changes no score and no other investigation.
+- Removing an option or a criterion cancels only the ones that she was asked about. It's refused unless
+  those that it would cancel are exactly as they were then. No other one stops it.
 - Only an approved one is finished, and that saves all of its scores or none. A finished one never
   changes, and keeps its days.
 

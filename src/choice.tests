@@ -114,7 +114,11 @@ test "after the choice every change is refused, even after a restart" {
         name: "X",
       }))),
       chief.post_call(
-        Server.options.remove(id, Seen.of(shown.figures.option_removal(cell.option_id)))
+        Server.options.remove(
+          id,
+          Seen.of(shown.figures.option_removal(cell.option_id)),
+          Seen.of([]),
+        )
       ),
       chief.post_call(Server.criteria.add(id, Criterion { ..cost, name: "Power" })),
       chief.post_call(Server.criteria.update(id, cell.criterion_id, Edit.of(cost, Criterion {
@@ -122,7 +126,11 @@ test "after the choice every change is refused, even after a restart" {
         weight: 9,
       }))),
       chief.post_call(
-        Server.criteria.remove(id, Seen.of(shown.figures.criterion_removal(cell.criterion_id)))
+        Server.criteria.remove(
+          id,
+          Seen.of(shown.figures.criterion_removal(cell.criterion_id)),
+          Seen.of([]),
+        )
       ),
     ] {
       expect reply.contains("The final choice has been made, so this worksheet is frozen.")

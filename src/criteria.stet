@@ -3,9 +3,10 @@
 import calls { Edit, Seen }
 import server/backend { Tx }
 import ../share/figures { Criterion, Figures, Removal, max_criteria }
-import ../share/plan { Plan }
+import ../share/plan { Investigation, Plan }
 import ./access
 import ./history
+import ./investigations
 import ./names
 import ./soundness
 import ./state { State }
@@ -45,13 +46,21 @@ export mutation update(
   criterion
 }
 
-// This is refused if the criterion has been given a score that the chief engineer hasn't seen.
-export mutation remove(edit db: State, edit tx: Tx, sheet_id: Text, seen: Seen<Removal>) {
+// This is refused if the criterion has been given a score that the chief engineer hasn't seen, or
+// if the investigations that it would cancel aren't just as they were when she was asked.
+export mutation remove(
+  edit db: State,
+  edit tx: Tx,
+  sheet_id: Text,
+  seen: Seen<Removal>,
+  asked_about: Seen<List<Investigation>>,
+) {
   var sheet = access.worksheet_to_lead(db, tx, sheet_id)
   id = seen.value.id
   removed = copy (sheet.figures.criteria.get(id) else return)
   seen.check_unchanged(sheet.figures.criterion_removal(id))
   cancelled = sheet.plan.of_criterion(id)
+  investigations.check_was_asked(asked_about, cancelled)
   take_out(edit sheet.figures, id)
   uncover(edit sheet.plan, id)
   history.save(

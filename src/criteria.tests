@@ -100,6 +100,7 @@ test "a specialist can't change a criterion, even her own" with test_tabs {
     removal = ann.send(Server.worksheets.one(id)).figures.criterion_removal(cost_id)
     expect ann.send(Server.criteria.add(id, unassigned("Power"))) fails e and e.kind is :forbidden
     expect ann.send(Server.criteria.update(id, cost_id, heavier)) fails e and e.kind is :forbidden
-    expect ann.send(Server.criteria.remove(id, Seen.of(removal))) fails e and e.kind is :forbidden
+    expect ann.send(Server.criteria.remove(id, Seen.of(removal), Seen.of([]))) fails e
+      and e.kind is :forbidden
   })
 }

@@ -67,10 +67,10 @@ test "the history still makes sense after what it mentions has been renamed or r
     renaming = Edit.of(Option { name: "LoRa" }, Option { name: "LoRaWAN" })
     _ = team.chief.send(Server.options.update(id, cell.option_id, renaming))
     team.chief.send(
-      Server.options.remove(id, Seen.of(team.figures().option_removal(cell.option_id)))
+      Server.options.remove(id, Seen.of(team.figures().option_removal(cell.option_id)), Seen.of([]))
     )
     removal = team.figures().criterion_removal(cell.criterion_id)
-    team.chief.send(Server.criteria.remove(id, Seen.of(removal)))
+    team.chief.send(Server.criteria.remove(id, Seen.of(removal), Seen.of([])))
 
     tab = team.bo.open_tab(team.address("history"))
     expect tab.texts(css(".history p"))[..6] == [

@@ -84,12 +84,14 @@ pub fn cancelling(team: Team, work: Str) -> ExportCall<()> {
 
 pub fn remove_option(team: Team, name: Str) {
   removal = team.figures().option_removal(team.cell(name, "Recovery").option_id)
-  team.chief.send(Server.options.remove(team.sheet_id, Seen.of(removal)))
+  cancelled = plan_of(team).only_of_option(removal.id)
+  team.chief.send(Server.options.remove(team.sheet_id, Seen.of(removal), Seen.of(cancelled)))
 }
 
 pub fn remove_criterion(team: Team, name: Str) {
   removal = team.figures().criterion_removal(team.cell("Slots", name).criterion_id)
-  team.chief.send(Server.criteria.remove(team.sheet_id, Seen.of(removal)))
+  cancelled = plan_of(team).of_criterion(removal.id)
+  team.chief.send(Server.criteria.remove(team.sheet_id, Seen.of(removal), Seen.of(cancelled)))
 }
 
 pub fn hand_over(team: Team, criterion: Str, name: Str) {

@@ -232,7 +232,8 @@ fn Pair.apply(edit self, step: Step) {
     }
     :remove_option(pick) => {
       id = @option_id(pick)
-      call = Server.options.remove(sheet_id, Seen.of(figures.option_removal(id)))
+      cancelled = Seen.of(plan_of(@team).open.filter(it => it.option_ids == [copy id]))
+      call = Server.options.remove(sheet_id, Seen.of(figures.option_removal(id)), cancelled)
       if attempt(chief, call, is_open) is none { return }
       @model.options.retain(it => it.id != id)
       @model.scores.retain(it => it.option_id != id)
@@ -275,7 +276,8 @@ fn Pair.apply(edit self, step: Step) {
     }
     :remove_criterion(pick) => {
       id = @criterion_id(pick)
-      call = Server.criteria.remove(sheet_id, Seen.of(figures.criterion_removal(id)))
+      cancelled = Seen.of(plan_of(@team).open.filter(it => it.criterion_id == id))
+      call = Server.criteria.remove(sheet_id, Seen.of(figures.criterion_removal(id)), cancelled)
       if attempt(chief, call, is_open) is none { return }
       @model.criteria.retain(it => it.id != id)
       @model.scores.retain(it => it.criterion_id != id)

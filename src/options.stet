@@ -5,6 +5,7 @@ import ../share/figures { Figures, Option, Removal, max_options }
 import ../share/plan { Investigation, Plan }
 import ./access
 import ./history
+import ./investigations
 import ./names
 import ./soundness
 import ./state { State }
@@ -39,13 +40,21 @@ export mutation update(
   option
 }
 
-// This is refused if the option has been given a score that the chief engineer hasn't seen.
-export mutation remove(edit db: State, edit tx: Tx, sheet_id: Text, seen: Seen<Removal>) {
+// This is refused if the option has been given a score that the chief engineer hasn't seen, or
+// if the investigations that it would cancel aren't just as they were when she was asked.
+export mutation remove(
+  edit db: State,
+  edit tx: Tx,
+  sheet_id: Text,
+  seen: Seen<Removal>,
+  asked_about: Seen<List<Investigation>>,
+) {
   var sheet = access.worksheet_to_lead(db, tx, sheet_id)
   id = seen.value.id
   removed = copy (sheet.figures.options.get(id) else return)
   seen.check_unchanged(sheet.figures.option_removal(id))
   cancelled = sheet.plan.only_of_option(id)
+  investigations.check_was_asked(asked_about, cancelled)
   spec shown = sheet.figures
   take_out(edit sheet.figures, id)
   spec before = sheet.plan.open

@@ -109,6 +109,7 @@ test "a specialist sees the options, but can't change them" with test_tabs {
     expect ann.send(Server.options.add(id, Option { name: "LTE" })) fails e and e.kind is :forbidden
     expect ann.send(Server.options.update(id, lora_id, Edit.of(lora, lora))) fails e
       and e.kind is :forbidden
-    expect ann.send(Server.options.remove(id, Seen.of(removal))) fails e and e.kind is :forbidden
+    expect ann.send(Server.options.remove(id, Seen.of(removal), Seen.of([]))) fails e
+      and e.kind is :forbidden
   })
 }

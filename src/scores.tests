@@ -203,11 +203,11 @@ test "removing an option or a criterion takes just its own scores, and only ones
 }
 
 fn Team.removing_option(self, seen: Figures, cell: Cell) -> ExportCall<()> {
-  Server.options.remove(@sheet_id, Seen.of(seen.option_removal(cell.option_id)))
+  Server.options.remove(@sheet_id, Seen.of(seen.option_removal(cell.option_id)), Seen.of([]))
 }
 
 fn Team.removing_criterion(self, seen: Figures, cell: Cell) -> ExportCall<()> {
-  Server.criteria.remove(@sheet_id, Seen.of(seen.criterion_removal(cell.criterion_id)))
+  Server.criteria.remove(@sheet_id, Seen.of(seen.criterion_removal(cell.criterion_id)), Seen.of([]))
 }
 
 // ## Through the page

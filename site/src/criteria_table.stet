@@ -106,8 +106,8 @@ view Buttons(sheet: Sheet, row: Row, on.edit) {
     name={row.criterion.name}
     on.edit={on.edit()}
     on.remove={
-      if await removing.confirm(@removal, sheet.plan.of_criterion(row.id).size) {
-        await Server.criteria.remove(sheet.id, @decision.seen)
+      if await removing.confirm(@removal, sheet.plan.of_criterion(row.id)) is some(asked_about) {
+        await Server.criteria.remove(sheet.id, @decision.seen, asked_about)
       }
     }
   />

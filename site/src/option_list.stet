@@ -46,8 +46,8 @@ view OptionRow(sheet: Sheet, id: Text, option: Option) {
         name={option.name}
         on.edit={@is_editing = true}
         on.remove={
-          if await removing.confirm(@removal, sheet.plan.only_of_option(id).size) {
-            await Server.options.remove(sheet.id, @decision.seen)
+          if await removing.confirm(@removal, sheet.plan.only_of_option(id)) is some(asked_about) {
+            await Server.options.remove(sheet.id, @decision.seen, asked_about)
           }
         }
       />

@@ -33,9 +33,12 @@ class Worksheet:
         self.lead(f"{kind}/update", id=self.ids[key], change={"was": was, "now": was | fields})
 
     def remove(self, kind, key):
-        id, figures = self.ids[key], self.read()["figures"]
+        id, shown = self.ids[key], self.read()
+        figures = shown["figures"]
         scores = [[cell, score] for cell, score in figures["scores"] if id in cell.values()]
-        self.lead(f"{kind}/remove", seen={"id": id, "name": figures[kind][id]["name"], "scores": scores})
+        seen = {"id": id, "name": figures[kind][id]["name"], "scores": scores}
+        cancelled = [it for it in shown["plan"]["open"] if [id] in ([it["criterion_id"]], it["option_ids"])]
+        self.lead(f"{kind}/remove", seen=seen, asked_about=cancelled)
 
     def set_topic(self, **fields):
         was = self.read()["topic"]
