@@ -10,6 +10,7 @@ import ./investigations
 import ./names
 import ./soundness
 import ./state { State }
+import ./worksheet { Worksheet }
 
 // Returns the new criterion's id.
 export mutation add(edit db: State, edit tx: Tx, sheet_id: Text, criterion: Criterion) -> Text {
@@ -55,14 +56,19 @@ export mutation remove(
   seen: Seen<Removal>,
   asked_about: Seen<List<Investigation>>,
 ) {
+  claim if succeeds
+      and old db.worksheets.row(sheet_id) is some(before)
+      and db.worksheets.row(sheet_id) is some(after) {
+    investigations.cancels_only(asked_about.value, before.plan, after.plan)
+  }
+
   var sheet = access.worksheet_to_lead(db, tx, sheet_id)
   id = seen.value.id
   removed = copy (sheet.figures.criteria.get(id) else return)
   seen.check_unchanged(sheet.figures.criterion_removal(id))
   cancelled = sheet.plan.of_criterion(id)
   investigations.check_was_asked(asked_about, cancelled)
-  take_out(edit sheet.figures, id)
-  uncover(edit sheet.plan, id)
+  leave_out(edit sheet, id)
   history.save(
     edit db,
     edit tx,
@@ -71,6 +77,15 @@ export mutation remove(
     :criterion_removed(removed.name),
     cancelled: cancelled,
   )
+}
+
+fn leave_out(edit sheet: Worksheet, id: Str) {
+  claim if soundness.are_placed(old sheet.plan.open, old sheet.figures) {
+    soundness.are_placed(sheet.plan.open, sheet.figures)
+  }
+
+  take_out(edit sheet.figures, id)
+  uncover(edit sheet.plan, id)
 }
 
 fn take_out(edit figures: Figures, id: Str) {

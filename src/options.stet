@@ -9,6 +9,7 @@ import ./investigations
 import ./names
 import ./soundness
 import ./state { State }
+import ./worksheet { Worksheet }
 
 // Returns the new option's id.
 export mutation add(edit db: State, edit tx: Tx, sheet_id: Text, option: Option) -> Text {
@@ -49,26 +50,19 @@ export mutation remove(
   seen: Seen<Removal>,
   asked_about: Seen<List<Investigation>>,
 ) {
+  claim if succeeds
+      and old db.worksheets.row(sheet_id) is some(before)
+      and db.worksheets.row(sheet_id) is some(after) {
+    investigations.cancels_only(asked_about.value, before.plan, after.plan)
+  }
+
   var sheet = access.worksheet_to_lead(db, tx, sheet_id)
   id = seen.value.id
   removed = copy (sheet.figures.options.get(id) else return)
   seen.check_unchanged(sheet.figures.option_removal(id))
   cancelled = sheet.plan.only_of_option(id)
   investigations.check_was_asked(asked_about, cancelled)
-  spec shown = sheet.figures
-  take_out(edit sheet.figures, id)
-  spec before = sheet.plan.open
-  uncover(edit sheet.plan, id)
-  prove every it in sheet.plan.open {
-    every other_id in it.option_ids {
-      other_id != id and any was in before { was.option_ids.has(other_id) }
-    }
-  }
-
-  prove if soundness.are_placed(before, shown) {
-    soundness.are_placed(sheet.plan.open, sheet.figures)
-  }
-
+  leave_out(edit sheet, id)
   history.save(
     edit db,
     edit tx,
@@ -79,9 +73,30 @@ export mutation remove(
   )
 }
 
+fn leave_out(edit sheet: Worksheet, id: Str) {
+  claim if soundness.are_placed(old sheet.plan.open, old sheet.figures) {
+    soundness.are_placed(sheet.plan.open, sheet.figures)
+  }
+
+  claim investigations.cancels_only((old sheet.plan).only_of_option(id), old sheet.plan, sheet.plan)
+
+  take_out(edit sheet.figures, id)
+  spec before = sheet.plan.open
+  uncover(edit sheet.plan, id)
+  prove every it in sheet.plan.open {
+    every other_id in it.option_ids {
+      other_id != id and any was in before { was.option_ids.has(other_id) }
+    }
+  }
+}
+
 fn take_out(edit figures: Figures, id: Str) {
   claim if soundness.is_sound(old figures) { soundness.is_sound(figures) }
   claim every other_id, _ in old figures.options { other_id == id or figures.options.has(other_id) }
+  claim every cell, score in figures.scores { (old figures.scores).get(cell) == score }
+  claim every cell, _ in old figures.scores {
+    figures.scores.has(cell) or not figures.options.has(cell.option_id)
+  }
 
   figures.options.retain((other_id, _) => other_id != id)
   prove every other_id, _ in old figures.options { other_id == id or figures.options.has(other_id) }
