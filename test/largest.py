@@ -3,15 +3,17 @@
 
 A choice sends every figure and open investigation back to the server, so this shows that the largest
 one still fits in a request. It finishes 20 investigations, and `FINISHED=1000` makes that the most
-that a budget allows.
+that a budget allows. It also tries the largest removals, and the largest entries in the history.
 """
 import json
 import os
 import tempfile
 
 from support.built_server import BLANK, EMAIL, PASSWORD, WIDE, Browser, start_server
+from support.worksheet import remove
 
-call = Browser().call
+chief = Browser()
+call = chief.call
 FINISHED = int(os.environ.get("FINISHED", 20))
 DUE = "9999-12-31"
 
@@ -58,6 +60,9 @@ def fill_plan(sheet_id, option_ids):
             result = {"seen": seen, "change": change, "finding": WIDE * 300}
             call("finishing/finish", sheet_id=sheet_id, id=id, **result)
 
+    newest = call("history/page", sheet_id=sheet_id, cursor="")["entries"][0]
+    assert newest["replaced"] == seen
+
     # Finishing has cleared the next steps, which the largest choice has to send back too.
     found = {"low": 1, "high": 10, "evidence": WIDE * 300, "next_step": ""}
     change = {"was": found, "now": found | {"next_step": WIDE * 300}}
@@ -74,6 +79,20 @@ def fill_plan(sheet_id, option_ids):
     # They're all worth the same, so the earliest that fit are suggested. By default that's all 200.
     if fitting := ids[: (1000 - FINISHED) // 4]:
         approve_suggestion(sheet_id, fitting, 4)
+
+
+def remove_from_another():
+    """A removal sends back each score and investigation that goes with it."""
+    sheet_id, option_ids = fill_worksheet()
+    criterion_ids = list(call("worksheets/one", id=sheet_id)["figures"]["criteria"])
+    for it in criterion_ids:
+        propose(sheet_id, it, option_ids[:1], 1)
+    for option_id in option_ids[1:]:
+        propose(sheet_id, criterion_ids[0], [option_id], 1)
+
+    remove(chief, sheet_id, "options", option_ids[0])
+    remove(chief, sheet_id, "criteria", criterion_ids[0])
+    assert call("worksheets/one", id=sheet_id)["plan"]["open"] == []
 
 
 with tempfile.TemporaryDirectory() as folder:
@@ -97,6 +116,7 @@ with tempfile.TemporaryDirectory() as folder:
         assert frozen["plan"] == shown["plan"] and len(frozen["plan"]["open"]) == 200
         assert frozen["decision"]["option_id"] == option_id
         assert call("overview/list")[0]["bars"][0]["total"] == {"worst": 2000, "best": 20000}
+        remove_from_another()
     finally:
         server.kill()
         server.wait()

@@ -4,6 +4,16 @@ from .built_server import BLANK
 DUE = "9999-12-31"
 
 
+def remove(chief, sheet_id, kind, id):
+    """`kind` is "options" or "criteria"."""
+    shown = chief.call("worksheets/one", id=sheet_id)
+    figures, investigations = shown["figures"], shown["plan"]["open"]
+    scores = [[cell, score] for cell, score in figures["scores"] if id in cell.values()]
+    seen = {"id": id, "name": figures[kind][id]["name"], "scores": scores}
+    cancelled = [it for it in investigations if it["criterion_id"] == id or it["option_ids"] == [id]]
+    chief.call(f"{kind}/remove", sheet_id=sheet_id, seen=seen, asked_about=cancelled)
+
+
 class Worksheet:
     """Its options, criteria and investigations go by the names that they were first given."""
 
@@ -33,12 +43,7 @@ class Worksheet:
         self.lead(f"{kind}/update", id=self.ids[key], change={"was": was, "now": was | fields})
 
     def remove(self, kind, key):
-        id, shown = self.ids[key], self.read()
-        figures = shown["figures"]
-        scores = [[cell, score] for cell, score in figures["scores"] if id in cell.values()]
-        seen = {"id": id, "name": figures[kind][id]["name"], "scores": scores}
-        cancelled = [it for it in shown["plan"]["open"] if [id] in ([it["criterion_id"]], it["option_ids"])]
-        self.lead(f"{kind}/remove", seen=seen, asked_about=cancelled)
+        remove(self.chief, self.id, kind, self.ids[key])
 
     def set_topic(self, **fields):
         was = self.read()["topic"]
