@@ -74,7 +74,7 @@ def a_hidden_character_turns_nothing_around(kind, name):
     expect_drawn("dialog", power_cuts)
 
 
-with tempfile.TemporaryDirectory() as folder:
+with tempfile.TemporaryDirectory(ignore_cleanup_errors=True) as folder:
     server = start_server(folder, SMTP="log")
     try:
         chief.call("account/sign_in", email=EMAIL, password=PASSWORD)

@@ -184,7 +184,7 @@ def visit_every_screen(text):
     check(".worksheet-card")
 
 
-with tempfile.TemporaryDirectory() as folder:
+with tempfile.TemporaryDirectory(ignore_cleanup_errors=True) as folder:
     server = start_server(folder, SMTP="log")
     try:
         chief.call("account/sign_in", email=EMAIL, password=PASSWORD)
