@@ -1,9 +1,8 @@
 # Notes
 
 ## Open questions about the spec
-- **May an edit take an approved investigation over the budget?** Its days go "up or down", but the
-  days used never exceed the budget. For now such an edit is refused, with the shortfall, so a chief
-  engineer has to raise the budget first. An increase that fits needs no new approval.
+- **Should a person's changes of her own name count toward the daily limit?** For now they don't, so a
+  script that makes tens of thousands can crowd others out of a 128 MB server (REVIEWS.md).
 
 ## Rules that must always hold
 Who may see and do what:
@@ -88,8 +87,9 @@ The record:
   left. She can't be given any more.
 - An invitation still works after its sender is disabled, until it's withdrawn or its week is up.
 - People choose their own names, and a frozen worksheet shows their new one. They may take one that
-  someone has given up, or that imitates one with another alphabet's letters. A person's name can't
-  have a hidden character in it, and in any other name one makes no difference.
+  someone has given up, or that imitates one with another alphabet's letters, or call themselves
+  "Nobody yet" or "Someone who has left". A person's name can't have a hidden character in it, and in
+  any other name one doesn't make it a different name.
 - Hebrew and Arabic read right to left. All text is saved just as it's typed, but a sentence that
   quotes it leaves out any hidden characters that would force a direction.
 - Someone who is disabled keeps her name. So does someone whose invitation is withdrawn, until another
@@ -107,7 +107,8 @@ Investigations:
 - An edit is refused if the wording or the days have changed since she saw them, or if it's no longer
   open. Its approval meanwhile doesn't stop it. The history shows before and after, and has no entry
   for a save that changes nothing.
-- An approval, an edit or a budget that would leave too few days is refused, with the shortfall.
+- An approval, an edit or a budget that would leave too few days is refused, with the shortfall. Any
+  other edit needs no new approval.
 - A due date is today or later by the server's clock in UTC. An approved investigation is overdue
   after that day, and can still be finished.
 - A chief engineer may cancel any open one, and its specialist may withdraw it until it's approved. It

@@ -1,11 +1,11 @@
 # What Would Change Our Minds
 
-A worksheet for choosing among designs when the scores aren't known yet. The chief engineer sets the options and the weighted criteria, and each specialist scores her own criteria with a low and a high figure. The app charts every option's possible total, rules out those that can't win, and ranks the remaining unknowns, each with the result that would tip it. The team can try out results before investigating, and see in the history which change ruled what out. Specialists propose investigations, the app suggests the set that's worth most within a budget of days, and the chief engineer approves them. A specialist can correct an open one's wording and days, and its finding becomes the evidence of its scores. The chief engineer's final choice freezes the figures and the investigations that she was shown.
+A worksheet for choosing among designs when the scores aren't known yet. The chief engineer sets the options and the weighted criteria, and each specialist scores her own criteria with a low and a high figure. The app charts every option's possible total, rules out those that can't win, and ranks the remaining unknowns, each with the result that would tip it. The team can try out results before investigating, and see in the history which change ruled what out, and the words that each edit replaced. Specialists propose investigations, the app suggests the set that's worth most within a budget of days, and the chief engineer approves them. A specialist can correct an open one's wording and days, and its finding becomes the evidence of its scores. The chief engineer's final choice freezes the figures and the investigations that she was shown.
 
 NOTES.md has the rules, and the open questions.
 
 ## Starting it
-It's written in Stet, and needs Node 22.15 or later.
+It's written in Stet, and needs Node 22.15 or later. The tests also need Python 3.10 and Chromium.
 
     ADMIN_EMAIL=you@example.com ADMIN_PASSWORD=a-long-password stet run --watch
 
@@ -44,6 +44,9 @@ For finishing (src/finishing.stet):
 - Finishing makes the finding the evidence of each covered score, and clears its next step. What's proved is the step that writes them: given some scores and a finding, it does that to each of them, and changes no other score.
 - It's only tested that those are the investigation's scores and her finding, that her ranges are saved, and that the finished investigation keeps its latest wording.
 
+For removing an option or a criterion (src/options.stet and src/criteria.stet):
+- Every investigation that it cancels is one that her page sent back, exactly as it was then. It's only tested that those are the ones that she was asked about, and that a change to any other doesn't stop the removal.
+
 For the arithmetic, in share/:
 - If every true score is within its range, so is each option's true total. All the lows give exactly its worst total, and all the highs its best.
 - An option is ruled out exactly when its best total is below another's worst. One that would come first, even in a tie, is never ruled out. One is always left, and if it's the only one, it beats all the others however the scores turn out within their ranges.
@@ -64,11 +67,13 @@ For the arithmetic, in share/:
 ## What's only tested
 - Nothing that the page draws or sends is proved, including the sentence that says where a worksheet stands. Scenes open the page for several people at once, and compare its figures, lists and bars with answers that were worked out by hand.
 - That a good change to an option, a criterion, the budget or an investigation is accepted, and saved as it was sent, apart from the edits above. src/model.tests compares the server with plain lists on generated changes and restarts.
-- Due dates and what's overdue, the shortfall, approving only the suggestion that was seen with its wording and days, finishing with all of the scores or none and only over the notes that were shown, and what a removal cancels.
+- Due dates and what's overdue, the shortfall, approving only the suggestion that was seen with its wording and days, finishing with all of the scores or none and only over the notes that were shown, and what a removal cancels. src/removing.tests makes generated changes to investigations before and while she's asked about one.
+- That the history shows the words that an edit or a finish replaced. src/replaced_words.tests makes generated saves, and compares each entry with all of the worksheet's words before and after.
+- That typed text moves nothing around it. test/word_order.py fills every field with Hebrew, Arabic and hidden characters, and measures where Chromium draws each character of the screens, forms and messages that it lists. No other browser is tried. Stet's own notice of unsaved text quotes it as it was typed, so a hidden character can still move the closing quotation mark there.
 - That ten options fit the Scores tab and the choice screen at 1280 pixels, which tests in src/scores.tests and src/choice.tests measure. They need Chromium.
 - That visitors and people who have left see nothing, that those who have left are given no criteria, and that only a chief engineer manages people or sees their email addresses. src/access.tests runs a scene with two different secrets, and compares what each route then sends an outsider. The visitor's test leaves out signing in, whose token is random.
 - That a person's name has no hidden characters. src/names.tests tries each of Unicode's spaces and hidden characters in the comparison of names. Look-alike letters from different alphabets aren't caught.
-- That one specialist can't fill a small server in a day, which test/flood.py tries on the built one.
+- That one specialist can't fill a small server in a day by changing worksheets, which test/flood.py tries on the built one.
 - Stale screens, lost replies, restarts and races. The gate tries only about ten orders of each race, and `stet test src/scores.tests --for 2m` tries more.
 
 ## Finding your way
@@ -84,7 +89,7 @@ Stet's pages are experimental, and `stet doc KNOWN.pages` lists their known bugs
 For a hosting service, run `stet release --verify --target x86_64-linux-gnu` and then `stet deploy docker`, which adds a Dockerfile and out/backup. Ship everything in out/, and give it these settings. `stet doc DEPLOY BACKUPS` has the rest.
 - HOST=0.0.0.0 serves other machines, and PORT is 8080 by default. HOSTS lists the names that people call it by, separated by commas, such as notes.example.com or a router's nas.lan or nas.fritz.box. The server refuses any other, apart from an address or a local name such as localhost.
 - STET_BEHIND_PROXY=https says that a proxy in front of it handles TLS. With no proxy, as on a local network, set it to `none`. Passwords and cookies then travel unencrypted.
-- An earlier release won't start on data in which an investigation has been edited, and one from before investigations won't on any that this one has changed. So back up before you upgrade.
+- An earlier release may not start on data that this one has changed, since its history records more. So back up before you upgrade.
 - DATA is the folder that it saves in, which has to be on a disk that lasts. After the first start, set DATA_THERE=1, so that it won't start empty if that disk is missing. Back it up with `out/backup --from FOLDER --to NEW_FOLDER`, and never with cp.
 - ADMIN_EMAIL and ADMIN_PASSWORD add the first chief engineer. Use her own address, since its mail can reset the password. If no chief engineer can sign in, a new address adds another. Any chief engineer can demote or disable any other.
 - SMTP is the mail relay's HOST:PORT, and SMTP_LOGIN is user:password@HOST if it needs a login. MAIL_FROM is the sender's address, and SITE_URL is where a mail's links lead.
