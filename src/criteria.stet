@@ -84,6 +84,8 @@ fn leave_out(edit sheet: Worksheet, id: Str) {
     soundness.are_placed(sheet.plan.open, sheet.figures)
   }
 
+  claim investigations.cancels_only((old sheet.plan).of_criterion(id), old sheet.plan, sheet.plan)
+
   take_out(edit sheet.figures, id)
   uncover(edit sheet.plan, id)
 }
