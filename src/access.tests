@@ -4,20 +4,20 @@ import server/scenarios { TestClient, anonymous, checkpoint }
 import server/two_worlds
 import ../share/figures { Cell, Criterion, Estimate, Option }
 import ../share/plan { Budget, Terms }
-import ./account { joined, mailed_code, signed_in }
-import ./main { play }
-import ./people { invited }
-import ./worksheet { Basis, Topic }
-import ./worksheets { new_sheet }
-import ./reset
-import ./options
 import ./budget { march }
 import ./choice
 import ./criteria
-import ./scores
 import ./example
 import ./finishing
 import ./investigations { Proposal }
+import ./main { play }
+import ./options
+import ./people
+import ./reset
+import ./scores
+import ./support/clients { invited, joined, mailed_code, signed_in }
+import ./worksheet { Basis, Topic }
+import ./worksheets { new_sheet }
 
 // This fails if a visitor or someone who has left can use an export, or if a specialist can use one
 // that's only for a chief engineer. It finds each export by itself. The whole team works on the

@@ -5,8 +5,8 @@ import server/scenarios { wait }
 import ../share/suggestion { Suggestion }
 import ./investigations { cancelling, editing, open_one, plan_of, planning_team, withdrawing }
 import ./main { play }
-import ./people { invited }
 import ./scores { Team }
+import ./support/clients { invited }
 
 with scenarios
 

@@ -4,18 +4,17 @@ import test_tabs { BrowserTab, css }
 import server/scenarios { becomes_true, kill, start, wait }
 import ../share/figures { Criterion, Option }
 import ../share/plan { Terms }
-import ./account { signed_in }
 import ./budget { approving, budgeting, march, team_with }
+import ./criteria
 import ./finishing { finishing, noting }
 import ./investigation_screens { column }
 import ./investigations { cancelling, editing, plan_of, proposing, withdrawing }
 import ./main { play }
-import ./people { id_of }
+import ./options
 import ./scores { Team, scored_team }
+import ./support/clients { id_of, signed_in }
 import ./worksheet { Topic }
 import ./worksheets { Sheet, new_sheet }
-import ./options
-import ./criteria
 
 with scenarios
 

@@ -1,8 +1,8 @@
 import test_tabs { BrowserTab, css }
 import server/scenarios
-import ./account { signed_in }
 import ./main { play }
-import ./people { invited }
+import ./people
+import ./support/clients { invited, signed_in }
 import ./worksheets { new_sheet }
 
 with scenarios

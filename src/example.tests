@@ -1,7 +1,7 @@
 import test_tabs { css }
 import server/scenarios
-import ./account { joined, signed_in }
 import ./main { play }
+import ./support/clients { joined, signed_in }
 
 test "only the chief engineer can load the example" with scenarios, test_tabs {
   play(() => {

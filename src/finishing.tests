@@ -11,9 +11,9 @@ import ./investigations {
   cancelling, hand_over, open_names, open_one, plan_of, proposing, remove_criterion, remove_option,
 }
 import ./main { play }
-import ./people { id_of }
-import ./scores { Team }
 import ./options
+import ./scores { Team }
+import ./support/clients { id_of }
 
 with scenarios
 

@@ -3,12 +3,12 @@ import test_tabs { css }
 import server/scenarios
 import ../share/figures { Criterion, Estimate, Option }
 import ./choice { choosing }
-import ./main { play }
-import ./people { id_of }
-import ./scores { new_team, scored_team }
-import ./example
-import ./options
 import ./criteria
+import ./example
+import ./main { play }
+import ./options
+import ./scores { new_team, scored_team }
+import ./support/clients { id_of }
 
 with scenarios, test_tabs
 

@@ -4,13 +4,12 @@ import test_tabs { css }
 import server/scenarios
 import ../share/figures { Criterion, Option }
 import ../share/plan { Plan }
-import ./account { signed_in }
-import ./main { play }
-import ./people { id_of, invited }
-import ./scores { Team }
-import ./worksheet { Topic }
 import ./criteria
+import ./main { play }
 import ./options
+import ./scores { Team }
+import ./support/clients { id_of, invited, signed_in }
+import ./worksheet { Topic }
 import ./worksheets
 
 with scenarios

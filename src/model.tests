@@ -5,17 +5,17 @@ import server/scenarios { TestClient, kill, start }
 import ../share/figures { Cell, Criterion, Estimate, Figures, Mark, Option }
 import ../share/plan { Budget, Investigation, Range, Terms }
 import ./budget { march }
-import ./investigations { Proposal, plan_of }
-import ./main { play }
-import ./scores { Team, new_team }
-import ./worksheet { Basis, Topic }
 import ./choice
 import ./criteria
 import ./finishing
 import ./history
+import ./investigations { Proposal, plan_of }
+import ./main { play }
 import ./options
 import ./overview
-import ./people { id_of }
+import ./scores { Team, new_team }
+import ./support/clients { id_of }
+import ./worksheet { Basis, Topic }
 import ./worksheets
 
 type Person = chief | ann | bo

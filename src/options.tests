@@ -1,8 +1,8 @@
 import tasks
 import test_tabs { css }
 import server/scenarios
-import ./account { joined, signed_in }
 import ./main { play }
+import ./support/clients { joined, signed_in }
 import ./worksheets { new_sheet }
 
 with scenarios

@@ -1,28 +1,13 @@
 import calls { Edit }
 import tasks
 import test_tabs { open_tab }
-import server/scenarios { TestClient, anonymous, checkpoint }
-import ./account { mailed_code, signed_in }
-import ./main { play }
-import ./people
+import server/scenarios { anonymous, checkpoint }
+import ./account
 import ./example
+import ./main { play }
 import ./reset
+import ./support/clients { id_of, invited, mailed_code, signed_in }
 import ./worksheets
-import ./roles { Role }
-
-// Returns someone whom the chief engineer has invited, and their account's id.
-pub fn invited(name: Str, role: Role = :specialist) -> (TestClient, Text) {
-  (chief, since) = (signed_in("chief"), checkpoint())
-  chief.send(Server.people.invite(name, "{name.lower_ascii()}@example.com", role))
-  anonymous().send(Server.reset.set_password(mailed_code(name, since), "a-password"))
-  (signed_in(name), id_of(chief, name))
-}
-
-pub fn id_of(chief: TestClient, name: Str) -> Text {
-  everyone = chief.send(Server.people.list())
-  address = "{name.lower_ascii()}@example.com"
-  copy (everyone.first_where(it => it.email == address) else panic("not listed")).id
-}
 
 test "a chief engineer invites another, demotes them, and disables them" with scenarios, test_tabs {
   play(() => {

@@ -7,8 +7,8 @@ import ./investigations {
   cancelling, editing, open_names, plan_of, planning_team, proposing, remove_option,
 }
 import ./main { play }
-import ./people { invited }
 import ./scores { Team }
+import ./support/clients { invited }
 
 with scenarios, test_tabs
 

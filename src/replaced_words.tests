@@ -4,17 +4,17 @@ import test_tabs { css }
 import server/scenarios { kill, start }
 import ../share/figures { Cell, Criterion, Estimate, Option }
 import ../share/plan { Investigation }
-import ./account { signed_in }
 import ./budget { approving, team_with }
+import ./criteria
+import ./example
 import ./finishing { finishing, noting }
 import ./investigations { Proposal, editing, planning_team, remove_option }
 import ./main { play }
+import ./options
 import ./scores { Team }
+import ./support/clients { signed_in }
 import ./worksheet { Topic }
 import ./worksheets { Sheet }
-import ./criteria
-import ./example
-import ./options
 
 with scenarios, test_tabs
 

@@ -3,12 +3,12 @@ import tasks
 import test_tabs { css }
 import server/scenarios { TestClient, kill, start }
 import ../share/figures { Criterion, Figures, Option }
-import ./account { signed_in }
-import ./main { play }
-import ./people { invited }
-import ./worksheets { new_sheet }
-import ./options
 import ./criteria
+import ./main { play }
+import ./options
+import ./people
+import ./support/clients { id_of, invited, signed_in }
+import ./worksheets { new_sheet }
 
 with scenarios
 
@@ -111,7 +111,7 @@ test "a criterion that's handed over keeps its scores, and only the new speciali
   play(() => {
     team = new_team()
     team.score("LoRa", "Cost", 6, 8)
-    (before, bo_id) = (team.figures().scores, people.id_of(team.chief, "Bo"))
+    (before, bo_id) = (team.figures().scores, id_of(team.chief, "Bo"))
     team.change_criterion("Cost", it => it.specialist_id = bo_id)
     expect team.ann.send(team.scoring("LoRa", "Cost", 0, 1)) fails e and e.kind is :forbidden
 
@@ -159,7 +159,7 @@ test "a visitor, or a specialist who has left, can't read a worksheet or score i
   play(() => {
     team = new_team()
     scoring = team.scoring("LoRa", "Cost", 1, 2)
-    team.chief.send(Server.people.set_disabled(people.id_of(team.chief, "Ann"), true))
+    team.chief.send(Server.people.set_disabled(id_of(team.chief, "Ann"), true))
     for outsider in [copy team.ann, scenarios.anonymous()] {
       expect outsider.send(scoring) fails e and e.kind is :signed_out
       expect outsider.send(Server.worksheets.one(team.sheet_id)) fails e and e.kind is :signed_out
@@ -299,7 +299,7 @@ test "a page that's left open is sent nothing new once its specialist has left" 
     team = new_team()
     (ann, bo) =
       (team.ann.open_tab(team.address("scores")), team.bo.open_tab(team.address("scores")))
-    team.chief.send(Server.people.set_disabled(people.id_of(team.chief, "Ann"), true))
+    team.chief.send(Server.people.set_disabled(id_of(team.chief, "Ann"), true))
     _ = team.chief.send(Server.options.add(team.sheet_id, Option { name: "Satellite" }))
     scenarios.wait(2m)
     expect bo.received_text().contains("Satellite")

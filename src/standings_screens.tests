@@ -2,12 +2,12 @@
 import test_tabs { BrowserTab, css }
 import server/scenarios { becomes_true }
 import ../share/figures { Criterion, Option }
-import ./account { signed_in }
-import ./main { play }
-import ./scores { new_team, scored_team }
-import ./worksheets { new_sheet }
-import ./options
 import ./criteria
+import ./main { play }
+import ./options
+import ./scores { new_team, scored_team }
+import ./support/clients { signed_in }
+import ./worksheets { new_sheet }
 
 with scenarios, test_tabs
 

@@ -1,10 +1,10 @@
 import test_tabs { css }
 import server/scenarios { TestClient, becomes_true }
-import ./account { joined, signed_in }
 import ./choice { choosing }
 import ./main { play }
-import ./people { id_of }
+import ./people
 import ./scores { new_team, scored_team }
+import ./support/clients { id_of, joined, signed_in }
 
 with scenarios
 
