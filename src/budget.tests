@@ -1,12 +1,11 @@
 import calls { ExportCall }
-import tasks
 import test_tabs { css }
 import server/scenarios { wait }
 import ../share/suggestion { Suggestion }
 import ./investigations { cancelling, editing, open_one, plan_of, planning_team, withdrawing }
 import ./main { play }
 import ./scores { Team }
-import ./support/clients { invited }
+import ./support/clients { invited, race }
 
 with scenarios
 
@@ -70,8 +69,7 @@ test "a budget starts at 0, is up to 1,000 whole days, and doesn't overwrite ano
 test "of two chief engineers' approvals that don't both fit, exactly one is saved" {
   play(() => {
     (team, (other, _)) = (team_with(10), invited("Cy", :chief))
-    sends = [(copy team.chief, approving(team, "Power cuts")), (other, approving(team, "Quotes"))]
-    replies = simulate(only: [], () => tasks.map_index(2, i => sends[i].0.post_call(sends[i].1)))
+    replies = race(team.chief, approving(team, "Power cuts"), other, approving(team, "Quotes"))
     winner = if replies[0].status() < 300 { 0 } else { 1 }
     expect replies[1 - winner].contains("That would leave the budget 1 day short.")
     expect approved_names(team) == [Text(["Power cuts", "Quotes"][winner])]
@@ -81,11 +79,7 @@ test "of two chief engineers' approvals that don't both fit, exactly one is save
 test "of an approval and a cut in the budget that race, exactly one is saved" {
   play(() => {
     (team, (other, _)) = (team_with(10), invited("Cy", :chief))
-    (approval, cut) = (approving(team, "Power cuts"), budgeting(team, 5))
-    _ = simulate(only: [], () => tasks.map_index(2, i => {
-      if i == 0 { team.chief.post_call(approval) } else { other.post_call(cut) }
-    }))
-
+    _ = race(team.chief, approving(team, "Power cuts"), other, budgeting(team, 5))
     expect (Int(plan_of(team).budget), plan_of(team).days_used()) is (10, 6) | (5, 0)
   })
 }

@@ -1,5 +1,4 @@
 import calls { Edit, ExportCall }
-import tasks
 import test_tabs { BrowserTab, css }
 import server/scenarios { becomes_true, kill, start, wait }
 import ../share/figures { Criterion, Option }
@@ -12,7 +11,7 @@ import ./investigations { cancelling, editing, plan_of, proposing, withdrawing }
 import ./main { play }
 import ./options
 import ./scores { Team, scored_team }
-import ./support/clients { id_of, signed_in }
+import ./support/clients { id_of, race, signed_in }
 import ./worksheet { Topic }
 import ./worksheets { Sheet, new_sheet }
 
@@ -76,11 +75,7 @@ test "of a score and a choice that race, exactly one is saved" {
     team = scored_team()
     shown = team.figures()
     (scoring, choice) = (team.scoring("LTE", "Cost", 0, 0), choosing(team, "LTE"))
-    is_saved = simulate(only: [], () => tasks.map_index(2, i => {
-      reply = if i == 0 { team.ann.post_call(scoring) } else { team.chief.post_call(choice) }
-      reply.status() < 300
-    }))
-
+    is_saved = race(team.ann, scoring, team.chief, choice).map(it => it.status() < 300)
     expect is_saved[0] != is_saved[1]
     expect (team.sheet().decision is not none) == is_saved[1]
     expect (team.figures() == shown) == is_saved[1]

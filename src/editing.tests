@@ -1,5 +1,4 @@
 // Correcting an open investigation's wording and days.
-import tasks
 import test_tabs { BrowserTab, css }
 import server/scenarios { kill, start, wait }
 import ../share/plan { Investigation, Plan, Terms }
@@ -8,6 +7,7 @@ import ./finishing { finishing }
 import ./investigation_screens { column, suggestion_in }
 import ./investigations { cancelling, editing, hand_over, open_names, open_one, plan_of }
 import ./main { play }
+import ./support/clients { race }
 
 with scenarios
 
@@ -123,14 +123,8 @@ test "of two edits that race for one investigation or the last days, exactly one
   play(() => {
     team = team_with(13, ["Power cuts", "Quotes"])
     (rival, work) = each((copy team.ann, "Power cuts"), (copy team.bo, "Quotes"))
-    sends = [
-      (copy team.ann, editing(team, "Power cuts", "Power cuts", 8)),
-      (rival, editing(team, work, work, 7)),
-    ]
-    is_saved = simulate(only: [], () => tasks.map_index(2, i => {
-      sends[i].0.post_call(sends[i].1).status() < 300
-    }))
-
+    (hers, theirs) = (editing(team, "Power cuts", "Power cuts", 8), editing(team, work, work, 7))
+    is_saved = race(team.ann, hers, rival, theirs).map(it => it.status() < 300)
     expect is_saved[0] != is_saved[1]
     expect (open_one(team, "Power cuts").days == 8, open_one(team, work).days == 7)
       == (is_saved[0], is_saved[1])
@@ -141,10 +135,7 @@ test "of an edit and a cut in the budget that race, exactly one is saved" {
   play(() => {
     team = team_with(10, ["Power cuts"])
     (longer, cut) = (editing(team, "Power cuts", "Power cuts", 9), budgeting(team, 7))
-    _ = simulate(only: [], () => tasks.map_index(2, i => {
-      if i == 0 { team.ann.post_call(longer) } else { team.chief.post_call(cut) }
-    }))
-
+    _ = race(team.ann, longer, team.chief, cut)
     expect (Int(plan_of(team).budget), plan_of(team).days_used()) is (10, 9) | (7, 6)
   })
 }

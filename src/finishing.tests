@@ -1,5 +1,4 @@
 import calls { ExportCall }
-import tasks
 import test_tabs { css }
 import server/scenarios { kill, start }
 import ../share/figures { Option }
@@ -13,7 +12,7 @@ import ./investigations {
 import ./main { play }
 import ./options
 import ./scores { Team }
-import ./support/clients { id_of }
+import ./support/clients { id_of, race }
 
 with scenarios
 
@@ -204,11 +203,7 @@ test "of a finish and a cancellation that race, exactly one is saved" {
   play(() => {
     team = team_with(6, ["Power cuts"])
     (finish, cancel) = (finishing(team, "Power cuts", [(8, 8)]), cancelling(team, "Power cuts"))
-    is_saved = simulate(only: [], () => tasks.map_index(2, i => {
-      reply = if i == 0 { team.ann.post_call(finish) } else { team.chief.post_call(cancel) }
-      reply.status() < 300
-    }))
-
+    is_saved = race(team.ann, finish, team.chief, cancel).map(it => it.status() < 300)
     expect is_saved[0] != is_saved[1]
     expect (plan_of(team).days_used(), totals_of(team)[1])
       == if is_saved[0] { (6, Text("360-420")) } else { (0, Text("210-420")) }

@@ -1,5 +1,4 @@
 import calls { ExportCall }
-import tasks
 import test_tabs { css }
 import server/scenarios
 import ../share/figures { Criterion, Option }
@@ -8,7 +7,7 @@ import ./criteria
 import ./main { play }
 import ./options
 import ./scores { Team }
-import ./support/clients { id_of, invited, signed_in }
+import ./support/clients { id_of, invited, race, signed_in }
 import ./worksheet { Topic }
 import ./worksheets
 
@@ -135,7 +134,7 @@ test "of two proposals for one score that race, exactly one is saved" {
   play(() => {
     team = planning_team()
     call = proposing(team, "Bench", "Recovery", ["Slots"], 1)
-    statuses = simulate(only: [], () => tasks.map_index(2, _ => team.ann.post_call(call).status()))
+    statuses = race(team.ann, call, team.ann, call).map(it => it.status())
     expect statuses.sorted() == [200, 400] and open_names(team).size == 4
   })
 }

@@ -1,8 +1,7 @@
-import tasks
 import test_tabs { css }
 import server/scenarios
 import ./main { play }
-import ./support/clients { joined, signed_in }
+import ./support/clients { joined, race, signed_in }
 import ./worksheets { new_sheet }
 
 with scenarios
@@ -87,10 +86,8 @@ test "of two options that race for one name, or for the last place, exactly one 
       _ = chief.send(Server.options.add(id, Option { name: "Design {n}" }))
     }
 
-    statuses = simulate(only: [], () => tasks.map_index(2, i => {
-      chief.post_call(Server.options.add(id, Option { name: names[i] })).status()
-    }))
-
+    adding = names.map(name => Server.options.add(id, Option { name }))
+    statuses = race(chief, adding[0], chief, adding[1]).map(it => it.status())
     expect statuses.sorted() == [200, 400]
     expect chief.send(Server.worksheets.one(id)).figures.options.size == count + 1
   })

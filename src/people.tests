@@ -1,12 +1,11 @@
 import calls { Edit }
-import tasks
 import test_tabs { open_tab }
 import server/scenarios { anonymous, checkpoint }
 import ./account
 import ./example
 import ./main { play }
 import ./reset
-import ./support/clients { id_of, invited, mailed_code, signed_in }
+import ./support/clients { id_of, invited, mailed_code, race, signed_in }
 import ./worksheets
 
 test "a chief engineer invites another, demotes them, and disables them" with scenarios, test_tabs {
@@ -56,21 +55,13 @@ test "a chief engineer can disable another, even the first, but not themselves" 
 test "of two chief engineers who remove each other at once, one is left" with scenarios {
   play(() => {
     ((ann, ann_id), first) = (invited("ann", :chief), signed_in("chief"))
-    sides = [(copy ann, id_of(ann, "chief")), (first, ann_id)]
-    is_demotion = each(true, false)
-    statuses = simulate(only: [], () => tasks.map_index(2, i => {
-      (client, other_id) = sides[i]
-      removal = if is_demotion {
-        Server.people.set_role(other_id, :specialist)
-      } else {
-        Server.people.set_disabled(other_id, true)
-      }
-
-      client.post_call(removal).status()
-    }))
-
-    expect statuses.count(it => it == 200) == 1
-    expect sides.count(it => it.0.post_call(Server.people.list()).status() == 200) == 1
+    first_id = id_of(ann, "chief")
+    (hers, theirs) = each(
+      (Server.people.set_role(first_id, :specialist), Server.people.set_role(ann_id, :specialist)),
+      (Server.people.set_disabled(first_id, true), Server.people.set_disabled(ann_id, true)),
+    )
+    expect race(ann, hers, first, theirs).count(it => it.status() == 200) == 1
+    expect [ann, first].count(it => it.post_call(Server.people.list()).status() == 200) == 1
   })
 }
 
@@ -114,16 +105,9 @@ test "of an invitation and a change of name that race for one name, exactly one 
     with scenarios {
   play(() => {
     (chief, (ann, _)) = (signed_in("chief"), invited("Ann"))
-    statuses = simulate(only: [], () => tasks.map_index(2, i => {
-      reply = if i == 0 {
-        chief.post_call(Server.people.invite("Bo", "bo@example.com", :specialist))
-      } else {
-        ann.post_call(Server.account.rename(Edit.of("Ann", "Bo")))
-      }
-
-      reply.status()
-    }))
-
+    inviting = Server.people.invite("Bo", "bo@example.com", :specialist)
+    renaming = Server.account.rename(Edit.of("Ann", "Bo"))
+    statuses = race(chief, inviting, ann, renaming).map(it => it.status())
     expect statuses.sorted() == [200, 400]
     expect chief.send(Server.people.list()).count(it => it.name == "Bo") == 1
   })

@@ -7,7 +7,7 @@ import ./criteria
 import ./main { play }
 import ./options
 import ./people
-import ./support/clients { id_of, invited, signed_in }
+import ./support/clients { id_of, invited, race, signed_in }
 import ./worksheets { new_sheet }
 
 with scenarios
@@ -141,11 +141,7 @@ test "of a score and the removal of its option that race, exactly one is saved" 
     team = new_team()
     scoring = team.scoring("LoRa", "Cost", 1, 2)
     removal = team.removing_option(team.figures(), team.cell("LoRa", "Cost"))
-    statuses = simulate(only: [], () => tasks.map_index(2, i => {
-      reply = if i == 0 { team.ann.post_call(scoring) } else { team.chief.post_call(removal) }
-      reply.status()
-    }))
-
+    statuses = race(team.ann, scoring, team.chief, removal).map(it => it.status())
     figures = team.figures()
     if statuses[0] == 200 {
       expect statuses[1] == 400 and (figures.options.size, figures.scores.size) == (3, 1)

@@ -2,9 +2,11 @@
 //
 // `Server.FILE.NAME(…)` makes the call that the page would. A client's `send` sends it and returns
 // the result, or fails as it would on the page. `post_call` returns the whole reply.
+import calls { ExportCall }
+import tasks
 import test_tabs { BrowserTab }
 import server/scenarios {
-  Checkpoint, TestClient, anonymous, as_user, becomes_true, checkpoint, last_as_reply,
+  Checkpoint, Reply, TestClient, anonymous, as_user, becomes_true, checkpoint, last_as_reply,
 }
 import ../account
 import ../people
@@ -46,4 +48,17 @@ pub fn sign_in_by_form(tab: BrowserTab, name: Str, password: Str) {
   tab.type("Email", "{name}@example.com")
   tab.type("Password", password)
   tab.click("Sign in")
+}
+
+// Has two clients each send a call at once, and returns their replies in this order. The scene is
+// run again for each order of the server's tasks that's tried.
+pub fn race<A: Owned, B: Owned>(
+  first: TestClient,
+  first_call: ExportCall<A>,
+  second: TestClient,
+  second_call: ExportCall<B>,
+) -> List<Reply> {
+  simulate(only: [], () => tasks.map_index(2, i => {
+    if i == 0 { first.post_call(first_call) } else { second.post_call(second_call) }
+  }))
 }
