@@ -16,8 +16,9 @@ import ./people
 import ./reset
 import ./scores
 import ./support/clients { invited, joined, mailed_code, signed_in }
+import ./support/team { new_sheet }
 import ./worksheet { Basis, Topic }
-import ./worksheets { new_sheet }
+import ./worksheets
 
 // This fails if a visitor or someone who has left can use an export, or if a specialist can use one
 // that's only for a chief engineer. It finds each export by itself. The whole team works on the

@@ -2,10 +2,9 @@ import calls { ExportCall }
 import test_tabs { css }
 import server/scenarios { wait }
 import ../share/suggestion { Suggestion }
-import ./investigations { cancelling, editing, open_one, plan_of, planning_team, withdrawing }
 import ./main { play }
-import ./scores { Team }
 import ./support/clients { invited, race }
+import ./support/team { Team, planning_team }
 
 with scenarios
 
@@ -13,14 +12,14 @@ with scenarios
 pub fn march(day: Int) -> time.Date { time.Date.of(2027, 3, day) else never }
 
 pub fn budgeting(team: Team, days: Int) -> ExportCall<Budget> {
-  Server.budget.set(team.sheet_id, Edit.of(plan_of(team).budget, Budget.of(days) else never))
+  Server.budget.set(team.sheet_id, Edit.of(team.plan().budget, Budget.of(days) else never))
 }
 
 pub fn approving(team: Team, work: Str, due: time.Date = march(8)) -> ExportCall<()> {
-  Server.budget.approve(team.sheet_id, Seen.of(open_one(team, work)), due)
+  Server.budget.approve(team.sheet_id, Seen.of(team.open_one(work)), due)
 }
 
-// The ticket's worksheet, with this budget and these approved.
+// The worksheet of `planning_team`, with this budget and these approved.
 pub fn team_with(budget: Int, approved: [Str] = []) -> Team {
   team = planning_team()
   _ = team.chief.send(budgeting(team, budget))
@@ -28,34 +27,32 @@ pub fn team_with(budget: Int, approved: [Str] = []) -> Team {
   team
 }
 
-pub fn approved_names(team: Team) -> List<Text> {
-  plan_of(team).approved().map(it => Text(it.work))
-}
+pub fn approved_names(team: Team) -> List<Text> { team.plan().approved().map(it => Text(it.work)) }
 
 fn approving_set(team: Team, works: [Str]) -> ExportCall<()> {
-  shown = Suggestion { proposals: works.map(work => open_one(team, work)) }
+  shown = Suggestion { proposals: works.map(work => team.open_one(work)) }
   Server.budget.approve_suggestion(team.sheet_id, Seen.of(shown.terms()), march(9))
 }
 
 test "a specialist can't set the budget or approve anything, or withdraw what's approved" {
   play(() => {
     team = team_with(11, ["Power cuts"])
-    for specialist in [copy team.ann, copy team.bo] {
+    for specialist in [copy team.ann, copy team.bob] {
       expect specialist.post_call(budgeting(team, 20)).status() == 403
       expect specialist.post_call(approving(team, "Quotes")).status() == 403
       expect specialist.post_call(approving_set(team, ["Quotes"])).status() == 403
     }
 
-    expect team.ann.send(withdrawing(team, "Power cuts")) fails e
+    expect team.ann.send(team.withdrawing("Power cuts")) fails e
       and e.message == "That has been approved, so only a chief engineer can cancel it."
-    expect plan_of(team).budget == 11 and approved_names(team) == ["Power cuts"]
+    expect team.plan().budget == 11 and approved_names(team) == ["Power cuts"]
   })
 }
 
 test "a budget starts at 0, is up to 1,000 whole days, and doesn't overwrite another unseen" {
   play(() => {
     team = planning_team()
-    expect plan_of(team).budget == 0
+    expect team.plan().budget == 0
     (call, late) = (budgeting(team, 1_000), budgeting(team, 3))
     for bad in ["1001", "-1", "2.5"] {
       expect team.chief.post(call.path, call.body.replace(":1000", ":{bad}")).status() == 400
@@ -80,7 +77,7 @@ test "of an approval and a cut in the budget that race, exactly one is saved" {
   play(() => {
     (team, (other, _)) = (team_with(10), invited("Cy", :chief))
     _ = race(team.chief, approving(team, "Power cuts"), other, budgeting(team, 5))
-    expect (Int(plan_of(team).budget), plan_of(team).days_used()) is (10, 6) | (5, 0)
+    expect (Int(team.plan().budget), team.plan().days_used()) is (10, 6) | (5, 0)
   })
 }
 
@@ -93,8 +90,8 @@ test "a budget can't go below the days used, and cancelling gives them back" {
     }
 
     _ = team.chief.send(budgeting(team, 6))
-    team.chief.send(cancelling(team, "Power cuts"))
-    expect plan_of(team).days_used() == 0 and plan_of(team).budget == 6
+    team.chief.send(team.cancelling("Power cuts"))
+    expect team.plan().days_used() == 0 and team.plan().budget == 6
   })
 }
 
@@ -108,7 +105,7 @@ test "a due date is today or later in UTC, and is only given once" {
     team.chief.send(approving(team, "Power cuts", due))
     expect team.chief.send(approving(team, "Power cuts", march(9))) fails e
       and e.message == "That has already been approved."
-    expect open_one(team, "Power cuts").due == due
+    expect team.open_one("Power cuts").due == due
   })
 }
 
@@ -116,17 +113,17 @@ test "the suggestion is approved in one step, and only as she saw it" with test_
   play(() => {
     team = team_with(11)
     late = approving_set(team, ["Power cuts", "Quotes"])
-    team.bo.send(withdrawing(team, "Quotes"))
+    team.bob.send(team.withdrawing("Quotes"))
     for call in [late, approving_set(team, ["Power cuts"]), approving_set(team, [])] {
       expect team.chief.send(call) fails e and e.code == "changed_elsewhere"
     }
 
     expect approved_names(team).is_empty()
     team.chief.send(approving_set(team, ["Power cuts", "Field trial"]))
-    expect plan_of(team).open.map(it => it.due) == [some(march(9)), some(march(9))]
+    expect team.plan().open.map(it => it.due) == [some(march(9)), some(march(9))]
     expect team.chief.send(approving_set(team, [])) fails e and e.message == "Nothing is suggested."
 
-    expect team.bo.open_tab(team.address("history")).texts(css(".history :is(p, small)"))[..5] == [
+    expect team.bob.open_tab(team.address("history")).texts(css(".history :is(p, small)"))[..5] == [
       "Chief engineer approved 2 investigations, due Mar 9, 2027.",
       "“Power cuts” (Recovery for Delta, 6 days)",
       "“Field trial” (Recovery for USB, 5 days)",
@@ -141,14 +138,14 @@ test "an edit to a suggested proposal stops its approval, but another edit or a 
     team = team_with(12)
     late = approving_set(team, ["Power cuts", "Quotes"])
     (work, days) = each(("Power cuts", 7), ("Power cuts", 5), ("One power cut", 6))
-    _ = team.ann.send(editing(team, "Power cuts", work, days))
+    _ = team.ann.send(team.editing("Power cuts", work, days))
     expect team.chief.send(late) fails e and e.code == "changed_elsewhere"
     expect approved_names(team).is_empty()
 
     fresh = approving_set(team, [work, "Quotes"])
-    _ = team.ann.send(editing(team, "Field trial", "Field trial", 9))
-    _ = team.ann.send(team.scoring("Delta", "Recovery", 3, 9))
+    _ = team.ann.send(team.editing("Field trial", "Field trial", 9))
+    team.score("Delta", "Recovery", 3, 9)
     team.chief.send(fresh)
-    expect plan_of(team).days_used() == days + 5
+    expect team.plan().days_used() == days + 5
   })
 }

@@ -7,22 +7,19 @@ import ./budget { approving, budgeting, march, team_with }
 import ./criteria
 import ./finishing { finishing, noting }
 import ./investigation_screens { column }
-import ./investigations { cancelling, editing, plan_of, proposing, withdrawing }
 import ./main { play }
 import ./options
-import ./scores { Team, scored_team }
-import ./support/clients { id_of, race, signed_in }
+import ./support/clients { race, signed_in }
+import ./support/team { Team, new_sheet, scored_team }
 import ./worksheet { Topic }
-import ./worksheets { Sheet, new_sheet }
+import ./worksheets { Sheet }
 
 with scenarios
-
-fn Team.sheet(self) -> Sheet { @chief.send(Server.worksheets.one(@sheet_id)) }
 
 // The call that chooses this option, on the figures and the plan as they are now.
 pub fn choosing(team: Team, option: Str) -> ExportCall<()> {
   Sheet { topic, figures, plan, .. } = team.sheet()
-  option_id = team.cell(option, "Cost").option_id
+  option_id = team.option_id(option)
   seen = Seen.of(Basis { topic, figures, plan: plan.digest() })
   Server.choice.make(team.sheet_id, seen, option_id, "It reaches.")
 }
@@ -107,31 +104,19 @@ test "after the choice every change is refused, even after a restart" {
       chief.post_call(Server.options.update(id, cell.option_id, Edit.of(option, Option {
         name: "X",
       }))),
-      chief.post_call(
-        Server.options.remove(
-          id,
-          Seen.of(shown.figures.option_removal(cell.option_id)),
-          Seen.of([]),
-        )
-      ),
+      chief.post_call(team.removing_option("LoRa")),
       chief.post_call(Server.criteria.add(id, Criterion { ..cost, name: "Power" })),
       chief.post_call(Server.criteria.update(id, cell.criterion_id, Edit.of(cost, Criterion {
         ..cost,
         weight: 9,
       }))),
-      chief.post_call(
-        Server.criteria.remove(
-          id,
-          Seen.of(shown.figures.criterion_removal(cell.criterion_id)),
-          Seen.of([]),
-        )
-      ),
+      chief.post_call(team.removing_criterion("Cost")),
     ] {
       expect reply.contains("The final choice has been made, so this worksheet is frozen.")
     }
 
     expect team.figures() == shown.figures
-    expect team.sheet().decision?.option_id == team.cell("LTE", "Cost").option_id
+    expect team.sheet().decision?.option_id == team.option_id("LTE")
   })
 }
 
@@ -231,11 +216,11 @@ test "a choice or a deletion is refused if the budget or an investigation has ch
     (late, shown) = (choosing(team, "Slots"), team.sheet())
     match each("budget", "propose", "edit", "withdraw", "approve", "cancel", "finish") {
       "budget" => _ = team.chief.send(budgeting(team, 12))
-      "propose" => _ = team.ann.send(proposing(team, "Bench", "Recovery", ["Slots"], 1))
-      "edit" => _ = team.ann.send(editing(team, "Power cuts", "More power cuts", 6))
-      "withdraw" => team.bo.send(withdrawing(team, "Quotes"))
+      "propose" => _ = team.ann.send(team.proposing("Bench", "Recovery", ["Slots"], 1))
+      "edit" => _ = team.ann.send(team.editing("Power cuts", "More power cuts", 6))
+      "withdraw" => team.bob.send(team.withdrawing("Quotes"))
       "approve" => team.chief.send(approving(team, "Quotes"))
-      "cancel" => team.chief.send(cancelling(team, "Power cuts"))
+      "cancel" => team.chief.send(team.cancelling("Power cuts"))
       else => _ = team.ann.send(finishing(team, "Power cuts", [(3, 8)]))
     }
 
@@ -254,7 +239,7 @@ test "one that's proposed, approved and finished unseen stops a choice, though n
     team = team_with(1)
     _ = team.ann.send(noting(team, "Slots", "Recovery", "It held up."))  // as finishing leaves it
     (late, shown) = (choosing(team, "Slots"), team.figures())
-    _ = team.ann.send(proposing(team, "Bench", "Recovery", ["Slots"], 1))
+    _ = team.ann.send(team.proposing("Bench", "Recovery", ["Slots"], 1))
     team.chief.send(approving(team, "Bench"))
     _ = team.ann.send(finishing(team, "Bench", [(7, 9)]))
     expect team.figures() == shown
@@ -273,7 +258,7 @@ test "the choice shows the plan, is stopped by a change to it, and freezes it" w
     expect not chief.is_visible("Set the budget") and not chief.is_visible("Cancel Quotes")
     expect ann.is_visible("Power cuts")
 
-    team.ann.send(withdrawing(team, "Field trial"))
+    team.ann.send(team.withdrawing("Field trial"))
     expect becomes_true(5s, () => column(chief, 1, "strong") == ["Power cuts", "Quotes"])
     expect chief.texts(css(".history p"))
       == ["Ann withdrew “Field trial” (Recovery for USB, 5 days)."]
@@ -289,10 +274,10 @@ test "the choice shows the plan, is stopped by a change to it, and freezes it" w
 
     for reply in [
       team.ann.post_call(finishing(team, "Power cuts", [(8, 8)])),
-      team.ann.post_call(proposing(team, "Bench", "Recovery", ["Slots"], 1)),
-      team.bo.post_call(editing(team, "Quotes", "Quotes", 4)),
-      team.bo.post_call(withdrawing(team, "Quotes")),
-      team.chief.post_call(cancelling(team, "Quotes")),
+      team.ann.post_call(team.proposing("Bench", "Recovery", ["Slots"], 1)),
+      team.bob.post_call(team.editing("Quotes", "Quotes", 4)),
+      team.bob.post_call(team.withdrawing("Quotes")),
+      team.chief.post_call(team.cancelling("Quotes")),
       team.chief.post_call(approving(team, "Quotes")),
       team.chief.post_call(
         Server.budget.approve_suggestion(team.sheet_id, Seen.of(Map<Text, Terms>()), march(9))
@@ -303,7 +288,7 @@ test "the choice shows the plan, is stopped by a change to it, and freezes it" w
     }
 
     copy_id = team.chief.send(Server.worksheets.start(Topic { question: "Still?" }, team.sheet_id))
-    copied = plan_of(Team { ..team, sheet_id: copy_id })
+    copied = Team { ..team, sheet_id: copy_id }.plan()
     expect copied.budget == 0 and copied.open.is_empty() and copied.finished.is_empty()
   })
 }
@@ -333,9 +318,13 @@ test "all ten options fit a 1280-pixel screen, with the longest names and totals
       }))
     }
 
-    specialist_id = id_of(team.chief, "Bo")
     for n in 3..=20 {
-      criterion = Criterion { name: "{n}".pad_end(60, 'W'), weight: 100, specialist_id }
+      criterion = Criterion {
+        name: "{n}".pad_end(60, 'W'),
+        weight: 100,
+        specialist_id: team.bob_id,
+      }
+
       _ = team.chief.send(Server.criteria.add(team.sheet_id, criterion))
       team.score("LoRa", criterion.name, 9, 10)
     }

@@ -3,7 +3,8 @@ import server/scenarios
 import ./main { play }
 import ./people
 import ./support/clients { invited, signed_in }
-import ./worksheets { new_sheet }
+import ./support/team { new_sheet }
+import ./worksheets
 
 with scenarios
 

@@ -5,7 +5,6 @@ import ../share/plan { Investigation, Plan, Terms }
 import ./budget { approving, budgeting, march, team_with }
 import ./finishing { finishing }
 import ./investigation_screens { column, suggestion_in }
-import ./investigations { cancelling, editing, hand_over, open_names, open_one, plan_of }
 import ./main { play }
 import ./support/clients { race }
 
@@ -14,15 +13,15 @@ with scenarios
 test "an edit changes just its wording and days, and is in the history once" with test_tabs {
   play(() => {
     team = team_with(10, ["Quotes"])
-    (figures, before) = (team.figures(), plan_of(team))
-    _ = team.ann.send(editing(team, "Power cuts", "100 power cuts", 4))
-    _ = team.ann.send(editing(team, "100 power cuts", "100 power cuts", 4))
+    (figures, before) = (team.figures(), team.plan())
+    _ = team.ann.send(team.editing("Power cuts", "100 power cuts", 4))
+    _ = team.ann.send(team.editing("100 power cuts", "100 power cuts", 4))
     kill()
     start([])
     edited = Investigation { ..before.open[0], work: "100 power cuts", days: 4 }
-    expect plan_of(team) == Plan { ..before, open: [edited] + before.open[1..] }
+    expect team.plan() == Plan { ..before, open: [edited] + before.open[1..] }
     expect team.figures() == figures
-    expect team.bo.open_tab(team.address("history")).texts(css(".history p"))[..2] == [
+    expect team.bob.open_tab(team.address("history")).texts(css(".history p"))[..2] == [
       "Ann changed “Power cuts” (Recovery for Delta, 6 days) to “100 power cuts” (Recovery for Delta, 4 days).",
       "Chief engineer approved “Quotes” (Cost for Delta and USB, 5 days), due Mar 8, 2027.",
     ]
@@ -33,23 +32,23 @@ test "only whoever has its criterion now edits it" {
   play(() => {
     team = team_with(6)
     if each(false, true) { team.chief.send(approving(team, "Power cuts")) }
-    call = editing(team, "Power cuts", "Power cuts", 4)
-    for other in [copy team.bo, copy team.chief] {
+    call = team.editing("Power cuts", "Power cuts", 4)
+    for other in [copy team.bob, copy team.chief] {
       expect other.send(call) fails e
         and e.message == "Recovery isn't assigned to you, and nor are its investigations."
     }
 
-    hand_over(team, "Recovery", "Bob")
+    team.hand_over("Recovery", "Bob")
     expect team.ann.send(call) fails e and e.kind is :forbidden
-    _ = team.bo.send(call)
-    expect open_one(team, "Power cuts").days == 4
+    _ = team.bob.send(call)
+    expect team.open_one("Power cuts").days == 4
   })
 }
 
 test "an edit has 1 to 300 characters and 1 to 250 days, and a proposal needn't fit the budget" {
   play(() => {
     (team, longest) = (team_with(0), "é".repeat(300))
-    call = editing(team, "Power cuts", longest, 250)
+    call = team.editing("Power cuts", longest, 250)
     for (good, bad) in [
       (copy longest, "{longest}é"),
       (copy longest, " "),
@@ -69,17 +68,17 @@ test "an approved one stays approved within the budget, and finishes with its la
   play(() => {
     team = team_with(11, ["Power cuts"])
     for (days, left) in [(4, 7), (11, 0), (8, 3)] {
-      _ = team.ann.send(editing(team, "Power cuts", "Power cuts", days))
-      expect open_one(team, "Power cuts").due == march(8) and plan_of(team).days_left() == left
+      _ = team.ann.send(team.editing("Power cuts", "Power cuts", days))
+      expect team.open_one("Power cuts").due == march(8) and team.plan().days_left() == left
     }
 
-    expect team.ann.send(editing(team, "Power cuts", "Far more", 13)) fails e
+    expect team.ann.send(team.editing("Power cuts", "Far more", 13)) fails e
       and e.message == "That would leave the budget 2 days short."
-    _ = team.ann.send(editing(team, "Power cuts", "More cuts", 8))
-    late = editing(team, "More cuts", "More cuts", 1)
+    _ = team.ann.send(team.editing("Power cuts", "More cuts", 8))
+    late = team.editing("More cuts", "More cuts", 1)
     _ = team.ann.send(finishing(team, "More cuts", [(8, 8)]))
     expect team.ann.send(late) fails e and e.message == "That investigation isn't open any more."
-    expect plan_of(team).finished.map(it => "{it.outline.work}, {it.outline.days}")
+    expect team.plan().finished.map(it => "{it.outline.work}, {it.outline.days}")
       == ["More cuts, 8"]
   })
 }
@@ -87,24 +86,24 @@ test "an approved one stays approved within the budget, and finishes with its la
 test "an edit is refused once the wording or the days have changed, or it's cancelled" {
   play(() => {
     team = team_with(0)
-    late = editing(team, "Field trial", "Field trial", 7)
+    late = team.editing("Field trial", "Field trial", 7)
     (work, days) = each(("Field trial", 3), ("Field test", 5))
-    _ = team.ann.send(editing(team, "Field trial", work, days))
+    _ = team.ann.send(team.editing("Field trial", work, days))
     expect team.ann.send(late) fails e and e.code == "changed_elsewhere"
-    expect open_one(team, work).days == days
+    expect team.open_one(work).days == days
 
-    later = editing(team, work, work, 7)
-    team.chief.send(cancelling(team, work))
+    later = team.editing(work, work, 7)
+    team.chief.send(team.cancelling(work))
     expect team.ann.send(later) fails e and e.kind is :not_found
-    expect open_names(team) == ["Power cuts", "Quotes"]
+    expect team.open_names() == ["Power cuts", "Quotes"]
   })
 }
 
 test "an approval or a cancellation from before an edit is refused" {
   play(() => {
     team = team_with(11)
-    late = each(approving(team, "Power cuts"), cancelling(team, "Power cuts"))
-    _ = team.ann.send(editing(team, "Power cuts", "Power cuts", 9))
+    late = each(approving(team, "Power cuts"), team.cancelling("Power cuts"))
+    _ = team.ann.send(team.editing("Power cuts", "Power cuts", 9))
     expect team.chief.send(late) fails e and e.code == "changed_elsewhere"
   })
 }
@@ -112,21 +111,21 @@ test "an approval or a cancellation from before an edit is refused" {
 test "an edit from before an approval keeps the approval" {
   play(() => {
     team = team_with(11)
-    late = editing(team, "Power cuts", "Power cuts", 9)
+    late = team.editing("Power cuts", "Power cuts", 9)
     team.chief.send(approving(team, "Power cuts"))
     _ = team.ann.send(late)
-    expect open_one(team, "Power cuts").due == march(8) and plan_of(team).days_used() == 9
+    expect team.open_one("Power cuts").due == march(8) and team.plan().days_used() == 9
   })
 }
 
 test "of two edits that race for one investigation or the last days, exactly one is saved" {
   play(() => {
     team = team_with(13, ["Power cuts", "Quotes"])
-    (rival, work) = each((copy team.ann, "Power cuts"), (copy team.bo, "Quotes"))
-    (hers, theirs) = (editing(team, "Power cuts", "Power cuts", 8), editing(team, work, work, 7))
+    (rival, work) = each((copy team.ann, "Power cuts"), (copy team.bob, "Quotes"))
+    (hers, theirs) = (team.editing("Power cuts", "Power cuts", 8), team.editing(work, work, 7))
     is_saved = race(team.ann, hers, rival, theirs).map(it => it.status() < 300)
     expect is_saved[0] != is_saved[1]
-    expect (open_one(team, "Power cuts").days == 8, open_one(team, work).days == 7)
+    expect (team.open_one("Power cuts").days == 8, team.open_one(work).days == 7)
       == (is_saved[0], is_saved[1])
   })
 }
@@ -134,9 +133,9 @@ test "of two edits that race for one investigation or the last days, exactly one
 test "of an edit and a cut in the budget that race, exactly one is saved" {
   play(() => {
     team = team_with(10, ["Power cuts"])
-    (longer, cut) = (editing(team, "Power cuts", "Power cuts", 9), budgeting(team, 7))
+    (longer, cut) = (team.editing("Power cuts", "Power cuts", 9), budgeting(team, 7))
     _ = race(team.ann, longer, team.chief, cut)
-    expect (Int(plan_of(team).budget), plan_of(team).days_used()) is (10, 9) | (7, 6)
+    expect (Int(team.plan().budget), team.plan().days_used()) is (10, 9) | (7, 6)
   })
 }
 
@@ -175,7 +174,7 @@ test "an edited proposal keeps its place and its worth, and each screen shows it
 test "the form refuses bad days or a blank wording, and passes with its criterion" with test_tabs {
   play(() => {
     team = team_with(0)
-    (before, tab) = (plan_of(team), team.ann.open_tab(team.address("investigations")))
+    (before, tab) = (team.plan(), team.ann.open_tab(team.address("investigations")))
     tab.click("Edit Power cuts")
     (work, days, message) = each(
       ("Cuts", 0, "Enter a whole number of days from 1 to 250."),
@@ -184,13 +183,13 @@ test "the form refuses bad days or a blank wording, and passes with its criterio
     )
     tab.type("What you'll do", work)
     save_days(tab, days)
-    expect tab.has_text(css("dialog"), message) and plan_of(team) == before
+    expect tab.has_text(css("dialog"), message) and team.plan() == before
 
     tab.click("Cancel")
-    hand_over(team, "Recovery", "Bob")
+    team.hand_over("Recovery", "Bob")
     wait(5s)
     expect not tab.is_visible("Edit Power cuts")
-    expect team.bo.open_tab(team.address("investigations")).is_visible("Edit Power cuts")
+    expect team.bob.open_tab(team.address("investigations")).is_visible("Edit Power cuts")
   })
 }
 
@@ -232,14 +231,14 @@ test "a second tab's save is refused, and so is one after a cancellation" with t
     wait(pause)
     save_days(second, 7)
     expect second.has_text(css("dialog"), "changed since")
-      and open_one(team, "Field trial").days == 3
+      and team.open_one("Field trial").days == 3
 
     first.click("Edit Field trial")
-    team.chief.send(cancelling(team, "Field trial"))
+    team.chief.send(team.cancelling("Field trial"))
     wait(pause)
     save_days(first, 4)
     expect first.has_text(css("dialog"), "That investigation isn't open any more.")
-    expect open_names(team) == ["Power cuts", "Quotes"]
+    expect team.open_names() == ["Power cuts", "Quotes"]
   })
 }
 
@@ -248,26 +247,26 @@ test "after a refusal she's shown the other change, and can save hers beside it"
     team = team_with(0)
     tab = team.ann.open_tab(team.address("investigations"))
     tab.click("Edit Field trial")
-    _ = team.ann.send(editing(team, "Field trial", "Field test", 3))
+    _ = team.ann.send(team.editing("Field trial", "Field test", 3))
     wait(5s)
     save_days(tab, 7)
     expect tab.has_text(css("dialog"), "This changed to “3” while you were editing.")
     tab.click("Keep mine")
     tab.click("Save")
-    expect tab.count(css("dialog")) == 0 and open_one(team, "Field test").days == 7
+    expect tab.count(css("dialog")) == 0 and team.open_one("Field test").days == 7
   })
 }
 
 test "a chief engineer who edits her own proposal then approves it in one press" with test_tabs {
   play(() => {
     team = team_with(11)
-    hand_over(team, "Recovery", "chief")
+    team.hand_over("Recovery", "chief")
     tab = team.chief.open_tab(team.address("investigations"))
     expect column(tab, 6) == ["Approve Edit Cancel", "Approve Cancel", "Approve Edit Cancel"]
     tab.click("Edit Power cuts")
     save_days(tab, 4)
     tab.type("Due date for all", "2027-03-05")
     tab.click("Approve the suggestion")
-    expect plan_of(team).days_used() == 9
+    expect team.plan().days_used() == 9
   })
 }

@@ -6,13 +6,11 @@ import ../share/standings
 import ../share/suggestion { suggest }
 import ../share/worth { Stakes }
 import ./budget { approving, budgeting, team_with }
-import ./investigations {
-  cancelling, hand_over, open_names, open_one, plan_of, proposing, remove_criterion, remove_option,
-}
 import ./main { play }
 import ./options
-import ./scores { Team }
+import ./scores
 import ./support/clients { id_of, race }
+import ./support/team { Team }
 
 with scenarios
 
@@ -23,7 +21,7 @@ pub fn finishing(
   results: [(Int, Int)],
   finding: Str = "It held up.",
 ) -> ExportCall<List<Range>> {
-  investigation = open_one(team, work)
+  investigation = team.open_one(work)
   after = List.filled_by(results.size, i => Range {
     option_id: investigation.option_ids[i],
     low: results[i].0,
@@ -62,7 +60,7 @@ test "finishing saves the scores and keeps its days, whatever is then removed" w
     expect team.ann.send(call) fails e and e.kind is :not_found
     expect totals_of(team) == ["290-410", "360-420", "160-310"]
 
-    tab = team.bo.open_tab(team.address("history"))
+    tab = team.bob.open_tab(team.address("history"))
     expect tab.texts(css(".history li:first-child :is(p, small, .badge)")) == [
       "Ann finished “Power cuts” (Recovery for Delta, 6 days).",
       "It held up.",
@@ -72,20 +70,20 @@ test "finishing saves the scores and keeps its days, whatever is then removed" w
     expect tab.texts(css(".history p"))[1]
       == "Chief engineer approved “Quotes” (Cost for Delta and USB, 5 days), due Mar 8, 2027."
 
-    (plan, stakes) = (plan_of(team), Stakes(team.figures()))
+    (plan, stakes) = (team.plan(), Stakes(team.figures()))
     expect plan.open.map(it => stakes.worth(it)) == [60, 0]
     expect plan.days_left() == 5 and suggest(plan, stakes).proposals.is_empty()
-    remove_option(team, "USB")
-    expect open_names(team) == ["Quotes"] and plan_of(team).days_used() == 11
-    expect open_one(team, "Quotes").outline(team.figures()).options == ["Delta"]
-    remove_criterion(team, "Cost")
-    expect open_names(team).is_empty() and plan_of(team).days_used() == 6
+    team.chief.send(team.removing_option("USB"))
+    expect team.open_names() == ["Quotes"] and team.plan().days_used() == 11
+    expect team.open_one("Quotes").outline(team.figures()).options == ["Delta"]
+    team.chief.send(team.removing_criterion("Cost"))
+    expect team.open_names().is_empty() and team.plan().days_used() == 6
 
-    remove_option(team, "Delta")
-    remove_criterion(team, "Recovery")
+    team.chief.send(team.removing_option("Delta"))
+    team.chief.send(team.removing_criterion("Recovery"))
     kill()
     start([])
-    expect plan_of(team).finished == plan.finished
+    expect team.plan().finished == plan.finished
     expect team.chief.send(budgeting(team, 5)) fails e and e.message.contains("1 day short")
   })
 }
@@ -95,22 +93,19 @@ test "all of its scores are saved or none, and only by whoever has the criterion
     team = team_with(5, ["Quotes"])
     (before, call) = (team.figures().scores, finishing(team, "Quotes", [(7, 8), (6, 6)]))
     backward = call.body.replace(`"low":6,"high":6`, `"low":6,"high":5`)
-    expect team.bo.post(call.path, backward).status() == 400
-    expect team.bo.send(finishing(team, "Quotes", [(7, 8)])) fails e
+    expect team.bob.post(call.path, backward).status() == 400
+    expect team.bob.send(finishing(team, "Quotes", [(7, 8)])) fails e
       and e.message == "Give one range for each score that it covers."
     for other in [copy team.ann, copy team.chief] { expect other.post_call(call).status() == 403 }
 
-    hand_over(team, "Cost", "Ann")
-    expect team.bo.send(call) fails e and e.kind is :forbidden
+    team.hand_over("Cost", "Ann")
+    expect team.bob.send(call) fails e and e.kind is :forbidden
     expect team.figures().scores == before
     _ = team.ann.send(call)
     expect totals_of(team) == ["290-410", "230-400", "180-270"]
-    expect standings.is_ruled_out(
-      standings.totals(team.figures()),
-      team.cell("USB", "Cost").option_id,
-    )
+    expect standings.is_ruled_out(standings.totals(team.figures()), team.option_id("USB"))
     for option in ["Delta", "USB"] {
-      expect team.figures().scores[team.cell(option, "Cost")].scorer_id == id_of(team.chief, "Ann")
+      expect team.figures().scores[team.cell(option, "Cost")].scorer_id == team.ann_id
     }
   })
 }
@@ -118,12 +113,12 @@ test "all of its scores are saved or none, and only by whoever has the criterion
 test "it can't give a score that it doesn't cover" {
   play(() => {
     team = team_with(5, ["Quotes"])
-    quotes = open_one(team, "Quotes")
+    quotes = team.open_one("Quotes")
     (seen, was) = (Seen.of(quotes.notes(team.figures())), quotes.ranges(team.figures()))
-    slots = Range { option_id: team.cell("Slots", "Cost").option_id, low: 0, high: 0 }
+    slots = Range { option_id: team.option_id("Slots"), low: 0, high: 0 }
     for now in [was + [copy slots], [copy was[0], copy slots], [copy was[0], copy was[0]]] {
       call = Server.finishing.finish(team.sheet_id, quotes.id, seen, Edit.of(was, now), "Done")
-      expect team.bo.post_call(call).status() == 400
+      expect team.bob.post_call(call).status() == 400
     }
   })
 }
@@ -132,12 +127,12 @@ test "scoring in the usual way finishes nothing, and a late finish doesn't undo 
   play(() => {
     team = team_with(6, ["Power cuts"])
     late = finishing(team, "Power cuts", [(8, 8)])
-    _ = team.ann.send(team.scoring("Delta", "Recovery", 4, 5))
+    team.score("Delta", "Recovery", 4, 5)
     expect team.ann.send(late) fails e and e.code == "changed_elsewhere"
-    expect open_one(team, "Power cuts").is_approved() and plan_of(team).finished.is_empty()
+    expect team.open_one("Power cuts").is_approved() and team.plan().finished.is_empty()
 
     _ = team.ann.send(finishing(team, "Power cuts", [(1, 9)]))
-    Finished { before, after, .. } = copy plan_of(team).finished[0]
+    Finished { before, after, .. } = copy team.plan().finished[0]
     expect (before + after).map(it => "{it.low}-{it.high}") == ["4-5", "1-9"]
   })
 }
@@ -147,19 +142,19 @@ test "a late finish doesn't replace notes that she hasn't seen" {
     team = team_with(5, ["Quotes"])
     late = finishing(team, "Quotes", [(7, 8), (6, 6)])
     (evidence, next_step) = each(("A fourth quote", ""), ("", "Haggle"))
-    _ = team.bo.send(noting(team, "USB", "Cost", evidence, next_step))
+    _ = team.bob.send(noting(team, "USB", "Cost", evidence, next_step))
     before = team.figures()
-    expect team.bo.send(late) fails e and e.code == "changed_elsewhere"
-    expect team.figures() == before and plan_of(team).finished.is_empty()
+    expect team.bob.send(late) fails e and e.code == "changed_elsewhere"
+    expect team.figures() == before and team.plan().finished.is_empty()
   })
 }
 
 test "the finding replaces the notes of each score that's covered, which takes her name" {
   play(() => {
     team = team_with(5, ["Quotes"])
-    _ = team.bo.send(noting(team, "Delta", "Cost", "A guess", "Ask the carrier"))
-    _ = team.bo.send(noting(team, "Slots", "Cost", "A list price", "Haggle"))
-    hand_over(team, "Cost", "Ann")
+    _ = team.bob.send(noting(team, "Delta", "Cost", "A guess", "Ask the carrier"))
+    _ = team.bob.send(noting(team, "Slots", "Cost", "A list price", "Haggle"))
+    team.hand_over("Cost", "Ann")
     before = team.figures().scores
     _ = team.ann.send(finishing(team, "Quotes", [(7, 8), (5, 8)], "Three quotes are in"))
     scores = team.figures().scores
@@ -167,11 +162,11 @@ test "the finding replaces the notes of each score that's covered, which takes h
       score = scores[team.cell(option, "Cost")]
       expect score.estimate
         == Estimate { low, high: 8, evidence: "Three quotes are in", next_step: "" }
-      expect score.scorer_id == id_of(team.chief, "Ann")
+      expect score.scorer_id == team.ann_id
     }
 
     slots = team.cell("Slots", "Cost")
-    expect scores[slots] == before[slots] and scores[slots].scorer_id == id_of(team.chief, "Bob")
+    expect scores[slots] == before[slots] and scores[slots].scorer_id == team.bob_id
     expect scores.count((cell, score) => score != before[cell]) == 2
   })
 }
@@ -187,10 +182,10 @@ test "only a score whose range and notes are unchanged keeps its scorer, and a b
       (7, "A quote", "", "Ann"),
       (7, "It held up.", "Another", "Ann"),
     )
-    _ = team.bo.send(noting(team, "Slots", "Cost", evidence, next_step))
-    _ = team.bo.send(proposing(team, "Ask", "Cost", ["Slots", "Radio"], 1))
+    _ = team.bob.send(noting(team, "Slots", "Cost", evidence, next_step))
+    _ = team.bob.send(team.proposing("Ask", "Cost", ["Slots", "Radio"], 1))
     team.chief.send(approving(team, "Ask"))
-    hand_over(team, "Cost", "Ann")
+    team.hand_over("Cost", "Ann")
     _ = team.ann.send(finishing(team, "Ask", [(4, high), (0, 10)]))
     scores = team.figures().scores
     expect scores[slots].estimate == Estimate { low: 4, high, evidence: "It held up." }
@@ -202,10 +197,10 @@ test "only a score whose range and notes are unchanged keeps its scorer, and a b
 test "of a finish and a cancellation that race, exactly one is saved" {
   play(() => {
     team = team_with(6, ["Power cuts"])
-    (finish, cancel) = (finishing(team, "Power cuts", [(8, 8)]), cancelling(team, "Power cuts"))
+    (finish, cancel) = (finishing(team, "Power cuts", [(8, 8)]), team.cancelling("Power cuts"))
     is_saved = race(team.ann, finish, team.chief, cancel).map(it => it.status() < 300)
     expect is_saved[0] != is_saved[1]
-    expect (plan_of(team).days_used(), totals_of(team)[1])
+    expect (team.plan().days_used(), totals_of(team)[1])
       == if is_saved[0] { (6, Text("360-420")) } else { (0, Text("210-420")) }
   })
 }
@@ -213,10 +208,10 @@ test "of a finish and a cancellation that race, exactly one is saved" {
 test "a finish that's sent again is saved once, even if the server crashes or its disk fails" {
   play(() => {
     team = team_with(5, ["Quotes"])
-    same_call = team.bo.with_header("idempotency-key", "once")
+    same_call = team.bob.with_header("idempotency-key", "once")
     finish = finishing(team, "Quotes", [(7, 8), (6, 6)])
     _ = simulate(() => same_call.post_call(finish))
     _ = same_call.send(finish)
-    expect plan_of(team).finished.size == 1 and totals_of(team)[1..] == ["230-400", "180-270"]
+    expect team.plan().finished.size == 1 and totals_of(team)[1..] == ["230-400", "180-270"]
   })
 }

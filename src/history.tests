@@ -1,4 +1,4 @@
-import calls { Edit, Seen }
+import calls { Edit }
 import test_tabs { css }
 import server/scenarios
 import ../share/figures { Criterion, Estimate, Option }
@@ -7,21 +7,21 @@ import ./criteria
 import ./example
 import ./main { play }
 import ./options
-import ./scores { new_team, scored_team }
+import ./scores
 import ./support/clients { id_of }
+import ./support/team { new_team, scored_team }
 
 with scenarios, test_tabs
 
 test "the history says who changed what, and which changes ruled an option out or brought it back" {
   play(() => {
     team = scored_team()
-    bo_id = id_of(team.chief, "Bo")
     team.score("LoRa", "Cost", 4, 5)
     team.score("LoRa", "Cost", 4, 5)  // This changes nothing.
     team.score("Wi-Fi", "Range", 2, 4)
     team.change_criterion("Cost", it => {
       it.weight = 4
-      it.specialist_id = bo_id
+      it.specialist_id = team.bob_id
     })
 
     team.chief.send(choosing(team, "LTE"))
@@ -30,10 +30,10 @@ test "the history says who changed what, and which changes ruled an option out o
     lines = tab.texts(css(".history p"))
     expect lines[..5] == [
       "Chief engineer chose LTE, and froze the figures.",
-      "Chief engineer changed Cost: weight from 3 to 4, assigned to Bo.",
-      "Bo changed Range for Wi-Fi from 1–3 to 2–4.",
+      "Chief engineer changed Cost: weight from 3 to 4, assigned to Bob.",
+      "Bob changed Range for Wi-Fi from 1–3 to 2–4.",
       "Ann narrowed Cost for LoRa from 4–9 to 4–5.",
-      "Bo scored Range for Wi-Fi as 1–3.",
+      "Bob scored Range for Wi-Fi as 1–3.",
     ]
     expect lines.size == 16 and lines[15] == "Chief engineer started this worksheet."
     expect tab.texts(css(".history .badge")) == ["Brought back Wi-Fi", "Ruled out Wi-Fi"]
@@ -66,20 +66,17 @@ test "the history still makes sense after what it mentions has been renamed or r
     _ = team.ann.send(Server.scores.set(id, cell, noting))
     renaming = Edit.of(Option { name: "LoRa" }, Option { name: "LoRaWAN" })
     _ = team.chief.send(Server.options.update(id, cell.option_id, renaming))
-    team.chief.send(
-      Server.options.remove(id, Seen.of(team.figures().option_removal(cell.option_id)), Seen.of([]))
-    )
-    removal = team.figures().criterion_removal(cell.criterion_id)
-    team.chief.send(Server.criteria.remove(id, Seen.of(removal), Seen.of([])))
+    team.chief.send(team.removing_option("LoRaWAN"))
+    team.chief.send(team.removing_criterion("Cost"))
 
-    tab = team.bo.open_tab(team.address("history"))
+    tab = team.bob.open_tab(team.address("history"))
     expect tab.texts(css(".history p"))[..6] == [
       "Chief engineer removed the criterion Cost.",
       "Chief engineer removed the option LoRaWAN.",
       "Chief engineer renamed the option LoRa to LoRaWAN.",
       "Ann edited the notes on Cost for LoRa.",
       "Ann scored Cost for LoRa as 1–2.",
-      "Chief engineer added the criterion Range, with a weight of 5, for Bo to score.",
+      "Chief engineer added the criterion Range, with a weight of 5, for Bob to score.",
     ]
     expect tab.texts(css(".history small")) == ["Added the evidence “A quote”"]
   })
@@ -88,7 +85,7 @@ test "the history still makes sense after what it mentions has been renamed or r
 test "the history shows that the chief engineer added a criterion for herself" {
   play(() => {
     team = new_team()
-    power = Criterion { name: "Power", weight: 9, specialist_id: id_of(team.chief, "chief") }
+    power = Criterion { name: "Power", weight: 9, specialist_id: team.chief_id }
     _ = team.chief.send(Server.criteria.add(team.sheet_id, power))
     expect team.ann.open_tab(team.address("history")).texts(css(".history p"))[0]
       == "Chief engineer added the criterion Power, with a weight of 9, for Chief engineer to score."
@@ -107,7 +104,7 @@ test "however a criterion comes to someone, the history names her and its weight
       team.change_criterion("Range", it => it = Criterion { ..it, weight: 77, specialist_id })
     }
 
-    line = copy team.bo.open_tab(team.address("history")).texts(css(".history p"))[0]
+    line = copy team.bob.open_tab(team.address("history")).texts(css(".history p"))[0]
     change = line.strip_prefix("Chief engineer") else panic("she made the change")
     expect change.contains(name) and change.contains("77")
   })

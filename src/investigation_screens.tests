@@ -5,12 +5,9 @@ import server/scenarios { becomes_true, wait }
 import ../share/figures { Estimate }
 import ./budget { approved_names, approving, march, team_with }
 import ./finishing { noting }
-import ./investigations {
-  editing, hand_over, open_names, open_one, planning_team, remove_criterion, remove_option,
-  withdrawing,
-}
 import ./main { play }
-import ./scores { new_team }
+import ./scores
+import ./support/team { new_team, planning_team }
 
 with scenarios, test_tabs
 
@@ -24,7 +21,7 @@ test "everyone sees each investigation's worth and what it could rule out, and h
     team = planning_team()
     (client, buttons) = each(
       (copy team.ann, "Edit Withdraw||Edit Withdraw"),
-      (copy team.bo, "|Edit Withdraw|"),
+      (copy team.bob, "|Edit Withdraw|"),
       (copy team.chief, "Approve Cancel|Approve Cancel|Approve Cancel"),
     )
     tab = client.open_tab(team.address("investigations"))
@@ -43,7 +40,7 @@ test "everyone sees each investigation's worth and what it could rule out, and h
 test "a specialist withdraws a proposal, and proposes another for the scores that are free" {
   play(() => {
     team = planning_team()
-    hand_over(team, "Cost", "Ann")
+    team.hand_over("Cost", "Ann")
     tab = team.ann.open_tab(team.address("investigations"))
     tab.click("Withdraw Quotes")
     tab.click("Withdraw it")
@@ -59,7 +56,7 @@ test "a specialist withdraws a proposal, and proposes another for the scores tha
     tab.click("Slots, now 4–7")
     tab.click("Propose")
     expect tab.count(css("dialog")) == 0
-    expect open_names(team) == ["Power cuts", "Field trial", "Ask around"]
+    expect team.open_names() == ["Power cuts", "Field trial", "Ask around"]
     expect column(tab, 1, "small")[2] == "Cost for Slots and USB · Ann"
     expect (column(tab, 2)[2], column(tab, 3)[2]) == ("2", "120")
   })
@@ -107,7 +104,7 @@ test "the suggestion follows the budget, and counts what's approved in what it c
     team = planning_team()
     (chief, bob) = (
       team.chief.open_tab(team.address("investigations")),
-      team.bo.open_tab(team.address("investigations")),
+      team.bob.open_tab(team.address("investigations")),
     )
     set_budget(chief, 4)
     expect chief.is_visible("Nothing is suggested for the 4 days left.")
@@ -156,11 +153,11 @@ test "a suggestion that changes before her approval arrives is shown to her, and
     if each("on its way", "under her eyes") == "on its way" {
       tab.set_network(:late_request(3s))
       tab.click("Approve the suggestion")
-      team.bo.send(withdrawing(team, "Quotes"))
+      team.bob.send(team.withdrawing("Quotes"))
       tab.set_network(:ok)
       wait(15s)
     } else {
-      team.bo.send(withdrawing(team, "Quotes"))
+      team.bob.send(team.withdrawing("Quotes"))
       wait(5s)
       tab.click("Approve the suggestion")
     }
@@ -179,7 +176,7 @@ test "a suggested proposal that's edited under her eyes stops her first press" {
     team = team_with(12)
     tab = team.chief.open_tab(team.address("investigations"))
     tab.type("Due date for all", "2027-03-05")
-    _ = team.ann.send(editing(team, "Power cuts", "Power cuts", 7))
+    _ = team.ann.send(team.editing("Power cuts", "Power cuts", 7))
     wait(5s)
     tab.click("Approve the suggestion")
     expect tab.has_text(css(".suggestion form"), "changed since")
@@ -193,7 +190,7 @@ test "a specialist finishes hers, which stays readable after its criterion and o
   play(() => {
     team = team_with(5, ["Quotes"])
     expect not team.ann.open_tab(team.address("investigations")).is_visible("Finish Quotes")
-    (before, tab) = (team.figures(), team.bo.open_tab(team.address("investigations")))
+    (before, tab) = (team.figures(), team.bob.open_tab(team.address("investigations")))
     tab.click("Finish Quotes")
     expect (tab.value("Low for Delta"), tab.value("High for USB")) == ("6", "8")
     for (label, text) in [
@@ -214,8 +211,8 @@ test "a specialist finishes hers, which stays readable after its criterion and o
     expect tab.count(css("dialog")) == 0
       and column(tab, 1, "strong") == ["Power cuts", "Field trial"]
 
-    remove_option(team, "USB")
-    remove_criterion(team, "Cost")
+    team.chief.send(team.removing_option("USB"))
+    team.chief.send(team.removing_criterion("Cost"))
     tab.reload()
     expect tab.texts(css(".finished td")) == [
       "Quotes Cost · Bob, Mar 1, 2027",
@@ -230,12 +227,12 @@ test "a specialist finishes hers, which stays readable after its criterion and o
 test "an option that's removed while she's finishing leaves her form, and the rest is saved" {
   play(() => {
     team = team_with(5, ["Quotes"])
-    tab = team.bo.open_tab(team.address("investigations"))
+    tab = team.bob.open_tab(team.address("investigations"))
     tab.click("Finish Quotes")
     tab.type("Finding", "One came in.")
     tab.type("Low for USB", "7")
     if each(false, true) { tab.type("Low for Delta", "8") }
-    remove_option(team, "Delta")
+    team.chief.send(team.removing_option("Delta"))
     wait(5s)
     tab.click("Save and finish")
     expect tab.has_text(css("dialog"), "changed since") and tab.count(css("dialog input")) == 2
@@ -247,14 +244,14 @@ test "an option that's removed while she's finishing leaves her form, and the re
 test "the finishing form shows the notes that it replaces, and replaces no others" {
   play(() => {
     team = team_with(5, ["Quotes"])
-    _ = team.bo.send(noting(team, "Delta", "Cost", "A guess"))
-    tab = team.bo.open_tab(team.address("investigations"))
+    _ = team.bob.send(noting(team, "Delta", "Cost", "A guess"))
+    tab = team.bob.open_tab(team.address("investigations"))
     tab.click("Finish Quotes")
     expect tab.texts(css(".replaced div")) == ["Evidence until now: A guess"]
     tab.type("Finding", "Both came in.")
     tab.set_network(:late_request(3s))
     tab.click("Save and finish")
-    _ = team.bo.send(noting(team, "USB", "Cost", "", "Haggle"))
+    _ = team.bob.send(noting(team, "USB", "Cost", "", "Haggle"))
     tab.set_network(:ok)
     wait(15s)
     expect tab.has_text(css("dialog"), "changed since")
@@ -293,14 +290,14 @@ test "each row of the ranking shows its open investigation, or lets its speciali
     tab.type("Days", "3")
     tab.click("Propose")
     expect tab.texts(css(".planned"))[2] == "Pull the plug Proposed"
-    expect open_one(team, "Pull the plug").ranges(team.figures()).map(it => it.low) == [7]
+    expect team.open_one("Pull the plug").ranges(team.figures()).map(it => it.low) == [7]
   })
 }
 
 test "a proposal from one row doesn't begin with what was typed for another" {
   play(() => {
     team = planning_team()
-    hand_over(team, "Cost", "Ann")
+    team.hand_over("Cost", "Ann")
     tab = team.ann.open_tab(team.address("standings"))
     tab.click("Propose for Recovery for Slots")
     tab.type("What you'll do", "Pull the plug")

@@ -2,23 +2,23 @@
 // and share none of the server's code. The two have to accept the same ones, and end up the same.
 import calls { Edit, ExportCall, Seen }
 import server/scenarios { TestClient, kill, start }
-import ../share/figures { Cell, Criterion, Estimate, Figures, Mark, Option }
+import ../share/figures { Cell, Criterion, Estimate, Mark, Option }
 import ../share/plan { Budget, Investigation, Range, Terms }
 import ./budget { march }
 import ./choice
 import ./criteria
 import ./finishing
 import ./history
-import ./investigations { Proposal, plan_of }
+import ./investigations { Proposal }
 import ./main { play }
 import ./options
 import ./overview
-import ./scores { Team, new_team }
-import ./support/clients { id_of }
+import ./scores
+import ./support/team { Team, new_team }
 import ./worksheet { Basis, Topic }
 import ./worksheets
 
-type Person = chief | ann | bo
+type Person = chief | ann | bob
 
 // There are few of these, so that names often clash.
 table Label | typed: Str | meaning: Str {
@@ -181,12 +181,12 @@ fn Pair.new() -> Pair {
         name: "Range",
         meaning: "range",
         weight: 5,
-        specialist: :bo,
+        specialist: :bob,
       },
     ],
   }
 
-  user_ids = Person.all.map(person => id_of(team.chief, person.name))
+  user_ids: List<Text> = [copy team.chief_id, copy team.ann_id, copy team.bob_id]
   Pair { team, user_ids, option_ids, criterion_ids, model }
 }
 
@@ -194,7 +194,7 @@ fn Pair.option_id(self, pick: Pick) -> Text { @option_ids[pick % @option_ids.siz
 fn Pair.criterion_id(self, pick: Pick) -> Text { @criterion_ids[pick % @criterion_ids.size] }
 
 fn Pair.client(self, person: Person) -> TestClient {
-  [copy @team.chief, copy @team.ann, copy @team.bo][Int(person)]
+  [copy @team.chief, copy @team.ann, copy @team.bob][Int(person)]
 }
 
 fn Pair.user_id(self, person: Person?) -> Text? { @user_ids[Int(try person)] }
@@ -232,7 +232,7 @@ fn Pair.apply(edit self, step: Step) {
     }
     :remove_option(pick) => {
       id = @option_id(pick)
-      cancelled = Seen.of(plan_of(@team).open.filter(it => it.option_ids == [copy id]))
+      cancelled = Seen.of(@team.plan().open.filter(it => it.option_ids == [copy id]))
       call = Server.options.remove(sheet_id, Seen.of(figures.option_removal(id)), cancelled)
       if attempt(chief, call, is_open) is none { return }
       @model.options.retain(it => it.id != id)
@@ -276,7 +276,7 @@ fn Pair.apply(edit self, step: Step) {
     }
     :remove_criterion(pick) => {
       id = @criterion_id(pick)
-      cancelled = Seen.of(plan_of(@team).open.filter(it => it.criterion_id == id))
+      cancelled = Seen.of(@team.plan().open.filter(it => it.criterion_id == id))
       call = Server.criteria.remove(sheet_id, Seen.of(figures.criterion_removal(id)), cancelled)
       if attempt(chief, call, is_open) is none { return }
       @model.criteria.retain(it => it.id != id)
@@ -299,7 +299,7 @@ fn Pair.apply(edit self, step: Step) {
       id = @option_id(pick)
       is_a_choice = @model.options.size >= 2 and @model.criteria.size >= 1
       could_win = @model.has_option(id) and not @model.is_out(id)
-      plan = plan_of(@team).digest()
+      plan = @team.plan().digest()
       seen = Seen.of(Basis { topic: Topic { question: "Which radio?" }, figures, plan })
       call = Server.choice.make(sheet_id, seen, id, "It's best.")
       if attempt(chief, call, is_open and is_a_choice and could_win) is not none {
@@ -398,7 +398,7 @@ fn Pair.apply(edit self, step: Step) {
 // is pick 0.
 fn Pair.investigation(self, pick: Pick) -> (Investigation, Stage?) {
   id = @investigation_ids[pick % @investigation_ids.size]
-  shown = plan_of(@team).open.first_where(it => it.id == id)
+  shown = @team.plan().open.first_where(it => it.id == id)
     else Investigation { id, work: "Test it", days: 1, criterion_id: "", option_ids: [] }
   (shown, @model.investigations.first_where(it => it.id == id)?.stage)
 }
@@ -432,7 +432,7 @@ fn Pair.compare(self) {
   expect sheet.plan.finished.map(it => "{it.id} {it.outline.work} {it.outline.days}").sorted()
     == finished.map(it => "{it.id} {it.work} {it.days}").sorted()
 
-  for bar in @team.bo.send(Server.overview.list())[0].bars {
+  for bar in @team.bob.send(Server.overview.list())[0].bars {
     expect (bar.total.worst, bar.total.best) == (@model.worst(bar.id), @model.best(bar.id))
     expect bar.is_out == @model.is_out(bar.id)
   }
@@ -467,7 +467,7 @@ fn with_a_plan(steps: [Step]) -> List<Step> {
   first: List<Step> = [
     :set_budget(9),
     :propose(:ann, 0, 0, 1, 4),
-    :propose(:bo, 1, 2, 2, 3),
+    :propose(:bob, 1, 2, 2, 3),
     :approve(1),
   ]
   first + steps
@@ -485,11 +485,11 @@ test "the server agrees with plain lists as an option is ruled out, comes back a
     with scenarios {
   run([
     :score(:ann, 0, 0, 9, 10),
-    :score(:bo, 0, 1, 8, 9),
-    :score(:bo, 1, 1, 0, 1),
+    :score(:bob, 0, 1, 8, 9),
+    :score(:bob, 1, 1, 0, 1),
     :choose(1),
     :edit_criterion(1, :range, 1, :ann),
-    :score(:bo, 1, 1, 5, 5),
+    :score(:bob, 1, 1, 5, 5),
     :score(:ann, 1, 1, 0, 1),
     :remove_option(0),
     :add_option(:loud_lora),
@@ -502,17 +502,17 @@ test "the server agrees with plain lists as an option is ruled out, comes back a
 test "the server agrees with plain lists as investigations tie, finish and lose their options"
     with scenarios {
   run(with_a_plan([
-    :propose(:bo, 1, 0, 0, 3),
+    :propose(:bob, 1, 0, 0, 3),
     :approve_suggestion,
-    :finish(:bo, 2, 9, 10),
+    :finish(:bob, 2, 9, 10),
     :finish(:ann, 2, 9, 10),
     :propose(:ann, 0, 1, 2, 2),
     :remove_option(2),
     :set_budget(6),
     :approve_suggestion,
-    :edit_criterion(0, :cost, 3, :bo),
-    :finish(:bo, 0, 0, 10),
-    :withdraw(:bo, 1),
+    :edit_criterion(0, :cost, 3, :bob),
+    :finish(:bob, 0, 0, 10),
+    :withdraw(:bob, 1),
     :remove_criterion(0),
     :crash,
     :set_budget(5),
@@ -522,20 +522,20 @@ test "the server agrees with plain lists as investigations tie, finish and lose 
 test "the server agrees with plain lists as investigations are edited up to the budget"
     with scenarios {
   run(with_a_plan([
-    :correct(:bo, 1, :power, 2),
+    :correct(:bob, 1, :power, 2),
     :correct(:ann, 1, :power, 7),
     :correct(:ann, 1, :power, 7),
     :approve_suggestion,
-    :correct(:bo, 0, :range, 2),
+    :correct(:bob, 0, :range, 2),
     :approve_suggestion,
     :correct(:ann, 1, :power, 8),
-    :correct(:bo, 0, :range, 1),
+    :correct(:bob, 0, :range, 1),
     :correct(:ann, 1, :cost, 8),
     :crash,
     :finish(:ann, 1, 2, 3),
     :correct(:ann, 1, :cost, 1),
     :score(:ann, 0, 0, 2, 3),
     :choose(2),
-    :correct(:bo, 0, :lora, 1),
+    :correct(:bob, 0, :lora, 1),
   ]))
 }

@@ -2,7 +2,8 @@ import test_tabs { css }
 import server/scenarios
 import ./main { play }
 import ./support/clients { joined, race, signed_in }
-import ./worksheets { new_sheet }
+import ./support/team { new_sheet }
+import ./worksheets
 
 with scenarios
 

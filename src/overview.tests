@@ -3,11 +3,10 @@ import server/scenarios { becomes_true, wait }
 import ./budget { approving, budgeting, march, team_with }
 import ./choice { choosing }
 import ./finishing { finishing }
-import ./investigations { hand_over, proposing }
 import ./main { play }
-import ./scores { Team, new_team, scored_team }
+import ./support/team { Team, new_sheet, new_team, scored_team }
 import ./worksheet { Topic }
-import ./worksheets { new_sheet }
+import ./worksheets
 
 with scenarios, test_tabs
 
@@ -15,9 +14,9 @@ test "each person is told how many of their own scores are waiting, until the ch
   play(() => {
     team = new_team()
     team.score("LoRa", "Cost", 1, 2)
-    (ann, bo) = (team.ann.open_tab("/"), team.bo.open_tab("/"))
+    (ann, bob) = (team.ann.open_tab("/"), team.bob.open_tab("/"))
     expect ann.texts(css(".card .badge")) == ["2 scores waiting for you"]
-    expect bo.texts(css(".card .badge")) == ["3 scores waiting for you"]
+    expect bob.texts(css(".card .badge")) == ["3 scores waiting for you"]
     expect team.chief.open_tab("/").count(css(".card .badge")) == 0
 
     team.chief.send(choosing(team, "LTE"))
@@ -51,21 +50,21 @@ test "my approved investigations are listed from every open worksheet, soonest d
       team.chief.send(approving(team, work, march(day)))
     }
 
-    _ = team.ann.send(proposing(team, "Only proposed", "Recovery", ["Slots"], 1))
+    _ = team.ann.send(team.proposing("Only proposed", "Recovery", ["Slots"], 1))
     copy_id = team.chief.send(Server.worksheets.start(Topic { question: "Still?" }, team.sheet_id))
     other = Team { ..team, sheet_id: copy_id }
     _ = other.chief.send(budgeting(other, 2))
-    _ = other.ann.send(proposing(other, "Again", "Recovery", ["Slots", "USB"], 2))
+    _ = other.ann.send(other.proposing("Again", "Recovery", ["Slots", "USB"], 2))
     other.chief.send(approving(other, "Again", march(5)))
     wait(24h)
 
-    (ann, bob, listed) = (team.ann.open_tab("/"), team.bo.open_tab("/"), css(".assignments a"))
+    (ann, bob, listed) = (team.ann.open_tab("/"), team.bob.open_tab("/"), css(".assignments a"))
     expect ann.texts(listed) == ["Field trial", "Again", "Power cuts"]
     expect ann.texts(css(".assignments .badge")) == ["Overdue", "Approved", "Approved"]
     expect ann.has_text(css(".assignments"), "Recovery for Slots and USB · 2 days · Still?")
     expect bob.texts(listed) == ["Quotes"] and team.chief.open_tab("/").count(listed) == 0
 
-    hand_over(team, "Cost", "Ann")
+    team.hand_over("Cost", "Ann")
     _ = team.ann.send(finishing(team, "Field trial", [(2, 3)]))
     wait(5s)
     expect ann.texts(listed) == ["Quotes", "Again", "Power cuts"] and bob.count(listed) == 0

@@ -1,14 +1,11 @@
 // A removal, and the investigations that change while the chief engineer is being asked about it.
 import test_tabs { css }
-import server/scenarios { TestClient, wait }
+import server/scenarios { wait }
 import ../share/plan { Investigation }
 import ./budget { approving, team_with }
-import ./investigations {
-  cancelling, editing, open_names, plan_of, planning_team, proposing, remove_option,
-}
 import ./main { play }
-import ./scores { Team }
 import ./support/clients { invited }
+import ./support/team { Team, planning_team }
 
 with scenarios, test_tabs
 
@@ -18,20 +15,20 @@ test "a removal doesn't cancel an investigation that was proposed after she was 
     tab = team.chief.open_tab(team.address("setup"))
     tab.click("Remove Slots")
     expect tab.is_visible("Its 2 scores will be removed too.")
-    _ = team.ann.send(proposing(team, "Soak test", "Recovery", ["Slots"], 3))
+    _ = team.ann.send(team.proposing("Soak test", "Recovery", ["Slots"], 3))
     wait(each(0s, 5s))  // Her page may have heard of it, or not.
     tab.click("Remove")
     expect tab.texts(css(".options strong")) == ["Slots", "Delta", "USB"]
-    expect open_names(team) == ["Power cuts", "Quotes", "Field trial", "Soak test"]
+    expect team.open_names() == ["Power cuts", "Quotes", "Field trial", "Soak test"]
     expect tab.has_text(css("#notices"), "so nothing was removed")
 
     tab.click("Remove Slots")
     expect tab.is_visible("Its 2 scores will be removed too. This cancels 1 open investigation.")
-    _ = team.ann.send(editing(team, "Field trial", "Field trial", 4))
+    _ = team.ann.send(team.editing("Field trial", "Field trial", 4))
     wait(5s)
     tab.click("Remove")
     expect tab.texts(css(".options strong")) == ["Delta", "USB"]
-    expect open_names(team) == ["Power cuts", "Quotes", "Field trial"]
+    expect team.open_names() == ["Power cuts", "Quotes", "Field trial"]
   })
 }
 
@@ -44,7 +41,7 @@ test "a removal doesn't cancel an investigation that was approved after she was 
     other_chief.send(approving(team, "Quotes"))
     wait(each(0s, 5s))
     tab.click("Remove")
-    expect team.figures() == figures and open_names(team).has("Quotes")
+    expect team.figures() == figures and team.open_names().has("Quotes")
     expect tab.has_text(css("#notices"), "so nothing was removed")
   })
 }
@@ -54,10 +51,10 @@ test "an investigation that has lost its other option meanwhile stops a removal 
     team = planning_team()
     tab = team.chief.open_tab(team.address("setup"))
     tab.click("Remove Delta")
-    remove_option(team, "USB")
+    team.chief.send(team.removing_option("USB"))
     wait(5s)
     tab.click("Remove")
-    expect open_names(team) == ["Power cuts", "Quotes"]
+    expect team.open_names() == ["Power cuts", "Quotes"]
   })
 }
 
@@ -78,34 +75,31 @@ type Pick = Int where 0 <= it <= 3
 type Steps = List<(Action, Pick)> where it.size <= 3
 
 fn act(team: Team, action: Action, pick: Pick, new_work: Str) {
-  (figures, plan) = (team.figures(), plan_of(team))
+  (figures, plan) = (team.figures(), team.plan())
   if action is :propose {
     free = figures.scores.keys().filter(cell => plan.covering(cell) is none)
     if free.is_empty() { return }
     cell = free[pick % free.size]
     (criterion, option) = (figures.criteria[cell.criterion_id], figures.options[cell.option_id])
-    call = proposing(team, new_work, criterion.name, [option.name], 3)
-    _ = specialist_of(team, cell.criterion_id).send(call)
+    call = team.proposing(new_work, criterion.name, [option.name], 3)
+    _ = team.specialist(criterion.name).send(call)
   } else if not plan.open.is_empty() {
     picked = plan.open[pick % plan.open.size]
-    (work, days, specialist) = (picked.work, picked.days, specialist_of(team, picked.criterion_id))
+    (work, days) = (picked.work, picked.days)
+    specialist = team.specialist(figures.criteria[picked.criterion_id].name)
     match action {
-      :reword => _ = specialist.send(editing(team, work, new_work, days))
-      :lengthen => _ = specialist.send(editing(team, work, work, days + 1))
+      :reword => _ = specialist.send(team.editing(work, new_work, days))
+      :lengthen => _ = specialist.send(team.editing(work, work, days + 1))
       :approve if picked.due is none => team.chief.send(approving(team, work))
-      else => team.chief.send(cancelling(team, work))
+      else => team.chief.send(team.cancelling(work))
     }
   }
-}
-
-fn specialist_of(team: Team, criterion_id: Str) -> TestClient {
-  if team.figures().criteria[criterion_id].name == "Cost" { team.bo } else { team.ann }
 }
 
 // The open investigations that need this option or criterion, going by their names.
 fn at_stake(team: Team, target: Target) -> List<Investigation> {
   figures = team.figures()
-  plan_of(team).open.filter(it => {
+  team.plan().open.filter(it => {
     outline = it.outline(figures)
     outline.criterion == target.title or outline.options == [target.title]
   })
@@ -125,9 +119,9 @@ fn check_removal(target: Target, earlier: [(Action, Pick)], meanwhile: [(Action,
 
     for i, (action, pick) in meanwhile { act(team, action, pick, "Later {i}") }
     wait(5s)
-    (before, is_as_asked) = (plan_of(team), at_stake(team, target) == asked_about)
+    (before, is_as_asked) = (team.plan(), at_stake(team, target) == asked_about)
     tab.click("Remove")
-    still_open = open_names(team)
+    still_open = team.open_names()
     gone = before.open.filter(it => not still_open.has(it.work))
     expect gone == if is_as_asked { asked_about } else { [] }
     expect tab.is_visible("Remove {target.title}") == not is_as_asked

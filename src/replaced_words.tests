@@ -8,11 +8,11 @@ import ./budget { approving, team_with }
 import ./criteria
 import ./example
 import ./finishing { finishing, noting }
-import ./investigations { Proposal, editing, planning_team, remove_option }
+import ./investigations { Proposal }
 import ./main { play }
 import ./options
-import ./scores { Team }
-import ./support/clients { signed_in }
+import ./scores
+import ./support/team { Team, new_team, planning_team }
 import ./worksheet { Topic }
 import ./worksheets { Sheet }
 
@@ -26,10 +26,8 @@ fn entry(team: Team, number: Int = 1) -> List<Text> {
   lines
 }
 
-fn sheet_of(team: Team) -> Sheet { team.chief.send(Server.worksheets.one(team.sheet_id)) }
-
 fn set_topic(team: Team, topic: Topic) {
-  was = sheet_of(team).topic
+  was = team.sheet().topic
   _ = team.chief.send(Server.worksheets.set_topic(team.sheet_id, Edit.of(was, topic)))
 }
 
@@ -41,8 +39,8 @@ fn set_option(team: Team, id: Text, option: Option) {
 test "a finish shows the notes that it replaced, even once their option has gone" {
   play(() => {
     team = team_with(5, ["Quotes"])
-    _ = team.bo.send(noting(team, "Delta", "Cost", "A guess", "Ask the carrier"))
-    _ = team.bo.send(finishing(team, "Quotes", [(7, 8), (7, 8)], "Three quotes are in"))
+    _ = team.bob.send(noting(team, "Delta", "Cost", "A guess", "Ask the carrier"))
+    _ = team.bob.send(finishing(team, "Quotes", [(7, 8), (7, 8)], "Three quotes are in"))
     finish = entry(team)
     expect finish == [
       "Bob finished “Quotes” (Cost for Delta and USB, 5 days).",
@@ -53,7 +51,7 @@ test "a finish shows the notes that it replaced, even once their option has gone
       "Delta: emptied the next step, which was “Ask the carrier”",
     ]
 
-    remove_option(team, "Delta")
+    team.chief.send(team.removing_option("Delta"))
     kill()
     start([])
     expect entry(team, 2) == finish
@@ -62,11 +60,11 @@ test "a finish shows the notes that it replaced, even once their option has gone
 
 test "a finish shows the example's notes, which no other entry has" {
   play(() => {
-    chief = signed_in("chief")
-    team = Team { chief, ann: chief, bo: chief, sheet_id: chief.send(Server.example.load()) }
+    var team = new_team()
+    team.sheet_id = team.chief.send(Server.example.load())
     work = "Cut the power during 200 patches."
-    chief.send(approving(team, work))
-    _ = chief.send(finishing(team, work, [(7, 8)]))
+    team.chief.send(approving(team, work))
+    _ = team.chief.send(finishing(team, work, [(7, 8)]))
     expect entry(team)[3..] == [
       "Delta patches: replaced the evidence, which was “It's untested.”",
       "Delta patches: emptied the next step, which was “{work}”",
@@ -109,7 +107,7 @@ test "narrowing a score doesn't hide that its evidence was emptied" {
 test "renaming an option doesn't hide a change to its description" {
   play(() => {
     team = planning_team()
-    id = team.cell("Slots", "Cost").option_id
+    id = team.option_id("Slots")
     set_option(team, id, Option { name: "Slots", description: "Two images" })
     set_option(team, id, Option { name: "A/B", description: "Two banks" })
     expect entry(team) == [
@@ -122,7 +120,7 @@ test "renaming an option doesn't hide a change to its description" {
 test "a criterion's wording and a next step are shown too, and spaces count as empty" {
   play(() => {
     team = planning_team()
-    id = team.cell("Slots", "Cost").criterion_id
+    id = team.criterion_id("Cost")
     for guide in ["10 is free", " "] {
       was = copy team.figures().criteria[id]
       change = Edit.of(was, Criterion { ..was, guide, weight: was.weight + 1 })
@@ -133,7 +131,7 @@ test "a criterion's wording and a next step are shown too, and spaces count as e
       "Chief engineer changed Cost: weight from 21 to 22, no wording for 0 and 10.",
       "Emptied the wording for 0 and 10, which was “10 is free”",
     ]
-    _ = team.bo.send(noting(team, "USB", "Cost", " ", "Haggle"))
+    _ = team.bob.send(noting(team, "USB", "Cost", " ", "Haggle"))
     expect entry(team) == ["Bob edited the notes on Cost for USB.", "Added the next step “Haggle”"]
   })
 }
@@ -173,7 +171,7 @@ fn Typist.rename(edit self, is_renamed: Bool, was: Str) -> Text {
 
 // The picks are the options that the approved investigation covers, which is Bob's.
 fn Typist.save(edit self, team: Team, save: Save) {
-  sheet = sheet_of(team)
+  sheet = team.sheet()
   quotes = sheet.plan.approved()[0]
   (id, option_ids, criterion_id) = (team.sheet_id, quotes.option_ids, quotes.criterion_id)
   match save {
@@ -205,16 +203,16 @@ fn Typist.save(edit self, team: Team, save: Save) {
         next_step: @write(next_step, was.next_step),
       }
 
-      _ = team.bo.send(Server.scores.set(id, cell, Edit.of(was, now)))
+      _ = team.bob.send(Server.scores.set(id, cell, Edit.of(was, now)))
     }
     :terms(is_reworded, is_longer) => {
       days = if is_longer { quotes.days + 1 } else { quotes.days }
-      _ = team.bo.send(editing(team, quotes.work, @rename(is_reworded, quotes.work), days))
+      _ = team.bob.send(team.editing(quotes.work, @rename(is_reworded, quotes.work), days))
     }
     :finish(is_repeated) => {
       evidence = quotes.notes(sheet.figures)[0].evidence
       finding = @rename(evidence.is_empty() or not is_repeated, evidence)
-      _ = team.bo.send(finishing(team, quotes.work, [(7, 8), (7, 8)], finding))
+      _ = team.bob.send(finishing(team, quotes.work, [(7, 8), (7, 8)], finding))
     }
   }
 }
@@ -259,9 +257,9 @@ fn check_entries(saves: [Save]) {
     ]
     for save in filling { typist.save(team, save) }
     for save in saves {
-      before = sheet_of(team)
+      before = team.sheet()
       typist.save(team, save)
-      after = sheet_of(team)
+      after = team.sheet()
       if after == before { continue }
 
       ((names, notes), (new_names, new_notes)) = (words_of(before), words_of(after))
@@ -285,7 +283,7 @@ fn check_entries(saves: [Save]) {
 fn reopen(team: Team, finished: Investigation) {
   Investigation { work, days, criterion_id, option_ids, .. } = finished
   proposal = Proposal { work, days, criterion_id, option_ids }
-  _ = team.bo.send(Server.investigations.propose(team.sheet_id, proposal))
+  _ = team.bob.send(Server.investigations.propose(team.sheet_id, proposal))
   team.chief.send(approving(team, work))
 }
 

@@ -1,83 +1,15 @@
-import calls { ExportCall, Seen }
 import tasks
 import test_tabs { css }
-import server/scenarios { TestClient, kill, start }
-import ../share/figures { Criterion, Figures, Option }
-import ./criteria
+import server/scenarios { kill, start }
+import ../share/figures { Criterion, Option }
 import ./main { play }
 import ./options
 import ./people
-import ./support/clients { id_of, invited, race, signed_in }
-import ./worksheets { new_sheet }
+import ./support/clients { race }
+import ./support/team { Team, new_team, scored_team }
+import ./worksheets
 
 with scenarios
-
-// A team with a worksheet, for any scene to use. Its options are LoRa, LTE and Wi-Fi. Ann scores
-// Cost, which weighs 3, and Bo scores Range, which weighs 5.
-pub data Team { chief: TestClient, ann: TestClient, bo: TestClient, sheet_id: Text }
-
-pub fn new_team() -> Team {
-  (chief, (ann, ann_id), (bo, bo_id)) = (signed_in("chief"), invited("Ann"), invited("Bo"))
-  sheet_id = new_sheet(chief)
-  for name in ["LoRa", "LTE", "Wi-Fi"] {
-    _ = chief.send(Server.options.add(sheet_id, Option { name }))
-  }
-
-  for (name, weight, specialist_id) in [("Cost", 3, ann_id), ("Range", 5, bo_id)] {
-    _ = chief.send(Server.criteria.add(sheet_id, Criterion { name, weight, specialist_id }))
-  }
-
-  Team { chief, ann, bo, sheet_id }
-}
-
-// LoRa could total 32–62 and LTE 44–60. Wi-Fi's 20–42 rules it out.
-pub fn scored_team() -> Team {
-  team = new_team()
-  team.score("LoRa", "Cost", 4, 9)
-  team.score("LoRa", "Range", 4, 7)
-  team.score("LTE", "Cost", 3, 5)
-  team.score("LTE", "Range", 7, 9)
-  team.score("Wi-Fi", "Cost", 5, 9)
-  team.score("Wi-Fi", "Range", 1, 3)
-  team
-}
-
-pub fn Team.address(self, tab: Str) -> Text { "/worksheets/{@sheet_id}?tab={tab}" }
-
-pub fn Team.figures(self) -> Figures { @chief.send(Server.worksheets.one(@sheet_id)).figures }
-
-pub fn Team.cell(self, option: Str, criterion: Str) -> Cell {
-  figures = @figures()
-  Cell {
-    option_id: figures.options.filter((_, it) => it.name == option).keys()[0],
-    criterion_id: figures.criteria.filter((_, it) => it.name == criterion).keys()[0],
-  }
-}
-
-pub fn Team.scoring(
-  self,
-  option: Str,
-  criterion: Str,
-  low: Int,
-  high: Int,
-) -> ExportCall<Estimate> {
-  cell = @cell(option, criterion)
-  Server.scores.set(@sheet_id, cell, Edit.of(@figures().estimate(cell), Estimate { low, high }))
-}
-
-// Has the right specialist give a score.
-pub fn Team.score(self, option: Str, criterion: Str, low: Int, high: Int) {
-  specialist = if criterion == "Cost" { @ann } else { @bo }
-  _ = specialist.send(@scoring(option, criterion, low, high))
-}
-
-pub fn Team.change_criterion(self, name: Str, make_edit: fn(edit Criterion)) {
-  id = @cell("LTE", name).criterion_id
-  saved = copy @figures().criteria[id]
-  var changed = copy saved
-  make_edit(edit changed)
-  _ = @chief.send(Server.criteria.update(@sheet_id, id, Edit.of(saved, changed)))
-}
 
 fn Team.range(self, option: Str, criterion: Str) -> Text {
   score = @figures().scores.get(@cell(option, criterion)) else return "blank"
@@ -88,7 +20,7 @@ test "nobody but its specialist can give a score, not even the chief engineer" {
   play(() => {
     team = new_team()
     team.score("LoRa", "Cost", 6, 8)
-    for other in [copy team.bo, copy team.chief] {
+    for other in [copy team.bob, copy team.chief] {
       expect other.send(team.scoring(each("LoRa", "LTE"), "Cost", 0, 1)) fails e
         and e.message == "Cost isn't assigned to you, so you can't change its scores."
     }
@@ -111,14 +43,14 @@ test "a criterion that's handed over keeps its scores, and only the new speciali
   play(() => {
     team = new_team()
     team.score("LoRa", "Cost", 6, 8)
-    (before, bo_id) = (team.figures().scores, id_of(team.chief, "Bo"))
-    team.change_criterion("Cost", it => it.specialist_id = bo_id)
+    before = team.figures().scores
+    team.hand_over("Cost", "Bob")
     expect team.ann.send(team.scoring("LoRa", "Cost", 0, 1)) fails e and e.kind is :forbidden
 
-    _ = team.bo.send(team.scoring("LoRa", "Cost", 6, 8))
+    _ = team.bob.send(team.scoring("LoRa", "Cost", 6, 8))
     expect team.figures().scores == before
-    _ = team.bo.send(team.scoring("LoRa", "Cost", 7, 7))
-    expect team.figures().scores[team.cell("LoRa", "Cost")].scorer_id == bo_id
+    _ = team.bob.send(team.scoring("LoRa", "Cost", 7, 7))
+    expect team.figures().scores[team.cell("LoRa", "Cost")].scorer_id == team.bob_id
   })
 }
 
@@ -127,7 +59,7 @@ test "specialists who save at the same time all keep their scores" {
     team = new_team()
     sends = [
       (copy team.ann, team.scoring("LoRa", "Cost", 1, 2)),
-      (copy team.bo, team.scoring("LoRa", "Range", 3, 4)),
+      (copy team.bob, team.scoring("LoRa", "Range", 3, 4)),
       (copy team.ann, team.scoring("LTE", "Cost", 5, 6)),
     ]
     _ = simulate(only: [], () => tasks.map_index(3, i => sends[i].0.post_call(sends[i].1)))
@@ -140,7 +72,7 @@ test "of a score and the removal of its option that race, exactly one is saved" 
   play(() => {
     team = new_team()
     scoring = team.scoring("LoRa", "Cost", 1, 2)
-    removal = team.removing_option(team.figures(), team.cell("LoRa", "Cost"))
+    removal = team.removing_option("LoRa")
     statuses = race(team.ann, scoring, team.chief, removal).map(it => it.status())
     figures = team.figures()
     if statuses[0] == 200 {
@@ -155,7 +87,7 @@ test "a visitor, or a specialist who has left, can't read a worksheet or score i
   play(() => {
     team = new_team()
     scoring = team.scoring("LoRa", "Cost", 1, 2)
-    team.chief.send(Server.people.set_disabled(id_of(team.chief, "Ann"), true))
+    team.chief.send(Server.people.set_disabled(team.ann_id, true))
     for outsider in [copy team.ann, scenarios.anonymous()] {
       expect outsider.send(scoring) fails e and e.kind is :signed_out
       expect outsider.send(Server.worksheets.one(team.sheet_id)) fails e and e.kind is :signed_out
@@ -180,30 +112,22 @@ test "a save that arrives late doesn't undo a newer one, even after a restart" {
 test "removing an option or a criterion takes just its own scores, and only ones that were seen" {
   play(() => {
     team = new_team()
-    (cell, late) = (team.cell("LoRa", "Cost"), team.scoring("LoRa", "Range", 5, 5))
-    unscored = team.figures()
+    late = team.scoring("LoRa", "Range", 5, 5)
+    unscored_removals = [team.removing_option("LoRa"), team.removing_criterion("Cost")]
     for (option, criterion) in [("LoRa", "Cost"), ("LTE", "Cost"), ("LTE", "Range")] {
       team.score(option, criterion, 2, 3)
     }
 
-    expect team.chief.send(team.removing_option(unscored, cell)) fails e
-      and e.code == "changed_elsewhere"
-    expect team.chief.send(team.removing_criterion(unscored, cell)) fails e
-      and e.code == "changed_elsewhere"
-    team.chief.send(team.removing_option(team.figures(), cell))
+    for removal in unscored_removals {
+      expect team.chief.send(removal) fails e and e.code == "changed_elsewhere"
+    }
+
+    team.chief.send(team.removing_option("LoRa"))
     expect team.figures().scores.size == 2
-    expect team.bo.send(late) fails e and e.message == "That option has been removed."
-    team.chief.send(team.removing_criterion(team.figures(), cell))
+    expect team.bob.send(late) fails e and e.message == "That option has been removed."
+    team.chief.send(team.removing_criterion("Cost"))
     expect team.figures().scores.keys() == [team.cell("LTE", "Range")]
   })
-}
-
-fn Team.removing_option(self, seen: Figures, cell: Cell) -> ExportCall<()> {
-  Server.options.remove(@sheet_id, Seen.of(seen.option_removal(cell.option_id)), Seen.of([]))
-}
-
-fn Team.removing_criterion(self, seen: Figures, cell: Cell) -> ExportCall<()> {
-  Server.criteria.remove(@sheet_id, Seen.of(seen.criterion_removal(cell.criterion_id)), Seen.of([]))
 }
 
 // ## Through the page
@@ -233,7 +157,7 @@ test "a specialist works through her blanks, and the grid shows them with the to
     expect tab.texts(css(".score-grid th")) == ["Criterion", "Weight", "LoRa", "LTE", "Wi-Fi"]
     expect tab.texts(css(".score")) == ["4–6", "2", "9–10", "8–9", "Not scored", "1–2"]
     expect tab.texts(css(".score-grid td:nth-child(2)")) == ["×3", "×5", ""]
-    expect tab.texts(css(".score-grid .detail")) == ["Ann", "Bo"]
+    expect tab.texts(css(".score-grid .detail")) == ["Ann", "Bob"]
     first_bar = css("[aria-label='Cost for LoRa: 4–6'] .range-bar")
     expect tab.attribute(first_bar, "style") == "left: 40%; width: 20%;"
     expect tab.texts(css(".score.mine")) == ["4–6", "2", "9–10"]
@@ -293,12 +217,12 @@ test "the others see a score as soon as it's given, with its reasons and no form
 test "a page that's left open is sent nothing new once its specialist has left" with test_tabs {
   play(() => {
     team = new_team()
-    (ann, bo) =
-      (team.ann.open_tab(team.address("scores")), team.bo.open_tab(team.address("scores")))
-    team.chief.send(Server.people.set_disabled(id_of(team.chief, "Ann"), true))
+    (ann, bob) =
+      (team.ann.open_tab(team.address("scores")), team.bob.open_tab(team.address("scores")))
+    team.chief.send(Server.people.set_disabled(team.ann_id, true))
     _ = team.chief.send(Server.options.add(team.sheet_id, Option { name: "Satellite" }))
     scenarios.wait(2m)
-    expect bo.received_text().contains("Satellite")
+    expect bob.received_text().contains("Satellite")
     expect not ann.received_text().contains("Satellite")
     expect ann.is_visible("Your session has ended.") and not ann.is_visible("Which radio?")
   })

@@ -5,9 +5,8 @@ import ../share/figures { Criterion, Option }
 import ./criteria
 import ./main { play }
 import ./options
-import ./scores { new_team, scored_team }
 import ./support/clients { signed_in }
-import ./worksheets { new_sheet }
+import ./support/team { new_sheet, new_team, scored_team }
 
 with scenarios, test_tabs
 
@@ -56,7 +55,7 @@ test "a tie with nothing unknown is called a tie" {
       team.score(option, "Range", range, range)
     }
 
-    tab = team.bo.open_tab(team.address("standings"))
+    tab = team.bob.open_tab(team.address("standings"))
     expect tab.is_visible("2 options are tied, with nothing left to find out.")
   })
 }
@@ -88,7 +87,7 @@ test "the unknowns are ranked, with what would tip each one and whom to ask" {
     ]
     expect tab.texts(css(".extremes"))[0] == "Totals 32–35 if it's 4, and 47–50 if it's 7."
     expect tab.is_visible("The widest unknown is Range for LoRa, with 15 points at stake.")
-    expect tab.texts(css(".unknowns td:last-child")) == ["Bo", "Bo", "Ann", "Ann"]
+    expect tab.texts(css(".unknowns td:last-child")) == ["Bob", "Bob", "Ann", "Ann"]
     expect tab.attribute(css(".unknowns tr:last-child .range-bar"), "style")
       == "left: 0%; width: 20%;"
   })
@@ -108,7 +107,7 @@ test "a specialist narrows an unknown from the ranking, until nothing is left to
   play(() => {
     team = scored_team()
     team.score("LoRa", "Cost", 4, 5)
-    tab = team.bo.open_tab(team.address("standings"))
+    tab = team.bob.open_tab(team.address("standings"))
     tab.click("Range for LoRa")
     tab.type("High", "5")
     tab.click("Save")
@@ -147,7 +146,7 @@ test "a supposed result stops counting once its specialist has ruled it out" {
   })
 }
 
-// Only Bo's Range is scored, so each option could total from 5 × 4 up to 5 × 6 + 3 × 10 + 18 × 10.
+// Only Bob's Range is scored, so each option could total from 5 × 4 up to 5 × 6 + 3 × 10 + 18 × 10.
 test "the largest worksheet shows every score, and pages and filters its unknowns" {
   set_time_limit(2m)
   play(() => {
@@ -169,7 +168,7 @@ test "the largest worksheet shows every score, and pages and filters its unknown
     tab.visit(team.address("standings"))
     expect tab.is_visible("1–10 of 200") and tab.texts(css(".width strong")).all(it => it == "30")
     tab.click(css("button", text: "Specialist"))
-    tab.click(css("[role=menuitemcheckbox], [role=option], label", text: "Bo 10"))
+    tab.click(css("[role=menuitemcheckbox], [role=option], label", text: "Bob 10"))
     expect tab.texts(css(".rank"))[..2] == ["11", "30"]
   })
 }

@@ -1,17 +1,12 @@
 import test_tabs { css }
-import server/scenarios { TestClient, becomes_true }
+import server/scenarios { becomes_true }
 import ./choice { choosing }
 import ./main { play }
 import ./people
-import ./scores { new_team, scored_team }
-import ./support/clients { id_of, joined, signed_in }
+import ./support/clients { joined, signed_in }
+import ./support/team { new_sheet, new_team, scored_team }
 
 with scenarios
-
-// Starts an empty worksheet, and returns its id.
-pub fn new_sheet(chief: TestClient) -> Text {
-  chief.send(Server.worksheets.start(Topic { question: "Which radio?" }))
-}
 
 test "the chief engineer starts worksheets, and a specialist sees the newest first" with test_tabs {
   play(() => {
@@ -72,7 +67,7 @@ test "a worksheet that's copied has the same options and criteria, and no scores
     tab.click("Start")
     expect tab.texts(css(".options strong")) == ["LoRa", "LTE", "Wi-Fi"]
     expect tab.texts(css(".criteria td"))
-      == ["Cost", "3", "38%", "Ann", "", "Range", "5", "63%", "Bo", ""]
+      == ["Cost", "3", "38%", "Ann", "", "Range", "5", "63%", "Bob", ""]
     tab.click("Scores")
     expect tab.count(css(".score.blank")) == 6 and team.figures().scores.size == 6
   })
@@ -81,12 +76,11 @@ test "a worksheet that's copied has the same options and criteria, and no scores
 test "a copy gives no criterion to someone who has left" {
   play(() => {
     team = new_team()
-    (ann_id, bo_id) = (id_of(team.chief, "Ann"), id_of(team.chief, "Bo"))
-    team.chief.send(Server.people.set_disabled(ann_id, true))
+    team.chief.send(Server.people.set_disabled(team.ann_id, true))
     id = team.chief.send(Server.worksheets.start(Topic { question: "Still?" }, team.sheet_id))
     copied = team.chief.send(Server.worksheets.one(id)).figures
-    expect copied.criteria.values().map(it => it.specialist_id) == [none, some(bo_id)]
-    expect team.figures().criteria.value_at(0).specialist_id == ann_id
+    expect copied.criteria.values().map(it => it.specialist_id) == [none, some(team.bob_id)]
+    expect team.figures().criteria.value_at(0).specialist_id == team.ann_id
   })
 }
 
