@@ -4,7 +4,7 @@ import server/scenarios { TestClient, anonymous, checkpoint }
 import server/two_worlds
 import ../share/figures { Cell, Criterion, Estimate, Option }
 import ../share/plan { Budget, Terms }
-import ./budget { march }
+import ./budget
 import ./choice
 import ./criteria
 import ./example
@@ -16,7 +16,7 @@ import ./people
 import ./reset
 import ./scores
 import ./support/clients { invited, joined, mailed_code, signed_in }
-import ./support/team { new_sheet }
+import ./support/team { march, new_sheet }
 import ./worksheet { Basis, Topic }
 import ./worksheets
 

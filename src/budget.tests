@@ -4,30 +4,9 @@ import server/scenarios { wait }
 import ../share/suggestion { Suggestion }
 import ./main { play }
 import ./support/clients { invited, race }
-import ./support/team { Team, planning_team }
+import ./support/team { Team, march, planning_team, team_with }
 
 with scenarios
-
-// A scene starts on the 1st.
-pub fn march(day: Int) -> time.Date { time.Date.of(2027, 3, day) else never }
-
-pub fn budgeting(team: Team, days: Int) -> ExportCall<Budget> {
-  Server.budget.set(team.sheet_id, Edit.of(team.plan().budget, Budget.of(days) else never))
-}
-
-pub fn approving(team: Team, work: Str, due: time.Date = march(8)) -> ExportCall<()> {
-  Server.budget.approve(team.sheet_id, Seen.of(team.open_one(work)), due)
-}
-
-// The worksheet of `planning_team`, with this budget and these approved.
-pub fn team_with(budget: Int, approved: [Str] = []) -> Team {
-  team = planning_team()
-  _ = team.chief.send(budgeting(team, budget))
-  for work in approved { team.chief.send(approving(team, work)) }
-  team
-}
-
-pub fn approved_names(team: Team) -> List<Text> { team.plan().approved().map(it => Text(it.work)) }
 
 fn approving_set(team: Team, works: [Str]) -> ExportCall<()> {
   shown = Suggestion { proposals: works.map(work => team.open_one(work)) }
@@ -38,14 +17,14 @@ test "a specialist can't set the budget or approve anything, or withdraw what's 
   play(() => {
     team = team_with(11, ["Power cuts"])
     for specialist in [copy team.ann, copy team.bob] {
-      expect specialist.post_call(budgeting(team, 20)).status() == 403
-      expect specialist.post_call(approving(team, "Quotes")).status() == 403
+      expect specialist.post_call(team.budgeting(20)).status() == 403
+      expect specialist.post_call(team.approving("Quotes")).status() == 403
       expect specialist.post_call(approving_set(team, ["Quotes"])).status() == 403
     }
 
     expect team.ann.send(team.withdrawing("Power cuts")) fails e
       and e.message == "That has been approved, so only a chief engineer can cancel it."
-    expect team.plan().budget == 11 and approved_names(team) == ["Power cuts"]
+    expect team.plan().budget == 11 and team.approved_names() == ["Power cuts"]
   })
 }
 
@@ -53,7 +32,7 @@ test "a budget starts at 0, is up to 1,000 whole days, and doesn't overwrite ano
   play(() => {
     team = planning_team()
     expect team.plan().budget == 0
-    (call, late) = (budgeting(team, 1_000), budgeting(team, 3))
+    (call, late) = (team.budgeting(1_000), team.budgeting(3))
     for bad in ["1001", "-1", "2.5"] {
       expect team.chief.post(call.path, call.body.replace(":1000", ":{bad}")).status() == 400
     }
@@ -66,17 +45,17 @@ test "a budget starts at 0, is up to 1,000 whole days, and doesn't overwrite ano
 test "of two chief engineers' approvals that don't both fit, exactly one is saved" {
   play(() => {
     (team, (other, _)) = (team_with(10), invited("Cy", :chief))
-    replies = race(team.chief, approving(team, "Power cuts"), other, approving(team, "Quotes"))
+    replies = race(team.chief, team.approving("Power cuts"), other, team.approving("Quotes"))
     winner = if replies[0].status() < 300 { 0 } else { 1 }
     expect replies[1 - winner].contains("That would leave the budget 1 day short.")
-    expect approved_names(team) == [Text(["Power cuts", "Quotes"][winner])]
+    expect team.approved_names() == [Text(["Power cuts", "Quotes"][winner])]
   })
 }
 
 test "of an approval and a cut in the budget that race, exactly one is saved" {
   play(() => {
     (team, (other, _)) = (team_with(10), invited("Cy", :chief))
-    _ = race(team.chief, approving(team, "Power cuts"), other, budgeting(team, 5))
+    _ = race(team.chief, team.approving("Power cuts"), other, team.budgeting(5))
     expect (Int(team.plan().budget), team.plan().days_used()) is (10, 6) | (5, 0)
   })
 }
@@ -85,11 +64,11 @@ test "a budget can't go below the days used, and cancelling gives them back" {
   play(() => {
     team = team_with(10, ["Power cuts"])
     for (budget, shortfall) in [(5, "1 day"), (2, "4 days")] {
-      expect team.chief.send(budgeting(team, budget)) fails e
+      expect team.chief.send(team.budgeting(budget)) fails e
         and e.message == "That would leave the budget {shortfall} short."
     }
 
-    _ = team.chief.send(budgeting(team, 6))
+    _ = team.chief.send(team.budgeting(6))
     team.chief.send(team.cancelling("Power cuts"))
     expect team.plan().days_used() == 0 and team.plan().budget == 6
   })
@@ -99,11 +78,11 @@ test "a due date is today or later in UTC, and is only given once" {
   play(() => {
     team = team_with(11)
     wait(38h)  // It's now 23:00 on the 2nd.
-    expect team.chief.send(approving(team, "Power cuts", march(1))) fails e
+    expect team.chief.send(team.approving("Power cuts", march(1))) fails e
       and e.message == "Pick today or a later day. It's 2027-03-02 in UTC."
     due = each(march(2), time.Date.of(9999, 12, 31) else never)
-    team.chief.send(approving(team, "Power cuts", due))
-    expect team.chief.send(approving(team, "Power cuts", march(9))) fails e
+    team.chief.send(team.approving("Power cuts", due))
+    expect team.chief.send(team.approving("Power cuts", march(9))) fails e
       and e.message == "That has already been approved."
     expect team.open_one("Power cuts").due == due
   })
@@ -118,7 +97,7 @@ test "the suggestion is approved in one step, and only as she saw it" with test_
       expect team.chief.send(call) fails e and e.code == "changed_elsewhere"
     }
 
-    expect approved_names(team).is_empty()
+    expect team.approved_names().is_empty()
     team.chief.send(approving_set(team, ["Power cuts", "Field trial"]))
     expect team.plan().open.map(it => it.due) == [some(march(9)), some(march(9))]
     expect team.chief.send(approving_set(team, [])) fails e and e.message == "Nothing is suggested."
@@ -140,7 +119,7 @@ test "an edit to a suggested proposal stops its approval, but another edit or a 
     (work, days) = each(("Power cuts", 7), ("Power cuts", 5), ("One power cut", 6))
     _ = team.ann.send(team.editing("Power cuts", work, days))
     expect team.chief.send(late) fails e and e.code == "changed_elsewhere"
-    expect approved_names(team).is_empty()
+    expect team.approved_names().is_empty()
 
     fresh = approving_set(team, [work, "Quotes"])
     _ = team.ann.send(team.editing("Field trial", "Field trial", 9))

@@ -1,34 +1,25 @@
-import calls { Edit, ExportCall }
+import calls { Edit }
 import test_tabs { BrowserTab, css }
 import server/scenarios { becomes_true, kill, start, wait }
 import ../share/figures { Criterion, Option }
 import ../share/plan { Terms }
-import ./budget { approving, budgeting, march, team_with }
+import ./budget
 import ./criteria
-import ./finishing { finishing, noting }
-import ./investigation_screens { column }
 import ./main { play }
 import ./options
 import ./support/clients { race, signed_in }
-import ./support/team { Team, new_sheet, scored_team }
+import ./support/tabs { column }
+import ./support/team { Team, march, new_sheet, scored_team, team_with }
 import ./worksheet { Topic }
 import ./worksheets { Sheet }
 
 with scenarios
 
-// The call that chooses this option, on the figures and the plan as they are now.
-pub fn choosing(team: Team, option: Str) -> ExportCall<()> {
-  Sheet { topic, figures, plan, .. } = team.sheet()
-  option_id = team.option_id(option)
-  seen = Seen.of(Basis { topic, figures, plan: plan.digest() })
-  Server.choice.make(team.sheet_id, seen, option_id, "It reaches.")
-}
-
 test "a specialist can't make the choice, and nobody can choose an option that's ruled out" {
   play(() => {
     team = scored_team()
-    expect team.ann.send(choosing(team, "LTE")) fails e and e.kind is :forbidden
-    expect team.chief.send(choosing(team, "Wi-Fi")) fails e
+    expect team.ann.send(team.choosing("LTE")) fails e and e.kind is :forbidden
+    expect team.chief.send(team.choosing("Wi-Fi")) fails e
       and e.message == "Wi-Fi is ruled out, since its best total is below another's worst."
     expect team.sheet().decision is none
   })
@@ -49,21 +40,18 @@ test "there's no choice to make among one option" {
 test "a choice is refused if anything has changed since it was shown" {
   play(() => {
     team = scored_team()
-    (late, topic) = (choosing(team, "LTE"), team.sheet().topic)
+    late = team.choosing("LTE")
     match each("score", "a loser's score", "weight", "option", "question") {
       "score" => team.score("LTE", "Cost", 3, 4)
       "a loser's score" => team.score("Wi-Fi", "Range", 1, 2)
       "weight" => team.change_criterion("Range", it => it.weight = 6)
       "option" => _ = team.chief.send(Server.options.add(team.sheet_id, Option { name: "NB-IoT" }))
-      else => {
-        change = Edit.of(topic, Topic { question: "Which modem?" })
-        _ = team.chief.send(Server.worksheets.set_topic(team.sheet_id, change))
-      }
+      else => team.set_topic(Topic { question: "Which modem?" })
     }
 
     expect team.chief.send(late) fails e and e.message.starts_with("The figures have changed")
     expect team.sheet().decision is none
-    team.chief.send(choosing(team, "LTE"))
+    team.chief.send(team.choosing("LTE"))
   })
 }
 
@@ -71,7 +59,7 @@ test "of a score and a choice that race, exactly one is saved" {
   play(() => {
     team = scored_team()
     shown = team.figures()
-    (scoring, choice) = (team.scoring("LTE", "Cost", 0, 0), choosing(team, "LTE"))
+    (scoring, choice) = (team.scoring("LTE", "Cost", 0, 0), team.choosing("LTE"))
     is_saved = race(team.ann, scoring, team.chief, choice).map(it => it.status() < 300)
     expect is_saved[0] != is_saved[1]
     expect (team.sheet().decision is not none) == is_saved[1]
@@ -83,7 +71,7 @@ test "after the choice every change is refused, even after a restart" {
   play(() => {
     team = scored_team()
     (id, shown, cell) = (team.sheet_id, team.sheet(), team.cell("LoRa", "Cost"))
-    team.chief.send(choosing(team, "LTE"))
+    team.chief.send(team.choosing("LTE"))
     kill()
     start([])
 
@@ -92,11 +80,8 @@ test "after the choice every change is refused, even after a restart" {
     chief = team.chief
     for reply in [
       team.ann.post_call(team.scoring("LoRa", "Cost", 9, 9)),
-      chief.post_call(choosing(team, "LoRa")),
-      chief.post_call(Server.worksheets.delete(id, Seen.of(Basis {
-        topic: shown.topic,
-        figures: shown.figures,
-      }))),
+      chief.post_call(team.choosing("LoRa")),
+      chief.post_call(team.deleting()),
       chief.post_call(Server.worksheets.set_topic(id, Edit.of(shown.topic, Topic {
         question: "Why?",
       }))),
@@ -123,7 +108,7 @@ test "after the choice every change is refused, even after a restart" {
 test "a choice that's sent again succeeds, even if the server crashes or its disk fails" {
   play(() => {
     team = scored_team()
-    (same_call, choice) = (team.chief.with_header("idempotency-key", "once"), choosing(team, "LTE"))
+    (same_call, choice) = (team.chief.with_header("idempotency-key", "once"), team.choosing("LTE"))
     _ = simulate(() => same_call.post_call(choice))
     same_call.send(choice)
     expect team.sheet().decision?.reason == "It reaches."
@@ -212,36 +197,34 @@ test "a specialist isn't offered the choice" with test_tabs {
 test "a choice or a deletion is refused if the budget or an investigation has changed" {
   play(() => {
     team = team_with(11, ["Power cuts"])
-    _ = team.ann.send(noting(team, "Delta", "Recovery", "It held up."))  // as finishing leaves it
-    (late, shown) = (choosing(team, "Slots"), team.sheet())
+    _ = team.ann.send(team.noting("Delta", "Recovery", "It held up."))  // as finishing leaves it
+    (late, late_deletion, shown) = (team.choosing("Slots"), team.deleting(), team.sheet())
     match each("budget", "propose", "edit", "withdraw", "approve", "cancel", "finish") {
-      "budget" => _ = team.chief.send(budgeting(team, 12))
+      "budget" => _ = team.chief.send(team.budgeting(12))
       "propose" => _ = team.ann.send(team.proposing("Bench", "Recovery", ["Slots"], 1))
       "edit" => _ = team.ann.send(team.editing("Power cuts", "More power cuts", 6))
       "withdraw" => team.bob.send(team.withdrawing("Quotes"))
-      "approve" => team.chief.send(approving(team, "Quotes"))
+      "approve" => team.chief.send(team.approving("Quotes"))
       "cancel" => team.chief.send(team.cancelling("Power cuts"))
-      else => _ = team.ann.send(finishing(team, "Power cuts", [(3, 8)]))
+      else => _ = team.ann.send(team.finishing("Power cuts", [(3, 8)]))
     }
 
     expect team.figures() == shown.figures
     expect team.chief.send(late) fails e
       and e.message.starts_with("The budget or investigations have changed")
-    seen = Seen.of(Basis { topic: shown.topic, figures: shown.figures, plan: shown.plan.digest() })
-    expect team.chief.send(Server.worksheets.delete(team.sheet_id, seen)) fails e
-      and e.code == "changed_elsewhere"
-    team.chief.send(choosing(team, "Slots"))
+    expect team.chief.send(late_deletion) fails e and e.code == "changed_elsewhere"
+    team.chief.send(team.choosing("Slots"))
   })
 }
 
 test "one that's proposed, approved and finished unseen stops a choice, though no figure changed" {
   play(() => {
     team = team_with(1)
-    _ = team.ann.send(noting(team, "Slots", "Recovery", "It held up."))  // as finishing leaves it
-    (late, shown) = (choosing(team, "Slots"), team.figures())
+    _ = team.ann.send(team.noting("Slots", "Recovery", "It held up."))  // as finishing leaves it
+    (late, shown) = (team.choosing("Slots"), team.figures())
     _ = team.ann.send(team.proposing("Bench", "Recovery", ["Slots"], 1))
-    team.chief.send(approving(team, "Bench"))
-    _ = team.ann.send(finishing(team, "Bench", [(7, 9)]))
+    team.chief.send(team.approving("Bench"))
+    _ = team.ann.send(team.finishing("Bench", [(7, 9)]))
     expect team.figures() == shown
     expect team.chief.send(late) fails e and e.code == "changed_elsewhere"
   })
@@ -250,7 +233,7 @@ test "one that's proposed, approved and finished unseen stops a choice, though n
 test "the choice shows the plan, is stopped by a change to it, and freezes it" with test_tabs {
   play(() => {
     team = team_with(6)
-    team.chief.send(approving(team, "Power cuts", march(1)))
+    team.chief.send(team.approving("Power cuts", march(1)))
     wait(24h)
     (chief, ann) = (team.choice_tab("Slots"), team.ann.open_tab("/"))
     expect chief.texts(css(".budget dd")) == ["6 days", "6 days", "0 days"]
@@ -273,22 +256,21 @@ test "the choice shows the plan, is stopped by a change to it, and freezes it" w
     expect becomes_true(5s, () => not ann.is_visible("Power cuts"))
 
     for reply in [
-      team.ann.post_call(finishing(team, "Power cuts", [(8, 8)])),
+      team.ann.post_call(team.finishing("Power cuts", [(8, 8)])),
       team.ann.post_call(team.proposing("Bench", "Recovery", ["Slots"], 1)),
       team.bob.post_call(team.editing("Quotes", "Quotes", 4)),
       team.bob.post_call(team.withdrawing("Quotes")),
       team.chief.post_call(team.cancelling("Quotes")),
-      team.chief.post_call(approving(team, "Quotes")),
+      team.chief.post_call(team.approving("Quotes")),
       team.chief.post_call(
         Server.budget.approve_suggestion(team.sheet_id, Seen.of(Map<Text, Terms>()), march(9))
       ),
-      team.chief.post_call(budgeting(team, 20)),
+      team.chief.post_call(team.budgeting(20)),
     ] {
       expect reply.contains("The final choice has been made, so this worksheet is frozen.")
     }
 
-    copy_id = team.chief.send(Server.worksheets.start(Topic { question: "Still?" }, team.sheet_id))
-    copied = Team { ..team, sheet_id: copy_id }.plan()
+    copied = team.on_a_copy().plan()
     expect copied.budget == 0 and copied.open.is_empty() and copied.finished.is_empty()
   })
 }
@@ -297,7 +279,7 @@ test "a worksheet with a finished investigation shows it at the choice, and can 
     with test_tabs {
   play(() => {
     team = team_with(6, ["Power cuts"])
-    _ = team.ann.send(finishing(team, "Power cuts", [(8, 8)]))
+    _ = team.ann.send(team.finishing("Power cuts", [(8, 8)]))
     tab = team.choice_tab("Slots")
     expect tab.texts(css(".finished td:last-child")) == ["Delta: 3–8 before, 8 after"]
     tab.visit(team.address("setup"))

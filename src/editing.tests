@@ -2,11 +2,10 @@
 import test_tabs { BrowserTab, css }
 import server/scenarios { kill, start, wait }
 import ../share/plan { Investigation, Plan, Terms }
-import ./budget { approving, budgeting, march, team_with }
-import ./finishing { finishing }
-import ./investigation_screens { column, suggestion_in }
 import ./main { play }
 import ./support/clients { race }
+import ./support/tabs { column, suggestion_in }
+import ./support/team { march, team_with }
 
 with scenarios
 
@@ -31,7 +30,7 @@ test "an edit changes just its wording and days, and is in the history once" wit
 test "only whoever has its criterion now edits it" {
   play(() => {
     team = team_with(6)
-    if each(false, true) { team.chief.send(approving(team, "Power cuts")) }
+    if each(false, true) { team.chief.send(team.approving("Power cuts")) }
     call = team.editing("Power cuts", "Power cuts", 4)
     for other in [copy team.bob, copy team.chief] {
       expect other.send(call) fails e
@@ -76,7 +75,7 @@ test "an approved one stays approved within the budget, and finishes with its la
       and e.message == "That would leave the budget 2 days short."
     _ = team.ann.send(team.editing("Power cuts", "More cuts", 8))
     late = team.editing("More cuts", "More cuts", 1)
-    _ = team.ann.send(finishing(team, "More cuts", [(8, 8)]))
+    _ = team.ann.send(team.finishing("More cuts", [(8, 8)]))
     expect team.ann.send(late) fails e and e.message == "That investigation isn't open any more."
     expect team.plan().finished.map(it => "{it.outline.work}, {it.outline.days}")
       == ["More cuts, 8"]
@@ -102,7 +101,7 @@ test "an edit is refused once the wording or the days have changed, or it's canc
 test "an approval or a cancellation from before an edit is refused" {
   play(() => {
     team = team_with(11)
-    late = each(approving(team, "Power cuts"), team.cancelling("Power cuts"))
+    late = each(team.approving("Power cuts"), team.cancelling("Power cuts"))
     _ = team.ann.send(team.editing("Power cuts", "Power cuts", 9))
     expect team.chief.send(late) fails e and e.code == "changed_elsewhere"
   })
@@ -112,7 +111,7 @@ test "an edit from before an approval keeps the approval" {
   play(() => {
     team = team_with(11)
     late = team.editing("Power cuts", "Power cuts", 9)
-    team.chief.send(approving(team, "Power cuts"))
+    team.chief.send(team.approving("Power cuts"))
     _ = team.ann.send(late)
     expect team.open_one("Power cuts").due == march(8) and team.plan().days_used() == 9
   })
@@ -133,7 +132,7 @@ test "of two edits that race for one investigation or the last days, exactly one
 test "of an edit and a cut in the budget that race, exactly one is saved" {
   play(() => {
     team = team_with(10, ["Power cuts"])
-    (longer, cut) = (team.editing("Power cuts", "Power cuts", 9), budgeting(team, 7))
+    (longer, cut) = (team.editing("Power cuts", "Power cuts", 9), team.budgeting(7))
     _ = race(team.ann, longer, team.chief, cut)
     expect (Int(team.plan().budget), team.plan().days_used()) is (10, 9) | (7, 6)
   })

@@ -1,50 +1,16 @@
-import calls { ExportCall }
-import test_tabs { css }
+import test_tabs
 import server/scenarios { kill, start }
 import ../share/figures { Option }
 import ../share/standings
 import ../share/suggestion { suggest }
 import ../share/worth { Stakes }
-import ./budget { approving, budgeting, team_with }
 import ./main { play }
 import ./options
-import ./scores
 import ./support/clients { id_of, race }
-import ./support/team { Team }
+import ./support/tabs { entry }
+import ./support/team { Team, team_with }
 
 with scenarios
-
-// The call that finishes it with these ranges, on the scores as they are now.
-pub fn finishing(
-  team: Team,
-  work: Str,
-  results: [(Int, Int)],
-  finding: Str = "It held up.",
-) -> ExportCall<List<Range>> {
-  investigation = team.open_one(work)
-  after = List.filled_by(results.size, i => Range {
-    option_id: investigation.option_ids[i],
-    low: results[i].0,
-    high: results[i].1,
-  })
-
-  change = Edit.of(investigation.ranges(team.figures()), after)
-  seen = Seen.of(investigation.notes(team.figures()))
-  Server.finishing.finish(team.sheet_id, investigation.id, seen, change, finding)
-}
-
-// The call that gives a score these notes, and leaves its range as it is.
-pub fn noting(
-  team: Team,
-  option: Str,
-  criterion: Str,
-  evidence: Str,
-  next_step: Str = "",
-) -> ExportCall<Estimate> {
-  cell = team.cell(option, criterion)
-  was = team.figures().estimate(cell)
-  Server.scores.set(team.sheet_id, cell, Edit.of(was, Estimate { ..was, evidence, next_step }))
-}
 
 fn totals_of(team: Team) -> List<Text> {
   standings.totals(team.figures()).values().map(it => "{it.worst}-{it.best}")
@@ -53,21 +19,20 @@ fn totals_of(team: Team) -> List<Text> {
 test "finishing saves the scores and keeps its days, whatever is then removed" with test_tabs {
   play(() => {
     team = team_with(16, ["Power cuts", "Quotes"])
-    expect team.ann.send(finishing(team, "Field trial", [(3, 3)])) fails e
+    expect team.ann.send(team.finishing("Field trial", [(3, 3)])) fails e
       and e.message == "That has to be approved before it can be finished."
-    call = finishing(team, "Power cuts", [(8, 8)])
+    call = team.finishing("Power cuts", [(8, 8)])
     _ = team.ann.send(call)
     expect team.ann.send(call) fails e and e.kind is :not_found
     expect totals_of(team) == ["290-410", "360-420", "160-310"]
 
-    tab = team.bob.open_tab(team.address("history"))
-    expect tab.texts(css(".history li:first-child :is(p, small, .badge)")) == [
+    expect entry(team) == [
       "Ann finished “Power cuts” (Recovery for Delta, 6 days).",
       "It held up.",
       "Delta: 3–8 before, 8 after",
       "Ruled out USB",
     ]
-    expect tab.texts(css(".history p"))[1]
+    expect entry(team, 2)[0]
       == "Chief engineer approved “Quotes” (Cost for Delta and USB, 5 days), due Mar 8, 2027."
 
     (plan, stakes) = (team.plan(), Stakes(team.figures()))
@@ -84,17 +49,17 @@ test "finishing saves the scores and keeps its days, whatever is then removed" w
     kill()
     start([])
     expect team.plan().finished == plan.finished
-    expect team.chief.send(budgeting(team, 5)) fails e and e.message.contains("1 day short")
+    expect team.chief.send(team.budgeting(5)) fails e and e.message.contains("1 day short")
   })
 }
 
 test "all of its scores are saved or none, and only by whoever has the criterion now" {
   play(() => {
     team = team_with(5, ["Quotes"])
-    (before, call) = (team.figures().scores, finishing(team, "Quotes", [(7, 8), (6, 6)]))
+    (before, call) = (team.figures().scores, team.finishing("Quotes", [(7, 8), (6, 6)]))
     backward = call.body.replace(`"low":6,"high":6`, `"low":6,"high":5`)
     expect team.bob.post(call.path, backward).status() == 400
-    expect team.bob.send(finishing(team, "Quotes", [(7, 8)])) fails e
+    expect team.bob.send(team.finishing("Quotes", [(7, 8)])) fails e
       and e.message == "Give one range for each score that it covers."
     for other in [copy team.ann, copy team.chief] { expect other.post_call(call).status() == 403 }
 
@@ -126,12 +91,12 @@ test "it can't give a score that it doesn't cover" {
 test "scoring in the usual way finishes nothing, and a late finish doesn't undo it" {
   play(() => {
     team = team_with(6, ["Power cuts"])
-    late = finishing(team, "Power cuts", [(8, 8)])
+    late = team.finishing("Power cuts", [(8, 8)])
     team.score("Delta", "Recovery", 4, 5)
     expect team.ann.send(late) fails e and e.code == "changed_elsewhere"
     expect team.open_one("Power cuts").is_approved() and team.plan().finished.is_empty()
 
-    _ = team.ann.send(finishing(team, "Power cuts", [(1, 9)]))
+    _ = team.ann.send(team.finishing("Power cuts", [(1, 9)]))
     Finished { before, after, .. } = copy team.plan().finished[0]
     expect (before + after).map(it => "{it.low}-{it.high}") == ["4-5", "1-9"]
   })
@@ -140,9 +105,9 @@ test "scoring in the usual way finishes nothing, and a late finish doesn't undo 
 test "a late finish doesn't replace notes that she hasn't seen" {
   play(() => {
     team = team_with(5, ["Quotes"])
-    late = finishing(team, "Quotes", [(7, 8), (6, 6)])
+    late = team.finishing("Quotes", [(7, 8), (6, 6)])
     (evidence, next_step) = each(("A fourth quote", ""), ("", "Haggle"))
-    _ = team.bob.send(noting(team, "USB", "Cost", evidence, next_step))
+    _ = team.bob.send(team.noting("USB", "Cost", evidence, next_step))
     before = team.figures()
     expect team.bob.send(late) fails e and e.code == "changed_elsewhere"
     expect team.figures() == before and team.plan().finished.is_empty()
@@ -152,11 +117,11 @@ test "a late finish doesn't replace notes that she hasn't seen" {
 test "the finding replaces the notes of each score that's covered, which takes her name" {
   play(() => {
     team = team_with(5, ["Quotes"])
-    _ = team.bob.send(noting(team, "Delta", "Cost", "A guess", "Ask the carrier"))
-    _ = team.bob.send(noting(team, "Slots", "Cost", "A list price", "Haggle"))
+    _ = team.bob.send(team.noting("Delta", "Cost", "A guess", "Ask the carrier"))
+    _ = team.bob.send(team.noting("Slots", "Cost", "A list price", "Haggle"))
     team.hand_over("Cost", "Ann")
     before = team.figures().scores
-    _ = team.ann.send(finishing(team, "Quotes", [(7, 8), (5, 8)], "Three quotes are in"))
+    _ = team.ann.send(team.finishing("Quotes", [(7, 8), (5, 8)], "Three quotes are in"))
     scores = team.figures().scores
     for (option, low) in [("Delta", 7), ("USB", 5)] {
       score = scores[team.cell(option, "Cost")]
@@ -182,11 +147,11 @@ test "only a score whose range and notes are unchanged keeps its scorer, and a b
       (7, "A quote", "", "Ann"),
       (7, "It held up.", "Another", "Ann"),
     )
-    _ = team.bob.send(noting(team, "Slots", "Cost", evidence, next_step))
+    _ = team.bob.send(team.noting("Slots", "Cost", evidence, next_step))
     _ = team.bob.send(team.proposing("Ask", "Cost", ["Slots", "Radio"], 1))
-    team.chief.send(approving(team, "Ask"))
+    team.chief.send(team.approving("Ask"))
     team.hand_over("Cost", "Ann")
-    _ = team.ann.send(finishing(team, "Ask", [(4, high), (0, 10)]))
+    _ = team.ann.send(team.finishing("Ask", [(4, high), (0, 10)]))
     scores = team.figures().scores
     expect scores[slots].estimate == Estimate { low: 4, high, evidence: "It held up." }
     expect scores[slots].scorer_id == id_of(team.chief, scorer)
@@ -197,7 +162,7 @@ test "only a score whose range and notes are unchanged keeps its scorer, and a b
 test "of a finish and a cancellation that race, exactly one is saved" {
   play(() => {
     team = team_with(6, ["Power cuts"])
-    (finish, cancel) = (finishing(team, "Power cuts", [(8, 8)]), team.cancelling("Power cuts"))
+    (finish, cancel) = (team.finishing("Power cuts", [(8, 8)]), team.cancelling("Power cuts"))
     is_saved = race(team.ann, finish, team.chief, cancel).map(it => it.status() < 300)
     expect is_saved[0] != is_saved[1]
     expect (team.plan().days_used(), totals_of(team)[1])
@@ -209,7 +174,7 @@ test "a finish that's sent again is saved once, even if the server crashes or it
   play(() => {
     team = team_with(5, ["Quotes"])
     same_call = team.bob.with_header("idempotency-key", "once")
-    finish = finishing(team, "Quotes", [(7, 8), (6, 6)])
+    finish = team.finishing("Quotes", [(7, 8), (6, 6)])
     _ = simulate(() => same_call.post_call(finish))
     _ = same_call.send(finish)
     expect team.plan().finished.size == 1 and totals_of(team)[1..] == ["230-400", "180-270"]

@@ -1,13 +1,9 @@
-import calls { Edit }
 import test_tabs { css }
 import server/scenarios
-import ../share/figures { Criterion, Estimate, Option }
-import ./choice { choosing }
+import ../share/figures { Criterion, Option }
 import ./criteria
 import ./example
 import ./main { play }
-import ./options
-import ./scores
 import ./support/clients { id_of }
 import ./support/team { new_team, scored_team }
 
@@ -24,7 +20,7 @@ test "the history says who changed what, and which changes ruled an option out o
       it.specialist_id = team.bob_id
     })
 
-    team.chief.send(choosing(team, "LTE"))
+    team.chief.send(team.choosing("LTE"))
 
     tab = team.ann.open_tab(team.address("history"))
     lines = tab.texts(css(".history p"))
@@ -59,13 +55,9 @@ test "older changes start where the newer ones end, and other worksheets' aren't
 test "the history still makes sense after what it mentions has been renamed or removed" {
   play(() => {
     team = new_team()
-    (id, cell) = (team.sheet_id, team.cell("LoRa", "Cost"))
     team.score("LoRa", "Cost", 1, 2)
-    noting =
-      Edit.of(Estimate { low: 1, high: 2 }, Estimate { low: 1, high: 2, evidence: "A quote" })
-    _ = team.ann.send(Server.scores.set(id, cell, noting))
-    renaming = Edit.of(Option { name: "LoRa" }, Option { name: "LoRaWAN" })
-    _ = team.chief.send(Server.options.update(id, cell.option_id, renaming))
+    _ = team.ann.send(team.noting("LoRa", "Cost", "A quote"))
+    team.set_option("LoRa", Option { name: "LoRaWAN" })
     team.chief.send(team.removing_option("LoRaWAN"))
     team.chief.send(team.removing_criterion("Cost"))
 

@@ -1,20 +1,11 @@
 // What the Investigations tab shows, compared with answers that were worked out by hand.
-import calls { Edit }
 import test_tabs { BrowserTab, css }
 import server/scenarios { becomes_true, wait }
-import ../share/figures { Estimate }
-import ./budget { approved_names, approving, march, team_with }
-import ./finishing { noting }
 import ./main { play }
-import ./scores
-import ./support/team { new_team, planning_team }
+import ./support/tabs { column, suggestion_in }
+import ./support/team { march, new_team, planning_team, team_with }
 
 with scenarios, test_tabs
-
-// The texts in one column of the open investigations, where the first is 1.
-pub fn column(tab: BrowserTab, number: Int, part: Str = "") -> List<Text> {
-  tab.texts(css(".investigations td:nth-child({number}) {part}"))
-}
 
 test "everyone sees each investigation's worth and what it could rule out, and her own buttons" {
   play(() => {
@@ -65,7 +56,7 @@ test "a specialist withdraws a proposal, and proposes another for the scores tha
 test "an approved one is overdue after its day in UTC, and the chief engineer cancels it" {
   play(() => {
     team = team_with(6)
-    team.chief.send(approving(team, "Power cuts", march(1)))
+    team.chief.send(team.approving("Power cuts", march(1)))
     wait(14h + 58m)
     tab = team.chief.open_tab(team.address("investigations"))
     expect column(tab, 5, ".badge") == ["Approved", "Proposed", "Proposed"]
@@ -88,15 +79,6 @@ fn set_budget(tab: BrowserTab, days: Int) {
   tab.click("Set the budget")
   tab.type("Days", "{days}")
   tab.click("Save")
-}
-
-// Gives the suggestion's days and worth, what's in it, and what it could rule out.
-pub fn suggestion_in(tab: BrowserTab) -> Text {
-  parts = tab.texts(css(".suggestion :is(h3, li, .losers)"))
-  parts
-    .map(it => Text(it.cut_text(" (").0))
-    .join(" | ")
-    .replace("With what's already approved, this ", "")
 }
 
 test "the suggestion follows the budget, and counts what's approved in what it could rule out" {
@@ -163,7 +145,7 @@ test "a suggestion that changes before her approval arrives is shown to her, and
     }
 
     expect tab.has_text(css(".suggestion form"), "changed since")
-      and approved_names(team).is_empty()
+      and team.approved_names().is_empty()
     expect suggestion_in(tab).starts_with("11 days, worth 240 | “Power cuts” | “Field trial” |")
     tab.click("Approve the suggestion")
     expect column(tab, 5, "small") == ["Due Mar 5, 2027", "Due Mar 5, 2027"]
@@ -180,9 +162,9 @@ test "a suggested proposal that's edited under her eyes stops her first press" {
     wait(5s)
     tab.click("Approve the suggestion")
     expect tab.has_text(css(".suggestion form"), "changed since")
-    expect suggestion_in(tab).starts_with("12 days, worth 270") and approved_names(team).is_empty()
+    expect suggestion_in(tab).starts_with("12 days, worth 270") and team.approved_names().is_empty()
     tab.click("Approve the suggestion")
-    expect approved_names(team) == ["Power cuts", "Quotes"]
+    expect team.approved_names() == ["Power cuts", "Quotes"]
   })
 }
 
@@ -244,14 +226,14 @@ test "an option that's removed while she's finishing leaves her form, and the re
 test "the finishing form shows the notes that it replaces, and replaces no others" {
   play(() => {
     team = team_with(5, ["Quotes"])
-    _ = team.bob.send(noting(team, "Delta", "Cost", "A guess"))
+    _ = team.bob.send(team.noting("Delta", "Cost", "A guess"))
     tab = team.bob.open_tab(team.address("investigations"))
     tab.click("Finish Quotes")
     expect tab.texts(css(".replaced div")) == ["Evidence until now: A guess"]
     tab.type("Finding", "Both came in.")
     tab.set_network(:late_request(3s))
     tab.click("Save and finish")
-    _ = team.bob.send(noting(team, "USB", "Cost", "", "Haggle"))
+    _ = team.bob.send(team.noting("USB", "Cost", "", "Haggle"))
     tab.set_network(:ok)
     wait(15s)
     expect tab.has_text(css("dialog"), "changed since")
@@ -267,11 +249,7 @@ test "the finishing form shows the notes that it replaces, and replaces no other
 test "each row of the ranking shows its open investigation, or lets its specialist propose one" {
   play(() => {
     team = team_with(5, ["Quotes"])
-    slots = team.cell("Slots", "Recovery")
-    noted = Estimate { low: 7, high: 9, next_step: "Pull the plug" }
-    _ = team.ann.send(
-      Server.scores.set(team.sheet_id, slots, Edit.of(Estimate { low: 7, high: 9 }, noted))
-    )
+    _ = team.ann.send(team.noting("Slots", "Recovery", "", "Pull the plug"))
     tab = team.ann.open_tab(team.address("standings"))
     expect tab.texts(css(".unknown button")) == [
       "Recovery for Delta",

@@ -4,7 +4,7 @@ import calls { Edit, ExportCall, Seen }
 import server/scenarios { TestClient, kill, start }
 import ../share/figures { Cell, Criterion, Estimate, Mark, Option }
 import ../share/plan { Budget, Investigation, Range, Terms }
-import ./budget { march }
+import ./budget
 import ./choice
 import ./criteria
 import ./finishing
@@ -14,7 +14,7 @@ import ./main { play }
 import ./options
 import ./overview
 import ./scores
-import ./support/team { Team, new_team }
+import ./support/team { Team, march, new_team }
 import ./worksheet { Basis, Topic }
 import ./worksheets
 

@@ -1,12 +1,7 @@
 import test_tabs { css }
 import server/scenarios { becomes_true, wait }
-import ./budget { approving, budgeting, march, team_with }
-import ./choice { choosing }
-import ./finishing { finishing }
 import ./main { play }
-import ./support/team { Team, new_sheet, new_team, scored_team }
-import ./worksheet { Topic }
-import ./worksheets
+import ./support/team { march, new_sheet, new_team, scored_team, team_with }
 
 with scenarios, test_tabs
 
@@ -19,7 +14,7 @@ test "each person is told how many of their own scores are waiting, until the ch
     expect bob.texts(css(".card .badge")) == ["3 scores waiting for you"]
     expect team.chief.open_tab("/").count(css(".card .badge")) == 0
 
-    team.chief.send(choosing(team, "LTE"))
+    team.chief.send(team.choosing("LTE"))
     expect becomes_true(5s, () => ann.count(css(".card .badge")) == 0)
   })
 }
@@ -36,7 +31,7 @@ test "a card has its worksheet's standings, and moves down once that's decided" 
     expect tab.attribute(css(".out .range-bar"), "style") == "left: 25%; width: 27.5%;"
     expect tab.texts(css(".out .name")) == ["Wi-Fi"]
 
-    team.chief.send(choosing(team, "LoRa"))
+    team.chief.send(team.choosing("LoRa"))
     tab.reload()
     expect tab.texts(css("[aria-label=Decided] hgroup p")) == ["We chose LoRa."]
     expect tab.texts(css(".chosen .name")) == ["LoRa"]
@@ -47,15 +42,14 @@ test "my approved investigations are listed from every open worksheet, soonest d
   play(() => {
     team = team_with(16)
     for (work, day) in [("Power cuts", 9), ("Quotes", 3), ("Field trial", 1)] {
-      team.chief.send(approving(team, work, march(day)))
+      team.chief.send(team.approving(work, march(day)))
     }
 
     _ = team.ann.send(team.proposing("Only proposed", "Recovery", ["Slots"], 1))
-    copy_id = team.chief.send(Server.worksheets.start(Topic { question: "Still?" }, team.sheet_id))
-    other = Team { ..team, sheet_id: copy_id }
-    _ = other.chief.send(budgeting(other, 2))
+    other = team.on_a_copy()
+    _ = other.chief.send(other.budgeting(2))
     _ = other.ann.send(other.proposing("Again", "Recovery", ["Slots", "USB"], 2))
-    other.chief.send(approving(other, "Again", march(5)))
+    other.chief.send(other.approving("Again", march(5)))
     wait(24h)
 
     (ann, bob, listed) = (team.ann.open_tab("/"), team.bob.open_tab("/"), css(".assignments a"))
@@ -65,7 +59,7 @@ test "my approved investigations are listed from every open worksheet, soonest d
     expect bob.texts(listed) == ["Quotes"] and team.chief.open_tab("/").count(listed) == 0
 
     team.hand_over("Cost", "Ann")
-    _ = team.ann.send(finishing(team, "Field trial", [(2, 3)]))
+    _ = team.ann.send(team.finishing("Field trial", [(2, 3)]))
     wait(5s)
     expect ann.texts(listed) == ["Quotes", "Again", "Power cuts"] and bob.count(listed) == 0
     ann.click("Quotes")

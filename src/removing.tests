@@ -2,10 +2,9 @@
 import test_tabs { css }
 import server/scenarios { wait }
 import ../share/plan { Investigation }
-import ./budget { approving, team_with }
 import ./main { play }
 import ./support/clients { invited }
-import ./support/team { Team, planning_team }
+import ./support/team { Team, planning_team, team_with }
 
 with scenarios, test_tabs
 
@@ -38,7 +37,7 @@ test "a removal doesn't cancel an investigation that was approved after she was 
     (tab, figures) = (team.chief.open_tab(team.address("setup")), team.figures())
     tab.click("Remove Cost")
     expect tab.is_visible("Its 3 scores will be removed too. This cancels 1 open investigation.")
-    other_chief.send(approving(team, "Quotes"))
+    other_chief.send(team.approving("Quotes"))
     wait(each(0s, 5s))
     tab.click("Remove")
     expect team.figures() == figures and team.open_names().has("Quotes")
@@ -90,7 +89,7 @@ fn act(team: Team, action: Action, pick: Pick, new_work: Str) {
     match action {
       :reword => _ = specialist.send(team.editing(work, new_work, days))
       :lengthen => _ = specialist.send(team.editing(work, work, days + 1))
-      :approve if picked.due is none => team.chief.send(approving(team, work))
+      :approve if picked.due is none => team.chief.send(team.approving(work))
       else => team.chief.send(team.cancelling(work))
     }
   }

@@ -1,46 +1,26 @@
 // What the history shows of the words that an edit or a finish replaces.
 import calls { Edit }
-import test_tabs { css }
+import test_tabs
 import server/scenarios { kill, start }
 import ../share/figures { Cell, Criterion, Estimate, Option }
 import ../share/plan { Investigation }
-import ./budget { approving, team_with }
 import ./criteria
 import ./example
-import ./finishing { finishing, noting }
 import ./investigations { Proposal }
 import ./main { play }
-import ./options
 import ./scores
-import ./support/team { Team, new_team, planning_team }
+import ./support/tabs { entry }
+import ./support/team { Team, new_team, planning_team, team_with }
 import ./worksheet { Topic }
 import ./worksheets { Sheet }
 
 with scenarios, test_tabs
 
-// The lines of an entry in the history. The newest is number 1.
-fn entry(team: Team, number: Int = 1) -> List<Text> {
-  tab = team.ann.open_tab(team.address("history"))
-  lines = tab.texts(css(".history li:nth-child({number}) :is(p, small)"))
-  tab.close()
-  lines
-}
-
-fn set_topic(team: Team, topic: Topic) {
-  was = team.sheet().topic
-  _ = team.chief.send(Server.worksheets.set_topic(team.sheet_id, Edit.of(was, topic)))
-}
-
-fn set_option(team: Team, id: Text, option: Option) {
-  change = Edit.of(team.figures().options[id], option)
-  _ = team.chief.send(Server.options.update(team.sheet_id, id, change))
-}
-
 test "a finish shows the notes that it replaced, even once their option has gone" {
   play(() => {
     team = team_with(5, ["Quotes"])
-    _ = team.bob.send(noting(team, "Delta", "Cost", "A guess", "Ask the carrier"))
-    _ = team.bob.send(finishing(team, "Quotes", [(7, 8), (7, 8)], "Three quotes are in"))
+    _ = team.bob.send(team.noting("Delta", "Cost", "A guess", "Ask the carrier"))
+    _ = team.bob.send(team.finishing("Quotes", [(7, 8), (7, 8)], "Three quotes are in"))
     finish = entry(team)
     expect finish == [
       "Bob finished “Quotes” (Cost for Delta and USB, 5 days).",
@@ -63,11 +43,12 @@ test "a finish shows the example's notes, which no other entry has" {
     var team = new_team()
     team.sheet_id = team.chief.send(Server.example.load())
     work = "Cut the power during 200 patches."
-    team.chief.send(approving(team, work))
-    _ = team.chief.send(finishing(team, work, [(7, 8)]))
+    team.chief.send(team.approving(work))
+    _ = team.chief.send(team.finishing(work, [(7, 8)]))
     expect entry(team)[3..] == [
       "Delta patches: replaced the evidence, which was “It's untested.”",
       "Delta patches: emptied the next step, which was “{work}”",
+      "Ruled out Installer's app",
     ]
   })
 }
@@ -75,13 +56,13 @@ test "a finish shows the example's notes, which no other entry has" {
 test "an edit of the question or its background shows whichever changed, before and after" {
   play(() => {
     team = planning_team()
-    set_topic(team, Topic { question: "Other?" })
+    team.set_topic(Topic { question: "Other?" })
     expect entry(team)
       == ["Chief engineer changed the question from “How do we update it?” to “Other?”."]
-    set_topic(team, Topic { question: "Other?", background: "Ten thousand units" })
+    team.set_topic(Topic { question: "Other?", background: "Ten thousand units" })
     expect entry(team)
       == ["Chief engineer edited the background.", "Added the background “Ten thousand units”"]
-    set_topic(team, Topic { question: "Other?" })
+    team.set_topic(Topic { question: "Other?" })
     expect entry(team) == [
       "Chief engineer edited the background.",
       "Emptied the background, which was “Ten thousand units”",
@@ -92,7 +73,7 @@ test "an edit of the question or its background shows whichever changed, before 
 test "narrowing a score doesn't hide that its evidence was emptied" {
   play(() => {
     team = planning_team()
-    _ = team.ann.send(noting(team, "Delta", "Recovery", "Bench test", "Cut power"))
+    _ = team.ann.send(team.noting("Delta", "Recovery", "Bench test", "Cut power"))
     cell = team.cell("Delta", "Recovery")
     narrowed = Estimate { low: 4, high: 7, next_step: "Cut power" }
     change = Edit.of(team.figures().estimate(cell), narrowed)
@@ -107,9 +88,8 @@ test "narrowing a score doesn't hide that its evidence was emptied" {
 test "renaming an option doesn't hide a change to its description" {
   play(() => {
     team = planning_team()
-    id = team.option_id("Slots")
-    set_option(team, id, Option { name: "Slots", description: "Two images" })
-    set_option(team, id, Option { name: "A/B", description: "Two banks" })
+    team.set_option("Slots", Option { name: "Slots", description: "Two images" })
+    team.set_option("Slots", Option { name: "A/B", description: "Two banks" })
     expect entry(team) == [
       "Chief engineer renamed the option Slots to A/B.",
       "Changed the description from “Two images” to “Two banks”",
@@ -120,18 +100,15 @@ test "renaming an option doesn't hide a change to its description" {
 test "a criterion's wording and a next step are shown too, and spaces count as empty" {
   play(() => {
     team = planning_team()
-    id = team.criterion_id("Cost")
     for guide in ["10 is free", " "] {
-      was = copy team.figures().criteria[id]
-      change = Edit.of(was, Criterion { ..was, guide, weight: was.weight + 1 })
-      _ = team.chief.send(Server.criteria.update(team.sheet_id, id, change))
+      team.change_criterion("Cost", it => it = Criterion { ..it, guide, weight: it.weight + 1 })
     }
 
     expect entry(team) == [
       "Chief engineer changed Cost: weight from 21 to 22, no wording for 0 and 10.",
       "Emptied the wording for 0 and 10, which was “10 is free”",
     ]
-    _ = team.bob.send(noting(team, "USB", "Cost", " ", "Haggle"))
+    _ = team.bob.send(team.noting("USB", "Cost", " ", "Haggle"))
     expect entry(team) == ["Bob edited the notes on Cost for USB.", "Added the next step “Haggle”"]
   })
 }
@@ -175,13 +152,13 @@ fn Typist.save(edit self, team: Team, save: Save) {
   quotes = sheet.plan.approved()[0]
   (id, option_ids, criterion_id) = (team.sheet_id, quotes.option_ids, quotes.criterion_id)
   match save {
-    :topic(is_renamed, background) => set_topic(team, Topic {
+    :topic(is_renamed, background) => team.set_topic(Topic {
       question: @rename(is_renamed, sheet.topic.question),
       background: @write(background, sheet.topic.background),
     })
     :option(pick, is_renamed, description) => {
       was = sheet.figures.options[option_ids[pick]]
-      set_option(team, option_ids[pick], Option {
+      team.set_option(was.name, Option {
         name: @rename(is_renamed, was.name),
         description: @write(description, was.description),
       })
@@ -212,7 +189,7 @@ fn Typist.save(edit self, team: Team, save: Save) {
     :finish(is_repeated) => {
       evidence = quotes.notes(sheet.figures)[0].evidence
       finding = @rename(evidence.is_empty() or not is_repeated, evidence)
-      _ = team.bob.send(finishing(team, quotes.work, [(7, 8), (7, 8)], finding))
+      _ = team.bob.send(team.finishing(quotes.work, [(7, 8), (7, 8)], finding))
     }
   }
 }
@@ -284,7 +261,7 @@ fn reopen(team: Team, finished: Investigation) {
   Investigation { work, days, criterion_id, option_ids, .. } = finished
   proposal = Proposal { work, days, criterion_id, option_ids }
   _ = team.bob.send(Server.investigations.propose(team.sheet_id, proposal))
-  team.chief.send(approving(team, work))
+  team.chief.send(team.approving(work))
 }
 
 test "an entry has all the words that its save changed, before and after, and no other notes" (

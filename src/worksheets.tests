@@ -1,6 +1,5 @@
 import test_tabs { css }
 import server/scenarios { becomes_true }
-import ./choice { choosing }
 import ./main { play }
 import ./people
 import ./support/clients { joined, signed_in }
@@ -59,7 +58,7 @@ test "an address with no worksheet says so" with test_tabs {
 test "a worksheet that's copied has the same options and criteria, and no scores" with test_tabs {
   play(() => {
     team = scored_team()
-    team.chief.send(choosing(team, "LTE"))
+    team.chief.send(team.choosing("LTE"))
     tab = team.chief.open_tab("/")
     tab.click("New worksheet")
     tab.type("Question", "Is LTE still right?")
@@ -77,8 +76,7 @@ test "a copy gives no criterion to someone who has left" {
   play(() => {
     team = new_team()
     team.chief.send(Server.people.set_disabled(team.ann_id, true))
-    id = team.chief.send(Server.worksheets.start(Topic { question: "Still?" }, team.sheet_id))
-    copied = team.chief.send(Server.worksheets.one(id)).figures
+    copied = team.on_a_copy().figures()
     expect copied.criteria.values().map(it => it.specialist_id) == [none, some(team.bob_id)]
     expect team.figures().criteria.value_at(0).specialist_id == team.ann_id
   })
@@ -89,8 +87,7 @@ test "only the chief engineer deletes a worksheet, as she saw it, and its histor
   play(() => {
     team = new_team()
     other_id = new_sheet(team.chief)
-    seen = Seen.of(Basis { topic: Topic { question: "Which radio?" }, figures: team.figures() })
-    deleting = Server.worksheets.delete(team.sheet_id, seen)
+    deleting = team.deleting()
     ann = team.ann.open_tab(team.address("setup"))
     expect not ann.is_visible("Delete this worksheet")
     expect team.ann.send(deleting) fails e and e.kind is :forbidden

@@ -4,14 +4,18 @@
 // A method whose name ends in -ing returns a call, made from the worksheet as it is now. A test can
 // send that later, or from the wrong person. Any other change is made at once, by the right person.
 import calls { Edit, ExportCall, Seen }
+import time
 import server/scenarios { TestClient }
 import ../../share/figures { Cell, Criterion, Estimate, Figures, Option }
-import ../../share/plan { Investigation, Plan, Terms }
+import ../../share/plan { Budget, Investigation, Plan, Range, Terms }
+import ../budget
+import ../choice
 import ../criteria
+import ../finishing
 import ../investigations { Proposal }
 import ../options
 import ../scores
-import ../worksheet { Topic }
+import ../worksheet { Basis, Topic }
 import ../worksheets { Sheet }
 import ./clients { id_of, invited, signed_in }
 
@@ -80,6 +84,20 @@ pub fn planning_team() -> Team {
   team
 }
 
+// The same with this budget, and these proposals approved.
+pub fn team_with(days: Int, approved: [Str] = []) -> Team {
+  team = planning_team()
+  _ = team.chief.send(team.budgeting(days))
+  for work in approved { team.chief.send(team.approving(work)) }
+  team
+}
+
+// The same people, on a new worksheet that's copied from this one. Its question is "Still?".
+pub fn Team.on_a_copy(self) -> Team {
+  starting = Server.worksheets.start(Topic { question: "Still?" }, @sheet_id)
+  Team { ..self, sheet_id: @chief.send(starting) }
+}
+
 // ## Reading
 
 pub fn Team.address(self, tab: Str) -> Text { "/worksheets/{@sheet_id}?tab={tab}" }
@@ -127,7 +145,18 @@ pub fn Team.open_one(self, work: Str) -> Investigation {
 
 pub fn Team.open_names(self) -> List<Text> { @plan().open.map(it => Text(it.work)) }
 
+pub fn Team.approved_names(self) -> List<Text> { @plan().approved().map(it => Text(it.work)) }
+
 // ## Setting up
+
+pub fn Team.set_topic(self, topic: Topic) {
+  _ = @chief.send(Server.worksheets.set_topic(@sheet_id, Edit.of(@sheet().topic, topic)))
+}
+
+pub fn Team.set_option(self, name: Str, option: Option) {
+  id = @option_id(name)
+  _ = @chief.send(Server.options.update(@sheet_id, id, Edit.of(@figures().options[id], option)))
+}
 
 pub fn Team.change_criterion(self, name: Str, make_edit: fn(edit Criterion)) {
   id = @criterion_id(name)
@@ -177,6 +206,19 @@ pub fn Team.score(self, option: Str, criterion: Str, low: Int, high: Int) {
   _ = @specialist(criterion).send(@scoring(option, criterion, low, high))
 }
 
+// The score keeps its range.
+pub fn Team.noting(
+  self,
+  option: Str,
+  criterion: Str,
+  evidence: Str,
+  next_step: Str = "",
+) -> ExportCall<Estimate> {
+  cell = @cell(option, criterion)
+  was = @figures().estimate(cell)
+  Server.scores.set(@sheet_id, cell, Edit.of(was, Estimate { ..was, evidence, next_step }))
+}
+
 // ## Investigations
 
 pub fn Team.proposing(
@@ -207,4 +249,47 @@ pub fn Team.withdrawing(self, work: Str) -> ExportCall<()> {
 
 pub fn Team.cancelling(self, work: Str) -> ExportCall<()> {
   Server.investigations.cancel(@sheet_id, Seen.of(@open_one(work)))
+}
+
+pub fn Team.budgeting(self, days: Int) -> ExportCall<Budget> {
+  Server.budget.set(@sheet_id, Edit.of(@plan().budget, Budget.of(days) else never))
+}
+
+// A scene starts on the 1st.
+pub fn march(day: Int) -> time.Date { time.Date.of(2027, 3, day) else never }
+
+pub fn Team.approving(self, work: Str, due: time.Date = march(8)) -> ExportCall<()> {
+  Server.budget.approve(@sheet_id, Seen.of(@open_one(work)), due)
+}
+
+// `results` has a low and a high for each score that it covers.
+pub fn Team.finishing(
+  self,
+  work: Str,
+  results: [(Int, Int)],
+  finding: Str = "It held up.",
+) -> ExportCall<List<Range>> {
+  (investigation, figures) = (@open_one(work), @figures())
+  after = List.filled_by(results.size, i => Range {
+    option_id: investigation.option_ids[i],
+    low: results[i].0,
+    high: results[i].1,
+  })
+
+  change = Edit.of(investigation.ranges(figures), after)
+  seen = Seen.of(investigation.notes(figures))
+  Server.finishing.finish(@sheet_id, investigation.id, seen, change, finding)
+}
+
+// ## Choosing or deleting
+
+pub fn Team.choosing(self, option: Str) -> ExportCall<()> {
+  Server.choice.make(@sheet_id, @seen_now(), @option_id(option), "It reaches.")
+}
+
+pub fn Team.deleting(self) -> ExportCall<()> { Server.worksheets.delete(@sheet_id, @seen_now()) }
+
+fn Team.seen_now(self) -> Seen<Basis> {
+  Sheet { topic, figures, plan, .. } = @sheet()
+  Seen.of(Basis { topic, figures, plan: plan.digest() })
 }
