@@ -3,12 +3,13 @@ import test_tabs { BrowserTab, css }
 import server/scenarios { becomes_true, kill, start, wait }
 import ../share/figures { Criterion, Option }
 import ../share/plan { Terms }
+import ./account
 import ./budget
 import ./criteria
 import ./main { play }
 import ./options
 import ./support/clients { race, signed_in }
-import ./support/tabs { column }
+import ./support/tabs { column, entry }
 import ./support/team { Team, march, new_sheet, scored_team, team_with }
 import ./worksheet { Topic }
 import ./worksheets { Sheet }
@@ -272,6 +273,24 @@ test "the choice shows the plan, is stopped by a change to it, and freezes it" w
 
     copied = team.on_a_copy().plan()
     expect copied.budget == 0 and copied.open.is_empty() and copied.finished.is_empty()
+  })
+}
+
+test "a frozen worksheet reads as a record, under the name that she has now" with test_tabs {
+  play(() => {
+    team = team_with(6, ["Power cuts"])
+    team.chief.send(team.choosing("Slots"))
+    _ = team.chief.send(Server.account.rename(Edit.of("Chief engineer", "Dana")))
+    expect entry(team) == ["Dana chose Slots, and froze the figures."]
+
+    tab = team.ann.open_tab(team.address("standings"))
+    expect tab.has_text(css(".decision"), "Decided by Dana on")
+    expect tab.texts(css(".tab-panel h2"))
+      == ["The standings at the time", "What was still unknown"]
+    tab.click("Investigations")
+    expect tab.texts(css("section:has(.investigations) h2")) == ["Left unfinished"]
+    expect column(tab, 1, "strong") == ["Power cuts", "Quotes", "Field trial"]
+    expect column(tab, 5) == ["Unfinished Was approved", "Unfinished", "Unfinished"]
   })
 }
 

@@ -3,7 +3,8 @@ import server/scenarios
 import ./main { play }
 import ./people
 import ./support/clients { invited, signed_in }
-import ./support/team { new_sheet }
+import ./support/tabs { column, entry }
+import ./support/team { new_sheet, team_with }
 import ./worksheets
 
 with scenarios
@@ -103,5 +104,19 @@ test "a specialist can't change a criterion, even her own" with test_tabs {
     expect ann.send(Server.criteria.update(id, cost_id, heavier)) fails e and e.kind is :forbidden
     expect ann.send(Server.criteria.remove(id, Seen.of(removal), Seen.of([]))) fails e
       and e.kind is :forbidden
+  })
+}
+
+test "an investigation waits, and keeps its days, while its criterion has no specialist"
+    with test_tabs {
+  play(() => {
+    team = team_with(11, ["Quotes"])
+    team.change_criterion("Cost", it => it = Criterion { ..it, name: "Price", specialist_id: none })
+    expect entry(team) == ["Chief engineer changed Cost: renamed to Price, assigned to nobody."]
+    tab = team.bob.open_tab(team.address("investigations"))
+    expect column(tab, 1, "small")[1] == "Price for Delta and USB · Nobody yet"
+    expect tab.texts(css(".budget dd")) == ["11 days", "5 days", "6 days"]
+    expect team.bob.send(team.finishing("Quotes", [(7, 8), (6, 6)])) fails e
+      and e.message == "Price isn't assigned to you, and nor are its investigations."
   })
 }

@@ -2,7 +2,8 @@ import test_tabs { css }
 import server/scenarios
 import ./main { play }
 import ./support/clients { joined, race, signed_in }
-import ./support/team { new_sheet }
+import ./support/tabs { column, entry }
+import ./support/team { new_sheet, planning_team }
 import ./worksheets
 
 with scenarios
@@ -109,5 +110,26 @@ test "a specialist sees the options, but can't change them" with test_tabs {
       and e.kind is :forbidden
     expect ann.send(Server.options.remove(id, Seen.of(removal), Seen.of([]))) fails e
       and e.kind is :forbidden
+  })
+}
+
+test "two options that swap names keep their scores and investigations" with test_tabs {
+  play(() => {
+    team = planning_team()
+    for (was, name) in [("Slots", "X"), ("Delta", "Slots"), ("X", "Delta")] {
+      team.set_option(was, Option { name })
+    }
+
+    expect entry(team, 6) == ["Ann proposed “Power cuts” (Recovery for Delta, 6 days)."]
+    tab = team.ann.open_tab(team.address("investigations"))
+    expect column(tab, 1)[0] == "Power cuts Recovery for Slots · Ann"
+
+    tab.click("Standings")
+    expect tab.texts(css(".totals-chart strong")) == ["Delta", "Slots", "USB"]
+    expect tab.texts(css(".totals-chart .total")) == ["290–410", "210–420", "160–310"]
+    tab.click("Filter by Option")
+    tab.click(css(".table-choices label", text: "USB 2"))
+    expect tab.texts(css(".unknown button")) == ["Recovery for USB", "Cost for USB"]
+    expect tab.texts(css(".rank")) == ["2", "6"] and tab.texts(css(".width strong")) == ["90", "60"]
   })
 }

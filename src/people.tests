@@ -1,11 +1,13 @@
 import calls { Edit }
-import test_tabs { open_tab }
+import test_tabs
 import server/scenarios { anonymous, checkpoint }
 import ./account
 import ./example
 import ./main { play }
 import ./reset
 import ./support/clients { id_of, invited, mailed_code, race, signed_in }
+import ./support/tabs { entry, scored_by }
+import ./support/team { planning_team }
 import ./worksheets
 
 test "a chief engineer invites another, demotes them, and disables them" with scenarios, test_tabs {
@@ -119,5 +121,20 @@ test "a chief engineer who is added by a new ADMIN_EMAIL has a name of her own" 
     scenarios.start(["ADMIN_EMAIL=second@example.com"])
     everyone = signed_in("second").send(Server.people.list())
     expect everyone.map(it => copy it.name) == ["Chief engineer", "Chief engineer 2"]
+  })
+}
+
+test "a worksheet names someone whose invitation was withdrawn, until her name is given again"
+    with scenarios, test_tabs {
+  play(() => {
+    team = planning_team()
+    team.chief.send(Server.people.invite("Cy", "typo@example.com", :specialist))
+    team.hand_over("Cost", "typo")
+    team.chief.send(Server.people.withdraw(id_of(team.chief, "typo")))
+    expect scored_by(team) == ["Ann", "Cy Has left"]
+
+    _ = invited("Cy")
+    expect scored_by(team) == ["Ann", "Someone who has left Has left"]
+    expect entry(team) == ["Chief engineer changed Cost: assigned to Someone who has left."]
   })
 }

@@ -1,12 +1,18 @@
 // A removal, and the investigations that change while the chief engineer is being asked about it.
 import test_tabs { css }
 import server/scenarios { wait }
+import ../share/figures { Option }
 import ../share/plan { Investigation }
 import ./main { play }
 import ./support/clients { invited }
+import ./support/tabs { entry }
 import ./support/team { Team, planning_team, team_with }
 
 with scenarios, test_tabs
+
+// What she's told when her page stops her, and when the server does.
+const page_s_refusal = "That wasn't saved, because this has changed since you opened it."
+const server_s_refusal = "That didn't go through, because this has changed since you saw it."
 
 test "a removal doesn't cancel an investigation that was proposed after she was asked" {
   play(() => {
@@ -54,6 +60,65 @@ test "an investigation that has lost its other option meanwhile stops a removal 
     wait(5s)
     tab.click("Remove")
     expect team.open_names() == ["Power cuts", "Quotes"]
+  })
+}
+
+test "a score that changes while she's asked stops a removal, and her next press goes through" {
+  play(() => {
+    team = planning_team()
+    tab = team.chief.open_tab(team.address("setup"))
+    tab.click("Remove Slots")
+    team.score("Slots", "Recovery", 8, 9)
+    _ = team.ann.send(team.proposing("Soak test", "Recovery", ["Slots"], 3))
+    (pause, refusal) = each((5s, page_s_refusal), (0s, server_s_refusal))
+    wait(pause)
+    tab.click("Remove")
+    expect tab.texts(css(".options strong")) == ["Slots", "Delta", "USB"]
+    expect tab.has_text(css("#notices"), refusal)
+
+    tab.click("Remove Slots")
+    expect tab.is_visible("Its 2 scores will be removed too. This cancels 1 open investigation.")
+    tab.click("Remove")
+    expect entry(team) == [
+      "Chief engineer removed the option Slots.",
+      "This cancelled “Soak test” (Recovery for Slots, 3 days).",
+      "Brought back USB",
+    ]
+  })
+}
+
+// The question only counts the scores, so it wouldn't tell her of this.
+test "a score that changed under her eyes before she was asked stops her first press too" {
+  play(() => {
+    (team, name) = (planning_team(), each("Slots", "Recovery"))
+    tab = team.chief.open_tab(team.address("setup"))
+    team.score("Slots", "Recovery", 8, 9)
+    wait(5s)
+    for is_stopped in [true, false] {
+      tab.click("Remove {name}")
+      tab.click("Remove")
+      expect tab.is_visible("Remove {name}") == is_stopped
+      if is_stopped { expect tab.has_text(css("#notices"), page_s_refusal) }
+    }
+  })
+}
+
+test "an option or a criterion that's renamed while she's asked isn't removed" {
+  play(() => {
+    team = planning_team()
+    late = each(team.removing_option("Slots"), team.removing_criterion("Cost"))
+    team.set_option("Slots", Option { name: "A/B" })
+    team.change_criterion("Cost", it => it.name = "Price")
+    expect team.chief.send(late) fails e and e.message.starts_with(server_s_refusal)
+  })
+}
+
+test "removing what has already gone succeeds, and adds nothing to the history" {
+  play(() => {
+    team = planning_team()
+    removal = each(team.removing_option("USB"), team.removing_criterion("Cost"))
+    for _ in 0..2 { team.chief.send(removal) }
+    expect entry(team, 2) == ["Ann proposed “Field trial” (Recovery for USB, 5 days)."]
   })
 }
 

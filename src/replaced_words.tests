@@ -38,6 +38,23 @@ test "a finish shows the notes that it replaced, even once their option has gone
   })
 }
 
+test "a finish lists no evidence that was the same as its finding, and no note that was blank" {
+  play(() => {
+    team = team_with(5, ["Quotes"])
+    _ = team.bob.send(team.noting("Delta", "Cost", "Three quotes", "Haggle"))
+    _ = team.bob.send(team.noting("USB", "Cost", "A guess", " "))
+    _ = team.bob.send(team.finishing("Quotes", [(7, 8), (6, 6)], "Three quotes"))
+    expect entry(team)[1..] == [
+      "Three quotes",
+      "Delta: 6–9 before, 7–8 after",
+      "USB: 5–8 before, 6 after",
+      "Delta: emptied the next step, which was “Haggle”",
+      "USB: replaced the evidence, which was “A guess”",
+      "Ruled out USB",
+    ]
+  })
+}
+
 test "a finish shows the example's notes, which no other entry has" {
   play(() => {
     var team = new_team()

@@ -2,8 +2,9 @@ import test_tabs { css }
 import server/scenarios { becomes_true }
 import ./main { play }
 import ./people
-import ./support/clients { joined, signed_in }
-import ./support/team { new_sheet, new_team, scored_team }
+import ./support/clients { joined, sign_in_by_form, signed_in }
+import ./support/tabs { scored_by }
+import ./support/team { new_sheet, new_team, planning_team, scored_team }
 
 with scenarios
 
@@ -79,6 +80,26 @@ test "a copy gives no criterion to someone who has left" {
     copied = team.on_a_copy().figures()
     expect copied.criteria.values().map(it => it.specialist_id) == [none, some(team.bob_id)]
     expect team.figures().criteria.value_at(0).specialist_id == team.ann_id
+  })
+}
+
+test "someone who comes back has her criterion in the original, but not in a copy made meanwhile"
+    with test_tabs {
+  play(() => {
+    team = planning_team()
+    team.chief.send(Server.people.set_disabled(team.bob_id, true))
+    (copied, office) = (team.on_a_copy(), team.chief.open_tab("/people"))
+    office.click("Change bob@example.com")
+    office.click("Enable")
+    expect scored_by(copied) == ["Ann", "Nobody yet"] and scored_by(team) == ["Ann", "Bob"]
+
+    tab = test_tabs.open_tab(team.address("scores"))
+    sign_in_by_form(tab, "bob", "a-password")
+    tab.click("Cost for Slots: 4–7")
+    tab.type("Low", "5")
+    tab.type("High", "6")
+    tab.click("Save")
+    expect tab.texts(css(".grid-total"))[0] == "310–390"
   })
 }
 

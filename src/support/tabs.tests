@@ -23,3 +23,8 @@ pub fn entry(team: Team, number: Int = 1) -> List<Text> {
   tab.close()
   lines
 }
+
+// Whom Setup shows as scoring each criterion, with any mark beside her.
+pub fn scored_by(team: Team) -> List<Text> {
+  team.chief.open_tab(team.address("setup")).texts(css(".criteria td:nth-child(4)"))
+}
