@@ -3,20 +3,17 @@
 
 A scene can't do this, since it only gets a page's text in the order that it's written.
 """
-import tempfile
-
-from support.built_server import EMAIL, PASSWORD, Browser, bring_in, start_server
+from support.built_server import Server
 from support.chromium import Tab
 from support.worksheet import Worksheet
 
 HEBREW, ARABIC, OVERRIDE = "עדכון ידני", "التكلفة", "\u202e"
-chief, ann, bob = Browser(), Browser(), Browser()
 
 
 def planned_worksheet(budget):
-    sheet = Worksheet(chief, "How do we update it?")
-    sheet.add_criterion("Recovery", ann, weight=30, specialist_id=ann_id)
-    sheet.add_criterion("Cost", bob, weight=20, specialist_id=bob_id)
+    sheet = Worksheet(server.chief, "How do we update it?")
+    sheet.add_criterion("Recovery", ann, weight=30)
+    sheet.add_criterion("Cost", bob, weight=20)
     for option, recovery, cost in [
         ("Slots", (7, 9), (4, 7)),
         ("Delta", (3, 8), (6, 9)),
@@ -74,15 +71,8 @@ def a_hidden_character_turns_nothing_around(kind, name):
     expect_drawn("dialog", power_cuts)
 
 
-with tempfile.TemporaryDirectory(ignore_cleanup_errors=True) as folder:
-    server = start_server(folder, SMTP="log")
-    try:
-        chief.call("account/sign_in", email=EMAIL, password=PASSWORD)
-        ann_id, bob_id = bring_in(folder, chief, ann, "Ann"), bring_in(folder, chief, bob, "Bob")
-        with Tab(folder, chief) as tab:
-            hebrew_and_arabic_names_leave_the_figures_alone()
-            a_hidden_character_turns_nothing_around("options", "Delta")
-            a_hidden_character_turns_nothing_around("criteria", "Recovery")
-    finally:
-        server.kill()
-        server.wait()
+with Server() as server, Tab(server.folder, server.chief) as tab:
+    ann, bob = server.bring_in("Ann"), server.bring_in("Bob")
+    hebrew_and_arabic_names_leave_the_figures_alone()
+    a_hidden_character_turns_nothing_around("options", "Delta")
+    a_hidden_character_turns_nothing_around("criteria", "Recovery")

@@ -6,9 +6,8 @@ in. Add any new screen, form or message here.
 """
 import json
 import random
-import tempfile
 
-from support.built_server import EMAIL, PASSWORD, Browser, Refused, bring_in, start_server
+from support.built_server import Refused, Server
 from support.chromium import Tab, as_drawn
 from support.worksheet import Worksheet
 
@@ -19,7 +18,6 @@ ISOLATES, BREAKS = "\u2066\u2067\u2068\u2069", "\n\r\t\x1c\x85\u2028\u2029"
 PIECES = [HEBREW, ARABIC, ADLAM, GREEK, DIGITS, MARKS, EMBEDDINGS, ISOLATES, BREAKS, " {}"]
 TYPED = set("".join(PIECES).upper() + "".join(PIECES))
 
-chief, ann = Browser(), Browser()
 faults = {}
 
 
@@ -91,8 +89,8 @@ def visit_every_screen(text):
     mine, hers, unused = text(), text(), text()
     for option in options:
         sheet.add_option(option, description=text())
-    for name, specialist, id in [(mine, chief, chief_id), (hers, ann, ann_id), (unused, ann, ann_id)]:
-        sheet.add_criterion(name, specialist, weight=12, guide=text(), specialist_id=id)
+    for name, specialist in [(mine, chief), (hers, ann), (unused, ann)]:
+        sheet.add_criterion(name, specialist, weight=12, guide=text())
     sheet.propose(text(), unused, [first], 12)
     sheet.remove("criteria", unused)
     sheet.propose(text(), hers, [spare], 12)
@@ -107,8 +105,8 @@ def visit_every_screen(text):
     sheet.score(loser, mine, 0, 2)
     sheet.update("options", first, name=text(), description=text())
     sheet.update("options", second, description="")
-    sheet.update("criteria", hers, name=text(), weight=13, guide=text(), specialist_id=chief_id)
-    sheet.update("criteria", hers, specialist_id=ann_id)
+    sheet.update("criteria", hers, name=text(), weight=13, guide=text(), specialist_id=chief.user_id)
+    sheet.update("criteria", hers, specialist_id=ann.user_id)
     sheet.set_topic(question=text(), background=text())
     sheet.set_budget(60)
     sheet.propose(finished := text(), mine, [first, second], 12)
@@ -117,18 +115,19 @@ def visit_every_screen(text):
     sheet.propose(approved := text(), mine, [first, loser], 12)
     sheet.set_days(approved, 14)
     sheet.approve(approved)
-    sheet.propose(text(), hers, [first], 12)
-    sheet.propose(text(), hers, [second], 12)
+    proposals = [text(), text()]
+    for work, option in zip(proposals, [first, second]):
+        sheet.propose(work, hers, [option], 12)
 
     tab.visit("/")
     check(".assignments")
     check_dialog("button", "New worksheet")
     check_refusal(lambda: sheet.propose(text(), mine, [first], 1))
     check_refusal(lambda: sheet.choose(loser, text()))
-    sheet.specialists[sheet.ids[hers]] = chief
+    sheet.specialists[hers] = chief
     check_refusal(lambda: sheet.score(first, hers, 1, 2))
     check_refusal(lambda: sheet.propose(text(), hers, [loser], 1))
-    sheet.specialists[sheet.ids[hers]] = ann
+    sheet.specialists[hers] = ann
 
     tab.visit(sheet.address("standings"))
     check(".unknowns")
@@ -153,7 +152,7 @@ def visit_every_screen(text):
     check(".finished")
     for button in ["Approve", "Finish", "Edit", "Cancel"]:
         check_dialog(".investigations button", button)
-    sheet.approve_suggestion()
+    sheet.approve_suggestion(proposals)
 
     tab.click("[role=tab]", "Setup")
     check(".criteria")
@@ -184,21 +183,14 @@ def visit_every_screen(text):
     check(".worksheet-card")
 
 
-with tempfile.TemporaryDirectory(ignore_cleanup_errors=True) as folder:
-    server = start_server(folder, SMTP="log")
-    try:
-        chief.call("account/sign_in", email=EMAIL, password=PASSWORD)
-        chief_id, ann_id = chief.call("account/team")[0], bring_in(folder, chief, ann, "Ann")
-        chief.call("account/rename", change={"was": "Chief engineer", "now": HEBREW})
-        ann.call("account/rename", change={"was": "Ann", "now": ARABIC})
-        with Tab(folder, chief) as tab:
-            tab.visit("/people")
-            check("td", ARABIC)
-            for typist in typists():
-                visit_every_screen(typist)
-    finally:
-        server.kill()
-        server.wait()
+with Server() as server, Tab(server.folder, server.chief) as tab:
+    chief, ann = server.chief, server.bring_in("Ann")
+    chief.call("account/rename", change={"was": "Chief engineer", "now": HEBREW})
+    ann.call("account/rename", change={"was": "Ann", "now": ARABIC})
+    tab.visit("/people")
+    check("td", ARABIC)
+    for typist in typists():
+        visit_every_screen(typist)
 
 for own_words, drawn in faults.items():
     print(f"{own_words!a} is drawn as {drawn!a}")

@@ -1,24 +1,28 @@
-"""A worksheet on the built server, for a script that looks at its screens."""
-from .built_server import BLANK
+"""A worksheet on the built server, with each call that a script makes to change one."""
+from dataclasses import dataclass
 
+BLANK = {"low": 0, "high": 10, "evidence": "", "next_step": ""}
 DUE = "9999-12-31"
 
 
-def remove(chief, sheet_id, kind, id):
-    """`kind` is "options" or "criteria"."""
-    shown = chief.call("worksheets/one", id=sheet_id)
-    figures, investigations = shown["figures"], shown["plan"]["open"]
-    scores = [[cell, score] for cell, score in figures["scores"] if id in cell.values()]
-    seen = {"id": id, "name": figures[kind][id]["name"], "scores": scores}
-    cancelled = [it for it in investigations if it["criterion_id"] == id or it["option_ids"] == [id]]
-    chief.call(f"{kind}/remove", sheet_id=sheet_id, seen=seen, asked_about=cancelled)
+@dataclass
+class Investigation:
+    id: str
+    days: int
+    criterion: str
+    options: list
 
 
 class Worksheet:
-    """Its options, criteria and investigations go by the names that they were first given."""
+    """Its options, criteria and investigations go by the names that they were first given.
+
+    It remembers the scores and the investigations that it has saved, since reading the largest
+    worksheet before each change would be slow. A `kind` is "options" or "criteria".
+    """
 
     def __init__(self, chief, question, background=""):
-        self.chief, self.ids, self.specialists = chief, {}, {}
+        self.chief, self.ids = chief, {"options": {}, "criteria": {}}
+        self.specialists, self.estimates, self.investigations = {}, {}, {}
         self.id = chief.call("worksheets/start", topic={"question": question, "background": background})
 
     def address(self, tab):
@@ -30,77 +34,89 @@ class Worksheet:
     def lead(self, path, **arguments):
         return self.chief.call(path, sheet_id=self.id, **arguments)
 
+    def as_specialist(self, criterion, path, **arguments):
+        return self.specialists[criterion].call(path, sheet_id=self.id, **arguments)
+
     def add_option(self, name, **rest):
-        self.ids[name] = self.lead("options/add", option={"name": name} | rest)
+        self.ids["options"][name] = self.lead("options/add", option={"name": name} | rest)
 
     def add_criterion(self, name, specialist, **rest):
-        self.ids[name] = self.lead("criteria/add", criterion={"name": name} | rest)
-        self.specialists[self.ids[name]] = specialist
+        criterion = {"name": name, "specialist_id": specialist.user_id} | rest
+        self.ids["criteria"][name] = self.lead("criteria/add", criterion=criterion)
+        self.specialists[name] = specialist
 
     def update(self, kind, key, **fields):
-        """`kind` is "options" or "criteria"."""
-        was = self.read()["figures"][kind][self.ids[key]]
-        self.lead(f"{kind}/update", id=self.ids[key], change={"was": was, "now": was | fields})
+        id = self.ids[kind][key]
+        was = self.read()["figures"][kind][id]
+        self.lead(f"{kind}/update", id=id, change={"was": was, "now": was | fields})
 
     def remove(self, kind, key):
-        remove(self.chief, self.id, kind, self.ids[key])
+        id, shown = self.ids[kind][key], self.read()
+        figures, investigations = shown["figures"], shown["plan"]["open"]
+        scores = [[cell, score] for cell, score in figures["scores"] if id in cell.values()]
+        seen = {"id": id, "name": figures[kind][id]["name"], "scores": scores}
+        cancelled = [it for it in investigations if it["criterion_id"] == id or it["option_ids"] == [id]]
+        self.lead(f"{kind}/remove", seen=seen, asked_about=cancelled)
 
     def set_topic(self, **fields):
         was = self.read()["topic"]
         self.chief.call("worksheets/set_topic", id=self.id, change={"was": was, "now": was | fields})
 
-    def choose(self, option, reason):
+    def basis(self):
         shown = self.read()
         plan = shown["plan"]
         plan["finished_count"] = len(plan.pop("finished"))
-        seen = {"topic": shown["topic"], "figures": shown["figures"], "plan": plan}
-        self.lead("choice/make", seen=seen, option_id=self.ids[option], reason=reason)
+        return {"topic": shown["topic"], "figures": shown["figures"], "plan": plan}
+
+    def choose(self, option, reason):
+        self.lead("choice/make", seen=self.basis(), option_id=self.ids["options"][option], reason=reason)
+
+    def delete(self):
+        self.chief.call("worksheets/delete", id=self.id, seen=self.basis())
 
     def set_budget(self, days):
         self.lead("budget/set", change={"was": self.read()["plan"]["budget"], "now": days})
 
-    def estimate(self, option_id, criterion_id):
-        cell = {"option_id": option_id, "criterion_id": criterion_id}
-        scores = self.read()["figures"]["scores"]
-        return next((score["estimate"] for key, score in scores if key == cell), BLANK)
-
-    def as_specialist(self, criterion_id, path, **arguments):
-        return self.specialists[criterion_id].call(path, sheet_id=self.id, **arguments)
-
     def score(self, option, criterion, low, high, **notes):
-        cell = {"option_id": self.ids[option], "criterion_id": self.ids[criterion]}
-        was = self.estimate(**cell)
-        change = {"was": was, "now": was | {"low": low, "high": high} | notes}
-        self.as_specialist(self.ids[criterion], "scores/set", cell=cell, change=change)
+        cell = {"option_id": self.ids["options"][option], "criterion_id": self.ids["criteria"][criterion]}
+        was = self.estimates.get((option, criterion), BLANK)
+        now = was | {"low": low, "high": high} | notes
+        self.as_specialist(criterion, "scores/set", cell=cell, change={"was": was, "now": now})
+        self.estimates[option, criterion] = now
 
     def propose(self, work, criterion, options, days):
-        proposal = {"work": work, "days": days, "criterion_id": self.ids[criterion]}
-        proposal["option_ids"] = [self.ids[option] for option in options]
-        self.ids[work] = self.as_specialist(self.ids[criterion], "investigations/propose", proposal=proposal)
+        """Give the options in the worksheet's order."""
+        proposal = {"work": work, "days": days, "criterion_id": self.ids["criteria"][criterion]}
+        proposal["option_ids"] = [self.ids["options"][option] for option in options]
+        id = self.as_specialist(criterion, "investigations/propose", proposal=proposal)
+        self.investigations[work] = Investigation(id, days, criterion, options)
 
-    def open_one(self, work):
-        return next(it for it in self.read()["plan"]["open"] if it["id"] == self.ids[work])
+    def terms(self, work):
+        return {"work": work, "days": self.investigations[work].days}
 
     def set_days(self, work, days):
-        it = self.open_one(work)
-        was = {"work": it["work"], "days": it["days"]}
+        it, was = self.investigations[work], self.terms(work)
         change = {"was": was, "now": was | {"days": days}}
-        self.as_specialist(it["criterion_id"], "investigations/update", id=it["id"], change=change)
+        self.as_specialist(it.criterion, "investigations/update", id=it.id, change=change)
+        it.days = days
 
     def approve(self, work):
-        self.lead("budget/approve", seen=self.open_one(work), due=DUE)
+        seen = next(it for it in self.read()["plan"]["open"] if it["id"] == self.investigations[work].id)
+        self.lead("budget/approve", seen=seen, due=DUE)
 
-    def approve_suggestion(self):
-        """This expects every proposal to be suggested."""
-        proposals = [it for it in self.read()["plan"]["open"] if not it.get("due")]
-        seen = {it["id"]: {"work": it["work"], "days": it["days"]} for it in proposals}
+    def approve_suggestion(self, works):
+        """The server refuses this unless it suggests just these."""
+        seen = {self.investigations[work].id: self.terms(work) for work in works}
         self.lead("budget/approve_suggestion", seen=seen, due=DUE)
 
     def finish(self, work, low, high, finding):
-        it = self.open_one(work)
-        before = {id: self.estimate(id, it["criterion_id"]) for id in it["option_ids"]}
-        seen = [{"evidence": was["evidence"], "next_step": was["next_step"]} for was in before.values()]
-        ranges = [{"option_id": id, "low": was["low"], "high": was["high"]} for id, was in before.items()]
+        """Gives the same range to each score that it covers."""
+        it, seen, ranges = self.investigations.pop(work), [], []
+        for option in it.options:
+            was = self.estimates.get((option, it.criterion), BLANK)
+            seen.append({"evidence": was["evidence"], "next_step": was["next_step"]})
+            ranges.append({"option_id": self.ids["options"][option], "low": was["low"], "high": was["high"]})
         change = {"was": ranges, "now": [was | {"low": low, "high": high} for was in ranges]}
-        result = {"seen": seen, "change": change, "finding": finding}
-        self.as_specialist(it["criterion_id"], "finishing/finish", id=it["id"], **result)
+        self.as_specialist(it.criterion, "finishing/finish", id=it.id, seen=seen, change=change, finding=finding)
+        for option in it.options:
+            self.estimates[option, it.criterion] = BLANK | {"low": low, "high": high, "evidence": finding}
