@@ -43,7 +43,7 @@ export mutation update(
   }
 
   sheet.figures.criteria[id] = criterion
-  history.save(edit db, edit tx, sheet_id, sheet, :criterion_edited(saved, criterion))
+  history.save(edit db, edit tx, sheet_id, sheet, :criterion_changed(saved, criterion))
   criterion
 }
 
@@ -68,15 +68,9 @@ export mutation remove(
   seen.check_unchanged(sheet.figures.criterion_removal(id))
   cancelled = sheet.plan.of_criterion(id)
   investigations.check_was_asked(asked_about, cancelled)
+  outlines = cancelled.map(it => it.outline(sheet.figures))
   leave_out(edit sheet, id)
-  history.save(
-    edit db,
-    edit tx,
-    sheet_id,
-    sheet,
-    :criterion_removed(removed.name),
-    cancelled: cancelled,
-  )
+  history.save(edit db, edit tx, sheet_id, sheet, :criterion_removed(removed.name, outlines))
 }
 
 fn leave_out(edit sheet: Worksheet, id: Str) {

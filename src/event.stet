@@ -1,45 +1,54 @@
 // One entry in a worksheet's history. It keeps names and not ids, so that it still makes sense
 // after what it's about has been renamed or removed.
 import time
+import server/store
 import ../share/figures { Criterion, Estimate, Figures, Option }
 import ../share/plan { Finished, Notes, Outline }
 import ../share/standings
+import ./event_v1 { EventV1 }
 import ./worksheet { Topic }
 
 pub data Rescore { option: Text, criterion: Text, was: Estimate?, now: Estimate }
 
+// site/src/change_wording.stet has all that each of these says.
 pub type Change =
   | started
-  | topic_edited(question: Text)  // Only an earlier release saved this.
+  | topic_changed(was: Topic, now: Topic)
   | option_added(name: Text)
-  | option_edited(was: Text, now: Text)  // Only an earlier release saved this.
-  | option_removed(name: Text)
+  | option_changed(was: Option, now: Option)
+  | option_removed(name: Text, cancelled: List<Outline>)
   | criterion_added(criterion: Criterion)
-  | criterion_edited(was: Criterion, now: Criterion)
-  | criterion_removed(name: Text)
+  | criterion_changed(was: Criterion, now: Criterion)
+  | criterion_removed(name: Text, cancelled: List<Outline>)
   | scored(rescore: Rescore)
   | chose(option: Text)
   | proposed(outline: Outline)
+  | investigation_changed(was: Outline, now: Outline)
   | withdrew(outline: Outline)
   | cancelled(outline: Outline)
   | budget_set(was: Int, now: Int)
   | approved(outlines: List<Outline>, due: time.Date)
-  | finished(finished: Finished)
-  | investigation_edited(was: Outline, now: Outline)
-  | topic_changed(was: Topic, now: Topic)
-  | option_changed(was: Option, now: Option)
+  | finished(finished: Finished, replaced: List<Notes>)  // the old notes, in its ranges' order
+  // Only old data has these, from before the history kept the words that an edit replaced.
+  | old_topic_edit(question: Text)
+  | old_option_edit(old_name: Text, name: Text)
 
 // `ruled_out` and `brought_back` name the options whose standing this change decided.
-// `cancelled` has the investigations that went with an option or a criterion that it removed.
-// `replaced` has the old notes of each score that it finished, in the order of their ranges.
 pub data Event {
   author_id: Text,
   made: Moment,
   change: Change,
   ruled_out: List<Text> = [],
   brought_back: List<Text> = [],
-  cancelled: List<Outline> = [],
-  replaced: List<Notes> = [],
+}
+
+pub Event is store.Row {
+  version = 2
+
+  fn upgrade(take old: EventV1) -> Event {
+    EventV1 { author_id, made, ruled_out, brought_back, .. } = old
+    Event { author_id, made, change: old.whole_change(), ruled_out, brought_back }
+  }
 }
 
 // The day is in UTC.

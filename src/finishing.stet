@@ -36,7 +36,7 @@ export mutation finish(
   outline = investigation.outline(sheet.figures)
   finished = Finished { id, outline, finding, before, after, finisher_id: tx.user_id, made: tx.now }
   sheet.plan.finished.push(finished)
-  history.save(edit db, edit tx, sheet_id, sheet, :finished(finished), replaced: notes)
+  history.save(edit db, edit tx, sheet_id, sheet, :finished(finished, notes))
   after
 }
 

@@ -1,7 +1,6 @@
 // Saving a worksheet along with what changed, and reading those changes back.
 import server/backend { Tx, User }
 import ../share/figures { Figures }
-import ../share/plan { Investigation, Notes, Outline }
 import ./access
 import ./event { Change, Event }
 import ./state { State }
@@ -15,24 +14,12 @@ pub fn begin(edit db: State, edit tx: Tx, sheet: Worksheet) -> Text {
   id
 }
 
-// Saves a change to a worksheet. One that makes no difference leaves no trace. `cancelled` has
-// the investigations that a removal takes with it, and `replaced` the notes that a finish does.
-pub fn save(
-  edit db: State,
-  edit tx: Tx,
-  id: Str,
-  sheet: Worksheet,
-  change: Change,
-  cancelled: [Investigation] = [],
-  replaced: [Notes] = [],
-) {
+// Saves a change to a worksheet. One that makes no difference leaves no trace.
+pub fn save(edit db: State, edit tx: Tx, id: Str, sheet: Worksheet, change: Change) {
   saved = db.worksheets.get(id) else panic("the caller has just read it")
   if saved == sheet { return }
   db.worksheets.put(id, sheet)
-  var entry = event_of(tx, change, saved.figures, sheet.figures)
-  entry.cancelled = cancelled.map(it => it.outline(saved.figures))
-  entry.replaced = replaced
-  db.history.insert((id, tx.new_id()), entry)
+  db.history.insert((id, tx.new_id()), event_of(tx, change, saved.figures, sheet.figures))
 }
 
 fn event_of(tx: Tx, change: Change, before: Figures, after: Figures) -> Event {
@@ -53,13 +40,11 @@ pub data Entry {
   change: Change,
   ruled_out: List<Text>,
   brought_back: List<Text>,
-  cancelled: List<Outline>,
-  replaced: List<Notes>,
 }
 
 fn Entry.new(id: Str, saved: Event) -> Entry {
-  Event { author_id, made, change, ruled_out, brought_back, cancelled, replaced } = saved
-  Entry { id, author_id, made, change, ruled_out, brought_back, cancelled, replaced }
+  Event { author_id, made, change, ruled_out, brought_back } = saved
+  Entry { id, author_id, made, change, ruled_out, brought_back }
 }
 
 // `next` is the cursor for the older entries, if there are any.

@@ -97,7 +97,7 @@ export mutation update(
   now = Investigation { ..was, work: terms.work, days: terms.days }
   sheet.plan.open[at] = now
   budget.check_fits(sheet.plan)
-  edited = Change.investigation_edited(was.outline(sheet.figures), now.outline(sheet.figures))
+  edited = Change.investigation_changed(was.outline(sheet.figures), now.outline(sheet.figures))
   history.save(edit db, edit tx, sheet_id, sheet, edited)
   terms
 }

@@ -62,15 +62,9 @@ export mutation remove(
   seen.check_unchanged(sheet.figures.option_removal(id))
   cancelled = sheet.plan.only_of_option(id)
   investigations.check_was_asked(asked_about, cancelled)
+  outlines = cancelled.map(it => it.outline(sheet.figures))
   leave_out(edit sheet, id)
-  history.save(
-    edit db,
-    edit tx,
-    sheet_id,
-    sheet,
-    :option_removed(removed.name),
-    cancelled: cancelled,
-  )
+  history.save(edit db, edit tx, sheet_id, sheet, :option_removed(removed.name, outlines))
 }
 
 fn leave_out(edit sheet: Worksheet, id: Str) {

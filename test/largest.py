@@ -49,7 +49,8 @@ def fill_plan(sheet):
 
     # Only the first round has next steps to replace.
     replaced = [{"evidence": NOTE, "next_step": NOTE if FINISHED == 20 else ""}] * len(OPTIONS)
-    assert sheet.lead("history/page", cursor="")["entries"][0]["replaced"] == replaced
+    newest = sheet.lead("history/page", cursor="")["entries"][0]
+    assert newest["change"]["finished"][1] == replaced
 
     # Finishing has cleared the next steps, which the largest choice has to send back too.
     for cell in CELLS:

@@ -4,8 +4,7 @@ import time
 import ../../share/figures { Criterion, Estimate, Option }
 import ../../share/plan { Finished, Notes, Outline }
 import ../../share/typed { isolated, quoted }
-import ../../src/event { Rescore }
-import ../../src/history { Entry }
+import ../../src/event { Change, Rescore }
 import ../../src/worksheet { Topic }
 import ../../src/worksheets { Sheet }
 import ./wording
@@ -16,20 +15,20 @@ pub data Words { summary: Text, details: List<Line> = [] }
 // Prose keeps the line breaks that were typed.
 pub data Line { text: Text, is_prose: Bool = false }
 
-pub fn describe(sheet: Sheet, entry: Entry) -> Words {
-  match entry.change {
+pub fn describe(sheet: Sheet, change: Change) -> Words {
+  match change {
     :started => just("started this worksheet")
     :topic_changed(was, now) => topic_changed(was, now)
     :option_added(name) => just("added the option {isolated(name)}")
     :option_changed(was, now) => option_changed(was, now)
-    :option_removed(name) => removed("option", name, entry.cancelled)
+    :option_removed(name, cancelled) => removed("option", name, cancelled)
     :criterion_added(added) => criterion_added(sheet, added)
-    :criterion_edited(was, now) => criterion_changed(sheet, was, now)
-    :criterion_removed(name) => removed("criterion", name, entry.cancelled)
+    :criterion_changed(was, now) => criterion_changed(sheet, was, now)
+    :criterion_removed(name, cancelled) => removed("criterion", name, cancelled)
     :scored(rescore) => scored(rescore)
     :chose(option) => just("chose {isolated(option)}, and froze the figures")
     :proposed(outline) => just("proposed {wording.investigation(outline)}")
-    :investigation_edited(was, now) => {
+    :investigation_changed(was, now) => {
       just("changed {wording.investigation(was)} to {wording.investigation(now)}")
     }
     :withdrew(outline) => just("withdrew {wording.investigation(outline)}")
@@ -38,11 +37,12 @@ pub fn describe(sheet: Sheet, entry: Entry) -> Words {
       just("changed the budget from {wording.days(was)} to {wording.days(now)}")
     }
     :approved(outlines, due) => approved(outlines, due)
-    :finished(investigation) => finished(investigation, entry.replaced)
+    :finished(investigation, replaced) => finished(investigation, replaced)
 
     // Only old data has these.
-    :topic_edited(question) => just("edited the question or its background, as {quoted(question)}")
-    :option_edited(was, now) => just(option_summary(was, now))
+    :old_topic_edit(question) =>
+      just("edited the question or its background, as {quoted(question)}")
+    :old_option_edit(old_name, name) => just(option_summary(old_name, name))
   }
 }
 

@@ -27,7 +27,7 @@ pub view HistoryTab(sheet: Sheet) {
 }
 
 pub view EventRow(sheet: Sheet, entry: Entry) {
-  live words = change_wording.describe(sheet, entry)
+  live words = change_wording.describe(sheet, entry.change)
 
   <li>
     <Avatar name={wording.bare_name(sheet, entry.author_id)}/>
