@@ -57,18 +57,6 @@ pub fn Figures.estimate(self, cell: Cell) -> Estimate {
   @scores.get(cell)?.estimate else Estimate {}
 }
 
-// An option or a criterion, with the scores that would go with it if it were removed.
-pub data Removal { id: Text, name: Text, scores: Map<Cell, Score> }
-
-pub fn Figures.option_removal(self, id: Str) -> Removal {
-  Removal { id, name: @option_name(id), scores: @scores.filter((cell, _) => cell.option_id == id) }
-}
-
-pub fn Figures.criterion_removal(self, id: Str) -> Removal {
-  name = @criteria.get(id)?.name else ""
-  Removal { id, name, scores: @scores.filter((cell, _) => cell.criterion_id == id) }
-}
-
 // The cells of these criteria that nobody has scored, a criterion at a time.
 pub fn Figures.blanks(self, criterion_ids: [Text]) -> List<Cell> {
   criterion_ids

@@ -105,15 +105,6 @@ pub fn Plan.days_left(self) -> Int {
   @budget - @days_used()
 }
 
-// The open investigations that would be left covering nothing if this option were removed.
-pub fn Plan.only_of_option(self, id: Str) -> List<Investigation> {
-  @open.filter(it => it.option_ids.all(other_id => other_id == id))
-}
-
-pub fn Plan.of_criterion(self, id: Str) -> List<Investigation> {
-  @open.filter(it => it.criterion_id == id)
-}
-
 // What's compared to tell whether a plan has changed since it was shown. Finished investigations
 // are never changed or removed, so their count stands for them. They could be too many to send
 // back.

@@ -1,7 +1,10 @@
+import calls { Seen }
 import test_tabs { BrowserTab, css }
 import server/scenarios
+import ../share/removal { Removal }
 import ./main { play }
 import ./people
+import ./removing
 import ./support/clients { invited, signed_in }
 import ./support/tabs { column, entry }
 import ./support/team { new_sheet, team_with }
@@ -99,11 +102,11 @@ test "a specialist can't change a criterion, even her own" with test_tabs {
     expect not tab.is_visible("Add a criterion")
 
     heavier = Edit.of(cost, Criterion { ..cost, weight: 100 })
-    removal = ann.send(Server.worksheets.one(id)).figures.criterion_removal(cost_id)
+    sheet = ann.send(Server.worksheets.one(id))
+    removal = Seen.of(Removal(:criterion(cost_id), sheet.figures, sheet.plan))
     expect ann.send(Server.criteria.add(id, unassigned("Power"))) fails e and e.kind is :forbidden
     expect ann.send(Server.criteria.update(id, cost_id, heavier)) fails e and e.kind is :forbidden
-    expect ann.send(Server.criteria.remove(id, Seen.of(removal), Seen.of([]))) fails e
-      and e.kind is :forbidden
+    expect ann.send(Server.removing.remove(id, removal)) fails e and e.kind is :forbidden
   })
 }
 

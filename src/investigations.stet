@@ -138,21 +138,6 @@ export mutation cancel(edit db: State, edit tx: Tx, sheet_id: Text, seen: Seen<I
   history.save(edit db, edit tx, sheet_id, sheet, :cancelled(cancelled.outline(sheet.figures)))
 }
 
-// For the removal of an option or a criterion, which would take `cancelled` with it.
-pub fn check_was_asked(asked_about: Seen<List<Investigation>>, cancelled: List<Investigation>) {
-  asked_about.check_unchanged(
-    cancelled,
-    message: "The investigations that this would cancel have changed since you were asked, so nothing was removed.",
-  )
-}
-
-// Whether each investigation that was open still is, unless she was asked about it just as it was.
-pub spec fn cancels_only(asked_about: [Investigation], before: Plan, after: Plan) -> Bool {
-  every was in before.open {
-    asked_about.has(was) or any now in after.open { now.id == was.id }
-  }
-}
-
 // The day in UTC, which says what's overdue. It's a query of its own, since one that takes the time
 // is run again every few seconds for each page that shows it.
 export query today(_user: User, now: Now) -> time.Date { time.date(now) }

@@ -4,6 +4,7 @@ import calls { Edit, ExportCall, Seen }
 import server/scenarios { TestClient, kill, start }
 import ../share/figures { Cell, Criterion, Estimate, Mark, Option }
 import ../share/plan { Budget, Investigation, Range, Terms }
+import ../share/removal { Removal }
 import ./budget
 import ./choice
 import ./criteria
@@ -13,6 +14,7 @@ import ./investigations { Proposal }
 import ./main { play }
 import ./options
 import ./overview
+import ./removing
 import ./scores
 import ./support/team { Team, march, new_team }
 import ./worksheet { Basis, Topic }
@@ -232,8 +234,9 @@ fn Pair.apply(edit self, step: Step) {
     }
     :remove_option(pick) => {
       id = @option_id(pick)
-      cancelled = Seen.of(@team.plan().open.filter(it => it.option_ids == [copy id]))
-      call = Server.options.remove(sheet_id, Seen.of(figures.option_removal(id)), cancelled)
+      cancelled = @team.plan().open.filter(it => it.option_ids == [copy id])
+      removal = Removal { ..Removal(:option(id), figures, @team.plan()), cancelled }
+      call = Server.removing.remove(sheet_id, Seen.of(removal))
       if attempt(chief, call, is_open) is none { return }
       @model.options.retain(it => it.id != id)
       @model.scores.retain(it => it.option_id != id)
@@ -276,8 +279,9 @@ fn Pair.apply(edit self, step: Step) {
     }
     :remove_criterion(pick) => {
       id = @criterion_id(pick)
-      cancelled = Seen.of(@team.plan().open.filter(it => it.criterion_id == id))
-      call = Server.criteria.remove(sheet_id, Seen.of(figures.criterion_removal(id)), cancelled)
+      cancelled = @team.plan().open.filter(it => it.criterion_id == id)
+      removal = Removal { ..Removal(:criterion(id), figures, @team.plan()), cancelled }
+      call = Server.removing.remove(sheet_id, Seen.of(removal))
       if attempt(chief, call, is_open) is none { return }
       @model.criteria.retain(it => it.id != id)
       @model.scores.retain(it => it.criterion_id != id)

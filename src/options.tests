@@ -1,6 +1,9 @@
+import calls { Seen }
 import test_tabs { css }
 import server/scenarios
+import ../share/removal { Removal }
 import ./main { play }
+import ./removing
 import ./support/clients { joined, race, signed_in }
 import ./support/tabs { column, entry }
 import ./support/team { new_sheet, planning_team }
@@ -104,12 +107,12 @@ test "a specialist sees the options, but can't change them" with test_tabs {
     expect tab.is_visible("LoRa")
     expect not tab.is_visible(each("Add an option", "Edit LoRa", "Remove LoRa"))
 
-    removal = ann.send(Server.worksheets.one(id)).figures.option_removal(lora_id)
+    sheet = ann.send(Server.worksheets.one(id))
+    removal = Seen.of(Removal(:option(lora_id), sheet.figures, sheet.plan))
     expect ann.send(Server.options.add(id, Option { name: "LTE" })) fails e and e.kind is :forbidden
     expect ann.send(Server.options.update(id, lora_id, Edit.of(lora, lora))) fails e
       and e.kind is :forbidden
-    expect ann.send(Server.options.remove(id, Seen.of(removal), Seen.of([]))) fails e
-      and e.kind is :forbidden
+    expect ann.send(Server.removing.remove(id, removal)) fails e and e.kind is :forbidden
   })
 }
 

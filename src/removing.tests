@@ -124,12 +124,12 @@ test "removing what has already gone succeeds, and adds nothing to the history" 
 
 // ## Whatever happens meanwhile
 
-table Target | title: Str {
-  slots      | "Slots"
-  delta      | "Delta"
-  usb        | "USB"
-  recovery   | "Recovery"
-  cost       | "Cost"
+table Row  | title: Str {
+  slots    | "Slots"
+  delta    | "Delta"
+  usb      | "USB"
+  recovery | "Recovery"
+  cost     | "Cost"
 }
 
 type Action = propose | reword | lengthen | approve | cancel
@@ -161,54 +161,50 @@ fn act(team: Team, action: Action, pick: Pick, new_work: Str) {
 }
 
 // The open investigations that need this option or criterion, going by their names.
-fn at_stake(team: Team, target: Target) -> List<Investigation> {
+fn at_stake(team: Team, row: Row) -> List<Investigation> {
   figures = team.figures()
   team.plan().open.filter(it => {
     outline = it.outline(figures)
-    outline.criterion == target.title or outline.options == [target.title]
+    outline.criterion == row.title or outline.options == [row.title]
   })
 }
 
 // Her page is open all along, and what happens before she presses Remove mustn't stop her.
-fn check_removal(target: Target, earlier: [(Action, Pick)], meanwhile: [(Action, Pick)]) {
+fn check_removal(row: Row, earlier: [(Action, Pick)], meanwhile: [(Action, Pick)]) {
   play(() => {
     team = team_with(100)
     tab = team.chief.open_tab(team.address("setup"))
     for i, (action, pick) in earlier { act(team, action, pick, "Earlier {i}") }
     wait(5s)
-    asked_about = at_stake(team, target)
-    tab.click("Remove {target.title}")
+    asked_about = at_stake(team, row)
+    tab.click("Remove {row.title}")
     warning = if asked_about.is_empty() { "cancels" } else { "cancels {asked_about.size} open" }
     expect tab.has_text(css("dialog"), warning) == not asked_about.is_empty()
 
     for i, (action, pick) in meanwhile { act(team, action, pick, "Later {i}") }
     wait(5s)
-    (before, is_as_asked) = (team.plan(), at_stake(team, target) == asked_about)
+    (before, is_as_asked) = (team.plan(), at_stake(team, row) == asked_about)
     tab.click("Remove")
     still_open = team.open_names()
     gone = before.open.filter(it => not still_open.has(it.work))
     expect gone == if is_as_asked { asked_about } else { [] }
-    expect tab.is_visible("Remove {target.title}") == not is_as_asked
+    expect tab.is_visible("Remove {row.title}") == not is_as_asked
   })
 }
 
 test "a removal goes ahead just when what it cancels is exactly what she was asked about" (
-  target: Target,
+  row: Row,
   earlier: Steps,
   meanwhile: Steps,
 ) {
   set_time_limit(2m)
-  check_removal(target, earlier, meanwhile)
+  check_removal(row, earlier, meanwhile)
 }
 
 // Power cuts is the first investigation, and Recovery of Slots is the first score that's in none.
 test "each kind of change stops only the removals that it bears on, and only once she's asked" {
   set_time_limit(2m)
   steps: Steps = [(each(Action.propose, :reword, :lengthen, :approve, :cancel), 0)]
-  target = each(Target.slots, :delta, :recovery)
-  if each(true, false) {
-    check_removal(target, steps, [])
-  } else {
-    check_removal(target, [], steps)
-  }
+  row = each(Row.slots, :delta, :recovery)
+  if each(true, false) { check_removal(row, steps, []) } else { check_removal(row, [], steps) }
 }

@@ -13,6 +13,7 @@ import ./investigations
 import ./options
 import ./overview
 import ./people
+import ./removing
 import ./reset
 import ./scores
 import ./state { database }
@@ -38,6 +39,7 @@ pub fn add(edit router: backend.Router) {
   options.add_routes(edit router)
   overview.add_routes(edit router)
   people.add_routes(edit router)
+  removing.add_routes(edit router)
   reset.add_routes(edit router)
   scores.add_routes(edit router)
 

@@ -1,16 +1,13 @@
 // A worksheet's criteria, with their weights and specialists.
-import calls
 import fields
 import icons { Icon }
 import extra/data_table
 import ../../share/figures { Criterion }
 import ../../share/typed { isolated }
 import ../../src/account
-import ../../src/criteria
 import ../../src/worksheets { Sheet }
 import ./criterion_forms { AddDialog, EditDialog }
-import ./layout { RowButtons }
-import ./removing
+import ./row_buttons { RowButtons }
 import ./wording
 
 data Row { id: Text, criterion: Criterion, share: Int, specialist: Text }
@@ -75,7 +72,11 @@ pub view CriteriaTable(sheet: Sheet) {
               " " <span class="badge warning">"Has left"</span>
             }
           }
-          "actions" => <Buttons sheet={sheet} row={row} on.edit={@editing_id = row.id}/>
+          "actions" => <RowButtons
+            sheet={sheet}
+            target={:criterion(row.id)}
+            on.edit={@editing_id = row.id}
+          />
           else => "{@table.cell_text(row, field)}"
         }
       }
@@ -96,19 +97,4 @@ pub view CriteriaTable(sheet: Sheet) {
       on.close={@editing_id = none}
     />
   }
-}
-
-view Buttons(sheet: Sheet, row: Row, on.edit) {
-  live removal = sheet.figures.criterion_removal(row.id)
-  live decision = calls.deciding_on(@removal)
-
-  <RowButtons
-    name={row.criterion.name}
-    on.edit={on.edit()}
-    on.remove={
-      if await removing.confirm(@removal, sheet.plan.of_criterion(row.id)) is some(asked_about) {
-        await Server.criteria.remove(sheet.id, @decision.seen, asked_about)
-      }
-    }
-  />
 }

@@ -113,15 +113,3 @@ pub view FormButtons(submit: Str, on.cancel) {
     <button class="primary">{submit}</button>
   </footer>
 }
-
-// The buttons at the end of a row that the chief engineer may change.
-pub view RowButtons(name: Str, on.edit, on.remove) {
-  <span class="row-buttons">
-    <button class="ghost icon small" aria-label="Edit {name}" on.click={on.edit()}>
-      <Icon name={icons.pencil}/>
-    </button>
-    <button class="ghost icon small" aria-label="Remove {name}" on.click={await on.remove()}>
-      <Icon name={icons.trash_2}/>
-    </button>
-  </span>
-}

@@ -1,12 +1,11 @@
 // A worksheet's options, which the chief engineer adds, edits and removes.
-import calls
 import editing { Draft }
 import icons { Icon }
 import ../../share/figures { Option }
 import ../../src/options
 import ../../src/worksheets { Sheet }
-import ./layout { Field, FormButtons, FormDialog, RowButtons, TextArea }
-import ./removing
+import ./layout { Field, FormButtons, FormDialog, TextArea }
+import ./row_buttons { RowButtons }
 
 pub view OptionList(sheet: Sheet) {
   var is_adding = false
@@ -35,22 +34,12 @@ pub view OptionList(sheet: Sheet) {
 }
 
 view OptionRow(sheet: Sheet, id: Text, option: Option) {
-  live removal = sheet.figures.option_removal(id)
-  live decision = calls.deciding_on(@removal)
   var is_editing = false
 
   <li>
     <div><strong>{option.name}</strong><small class="prose">{option.description}</small></div>
     if sheet.may_lead {
-      <RowButtons
-        name={option.name}
-        on.edit={@is_editing = true}
-        on.remove={
-          if await removing.confirm(@removal, sheet.plan.only_of_option(id)) is some(asked_about) {
-            await Server.options.remove(sheet.id, @decision.seen, asked_about)
-          }
-        }
-      />
+      <RowButtons sheet={sheet} target={:option(id)} on.edit={@is_editing = true}/>
     }
     if @is_editing {
       <EditDialog sheet_id={sheet.id} id={id} option={option} on.close={@is_editing = false}/>

@@ -8,12 +8,14 @@ import time
 import server/scenarios { TestClient }
 import ../../share/figures { Cell, Criterion, Estimate, Figures, Option }
 import ../../share/plan { Budget, Investigation, Plan, Range, Terms }
+import ../../share/removal { Removal, Target }
 import ../budget
 import ../choice
 import ../criteria
 import ../finishing
 import ../investigations { Proposal }
 import ../options
+import ../removing
 import ../scores
 import ../worksheet { Basis, Topic }
 import ../worksheets { Sheet }
@@ -172,19 +174,16 @@ pub fn Team.hand_over(self, criterion: Str, person: Str) {
 }
 
 pub fn Team.removing_option(self, name: Str) -> ExportCall<()> {
-  (sheet, id) = (@sheet(), @option_id(name))
-  cancelled = sheet.plan.only_of_option(id)
-  Server.options.remove(@sheet_id, Seen.of(sheet.figures.option_removal(id)), Seen.of(cancelled))
+  @removing(:option(@option_id(name)))
 }
 
 pub fn Team.removing_criterion(self, name: Str) -> ExportCall<()> {
-  (sheet, id) = (@sheet(), @criterion_id(name))
-  cancelled = sheet.plan.of_criterion(id)
-  Server.criteria.remove(
-    @sheet_id,
-    Seen.of(sheet.figures.criterion_removal(id)),
-    Seen.of(cancelled),
-  )
+  @removing(:criterion(@criterion_id(name)))
+}
+
+fn Team.removing(self, target: Target) -> ExportCall<()> {
+  sheet = @sheet()
+  Server.removing.remove(@sheet_id, Seen.of(Removal(target, sheet.figures, sheet.plan)))
 }
 
 // ## Scores

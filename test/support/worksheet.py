@@ -54,9 +54,10 @@ class Worksheet:
         id, shown = self.ids[kind][key], self.read()
         figures, investigations = shown["figures"], shown["plan"]["open"]
         scores = [[cell, score] for cell, score in figures["scores"] if id in cell.values()]
-        seen = {"id": id, "name": figures[kind][id]["name"], "scores": scores}
         cancelled = [it for it in investigations if it["criterion_id"] == id or it["option_ids"] == [id]]
-        self.lead(f"{kind}/remove", seen=seen, asked_about=cancelled)
+        target = {"option" if kind == "options" else "criterion": id}
+        seen = {"target": target, "name": figures[kind][id]["name"], "scores": scores, "cancelled": cancelled}
+        self.lead("removing/remove", seen=seen)
 
     def set_topic(self, **fields):
         was = self.read()["topic"]
