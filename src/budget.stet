@@ -8,10 +8,10 @@ import ../share/suggestion { suggest }
 import ../share/worth { Stakes }
 import ./access
 import ./history
-import ./rules
 import ./soundness
 import ./state { State }
 import ./worksheet { Worksheet }
+import ./worksheet_rules
 
 export mutation set(edit db: State, edit tx: Tx, sheet_id: Text, change: Edit<Budget>) -> Budget {
   var sheet = access.worksheet_to_lead(db, tx, sheet_id)
@@ -71,7 +71,7 @@ fn approve_all(
 
   sheet.plan.open = with_due_date(sheet.plan.open, proposals, due)
   prove every now in sheet.plan.open {
-    any was in old sheet.plan.open { rules.goes_on_as(was, now) }
+    any was in old sheet.plan.open { worksheet_rules.is_only_approved_or_cut(was, now) }
   }
 
   check_fits(sheet.plan)

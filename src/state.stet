@@ -5,11 +5,13 @@ import server/members
 import server/saved_state
 import server/store
 import ./event { Event }
+import ./history_rules
+import ./name_rules
 import ./names { look_alike }
 import ./roles { Role }
-import ./rules
 import ./soundness
 import ./worksheet { Worksheet }
+import ./worksheet_rules
 
 // A form shows the message that follows each `where`.
 pub type UserName = Text
@@ -34,15 +36,15 @@ pub HistoryIndexes is store.Indexes<(Text, Text), Event> {
   }
 }
 
-// Enough to give every score in ten of the largest worksheets.
-const max_daily_changes = 2_000
-
 // The ids of the other people whose names a reader would take for this one.
 pub fn State.namesakes(self, user_id: Str, name: Str) -> List<Text> {
   @names.all().keys().filter(id => {
     id != user_id and @names.get(id) is some(other) and look_alike(other, name)
   })
 }
+
+// The rules test the role for themselves, so that a slip in access.stet can't fool them.
+pub fn is_by_chief(tx: saved_state.Tx) -> Bool { tx.role >= Role.chief.rank() }
 
 pub const database = saved_state.Database<State>.new()
 
@@ -61,101 +63,65 @@ pub State is saved_state.Stored {
   staff_role = Role.chief.rank()  // The lowest rank for an export that takes `Staff`.
 
   // This runs after every change, whichever mutation made it. If a rule is broken, nothing is
-  // saved. `stet prove` shows that no mutation can break one that has a `proved require`.
+  // saved. `stet prove` shows that no mutation can break one that has a `proved require`. NOTES.md
+  // has each rule's name in bold, in this order and under these headings.
   fn rules(before: State, after: State, edit tx: saved_state.Tx) {
-    State { names, worksheets, history } = after
-    is_chief = tx.role >= Role.chief.rank()
+    // A new table won't compile until it's listed here, as a reminder to give it rules.
+    State { names: _, worksheets: _, history: _ } = after
 
-    only_own_name = names.all_changes(before.names, (member_id, _, _) => member_id == tx.user_id)
-    tx.guard_rule("only a chief engineer sets someone else's name", only_own_name or is_chief)
+    // People
+    own_name = name_rules.only_chief_names_others(before, after, tx)
+    tx.guard_rule("only a chief engineer sets someone else's name", own_name)
 
-    // This isn't an invariant, since an earlier release let two people share a name.
-    is_new_name = names.all_changes(before.names, (member_id, _, now) => {
-      now is not some(name) or after.namesakes(member_id, name).is_empty()
-    })
+    free_names = name_rules.new_names_are_free(before, after)
+    tx.guard_rule("nobody is given someone else's name", free_names)
 
-    tx.guard_rule("nobody is given someone else's name", is_new_name)
-
-    chief_leads = is_chief
-      or worksheets.all_changes(before.worksheets, (_, was, now) => rules.keeps_setup(was, now))
+    // Changes to a worksheet
+    chief_leads = worksheet_rules.only_chief_sets_up(before, after, tx)
     kept_chief_leads = tx.keeps_rule("only a chief engineer sets up a worksheet", chief_leads)
     proved require kept_chief_leads
 
-    own_scores = worksheets.all_changes(before.worksheets, (_, was, now) => {
-      rules.writes_only_own_scores(was, now, tx.user_id) and rules.keeps_scores(was, now)
-    })
-
+    own_scores = worksheet_rules.only_specialist_scores(before, after, tx)
     kept_own_scores = tx.keeps_rule("only a criterion's specialist changes its scores", own_scores)
     proved require kept_own_scores
 
-    own_investigations = worksheets.all_changes(before.worksheets, (_, was, now) => {
-      rules.opens_fairly(was, now, tx.user_id, is_chief)
-        and (is_chief or rules.closes_only_own(was, now, tx.user_id))
-    })
-
     kept_own_investigations = tx.keeps_rule(
       "a criterion's specialist proposes or edits, and a chief engineer approves or cancels",
-      own_investigations,
+      worksheet_rules.investigations_go_by_role(before, after, tx),
     )
     proved require kept_own_investigations
 
-    fair_finish = worksheets.all_changes(before.worksheets, (_, was, now) => {
-      rules.finishes_fairly(was, now, tx.user_id)
-    })
-
     kept_fair_finish = tx.keeps_rule(
       "its specialist finishes an investigation, which then never changes",
-      fair_finish,
+      worksheet_rules.only_specialist_finishes(before, after, tx),
     )
     proved require kept_fair_finish
 
-    fair_choice = worksheets.all_changes(before.worksheets, (_, was, now) => {
-      rules.decides_fairly(was, now, tx.user_id)
-    })
-
-    kept_fair_choice =
-      tx.keeps_rule("a choice is of a contender, and changes no figure", fair_choice)
+    is_fair = worksheet_rules.choice_is_fair(before, after, tx)
+    kept_fair_choice = tx.keeps_rule("a choice is of a contender, and changes no figure", is_fair)
     proved require kept_fair_choice
 
-    stays_frozen = worksheets.all_old_rows(before.worksheets, sheet => sheet.decision is none)
+    stays_frozen = worksheet_rules.decided_stays_frozen(before, after)
     kept_frozen = tx.keeps_rule("a decided worksheet is never changed or deleted", stays_frozen)
     proved require kept_frozen
 
-    is_recorded = worksheets.all_changes(before.worksheets, (id, _, now) => {
-      now is none or history.count_under(id) > before.history.count_under(id)
-    })
-
+    // The history
+    is_recorded = history_rules.has_each_change(before, after)
     kept_recorded = tx.keeps_rule("each change to a worksheet is in its history", is_recorded)
     proved require kept_recorded
 
-    // An event is only ever added in the user's own name, as of now, and to a worksheet that wasn't
-    // frozen. It's only deleted with its worksheet.
-    is_true_record = history.all_changes(before.history, (key, was, now) => match now {
-      some(added) => was is none
-        and added.author_id == tx.user_id
-        and added.made == tx.now
-        and worksheets.has(key.0)
-        and before.worksheets.get(key.0)?.decision is none
-      none => not worksheets.has(key.0)
-    })
-
+    is_true_record = history_rules.is_not_rewritten(before, after, tx)
     kept_true_record = tx.keeps_rule("nobody rewrites a worksheet's history", is_true_record)
     proved require kept_true_record
 
-    // The history is held in memory, so a specialist could otherwise leave no room for anyone.
-    is_within_limit = is_chief
-      or history.all_new_values(
-        before.history,
-        event => event.author_and_day(),
-        key => history.count_by(it => it.author_and_day, key) <= max_daily_changes,
-      )
+    // The daily limit
     tx.guard_rule(
       "a specialist makes only so many changes in a day",
-      is_within_limit,
+      history_rules.is_within_daily_limit(before, after, tx),
       message: "You've made as many changes as one day allows. You can go on after midnight UTC.",
     )
 
-    // No mutation ever trips the guard in `invariants`.
+    // What every worksheet is like: no mutation ever trips a guard in `invariants`.
     if not tx.skips_proof {
       proved require if before.is_valid() { after.is_valid() }
     }

@@ -171,7 +171,8 @@ test "a choice needs two options and a criterion" {
   if not has_criterion { figures.criteria.clear() }
   open = Worksheet { ..open_sheet(), figures }
   decided = Worksheet { ..open, decision: choice_of("LoRa") }
-  expect rules.decides_fairly(open, decided, "chief") == (option_count == 2 and has_criterion)
+  expect worksheet_rules.decides_fairly(open, decided, "chief")
+    == (option_count == 2 and has_criterion)
 }
 
 test "a decided worksheet can't be reopened, decided again or deleted" {
@@ -386,5 +387,5 @@ test "a finished investigation is never changed or removed, and its days still c
 
   expect is_allowed(each("ann", "chief"), plan: was.plan, db => db.worksheets.put("1", now))
     == (change == "nothing")
-  expect not rules.finishes_fairly(none, was, "chief")
+  expect not worksheet_rules.finishes_fairly(none, was, "chief")
 }
