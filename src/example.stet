@@ -18,7 +18,7 @@ export mutation load(edit db: State, edit tx: Tx) -> Text {
   plan = Plan { budget: 10, open: proposals() }
 
   // A proof can't work out the keys of the names below, so it relies on this test.
-  if not soundness.passes_all(figures) or not soundness.plan_passes(plan, figures) {
+  if not soundness.figures_pass(figures) or not soundness.plan_passes(plan, figures) {
     panic("the example's tables make a sound worksheet")
   }
 

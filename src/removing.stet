@@ -84,7 +84,7 @@ fn leave_out_option(edit sheet: Worksheet, id: Str) {
 }
 
 fn take_out_option(edit figures: Figures, id: Str) {
-  claim if soundness.is_sound(old figures) { soundness.is_sound(figures) }
+  claim if soundness.are_sound_figures(old figures) { soundness.are_sound_figures(figures) }
   claim every other_id, _ in old figures.options { other_id == id or figures.options.has(other_id) }
   claim every cell, score in figures.scores { (old figures.scores).get(cell) == score }
   claim every cell, _ in old figures.scores {
@@ -134,7 +134,7 @@ fn leave_out_criterion(edit sheet: Worksheet, id: Str) {
 }
 
 fn take_out_criterion(edit figures: Figures, id: Str) {
-  claim if soundness.is_sound(old figures) { soundness.is_sound(figures) }
+  claim if soundness.are_sound_figures(old figures) { soundness.are_sound_figures(figures) }
   claim every other_id, _ in old figures.criteria {
     other_id == id or figures.criteria.has(other_id)
   }

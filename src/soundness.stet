@@ -1,11 +1,21 @@
-// What every saved worksheet has to be like, whoever saved it and whenever. `State.invariants` runs
-// `passes_all` on each one, and `State.rules` claims that every mutation keeps `is_sound` true.
+// What every saved worksheet has to be like, whoever saved it and whenever. That's one rule for its
+// figures and one for its plan, and each heading here is in bold in NOTES.md.
+//
+// Each rule is written twice. `State.rules` claims that every mutation keeps the spec function
+// true, and `State.invariants` runs the ordinary one, which is proved to agree with it.
 import ../share/figures { Criterion, Figures, Option, max_criteria, max_options }
 import ../share/plan { Investigation, Plan }
 import ./names
+import ./worksheet { Worksheet }
+
+pub spec fn is_sound(sheet: Worksheet) -> Bool {
+  are_sound_figures(sheet.figures) and is_sound_plan(sheet.plan, sheet.figures)
+}
+
+// ## No worksheet has a stray score, a repeated name or too much in it
 
 // The limits are from NOTES.md, and aren't the constants that the mutations test.
-pub spec fn is_sound(figures: Figures) -> Bool {
+pub spec fn are_sound_figures(figures: Figures) -> Bool {
   figures.options.size <= 10
     and figures.criteria.size <= 20
     and are_scores_placed(figures)
@@ -31,8 +41,8 @@ spec fn are_criteria_apart(criteria: Map<Text, Criterion>) -> Bool {
   }
 }
 
-pub fn passes_all(figures: Figures) -> Bool {
-  claim result == is_sound(figures)
+pub fn figures_pass(figures: Figures) -> Bool {
+  claim result == are_sound_figures(figures)
 
   figures.options.size <= max_options
     and figures.criteria.size <= max_criteria
@@ -55,8 +65,7 @@ fn has_different_names(figures: Figures) -> Bool {
     and names.are_all_different(figures.criteria.values().map(criterion => criterion.name))
 }
 
-// ## The plan
-// `plan_passes` and `is_sound_plan` are used in the same way.
+// ## No plan is over its budget, or covers a score twice or one that isn't there
 
 pub spec fn is_sound_plan(plan: Plan, figures: Figures) -> Bool {
   is_within_budget(plan) and are_placed(plan.open, figures) and cover_each_once(plan.open)

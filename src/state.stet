@@ -130,13 +130,13 @@ pub State is saved_state.Stored {
   // This runs after every change too, and on all the rows when a new release starts. So a release
   // that lowered a limit wouldn't start while a larger worksheet was saved.
   fn invariants(before: State, after: State, edit checks: saved_state.Checks) {
-    all_sound = after.worksheets.all_changes(before.worksheets, (_, _, now) => {
-      now is not some(sheet) or soundness.passes_all(sheet.figures)
+    figures_are_sound = after.worksheets.all_changes(before.worksheets, (_, _, now) => {
+      now is not some(sheet) or soundness.figures_pass(sheet.figures)
     })
 
     checks.guard_rule(
       "no worksheet has a stray score, a repeated name or too much in it",
-      all_sound,
+      figures_are_sound,
     )
 
     plans_are_sound = after.worksheets.all_changes(before.worksheets, (_, _, now) => {
@@ -152,9 +152,7 @@ pub State is saved_state.Stored {
 
 spec fn State.is_valid(self) -> Bool {
   every id: Text {
-    if @worksheets.row(id) is some(sheet) {
-      soundness.is_sound(sheet.figures) and soundness.is_sound_plan(sheet.plan, sheet.figures)
-    }
+    if @worksheets.row(id) is some(sheet) { soundness.is_sound(sheet) }
   }
 }
 
