@@ -1,12 +1,8 @@
 import test_tabs { open_tab }
-import server/scenarios { Reply, anonymous }
+import server/scenarios { anonymous }
 import ./main { play }
 import ./people
 import ./support/clients { joined, sign_in_by_form, signed_in }
-
-fn post_join(name: Str, code: Text?) -> Reply {
-  anonymous().post_call(Server.account.join(name, "{name}@example.com", "a-password", code))
-}
 
 test "signing in takes the right password, which its owner can change" with scenarios, test_tabs {
   play(() => {
@@ -24,7 +20,8 @@ test "signing in takes the right password, which its owner can change" with scen
 
 test "nobody joins without an invitation" with scenarios {
   play(() => {
-    reply = post_join("bo", each(none, some(""), some("123456")))
+    code = each(none, some(""), some("123456"))
+    reply = anonymous().post_call(Server.account.join("bo", "bo@example.com", "a-password", code))
     expect reply.status() == 403 and reply.text_at("message") == "You need an invitation to join."
     expect anonymous().send(Server.account.sign_in("bo@example.com", "a-password")) fails _
   })
