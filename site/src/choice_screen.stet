@@ -8,8 +8,8 @@ import ../../share/unknowns
 import ../../share/verdict { verdict }
 import ../../src/choice
 import ../../src/history { Entry }
-import ../../src/worksheet { Basis }
 import ../../src/worksheets { Sheet }
+import ./basis { basis_of }
 import ./budget_section { BudgetSection }
 import ./finished_investigations { FinishedInvestigations }
 import ./history_tab { EventRow }
@@ -67,12 +67,7 @@ view Review(sheet: Sheet) {
 // If the figures or the plan change while this is open, her next press is stopped, and `news` says
 // why.
 view ChoiceForm(sheet: Sheet, news: List<Entry>) {
-  live decision = calls.deciding_on(Basis {
-    topic: sheet.topic,
-    figures: sheet.figures,
-    plan: sheet.plan.digest(),
-  })
-
+  live decision = calls.deciding_on(basis_of(sheet))
   live totals = standings.totals(sheet.figures)
   live unknown_count = unknowns.ranked(sheet.figures).size
 

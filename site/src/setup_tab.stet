@@ -2,8 +2,8 @@
 import calls
 import router
 import widgets/dialog
-import ../../src/worksheet { Basis }
 import ../../src/worksheets { Sheet }
+import ./basis { basis_of }
 import ./criteria_table { CriteriaTable }
 import ./option_list { OptionList }
 
@@ -14,11 +14,7 @@ pub view SetupTab(sheet: Sheet) {
 }
 
 view DeleteButton(sheet: Sheet) {
-  live decision = calls.deciding_on(Basis {
-    topic: sheet.topic,
-    figures: sheet.figures,
-    plan: sheet.plan.digest(),
-  })
+  live decision = calls.deciding_on(basis_of(sheet))
 
   <div>
     <button
