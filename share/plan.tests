@@ -1,4 +1,5 @@
-// The ticket's worksheet, for any test to use. Each investigation's id is what it will do.
+// A choice of how to update a device, with three proposals, for any test to use. Each
+// investigation's id is what it will do.
 import ./figures { Figures, figures_of }
 
 pub fn update_figures() -> Figures {

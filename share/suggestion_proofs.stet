@@ -10,7 +10,8 @@ spec fn worth_of(offers: [Offer], set: [Bool], from: Int) -> Int {
   range_list(from, offers.size).sum(i => if set.get(i) == true { offers[i].worth } else { 0 })
 }
 
-// The ticket's order, in which a set is as good as itself.
+// The order in NOTES.md: more worth, then fewer days, and then the earliest proposal that the other
+// set lacks. A set is as good as itself.
 spec fn is_as_good(offers: [Offer], set: [Bool], other: [Bool]) -> Bool {
   if worth_of(offers, set, 0) != worth_of(offers, other, 0) {
     return worth_of(offers, set, 0) > worth_of(offers, other, 0)

@@ -11,7 +11,8 @@ pub fn Stakes.new(figures: Figures) -> Stakes {
   Stakes { totals: standings.totals(figures), ranked: unknowns.ranked(figures) }
 }
 
-// The ticket's words for an investigation's worth.
+// An investigation's worth as NOTES.md defines it, which is the weighted widths of those of its
+// scores that are in the ranking.
 pub spec fn Stakes.exact_worth(self, investigation: Investigation) -> Int {
   @ranked.sum(it => {
     is_covered = it.cell.criterion_id == investigation.criterion_id
