@@ -5,6 +5,7 @@ import ../share/figures { Cell, Estimate, Figures, Score }
 import ../share/plan { Brief, Finished, Notes, Range }
 import ./access
 import ./history
+import ./soundness
 import ./state { State }
 
 // `seen` has the notes of each score that it covers, and `change` has its range, in the
@@ -19,6 +20,7 @@ export mutation finish(
   finding: Brief,
 ) -> List<Range> {
   var (sheet, at) = access.own_investigation(db, tx, sheet_id, id)
+  spec was = sheet
   investigation = sheet.plan.open.remove(at)
   if not investigation.is_approved() {
     fail calls.forbidden("That has to be approved before it can be finished.")
@@ -36,6 +38,12 @@ export mutation finish(
   outline = investigation.outline(sheet.figures)
   finished = Finished { id, outline, finding, before, after, finisher_id: tx.user_id, made: tx.now }
   sheet.plan.finished.push(finished)
+  prove if soundness.is_within_budget(was.plan) { soundness.is_within_budget(sheet.plan) }
+  prove if soundness.cover_each_once(was.plan.open) { soundness.cover_each_once(sheet.plan.open) }
+  prove if soundness.are_placed(was.plan.open, was.figures) {
+    soundness.are_placed(sheet.plan.open, sheet.figures)
+  }
+
   history.save(edit db, edit tx, sheet_id, sheet, :finished(finished, notes))
   after
 }

@@ -6,10 +6,12 @@ import ../share/figures { Figures }
 import ../share/plan { Investigation, Plan }
 import ../share/removal { Removal, Target }
 import ./access
+import ./event { Change }
 import ./history
 import ./soundness
 import ./state { State }
 import ./worksheet { Worksheet }
+import ./worksheet_rules
 
 // `seen` is what she was asked about. If it has already gone, there's nothing to do.
 export mutation remove(edit db: State, edit tx: Tx, sheet_id: Text, seen: Seen<Removal>) {
@@ -25,16 +27,13 @@ export mutation remove(edit db: State, edit tx: Tx, sheet_id: Text, seen: Seen<R
   removal = Removal(target, sheet.figures, sheet.plan)
   check_unchanged(seen, removal)
   cancelled = removal.cancelled.map(it => it.outline(sheet.figures))
-  match target {
-    :option(id) => {
-      leave_out_option(edit sheet, id)
-      history.save(edit db, edit tx, sheet_id, sheet, :option_removed(removal.name, cancelled))
-    }
-    :criterion(id) => {
-      leave_out_criterion(edit sheet, id)
-      history.save(edit db, edit tx, sheet_id, sheet, :criterion_removed(removal.name, cancelled))
-    }
+  change: Change = match target {
+    :option(_) => :option_removed(removal.name, cancelled)
+    :criterion(_) => :criterion_removed(removal.name, cancelled)
   }
+
+  leave_out(edit sheet, target)
+  history.save(edit db, edit tx, sheet_id, sheet, change)
 }
 
 fn is_there(target: Target, figures: Figures) -> Bool {
@@ -60,18 +59,37 @@ spec fn cancels_only(asked_about: [Investigation], before: Plan, after: Plan) ->
   }
 }
 
+// Its claims are what the proofs of `remove` and of `State.rules` need to know.
+fn leave_out(edit sheet: Worksheet, target: Target) {
+  spec cancelled = Removal(target, old sheet.figures, old sheet.plan).cancelled
+  claim cancels_only(cancelled, old sheet.plan, sheet.plan)
+  claim if soundness.is_sound(old sheet) { soundness.is_sound(sheet) }
+  claim every cell, score in sheet.figures.scores { (old sheet.figures.scores).get(cell) == score }
+  claim every cell, _ in old sheet.figures.scores {
+    sheet.figures.scores.has(cell)
+      or not sheet.figures.options.has(cell.option_id)
+      or not sheet.figures.criteria.has(cell.criterion_id)
+  }
+
+  claim every now in sheet.plan.open {
+    any was in old sheet.plan.open { worksheet_rules.is_only_approved_or_cut(was, now) }
+  }
+
+  match target {
+    :option(id) => leave_out_option(edit sheet, id)
+    :criterion(id) => {
+      take_out_criterion(edit sheet.figures, id)
+      uncover_criterion(edit sheet.plan, id)
+    }
+  }
+}
+
 // ## An option
 
 fn leave_out_option(edit sheet: Worksheet, id: Str) {
   claim if soundness.are_placed(old sheet.plan.open, old sheet.figures) {
     soundness.are_placed(sheet.plan.open, sheet.figures)
   }
-
-  claim cancels_only(
-    Removal(:option(id), old sheet.figures, old sheet.plan).cancelled,
-    old sheet.plan,
-    sheet.plan,
-  )
 
   take_out_option(edit sheet.figures, id)
   spec before = sheet.plan.open
@@ -117,21 +135,6 @@ fn uncover_option(edit plan: Plan, id: Str) {
 }
 
 // ## A criterion
-
-fn leave_out_criterion(edit sheet: Worksheet, id: Str) {
-  claim if soundness.are_placed(old sheet.plan.open, old sheet.figures) {
-    soundness.are_placed(sheet.plan.open, sheet.figures)
-  }
-
-  claim cancels_only(
-    Removal(:criterion(id), old sheet.figures, old sheet.plan).cancelled,
-    old sheet.plan,
-    sheet.plan,
-  )
-
-  take_out_criterion(edit sheet.figures, id)
-  uncover_criterion(edit sheet.plan, id)
-}
 
 fn take_out_criterion(edit figures: Figures, id: Str) {
   claim if soundness.are_sound_figures(old figures) { soundness.are_sound_figures(figures) }
