@@ -18,7 +18,8 @@ Changes to a worksheet:
   goes with its option, its criterion or its worksheet.
 - **A criterion's specialist proposes or edits, and a chief engineer approves or cancels.** The
   specialist may withdraw an investigation until it's approved. Her edit changes only an open one's
-  wording and days, so it keeps its scores, its place in the order, its status and its due date.
+  wording and days. It keeps its scores, its place in the order, its status and its due date, and no
+  score or other investigation changes.
 - **Its specialist finishes an investigation, which then never changes.** Only an approved one is
   finished. That saves all of its scores or none, and it keeps its days.
 - **A choice is of a contender, and changes no figure.** It needs two options and a criterion. If the
@@ -96,6 +97,7 @@ Worksheets:
 - The chief engineer may choose while unknowns remain, but has to say why. After that, open
   investigations read as unfinished and never as overdue, and nothing is suggested.
 - A copy has the options, criteria and specialists, but no scores, investigations or budget.
+- Deleting an open worksheet deletes its history and its investigations too.
 - The Scores tab and the choice screen show all ten options on a 1280-pixel screen without scrolling
   sideways.
 
