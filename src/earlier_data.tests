@@ -1,8 +1,8 @@
 // Starts on data that earlier releases saved, and reads its history.
 //
-// support/earlier_state.gz is state.1 from their data folder, with `planning_team`'s worksheet in
-// it. The release before commit e723aac, which kept no replaced words, saved all but the newest
-// five entries. The one at commit 52914c8 saved those.
+// support/earlier_state.gz is state.1 from their data folder. Its worksheet "Other?" began as
+// `planning_team`'s. The release before commit e723aac, which kept no replaced words, saved all but
+// its newest five entries. The one at commit 52914c8 saved those, and all of "Which modem?".
 import gzip
 import test_tabs { css }
 import server/scenarios { kill, start }
@@ -21,9 +21,9 @@ fn play_on_earlier_data(scene: fn()) {
 }
 
 // Gives each entry's lines and badges with " | " between them, newest first.
-fn entries() -> List<Text> {
+fn entries(question: Str) -> List<Text> {
   tab = signed_in("reader").open_tab("/")
-  tab.click("Other?")
+  tab.click(question)
   tab.click("History")
   List.filled_by(tab.count(css(".history li")), i => {
     tab.texts(css(".history li:nth-child({i + 1}) :is(p, small, .badge)")).join(" | ")
@@ -32,7 +32,7 @@ fn entries() -> List<Text> {
 
 test "edits from before the history kept replaced words read as they did, with no other line" {
   play_on_earlier_data(() => {
-    expect entries()[10..13] == [
+    expect entries("Other?")[10..13] == [
       "Chief engineer edited the description of Delta.",
       "Chief engineer renamed the option Slots to A/B.",
       "Chief engineer edited the question or its background, as “Other?”.",
@@ -42,7 +42,7 @@ test "edits from before the history kept replaced words read as they did, with n
 
 test "earlier removals and finishes show what they recorded, even after a restart" {
   play_on_earlier_data(() => {
-    shown = entries()
+    shown = entries("Other?")
     expect shown.size == 28
     expect shown[0]
       == "Chief engineer removed the criterion Cost. | This cancelled “Haggling” (Cost for A/B, 2 days)."
@@ -63,6 +63,31 @@ test "earlier removals and finishes show what they recorded, even after a restar
 
     kill()
     start([])
-    expect entries() == shown
+    expect entries("Other?") == shown
+  })
+}
+
+test "each of the other kinds of entry reads as it did" {
+  play_on_earlier_data(() => {
+    expect entries("Which modem?").reversed() == [
+      "Chief engineer started this worksheet.",
+      "Chief engineer added the option LoRa.",
+      "Chief engineer added the option LTE.",
+      "Chief engineer added the criterion Cost, with a weight of 3, for Ann to score.",
+      "Chief engineer changed the question from “Which radio?” to “Which modem?”. | Added the background “Indoors”",
+      "Chief engineer renamed the option LoRa to LoRaWAN. | Added the description “Long range”",
+      "Chief engineer changed Cost: weight from 3 to 4.",
+      "Ann scored Cost for LoRaWAN as 5–9.",
+      "Ann scored Cost for LTE as 1–2. | Ruled out LTE",
+      "Ann changed Cost for LTE from 1–2 to 1–6. | Brought back LTE",
+      "Chief engineer changed the budget from 0 days to 5 days.",
+      "Ann proposed “Quotes” (Cost for LTE, 2 days).",
+      "Ann changed “Quotes” (Cost for LTE, 2 days) to “Quotes” (Cost for LTE, 3 days).",
+      "Ann withdrew “Quotes” (Cost for LTE, 3 days).",
+      "Ann proposed “Audit” (Cost for LTE, 1 day).",
+      "Chief engineer approved “Audit” (Cost for LTE, 1 day), due Dec 31, 9999.",
+      "Chief engineer cancelled “Audit” (Cost for LTE, 1 day).",
+      "Chief engineer chose LoRaWAN, and froze the figures.",
+    ]
   })
 }
