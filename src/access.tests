@@ -33,10 +33,10 @@ test "each route lets in just the people that it's for" with scenarios {
 test "only a chief engineer can tell what someone's email address is" with scenarios {
   set_time_limit(5m)
   two_worlds.run(play, worlds => {
-    (chief, (bo, bo_id)) = (signed_in("chief"), invited("bo"))
+    (chief, (bob, bob_id)) = (signed_in("chief"), invited("bob"))
     _ = worlds.secretly_either(
       owner: chief,
-      outsiders: [bo, anonymous()],
+      outsiders: [bob, anonymous()],
       () => chief.post_call(Server.people.invite("Ann", "ann@example.com", :specialist)),
       () => chief.post_call(Server.people.invite("Ann", "amy@example.com", :specialist)),
     )
@@ -45,27 +45,27 @@ test "only a chief engineer can tell what someone's email address is" with scena
     ann = chief.send(Server.people.list()).first_where(it => it.name == "Ann") else never
     id = new_sheet(chief)
     option_id = chief.send(Server.options.add(id, Option { name: "LoRa" }))
-    for (name, specialist_id) in [("Cost", copy ann.id), ("Range", copy bo_id)] {
+    for (name, specialist_id) in [("Cost", copy ann.id), ("Range", copy bob_id)] {
       criterion = Criterion { name, weight: 1, specialist_id }
       cell = Cell { option_id, criterion_id: chief.send(Server.criteria.add(id, criterion)) }
       scoring = Server.scores.set(id, cell, Edit.of(Estimate {}, Estimate { low: 3, high: 7 }))
       expect anonymous().send(scoring) fails e and e.kind is :signed_out
       if name == "Cost" {
-        expect bo.send(scoring) fails e and e.kind is :forbidden
+        expect bob.send(scoring) fails e and e.kind is :forbidden
       } else {
-        _ = bo.send(scoring)
-        expect bo.send(scoring) fails e and e.code == "changed_elsewhere"
+        _ = bob.send(scoring)
+        expect bob.send(scoring) fails e and e.code == "changed_elsewhere"
       }
     }
 
-    sheet = bo.send(Server.worksheets.one(id))
+    sheet = bob.send(Server.worksheets.one(id))
     seen = Seen.of(Basis { topic: sheet.topic, figures: sheet.figures })
     choosing = Server.choice.make(id, seen, option_id, "It's mine.")
     expect anonymous().send(choosing) fails e and e.kind is :signed_out
-    expect bo.send(choosing) fails e and e.kind is :forbidden
+    expect bob.send(choosing) fails e and e.kind is :forbidden
     approving = Server.budget.approve_suggestion(id, Seen.of(Map<Text, Terms>()), march(31))
     expect anonymous().send(approving) fails e and e.kind is :signed_out
-    expect bo.send(approving) fails e and e.kind is :forbidden
+    expect bob.send(approving) fails e and e.kind is :forbidden
   })
 }
 

@@ -21,9 +21,9 @@ test "signing in takes the right password, which its owner can change" with scen
 test "nobody joins without an invitation" with scenarios {
   play(() => {
     code = each(none, some(""), some("123456"))
-    reply = anonymous().post_call(Server.account.join("bo", "bo@example.com", "a-password", code))
+    reply = anonymous().post_call(Server.account.join("bob", "bob@example.com", "a-password", code))
     expect reply.status() == 403 and reply.text_at("message") == "You need an invitation to join."
-    expect anonymous().send(Server.account.sign_in("bo@example.com", "a-password")) fails _
+    expect anonymous().send(Server.account.sign_in("bob@example.com", "a-password")) fails _
   })
 }
 
@@ -54,7 +54,7 @@ test "a name can't be invisible, or change the direction of what follows it" wit
     expect joined("ann").send(Server.account.rename(Edit.of("ann", name))) fails e
       and e.message == refusal
     expect signed_in("chief")
-        .send(Server.people.invite(name, "bo@example.com", :specialist)) fails e
+        .send(Server.people.invite(name, "bob@example.com", :specialist)) fails e
       and e.message == refusal
   })
 }

@@ -22,7 +22,7 @@ fn add_by_form(tab: BrowserTab, name: Str, weight: Str, specialist: Str) {
 
 test "the chief engineer sets the criteria, their weights and who scores them" with test_tabs {
   play(() => {
-    (chief, _, _) = (signed_in("chief"), invited("ann"), invited("bo"))
+    (chief, _, _) = (signed_in("chief"), invited("ann"), invited("bob"))
     tab = chief.open_tab("/worksheets/{new_sheet(chief)}?tab=setup")
     expect tab.is_visible("There are no criteria yet.")
     add_by_form(tab, "Cost", "9", "ann")
@@ -31,12 +31,12 @@ test "the chief engineer sets the criteria, their weights and who scores them" w
 
     tab.click("Edit Power")
     tab.type("Weight", "2")
-    tab.type("Scored by", "bo")
+    tab.type("Scored by", "bob")
     tab.click("Save")
     tab.click("Remove Cost")
     tab.click("Remove")
     expect tab.texts(css(".criteria td"))
-      == ["Range", "1", "33%", "Nobody yet", "", "Power", "2", "67%", "bo", ""]
+      == ["Range", "1", "33%", "Nobody yet", "", "Power", "2", "67%", "bob", ""]
   })
 }
 

@@ -34,11 +34,11 @@ test "a chief engineer invites another, demotes them, and disables them" with sc
 
 test "a specialist can't invite anyone, give a role or disable an account" with scenarios {
   play(() => {
-    ((ann, ann_id), (_, bo_id)) = (invited("ann"), invited("bo"))
+    ((ann, ann_id), (_, bob_id)) = (invited("ann"), invited("bob"))
     for call in [
       Server.people.invite("cy", "cy@example.com", :specialist),
       Server.people.set_role(ann_id, :chief),
-      Server.people.set_disabled(bo_id, true),
+      Server.people.set_disabled(bob_id, true),
     ] {
       expect ann.send(call) fails e and e.kind is :forbidden
     }
@@ -107,11 +107,11 @@ test "of an invitation and a change of name that race for one name, exactly one 
     with scenarios {
   play(() => {
     (chief, (ann, _)) = (signed_in("chief"), invited("Ann"))
-    inviting = Server.people.invite("Bo", "bo@example.com", :specialist)
-    renaming = Server.account.rename(Edit.of("Ann", "Bo"))
+    inviting = Server.people.invite("Bob", "bob@example.com", :specialist)
+    renaming = Server.account.rename(Edit.of("Ann", "Bob"))
     statuses = race(chief, inviting, ann, renaming).map(it => it.status())
     expect statuses.sorted() == [200, 400]
-    expect chief.send(Server.people.list()).count(it => it.name == "Bo") == 1
+    expect chief.send(Server.people.list()).count(it => it.name == "Bob") == 1
   })
 }
 

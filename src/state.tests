@@ -4,12 +4,12 @@ import ../share/figures { Cell, Criterion, Estimate, Figures, Option, Score, fig
 import ../share/plan { Finished, Investigation, Plan, proposal }
 import ./worksheet { Decision, Topic }
 
-// Cost is Ann's to score, and Range is Bo's. LTE is unscored, and Wi-Fi is ruled out.
+// Cost is Ann's to score, and Range is Bob's. LTE is unscored, and Wi-Fi is ruled out.
 fn open_sheet() -> Worksheet {
   var figures =
     figures_of(["LoRa", "LTE", "Wi-Fi"], [("Cost", 3, ["7-9", "", "0-1"]), ("Range", 1, [])])
   figures.criteria["Cost"].specialist_id = "ann"
-  figures.criteria["Range"].specialist_id = "bo"
+  figures.criteria["Range"].specialist_id = "bob"
   Worksheet { topic: Topic { question: "Which radio?" }, started: Moment.epoch(), figures }
 }
 
@@ -55,15 +55,15 @@ fn may_edit(user_id: Str, make_edit: fn(edit Worksheet)) -> Bool {
 
 test "only a chief engineer sets someone else's name" {
   expect is_allowed(each("ann", "chief"), db => db.names.put("ann", "Ann"))
-  expect not is_allowed("bo", db => db.names.put("ann", "Ann"))
+  expect not is_allowed("bob", db => db.names.put("ann", "Ann"))
 }
 
 test "nobody is given someone else's name, even by a chief engineer" {
-  name = each("Bo", "Ann", " ANN")
+  name = each("Bob", "Ann", " ANN")
   expect is_allowed("chief", db => {
     db.names.put("ann", "Ann")
-    db.names.put("bo", name)
-  }) == (name == "Bo")
+    db.names.put("bob", name)
+  }) == (name == "Bob")
 }
 
 test "only a chief engineer starts or deletes a worksheet" {
@@ -107,7 +107,7 @@ fn score_by(scorer_id: Str) -> Score {
 }
 
 test "only a criterion's specialist gives or changes its scores, and only in her own name" {
-  (user_id, scorer_id) = (each("ann", "bo", "chief"), each("ann", "bo", "chief"))
+  (user_id, scorer_id) = (each("ann", "bob", "chief"), each("ann", "bob", "chief"))
   cell = cost_of(each("LoRa", "LTE"))
   expect may_edit(user_id, it => it.figures.scores[cell] = score_by(scorer_id))
     == (user_id == "ann" and scorer_id == "ann")
@@ -144,7 +144,7 @@ test "a new worksheet can't bring other people's scores with it" {
 }
 
 test "a score goes only with its option or its criterion" {
-  expect not may_edit(each("ann", "bo", "chief"), it => it.figures.scores.clear())
+  expect not may_edit(each("ann", "bob", "chief"), it => it.figures.scores.clear())
   expect may_edit("chief", it => {
     it.figures.scores.swap_remove(cost_of("LoRa"))
     it.figures.options.swap_remove("LoRa")
@@ -237,7 +237,7 @@ test "a specialist adds at most 2,000 entries to the history in a day, by any ro
 }
 
 test "that limit holds up nobody else, no chief engineer, and nothing else that she does" {
-  (user_id, role) = each(("bo", Role.specialist), ("ann", Role.chief))
+  (user_id, role) = each(("bob", Role.specialist), ("ann", Role.chief))
   expect is_allowed_after(2_001, user_id, role, (db, it) => db.history.insert(("1", "new"), it))
   expect is_allowed_after(2_001, "ann", :specialist, (db, _) => db.names.put("ann", "Ann"))
 }
@@ -296,22 +296,22 @@ fn may_replan(user_id: Str, make_edit: fn(edit Worksheet)) -> Bool {
 }
 
 test "only a criterion's specialist proposes, and nobody adds one that's already approved" {
-  (user_id, due) = (each("ann", "bo", "chief"), each(none, some_day))
+  (user_id, due) = (each("ann", "bob", "chief"), each(none, some_day))
   added = Investigation { ..proposal("New", "Cost", ["Wi-Fi"], 1), due }
   expect may_replan(user_id, it => it.plan.open.push(added)) == (user_id == "ann" and due is none)
 }
 
 test "only a chief engineer sets the budget, approves, or cancels what has been approved" {
-  user_id = each("ann", "bo", "chief")
+  user_id = each("ann", "bob", "chief")
   is_chief = user_id == "chief"
   expect may_replan(user_id, it => it.plan.budget = 11) == is_chief
   expect may_replan(user_id, it => it.plan.open[0].due = some_day) == is_chief
   expect may_replan(user_id, it => _ = it.plan.open.remove(1)) == is_chief
-  expect may_replan(user_id, it => _ = it.plan.open.remove(0)) == (user_id != "bo")
+  expect may_replan(user_id, it => _ = it.plan.open.remove(0)) == (user_id != "bob")
 }
 
 test "only its specialist changes an investigation's wording or days" {
-  (user_id, at) = (each("ann", "bo", "chief"), each(0, 1))
+  (user_id, at) = (each("ann", "bob", "chief"), each(0, 1))
   expect may_replan(user_id, it => it.plan.open[at].days = 1) == (user_id == "ann")
   expect may_replan(user_id, it => it.plan.open[at].work = "Ask") == (user_id == "ann")
 }
@@ -343,7 +343,7 @@ test "the days used never exceed the budget" {
 test "an open investigation covers scores that exist, and that no other covers" {
   option_ids: List<Text> = each([], ["Pigeons"], ["Wi-Fi", "LoRa"], ["LTE"])
   expect not may_replan("ann", it => it.plan.open.push(proposal("New", "Cost", option_ids, 1)))
-  expect may_replan("bo", it => it.plan.open.push(proposal("New", "Range", ["LoRa"], 1)))
+  expect may_replan("bob", it => it.plan.open.push(proposal("New", "Range", ["LoRa"], 1)))
   expect not may_replan("chief", it => _ = it.figures.options.swap_remove("LTE"))
 }
 
@@ -361,7 +361,8 @@ fn finish(edit sheet: Worksheet, at: Int, finisher_id: Str) {
 }
 
 test "only its specialist finishes an investigation, in her own name, and only an approved one" {
-  (user_id, finisher_id, at) = (each("ann", "bo", "chief"), each("ann", "bo", "chief"), each(0, 1))
+  (user_id, finisher_id, at) =
+    (each("ann", "bob", "chief"), each("ann", "bob", "chief"), each(0, 1))
   expect may_replan(user_id, it => finish(edit it, at, finisher_id))
     == (user_id == "ann" and finisher_id == "ann" and at == 1)
 }
